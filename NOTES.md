@@ -1,0 +1,14 @@
+# Notes
+
+## Open questions
+- **Which tablet?** SPEC.md gives no size, timing or signal. The package defines one board, in board.stet, and the driver is made for it. Real hardware would need its own numbers, and perhaps another curve in bell.stet.
+- **How is "that brush" known?** I assumed that each brush sends a number with its signal, so that children can swap brushes at one tablet. Only one brush is in range at a time.
+- **Does a brush that's found again, still pressed, draw?** I assumed so. It begins a new stroke where it's found.
+
+## Rules that must always hold
+1. Ink begins only when the pressure passes the calibrated threshold of the brush that I'm holding.
+2. Every stroke ends exactly once, and has no ink before its beginning or after its end.
+3. If the tablet loses my brush, the stroke ends, and no line joins it to where the brush is found.
+4. No point lies outside the tablet.
+5. My lightest touch and my quickest flick leave ink, where the tip was.
+6. Following my brush takes only a few coil readings for each point, and nothing that the coils report can crash or hang the driver.
