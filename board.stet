@@ -1,0 +1,47 @@
+// The tablet's hardware: its size, its coils, and the port through which the driver hears them.
+//
+// Two banks of long, narrow coils are buried under the paper. The columns tell x and the rows tell
+// y. A resonator in the brush's shaft, a little above the tip, rings in the coils that are near it.
+
+pub module
+
+// Lengths are in micrometers, from the top left corner of the drawing area.
+pub const width = 280_000
+pub const height = 200_000
+pub const coil_pitch = 5_000
+pub const coil_depth = 2_000  // below the paper
+pub const tip_to_resonator = 5_000
+
+// The frame cuts into the first and last coil of each bank, so they hear only this much.
+pub const edge_coil_gain = 0.75
+
+// How long one reading takes, in microseconds.
+pub const reading_time = 50
+
+// A time on the tablet's own clock, which is enough for two thousand years.
+pub type Microseconds = Int where 0 <= it <= 1 << 56
+
+pub type BrushId = u8
+
+// Pressing a brush detunes its resonator, which raises the phase. How far depends on the brush.
+pub type Phase = Int where 0 <= it <= 4095
+
+// A bank's first coil lies under one edge of the drawing area, and its last under the other.
+pub table Bank | last_coil: Int {
+  columns      | width / coil_pitch
+  rows         | height / coil_pitch
+}
+
+pub data Coil { bank: Bank, index: Int } where 0 <= index <= bank.last_coil
+
+pub fn Coil.is_at_edge(self) -> Bool { @index == 0 or @index == @bank.last_coil }
+
+// The phase and the brush's number ride on the signal, so they mean nothing if it's faint.
+pub data Reading { signal: i16, phase: Phase, brush: BrushId }
+
+pub port Coils {
+  now() -> Microseconds
+
+  // The tablet has one amplifier, so it hears one coil at a time, for reading_time.
+  listen(coil: Coil) -> Reading
+}
