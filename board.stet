@@ -12,9 +12,6 @@ pub const coil_pitch = 5_000
 pub const coil_depth = 2_000  // below the paper
 pub const tip_to_resonator = 5_000
 
-// The frame cuts into the first and last coil of each bank, so they hear only this much.
-pub const edge_coil_gain = 0.75
-
 // How long one reading takes, in microseconds.
 pub const reading_time = 50
 
@@ -34,7 +31,12 @@ pub table Bank | last_coil: Int {
 
 pub data Coil { bank: Bank, index: Int } where 0 <= index <= bank.last_coil
 
-pub fn Coil.is_at_edge(self) -> Bool { @index == 0 or @index == @bank.last_coil }
+pub fn Coil.place(self) -> F64 { F64(@index * coil_pitch) }
+
+// The frame cuts into the first and last coil of each bank, so they hear less than the others.
+pub fn Coil.gain(self) -> F64 {
+  if @index == 0 or @index == @bank.last_coil { 0.75 } else { 1.0 }
+}
 
 // The phase and the brush's number ride on the signal, so they mean nothing if it's faint.
 pub data Reading { signal: i16, phase: Phase, brush: BrushId }

@@ -140,9 +140,8 @@ fn signal_from(pose: Pose, coil: Coil) -> F64 {
   shaft = F64(board.tip_to_resonator)
   standing = F64(board.coil_depth) + shaft
   height = F64(board.coil_depth) + pose.lift * 1000.0 + shaft * upward
-  distance = F64(coil.index * board.coil_pitch) - (tip + shaft * sideways)
+  distance = coil.place() - (tip + shaft * sideways)
   bell =
     standing * (height * upward - distance * sideways) / (distance * distance + height * height)
-  gain = if coil.is_at_edge() { board.edge_coil_gain } else { 1.0 }
-  pose.brush.loudness * gain * (standing / height).powi(2) * bell
+  pose.brush.loudness * coil.gain() * (standing / height).powi(2) * bell
 }
