@@ -15,8 +15,9 @@ pub const tip_to_resonator = 5_000
 // How long one reading takes, in microseconds.
 pub const reading_time = 50
 
-// A time on the tablet's own clock, which is enough for two thousand years.
-pub type Microseconds = Int where 0 <= it <= 1 << 56
+// The tablet's own clock runs for two thousand years, and then stops.
+pub const end_of_time = 1 << 56
+pub type Microseconds = Int where 0 <= it <= end_of_time
 
 pub type BrushId = u8
 
