@@ -48,3 +48,6 @@ pub port Coils {
   // The tablet has one amplifier, so it hears one coil at a time, for reading_time.
   listen(coil: Coil) -> Reading
 }
+
+// A place on the drawing area. No value of this type is outside the tablet.
+pub data Position { x: Int, y: Int } where 0 <= x <= width and 0 <= y <= height

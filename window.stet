@@ -8,8 +8,9 @@ must not panic
 import ./bell { Bell, Sample }
 import ./board { Bank, Coil, Coils, Microseconds, Reading }
 
-// What's known of the brush along one bank. The velocity is in micrometers per microsecond.
-pub data Estimate { time: Microseconds, bell: Bell, peak: F64, velocity: F64 }
+// What's known of the brush along one bank. The strength is the signal at the peak, and the
+// velocity is in micrometers per microsecond.
+pub data Estimate { time: Microseconds, bell: Bell, peak: F64, strength: F64, velocity: F64 }
 
 // A new estimate, and the readings of the window's two inner coils.
 pub data Glimpse { estimate: Estimate, first: Reading, second: Reading }
@@ -17,7 +18,7 @@ pub data Glimpse { estimate: Estimate, first: Reading, second: Reading }
 // An estimate for a brush that's just been found, which is only good for a wide window.
 pub fn near(coil: Coil, time: Microseconds) -> Estimate {
   bell = Bell { center: coil.place(), height: 0.0, slope: 0.0, scale: 0.0 }
-  Estimate { time, bell, peak: coil.place(), velocity: 0.0 }
+  Estimate { time, bell, peak: coil.place(), strength: 0.0, velocity: 0.0 }
 }
 
 pub fn Estimate.peak_at(self, time: Microseconds) -> F64 { @peak + @velocity * F64(time - @time) }
@@ -83,5 +84,5 @@ fn sample(coil: Coil, reading: Reading, shift: F64) -> Sample {
 }
 
 fn Estimate.updated(self, time: Microseconds, bell: Bell) -> Estimate {
-  Estimate { time, bell, peak: bell.peak(), velocity: @velocity }
+  Estimate { time, bell, peak: bell.peak(), strength: bell.peak_signal(), velocity: @velocity }
 }

@@ -1,0 +1,181 @@
+// Finds the brush, follows it, and notices when it's lost.
+
+must not panic
+
+import ./board { BrushId, Coils, Microseconds, Phase, Position, Reading }
+import ./search
+import ./window { Estimate, Glimpse }
+
+// After this many microseconds unseen, the brush may have been lifted and put down again.
+pub const longest_gap = 5_000
+
+// The windows are wide this often, and whenever the signal's strength has changed by more than
+// refit_drift, which means that the brush has risen, sunk or tilted.
+const refit_interval = 16
+const refit_drift = 0.02
+
+// The brush is lost if its bell is this faint, which is about 9 mm above the paper.
+const faintest_peak = 400.0
+
+// Below this, a reading's phase and brush number can't be trusted.
+const faintest_reading = 100
+
+// The brush is lost if it's this far from where it was expected, since two coils can't place it.
+const largest_surprise = 2_500.0
+
+// In degrees. A positive tilt leans the handle toward larger x or y.
+pub data Tilt { x: Int, y: Int }
+
+// The brush at one moment. The position is the point of the drawing area that's nearest to the tip.
+// The clearance is how far the tip is above it or beyond the edge, in micrometers.
+pub data Sighting {
+  time: Microseconds,
+  brush: BrushId,
+  position: Position,
+  clearance: Int,
+  tilt: Tilt,
+  phase: Phase,
+}
+
+pub type Tracker { track: Track? = none }
+
+type Track {
+  brush: BrushId,
+  x: Estimate,
+  y: Estimate,
+  posture: Posture,
+  knows_velocity: Bool,
+  narrow_looks_left: Size,
+}
+
+// What the last wide windows said about how the brush is held. The reach is from peak to tip.
+data Posture { reach_x: F64, reach_y: F64, lift: F64, tilt: Tilt, strength: F64 }
+
+pub fn Tracker.new() -> Tracker { Tracker {} }
+
+pub fn Tracker.is_following(self) -> Bool { @track is not none }
+
+// Returns none if there's no brush to be found, or if it has just been lost. The call that loses a
+// brush doesn't search again, so no loss goes unreported.
+pub fn Tracker.next(edit self) -> Sighting? {
+  if @track is none { @track = acquire() }
+  edit track = try @track
+  sighting = track.follow()
+  if sighting is none { @track = none }
+  sighting
+}
+
+// Takes a first look at a brush. Nothing is reported until a second look has confirmed it, and has
+// shown how fast it's moving.
+fn acquire() -> Track? {
+  found = try search.find_brush()
+  now = Coils.now()
+  x = window.look(:columns, window.near(found.column, now), is_wide: true)
+  y = window.look(:rows, window.near(found.row, now), is_wide: true)
+  if not (is_plausible(x.estimate) and is_plausible(y.estimate)) { return none }
+
+  // This window was placed roughly, so one of its coils may have heard almost nothing.
+  brush = if x.first.signal > x.second.signal { x.first.brush } else { x.second.brush }
+  Track {
+    brush,
+    x: x.estimate,
+    y: y.estimate,
+    posture: posture_of(x.estimate, y.estimate),
+    knows_velocity: false,
+    narrow_looks_left: 0,
+  }
+}
+
+fn Track.follow(edit self) -> Sighting? {
+  is_wide = @narrow_looks_left == 0
+  x = window.look(:columns, @x, is_wide)
+  y = window.look(:rows, @y, is_wide)
+  if not (is_clear(x, @brush) and is_clear(y, @brush)) { return none }
+  if not (follows_from(@x, x.estimate) and follows_from(@y, y.estimate)) { return none }
+
+  velocity_gain = if @knows_velocity { 0.5 } else { 1.0 }
+  @x = with_new_velocity(@x, x.estimate, velocity_gain)
+  @y = with_new_velocity(@y, y.estimate, velocity_gain)
+  @knows_velocity = true
+
+  if is_wide {
+    @posture = posture_of(@x, @y)
+    @narrow_looks_left = refit_interval - 1
+  } else if (@x.strength + @y.strength).is_near(
+    @posture.strength,
+    refit_drift * @posture.strength,
+  ) {
+    @narrow_looks_left -= 1
+  } else {
+    @narrow_looks_left = 0
+  }
+
+  @sighting(middle_phase(x.first.phase, x.second.phase, y.first.phase, y.second.phase))
+}
+
+fn is_clear(glimpse: Glimpse, brush: BrushId) -> Bool {
+  is_from(glimpse.first, brush)
+    and is_from(glimpse.second, brush)
+    and is_plausible(glimpse.estimate)
+}
+
+// Whether a brush in range could make this bell. The comparisons also refuse one that isn't finite.
+fn is_plausible(estimate: Estimate) -> Bool {
+  estimate.strength >= faintest_peak
+    and F64(board.coil_depth) < estimate.bell.height < 25_000.0
+    and estimate.bell.slope.abs() < 3.0
+}
+
+fn is_from(reading: Reading, brush: BrushId) -> Bool {
+  reading.signal >= faintest_reading and reading.brush == brush
+}
+
+// Whether a brush could have got from one estimate to the next, without going unseen.
+fn follows_from(before: Estimate, after: Estimate) -> Bool {
+  0 < after.time - before.time <= longest_gap
+    and after.peak.is_near(before.peak_at(after.time), largest_surprise)
+    and 0.5 * before.strength < after.strength < 2.0 * before.strength
+}
+
+fn with_new_velocity(before: Estimate, after: Estimate, gain: F64) -> Estimate {
+  surprise = after.peak - before.peak_at(after.time)
+  Estimate { ..after, velocity: before.velocity + gain * surprise / F64(after.time - before.time) }
+}
+
+// The tilt correction. The resonator is up the shaft from the tip, and the peak is between the two.
+fn posture_of(x: Estimate, y: Estimate) -> Posture {
+  (slope_x, slope_y) = (x.bell.slope, y.bell.slope)
+  rise = F64(board.tip_to_resonator) / (1.0 + slope_x * slope_x + slope_y * slope_y).sqrt()
+  Posture {
+    reach_x: x.bell.center - rise * slope_x - x.peak,
+    reach_y: y.bell.center - rise * slope_y - y.peak,
+    lift: 0.5 * (x.bell.height + y.bell.height) - rise - F64(board.coil_depth),
+    tilt: Tilt { x: degrees(slope_x), y: degrees(slope_y) },
+    strength: x.strength + y.strength,
+  }
+}
+
+fn degrees(slope: F64) -> Int { slope.atan().to_degrees().round().to_int_clamped(-90, 90) }
+
+fn Track.sighting(self, phase: Phase) -> Sighting {
+  // The columns were read first, so x is brought forward to the time of the rows.
+  time = @y.time
+  (x, y) = (@x.peak_at(time) + @posture.reach_x, @y.peak + @posture.reach_y)
+  overhang = max(max(-x, x - F64(board.width)), max(-y, y - F64(board.height)))
+  Sighting {
+    time,
+    brush: @brush,
+    position: Position {
+      x: (x + 0.5).to_int_clamped(0, board.width),
+      y: (y + 0.5).to_int_clamped(0, board.height),
+    },
+    clearance: max(@posture.lift, overhang).to_int_clamped(0),
+    tilt: @posture.tilt,
+    phase,
+  }
+}
+
+// The median of four, so that one bad reading can't put ink on the paper.
+fn middle_phase(a: Phase, b: Phase, c: Phase, d: Phase) -> Phase {
+  (max(min(a, b), min(c, d)) + min(max(a, b), max(c, d))) / 2
+}

@@ -1,0 +1,131 @@
+import ./simulator { Brush, Pose, Tablet }
+
+// Generated places are in tenths of a millimeter.
+type Across = Int where 0 <= it <= 2_800
+type Down = Int where 0 <= it <= 2_000
+type Lean = Int where -45 <= it <= 45
+type Loudness = Int where 4_500 <= it <= 7_500
+type Heading = Int where 0 <= it < 360
+
+data Grip { tilt_x: Lean, tilt_y: Lean, loudness: Loudness }
+
+fn Grip.at(self, x: F64, y: F64) -> Pose {
+  Pose {
+    x,
+    y,
+    tilt_x: F64(@tilt_x),
+    tilt_y: F64(@tilt_y),
+    brush: Brush { loudness: F64(@loudness) },
+  }
+}
+
+fn Tracker.step(edit self, edit tablet: Tablet) -> Sighting? {
+  with Coils = edit tablet { @next() }
+}
+
+// Plays the rest of the script, and expects the brush to be seen at every step. Returns the worst
+// errors of the position in micrometers, and of the tilt in degrees.
+fn worst_errors(edit tablet: Tablet) -> (F64, F64) {
+  var tracker = Tracker(), distance = 0.0, angle = 0.0
+  while tablet.time < tablet.script_end() - 400 {
+    seen = tracker.step(edit tablet) else panic("no brush at {tablet.time}")
+    truth = tablet.pose_at(seen.time) else panic("a brush that isn't there")
+    (x, y) = (F64(seen.position.x), F64(seen.position.y))
+    distance = max(distance, (x - truth.x * 1000.0).hypot(y - truth.y * 1000.0))
+    angle = max(angle, (F64(seen.tilt.x) - truth.tilt_x).abs())
+    angle = max(angle, (F64(seen.tilt.y) - truth.tilt_y).abs())
+  }
+
+  (distance, angle)
+}
+
+test "a still tip is placed anywhere, however it leans" (x: Across, y: Down, grip: Grip, seed: u8) {
+  var tablet = Tablet(seed)
+  tablet.place(grip.at(F64(x) / 10.0, F64(y) / 10.0))
+  tablet.hold(10ms)
+  (distance, angle) = worst_errors(edit tablet)
+  if 100 <= x <= 2_700 and 100 <= y <= 1_900 {
+    expect distance < 60.0 and angle < 1.0
+  } else {
+    expect distance < 1_000.0 and angle < 6.0
+  }
+}
+
+test "without noise, the corners are as exact as the middle" {
+  var tablet = Tablet(noise: 0.0)
+  leans = [-45, 0, 45]
+  tablet.place(
+    Grip { tilt_x: each(leans), tilt_y: each(leans), loudness: 6_000 }.at(
+      each(0.0, 1.5, 280.0),
+      each(0.0, 198.5, 200.0),
+    )
+  )
+  tablet.hold(5ms)
+  expect worst_errors(edit tablet).0 < 60.0
+}
+
+test "a brush at 2 m/s is found at once and followed" (heading: Heading, grip: Grip, seed: u8) {
+  angle = F64(heading).to_radians()
+  var tablet = Tablet(seed)
+  tablet.place(grip.at(140.0, 100.0))
+  tablet.move_to(grip.at(140.0 + 40.0 * angle.cos(), 100.0 + 40.0 * angle.sin()), 20ms)
+  expect worst_errors(edit tablet).0 < 250.0
+}
+
+test "the tip stays put while the handle swings over it" {
+  var tablet = Tablet()
+  tablet.place(Pose { x: 101.0, y: 99.0, tilt_x: -45.0, tilt_y: 20.0 })
+  tablet.move_to(Pose { x: 101.0, y: 99.0, tilt_x: 45.0, tilt_y: -20.0 }, 200ms)
+  (distance, angle) = worst_errors(edit tablet)
+  expect distance < 150.0 and angle < 2.5
+}
+
+test "a steady stroke costs four and a quarter readings a point" {
+  var tablet = Tablet(), tracker = Tracker()
+  tablet.place(Pose { x: 20.0, y: 20.0, tilt_x: 20.0 })
+  tablet.move_to(Pose { x: 200.0, y: 150.0, tilt_x: 20.0 }, 400ms)
+  _ = tracker.step(edit tablet)
+  start = tablet.reading_count
+  for _ in 0..1_600 { expect tracker.step(edit tablet) is not none }
+  expect tablet.reading_count - start == 6_800
+}
+
+test "the clearance tells how far the tip is above the paper, or past the edge" {
+  (pose, clearance) = each(
+    (Pose { x: 50.0, y: 50.0, tilt_y: 40.0 }, 0),
+    (Pose { x: 50.0, y: 50.0, lift: 3.0 }, 3_000),
+    (Pose { x: -1.5, y: 50.0 }, 1_500),
+    (Pose { x: 50.0, y: 201.5 }, 1_500),
+  )
+
+  var tablet = Tablet(noise: 0.0), tracker = Tracker()
+  tablet.place(pose)
+  expect tracker.step(edit tablet) is some(seen) and (seen.clearance - clearance).abs() < 50
+}
+
+type Mishap = vanishes | jumps | rises | is_swapped | goes_unwatched
+
+test "a loss is reported before the brush is seen again" {
+  pose = Pose { x: 50.0, y: 50.0 }
+  var tablet = Tablet(), tracker = Tracker()
+  tablet.place(pose)
+  for _ in 0..each(1, 2, 16) { expect tracker.step(edit tablet) is not none }
+
+  match each(Mishap.all) {
+    :vanishes => tablet.take_away()
+    :jumps => tablet.place(Pose { ..pose, x: each(20.0, 47.0, 53.0, 55.0, 60.0, 70.0, 250.0) })
+    :rises => tablet.place(Pose { ..pose, lift: 15.0 })
+    :is_swapped => tablet.place(Pose { ..pose, brush: Brush { id: 2 } })
+    :goes_unwatched => tablet.stall(5ms)
+  }
+
+  expect tracker.step(edit tablet) is none and not tracker.is_following()
+  tablet.place(pose)
+  expect tracker.step(edit tablet) is not none
+}
+
+test middle_phase {
+  600, 600, 600, 4095 => 600
+  0, 602, 604, 606    => 603
+  4095, 604, 0, 602   => 603
+}
