@@ -1,0 +1,99 @@
+// What one brush's phase means as pressure, and how that's measured.
+
+must not panic
+
+import ./board { BrushId, Phase }
+import ./tracker { Tracker }
+
+pub const full_pressure = 10_000
+
+// From nothing, up to the firm press that the brush was calibrated with.
+pub type Pressure = Int where 0 <= it <= full_pressure
+
+// The phases of one brush at rest, at the lightest touch that isn't yet ink, and pressed firmly.
+pub data Calibration { brush: BrushId, rest: Phase, threshold: Phase, full: Phase }
+  where rest <= threshold < full
+
+// The phases that a brush gave while it was held in one way.
+pub data Measurement { brush: BrushId, lowest: Phase, mean: Phase, highest: Phase }
+  where lowest <= mean <= highest
+
+pub type CalibrationError = no_brush | too_far | different_brushes | press_too_light
+
+CalibrationError is Shown {
+  fn text(self) -> Text {
+    match self {
+      :no_brush => "no brush stayed in range"
+      :too_far => "the brush is more than 3 mm from the paper"
+      :different_brushes => "the two measurements are of different brushes"
+      :press_too_light => "the press can't be told from the brush at rest"
+    }
+  }
+}
+
+const points_per_measurement = 256
+
+// Higher up, the phase is so noisy that the threshold would miss light touches.
+const highest_measurement = 3_000
+
+// Listens to a brush for about 55 ms.
+pub fn measure() -> Measurement fails CalibrationError {
+  var tracker = Tracker()
+  first = tracker.next() else fail :no_brush
+  var lowest = first.phase, highest = first.phase, total: Int = first.phase
+  for count in 1..points_per_measurement {
+    invariant lowest * count <= total <= highest * count
+
+    seen = tracker.next() else fail :no_brush
+    if seen.clearance > highest_measurement { fail :too_far }
+    lowest = min(lowest, seen.phase)
+    highest = max(highest, seen.phase)
+    total += seen.phase
+  }
+
+  Measurement { brush: first.brush, lowest, mean: total / points_per_measurement, highest }
+}
+
+// Calibrates a brush from a measurement just above the paper, and one of a firm press. The steadier
+// the brush is at rest, the lighter the touch that will count.
+pub fn Calibration.new(resting: Measurement, pressed: Measurement) -> Calibration
+    fails CalibrationError {
+  claim succeeds
+    == (resting.brush == pressed.brush
+      and pressed.lowest > 3 * resting.highest - 2 * resting.lowest + 1)
+
+  // Nothing that the brush did at rest would begin a stroke, or keep one going, and all of the
+  // press would.
+  claim if succeeds {
+    result.brush == resting.brush
+      and not result.begins_ink(resting.highest)
+      and not result.keeps_ink(resting.highest)
+      and result.begins_ink(pressed.lowest)
+  }
+
+  if resting.brush != pressed.brush { fail :different_brushes }
+
+  // The margin allows for rarer noise than a short measurement meets.
+  threshold = resting.highest + 2 * (resting.highest - resting.lowest) + 1
+  if pressed.lowest <= threshold { fail :press_too_light }
+  Calibration { brush: resting.brush, rest: resting.mean, threshold, full: pressed.mean }
+}
+
+pub fn Calibration.begins_ink(self, phase: Phase) -> Bool { phase > @threshold }
+
+// A stroke goes on down to half of the threshold, so that noise doesn't break a faint one into
+// dots.
+pub fn Calibration.keeps_ink(self, phase: Phase) -> Bool { phase > (@rest + @threshold) / 2 }
+
+pub fn Calibration.pressure(self, phase: Phase) -> Pressure {
+  claim (result == 0) == (phase <= @rest)
+  claim (result == full_pressure) == (phase >= @full)
+
+  (phase.clamp(@rest, @full) - @rest) * full_pressure / (@full - @rest)
+}
+
+pub proof fn pressing_harder_never_reads_lighter(brush: Calibration, light: Phase, hard: Phase) {
+  require light <= hard
+
+  claim brush.pressure(light) <= brush.pressure(hard)
+}

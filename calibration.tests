@@ -1,0 +1,46 @@
+import ./board { Coils }
+import ./simulator { Brush, Pose, Tablet }
+
+fn measured(pose: Pose?, seed: Int = 0) -> Measurement {
+  var tablet = Tablet(seed)
+  if pose is some(held) { tablet.place(held) }
+  with Coils = edit tablet { measure() }
+}
+
+test "each brush gets a threshold under one percent of its own range" (seed: u8) {
+  brush = each(Brush {}, Brush { id: 9, resting_phase: 1_500.0, pressed_phase: 3_900.0 })
+  resting = measured(Pose { x: 90.0, y: 61.0, lift: 0.5, brush }, seed)
+  pressed = measured(Pose { x: 90.0, y: 61.0, force: 1.0, brush }, seed)
+  found = Calibration(resting, pressed)
+  expect found.brush == brush.id
+  expect F64(found.rest).is_near(brush.resting_phase, 1.0)
+  expect F64(found.full).is_near(brush.pressed_phase, 1.0)
+  expect 0 < found.threshold - found.rest < (found.full - found.rest) / 100
+}
+
+test "a brush can't be measured unless it stays near the paper" {
+  expect measured(none) fails :no_brush
+  expect measured(Pose { x: 90.0, y: 60.0, lift: 5.0 }) fails :too_far
+
+  var tablet = Tablet()
+  tablet.place(Pose { x: 90.0, y: 60.0 })
+  tablet.hold(20ms)
+  tablet.place(Pose { x: 90.0, y: 60.0, brush: Brush { id: 2 } })
+  with Coils = edit tablet { expect measure() fails :no_brush }
+}
+
+test "the press has to be of the same brush, and clear of its noise" {
+  resting = Measurement { brush: 1, lowest: 598, mean: 600, highest: 603 }
+  pressed = Measurement { brush: 1, lowest: 615, mean: 700, highest: 800 }
+  expect Calibration(resting, pressed)
+    == Calibration { brush: 1, rest: 600, threshold: 614, full: 700 }
+  expect Calibration(resting, Measurement { ..pressed, lowest: 614 }) fails :press_too_light
+  expect Calibration(resting, Measurement { ..pressed, brush: 2 }) fails :different_brushes
+  expect Calibration(pressed, resting) fails :press_too_light
+}
+
+test "pressure is in proportion between rest and a full press" {
+  brush = Calibration { brush: 1, rest: 1_000, threshold: 1_010, full: 3_000 }
+  expect [0, 1_000, 1_011, 2_000, 3_000, 4_095].map(phase => Int(brush.pressure(phase)))
+    == [0, 0, 55, 5_000, 10_000, 10_000]
+}
