@@ -9,6 +9,7 @@ pub module
 pub const width = 280_000
 pub const height = 200_000
 pub const coil_pitch = 5_000
+pub const first_coil_place = -coil_pitch / 2
 pub const coil_depth = 2_000  // below the paper
 pub const tip_to_resonator = 5_000
 
@@ -24,15 +25,15 @@ pub type BrushId = u8
 // Pressing a brush detunes its resonator, which raises the phase. How far depends on the brush.
 pub type Phase = Int where 0 <= it <= 4095
 
-// A bank's first coil lies under one edge of the drawing area, and its last under the other.
-pub table Bank | last_coil: Int {
-  columns      | width / coil_pitch
-  rows         | height / coil_pitch
+// Each bank's first and last coils are half a pitch outside the drawing area, under the frame.
+pub table Bank | length: Int | last_coil: Int {
+  columns      | width       | width / coil_pitch + 1
+  rows         | height      | height / coil_pitch + 1
 }
 
 pub data Coil { bank: Bank, index: Int } where 0 <= index <= bank.last_coil
 
-pub fn Coil.place(self) -> F64 { F64(@index * coil_pitch) }
+pub fn Coil.place(self) -> F64 { F64(first_coil_place + @index * coil_pitch) }
 
 // The frame cuts into the first and last coil of each bank, so they hear less than the others.
 pub fn Coil.gain(self) -> F64 {

@@ -5,24 +5,24 @@ fn column(pose: Pose, index: Int) -> Reading {
 }
 
 test "an upright brush makes an even bell, which fades as it rises" {
-  pose = Pose { x: 50.0, y: 80.0 }
+  pose = Pose { x: 47.5, y: 80.0 }
   expect [9, 10, 11].map(index => Int(column(pose, index).signal)) == [3973, 6000, 3973]
   expect column(Pose { ..pose, lift: 7.0 }, 10).signal == 750
 }
 
 test "a tilted brush is heard more on the side that its tip points to" {
-  pose = Pose { x: 50.0, y: 80.0, tilt_x: 40.0 }
+  pose = Pose { x: 47.5, y: 80.0, tilt_x: 40.0 }
   expect column(pose, 7).signal > 0 and column(pose, 13).signal < 0
 }
 
 test "a coil at the edge hears less" {
-  expect column(Pose { x: 0.0, y: 80.0 }, 0).signal == 4500
-  expect column(Pose { x: 280.0, y: 80.0 }, 56).signal == 4500
+  expect column(Pose { x: -2.5, y: 80.0 }, 0).signal == 4500
+  expect column(Pose { x: 282.5, y: 80.0 }, 57).signal == 4500
 }
 
 test "the phase tells the force, on the brush's own scale" {
   brush = Brush { id: 7, resting_phase: 1000.0, pressed_phase: 2000.0 }
-  reading = column(Pose { x: 50.0, y: 80.0, force: 0.25, brush }, 10)
+  reading = column(Pose { x: 47.5, y: 80.0, force: 0.25, brush }, 10)
   expect reading.phase == 1250 and reading.brush == 7
 }
 

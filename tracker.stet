@@ -2,16 +2,17 @@
 
 must not panic
 
-import ./board { BrushId, Coils, Microseconds, Phase, Position, Reading }
+import ./board { Bank, BrushId, Coils, Microseconds, Phase, Position }
 import ./search
 import ./window { Estimate, Glimpse }
 
 // After this many microseconds unseen, the brush may have been lifted and put down again.
 pub const longest_gap = 5_000
 
-// The windows are wide this often, and whenever the signal's strength has changed by more than
-// refit_drift, which means that the brush has risen, sunk or tilted.
-const refit_interval = 16
+// The windows are wide after this many microseconds, which is at every 16th point, and whenever the
+// signal's strength has changed by more than refit_drift, which means that the brush has risen,
+// sunk or tilted.
+const refit_interval = 3_400
 const refit_drift = 0.02
 
 // The brush is lost if its bell is this faint, which is about 9 mm above the paper.
@@ -22,6 +23,10 @@ const faintest_reading = 100
 
 // The brush is lost if it's this far from where it was expected, since two coils can't place it.
 const largest_surprise = 2_500.0
+
+// The brush is lost if its peak is this far past an edge, where the coils hear only the bell's
+// tail.
+const farthest_peak = 3_500.0
 
 // In degrees. A positive tilt leans the handle toward larger x or y.
 pub data Tilt { x: Int, y: Int }
@@ -45,7 +50,7 @@ type Track {
   y: Estimate,
   posture: Posture,
   knows_velocity: Bool,
-  narrow_looks_left: Size,
+  next_refit: Int,
 }
 
 // What the last wide windows said about how the brush is held. The reach is from peak to tip.
@@ -72,7 +77,7 @@ fn acquire() -> Track? {
   now = Coils.now()
   x = window.look(:columns, window.near(found.column, now), is_wide: true)
   y = window.look(:rows, window.near(found.row, now), is_wide: true)
-  if not (is_plausible(x.estimate) and is_plausible(y.estimate)) { return none }
+  if not (is_plausible(x.estimate, :columns) and is_plausible(y.estimate, :rows)) { return none }
 
   // This window was placed roughly, so one of its coils may have heard almost nothing.
   brush = if x.first.signal > x.second.signal { x.first.brush } else { x.second.brush }
@@ -82,15 +87,18 @@ fn acquire() -> Track? {
     y: y.estimate,
     posture: posture_of(x.estimate, y.estimate),
     knows_velocity: false,
-    narrow_looks_left: 0,
+    next_refit: now,
   }
 }
 
 fn Track.follow(edit self) -> Sighting? {
-  is_wide = @narrow_looks_left == 0
+  now = Coils.now()
+  is_wide = now >= @next_refit
   x = window.look(:columns, @x, is_wide)
   y = window.look(:rows, @y, is_wide)
-  if not (is_clear(x, @brush) and is_clear(y, @brush)) { return none }
+  if not (is_from(x, @brush) and is_from(y, @brush)) { return none }
+  if not (is_plausible(x.estimate, :columns) and is_plausible(y.estimate, :rows)) { return none }
+  if not banks_agree(x.estimate, y.estimate) { return none }
   if not (follows_from(@x, x.estimate) and follows_from(@y, y.estimate)) { return none }
 
   velocity_gain = if @knows_velocity { 0.5 } else { 1.0 }
@@ -100,34 +108,36 @@ fn Track.follow(edit self) -> Sighting? {
 
   if is_wide {
     @posture = posture_of(@x, @y)
-    @narrow_looks_left = refit_interval - 1
-  } else if (@x.strength + @y.strength).is_near(
+    @next_refit = now + refit_interval
+  } else if not (@x.strength + @y.strength).is_near(
     @posture.strength,
     refit_drift * @posture.strength,
   ) {
-    @narrow_looks_left -= 1
-  } else {
-    @narrow_looks_left = 0
+    @next_refit = now
   }
 
   @sighting(middle_phase(x.first.phase, x.second.phase, y.first.phase, y.second.phase))
 }
 
-fn is_clear(glimpse: Glimpse, brush: BrushId) -> Bool {
-  is_from(glimpse.first, brush)
-    and is_from(glimpse.second, brush)
-    and is_plausible(glimpse.estimate)
-}
-
 // Whether a brush in range could make this bell. The comparisons also refuse one that isn't finite.
-fn is_plausible(estimate: Estimate) -> Bool {
-  estimate.strength >= faintest_peak
+fn is_plausible(estimate: Estimate, bank: Bank) -> Bool {
+  -farthest_peak < estimate.peak < F64(bank.length) + farthest_peak
+    and estimate.strength >= faintest_peak
     and F64(board.coil_depth) < estimate.bell.height < 25_000.0
     and estimate.bell.slope.abs() < 3.0
 }
 
-fn is_from(reading: Reading, brush: BrushId) -> Bool {
-  reading.signal >= faintest_reading and reading.brush == brush
+// Both banks hear the same resonator, so their bells have the same scale. A bank that hears only
+// the tail of a brush beyond the edge can mistake it for a fainter brush that's nearer, and this
+// shows it.
+fn banks_agree(x: Estimate, y: Estimate) -> Bool {
+  x.bell.scale.is_near(y.bell.scale, 0.15 * y.bell.scale)
+}
+
+fn is_from(glimpse: Glimpse, brush: BrushId) -> Bool {
+  [glimpse.first, glimpse.second].all(
+    heard => heard.signal >= faintest_reading and heard.brush == brush
+  )
 }
 
 // Whether a brush could have got from one estimate to the next, without going unseen.

@@ -44,11 +44,8 @@ test "a still tip is placed anywhere, however it leans" (x: Across, y: Down, gri
   tablet.place(grip.at(F64(x) / 10.0, F64(y) / 10.0))
   tablet.hold(10ms)
   (distance, angle) = worst_errors(edit tablet)
-  if 100 <= x <= 2_700 and 100 <= y <= 1_900 {
-    expect distance < 60.0 and angle < 1.0
-  } else {
-    expect distance < 1_000.0 and angle < 6.0
-  }
+  expect distance < 100.0 and angle < 1.5
+  if 100 <= x <= 2_700 and 100 <= y <= 1_900 { expect distance < 60.0 and angle < 1.0 }
 }
 
 test "without noise, the corners are as exact as the middle" {

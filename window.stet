@@ -26,12 +26,13 @@ pub fn Estimate.peak_at(self, time: Microseconds) -> F64 { @peak + @velocity * F
 // Takes two readings, or four if the window is wide. The velocity is passed on unchanged.
 pub fn look(bank: Bank, known: Estimate, is_wide: Bool) -> Glimpse {
   // The new estimate is for the moment halfway between the two inner readings.
-  lead = if is_wide { 3 * board.reading_time / 2 } else { board.reading_time / 2 }
+  lead = if is_wide { 5 * board.reading_time / 2 } else { board.reading_time / 2 }
   time = min(Coils.now() + lead, board.end_of_time)
   expected = known.peak_at(time)
 
   // Near an edge, the window stops moving and the brush goes on.
-  left = (expected / F64(board.coil_pitch)).to_int_clamped(0, bank.last_coil - 1)
+  pitches = (expected - F64(board.first_coil_place)) / F64(board.coil_pitch)
+  left = pitches.to_int_clamped(0, bank.last_coil - 1)
   (first_coil, second_coil) = (Coil { bank, index: left }, Coil { bank, index: left + 1 })
 
   // The brush moves between readings, which is the same as the coils moving the other way.
@@ -39,14 +40,16 @@ pub fn look(bank: Bank, known: Estimate, is_wide: Bool) -> Glimpse {
 
   if is_wide {
     (low_coil, high_coil) = outer_coils(bank, left)
-    opening = Coils.listen(low_coil)
+
+    // The inner coils come last. If the brush vanishes partway through, they show it, where an
+    // outer coil that fell silent would only look like a tilt.
+    (low, high) = (Coils.listen(low_coil), Coils.listen(high_coil))
     (first, second) = (Coils.listen(first_coil), Coils.listen(second_coil))
-    closing = Coils.listen(high_coil)
     fitted = bell.fit(
       sample(first_coil, first, 0.5 * drift),
       sample(second_coil, second, -0.5 * drift),
-      sample(low_coil, opening, 1.5 * drift),
-      sample(high_coil, closing, -1.5 * drift),
+      sample(low_coil, low, 2.5 * drift),
+      sample(high_coil, high, 1.5 * drift),
     )
 
     return Glimpse { estimate: known.updated(time, fitted), first, second }

@@ -10,10 +10,10 @@ fn is_upright_at(found: Estimate, x: F64) -> Bool {
 test "a wide window finds the bell at every column, with four readings" {
   for index in 0..=Bank.columns.last_coil {
     var tablet = Tablet(noise: 0.0)
-    tablet.place(Pose { x: F64(index * 5), y: 100.0 })
+    tablet.place(Pose { x: F64(index * 5) - 2.5, y: 100.0 })
     start = near(Coil { bank: :columns, index }, 0)
     found = with Coils = edit tablet { look(:columns, start, is_wide: true) }
-    expect is_upright_at(found.estimate, F64(index * 5_000))
+    expect is_upright_at(found.estimate, F64(index * 5_000 - 2_500))
     expect tablet.reading_count == 4
   }
 }
@@ -24,7 +24,7 @@ test "both windows allow for the brush moving between their readings" {
   tablet.move_to(Pose { x: 130.0, y: 100.0 }, 10ms)
   start = Estimate { ..near(Coil { bank: :columns, index: 20 }, 0), velocity: 3.0 }
   wide = (with Coils = edit tablet { look(:columns, start, is_wide: true) }).estimate
-  expect wide.time == 75 and is_upright_at(wide, 100_225.0)
+  expect wide.time == 125 and is_upright_at(wide, 100_375.0)
 
   tablet.stall(2ms)
   narrow = (with Coils = edit tablet { look(:columns, wide, is_wide: false) }).estimate

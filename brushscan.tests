@@ -1,0 +1,180 @@
+import ./board { Coils }
+import ./simulator { Brush, Pose, Tablet }
+
+data Stroke { points: List<Point>, ending: Ending }
+
+const soft = Brush { id: 1 }
+const stiff = Brush { id: 2, resting_phase: 1_400.0, pressed_phase: 3_900.0, loudness: 4_500.0 }
+
+fn measured(pose: Pose) -> Measurement {
+  var tablet = Tablet()
+  tablet.place(pose)
+  with Coils = edit tablet { measure() }
+}
+
+fn calibrated_driver() -> Driver {
+  var driver = Driver()
+  for brush in [soft, stiff] {
+    resting = measured(Pose { x: 141.0, y: 98.0, lift: 0.5, brush })
+    driver.calibrate(Calibration(resting, measured(Pose { x: 141.0, y: 98.0, force: 1.0, brush })))
+  }
+
+  driver
+}
+
+// Plays the script to its end, with a pause after each poll.
+fn play(edit tablet: Tablet, pause: Duration = 0s) -> List<Stroke> {
+  var driver = calibrated_driver(), events = List<Event>()
+  while tablet.is_playing() {
+    events.push(with Coils = edit tablet { driver.poll() })
+    tablet.stall(pause)
+  }
+
+  if driver.stop() is some(end) { events.push(end) }
+  expect driver.stop() is none
+  strokes_in(events)
+}
+
+// Gathers the strokes, and expects each to begin once and end once.
+fn strokes_in(events: [Event]) -> List<Stroke> {
+  var strokes = List<Stroke>(), points = List<Point>()
+  for event in events {
+    expect points.is_empty() != (event is :draw(_) | :end(_))
+    match event {
+      :begin(point) | :draw(point) => points.push(point)
+      :end(ending) => strokes.push(Stroke { points: replace(edit points, []), ending })
+      :no_brush | :hover(_) | :uncalibrated(_) => {}
+    }
+  }
+
+  expect points.is_empty()
+  strokes
+}
+
+fn endings(strokes: [Stroke]) -> List<Ending> { strokes.map(stroke => stroke.ending) }
+
+// How far a point is from where the tip really was, in millimeters.
+fn miss(tablet: Tablet, point: Point) -> F64 {
+  truth = tablet.pose_at(point.time) else panic("ink with no brush")
+  (F64(point.position.x) / 1000.0 - truth.x).hypot(F64(point.position.y) / 1000.0 - truth.y)
+}
+
+test "a brush lands, draws a line with growing pressure, and lifts" {
+  start = Pose { x: 60.0, y: 80.0, tilt_x: 25.0, tilt_y: -15.0, brush: each(soft, stiff) }
+  var tablet = Tablet()
+  tablet.place(Pose { ..start, lift: 20.0 })
+  tablet.move_to(start, 100ms)
+  tablet.move_to(Pose { ..start, x: 100.0, force: 0.8 }, 200ms)
+  tablet.move_to(Pose { ..start, x: 102.0 }, 20ms)
+  tablet.move_to(Pose { ..start, x: 110.0, lift: 20.0 }, 100ms)
+
+  [stroke] = play(edit tablet) else panic("not one stroke")
+  expect stroke.ending == :lifted and stroke.points.size > 950
+  for point in stroke.points {
+    force = tablet.pose_at(point.time)?.force else panic("ink with no brush")
+    expect force > 0.0 and F64(point.pressure).is_near(force * 10_000.0, 60.0)
+    expect miss(tablet, point) < 0.1 and point.brush == start.brush.id
+  }
+}
+
+test "a touch of one percent is one unbroken stroke" (seed: u8) {
+  start = Pose { x: 60.0, y: 80.0, force: 0.01, brush: each(soft, stiff) }
+  var tablet = Tablet(seed)
+  tablet.place(start)
+  tablet.move_to(Pose { ..start, x: 75.0 }, 50ms)
+  [stroke] = play(edit tablet) else panic("not one stroke")
+  expect stroke.points[0].time < 2_200 and stroke.ending == :stopped
+}
+
+test "a brush that isn't pressed leaves no ink, at any height" {
+  start = Pose { x: 0.0, y: 0.0, tilt_x: each(0.0, 40.0), brush: each(soft, stiff) }
+  var tablet = Tablet()
+  tablet.place(start)
+  tablet.move_to(Pose { ..start, x: 140.0, y: 100.0, lift: 1.2 }, 1s)
+  tablet.move_to(Pose { ..start, x: 280.0, y: 200.0, lift: 15.0 }, 1s)
+  expect play(edit tablet).is_empty()
+}
+
+type Heading = Int where 0 <= it < 360
+
+test "a flick that dives in and touches for 5 ms is caught" (heading: Heading, seed: u8) {
+  (dx, dy) = (F64(heading).to_radians().cos(), F64(heading).to_radians().sin())
+  pose = Pose { x: 140.0, y: 100.0, tilt_x: 30.0 * dx, tilt_y: 30.0 * dy, brush: each(soft, stiff) }
+
+  // It travels at 2 m/s, and sinks and rises at 0.75 m/s.
+  var tablet = Tablet(seed)
+  tablet.place(Pose { ..pose, x: 140.0 - 45.0 * dx, y: 100.0 - 45.0 * dy, lift: 15.0 })
+  tablet.move_to(Pose { ..pose, x: 140.0 - 5.0 * dx, y: 100.0 - 5.0 * dy }, 20ms)
+  tablet.move_to(Pose { ..pose, force: 0.1 }, 2500us)
+  tablet.move_to(Pose { ..pose, x: 140.0 + 5.0 * dx, y: 100.0 + 5.0 * dy }, 2500us)
+  tablet.move_to(Pose { ..pose, x: 140.0 + 45.0 * dx, y: 100.0 + 45.0 * dy, lift: 15.0 }, 20ms)
+
+  [stroke] = play(edit tablet) else panic("not one stroke")
+  expect stroke.ending == :lifted and stroke.points.size >= 18
+  for point in stroke.points { expect miss(tablet, point) < 0.25 }
+}
+
+test "no line joins a lost brush to where it's found, whenever and wherever that is" {
+  var tablet = Tablet()
+  tablet.place(Pose { x: 50.0, y: 50.0, force: 0.5 })
+  tablet.hold(5ms + each(0..12) * 50us)
+  if each(false, true) {
+    tablet.take_away()
+    tablet.hold(1ms)
+  }
+
+  tablet.place(Pose { x: each(45.0, 56.0, 70.0, 250.0), y: 50.0, force: 0.5 })
+  tablet.hold(10ms)
+  strokes = play(edit tablet)
+  expect endings(strokes) == [:lost, :stopped]
+  for stroke in strokes {
+    expect stroke.points.all(
+      point => (point.position.x - stroke.points[0].position.x).abs() < 2_000
+    )
+  }
+}
+
+test "a stroke that runs off the edge ends there, and doesn't follow the brush along it" {
+  pose = Pose { x: 270.0, y: 50.0, force: 0.5, tilt_x: each(-30.0, 0.0, 30.0) }
+  var tablet = Tablet()
+  tablet.place(pose)
+  tablet.move_to(Pose { ..pose, x: each(283.0, 290.0, 330.0) }, 100ms)
+  tablet.move_to(Pose { ..pose, x: 284.0, y: 150.0 }, 200ms)
+  tablet.move_to(Pose { ..pose, y: 150.0 }, 100ms)
+  [out, back] = play(edit tablet) else panic("not two strokes")
+  expect out.points.last()?.position.x == board.width and back.points[0].position.x == board.width
+  expect out.points.all(point => point.position.y < 50_100)
+  expect back.points.all(point => point.position.y > 149_900)
+}
+
+test "a busy computer may poll every 4 ms, but a longer gap breaks the stroke" {
+  var tablet = Tablet()
+  tablet.place(Pose { x: 50.0, y: 50.0, force: 0.5 })
+  tablet.move_to(Pose { x: 150.0, y: 50.0, force: 0.5 }, 100ms)
+  var slower = copy tablet
+  expect endings(play(edit tablet, 4ms)) == [:stopped]
+  expect play(edit slower, 6ms).all(stroke => stroke.points.size == 1)
+}
+
+test "a brush that's pressed on the frame leaves no ink" {
+  (beyond, tilt) = (each(2.0, 3.0, 4.0, 6.0, 10.0), each(0.0, 30.0, 45.0))
+  pose = Pose { x: 280.0 + beyond, y: 0.0, force: 0.5, tilt_x: tilt, brush: stiff }
+  var tablet = Tablet()
+  tablet.place(pose)
+  tablet.move_to(Pose { ..pose, y: 200.0 + beyond, tilt_y: tilt }, 1s)
+  tablet.hold(200ms)
+  expect play(edit tablet).is_empty()
+}
+
+test "a brush that vanishes partway through a window leaves no spur" {
+  var tablet = Tablet()
+  tablet.place(Pose { x: 51.0, y: 52.0, force: 0.5, tilt_x: 20.0 })
+  tablet.hold(4500us + each(0..24) * 50us)
+  tablet.take_away()
+  tablet.hold(2ms)
+  [stroke] = play(edit tablet) else panic("not one stroke")
+  expect stroke.ending == :lost
+  for point in stroke.points {
+    expect (point.position.x - 51_000).abs() < 60 and (point.position.y - 52_000).abs() < 60
+  }
+}
