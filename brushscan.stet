@@ -7,7 +7,7 @@ pub module
 
 must not panic
 
-import ./board { BrushId }
+import ./board { BrushId, Position }
 import ./calibration
 import ./ink { Inker }
 import ./tracker { Tracker }
@@ -28,24 +28,111 @@ pub const full_pressure = calibration.full_pressure
 pub unique type Driver { tracker: Tracker, inker: Inker }
 
 // No brush inks until it has been calibrated.
-pub fn Driver.new() -> Driver { Driver { tracker: Tracker(), inker: Inker() } }
+pub fn Driver.new() -> Driver {
+  claim not result.is_drawing()
+  claim every brush: BrushId { result.calibration_of(brush) is none }
+
+  Driver { tracker: Tracker(), inker: Inker() }
+}
 
 // Listens for about 55 ms to a brush that's within 3 mm of the paper. Measure it once at rest and
 // once pressed firmly, and give the two to Calibration.new.
 pub fn measure() -> Measurement fails CalibrationError uses board.Coils { calibration.measure() }
 
 // Replaces any earlier calibration of the same brush, from the next poll on.
-pub fn Driver.calibrate(edit self, calibration: Calibration) { @inker.calibrate(calibration) }
+pub fn Driver.calibrate(edit self, calibration: Calibration) {
+  claim @calibration_of(calibration.brush) == calibration
+  claim every brush: BrushId {
+    brush == calibration.brush or @calibration_of(brush) == (old self).calibration_of(brush)
+  }
+
+  claim @last_point() == (old self).last_point()
+
+  @inker.calibrate(calibration)
+}
 
 pub fn Driver.calibration_of(self, brush: BrushId) -> Calibration? { @inker.calibrations[brush] }
 
 // Call this at least every 5 ms. After a longer gap, the brush counts as lost.
-pub fn Driver.poll(edit self) -> Event uses board.Coils { @inker.next(@tracker.next()) }
+pub fn Driver.poll(edit self) -> Event uses board.Coils {
+  spec before = (old self).last_point()
+
+  claim Tracker.next.calls.size == 1
+
+  // Ink begins exactly when a brush at the paper passes its own threshold.
+  claim every Tracker.next(_) returned sighting {
+    (result is :begin(_))
+      == (before is none
+        and sighting is some(seen)
+        and seen.clearance <= 1_000
+        and @calibration_of(seen.brush) is some(brush)
+        and seen.phase > brush.threshold)
+  }
+
+  // It goes on exactly while that brush stays within a hand's reach and above half its threshold.
+  claim every Tracker.next(_) returned sighting {
+    (result is :draw(_))
+      == (before is some(last)
+        and sighting is some(seen)
+        and seen.clearance <= 2_000
+        and is_within_reach(last, seen.brush, seen.time, seen.position)
+        and @calibration_of(seen.brush) is some(brush)
+        and 2 * seen.phase > brush.rest + brush.threshold)
+  }
+
+  // A point is where the brush was seen, with that brush's pressure, which is never zero.
+  claim every Tracker.next(_) returned sighting {
+    if point_in(result) is some(point) {
+      sighting is some(seen)
+        and @calibration_of(seen.brush) is some(brush)
+        and (point.time, point.brush, point.position, point.tilt)
+          == (seen.time, seen.brush, seen.position, seen.tilt)
+        and point.pressure == brush.pressure(seen.phase)
+        and point.pressure > 0
+    }
+  }
+
+  // An open stroke can only go on or end, and nothing else can.
+  claim (result is :draw(_) | :end(_)) == (before is not none)
+  claim @last_point() == point_in(result)
+
+  // A brush that's lost ends its stroke, so no stroke is open during a search.
+  claim if before is not none and not @is_following() { result == :end(:lost) }
+  claim if @is_drawing() { @is_following() }
+
+  claim every brush: BrushId { @calibration_of(brush) == (old self).calibration_of(brush) }
+
+  @inker.next(@tracker.next())
+}
 
 // Returns the end of the stroke that's being drawn, if there is one. Call it after the last poll.
-pub fn Driver.stop(edit self) -> Event? { @inker.stop() }
+pub fn Driver.stop(edit self) -> Event? {
+  claim result == if (old self).is_drawing() { some(Event.end(:stopped)) } else { none }
+  claim not @is_drawing()
+  claim every brush: BrushId { @calibration_of(brush) == (old self).calibration_of(brush) }
 
-pub fn Driver.is_drawing(self) -> Bool { @inker.last_point is not none }
+  @inker.stop()
+}
+
+// The latest point of the stroke that's being drawn, if there is one.
+pub fn Driver.last_point(self) -> Point? { @inker.last_point }
+
+pub fn Driver.is_drawing(self) -> Bool { @last_point() is not none }
 
 // Whether the driver knows where the brush is. If it doesn't, the next poll searches for it.
 pub fn Driver.is_following(self) -> Bool { @tracker.is_following() }
+
+pub spec fn point_in(event: Event) -> Point? {
+  match event {
+    :begin(point) | :draw(point) => point
+    else => none
+  }
+}
+
+// The same brush, at most 5 ms later, and no farther than 1 mm plus what 5 m/s would cover.
+pub spec fn is_within_reach(last: Point, brush: BrushId, time: Int, position: Position) -> Bool {
+  elapsed = time - last.time
+  reach = 1_000 + 5 * elapsed
+  (dx, dy) = (position.x - last.position.x, position.y - last.position.y)
+  brush == last.brush and 0 < elapsed <= 5_000 and dx * dx + dy * dy <= reach * reach
+}

@@ -1,0 +1,44 @@
+// This file is only here for its proofs, which are about a whole session and not one call. They
+// hold whatever the coils report.
+import ./brushscan { Calibration, Driver, Event, is_within_reach, point_in }
+
+pub type Call = poll | stop | calibrate(Calibration)
+
+// Returns the events from any series of calls on a new driver, which is stopped at the end.
+pub fn session(calls: [Call]) -> List<Event> {
+  // Every stroke ends exactly once: a draw or an end comes after each point and nowhere else.
+  claim every i in 0..=result.size { is_open_at(result, i) == goes_on_at(result, i) }
+
+  // No line crosses a gap in time or space, or joins two brushes.
+  claim every i in 1..result.size { is_short_line(result[i - 1], result[i]) }
+
+  var driver = Driver(), events = List<Event>()
+  for call in calls {
+    invariant driver.last_point()
+      == if events.is_empty() { none } else { point_in(events[events.size - 1]) }
+    invariant every i in 0..events.size { is_open_at(events, i) == goes_on_at(events, i) }
+    invariant every i in 1..events.size { is_short_line(events[i - 1], events[i]) }
+
+    match call {
+      :poll => events.push(driver.poll())
+      :stop => if driver.stop() is some(end) { events.push(end) }
+      :calibrate(calibration) => driver.calibrate(calibration)
+    }
+  }
+
+  if driver.stop() is some(end) { events.push(end) }
+  events
+}
+
+spec fn is_open_at(events: [Event], i: Int) -> Bool {
+  0 < i <= events.size and events[i - 1] is :begin(_) | :draw(_)
+}
+
+spec fn goes_on_at(events: [Event], i: Int) -> Bool {
+  0 <= i < events.size and events[i] is :draw(_) | :end(_)
+}
+
+spec fn is_short_line(earlier: Event, later: Event) -> Bool {
+  :draw(to) = later else return true
+  point_in(earlier) is some(from) and is_within_reach(from, to.brush, to.time, to.position)
+}
