@@ -7,7 +7,7 @@ pub module
 
 must not panic
 
-import ./board { BrushId, Position }
+import ./board { BrushId, Coils, Position }
 import ./calibration
 import ./ink { Inker }
 import ./tracker { Tracker }
@@ -37,7 +37,7 @@ pub fn Driver.new() -> Driver {
 
 // Listens for about 55 ms to a brush that's within 3 mm of the paper. Measure it once at rest and
 // once pressed firmly, and give the two to Calibration.new.
-pub fn measure() -> Measurement fails CalibrationError uses board.Coils { calibration.measure() }
+pub fn measure() -> Measurement fails CalibrationError uses Coils { calibration.measure() }
 
 // Replaces any earlier calibration of the same brush, from the next poll on.
 pub fn Driver.calibrate(edit self, calibration: Calibration) {
@@ -54,8 +54,13 @@ pub fn Driver.calibrate(edit self, calibration: Calibration) {
 pub fn Driver.calibration_of(self, brush: BrushId) -> Calibration? { @inker.calibrations[brush] }
 
 // Call this at least every 5 ms. After a longer gap, the brush counts as lost.
-pub fn Driver.poll(edit self) -> Event uses board.Coils {
+pub fn Driver.poll(edit self) -> Event uses Coils {
   spec before = (old self).last_point()
+
+  // Whatever the coils report, a poll is short.
+  claim Coils.listen.calls.size <= if (old self).is_following() { 8 } else { 42 }
+  claim never panics
+  claim terminates
 
   claim Tracker.next.calls.size == 1
 

@@ -178,3 +178,35 @@ test "a brush that vanishes partway through a window leaves no spur" {
     expect (point.position.x - 51_000).abs() < 60 and (point.position.y - 52_000).abs() < 60
   }
 }
+
+// A tablet that's damaged now and then: a reading is replaced, or the clock jumps either way.
+type Fault = reading(board.Reading) | clock(board.Microseconds)
+type Faulty { tablet: Tablet, fault: Fault? = none }
+
+Faulty is Coils {
+  fn now(self) -> board.Microseconds {
+    if @fault is some(:clock(time)) { time } else { @tablet.time }
+  }
+
+  fn listen(edit self, coil: board.Coil) -> board.Reading {
+    real = with Coils = edit @tablet { Coils.listen(coil) }
+    if @fault is some(:reading(bad)) and coil.bank == :rows and coil.index == 11 {
+      bad
+    } else {
+      real
+    }
+  }
+}
+
+test "a bad coil or clock may break a stroke, but the driver recovers" (faults: List<Fault?>) {
+  var faulty = Faulty { tablet: Tablet() }, driver = calibrated_driver(), events = List<Event>()
+  faulty.tablet.place(Pose { x: 51.0, y: 51.0, force: 0.5 })
+  for fault in faults + List.filled(40, none) {
+    faulty.fault = fault
+    events.push(with Coils = edit faulty { driver.poll() })
+  }
+
+  last = driver.last_point() else panic("the driver didn't recover")
+  expect miss(faulty.tablet, last) < 0.06
+  expect driver.stop() is some(end) and not strokes_in(events + [end]).is_empty()
+}

@@ -16,6 +16,8 @@ data Heard { coil: Coil, signal: F64 }
 
 // Returns the loudest column and row. It takes 6 readings if there's no brush, and 26 at most.
 pub fn find_brush() -> Found? {
+  claim Coils.listen.calls.size <= 26
+
   // The rows come first because there are fewer. Both sweeps come before either is narrowed down,
   // so that a quick brush has less time to move away from the answer.
   row = try sweep(:rows)
@@ -24,6 +26,8 @@ pub fn find_brush() -> Found? {
 }
 
 fn sweep(bank: Bank) -> Heard? {
+  claim Coils.listen.calls.size <= 1 + bank.last_coil / stride
+
   var loudest = hear(Coil { bank, index: 0 })
   for step in 1..=bank.last_coil / stride { loudest = louder(loudest, step * stride) }
 
@@ -35,6 +39,8 @@ fn sweep(bank: Bank) -> Heard? {
 fn narrow_down(start: Heard) -> Coil { climb(climb(climb(start, 4), 2), 1).coil }
 
 fn climb(from: Heard, step: u8) -> Heard {
+  claim Coils.listen.calls.size <= 2
+
   before = louder(from, from.coil.index - step)
   if before.coil != from.coil { before } else { louder(from, from.coil.index + step) }
 }

@@ -73,6 +73,8 @@ pub fn Tracker.next(edit self) -> Sighting? {
 // Takes a first look at a brush. Nothing is reported until a second look has confirmed it, and has
 // shown how fast it's moving.
 fn acquire() -> Track? {
+  claim Coils.listen.calls.size <= 34
+
   found = try search.find_brush()
   now = Coils.now()
   x = window.look(:columns, window.near(found.column, now), is_wide: true)
@@ -92,6 +94,8 @@ fn acquire() -> Track? {
 }
 
 fn Track.follow(edit self) -> Sighting? {
+  claim Coils.listen.calls.size <= 8
+
   now = Coils.now()
   is_wide = now >= @next_refit
   x = window.look(:columns, @x, is_wide)

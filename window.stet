@@ -25,6 +25,8 @@ pub fn Estimate.peak_at(self, time: Microseconds) -> F64 { @peak + @velocity * F
 
 // Takes two readings, or four if the window is wide. The velocity is passed on unchanged.
 pub fn look(bank: Bank, known: Estimate, is_wide: Bool) -> Glimpse {
+  claim Coils.listen.calls.size == if is_wide { 4 } else { 2 }
+
   // The new estimate is for the moment halfway between the two inner readings.
   lead = if is_wide { 5 * board.reading_time / 2 } else { board.reading_time / 2 }
   time = min(Coils.now() + lead, board.end_of_time)
