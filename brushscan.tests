@@ -210,3 +210,13 @@ test "a bad coil or clock may break a stroke, but the driver recovers" (faults: 
   expect miss(faulty.tablet, last) < 0.06
   expect driver.stop() is some(end) and not strokes_in(events + [end]).is_empty()
 }
+
+test "a leaning brush that stops dead at the edge keeps its stroke" {
+  pose = Pose { x: 100.0, y: 0.0, force: 0.5, tilt_x: 27.0, tilt_y: -45.0 }
+  travel = 10ms + each(0..68) * 50us
+  var tablet = Tablet()
+  tablet.place(Pose { ..pose, y: 2.0 * F64(travel.micros()) / 1000.0 })
+  tablet.move_to(pose, travel)
+  tablet.hold(5ms)
+  expect endings(play(edit tablet)) == [:stopped]
+}

@@ -49,7 +49,7 @@ type Track {
   x: Estimate,
   y: Estimate,
   posture: Posture,
-  knows_velocity: Bool,
+  is_confirmed: Bool,
   next_refit: Int,
 }
 
@@ -88,7 +88,7 @@ fn acquire() -> Track? {
     x: x.estimate,
     y: y.estimate,
     posture: posture_of(x.estimate, y.estimate),
-    knows_velocity: false,
+    is_confirmed: false,
     next_refit: now,
   }
 }
@@ -102,13 +102,13 @@ fn Track.follow(edit self) -> Sighting? {
   y = window.look(:rows, @y, is_wide)
   if not (is_from(x, @brush) and is_from(y, @brush)) { return none }
   if not (is_plausible(x.estimate, :columns) and is_plausible(y.estimate, :rows)) { return none }
-  if not banks_agree(x.estimate, y.estimate) { return none }
+  if not (@is_confirmed or banks_agree(x.estimate, y.estimate)) { return none }
   if not (follows_from(@x, x.estimate) and follows_from(@y, y.estimate)) { return none }
 
-  velocity_gain = if @knows_velocity { 0.5 } else { 1.0 }
+  velocity_gain = if @is_confirmed { 0.5 } else { 1.0 }
   @x = with_new_velocity(@x, x.estimate, velocity_gain)
   @y = with_new_velocity(@y, y.estimate, velocity_gain)
-  @knows_velocity = true
+  @is_confirmed = true
 
   if is_wide {
     @posture = posture_of(@x, @y)
@@ -131,9 +131,10 @@ fn is_plausible(estimate: Estimate, bank: Bank) -> Bool {
     and estimate.bell.slope.abs() < 3.0
 }
 
-// Both banks hear the same resonator, so their bells have the same scale. A bank that hears only
-// the tail of a brush beyond the edge can mistake it for a fainter brush that's nearer, and this
-// shows it.
+// Both banks hear the same resonator, so their bells have the same scale. A search that hears only
+// the tail of a brush beyond the edge can take it for a fainter one on the paper, and this shows
+// it. It isn't asked of a brush that's being followed, since a jolt at the edge would break the
+// stroke.
 fn banks_agree(x: Estimate, y: Estimate) -> Bool {
   x.bell.scale.is_near(y.bell.scale, 0.15 * y.bell.scale)
 }
