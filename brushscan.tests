@@ -220,3 +220,15 @@ test "a leaning brush that stops dead at the edge keeps its stroke" {
   tablet.hold(5ms)
   expect endings(play(edit tablet)) == [:stopped]
 }
+
+test "a brush calibrated where it's steadiest doesn't ink where it's noisiest" (seed: u8) {
+  brush = Brush { loudness: 7_500.0 }
+  leaning = Pose { x: 141.0, y: 101.0, tilt_x: 45.0, tilt_y: 45.0, brush }
+  calibration = Calibration(measured(leaning), measured(Pose { ..leaning, force: 1.0 }))
+
+  // The margin over the noisiest phase leaves room for an hour of hovering, and not only for 55 ms.
+  var tablet = Tablet(seed)
+  tablet.place(Pose { x: 140.0, y: 100.0, lift: 1.0, brush })
+  hovering = with Coils = edit tablet { measure() }
+  expect hovering.highest + 3 < calibration.threshold
+}

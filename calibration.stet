@@ -36,6 +36,9 @@ const points_per_measurement = 256
 // Higher up, the phase is so noisy that the threshold would miss light touches.
 const highest_measurement = 3_000
 
+// A brush that's measured leaning has a steadier phase than it will have upright in the air.
+const least_margin = 8
+
 // Listens to a brush for about 55 ms.
 pub fn measure() -> Measurement fails CalibrationError {
   var tracker = Tracker()
@@ -60,7 +63,7 @@ pub fn Calibration.new(resting: Measurement, pressed: Measurement) -> Calibratio
     fails CalibrationError {
   claim succeeds
     == (resting.brush == pressed.brush
-      and pressed.lowest > 3 * resting.highest - 2 * resting.lowest + 1)
+      and pressed.lowest > resting.highest + max(2 * (resting.highest - resting.lowest), 8))
 
   // Nothing that the brush did at rest would begin a stroke, or keep one going, and all of the
   // press would.
@@ -74,7 +77,7 @@ pub fn Calibration.new(resting: Measurement, pressed: Measurement) -> Calibratio
   if resting.brush != pressed.brush { fail :different_brushes }
 
   // The margin allows for rarer noise than a short measurement meets.
-  threshold = resting.highest + 2 * (resting.highest - resting.lowest) + 1
+  threshold = resting.highest + max(2 * (resting.highest - resting.lowest), least_margin)
   if pressed.lowest <= threshold { fail :press_too_light }
   Calibration { brush: resting.brush, rest: resting.mean, threshold, full: pressed.mean }
 }

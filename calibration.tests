@@ -31,10 +31,10 @@ test "a brush can't be measured unless it stays near the paper" {
 
 test "the press has to be of the same brush, and clear of its noise" {
   resting = Measurement { brush: 1, lowest: 598, mean: 600, highest: 603 }
-  pressed = Measurement { brush: 1, lowest: 615, mean: 700, highest: 800 }
+  pressed = Measurement { brush: 1, lowest: 614, mean: 700, highest: 800 }
   expect Calibration(resting, pressed)
-    == Calibration { brush: 1, rest: 600, threshold: 614, full: 700 }
-  expect Calibration(resting, Measurement { ..pressed, lowest: 614 }) fails :press_too_light
+    == Calibration { brush: 1, rest: 600, threshold: 613, full: 700 }
+  expect Calibration(resting, Measurement { ..pressed, lowest: 613 }) fails :press_too_light
   expect Calibration(resting, Measurement { ..pressed, brush: 2 }) fails :different_brushes
   expect Calibration(pressed, resting) fails :press_too_light
 }
