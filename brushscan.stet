@@ -5,7 +5,8 @@
 
 pub module
 
-must not panic
+// proved.stet has the stricter line. Here, it would also bind every provider of Coils.
+must only panic explicitly
 
 import ./board { BrushId, Coils, Position }
 import ./calibration
@@ -59,7 +60,6 @@ pub fn Driver.poll(edit self) -> Event uses Coils {
 
   // Whatever the coils report, a poll is short.
   claim Coils.listen.calls.size <= if (old self).is_following() { 8 } else { 42 }
-  claim never panics
   claim terminates
 
   claim Tracker.next.calls.size == 1

@@ -1,7 +1,5 @@
 // What one brush's phase means as pressure, and how that's measured.
 
-must not panic
-
 import ./board { BrushId, Phase }
 import ./tracker { Tracker }
 

@@ -1,7 +1,5 @@
 // Turns sightings of the brush into strokes.
 
-must not panic
-
 import ./board { BrushId, Microseconds, Position }
 import ./calibration { Calibration, Pressure }
 import ./tracker { Sighting, Tilt }

@@ -1,5 +1,8 @@
 // This file is only here for its proofs, which are about a whole session and not one call. They
 // hold whatever the coils report.
+
+must not panic
+
 import ./brushscan { Calibration, Driver, Event, is_within_reach, point_in }
 
 pub type Call = poll | stop | calibrate(Calibration)

@@ -1,7 +1,5 @@
 // The coarse search, for a brush that could be anywhere.
 
-must not panic
-
 import ./board { Bank, Coil, Coils }
 
 // A brush is still heard 20 mm away, so a sweep can skip seven coils out of eight.

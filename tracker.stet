@@ -1,7 +1,5 @@
 // Finds the brush, follows it, and notices when it's lost.
 
-must not panic
-
 import ./board { Bank, BrushId, Coils, Microseconds, Phase, Position }
 import ./search
 import ./window { Estimate, Glimpse }

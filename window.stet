@@ -3,8 +3,6 @@
 // The window is the two coils on either side of where the brush is expected. A wide window adds two
 // coils farther out, which tell the brush's height and tilt.
 
-must not panic
-
 import ./bell { Bell, Sample }
 import ./board { Bank, Coil, Coils, Microseconds, Reading }
 
