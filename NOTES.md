@@ -12,3 +12,13 @@
 4. No point lies outside the tablet.
 5. My lightest touch and my quickest flick leave ink, where the tip was.
 6. Following my brush takes only a few coil readings for each point, and nothing that the coils report can crash or hang the driver.
+
+## Other rules that a user would notice
+- Once begun, a stroke goes on until the pressure falls to half of the threshold, or the tip is over 2 mm from the drawing area.
+- A tip that's just past the edge draws on the edge. Farther out, the stroke ends.
+- A brush is followed up to about 9 mm above the paper, and 2 or 3 mm past its edges.
+- A brush counts as lost if its signal fades, halves or doubles, it's 2.5 mm from where it was expected, or another brush takes its place.
+- A brush is measured for calibration within 3 mm of the paper. The nearer it's held, the lighter the touch that will count.
+- Pressure is in proportion to the phase, from rest to the firm press of calibration. Pressing harder than that reads as full.
+- Calibrating a brush again takes effect at the next poll, even during a stroke.
+- A brush that's still pressed after `stop` begins a new stroke at the next poll.
