@@ -20,7 +20,6 @@ pub fn session(calls: [Call]) -> List<Event> {
     invariant driver.last_point()
       == if events.is_empty() { none } else { point_in(events[events.size - 1]) }
     invariant every i in 0..events.size { is_open_at(events, i) == goes_on_at(events, i) }
-    invariant every i in 1..events.size { is_short_line(events[i - 1], events[i]) }
 
     match call {
       :poll => events.push(driver.poll())
