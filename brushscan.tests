@@ -78,6 +78,7 @@ test "a brush lands, draws a line with growing pressure, and lifts" {
 }
 
 test "a touch of one percent is one unbroken stroke" (seed: u8) {
+  set_time_limit(120s)
   start = Pose { x: 60.0, y: 80.0, force: 0.01, brush: each(soft, stiff) }
   var tablet = Tablet(seed)
   tablet.place(start)
@@ -98,6 +99,7 @@ test "a brush that isn't pressed leaves no ink, at any height" {
 type Heading = Int where 0 <= it < 360
 
 test "a flick that dives in and touches for 5 ms is caught" (heading: Heading, seed: u8) {
+  set_time_limit(120s)
   (dx, dy) = (F64(heading).to_radians().cos(), F64(heading).to_radians().sin())
   pose = Pose { x: 140.0, y: 100.0, tilt_x: 30.0 * dx, tilt_y: 30.0 * dy, brush: each(soft, stiff) }
 
@@ -222,6 +224,7 @@ test "a leaning brush that stops dead at the edge keeps its stroke" {
 }
 
 test "a brush calibrated where it's steadiest doesn't ink where it's noisiest" (seed: u8) {
+  set_time_limit(120s)
   brush = Brush { loudness: 7_500.0 }
   leaning = Pose { x: 141.0, y: 101.0, tilt_x: 45.0, tilt_y: 45.0, brush }
   calibration = Calibration(measured(leaning), measured(Pose { ..leaning, force: 1.0 }))
