@@ -1,0 +1,177 @@
+// tracker.stet as it was before it was tuned. The tests hold the tuned code to its answers.
+
+import /board { Bank, BrushId, Coils, Microseconds, Phase, Position }
+import /tracker { Sighting, Tilt }
+import ./search
+import ./window { Estimate, Glimpse }
+
+// After this many microseconds unseen, the brush may have been lifted and put down again.
+pub const longest_gap = 5_000
+
+// The windows are wide after this many microseconds, which is at every 16th point, and whenever the
+// signal's strength has changed by more than refit_drift, which means that the brush has risen,
+// sunk or tilted.
+const refit_interval = 3_400
+const refit_drift = 0.02
+
+// The brush is lost if its bell is this faint, which is about 9 mm above the paper.
+const faintest_peak = 400.0
+
+// Below this, a reading's phase and brush number can't be trusted.
+const faintest_reading = 100
+
+// The brush is lost if it's this far from where it was expected, since two coils can't place it.
+const largest_surprise = 2_500.0
+
+// The brush is lost if its peak is this far past an edge, where the coils hear only the bell's
+// tail.
+const farthest_peak = 3_500.0
+
+pub type Tracker { track: Track? = none }
+
+type Track {
+  brush: BrushId,
+  x: Estimate,
+  y: Estimate,
+  posture: Posture,
+  is_confirmed: Bool,
+  next_refit: Int,
+}
+
+// What the last wide windows said about how the brush is held. The reach is from peak to tip.
+data Posture { reach_x: F64, reach_y: F64, lift: F64, tilt: Tilt, strength: F64 }
+
+pub fn Tracker.new() -> Tracker { Tracker {} }
+
+pub fn Tracker.is_following(self) -> Bool { @track is not none }
+
+// Returns none if there's no brush to be found, or if it has just been lost. The call that loses a
+// brush doesn't search again, so no loss goes unreported.
+pub fn Tracker.next(edit self) -> Sighting? {
+  if @track is none { @track = acquire() }
+  edit track = try @track
+  sighting = track.follow()
+  if sighting is none { @track = none }
+  sighting
+}
+
+// Takes a first look at a brush. Nothing is reported until a second look has confirmed it, and has
+// shown how fast it's moving.
+fn acquire() -> Track? {
+  found = try search.find_brush()
+  now = Coils.now()
+  x = window.look(:columns, window.near(found.column, now), is_wide: true)
+  y = window.look(:rows, window.near(found.row, now), is_wide: true)
+  if not (is_plausible(x.estimate, :columns) and is_plausible(y.estimate, :rows)) { return none }
+
+  // This window was placed roughly, so one of its coils may have heard almost nothing.
+  brush = if x.first.signal > x.second.signal { x.first.brush } else { x.second.brush }
+  Track {
+    brush,
+    x: x.estimate,
+    y: y.estimate,
+    posture: posture_of(x.estimate, y.estimate),
+    is_confirmed: false,
+    next_refit: now,
+  }
+}
+
+fn Track.follow(edit self) -> Sighting? {
+  now = Coils.now()
+  is_wide = now >= @next_refit
+  x = window.look(:columns, @x, is_wide)
+  y = window.look(:rows, @y, is_wide)
+  if not (is_from(x, @brush) and is_from(y, @brush)) { return none }
+  if not (is_plausible(x.estimate, :columns) and is_plausible(y.estimate, :rows)) { return none }
+  if not (@is_confirmed or banks_agree(x.estimate, y.estimate)) { return none }
+  if not (follows_from(@x, x.estimate) and follows_from(@y, y.estimate)) { return none }
+
+  velocity_gain = if @is_confirmed { 0.5 } else { 1.0 }
+  @x = with_new_velocity(@x, x.estimate, velocity_gain)
+  @y = with_new_velocity(@y, y.estimate, velocity_gain)
+  @is_confirmed = true
+
+  if is_wide {
+    @posture = posture_of(@x, @y)
+    @next_refit = now + refit_interval
+  } else if not (@x.strength + @y.strength).is_near(
+    @posture.strength,
+    refit_drift * @posture.strength,
+  ) {
+    @next_refit = now
+  }
+
+  @sighting(middle_phase(x.first.phase, x.second.phase, y.first.phase, y.second.phase))
+}
+
+// Whether a brush in range could make this bell. The comparisons also refuse one that isn't finite.
+fn is_plausible(estimate: Estimate, bank: Bank) -> Bool {
+  -farthest_peak < estimate.peak < F64(bank.length) + farthest_peak
+    and estimate.strength >= faintest_peak
+    and F64(board.coil_depth) < estimate.bell.height < 25_000.0
+    and estimate.bell.slope.abs() < 3.0
+}
+
+// Both banks hear the same resonator, so their bells have the same scale. A search that hears only
+// the tail of a brush beyond the edge can take it for a fainter one on the paper, and this shows
+// it. It isn't asked of a brush that's being followed, since a jolt at the edge would break the
+// stroke.
+fn banks_agree(x: Estimate, y: Estimate) -> Bool {
+  x.bell.scale.is_near(y.bell.scale, 0.15 * y.bell.scale)
+}
+
+fn is_from(glimpse: Glimpse, brush: BrushId) -> Bool {
+  [glimpse.first, glimpse.second].all(
+    heard => heard.signal >= faintest_reading and heard.brush == brush
+  )
+}
+
+// Whether a brush could have got from one estimate to the next, without going unseen.
+fn follows_from(before: Estimate, after: Estimate) -> Bool {
+  0 < after.time - before.time <= longest_gap
+    and after.peak.is_near(before.peak_at(after.time), largest_surprise)
+    and 0.5 * before.strength < after.strength < 2.0 * before.strength
+}
+
+fn with_new_velocity(before: Estimate, after: Estimate, gain: F64) -> Estimate {
+  surprise = after.peak - before.peak_at(after.time)
+  Estimate { ..after, velocity: before.velocity + gain * surprise / F64(after.time - before.time) }
+}
+
+// The tilt correction. The resonator is up the shaft from the tip, and the peak is between the two.
+fn posture_of(x: Estimate, y: Estimate) -> Posture {
+  (slope_x, slope_y) = (x.bell.slope, y.bell.slope)
+  rise = F64(board.tip_to_resonator) / (1.0 + slope_x * slope_x + slope_y * slope_y).sqrt()
+  Posture {
+    reach_x: x.bell.center - rise * slope_x - x.peak,
+    reach_y: y.bell.center - rise * slope_y - y.peak,
+    lift: 0.5 * (x.bell.height + y.bell.height) - rise - F64(board.coil_depth),
+    tilt: Tilt { x: degrees(slope_x), y: degrees(slope_y) },
+    strength: x.strength + y.strength,
+  }
+}
+
+fn degrees(slope: F64) -> Int { slope.atan().to_degrees().round().to_int_clamped(-90, 90) }
+
+fn Track.sighting(self, phase: Phase) -> Sighting {
+  // The columns were read first, so x is brought forward to the time of the rows.
+  time = @y.time
+  (x, y) = (@x.peak_at(time) + @posture.reach_x, @y.peak + @posture.reach_y)
+  overhang = max(max(-x, x - F64(board.width)), max(-y, y - F64(board.height)))
+  Sighting {
+    time,
+    brush: @brush,
+    position: Position {
+      x: (x + 0.5).to_int_clamped(0, board.width),
+      y: (y + 0.5).to_int_clamped(0, board.height),
+    },
+    clearance: max(@posture.lift, overhang).to_int_clamped(0),
+    tilt: @posture.tilt,
+    phase,
+  }
+}
+
+// The median of four, so that one bad reading can't put ink on the paper.
+fn middle_phase(a: Phase, b: Phase, c: Phase, d: Phase) -> Phase {
+  (max(min(a, b), min(c, d)) + min(max(a, b), max(c, d))) / 2
+}

@@ -1,0 +1,86 @@
+// window.stet as it was before it was tuned. The tests hold the tuned code to its answers.
+
+import ./bell { Bell, Sample }
+import /board { Bank, Coil, Coils, Microseconds, Reading }
+
+// What's known of the brush along one bank. The strength is the signal at the peak, and the
+// velocity is in micrometers per microsecond.
+pub data Estimate { time: Microseconds, bell: Bell, peak: F64, strength: F64, velocity: F64 }
+
+// A new estimate, and the readings of the window's two inner coils.
+pub data Glimpse { estimate: Estimate, first: Reading, second: Reading }
+
+// An estimate for a brush that's just been found, which is only good for a wide window.
+pub fn near(coil: Coil, time: Microseconds) -> Estimate {
+  bell = Bell { center: coil.place(), height: 0.0, slope: 0.0, scale: 0.0 }
+  Estimate { time, bell, peak: coil.place(), strength: 0.0, velocity: 0.0 }
+}
+
+pub fn Estimate.peak_at(self, time: Microseconds) -> F64 { @peak + @velocity * F64(time - @time) }
+
+// Takes two readings, or four if the window is wide. The velocity is passed on unchanged.
+pub fn look(bank: Bank, known: Estimate, is_wide: Bool) -> Glimpse {
+  // The new estimate is for the moment halfway between the two inner readings.
+  lead = if is_wide { 5 * board.reading_time / 2 } else { board.reading_time / 2 }
+  time = min(Coils.now() + lead, board.end_of_time)
+  expected = known.peak_at(time)
+
+  // Near an edge, the window stops moving and the brush goes on.
+  pitches = (expected - F64(board.first_coil_place)) / F64(board.coil_pitch)
+  left = pitches.to_int_clamped(0, bank.last_coil - 1)
+  (first_coil, second_coil) = (Coil { bank, index: left }, Coil { bank, index: left + 1 })
+
+  // The brush moves between readings, which is the same as the coils moving the other way.
+  drift = known.velocity * F64(board.reading_time)
+
+  if is_wide {
+    (low_coil, high_coil) = outer_coils(bank, left)
+
+    // The inner coils come last. If the brush vanishes partway through, they show it, where an
+    // outer coil that fell silent would only look like a tilt.
+    (low, high) = (Coils.listen(low_coil), Coils.listen(high_coil))
+    (first, second) = (Coils.listen(first_coil), Coils.listen(second_coil))
+    fitted = bell.fit(
+      sample(first_coil, first, 0.5 * drift),
+      sample(second_coil, second, -0.5 * drift),
+      sample(low_coil, low, 2.5 * drift),
+      sample(high_coil, high, 1.5 * drift),
+    )
+
+    return Glimpse { estimate: known.updated(time, fitted), first, second }
+  }
+
+  (first, second) = (Coils.listen(first_coil), Coils.listen(second_coil))
+  guess = Bell { ..known.bell, center: known.bell.center + (expected - known.peak) }
+  slid = guess.slide_to(
+    sample(first_coil, first, 0.5 * drift),
+    sample(second_coil, second, -0.5 * drift),
+  )
+
+  Glimpse { estimate: known.updated(time, slid), first, second }
+}
+
+// The outer coils are best a little way out on each side. At an edge, both have to be on one side,
+// and there they're best far apart.
+fn outer_coils(bank: Bank, left: Int) -> (Coil, Coil) {
+  require 0 <= left < bank.last_coil
+
+  last = bank.last_coil
+  (a, b) = if left == 0 {
+    (2, 6)
+  } else if left == last - 1 {
+    (last - 6, last - 2)
+  } else {
+    (max(left - 2, 0), min(left + 3, last))
+  }
+
+  (Coil { bank, index: a }, Coil { bank, index: b })
+}
+
+fn sample(coil: Coil, reading: Reading, shift: F64) -> Sample {
+  Sample { place: coil.place() + shift, signal: F64(reading.signal) / coil.gain() }
+}
+
+fn Estimate.updated(self, time: Microseconds, bell: Bell) -> Estimate {
+  Estimate { time, bell, peak: bell.peak(), strength: bell.peak_signal(), velocity: @velocity }
+}
