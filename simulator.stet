@@ -2,11 +2,16 @@
 //
 // Time passes only while a coil is being read, or in `stall`. So the brush moves between one
 // reading and the next, and a driver that takes more readings sees less of a quick stroke.
+//
+// signal_from and phase_from define a reading. Most readings are rounded from a forecast instead,
+// but only where that's sure to give the same integers.
 
 pub module
 
+import hint
 import random
-import ./board { BrushId, Coil, Coils, Microseconds, Reading }
+import ./board { BrushId, Coil, Coils, Microseconds, Phase, Reading }
+import ./forecast { Clean, Forecast, fraction_bits, unit }
 
 // No two brushes are made quite alike. The loudness is the signal under the brush when it stands
 // upright on the paper, and the board is made for 4,500 to 7,500.
@@ -32,17 +37,42 @@ pub data Pose {
 // The pose is none while the brush is away.
 type Keyframe { time: Microseconds, pose: Pose? }
 
+// Only an ordinary stretch can be forecast.
+type Kind = away | ordinary | unusual
+
+// The part of the script that's playing, from one keyframe to the next.
+data Stretch {
+  keyframe: Size = 0,
+  start: Microseconds = 0,
+  end: Microseconds = 0,
+  kind: Kind = :away,
+  brush: BrushId = 0,
+}
+
 pub type Tablet {
   script: List<Keyframe>,
   rng: random.Rng,
   noise: F64,
+
+  // What the noise does to a signal and a phase, in the forecast's units.
+  signal_noise: F64,
+  phase_noise: F64,
+  stretch: Stretch = Stretch {},
   pub readonly time: Microseconds = 0,
   pub readonly reading_count: Int = 0,
+  forecast: Forecast,
 }
 
 // The noise is the standard deviation of a reading's signal. A seed always gives the same noise.
 pub fn Tablet.new(seed: Int = 0, noise: F64 = 2.0) -> Tablet {
-  Tablet { script: [Keyframe { time: 0, pose: none }], rng: random.new(seed), noise }
+  Tablet {
+    script: [Keyframe { time: 0, pose: none }],
+    rng: random.new(seed),
+    noise,
+    signal_noise: noise * F64(unit),
+    phase_noise: noise * phase_jitter * F64(unit) * F64(unit),
+    forecast: Forecast(),
+  }
 }
 
 // Adds a straight, steady movement to the script. A brush that was away appears when it's over.
@@ -62,6 +92,7 @@ pub fn Tablet.stall(edit self, duration: Duration) {
   require duration >= 0s
 
   @time += duration.micros()
+  if duration > 0s { @forecast.clear() }
 }
 
 // When the script ends. After that, the brush stays as it was left.
@@ -71,31 +102,15 @@ pub fn Tablet.is_playing(self) -> Bool { @time < @script_end() }
 
 // Where the brush really is at a time, or none if it's away.
 pub fn Tablet.pose_at(self, time: Microseconds) -> Pose? {
-  next = @script.partition_point(keyframe => keyframe.time <= time)
-  from = @script[next - 1]
-  start = try from.pose
-  to = @script.get(next) else return start
-  between(start, to.pose else start, F64(time - from.time) / F64(to.time - from.time))
+  @pose_after(@script.partition_point(keyframe => keyframe.time <= time) - 1, time)
 }
 
 pub Tablet is Coils {
   fn now(self) -> Microseconds { @time }
 
-  fn listen(edit self, coil: Coil) -> Reading {
-    pose = @pose_at(@time)
-    @time += board.reading_time
-    @reading_count += 1
-
-    clean = if pose is some(held) { signal_from(held, coil) } else { 0.0 }
-    signal = i16((clean + @noise * @rng.normal()).round().to_int_clamped(-32_768, 32_767))
-    if pose is some(held) and clean.abs() >= faintest_readable {
-      Brush { id, resting_phase, pressed_phase, .. } = held.brush
-      jitter = @noise * phase_jitter / clean.abs() * @rng.normal()
-      phase = resting_phase + held.force * (pressed_phase - resting_phase) + jitter
-      return Reading { signal, phase: phase.round().to_int_clamped(0, 4095), brush: id }
-    }
-
-    Reading { signal, phase: @rng.below(4096), brush: u8(@rng.below(256)) }
+  inline fn listen(edit self, coil: Coil) -> Reading {
+    clean = @forecast.next_reading(coil) else return @listen_unforeseen(coil)
+    @listen_as_foreseen(coil, clean)
   }
 }
 
@@ -105,10 +120,126 @@ const faintest_readable = 50.0
 // Noise as large as the signal itself would move the phase by this much.
 const phase_jitter = 4000.0
 
+// A forecast that's within this many units of rounding the other way isn't trusted. That's 0.00024,
+// and the jitter of a faint signal can turn the forecast's error into at most half as much.
+const doubt = 256
+
+inline fn Tablet.listen_as_foreseen(edit self, coil: Coil, clean: Clean) -> Reading {
+  @tick()
+  hiss = @rng.normal()
+  if rounded(hiss.mul_add(@signal_noise, clean.signal), -32_768, 32_767) is some(signal) {
+    strength = clean.signal.abs()
+    if strength > faintest_readable * F64(unit) + F64(doubt) {
+      wobble = @rng.normal()
+      phase = rounded((@phase_noise / strength).mul_add(wobble, clean.phase), 0, 4095) else {
+        hint.cold_path()
+        @exact_phase(coil, wobble)
+      }
+
+      return Reading { signal: i16(signal), phase, brush: @stretch.brush }
+    }
+
+    if strength < faintest_readable * F64(unit) - F64(doubt) { return @garbled(i16(signal)) }
+  }
+
+  hint.cold_path()
+  @exact_reading(coil, hiss)
+}
+
+// Rounds a number of units to a whole number from low to high, or returns none if it's in doubt.
+inline fn rounded(units: F64, low: i16, high: i16) -> Int? {
+  require low <= high
+
+  raised = units.to_int_clamped(Int(low) * unit, Int(high) * unit) + (unit / 2 + doubt)
+  if (raised & (unit - 2 * doubt)) == 0 { none } else { raised >> fraction_bits }
+}
+
+fn Tablet.listen_unforeseen(edit self, coil: Coil) -> Reading {
+  hint.no_inline()
+  if @time >= @stretch.end { @find_stretch() }
+  if @stretch.kind is :ordinary {
+    (elapsed, left) = (@time - @stretch.start, @stretch.end - @time)
+    pace = 1.0 / F64(elapsed + left)
+    readings = left.ceil_div(board.reading_time)
+    @forecast.fill(F64(elapsed) * pace, F64(board.reading_time) * pace, readings)
+    if @forecast.next_reading(coil) is some(clean) { return @listen_as_foreseen(coil, clean) }
+  }
+
+  @tick()
+  hiss = @rng.normal()
+  if @stretch.kind is :away {
+    @garbled(signal_of(@noise * hiss))
+  } else {
+    @exact_reading(coil, hiss)
+  }
+}
+
+// Time only goes forward, so this starts from the last stretch.
+fn Tablet.find_stretch(edit self) {
+  hint.no_inline()
+  var keyframe = @stretch.keyframe
+  while @script.get(keyframe + 1) is some(next) and next.time <= @time { keyframe += 1 }
+  from = @script[keyframe]
+  to = @script.get(keyframe + 1) else Keyframe { time: board.end_of_time, pose: none }
+  @stretch = Stretch { keyframe, start: from.time, end: to.time }
+
+  start = from.pose else return
+  end = to.pose else start
+  is_ordinary = forecast.is_ordinary(start) and forecast.is_ordinary(end) and @noise.abs() < 1e9
+  @stretch.kind = if is_ordinary { :ordinary } else { :unusual }
+  @stretch.brush = start.brush.id
+  @forecast.aim(start, end)
+}
+
+inline fn Tablet.tick(edit self) {
+  @time += board.reading_time
+  @reading_count += 1
+}
+
+// Works out the reading that has just been taken, whose first random number was hiss.
+fn Tablet.exact_reading(edit self, coil: Coil, hiss: F64) -> Reading {
+  hint.no_inline()
+  held = @pose_just_read()
+  clean = signal_from(held, coil)
+  signal = signal_of(clean + @noise * hiss)
+  if not (clean.abs() >= faintest_readable) { return @garbled(signal) }
+  Reading { signal, phase: phase_from(held, clean, @noise, @rng.normal()), brush: held.brush.id }
+}
+
+fn Tablet.exact_phase(self, coil: Coil, wobble: F64) -> Phase {
+  hint.no_inline()
+  held = @pose_just_read()
+  phase_from(held, signal_from(held, coil), @noise, wobble)
+}
+
+fn Tablet.pose_just_read(self) -> Pose {
+  @pose_after(@stretch.keyframe, @time - board.reading_time) else panic("the brush is away")
+}
+
+inline fn Tablet.garbled(edit self, signal: i16) -> Reading {
+  Reading { signal, phase: @rng.below(4096), brush: u8(@rng.below(256)) }
+}
+
+inline fn signal_of(value: F64) -> i16 { i16(value.round().to_int_clamped(-32_768, 32_767)) }
+
+// The pose at a time that's between this keyframe and the next.
+fn Tablet.pose_after(self, keyframe: Int, time: Int) -> Pose? {
+  from = @script[keyframe]
+  start = try from.pose
+  to = @script.get(keyframe + 1) else return start
+  between(start, to.pose else start, F64(time - from.time) / F64(to.time - from.time))
+}
+
 fn Tablet.last_keyframe(self) -> Keyframe { @script[@script.size - 1] }
 
 fn Tablet.extend(edit self, pose: Pose?, duration: Duration) {
   require duration >= 0s
+
+  // The last stretch was taken to go on forever.
+  if not @is_playing() {
+    @stretch.end = 0
+    @forecast.clear()
+  }
 
   // If the script has run out, the new part starts now.
   if @script_end() < @time { @script.push(Keyframe { ..@last_keyframe(), time: @time }) }
@@ -144,4 +275,11 @@ fn signal_from(pose: Pose, coil: Coil) -> F64 {
   bell =
     standing * (height * upward - distance * sideways) / (distance * distance + height * height)
   pose.brush.loudness * coil.gain() * (standing / height).powi(2) * bell
+}
+
+fn phase_from(pose: Pose, clean: F64, noise: F64, wobble: F64) -> Phase {
+  Brush { resting_phase, pressed_phase, .. } = pose.brush
+  jitter = noise * phase_jitter / clean.abs() * wobble
+  phase = resting_phase + pose.force * (pressed_phase - resting_phase) + jitter
+  phase.round().to_int_clamped(0, 4095)
 }

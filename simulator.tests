@@ -49,3 +49,53 @@ test "a script that has run out goes on from the present" {
   tablet.move_to(Pose { x: 20.0, y: 10.0 }, 2ms)
   expect tablet.pose_at(1_000_000)?.x == 10.0 and tablet.pose_at(1_001_000)?.x == 15.0
 }
+
+// Half of the time, a number is at one of its limits, where a forecast is at its worst.
+fn up_to(edit rng: random.Rng, low: F64, high: F64) -> F64 {
+  low + (high - low) * (2.0 * rng.float() - 0.5).clamp(0.0, 1.0)
+}
+
+fn ordinary_pose(edit rng: random.Rng) -> Pose {
+  Pose {
+    x: up_to(edit rng, -1_000.0, 1_000.0),
+    y: up_to(edit rng, -1_000.0, 1_000.0),
+    lift: up_to(edit rng, -0.5, 1.0),
+    force: up_to(edit rng, -2.0, 2.0),
+    tilt_x: up_to(edit rng, -70.0, 70.0),
+    tilt_y: up_to(edit rng, -70.0, 70.0),
+    brush: Brush { resting_phase: 0.0, pressed_phase: 4_096.0, loudness: 20_000.0 },
+  }
+}
+
+test "a forecast is within a millionth, at the limits of what's ordinary" (seed: u32) {
+  var rng = random.new(seed), ahead = Forecast()
+  for _ in 0..20 {
+    from = ordinary_pose(edit rng)
+    to = if rng.chance(0.5) { ordinary_pose(edit rng) } else { Pose { ..from, x: -from.x } }
+    expect forecast.is_ordinary(from) and forecast.is_ordinary(to)
+
+    // The brush passes close by the coil.
+    coil = Coil { bank: :columns, index: rng.below(58) }
+    passing = (coil.place() / 1000.0 + up_to(edit rng, -8.0, 8.0) - from.x) / (to.x - from.x)
+    if not (0.0 <= passing <= 0.99) { continue }
+    ahead.aim(from, to)
+    ahead.fill(passing, 0.0007, 8)
+    for slot in 0..8 {
+      pose = between(from, to, passing + F64(slot) * 0.0007)
+      clean = ahead.next_reading(coil) else panic("no forecast")
+      expect (clean.signal / F64(unit)).is_near(signal_from(pose, coil), 1e-6)
+      expect (clean.phase / F64(unit)).is_near(4_096.0 * pose.force, 1e-6)
+    }
+  }
+}
+
+test "a reading that's a hair from rounding the other way is still exact" {
+  (hair, step) = each((-1e-9, 0), (1e-9, 1))
+  pose = Pose { x: 47.5, y: 80.0 }
+  expect column(Pose { ..pose, brush: Brush { loudness: 5_000.5 + hair } }, 10).signal
+    == 5_000 + step
+  expect column(Pose { ..pose, brush: Brush { resting_phase: 600.5 + hair } }, 10).phase
+    == 600 + step
+  faint = column(Pose { ..pose, brush: Brush { id: 7, loudness: 50.0 + hair } }, 10)
+  expect (faint.brush == 7 and faint.phase == 600) == (step == 1)
+}
