@@ -6,31 +6,39 @@
 // and slope change slowly, so in between, two readings are enough to slide it along.
 //
 // Nothing needs the readings to lie on both sides of the brush, so this works up to the edges.
+//
+// Each number here is a pair, so the curves of both banks are worked out at once.
+
+import ./pair { Pair, both }
 
 // A reading, and where along the bank it was taken. Lengths are in micrometers.
-pub data Sample { place: F64, signal: F64 }
+pub data Sample { place: Pair, signal: Pair }
 
 // The center and the height are the resonator's. The slope is the tangent of the brush's tilt.
-pub data Bell { center: F64, height: F64, slope: F64, scale: F64 }
+// The lean and the offset follow from those, and are kept because sliding doesn't change them.
+pub data Bell { center: Pair, height: Pair, slope: Pair, scale: Pair, lean: Pair, offset: Pair }
+
+pub inline fn Bell.new(center: Pair, height: Pair, slope: Pair, scale: Pair) -> Bell {
+  lean = 1.0 + (1.0 + slope * slope).sqrt()
+  Bell { center, height, slope, scale, lean, offset: height * slope / lean }
+}
 
 // Where the signal is strongest. Noise can trade the center against the slope, but hardly moves
 // this, so it's the place to follow.
-pub fn Bell.peak(self) -> F64 { @center - @height * @slope / @lean() }
+pub inline fn Bell.peak(self) -> Pair { @center - @offset }
 
-pub fn Bell.peak_signal(self) -> F64 { @scale * @lean() / (2.0 * @height) }
-
-fn Bell.lean(self) -> F64 { 1.0 + (1.0 + @slope * @slope).sqrt() }
+pub inline fn Bell.peak_signal(self) -> Pair { @scale * @lean / (2.0 * @height) }
 
 // Returns the bell through four samples, of which a and b should be the strongest. If they aren't
 // from a bell, the result is nonsense, and may not be finite.
-pub fn fit(a: Sample, b: Sample, c: Sample, d: Sample) -> Bell {
+pub inline fn fit(a: Sample, b: Sample, c: Sample, d: Sample) -> Bell {
   // Measure u from a, and write the denominator as u² + p u + q. The signal times that is a
   // straight line. So c and d are on the line through a and b, which gives two linear equations in
   // p and q.
   span = b.place - a.place
   first = off_the_line(a, b, c)
   second = off_the_line(a, b, d)
-  inverse = 1.0 / (first.p * second.q - second.p * first.q)
+  inverse = both(1.0) / (first.p * second.q - second.p * first.q)
   p = (second.constant * first.q - first.constant * second.q) * inverse
   q = (second.p * first.constant - first.p * second.constant) * inverse
 
@@ -38,13 +46,13 @@ pub fn fit(a: Sample, b: Sample, c: Sample, d: Sample) -> Bell {
   height = (q - center * center).sqrt()
   gradient = (b.signal * (span * span + p * span + q) - a.signal * q) / span
   scale = (a.signal * q + gradient * center) / height
-  Bell { center: a.place + center, height, slope: -gradient / scale, scale }
+  Bell(a.place + center, height, -gradient / scale, scale)
 }
 
 // The coefficients of an expression that's linear in p and q.
-data Linear { constant: F64, p: F64, q: F64 }
+data Linear { constant: Pair, p: Pair, q: Pair }
 
-fn off_the_line(a: Sample, b: Sample, other: Sample) -> Linear {
+inline fn off_the_line(a: Sample, b: Sample, other: Sample) -> Linear {
   (span, u) = (b.place - a.place, other.place - a.place)
   along = u / span
   Linear {
@@ -54,26 +62,26 @@ fn off_the_line(a: Sample, b: Sample, other: Sample) -> Linear {
   }
 }
 
-// Returns a bell of the same height and slope that passes through both samples. The search starts
-// from this one, which should be within half a coil of the answer.
-pub fn Bell.slide_to(self, a: Sample, b: Sample) -> Bell {
-  // This is Newton's method on the ratio of the two signals, with its fractions multiplied out.
-  var center = @center
-  for _ in 0..2 {
-    (to_a, to_b) = (a.place - center, b.place - center)
-    (top_a, top_b) = (@top(to_a), @top(to_b))
-    (bottom_a, bottom_b) = (@bottom(to_a), @bottom(to_b))
-    error = a.signal * bottom_a * top_b - b.signal * bottom_b * top_a
-    change = a.signal * (bottom_a * @slope - 2.0 * to_a * top_b)
-      - b.signal * (bottom_b * @slope - 2.0 * to_b * top_a)
-    center -= error / change
-  }
-
+// Moves and scales the bell to pass through both samples. The search starts from a center that
+// should be within half a coil of the answer.
+pub inline fn Bell.slide_to(edit self, start: Pair, a: Sample, b: Sample) {
+  center = @nearer(@nearer(start, a, b), a, b)
   (to_a, to_b) = (a.place - center, b.place - center)
-  expected = @top(to_a) / @bottom(to_a) + @top(to_b) / @bottom(to_b)
-  Bell { ..self, center, scale: (a.signal + b.signal) / expected }
+  @center = center
+  @scale = (a.signal + b.signal) / (@top(to_a) / @bottom(to_a) + @top(to_b) / @bottom(to_b))
 }
 
-fn Bell.top(self, distance: F64) -> F64 { @height - @slope * distance }
+// A step of Newton's method on the ratio of the two signals, with its fractions multiplied out.
+inline fn Bell.nearer(self, center: Pair, a: Sample, b: Sample) -> Pair {
+  (to_a, to_b) = (a.place - center, b.place - center)
+  (top_a, top_b) = (@top(to_a), @top(to_b))
+  (bottom_a, bottom_b) = (@bottom(to_a), @bottom(to_b))
+  error = a.signal * bottom_a * top_b - b.signal * bottom_b * top_a
+  change = a.signal * (bottom_a * @slope - 2.0 * to_a * top_b)
+    - b.signal * (bottom_b * @slope - 2.0 * to_b * top_a)
+  center - error / change
+}
 
-fn Bell.bottom(self, distance: F64) -> F64 { distance * distance + @height * @height }
+inline fn Bell.top(self, distance: Pair) -> Pair { @height - @slope * distance }
+
+inline fn Bell.bottom(self, distance: Pair) -> Pair { distance * distance + @height * @height }

@@ -55,7 +55,7 @@ pub fn Driver.calibrate(edit self, calibration: Calibration) {
 pub fn Driver.calibration_of(self, brush: BrushId) -> Calibration? { @inker.calibrations[brush] }
 
 // Call this at least every 5 ms. After a longer gap, the brush counts as lost.
-pub fn Driver.poll(edit self) -> Event uses Coils {
+pub simd fn Driver.poll(edit self) -> Event uses Coils {
   spec before = (old self).last_point()
 
   // Whatever the coils report, a poll is short.

@@ -1,8 +1,11 @@
 // Finds the brush, follows it, and notices when it's lost.
 
-import ./board { Bank, BrushId, Coils, Microseconds, Phase, Position }
+import hint
+import ./bell { Bell }
+import ./board { BrushId, Coils, Microseconds, Phase, Position }
+import ./pair { Mask, Pair, both, larger, pair }
 import ./search
-import ./window { Estimate, Glimpse }
+import ./window { Estimate, Glimpse, Window }
 
 // After this many microseconds unseen, the brush may have been lifted and put down again.
 pub const longest_gap = 5_000
@@ -44,15 +47,17 @@ pub type Tracker { track: Track? = none }
 
 type Track {
   brush: BrushId,
-  x: Estimate,
-  y: Estimate,
+  known: Estimate,
+  window: Window,
   posture: Posture,
   is_confirmed: Bool,
   next_refit: Int,
 }
 
 // What the last wide windows said about how the brush is held. The reach is from peak to tip.
-data Posture { reach_x: F64, reach_y: F64, lift: F64, tilt: Tilt, strength: F64 }
+data Posture { reach: Pair, lift: F64, tilt: Tilt, strength: F64 }
+
+const size = pair(F64(board.width), F64(board.height))
 
 pub fn Tracker.new() -> Tracker { Tracker {} }
 
@@ -60,8 +65,8 @@ pub fn Tracker.is_following(self) -> Bool { @track is not none }
 
 // Returns none if there's no brush to be found, or if it has just been lost. The call that loses a
 // brush doesn't search again, so no loss goes unreported.
-pub fn Tracker.next(edit self) -> Sighting? {
-  if @track is none { @track = acquire() }
+pub inline fn Tracker.next(edit self) -> Sighting? {
+  if @track is none { @acquire() }
   edit track = try @track
   sighting = track.follow()
   if sighting is none { @track = none }
@@ -70,122 +75,157 @@ pub fn Tracker.next(edit self) -> Sighting? {
 
 // Takes a first look at a brush. Nothing is reported until a second look has confirmed it, and has
 // shown how fast it's moving.
-fn acquire() -> Track? {
+simd fn Tracker.acquire(edit self) {
   claim Coils.listen.calls.size <= 34
 
-  found = try search.find_brush()
+  hint.no_inline()
+  found = search.find_brush() else return
   now = Coils.now()
-  x = window.look(:columns, window.near(found.column, now), is_wide: true)
-  y = window.look(:rows, window.near(found.row, now), is_wide: true)
-  if not (is_plausible(x.estimate, :columns) and is_plausible(y.estimate, :rows)) { return none }
+  var known = window.near(found.column, found.row, now), frame = Window()
+  [first, second, _, _] = frame.look_wide(edit known).readings
+  if not is_in_range(known).also(is_plausible(known)).holds() { return }
 
   // This window was placed roughly, so one of its coils may have heard almost nothing.
-  brush = if x.first.signal > x.second.signal { x.first.brush } else { x.second.brush }
-  Track {
+  brush = if first.signal > second.signal { first.brush } else { second.brush }
+  @track = Track {
     brush,
-    x: x.estimate,
-    y: y.estimate,
-    posture: posture_of(x.estimate, y.estimate),
+    known,
+    window: frame,
+    posture: posture_of(known),
     is_confirmed: false,
     next_refit: now,
   }
 }
 
-fn Track.follow(edit self) -> Sighting? {
+inline fn Track.follow(edit self) -> Sighting? {
   claim Coils.listen.calls.size <= 8
 
   now = Coils.now()
-  is_wide = now >= @next_refit
-  x = window.look(:columns, @x, is_wide)
-  y = window.look(:rows, @y, is_wide)
-  if not (is_from(x, @brush) and is_from(y, @brush)) { return none }
-  if not (is_plausible(x.estimate, :columns) and is_plausible(y.estimate, :rows)) { return none }
-  if not (@is_confirmed or banks_agree(x.estimate, y.estimate)) { return none }
-  if not (follows_from(@x, x.estimate) and follows_from(@y, y.estimate)) { return none }
+  phase = try if now >= @next_refit { @refit(now) } else { @slide(now) }
+  @sighting(phase)
+}
 
-  velocity_gain = if @is_confirmed { 0.5 } else { 1.0 }
-  @x = with_new_velocity(@x, x.estimate, velocity_gain)
-  @y = with_new_velocity(@y, y.estimate, velocity_gain)
-  @is_confirmed = true
+simd fn Track.refit(edit self, now: Microseconds) -> Phase? {
+  hint.no_inline()
+  glimpse = @window.look_wide(edit @known)
+  if not (is_plausible(@known).holds() and @accept(glimpse)) { return none }
+  @posture = posture_of(@known)
+  @next_refit = now + refit_interval
+  phase_of(glimpse)
+}
 
-  if is_wide {
-    @posture = posture_of(@x, @y)
-    @next_refit = now + refit_interval
-  } else if not (@x.strength + @y.strength).is_near(
-    @posture.strength,
-    refit_drift * @posture.strength,
-  ) {
+inline fn Track.slide(edit self, now: Microseconds) -> Phase? {
+  glimpse = @window.look(edit @known)
+  if not @accept(glimpse) { return none }
+  strength = @known.strength.x() + @known.strength.y()
+  if not strength.is_near(@posture.strength, refit_drift * @posture.strength) {
+    hint.cold_path()
     @next_refit = now
   }
 
-  @sighting(middle_phase(x.first.phase, x.second.phase, y.first.phase, y.second.phase))
+  phase_of(glimpse)
 }
 
-// Whether a brush in range could make this bell. The comparisons also refuse one that isn't finite.
-fn is_plausible(estimate: Estimate, bank: Bank) -> Bool {
-  -farthest_peak < estimate.peak < F64(bank.length) + farthest_peak
-    and estimate.strength >= faintest_peak
-    and F64(board.coil_depth) < estimate.bell.height < 25_000.0
-    and estimate.bell.slope.abs() < 3.0
+// Returns false if the glimpse isn't of the same brush. Otherwise it corrects the velocity.
+inline fn Track.accept(edit self, glimpse: Glimpse) -> Bool {
+  if not is_from(glimpse, @brush) { return false }
+  if not (0 < glimpse.x_elapsed <= longest_gap and 0 < glimpse.y_elapsed <= longest_gap) {
+    return false
+  }
+
+  if not is_in_range(@known).also(follows_on(glimpse, @known)).holds() { return false }
+  if @is_confirmed {
+    @known.velocity += glimpse.surprise / (2.0 * glimpse.elapsed)
+  } else {
+    hint.cold_path()
+    if not banks_agree(@known) { return false }
+    @known.velocity += glimpse.surprise / glimpse.elapsed
+    @is_confirmed = true
+  }
+
+  true
+}
+
+// Whether a brush in range could be there. The comparisons also refuse what isn't finite.
+inline fn is_in_range(known: Estimate) -> Mask {
+  both(-farthest_peak)
+    .below(known.peak)
+    .also(known.peak.below(size + both(farthest_peak)))
+    .also(both(faintest_peak).at_most(known.strength))
+}
+
+// Whether a brush could make a bell of this shape, which only a wide window changes.
+inline fn is_plausible(known: Estimate) -> Mask {
+  both(F64(board.coil_depth))
+    .below(known.bell.height)
+    .also(known.bell.height.below(both(25_000.0)))
+    .also(known.bell.slope.abs().below(both(3.0)))
 }
 
 // Both banks hear the same resonator, so their bells have the same scale. A search that hears only
 // the tail of a brush beyond the edge can take it for a fainter one on the paper, and this shows
 // it. It isn't asked of a brush that's being followed, since a jolt at the edge would break the
 // stroke.
-fn banks_agree(x: Estimate, y: Estimate) -> Bool {
-  x.bell.scale.is_near(y.bell.scale, 0.15 * y.bell.scale)
+inline fn banks_agree(known: Estimate) -> Bool {
+  known.bell.scale.x().is_near(known.bell.scale.y(), 0.15 * known.bell.scale.y())
 }
 
-fn is_from(glimpse: Glimpse, brush: BrushId) -> Bool {
-  [glimpse.first, glimpse.second].all(
-    heard => heard.signal >= faintest_reading and heard.brush == brush
-  )
+inline fn is_from(glimpse: Glimpse, brush: BrushId) -> Bool {
+  [a, b, c, d] = glimpse.readings
+  a.signal >= faintest_reading
+    and b.signal >= faintest_reading
+    and c.signal >= faintest_reading
+    and d.signal >= faintest_reading
+    and a.brush == brush
+    and b.brush == brush
+    and c.brush == brush
+    and d.brush == brush
 }
 
-// Whether a brush could have got from one estimate to the next, without going unseen.
-fn follows_from(before: Estimate, after: Estimate) -> Bool {
-  0 < after.time - before.time <= longest_gap
-    and after.peak.is_near(before.peak_at(after.time), largest_surprise)
-    and 0.5 * before.strength < after.strength < 2.0 * before.strength
-}
-
-fn with_new_velocity(before: Estimate, after: Estimate, gain: F64) -> Estimate {
-  surprise = after.peak - before.peak_at(after.time)
-  Estimate { ..after, velocity: before.velocity + gain * surprise / F64(after.time - before.time) }
+// Whether a brush could have got from the last estimate to this one.
+inline fn follows_on(glimpse: Glimpse, known: Estimate) -> Mask {
+  glimpse.surprise.abs()
+    .at_most(both(largest_surprise))
+    .also((0.5 * glimpse.old_strength).below(known.strength))
+    .also(known.strength.below(2.0 * glimpse.old_strength))
 }
 
 // The tilt correction. The resonator is up the shaft from the tip, and the peak is between the two.
-fn posture_of(x: Estimate, y: Estimate) -> Posture {
-  (slope_x, slope_y) = (x.bell.slope, y.bell.slope)
-  rise = F64(board.tip_to_resonator) / (1.0 + slope_x * slope_x + slope_y * slope_y).sqrt()
+inline fn posture_of(known: Estimate) -> Posture {
+  Bell { center, height, slope, .. } = known.bell
+  rise = F64(board.tip_to_resonator) / (1.0 + slope.x() * slope.x() + slope.y() * slope.y()).sqrt()
   Posture {
-    reach_x: x.bell.center - rise * slope_x - x.peak,
-    reach_y: y.bell.center - rise * slope_y - y.peak,
-    lift: 0.5 * (x.bell.height + y.bell.height) - rise - F64(board.coil_depth),
-    tilt: Tilt { x: degrees(slope_x), y: degrees(slope_y) },
-    strength: x.strength + y.strength,
+    reach: center - rise * slope - known.peak,
+    lift: 0.5 * (height.x() + height.y()) - rise - F64(board.coil_depth),
+    tilt: Tilt { x: degrees(slope.x()), y: degrees(slope.y()) },
+    strength: known.strength.x() + known.strength.y(),
   }
 }
 
 fn degrees(slope: F64) -> Int { slope.atan().to_degrees().round().to_int_clamped(-90, 90) }
 
-fn Track.sighting(self, phase: Phase) -> Sighting {
+inline fn Track.sighting(self, phase: Phase) -> Sighting {
   // The columns were read first, so x is brought forward to the time of the rows.
-  time = @y.time
-  (x, y) = (@x.peak_at(time) + @posture.reach_x, @y.peak + @posture.reach_y)
-  overhang = max(max(-x, x - F64(board.width)), max(-y, y - F64(board.height)))
+  lag = pair(F64(@known.y_time - @known.x_time), 0.0)
+  tip = @known.peak + @known.velocity * lag + @posture.reach
+  overhang = (-tip).larger(tip - size)
+  nearest = tip + 0.5
   Sighting {
-    time,
+    time: @known.y_time,
     brush: @brush,
     position: Position {
-      x: (x + 0.5).to_int_clamped(0, board.width),
-      y: (y + 0.5).to_int_clamped(0, board.height),
+      x: nearest.x().to_int_clamped(0, board.width),
+      y: nearest.y().to_int_clamped(0, board.height),
     },
-    clearance: max(@posture.lift, overhang).to_int_clamped(0),
+    clearance: larger(@posture.lift, larger(overhang.x(), overhang.y())).to_int_clamped(0),
     tilt: @posture.tilt,
     phase,
   }
+}
+
+inline fn phase_of(glimpse: Glimpse) -> Phase {
+  [a, b, c, d] = glimpse.readings
+  middle_phase(a.phase, b.phase, c.phase, d.phase)
 }
 
 // The median of four, so that one bad reading can't put ink on the paper.

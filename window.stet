@@ -1,73 +1,140 @@
-// The small window of coils that follows the brush along one bank.
+// The small window of coils that follows the brush along each bank.
 //
 // The window is the two coils on either side of where the brush is expected. A wide window adds two
 // coils farther out, which tell the brush's height and tilt.
 
+import hint
 import ./bell { Bell, Sample }
 import ./board { Bank, Coil, Coils, Microseconds, Reading }
+import ./pair { Pair, both, pair }
 
-// What's known of the brush along one bank. The strength is the signal at the peak, and the
-// velocity is in micrometers per microsecond.
-pub data Estimate { time: Microseconds, bell: Bell, peak: F64, strength: F64, velocity: F64 }
-
-// A new estimate, and the readings of the window's two inner coils.
-pub data Glimpse { estimate: Estimate, first: Reading, second: Reading }
-
-// An estimate for a brush that's just been found, which is only good for a wide window.
-pub fn near(coil: Coil, time: Microseconds) -> Estimate {
-  bell = Bell { center: coil.place(), height: 0.0, slope: 0.0, scale: 0.0 }
-  Estimate { time, bell, peak: coil.place(), strength: 0.0, velocity: 0.0 }
+// What's known of the brush. The columns are read before the rows, so each has its own time. The
+// strength is the signal at the peak, and the velocity is in micrometers per microsecond.
+pub data Estimate {
+  x_time: Microseconds,
+  y_time: Microseconds,
+  bell: Bell,
+  peak: Pair,
+  strength: Pair,
+  velocity: Pair,
 }
 
-pub fn Estimate.peak_at(self, time: Microseconds) -> F64 { @peak + @velocity * F64(time - @time) }
+// What a look heard in the inner coils, and how it changed the estimate.
+pub data Glimpse {
+  readings: [Reading; 4],
+  x_elapsed: Int,
+  y_elapsed: Int,
+  elapsed: Pair,
+  surprise: Pair,
+  old_strength: Pair,
+}
 
-// Takes two readings, or four if the window is wide. The velocity is passed on unchanged.
-pub fn look(bank: Bank, known: Estimate, is_wide: Bool) -> Glimpse {
-  claim Coils.listen.calls.size == if is_wide { 4 } else { 2 }
+// The inner coils stay the same for many looks, so what follows from them is kept. They're right
+// while the brush is expected at least `from` past the bank's first coil, and less than `to`.
+pub type Window {
+  column: Int = 0,
+  row: Int = 0,
+  from: Pair = both(0.0),
+  to: Pair = both(0.0),
+  places: [Pair; 2] = [both(0.0); 2],
+  gains: [Pair; 2] = [both(0.0); 2],
+} where 0 <= column < Bank.columns.last_coil and 0 <= row < Bank.rows.last_coil
 
-  // The new estimate is for the moment halfway between the two inner readings.
-  lead = if is_wide { 5 * board.reading_time / 2 } else { board.reading_time / 2 }
+pub fn Window.new() -> Window { Window {} }
+
+// An estimate for a brush that's just been found, which is only good for a wide window.
+pub inline fn near(column: Coil, row: Coil, time: Microseconds) -> Estimate {
+  (peak, zero) = (pair(column.place(), row.place()), both(0.0))
+  bell = Bell { center: peak, height: zero, slope: zero, scale: zero, lean: zero, offset: zero }
+  Estimate { x_time: time, y_time: time, bell, peak, strength: zero, velocity: zero }
+}
+
+// Takes two readings of each bank, and updates all of the estimate but its velocity.
+pub inline fn Window.look(edit self, edit known: Estimate) -> Glimpse {
+  claim Coils.listen.calls.size == 4
+
+  // The new estimate is for the moment halfway between a bank's two inner readings.
+  lead: u8 = board.reading_time / 2
+  x = @aim(:columns, known, lead)
+  (x_first, x_second) = (Coils.listen(x.first), Coils.listen(x.second))
+  y = @aim(:rows, known, lead)
+  (y_first, y_second) = (Coils.listen(y.first), Coils.listen(y.second))
+
+  readings = [x_first, x_second, y_first, y_second]
+  (first, second) = @inner_samples(readings, known.drift())
+  expected = known.peak + known.velocity * pair(x.elapsed, y.elapsed)
+  known.bell.slide_to(known.bell.center + (expected - known.peak), first, second)
+  known.update(x, y, readings)
+}
+
+// The same with four readings of each bank, to which it fits a new bell.
+pub inline fn Window.look_wide(edit self, edit known: Estimate) -> Glimpse {
+  claim Coils.listen.calls.size == 8
+
+  // The inner coils come last. If the brush vanishes partway through, they show it, where an outer
+  // coil that fell silent would only look like a tilt.
+  lead: u8 = 5 * board.reading_time / 2
+  x = @aim(:columns, known, lead)
+  (x_low, x_high) = outer_coils(:columns, @column)
+  (x_low_signal, x_high_signal) = (Coils.listen(x_low).signal, Coils.listen(x_high).signal)
+  (x_first, x_second) = (Coils.listen(x.first), Coils.listen(x.second))
+  y = @aim(:rows, known, lead)
+  (y_low, y_high) = outer_coils(:rows, @row)
+  (y_low_signal, y_high_signal) = (Coils.listen(y_low).signal, Coils.listen(y_high).signal)
+  (y_first, y_second) = (Coils.listen(y.first), Coils.listen(y.second))
+
+  readings = [x_first, x_second, y_first, y_second]
+  drift = known.drift()
+  (first, second) = @inner_samples(readings, drift)
+  low = outer_sample(x_low, y_low, pair(F64(x_low_signal), F64(y_low_signal)), 2.5 * drift)
+  high = outer_sample(x_high, y_high, pair(F64(x_high_signal), F64(y_high_signal)), 1.5 * drift)
+  known.bell = bell.fit(first, second, low, high)
+  known.update(x, y, readings)
+}
+
+// When one bank is looked at, how long that is after the last time, and its inner coils.
+data Aim { time: Microseconds, elapsed: F64, first: Coil, second: Coil }
+
+inline fn Window.aim(edit self, bank: Bank, known: Estimate, lead: u8) -> Aim {
+  lane = Int(bank)
   time = min(Coils.now() + lead, board.end_of_time)
-  expected = known.peak_at(time)
+  elapsed = F64(time - if bank is :columns { known.x_time } else { known.y_time })
+  expected = known.peak.lanes[lane] + known.velocity.lanes[lane] * elapsed
 
-  // Near an edge, the window stops moving and the brush goes on.
-  pitches = (expected - F64(board.first_coil_place)) / F64(board.coil_pitch)
-  left = pitches.to_int_clamped(0, bank.last_coil - 1)
-  (first_coil, second_coil) = (Coil { bank, index: left }, Coil { bank, index: left + 1 })
-
-  // The brush moves between readings, which is the same as the coils moving the other way.
-  drift = known.velocity * F64(board.reading_time)
-
-  if is_wide {
-    (low_coil, high_coil) = outer_coils(bank, left)
-
-    // The inner coils come last. If the brush vanishes partway through, they show it, where an
-    // outer coil that fell silent would only look like a tilt.
-    (low, high) = (Coils.listen(low_coil), Coils.listen(high_coil))
-    (first, second) = (Coils.listen(first_coil), Coils.listen(second_coil))
-    fitted = bell.fit(
-      sample(first_coil, first, 0.5 * drift),
-      sample(second_coil, second, -0.5 * drift),
-      sample(low_coil, low, 2.5 * drift),
-      sample(high_coil, high, 1.5 * drift),
-    )
-
-    return Glimpse { estimate: known.updated(time, fitted), first, second }
+  // This is a branch so that the processor can guess the coils, and go on before it has `expected`.
+  along = expected - F64(board.first_coil_place)
+  if not (@from.lanes[lane] <= along < @to.lanes[lane]) {
+    hint.cold_path()
+    @move(bank, along)
   }
 
-  (first, second) = (Coils.listen(first_coil), Coils.listen(second_coil))
-  guess = Bell { ..known.bell, center: known.bell.center + (expected - known.peak) }
-  slid = guess.slide_to(
-    sample(first_coil, first, 0.5 * drift),
-    sample(second_coil, second, -0.5 * drift),
-  )
+  index = if bank is :columns { @column } else { @row }
+  Aim { time, elapsed, first: Coil { bank, index }, second: Coil { bank, index: index + 1 } }
+}
 
-  Glimpse { estimate: known.updated(time, slid), first, second }
+inline fn Window.move(edit self, bank: Bank, along: F64) {
+  // Near an edge, the window stops moving and the brush goes on.
+  left = along.to_int_clamped(0, (bank.last_coil - 1) * board.coil_pitch) / board.coil_pitch
+  if bank is :columns { @column = left } else { @row = left }
+
+  lane = Int(bank)
+  @from.lanes[lane] = if left == 0 { -F64.infinity() } else { F64(left * board.coil_pitch) }
+  @to.lanes[lane] = if left == bank.last_coil - 1 {
+    F64.infinity()
+  } else {
+    F64((left + 1) * board.coil_pitch)
+  }
+
+  for side in 0..2 {
+    coil = Coil { bank, index: left + side }
+    @places[side].lanes[lane] = coil.place()
+    @gains[side].lanes[lane] = coil.gain()
+  }
 }
 
 // The outer coils are best a little way out on each side. At an edge, both have to be on one side,
 // and there they're best far apart.
-fn outer_coils(bank: Bank, left: Int) -> (Coil, Coil) {
+inline fn outer_coils(bank: Bank, left: Int) -> (Coil, Coil) {
   require 0 <= left < bank.last_coil
 
   last = bank.last_coil
@@ -82,10 +149,41 @@ fn outer_coils(bank: Bank, left: Int) -> (Coil, Coil) {
   (Coil { bank, index: a }, Coil { bank, index: b })
 }
 
-fn sample(coil: Coil, reading: Reading, shift: F64) -> Sample {
-  Sample { place: coil.place() + shift, signal: F64(reading.signal) / coil.gain() }
+// The brush moves between readings, which is the same as the coils moving the other way.
+inline fn Estimate.drift(self) -> Pair { @velocity * F64(board.reading_time) }
+
+inline fn Window.inner_samples(self, readings: [Reading; 4], drift: Pair) -> (Sample, Sample) {
+  first = pair(F64(readings[0].signal), F64(readings[2].signal))
+  second = pair(F64(readings[1].signal), F64(readings[3].signal))
+  shift = 0.5 * drift
+  (
+    Sample { place: @places[0] + shift, signal: first / @gains[0] },
+    Sample { place: @places[1] - shift, signal: second / @gains[1] },
+  )
 }
 
-fn Estimate.updated(self, time: Microseconds, bell: Bell) -> Estimate {
-  Estimate { time, bell, peak: bell.peak(), strength: bell.peak_signal(), velocity: @velocity }
+inline fn outer_sample(column: Coil, row: Coil, signal: Pair, shift: Pair) -> Sample {
+  Sample {
+    place: pair(column.place(), row.place()) + shift,
+    signal: signal / pair(column.gain(), row.gain()),
+  }
+}
+
+// Brings the rest of the estimate into line with its new bell.
+inline fn Estimate.update(edit self, x: Aim, y: Aim, readings: [Reading; 4]) -> Glimpse {
+  (peak, elapsed) = (@bell.peak(), pair(x.elapsed, y.elapsed))
+  glimpse = Glimpse {
+    readings,
+    x_elapsed: x.time - @x_time,
+    y_elapsed: y.time - @y_time,
+    elapsed,
+    surprise: peak - (@peak + @velocity * elapsed),
+    old_strength: @strength,
+  }
+
+  @x_time = x.time
+  @y_time = y.time
+  @peak = peak
+  @strength = @bell.peak_signal()
+  glimpse
 }

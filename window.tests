@@ -1,33 +1,47 @@
 import ./simulator { Pose, Tablet }
 
 // The resonator of an upright brush on the paper is 7 mm above the coils.
-fn is_upright_at(found: Estimate, x: F64) -> Bool {
-  found.peak.is_near(x, 30.0)
-    and found.bell.height.is_near(7_000.0, 100.0)
-    and found.bell.slope.is_near(0.0, 0.02)
+fn is_upright_at(found: Estimate, x: F64, y: F64) -> Bool {
+  (found.peak - pair(x, y)).abs().at_most(both(30.0)).holds()
+    and (found.bell.height - 7_000.0).abs().at_most(both(100.0)).holds()
+    and found.bell.slope.abs().at_most(both(0.02)).holds()
 }
 
-test "a wide window finds the bell at every column, with four readings" {
+test "a wide window finds the bell at every column and row, with four readings of each" {
   for index in 0..=Bank.columns.last_coil {
-    var tablet = Tablet(noise: 0.0)
-    tablet.place(Pose { x: F64(index * 5) - 2.5, y: 100.0 })
-    start = near(Coil { bank: :columns, index }, 0)
-    found = with Coils = edit tablet { look(:columns, start, is_wide: true) }
-    expect is_upright_at(found.estimate, F64(index * 5_000 - 2_500))
-    expect tablet.reading_count == 4
+    column = Coil { bank: :columns, index }
+    row = Coil { bank: :rows, index: index % (Bank.rows.last_coil + 1) }
+    var tablet = Tablet(noise: 0.0), window = Window(), found = near(column, row, 0)
+    tablet.place(Pose { x: F64(index * 5) - 2.5, y: F64(row.index * 5) - 2.5 })
+    _ = with Coils = edit tablet { window.look_wide(edit found) }
+    expect is_upright_at(found, F64(index * 5_000 - 2_500), F64(row.index * 5_000 - 2_500))
+    expect tablet.reading_count == 8
   }
 }
 
 test "both windows allow for the brush moving between their readings" {
-  var tablet = Tablet(noise: 0.0)
+  var tablet = Tablet(noise: 0.0), window = Window()
   tablet.place(Pose { x: 100.0, y: 100.0 })
-  tablet.move_to(Pose { x: 130.0, y: 100.0 }, 10ms)
-  start = Estimate { ..near(Coil { bank: :columns, index: 20 }, 0), velocity: 3.0 }
-  wide = (with Coils = edit tablet { look(:columns, start, is_wide: true) }).estimate
-  expect wide.time == 125 and is_upright_at(wide, 100_375.0)
+  tablet.move_to(Pose { x: 130.0, y: 110.0 }, 10ms)
+  var found = near(Coil { bank: :columns, index: 20 }, Coil { bank: :rows, index: 20 }, 0)
+  found.velocity = pair(3.0, 1.0)
+  _ = with Coils = edit tablet { window.look_wide(edit found) }
+  expect (found.x_time, found.y_time) == (125, 325) and is_upright_at(found, 100_375.0, 100_325.0)
 
-  tablet.stall(2ms)
-  narrow = (with Coils = edit tablet { look(:columns, wide, is_wide: false) }).estimate
-  expect narrow.time == 2_225 and is_upright_at(narrow, 106_675.0)
-  expect tablet.reading_count == 6
+  tablet.stall(1800us)
+  _ = with Coils = edit tablet { window.look(edit found) }
+  expect (found.x_time, found.y_time) == (2_225, 2_325)
+  expect is_upright_at(found, 106_675.0, 102_325.0) and tablet.reading_count == 12
+}
+
+test "the window changes coils exactly where dividing by the pitch would" {
+  var window = Window()
+  for index in [-1, 0, 1, 2, 1, 17, 55, 56, 57, 56, 58] {
+    border = F64(index * board.coil_pitch)
+    for along in [border.nextafter(-1e9), border, border.nextafter(1e9), F64.nan(), border] {
+      window.move(:columns, along)
+      expect window.column == (along / F64(board.coil_pitch)).to_int_clamped(0, 56)
+      expect along.is_nan() or window.from.x() <= along < window.to.x()
+    }
+  }
 }
