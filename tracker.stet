@@ -1,6 +1,7 @@
 // Finds the brush, follows it, and notices when it's lost.
 
 import hint
+import ./angle { degrees }
 import ./bell { Bell }
 import ./board { BrushId, Coils, Microseconds, Phase, Position }
 import ./pair { Mask, Pair, both, larger, pair }
@@ -201,8 +202,6 @@ inline fn posture_of(known: Estimate) -> Posture {
     strength: known.strength.x() + known.strength.y(),
   }
 }
-
-fn degrees(slope: F64) -> Int { slope.atan().to_degrees().round().to_int_clamped(-90, 90) }
 
 inline fn Track.sighting(self, phase: Phase) -> Sighting {
   // The columns were read first, so x is brought forward to the time of the rows.
