@@ -47,7 +47,7 @@ pub fn Inker.calibrate(edit self, calibration: Calibration) {
 }
 
 // The sighting is none if the brush is lost or away.
-pub fn Inker.next(edit self, sighting: Sighting?) -> Event {
+pub inline fn Inker.next(edit self, sighting: Sighting?) -> Event {
   event = @decide(sighting)
   @last_point = match event {
     :begin(point) | :draw(point) => point
@@ -61,7 +61,7 @@ pub fn Inker.stop(edit self) -> Event? {
   if @last_point.take() is none { none } else { :end(:stopped) }
 }
 
-fn Inker.decide(self, sighting: Sighting?) -> Event {
+inline fn Inker.decide(self, sighting: Sighting?) -> Event {
   if @last_point is some(last) {
     seen = sighting else return :end(:lost)
     brush = @calibrations[seen.brush] else return :end(:lost)
@@ -82,7 +82,7 @@ fn Inker.decide(self, sighting: Sighting?) -> Event {
 
 // Whether a hand could have drawn a line from the last point to this sighting. It doesn't rely on
 // the tracker, so that a mistake there still can't draw a line across the page.
-fn can_join(last: Point, seen: Sighting) -> Bool {
+inline fn can_join(last: Point, seen: Sighting) -> Bool {
   elapsed = seen.time - last.time
   if seen.brush != last.brush or elapsed <= 0 or elapsed > tracker.longest_gap { return false }
   reach = position_slack + top_speed * elapsed
@@ -90,7 +90,7 @@ fn can_join(last: Point, seen: Sighting) -> Bool {
   dx * dx + dy * dy <= reach * reach
 }
 
-fn point_of(seen: Sighting, calibration: Calibration) -> Point {
+inline fn point_of(seen: Sighting, calibration: Calibration) -> Point {
   Sighting { time, brush, position, tilt, phase, .. } = seen
   Point { time, brush, position, tilt, pressure: calibration.pressure(phase) }
 }
