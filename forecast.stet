@@ -5,18 +5,20 @@
 // own formula. That settles the rounding of nearly every reading.
 
 import arrays
-import ./board { Bank, Coil }
+import ./board { Bank, Coil, Microseconds }
 import ./simulator { Pose }
 
 // Signals and phases are multiplied by the unit, so that as integers they keep a fraction.
-pub const fraction_bits = 20
+pub const fraction_bits = 16
 pub const unit = 1 << fraction_bits
 
-const lanes = 8
+const lanes = 4
 const capacity = 64
+const least_batch = 8
 
 type Count = Int where 0 <= it <= capacity
 type Slot = Int where 0 <= it < capacity
+type Horizon = Int where 0 <= it <= board.end_of_time - board.reading_time
 type Row = [F64; capacity]
 
 // The poses for which a forecast is good. The limits keep the resonator well above the coils, and
@@ -25,7 +27,7 @@ pub fn is_ordinary(pose: Pose) -> Bool {
   max(pose.x.abs(), pose.y.abs()) <= 1_000.0
     and -0.5 <= pose.lift <= 1_000.0
     and max(pose.tilt_x.abs(), pose.tilt_y.abs()) <= 70.0
-    and pose.force.abs() <= 2.0
+    and -0.5 <= pose.force <= 1.5
     and 0.0 <= pose.brush.resting_phase <= 4_096.0
     and 0.0 <= pose.brush.pressed_phase <= 4_096.0
     and pose.brush.loudness.abs() <= 20_000.0
@@ -40,6 +42,9 @@ inline fn Ramp.at(self, fraction: F64) -> F64 { @change.mul_add(fraction, @start
 
 // A straight, steady movement. Lengths are in micrometers, and tilts in radians.
 data Movement {
+  start: Microseconds = 0,
+  end: Microseconds = 0,
+  pace: F64 = 0.0,
   x: Ramp = Ramp {},
   y: Ramp = Ramp {},
   tip_height: Ramp = Ramp {},
@@ -49,17 +54,19 @@ data Movement {
   power: F64 = 0.0,
 }
 
-// Each row has a slot for each reading. The pairs of rows are for the two banks.
+// Each row has a slot for each reading, by its number modulo the capacity. The pairs of rows are
+// for the two banks.
 type Rows { centers: [Row; 2], leans: [Row; 2], uprights: Row, squared_heights: Row, phases: Row }
 
 pub type Forecast {
   movement: Movement = Movement {},
-  next: Count = 0,
-  filled: Count = 0,
+
+  // The readings that begin before this time are in the rows.
+  pub readonly until: Horizon = 0,
 
   // How many slots to fill next. It starts small, so that little is wasted on a caller that stalls
   // after each poll.
-  batch: Count = lanes,
+  batch: Count = least_batch,
   rows: Rows,
 }
 
@@ -77,11 +84,14 @@ pub fn Forecast.new() -> Forecast {
 }
 
 // Sets the movement that `fill` follows.
-pub fn Forecast.aim(edit self, from: Pose, to: Pose) {
+pub fn Forecast.aim(edit self, from: Pose, to: Pose, start: Microseconds, end: Microseconds) {
   (depth, standing) = (F64(board.coil_depth), F64(board.coil_depth + board.tip_to_resonator))
   rest = from.brush.resting_phase
   range = from.brush.pressed_phase - rest
   @movement = Movement {
+    start,
+    end,
+    pace: 1.0 / F64(end - start),
     x: ramp(1000.0 * from.x, 1000.0 * to.x),
     y: ramp(1000.0 * from.y, 1000.0 * to.y),
     tip_height: ramp(depth + 1000.0 * from.lift, depth + 1000.0 * to.lift),
@@ -92,28 +102,29 @@ pub fn Forecast.aim(edit self, from: Pose, to: Pose) {
   }
 }
 
-// Forecasts at most `count` readings, of which the first is at this fraction of the movement.
-pub fn Forecast.fill(edit self, first: F64, step: F64, count: Size) {
-  @next = 0
-  @filled = min(count, @batch)
+// Forecasts the reading with this number and time, and some that follow it without a pause.
+pub inline fn Forecast.fill(edit self, number: Int, time: Microseconds) {
+  slot = number & (capacity - 1)
+  count = min(@batch, capacity - slot)
+  @until = min(
+    min(time + count * board.reading_time, @movement.end),
+    board.end_of_time - board.reading_time,
+  )
   @batch = min(2 * @batch, capacity)
-  @rows.fill(@movement, first, step, @filled)
+  elapsed_at_slot_0 = time - @movement.start - slot * board.reading_time
+  @rows.fill(@movement, F64(elapsed_at_slot_0), slot / lanes, (slot + count).ceil_div(lanes))
 }
 
 pub fn Forecast.clear(edit self) {
-  @filled = 0
-  @batch = lanes
+  @until = 0
+  @batch = least_batch
 }
 
 // The signal without noise, and the phase without jitter.
 pub data Clean { signal: F64, phase: F64 }
 
-// Uses up the next slot, if there is one.
-pub inline fn Forecast.next_reading(edit self, coil: Coil) -> Clean? {
-  slot = @next
-  if slot >= @filled { return none }
-  @next = slot + 1
-
+pub inline fn Forecast.reading(self, number: Int, coil: Coil) -> Clean {
+  slot = number & (capacity - 1)
   bank = Int(coil.bank)
   distance = @rows.centers[bank][slot] - places[coil.index]
   squared_height = @rows.squared_heights[slot]
@@ -132,21 +143,22 @@ fn gains_of(bank: Bank) -> [F64; most_coils] {
   all
 }
 
-const slot_numbers: Row = arrays.filled_by(slot => F64(slot))
+const slot_times: Row = arrays.filled_by(slot => F64(slot * board.reading_time))
 
-simd fn Rows.fill(edit self, movement: Movement, first: F64, step: F64, count: Count) {
-  slots = count.round_up(lanes)
+type Group = Int where 0 <= it <= capacity / lanes
+
+simd fn Rows.fill(edit self, movement: Movement, elapsed: F64, from: Group, to: Group) {
   if movement.tilt_x.change == 0.0 and movement.tilt_y.change == 0.0 {
     shaft = direction(movement.tilt_x.start, movement.tilt_y.start)
-    for slot in 0..slots {
-      @set(slot, movement, slot_numbers[slot].mul_add(step, first), shaft)
+    for slot in from * lanes..to * lanes {
+      @set(slot, movement, (elapsed + slot_times[slot]) * movement.pace, shaft)
     }
 
     return
   }
 
-  for slot in 0..slots {
-    fraction = slot_numbers[slot].mul_add(step, first)
+  for slot in from * lanes..to * lanes {
+    fraction = (elapsed + slot_times[slot]) * movement.pace
     shaft = direction(movement.tilt_x.at(fraction), movement.tilt_y.at(fraction))
     @set(slot, movement, fraction, shaft)
   }

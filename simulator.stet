@@ -41,13 +41,7 @@ type Keyframe { time: Microseconds, pose: Pose? }
 type Kind = away | ordinary | unusual
 
 // The part of the script that's playing, from one keyframe to the next.
-data Stretch {
-  keyframe: Size = 0,
-  start: Microseconds = 0,
-  end: Microseconds = 0,
-  kind: Kind = :away,
-  brush: BrushId = 0,
-}
+data Stretch { keyframe: Size = 0, end: Microseconds = 0, kind: Kind = :away, brush: BrushId = 0 }
 
 pub type Tablet {
   script: List<Keyframe>,
@@ -109,8 +103,7 @@ pub Tablet is Coils {
   fn now(self) -> Microseconds { @time }
 
   inline fn listen(edit self, coil: Coil) -> Reading {
-    clean = @forecast.next_reading(coil) else return @listen_unforeseen(coil)
-    @listen_as_foreseen(coil, clean)
+    if @time < @forecast.until { @listen_as_foreseen(coil) } else { @listen_unforeseen(coil) }
   }
 }
 
@@ -120,11 +113,12 @@ const faintest_readable = 50.0
 // Noise as large as the signal itself would move the phase by this much.
 const phase_jitter = 4000.0
 
-// A forecast that's within this many units of rounding the other way isn't trusted. That's 0.00024,
-// and the jitter of a faint signal can turn the forecast's error into at most half as much.
-const doubt = 256
+// A forecast that's within this many units of rounding the other way isn't trusted. That's 0.00024.
+// The forecast's error is far less, but in a faint signal's jitter, it can grow to half of that.
+const doubt = 16
 
-inline fn Tablet.listen_as_foreseen(edit self, coil: Coil, clean: Clean) -> Reading {
+inline fn Tablet.listen_as_foreseen(edit self, coil: Coil) -> Reading {
+  clean = @forecast.reading(@reading_count, coil)
   @tick()
   hiss = @rng.normal()
   if rounded(hiss.mul_add(@signal_noise, clean.signal), -32_768, 32_767) is some(signal) {
@@ -154,17 +148,22 @@ inline fn rounded(units: F64, low: i16, high: i16) -> Int? {
   if (raised & (unit - 2 * doubt)) == 0 { none } else { raised >> fraction_bits }
 }
 
-fn Tablet.listen_unforeseen(edit self, coil: Coil) -> Reading {
+// An empty tablet needs no forecast. Its readings are many, so they have a short path of their own.
+simd fn Tablet.listen_unforeseen(edit self, coil: Coil) -> Reading {
   hint.no_inline()
-  if @time >= @stretch.end { @find_stretch() }
-  if @stretch.kind is :ordinary {
-    (elapsed, left) = (@time - @stretch.start, @stretch.end - @time)
-    pace = 1.0 / F64(elapsed + left)
-    readings = left.ceil_div(board.reading_time)
-    @forecast.fill(F64(elapsed) * pace, F64(board.reading_time) * pace, readings)
-    if @forecast.next_reading(coil) is some(clean) { return @listen_as_foreseen(coil, clean) }
+  if @time < @stretch.end and @stretch.kind is :away {
+    @tick()
+    return @garbled(signal_of(@noise * @rng.normal()))
   }
 
+  @listen_afresh(coil)
+}
+
+simd fn Tablet.listen_afresh(edit self, coil: Coil) -> Reading {
+  hint.no_inline()
+  if @time >= @stretch.end { @find_stretch() }
+  if @stretch.kind is :ordinary { @forecast.fill(@reading_count, @time) }
+  if @time < @forecast.until { return @listen_as_foreseen(coil) }
   @tick()
   hiss = @rng.normal()
   if @stretch.kind is :away {
@@ -181,14 +180,14 @@ fn Tablet.find_stretch(edit self) {
   while @script.get(keyframe + 1) is some(next) and next.time <= @time { keyframe += 1 }
   from = @script[keyframe]
   to = @script.get(keyframe + 1) else Keyframe { time: board.end_of_time, pose: none }
-  @stretch = Stretch { keyframe, start: from.time, end: to.time }
+  @stretch = Stretch { keyframe, end: to.time }
 
   start = from.pose else return
   end = to.pose else start
   is_ordinary = forecast.is_ordinary(start) and forecast.is_ordinary(end) and @noise.abs() < 1e9
   @stretch.kind = if is_ordinary { :ordinary } else { :unusual }
   @stretch.brush = start.brush.id
-  @forecast.aim(start, end)
+  @forecast.aim(start, end, from.time, to.time)
 }
 
 inline fn Tablet.tick(edit self) {

@@ -60,7 +60,7 @@ fn ordinary_pose(edit rng: random.Rng) -> Pose {
     x: up_to(edit rng, -1_000.0, 1_000.0),
     y: up_to(edit rng, -1_000.0, 1_000.0),
     lift: up_to(edit rng, -0.5, 1.0),
-    force: up_to(edit rng, -2.0, 2.0),
+    force: up_to(edit rng, -0.5, 1.5),
     tilt_x: up_to(edit rng, -70.0, 70.0),
     tilt_y: up_to(edit rng, -70.0, 70.0),
     brush: Brush { resting_phase: 0.0, pressed_phase: 4_096.0, loudness: 20_000.0 },
@@ -78,11 +78,13 @@ test "a forecast is within a millionth, at the limits of what's ordinary" (seed:
     coil = Coil { bank: :columns, index: rng.below(58) }
     passing = (coil.place() / 1000.0 + up_to(edit rng, -8.0, 8.0) - from.x) / (to.x - from.x)
     if not (0.0 <= passing <= 0.99) { continue }
-    ahead.aim(from, to)
-    ahead.fill(passing, 0.0007, 8)
-    for slot in 0..8 {
-      pose = between(from, to, passing + F64(slot) * 0.0007)
-      clean = ahead.next_reading(coil) else panic("no forecast")
+    (time, number) = (1_000 + (passing * 70_000.0).to_int_clamped(), rng.below(1_000))
+    ahead.aim(from, to, 1_000, 71_000)
+    ahead.fill(number, time)
+    expect ahead.until > time
+    for later in 0..(ahead.until - time).ceil_div(board.reading_time) {
+      pose = between(from, to, F64(time + later * board.reading_time - 1_000) / 70_000.0)
+      clean = ahead.reading(number + later, coil)
       expect (clean.signal / F64(unit)).is_near(signal_from(pose, coil), 1e-6)
       expect (clean.phase / F64(unit)).is_near(4_096.0 * pose.force, 1e-6)
     }
