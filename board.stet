@@ -37,8 +37,10 @@ pub fn Coil.place(self) -> F64 { F64(first_coil_place + @index * coil_pitch) }
 
 // The frame cuts into the first and last coil of each bank, so they hear less than the others.
 pub fn Coil.gain(self) -> F64 {
-  if @index == 0 or @index == @bank.last_coil { 0.75 } else { 1.0 }
+  if @is_under_frame() { 0.75 } else { 1.0 }
 }
+
+internal fn Coil.is_under_frame(self) -> Bool { @index == 0 or @index == @bank.last_coil }
 
 // The phase and the brush's number ride on the signal, so they mean nothing if it's faint.
 pub data Reading { signal: i16, phase: Phase, brush: BrushId }

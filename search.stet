@@ -5,15 +5,16 @@ import ./board { Bank, Coil, Coils }
 // A brush is still heard 20 mm away, so a sweep can skip seven coils out of eight.
 const stride = 8
 
-// A sweep that hears nothing above this has found no brush.
-const quiet = 80.0
+// A sweep that hears no level above this, which is a signal of 80, has found no brush.
+const quiet = 3 * 80
 
 pub data Found { column: Coil, row: Coil }
 
-data Heard { coil: Coil, signal: F64 }
+// The level is three times the signal over the coil's gain, which makes it a whole number.
+data Heard { coil: Coil, level: Int }
 
 // Returns the loudest column and row. It takes 6 readings if there's no brush, and 26 at most.
-pub fn find_brush() -> Found? {
+pub inline fn find_brush() -> Found? {
   claim Coils.listen.calls.size <= 26
 
   // The rows come first because there are fewer. Both sweeps come before either is narrowed down,
@@ -23,34 +24,43 @@ pub fn find_brush() -> Found? {
   Found { column: narrow_down(column), row: narrow_down(row) }
 }
 
-fn sweep(bank: Bank) -> Heard? {
+inline fn sweep(bank: Bank) -> Heard? {
   claim Coils.listen.calls.size <= 1 + bank.last_coil / stride
 
-  var loudest = hear(Coil { bank, index: 0 })
-  for step in 1..=bank.last_coil / stride { loudest = louder(loudest, step * stride) }
+  // A rank has the level in its high bits, and in its low ones, favors the first coil in a tie.
+  // Which coil is loudest is pure chance when there's no brush, so it mustn't be a branch.
+  var best = Int.min_value()
+  for step in 0..=bank.last_coil / stride {
+    best = max(best, hear(Coil { bank, index: step * stride }).level * 8 + (7 - step))
+  }
 
-  if loudest.signal > quiet { loudest } else { none }
+  if best >> 3 <= quiet { return none }
+  Heard { coil: Coil { bank, index: (7 - (best & 7)) * stride }, level: best >> 3 }
 }
 
 // The signal has one peak, which is less than a stride from the loudest coil of the sweep. Each
 // pair of readings halves that distance.
-fn narrow_down(start: Heard) -> Coil { climb(climb(climb(start, 4), 2), 1).coil }
+simd fn narrow_down(start: Heard) -> Coil {
+  claim Coils.listen.calls.size <= 6
 
-fn climb(from: Heard, step: u8) -> Heard {
-  claim Coils.listen.calls.size <= 2
+  var best = start
+  for step in [4, 2, 1] {
+    if not best.try_coil(best.coil.index - step) { _ = best.try_coil(best.coil.index + step) }
+  }
 
-  before = louder(from, from.coil.index - step)
-  if before.coil != from.coil { before } else { louder(from, from.coil.index + step) }
+  best.coil
 }
 
-// Listens to another coil of the same bank, if it has one at that index, and keeps the louder.
-fn louder(best: Heard, index: Int) -> Heard {
-  bank = best.coil.bank
-  if index < 0 or index > bank.last_coil { return best }
+// Listens to another coil of the same bank, if it has one at that index, and moves if it's louder.
+inline fn Heard.try_coil(edit self, index: Int) -> Bool {
+  bank = @coil.bank
+  if index < 0 or index > bank.last_coil { return false }
   other = hear(Coil { bank, index })
-  if other.signal > best.signal { other } else { best }
+  if other.level <= @level { return false }
+  self = other
+  true
 }
 
-fn hear(coil: Coil) -> Heard {
-  Heard { coil, signal: F64(Coils.listen(coil).signal) / coil.gain() }
+inline fn hear(coil: Coil) -> Heard {
+  Heard { coil, level: Int(Coils.listen(coil).signal) * if coil.is_under_frame() { 4 } else { 3 } }
 }
