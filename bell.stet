@@ -9,7 +9,7 @@
 //
 // Each number here is a pair, so the curves of both banks are worked out at once.
 
-import ./pair { Pair, both }
+import ./pair { Mask, Pair, both }
 
 // A reading, and where along the bank it was taken. Lengths are in micrometers.
 pub data Sample { place: Pair, signal: Pair }
@@ -62,13 +62,28 @@ inline fn off_the_line(a: Sample, b: Sample, other: Sample) -> Linear {
   }
 }
 
-// Moves and scales the bell to pass through both samples. The search starts from a center that
-// should be within half a coil of the answer.
-pub inline fn Bell.slide_to(edit self, start: Pair, a: Sample, b: Sample) {
-  center = @nearer(@nearer(start, a, b), a, b)
-  (to_a, to_b) = (a.place - center, b.place - center)
-  @center = center
-  @scale = (a.signal + b.signal) / (@top(to_a) / @bottom(to_a) + @top(to_b) / @bottom(to_b))
+// What sliding a bell learns of its scale: how far each sample is from the center, and their sum.
+pub data Weighing { to_a: Pair, to_b: Pair, total: Pair }
+
+// Moves the bell so that, once it's rescaled, it passes through both samples. The search starts
+// from a center that should be within half a coil of the answer.
+pub inline fn Bell.slide_to(edit self, start: Pair, a: Sample, b: Sample) -> Weighing {
+  @center = @nearer(@nearer(start, a, b), a, b)
+  Weighing { to_a: a.place - @center, to_b: b.place - @center, total: a.signal + b.signal }
+}
+
+pub inline fn Bell.rescale(edit self, weighing: Weighing) {
+  Weighing { to_a, to_b, total } = weighing
+  @scale = total / (@top(to_a) / @bottom(to_a) + @top(to_b) / @bottom(to_b))
+}
+
+// Whether rescaling would give a scale between two positive ones, give or take its rounding. This
+// takes no division.
+pub inline fn Bell.weighs_between(self, weighing: Weighing, low: Pair, high: Pair) -> Mask {
+  Weighing { to_a, to_b, total } = weighing
+  (bottom_a, bottom_b) = (@bottom(to_a), @bottom(to_b))
+  (heard, curve) = (total * bottom_a * bottom_b, @top(to_a) * bottom_b + @top(to_b) * bottom_a)
+  (low * curve).below(heard).also(heard.below(high * curve))
 }
 
 // A step of Newton's method on the ratio of the two signals, with its fractions multiplied out.

@@ -36,9 +36,16 @@ test "four samples give the bell back, even from one side" (at: Offset, h: Heigh
 test "two samples slide a bell into place" (at: Offset, h: Height, slope: Percent, miss: Offset) {
   bell = bell_at(at, h, slope)
   var found = Bell { ..bell, scale: both(1.0) }
-  found.slide_to(bell.center + both(F64(miss) / 2.0), sample(bell, inner.0), sample(bell, inner.1))
+  start = bell.center + both(F64(miss) / 2.0)
+  weighing = found.slide_to(start, sample(bell, inner.0), sample(bell, inner.1))
+  found.rescale(weighing)
   expect found.center.is_near(bell.center, 10.0)
   expect (found.scale / bell.scale).is_near(both(1.0), 0.005)
+
+  (under, over) = (found.scale * (1.0 - 1e-9), found.scale * (1.0 + 1e-9))
+  expect found.weighs_between(weighing, under, over).holds()
+  expect not found.weighs_between(weighing, over, 2.0 * over).holds()
+  expect not found.weighs_between(weighing, 0.5 * under, under).holds()
 }
 
 test "the peak is the top of the curve" (at: Offset, h: Height, slope: Percent) {
@@ -81,6 +88,7 @@ test "each lane has the plain bell's very bits" (
   var found = fit(samples[0], samples[1], samples[2], samples[3])
   model = plain.fit(singles[0], singles[1], singles[2], singles[3])
   expect found.matches(lane, model)
-  found.slide_to(found.center, samples[4], samples[5])
+  weighing = found.slide_to(copy found.center, samples[4], samples[5])
+  found.rescale(weighing)
   expect found.matches(lane, model.slide_to(singles[4], singles[5]))
 }

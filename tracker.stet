@@ -2,8 +2,8 @@
 
 import hint
 import ./angle { degrees }
-import ./bell { Bell }
-import ./board { BrushId, Coils, Microseconds, Phase, Position }
+import ./bell { Bell, Weighing }
+import ./board { BrushId, Coils, Microseconds, Phase, Position, Reading }
 import ./pair { Mask, Pair, both, larger, pair }
 import ./search
 import ./window { Estimate, Glimpse, Window }
@@ -53,7 +53,17 @@ type Track {
   posture: Posture,
   is_confirmed: Bool,
   next_refit: Int,
+  band: Band = no_band,
+
+  // The bell's scale is only brought up to date, from this, when it's needed.
+  weighing: Weighing? = none,
 }
+
+// While the bell's scale stays in the band after a refit, the brush is sure to pass every test of
+// its strength, and so the strength needn't be worked out.
+data Band { low: Pair, high: Pair }
+
+const no_band = Band { low: both(0.0), high: both(0.0) }
 
 // What the last wide windows said about how the brush is held. The reach is from peak to tip.
 data Posture { reach: Pair, lift: F64, tilt: Tilt, strength: F64 }
@@ -84,7 +94,8 @@ simd fn Tracker.acquire(edit self) {
   now = Coils.now()
   var known = window.near(found.column, found.row, now), frame = Window()
   [first, second, _, _] = frame.look_wide(edit known).readings
-  if not is_in_range(known).also(is_plausible(known)).holds() { return }
+  strength = known.bell.peak_signal()
+  if not is_in_reach(known).also(is_plausible(known)).also(is_audible(strength)).holds() { return }
 
   // This window was placed roughly, so one of its coils may have heard almost nothing.
   brush = if first.signal > second.signal { first.brush } else { second.brush }
@@ -92,7 +103,7 @@ simd fn Tracker.acquire(edit self) {
     brush,
     known,
     window: frame,
-    posture: posture_of(known),
+    posture: posture_of(known, strength),
     is_confirmed: false,
     next_refit: now,
   }
@@ -108,52 +119,95 @@ inline fn Track.follow(edit self) -> Sighting? {
 
 simd fn Track.refit(edit self, now: Microseconds) -> Phase? {
   hint.no_inline()
+  old_strength = @strength()
   glimpse = @window.look_wide(edit @known)
-  if not (is_plausible(@known).holds() and @accept(glimpse)) { return none }
-  @posture = posture_of(@known)
+  strength = @known.bell.peak_signal()
+  phase = try @phase_in(glimpse)
+  if not (is_plausible(@known).holds() and @accept(glimpse, old_strength, strength)) { return none }
+  @posture = posture_of(@known, strength)
+  @band = band_around(@known.bell.scale, strength)
   @next_refit = now + refit_interval
-  phase_of(glimpse)
+  phase
 }
 
 inline fn Track.slide(edit self, now: Microseconds) -> Phase? {
-  glimpse = @window.look(edit @known)
-  if not @accept(glimpse) { return none }
-  strength = @known.strength.x() + @known.strength.y()
-  if not strength.is_near(@posture.strength, refit_drift * @posture.strength) {
-    hint.cold_path()
+  (glimpse, weighing) = @window.look(edit @known)
+  phase = try @phase_in(glimpse)
+  is_steady = @known.bell.weighs_between(weighing, @band.low, @band.high)
+  if is_on_course(glimpse, @known).also(is_steady).holds() {
+    @weighing = weighing
+    @correct_velocity(glimpse, 2.0)
+    return phase
+  }
+
+  hint.cold_path()
+  @band = no_band
+  old_strength = @strength()
+  @known.bell.rescale(weighing)
+  strength = @known.bell.peak_signal()
+  if not @accept(glimpse, old_strength, strength) { return none }
+  if not (strength.x() + strength.y()).is_near(@posture.strength, refit_drift * @posture.strength) {
     @next_refit = now
   }
 
-  phase_of(glimpse)
+  phase
 }
 
-// Returns false if the glimpse isn't of the same brush. Otherwise it corrects the velocity.
-inline fn Track.accept(edit self, glimpse: Glimpse) -> Bool {
-  if not is_from(glimpse, @brush) { return false }
+// The signal at the bell's peak.
+inline fn Track.strength(edit self) -> Pair {
+  if @weighing.take() is some(weighing) { @known.bell.rescale(weighing) }
+  @known.bell.peak_signal()
+}
+
+// The band is a little narrower than refit_drift, which leaves ample room for rounding.
+inline fn band_around(scale: Pair, strength: Pair) -> Band {
+  (low, high) = (1.0 - refit_drift + 1e-6, 1.0 + refit_drift - 1e-6)
+  is_usual = is_audible(strength * (1.0 - refit_drift)).also(strength.below(both(1e6)))
+  if is_usual.holds() { Band { low: scale * low, high: scale * high } } else { no_band }
+}
+
+// Returns none unless the readings are all of this brush, and came soon enough after the last.
+inline fn Track.phase_in(self, glimpse: Glimpse) -> Phase? {
+  [a, b, c, d] = glimpse.readings
+  if not (@gave(a) and @gave(b) and @gave(c) and @gave(d)) { return none }
   if not (0 < glimpse.x_elapsed <= longest_gap and 0 < glimpse.y_elapsed <= longest_gap) {
+    return none
+  }
+
+  middle_phase(a.phase, b.phase, c.phase, d.phase)
+}
+
+inline fn Track.gave(self, reading: Reading) -> Bool {
+  reading.signal >= faintest_reading and reading.brush == @brush
+}
+
+// Returns false if no brush could have got to the new estimate. Otherwise it corrects the velocity.
+inline fn Track.accept(edit self, glimpse: Glimpse, old_strength: Pair, strength: Pair) -> Bool {
+  is_similar = (0.5 * old_strength).below(strength).also(strength.below(2.0 * old_strength))
+  if not is_on_course(glimpse, @known).also(is_audible(strength)).also(is_similar).holds() {
     return false
   }
 
-  if not is_in_range(@known).also(follows_on(glimpse, @known)).holds() { return false }
-  if @is_confirmed {
-    @known.velocity += glimpse.surprise / (2.0 * glimpse.elapsed)
-  } else {
-    hint.cold_path()
-    if not banks_agree(@known) { return false }
-    @known.velocity += glimpse.surprise / glimpse.elapsed
-    @is_confirmed = true
-  }
-
+  if not (@is_confirmed or banks_agree(@known)) { return false }
+  @correct_velocity(glimpse, if @is_confirmed { 2.0 } else { 1.0 })
+  @is_confirmed = true
   true
 }
 
-// Whether a brush in range could be there. The comparisons also refuse what isn't finite.
-inline fn is_in_range(known: Estimate) -> Mask {
-  both(-farthest_peak)
-    .below(known.peak)
-    .also(known.peak.below(size + both(farthest_peak)))
-    .also(both(faintest_peak).at_most(known.strength))
+inline fn Track.correct_velocity(edit self, glimpse: Glimpse, damping: F64) {
+  @known.velocity += glimpse.surprise / (damping * glimpse.elapsed)
 }
+
+inline fn is_on_course(glimpse: Glimpse, known: Estimate) -> Mask {
+  is_in_reach(known).also(glimpse.surprise.abs().at_most(both(largest_surprise)))
+}
+
+// Like the other tests of an estimate, this also refuses a NaN.
+inline fn is_in_reach(known: Estimate) -> Mask {
+  both(-farthest_peak).below(known.peak).also(known.peak.below(size + both(farthest_peak)))
+}
+
+inline fn is_audible(strength: Pair) -> Mask { both(faintest_peak).at_most(strength) }
 
 // Whether a brush could make a bell of this shape, which only a wide window changes.
 inline fn is_plausible(known: Estimate) -> Mask {
@@ -171,35 +225,15 @@ inline fn banks_agree(known: Estimate) -> Bool {
   known.bell.scale.x().is_near(known.bell.scale.y(), 0.15 * known.bell.scale.y())
 }
 
-inline fn is_from(glimpse: Glimpse, brush: BrushId) -> Bool {
-  [a, b, c, d] = glimpse.readings
-  a.signal >= faintest_reading
-    and b.signal >= faintest_reading
-    and c.signal >= faintest_reading
-    and d.signal >= faintest_reading
-    and a.brush == brush
-    and b.brush == brush
-    and c.brush == brush
-    and d.brush == brush
-}
-
-// Whether a brush could have got from the last estimate to this one.
-inline fn follows_on(glimpse: Glimpse, known: Estimate) -> Mask {
-  glimpse.surprise.abs()
-    .at_most(both(largest_surprise))
-    .also((0.5 * glimpse.old_strength).below(known.strength))
-    .also(known.strength.below(2.0 * glimpse.old_strength))
-}
-
 // The tilt correction. The resonator is up the shaft from the tip, and the peak is between the two.
-inline fn posture_of(known: Estimate) -> Posture {
+inline fn posture_of(known: Estimate, strength: Pair) -> Posture {
   Bell { center, height, slope, .. } = known.bell
   rise = F64(board.tip_to_resonator) / (1.0 + slope.x() * slope.x() + slope.y() * slope.y()).sqrt()
   Posture {
     reach: center - rise * slope - known.peak,
     lift: 0.5 * (height.x() + height.y()) - rise - F64(board.coil_depth),
     tilt: Tilt { x: degrees(slope.x()), y: degrees(slope.y()) },
-    strength: known.strength.x() + known.strength.y(),
+    strength: strength.x() + strength.y(),
   }
 }
 
@@ -220,11 +254,6 @@ inline fn Track.sighting(self, phase: Phase) -> Sighting {
     tilt: @posture.tilt,
     phase,
   }
-}
-
-inline fn phase_of(glimpse: Glimpse) -> Phase {
-  [a, b, c, d] = glimpse.readings
-  middle_phase(a.phase, b.phase, c.phase, d.phase)
 }
 
 // The median of four, so that one bad reading can't put ink on the paper.

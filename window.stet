@@ -4,18 +4,17 @@
 // coils farther out, which tell the brush's height and tilt.
 
 import hint
-import ./bell { Bell, Sample }
+import ./bell { Bell, Sample, Weighing }
 import ./board { Bank, Coil, Coils, Microseconds, Reading }
 import ./pair { Pair, both, pair }
 
 // What's known of the brush. The columns are read before the rows, so each has its own time. The
-// strength is the signal at the peak, and the velocity is in micrometers per microsecond.
+// velocity is in micrometers per microsecond.
 pub data Estimate {
   x_time: Microseconds,
   y_time: Microseconds,
   bell: Bell,
   peak: Pair,
-  strength: Pair,
   velocity: Pair,
 }
 
@@ -26,7 +25,6 @@ pub data Glimpse {
   y_elapsed: Int,
   elapsed: Pair,
   surprise: Pair,
-  old_strength: Pair,
 }
 
 // The inner coils stay the same for many looks, so what follows from them is kept. They're right
@@ -46,11 +44,11 @@ pub fn Window.new() -> Window { Window {} }
 pub inline fn near(column: Coil, row: Coil, time: Microseconds) -> Estimate {
   (peak, zero) = (pair(column.place(), row.place()), both(0.0))
   bell = Bell { center: peak, height: zero, slope: zero, scale: zero, lean: zero, offset: zero }
-  Estimate { x_time: time, y_time: time, bell, peak, strength: zero, velocity: zero }
+  Estimate { x_time: time, y_time: time, bell, peak, velocity: zero }
 }
 
-// Takes two readings of each bank, and updates all of the estimate but its velocity.
-pub inline fn Window.look(edit self, edit known: Estimate) -> Glimpse {
+// Takes two readings of each bank, and updates all of the estimate but its velocity and its scale.
+pub inline fn Window.look(edit self, edit known: Estimate) -> (Glimpse, Weighing) {
   claim Coils.listen.calls.size == 4
 
   // The new estimate is for the moment halfway between a bank's two inner readings.
@@ -63,11 +61,11 @@ pub inline fn Window.look(edit self, edit known: Estimate) -> Glimpse {
   readings = [x_first, x_second, y_first, y_second]
   (first, second) = @inner_samples(readings, known.drift())
   expected = known.peak + known.velocity * pair(x.elapsed, y.elapsed)
-  known.bell.slide_to(known.bell.center + (expected - known.peak), first, second)
-  known.update(x, y, readings)
+  weighing = known.bell.slide_to(known.bell.center + (expected - known.peak), first, second)
+  (known.update(x, y, readings), weighing)
 }
 
-// The same with four readings of each bank, to which it fits a new bell.
+// Takes four readings of each bank, and fits a whole new bell to them.
 pub inline fn Window.look_wide(edit self, edit known: Estimate) -> Glimpse {
   claim Coils.listen.calls.size == 8
 
@@ -178,12 +176,10 @@ inline fn Estimate.update(edit self, x: Aim, y: Aim, readings: [Reading; 4]) -> 
     y_elapsed: y.time - @y_time,
     elapsed,
     surprise: peak - (@peak + @velocity * elapsed),
-    old_strength: @strength,
   }
 
   @x_time = x.time
   @y_time = y.time
   @peak = peak
-  @strength = @bell.peak_signal()
   glimpse
 }

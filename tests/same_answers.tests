@@ -146,7 +146,26 @@ test "the tracker reads the plain one's coils and sees the same, whatever they r
     tablet.hold(1ms)
   }
 
-  var coils = Flaky { tablet, rng, trouble: [0.0, 0.005, 0.05][rng.below(3)] }, twin = copy coils
+  expect_the_same(Flaky { tablet, rng, trouble: [0.0, 0.005, 0.05][rng.below(3)] })
+}
+
+test "the tracker judges a signal's strength as the plain one does, near each limit" (seed: u32) {
+  set_time_limit(120s)
+  var rng = random.new(seed), tablet = Tablet(seed, noise: [0.0, 2.0][rng.below(2)])
+  for _ in 0..10 {
+    var loudness = if rng.chance(0.3) { 395.0 + 25.0 * rng.float() } else { 4_000.0 }
+    for _ in 0..3 {
+      tablet.place(Pose { x: 51.0, y: 52.0, brush: Brush { loudness } })
+      tablet.hold(rng.between(1, 12) * 200us)
+      loudness *= [0.5, 0.98, 0.985, 1.015, 1.02, 2.0][rng.below(6)] * (0.99 + 0.02 * rng.float())
+    }
+  }
+
+  expect_the_same(Flaky { tablet, rng, trouble: 0.0 })
+}
+
+fn expect_the_same(take flaky: Flaky) {
+  var coils = copy flaky, twin = flaky
   var tuned = Tracker(), plain = plain_tracker.Tracker()
   while coils.tablet.is_playing() {
     expect (with Coils = edit coils { tuned.next() }) == (with Coils = edit twin { plain.next() })
