@@ -13,7 +13,7 @@ pub const fraction_bits = 16
 pub const unit = 1 << fraction_bits
 
 const lanes = 4
-const capacity = 64
+const capacity = 128
 const least_batch = 8
 
 type Count = Int where 0 <= it <= capacity
@@ -183,8 +183,14 @@ inline fn direction(tilt_x: F64, tilt_y: F64) -> Direction {
   (top_x, bottom_x) = tangent(tilt_x)
   (top_y, bottom_y) = tangent(tilt_y)
   (x, y, up) = (top_x * bottom_y, top_y * bottom_x, bottom_x * bottom_y)
-  shrink = 1.0 / x.mul_add(x, y.mul_add(y, up * up)).sqrt()
+  shrink = inverse_root(x.mul_add(x, y.mul_add(y, up * up)))
   Direction { x: x * shrink, y: y * shrink, up: up * shrink }
+}
+
+// Good to 13 digits. An F32's root and a step of Newton's method are quicker than an F64's root.
+inline fn inverse_root(square: F64) -> F64 {
+  guess = F64(1.0 / F32(square).sqrt())
+  guess * (square * guess).mul_add(-0.5 * guess, 1.5)
 }
 
 // The top and bottom of nine terms of Lambert's continued fraction, which up to 70° is the tangent

@@ -103,7 +103,12 @@ pub Tablet is Coils {
   fn now(self) -> Microseconds { @time }
 
   inline fn listen(edit self, coil: Coil) -> Reading {
-    if @time < @forecast.until { @listen_as_foreseen(coil) } else { @listen_unforeseen(coil) }
+    if @time >= @forecast.until {
+      hint.cold_path()
+      return @listen_unforeseen(coil)
+    }
+
+    @listen_as_foreseen(coil)
   }
 }
 
@@ -121,22 +126,35 @@ inline fn Tablet.listen_as_foreseen(edit self, coil: Coil) -> Reading {
   clean = @forecast.reading(@reading_count, coil)
   @tick()
   hiss = @rng.normal()
-  if rounded(hiss.mul_add(@signal_noise, clean.signal), -32_768, 32_767) is some(signal) {
-    strength = clean.signal.abs()
-    if strength > faintest_readable * F64(unit) + F64(doubt) {
-      wobble = @rng.normal()
-      phase = rounded((@phase_noise / strength).mul_add(wobble, clean.phase), 0, 4095) else {
-        hint.cold_path()
-        @exact_phase(coil, wobble)
-      }
-
-      return Reading { signal: i16(signal), phase, brush: @stretch.brush }
-    }
-
-    if strength < faintest_readable * F64(unit) - F64(doubt) { return @garbled(i16(signal)) }
+  strength = clean.signal.abs()
+  signal = rounded(hiss.mul_add(@signal_noise, clean.signal), -32_768, 32_767) else {
+    hint.cold_path()
+    return @exact_reading(coil, hiss)
   }
 
-  hint.cold_path()
+  if not (strength > faintest_readable * F64(unit) + F64(doubt)) {
+    hint.cold_path()
+    return @faint_reading(coil, hiss, strength, i16(signal))
+  }
+
+  wobble = @rng.normal()
+  phase = rounded((@phase_noise / strength).mul_add(wobble, clean.phase), 0, 4095) else {
+    hint.cold_path()
+    @exact_phase(coil, wobble)
+  }
+
+  Reading { signal: i16(signal), phase, brush: @stretch.brush }
+}
+
+simd fn Tablet.faint_reading(
+  edit self,
+  coil: Coil,
+  hiss: F64,
+  strength: F64,
+  signal: i16,
+) -> Reading {
+  hint.no_inline()
+  if strength < faintest_readable * F64(unit) - F64(doubt) { return @garbled(signal) }
   @exact_reading(coil, hiss)
 }
 
