@@ -12,6 +12,7 @@ import hint
 import random
 import ./board { BrushId, Coil, Coils, Microseconds, Phase, Reading }
 import ./forecast { Clean, Forecast, fraction_bits, unit }
+import ./script { Keyframe, Leg, Script }
 
 // No two brushes are made quite alike. The loudness is the signal under the brush when it stands
 // upright on the paper, and the board is made for 4,500 to 7,500.
@@ -34,24 +35,21 @@ pub data Pose {
   brush: Brush = Brush {},
 }
 
-// The pose is none while the brush is away.
-type Keyframe { time: Microseconds, pose: Pose? }
-
 // Only an ordinary stretch can be forecast.
 type Kind = away | ordinary | unusual
 
 // The part of the script that's playing, from one keyframe to the next.
-data Stretch { keyframe: Size = 0, end: Microseconds = 0, kind: Kind = :away, brush: BrushId = 0 }
+data Stretch { leg: Leg, end: Microseconds = 0, kind: Kind = :away, brush: BrushId = 0 }
 
 pub type Tablet {
-  script: List<Keyframe>,
+  script: Script,
   rng: random.Rng,
   noise: F64,
 
   // What the noise does to a signal and a phase, in the forecast's units.
   signal_noise: F64,
   phase_noise: F64,
-  stretch: Stretch = Stretch {},
+  stretch: Stretch,
   pub readonly time: Microseconds = 0,
   pub readonly reading_count: Int = 0,
   forecast: Forecast,
@@ -60,7 +58,8 @@ pub type Tablet {
 // The noise is the standard deviation of a reading's signal. A seed always gives the same noise.
 pub fn Tablet.new(seed: Int = 0, noise: F64 = 2.0) -> Tablet {
   Tablet {
-    script: [Keyframe { time: 0, pose: none }],
+    script: Script(),
+    stretch: Stretch { leg: Leg.first() },
     rng: random.new(seed),
     noise,
     signal_noise: noise * F64(unit),
@@ -76,7 +75,7 @@ pub fn Tablet.move_to(edit self, pose: Pose, duration: Duration) { @extend(pose,
 pub fn Tablet.place(edit self, pose: Pose) { @extend(pose, 0s) }
 
 // Adds a time in which nothing moves to the script.
-pub fn Tablet.hold(edit self, duration: Duration) { @extend(@last_keyframe().pose, duration) }
+pub fn Tablet.hold(edit self, duration: Duration) { @extend(@script.last.pose, duration) }
 
 // Adds to the script that the brush vanishes.
 pub fn Tablet.take_away(edit self) { @extend(none, 0s) }
@@ -90,13 +89,14 @@ pub fn Tablet.stall(edit self, duration: Duration) {
 }
 
 // When the script ends. After that, the brush stays as it was left.
-pub fn Tablet.script_end(self) -> Microseconds { @last_keyframe().time }
+pub fn Tablet.script_end(self) -> Microseconds { @script.last.time }
 
 pub fn Tablet.is_playing(self) -> Bool { @time < @script_end() }
 
 // Where the brush really is at a time, or none if it's away.
 pub fn Tablet.pose_at(self, time: Microseconds) -> Pose? {
-  @pose_after(@script.partition_point(keyframe => keyframe.time <= time) - 1, time)
+  if @stretch.leg.from.time <= time < @stretch.end { return pose_in(@stretch.leg, time) }
+  pose_in(@script.leg_at(time), time)
 }
 
 pub Tablet is Coils {
@@ -194,11 +194,9 @@ simd fn Tablet.listen_afresh(edit self, coil: Coil) -> Reading {
 // Time only goes forward, so this starts from the last stretch.
 fn Tablet.find_stretch(edit self) {
   hint.no_inline()
-  var keyframe = @stretch.keyframe
-  while @script.get(keyframe + 1) is some(next) and next.time <= @time { keyframe += 1 }
-  from = @script[keyframe]
-  to = @script.get(keyframe + 1) else Keyframe { time: board.end_of_time, pose: none }
-  @stretch = Stretch { keyframe, end: to.time }
+  leg = @script.leg_after(@stretch.leg, @time)
+  (from, to) = (leg.from, leg.to else Keyframe { time: board.end_of_time, pose: none })
+  @stretch = Stretch { leg, end: to.time }
 
   start = from.pose else return
   end = to.pose else start
@@ -230,7 +228,7 @@ fn Tablet.exact_phase(self, coil: Coil, wobble: F64) -> Phase {
 }
 
 fn Tablet.pose_just_read(self) -> Pose {
-  @pose_after(@stretch.keyframe, @time - board.reading_time) else panic("the brush is away")
+  pose_in(@stretch.leg, @time - board.reading_time) else panic("the brush is away")
 }
 
 inline fn Tablet.garbled(edit self, signal: i16) -> Reading {
@@ -239,15 +237,11 @@ inline fn Tablet.garbled(edit self, signal: i16) -> Reading {
 
 inline fn signal_of(value: F64) -> i16 { i16(value.round().to_int_clamped(-32_768, 32_767)) }
 
-// The pose at a time that's between this keyframe and the next.
-fn Tablet.pose_after(self, keyframe: Int, time: Int) -> Pose? {
-  from = @script[keyframe]
-  start = try from.pose
-  to = @script.get(keyframe + 1) else return start
-  between(start, to.pose else start, F64(time - from.time) / F64(to.time - from.time))
+fn pose_in(leg: Leg, time: Int) -> Pose? {
+  start = try leg.from.pose
+  to = leg.to else return start
+  between(start, to.pose else start, F64(time - leg.from.time) / F64(to.time - leg.from.time))
 }
-
-fn Tablet.last_keyframe(self) -> Keyframe { @script[@script.size - 1] }
 
 fn Tablet.extend(edit self, pose: Pose?, duration: Duration) {
   require duration >= 0s
@@ -259,7 +253,7 @@ fn Tablet.extend(edit self, pose: Pose?, duration: Duration) {
   }
 
   // If the script has run out, the new part starts now.
-  if @script_end() < @time { @script.push(Keyframe { ..@last_keyframe(), time: @time }) }
+  if @script_end() < @time { @script.push(Keyframe { ..@script.last, time: @time }) }
   @script.push(Keyframe { time: @script_end() + duration.micros(), pose })
 }
 
