@@ -52,7 +52,7 @@ pub fn Driver.calibrate(edit self, calibration: Calibration) {
   @inker.calibrate(calibration)
 }
 
-pub fn Driver.calibration_of(self, brush: BrushId) -> Calibration? { @inker.calibrations[brush] }
+pub fn Driver.calibration_of(self, brush: BrushId) -> Calibration? { @inker.calibration_of(brush) }
 
 // Call this at least every 5 ms. After a longer gap, the brush counts as lost.
 pub simd fn Driver.poll(edit self) -> Event uses Coils {

@@ -34,16 +34,22 @@ pub type Event =
   | draw(Point)
   | end(Ending)
 
+// A calibration in a quarter of the bytes, since there's room for one of every brush.
+data Packed { rest: u16, threshold: u16, full: u16 } where rest <= threshold < full <= 4095
+
 // last_point is the latest point of the stroke that's being drawn, if there is one.
-pub type Inker {
-  pub readonly calibrations: [Calibration?; 256],
-  pub readonly last_point: Point? = none,
-}
+pub type Inker { calibrations: [Packed?; 256], pub readonly last_point: Point? = none }
 
 pub fn Inker.new() -> Inker { Inker { calibrations: [none; 256] } }
 
 pub fn Inker.calibrate(edit self, calibration: Calibration) {
-  @calibrations[calibration.brush] = calibration
+  Calibration { brush, rest, threshold, full } = calibration
+  @calibrations[brush] = Packed { rest: u16(rest), threshold: u16(threshold), full: u16(full) }
+}
+
+pub inline fn Inker.calibration_of(self, brush: BrushId) -> Calibration? {
+  Packed { rest, threshold, full } = try @calibrations[brush]
+  Calibration { brush, rest, threshold, full }
 }
 
 // The sighting is none if the brush is lost or away.
@@ -64,7 +70,7 @@ pub fn Inker.stop(edit self) -> Event? {
 inline fn Inker.decide(self, sighting: Sighting?) -> Event {
   if @last_point is some(last) {
     seen = sighting else return :end(:lost)
-    brush = @calibrations[seen.brush] else return :end(:lost)
+    brush = @calibration_of(seen.brush) else return :end(:lost)
     if not can_join(last, seen) { return :end(:lost) }
     if not brush.keeps_ink(seen.phase) { return :end(:lifted) }
     if seen.clearance > clearance_to_go_on { return :end(:left_paper) }
@@ -72,7 +78,7 @@ inline fn Inker.decide(self, sighting: Sighting?) -> Event {
   }
 
   seen = sighting else return :no_brush
-  brush = @calibrations[seen.brush] else return :uncalibrated(seen)
+  brush = @calibration_of(seen.brush) else return :uncalibrated(seen)
   if brush.begins_ink(seen.phase) and seen.clearance <= clearance_to_begin {
     :begin(point_of(seen, brush))
   } else {

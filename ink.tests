@@ -70,3 +70,10 @@ test "the longest steps that a hand could make are joined" {
   expect story([Step {}, Step { dx: 2_000 }, Step { dt: 5_000 }])
     == "begin:5000 draw:5000 draw:5000"
 }
+
+test "a calibration is given back as it was, for its own brush alone" (calibration: Calibration) {
+  var inker = Inker()
+  inker.calibrate(calibration)
+  expect inker.calibration_of(calibration.brush) == calibration
+  expect inker.calibration_of(calibration.brush +% 1) is none
+}
