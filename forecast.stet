@@ -4,7 +4,6 @@
 // A forecast isn't exact, but for ordinary poses its signal is within 0.000001 of the simulator's
 // own formula. That settles the rounding of nearly every reading.
 
-import arrays
 import ./board { Bank, Coil, Microseconds }
 import ./simulator { Pose }
 
@@ -134,16 +133,22 @@ pub inline fn Forecast.reading(self, number: Int, coil: Coil) -> Clean {
 }
 
 const most_coils = board.width / board.coil_pitch + 2
-const places: [F64; most_coils] = arrays.filled_by(index => Coil { bank: :columns, index }.place())
-const gains = [gains_of(:columns), gains_of(:rows)]
+const places = by_coil(:columns, coil => coil.place())  // The rows' are the same.
+const gains = [by_coil(:columns, coil => coil.gain()), by_coil(:rows, coil => coil.gain())]
 
-fn gains_of(bank: Bank) -> [F64; most_coils] {
+fn by_coil(bank: Bank, value_of: fn(Coil) -> F64) -> [F64; most_coils] {
   var all = [0.0; most_coils]
-  for index in 0..=bank.last_coil { all[index] = Coil { bank, index }.gain() }
+  for index in 0..=bank.last_coil { all[index] = value_of(Coil { bank, index }) }
   all
 }
 
-const slot_times: Row = arrays.filled_by(slot => F64(slot * board.reading_time))
+const slot_times = times_of_slots()
+
+fn times_of_slots() -> Row {
+  var times = [0.0; capacity]
+  for slot in 0..capacity { times[slot] = F64(slot * board.reading_time) }
+  times
+}
 
 type Group = Int where 0 <= it <= capacity / lanes
 

@@ -8,10 +8,9 @@
 
 pub module
 
-import hint
 import random
 import ./board { BrushId, Coil, Coils, Microseconds, Phase, Reading }
-import ./forecast { Clean, Forecast, fraction_bits, unit }
+import ./forecast { Forecast, fraction_bits, unit }
 import ./script { Keyframe, Leg, Script }
 
 // No two brushes are made quite alike. The loudness is the signal under the brush when it stands
@@ -103,11 +102,7 @@ pub Tablet is Coils {
   fn now(self) -> Microseconds { @time }
 
   inline fn listen(edit self, coil: Coil) -> Reading {
-    if @time >= @forecast.until {
-      hint.cold_path()
-      return @listen_unforeseen(coil)
-    }
-
+    if @time >= @forecast.until { return @listen_unforeseen(coil) }
     @listen_as_foreseen(coil)
   }
 }
@@ -122,26 +117,23 @@ const phase_jitter = 4000.0
 // The forecast's error is far less, but in a faint signal's jitter, it can grow to half of that.
 const doubt = 16
 
+// The random numbers for the signal and the phase are the hiss and the wobble. Each path draws the
+// same ones, in the same order.
 inline fn Tablet.listen_as_foreseen(edit self, coil: Coil) -> Reading {
   clean = @forecast.reading(@reading_count, coil)
   @tick()
   hiss = @rng.normal()
   strength = clean.signal.abs()
-  signal = rounded(hiss.mul_add(@signal_noise, clean.signal), -32_768, 32_767) else {
-    hint.cold_path()
-    return @exact_reading(coil, hiss)
-  }
+  signal = rounded(hiss.mul_add(@signal_noise, clean.signal), -32_768, 32_767)
+    else return @exact_reading(coil, hiss)
 
   if not (strength > faintest_readable * F64(unit) + F64(doubt)) {
-    hint.cold_path()
     return @faint_reading(coil, hiss, strength, i16(signal))
   }
 
   wobble = @rng.normal()
-  phase = rounded((@phase_noise / strength).mul_add(wobble, clean.phase), 0, 4095) else {
-    hint.cold_path()
-    @exact_phase(coil, wobble)
-  }
+  phase = rounded((@phase_noise / strength).mul_add(wobble, clean.phase), 0, 4095)
+    else @exact_phase(coil, wobble)
 
   Reading { signal: i16(signal), phase, brush: @stretch.brush }
 }
@@ -153,7 +145,6 @@ simd fn Tablet.faint_reading(
   strength: F64,
   signal: i16,
 ) -> Reading {
-  hint.no_inline()
   if strength < faintest_readable * F64(unit) - F64(doubt) { return @garbled(signal) }
   @exact_reading(coil, hiss)
 }
@@ -168,7 +159,6 @@ inline fn rounded(units: F64, low: i16, high: i16) -> Int? {
 
 // An empty tablet needs no forecast. Its readings are many, so they have a short path of their own.
 simd fn Tablet.listen_unforeseen(edit self, coil: Coil) -> Reading {
-  hint.no_inline()
   if @time < @stretch.end and @stretch.kind is :away {
     @tick()
     return @garbled(signal_of(@noise * @rng.normal()))
@@ -178,7 +168,6 @@ simd fn Tablet.listen_unforeseen(edit self, coil: Coil) -> Reading {
 }
 
 simd fn Tablet.listen_afresh(edit self, coil: Coil) -> Reading {
-  hint.no_inline()
   if @time >= @stretch.end { @find_stretch() }
   if @stretch.kind is :ordinary { @forecast.fill(@reading_count, @time) }
   if @time < @forecast.until { return @listen_as_foreseen(coil) }
@@ -193,7 +182,6 @@ simd fn Tablet.listen_afresh(edit self, coil: Coil) -> Reading {
 
 // Time only goes forward, so this starts from the last stretch.
 fn Tablet.find_stretch(edit self) {
-  hint.no_inline()
   leg = @script.leg_after(@stretch.leg, @time)
   (from, to) = (leg.from, leg.to else Keyframe { time: board.end_of_time, pose: none })
   @stretch = Stretch { leg, end: to.time }
@@ -213,7 +201,6 @@ inline fn Tablet.tick(edit self) {
 
 // Works out the reading that has just been taken, whose first random number was hiss.
 fn Tablet.exact_reading(edit self, coil: Coil, hiss: F64) -> Reading {
-  hint.no_inline()
   held = @pose_just_read()
   clean = signal_from(held, coil)
   signal = signal_of(clean + @noise * hiss)
@@ -222,7 +209,6 @@ fn Tablet.exact_reading(edit self, coil: Coil, hiss: F64) -> Reading {
 }
 
 fn Tablet.exact_phase(self, coil: Coil, wobble: F64) -> Phase {
-  hint.no_inline()
   held = @pose_just_read()
   phase_from(held, signal_from(held, coil), @noise, wobble)
 }

@@ -1,6 +1,5 @@
 // Finds the brush, follows it, and notices when it's lost.
 
-import hint
 import ./angle { degrees }
 import ./bell { Bell, Weighing }
 import ./board { BrushId, Coils, Microseconds, Phase, Position, Reading }
@@ -89,7 +88,6 @@ pub inline fn Tracker.next(edit self) -> Sighting? {
 simd fn Tracker.acquire(edit self) {
   claim Coils.listen.calls.size <= 34
 
-  hint.no_inline()
   found = search.find_brush() else return
   now = Coils.now()
   var known = window.near(found.column, found.row, now), frame = Window()
@@ -118,7 +116,6 @@ inline fn Track.follow(edit self) -> Sighting? {
 }
 
 simd fn Track.refit(edit self, now: Microseconds) -> Phase? {
-  hint.no_inline()
   old_strength = @strength()
   glimpse = @window.look_wide(edit @known)
   strength = @known.bell.peak_signal()
@@ -140,7 +137,6 @@ inline fn Track.slide(edit self, now: Microseconds) -> Phase? {
     return phase
   }
 
-  hint.cold_path()
   @band = no_band
   old_strength = @strength()
   @known.bell.rescale(weighing)

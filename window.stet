@@ -3,7 +3,6 @@
 // The window is the two coils on either side of where the brush is expected. A wide window adds two
 // coils farther out, which tell the brush's height and tilt.
 
-import hint
 import ./bell { Bell, Sample, Weighing }
 import ./board { Bank, Coil, Coils, Microseconds, Reading }
 import ./pair { Pair, both, pair }
@@ -101,10 +100,7 @@ inline fn Window.aim(edit self, bank: Bank, known: Estimate, lead: u8) -> Aim {
 
   // This is a branch so that the processor can guess the coils, and go on before it has `expected`.
   along = expected - F64(board.first_coil_place)
-  if not (@from.lanes[lane] <= along < @to.lanes[lane]) {
-    hint.cold_path()
-    @move(bank, along)
-  }
+  if not (@from.lanes[lane] <= along < @to.lanes[lane]) { @move(bank, along) }
 
   index = if bank is :columns { @column } else { @row }
   Aim { time, elapsed, first: Coil { bank, index }, second: Coil { bank, index: index + 1 } }
