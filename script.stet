@@ -108,6 +108,8 @@ fn Cursor.keyframe(self) -> Keyframe {
 fn Script.time_at(self, header: Size) -> Microseconds { Int(@words[header] >> tag_bits) }
 
 fn Script.step(self, edit cursor: Cursor) {
+  claim cursor.at > old cursor.at
+
   tag = @words[cursor.at] & ((1 << tag_bits) - 1)
   cursor.time = @time_at(cursor.at)
   cursor.is_away = tag == away_tag
@@ -140,7 +142,12 @@ pub fn Script.leg_after(self, leg: Leg, time: Microseconds) -> Leg {
 
 fn Script.leg_from(self, start: Cursor, time: Microseconds) -> Leg {
   var cursor = start
-  while cursor.at < @words.size and @time_at(cursor.at) <= time { @step(edit cursor) }
+  while cursor.at < @words.size and @time_at(cursor.at) <= time {
+    decreases @words.size - cursor.at
+
+    @step(edit cursor)
+  }
+
   from = cursor.keyframe()
   if cursor.at == @words.size { return Leg { from, to: none, cursor } }
 

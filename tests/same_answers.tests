@@ -174,3 +174,22 @@ fn expect_the_same(take flaky: Flaky) {
     twin.asked.clear()
   }
 }
+
+test "the tablet gives the plain one's readings up to the end of time" {
+  (from, to) = (Pose { x: 47.0, y: 80.0 }, Pose { x: 52.0, y: 80.0, tilt_x: 30.0, force: 1.0 })
+  var tuned = Tablet(), plain = plain_simulator.Tablet()
+  (wait, travel) = ((board.end_of_time - 1_000) * 1us, each(500us, 1ms))
+  tuned.place(from)
+  plain.place(from)
+  tuned.stall(wait)
+  plain.stall(wait)
+  tuned.move_to(to, travel)
+  plain.move_to(to, travel)
+  coil = Coil { bank: :columns, index: 10 }
+  while plain.time < board.end_of_time {
+    expected = with Coils = edit plain { Coils.listen(coil) }
+    expect (with Coils = edit tuned { Coils.listen(coil) }) == expected
+  }
+
+  expect tuned.pose_at(tuned.time) == to
+}
