@@ -57,7 +57,23 @@ A reading takes 50 µs, so readings are what the driver saves.
 
 Tilt moves the signal's peak away from the tip, and the tracker moves it back. At an edge the window stops, reads its outer coils from one side, and allows for the weaker coil under the frame.
 
-test/lesson.stet plays a 45-minute lesson: 5,324 strokes at up to 2 m/s, with up to 45° of tilt on each axis, and as little as 1% of full force. Each comes out as one stroke. Its 4.7 million points take 4.25 readings each, and miss the tip by 0.015 mm RMS, or 0.6 mm at worst. The driver's own work is about 100 ns a poll.
+test/lesson.stet plays a 45-minute lesson: 5,324 strokes at up to 2 m/s, with up to 45° of tilt on each axis, and as little as 1% of full force. Each comes out as one stroke. Its 4.7 million points take 4.25 readings each, and miss the tip by 0.015 mm RMS, or 0.6 mm at worst.
+
+## Speed
+bench/ plays another 45-minute lesson, with curves and hovering: 5,122 strokes in 10.8 million polls.
+
+    stet build bench/main.stet -o tmp/bench && tmp/bench live 3
+
+| Load | Time | Memory |
+|-|-|-|
+| `live`, on the simulated tablet | 1.4 s, or 130 ns a poll | 4.8 MB, nearly all of it the script |
+| `replay`, the driver alone | 0.6 s, or 57 ns a poll | 2.5 KB for the driver |
+
+Those are from a 2.3 GHz Xeon with AVX-512, when nothing else is using its core.
+
+- The driver does both axes at once, in the two lanes of a vector (pair.stet). It works out the signal's strength only when a test of it could fail.
+- The simulator forecasts the brush for up to 128 readings (forecast.stet). It uses the exact formula for a reading that's close to rounding the other way, and for an unusual pose, such as a tilt of over 70°. The forecast counts on a fused multiply-add, so it won't be as quick where there's none, as in Wasm.
+- The script keeps only what changes between keyframes (script.stet). `pose_at` is quickest for a time in the movement that's playing, and otherwise takes 150 to 300 ns in a script of this size.
 
 ## What's proved
 These hold whatever the coils report. "Seen" means as the tracker reports it.
@@ -70,3 +86,5 @@ These hold whatever the coils report. "Seen" means as the tracker reports it.
 
 ## What's only tested
 That the tracker sees the brush as it really is: finding it, its position, tilt, height and phase, noticing that it's gone, and so catching light touches and flicks. The tests compare these with the simulator's true pose, and the search with a scan of every coil. The driver assumes the same signal curve as the simulator, so these figures say nothing about real hardware.
+
+That the tuned tracker and simulator give exactly the answers of the plain ones in tests/plain, including the bound on the forecast's error that this rests on. They're compared on every reading of the benchmark's lesson (test/same_answers.stet), and on generated scripts, faulty readings and faulty clocks (tests/same_answers.tests). To change what either does, change its plain version too.
