@@ -69,7 +69,7 @@ bench/ plays another 45-minute lesson, with curves and hovering: 5,122 strokes i
 | `live`, on the simulated tablet | 1.4 s, or 130 ns a poll | 4.8 MB, nearly all of it the script |
 | `replay`, the driver alone | 0.6 s, or 57 ns a poll | 2.5 KB for the driver |
 
-Those are from a 2.3 GHz Xeon with AVX-512, when nothing else is using its core.
+Those are from a 2.3 GHz Xeon with AVX-512, when nothing else is using its core. Time what `stet build` makes: `stet run` and the tests use no vectors, and there the driver takes about 2 µs a poll.
 
 - The driver does both axes at once, in the two lanes of a vector (pair.stet). It works out the signal's strength only when a test of it could fail.
 - The simulator forecasts the brush for up to 128 readings (forecast.stet). It uses the exact formula for a reading that's close to rounding the other way, and for an unusual pose, such as a tilt of over 70°. The forecast counts on a fused multiply-add, so it won't be as quick where there's none, as in Wasm.
