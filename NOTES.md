@@ -18,6 +18,7 @@
 - A tip that's just past the edge draws on the edge. Farther out, the stroke ends.
 - A brush is followed up to about 9 mm above the paper, and 2 or 3 mm past its edges.
 - A brush counts as lost if its signal fades, halves or doubles, it's 2.5 mm from where it was expected, or another brush takes its place.
+- A brush that's silent for a single reading counts as lost too, unless that coil would have been faint anyway. A handle that swings at over 1,800° a second can be mistaken for that.
 - A brush is measured for calibration within 3 mm of the paper. The nearer it's held, the lighter the touch that will count.
 - Pressure is in proportion to the phase, from rest to the firm press of calibration. Pressing harder than that reads as full.
 - Calibrating a brush again takes effect at the next poll, even during a stroke.

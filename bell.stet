@@ -29,6 +29,10 @@ pub inline fn Bell.peak(self) -> Pair { @center - @offset }
 
 pub inline fn Bell.peak_signal(self) -> Pair { @scale * @lean / (2.0 * @height) }
 
+pub inline fn Bell.signal_at(self, place: Pair) -> Pair {
+  @scale * @top(place - @center) / @bottom(place - @center)
+}
+
 // Returns the bell through four samples, of which a and b should be the strongest. If they aren't
 // from a bell, the result is nonsense, and may not be finite.
 pub inline fn fit(a: Sample, b: Sample, c: Sample, d: Sample) -> Bell {

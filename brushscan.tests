@@ -181,6 +181,20 @@ test "a brush that vanishes partway through a window leaves no spur" {
   }
 }
 
+test "a brush that's silent for one reading of an outer coil ends its stroke, with no spur" {
+  pose = Pose { x: 5.0, y: 52.0, force: 0.5 }
+  var tablet = Tablet()
+  tablet.place(pose)
+  tablet.hold(5_150us)
+  tablet.take_away()
+  tablet.hold(50us)
+  tablet.place(pose)
+  tablet.hold(5ms)
+  strokes = play(edit tablet)
+  expect endings(strokes) == [:lost, :stopped]
+  expect strokes.all(stroke => stroke.points.all(point => miss(tablet, point) < 0.06))
+}
+
 // A tablet that's damaged now and then: a reading is replaced, or the clock jumps either way.
 type Fault = reading(board.Reading) | clock(board.Microseconds)
 type Faulty { tablet: Tablet, fault: Fault? = none }

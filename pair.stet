@@ -60,4 +60,10 @@ pub inline fn Mask.also(self, other: Mask) -> Mask {
   Mask { lanes }
 }
 
+pub inline fn Mask.or_else(self, other: Mask) -> Mask {
+  var lanes = [u64(0); 2]
+  for lane in 0..2 { lanes[lane] = @lanes[lane] | other.lanes[lane] }
+  Mask { lanes }
+}
+
 pub inline fn Mask.holds(self) -> Bool { (@lanes[0] & @lanes[1]) != 0 }

@@ -1,7 +1,7 @@
 // Finds the brush, follows it, and notices when it's lost.
 
 import ./angle { degrees }
-import ./bell { Bell, Weighing }
+import ./bell { Bell, Sample, Weighing }
 import ./board { BrushId, Coils, Microseconds, Phase, Position, Reading }
 import ./pair { Mask, Pair, both, larger, pair }
 import ./search
@@ -21,6 +21,23 @@ const faintest_peak = 400.0
 
 // Below this, a reading's phase and brush number can't be trusted.
 const faintest_reading = 100
+
+// A slanting brush has a place where it's not heard, so an outer coil may rightly be silent, which
+// is a signal up to this. If the last bell was loud there, the brush was gone for that reading.
+const silence = 25.0
+
+// How far a silent coil may be from the last bell, as a fraction of its peak, and how much that
+// grows with each microsecond unseen. This allows for a handle that swings at 1,800° a second.
+const silent_misfit = 0.06
+const misfit_growth = 25e-6
+
+// The first look has no bell to be held to, so the second is held to it more strictly.
+const first_silent_misfit = 0.03
+const first_misfit = 0.07
+
+// A first look that missed a reading can still pass for a brush that's very quick. So the first
+// sighting allows for no more than this speed, in micrometers per microsecond.
+const first_speed = 2.5
 
 // The brush is lost if it's this far from where it was expected, since two coils can't place it.
 const largest_surprise = 2_500.0
@@ -76,28 +93,39 @@ pub fn Tracker.is_following(self) -> Bool { @track is not none }
 // Returns none if there's no brush to be found, or if it has just been lost. The call that loses a
 // brush doesn't search again, so no loss goes unreported.
 pub inline fn Tracker.next(edit self) -> Sighting? {
-  if @track is none { @acquire() }
-  edit track = try @track
+  edit track = @track else return @acquire()
   sighting = track.follow()
   if sighting is none { @track = none }
   sighting
 }
 
-// Takes a first look at a brush. Nothing is reported until a second look has confirmed it, and has
-// shown how fast it's moving.
-simd fn Tracker.acquire(edit self) {
+// Nothing is reported of a brush until a second look has confirmed it, and has shown how fast it's
+// moving.
+simd fn Tracker.acquire(edit self) -> Sighting? {
+  claim Coils.listen.calls.size <= 42
+
+  var track = try first_look()
+  phase = try track.refit(Coils.now())
+  sighting = track.sighting(phase, track.known.velocity.x().clamp(-first_speed, first_speed))
+  @track = track
+  sighting
+}
+
+inline fn first_look() -> Track? {
   claim Coils.listen.calls.size <= 34
 
-  found = search.find_brush() else return
+  found = try search.find_brush()
   now = Coils.now()
   var known = window.near(found.column, found.row, now), frame = Window()
-  [first, second, _, _] = frame.look_wide(edit known).readings
+  [first, second, _, _] = frame.look_wide(edit known).0.readings
   strength = known.bell.peak_signal()
-  if not is_in_reach(known).also(is_plausible(known)).also(is_audible(strength)).holds() { return }
+  if not is_in_reach(known).also(is_plausible(known)).also(is_audible(strength)).holds() {
+    return none
+  }
 
   // This window was placed roughly, so one of its coils may have heard almost nothing.
   brush = if first.signal > second.signal { first.brush } else { second.brush }
-  @track = Track {
+  Track {
     brush,
     known,
     window: frame,
@@ -112,19 +140,38 @@ inline fn Track.follow(edit self) -> Sighting? {
 
   now = Coils.now()
   phase = try if now >= @next_refit { @refit(now) } else { @slide(now) }
-  @sighting(phase)
+  @sighting(phase, @known.velocity.x())
 }
 
 simd fn Track.refit(edit self, now: Microseconds) -> Phase? {
   old_strength = @strength()
-  glimpse = @window.look_wide(edit @known)
+  before = @known
+  (glimpse, [low, high]) = @window.look_wide(edit @known)
   strength = @known.bell.peak_signal()
   phase = try @phase_in(glimpse)
-  if not (is_plausible(@known).holds() and @accept(glimpse, old_strength, strength)) { return none }
+  is_whole = @was_heard(low, before, glimpse).also(@was_heard(high, before, glimpse))
+  if not is_plausible(@known).also(is_whole).holds() { return none }
+  if not @accept(glimpse, old_strength, strength) { return none }
   @posture = posture_of(@known, strength)
   @band = band_around(@known.bell.scale, strength)
   @next_refit = now + refit_interval
   phase
+}
+
+// Whether an outer coil is near enough to the last bell, moved to the new peak. Without this test,
+// one that missed the brush would look like a sudden tilt, and move the tip by millimeters.
+inline fn Track.was_heard(self, outer: Sample, before: Estimate, glimpse: Glimpse) -> Mask {
+  old_strength = before.bell.peak_signal()
+  expected = before.bell.signal_at(outer.place - (@known.peak - before.peak))
+  misfit = (outer.signal - expected).abs()
+  is_loud = both(silence).below(outer.signal.abs())
+  if @is_confirmed {
+    allowed = silent_misfit + misfit_growth * glimpse.elapsed
+    return is_loud.or_else(misfit.at_most(allowed * old_strength))
+  }
+
+  is_loud.or_else(misfit.at_most(first_silent_misfit * old_strength))
+    .also(misfit.at_most(first_misfit * old_strength))
 }
 
 inline fn Track.slide(edit self, now: Microseconds) -> Phase? {
@@ -233,10 +280,10 @@ inline fn posture_of(known: Estimate, strength: Pair) -> Posture {
   }
 }
 
-inline fn Track.sighting(self, phase: Phase) -> Sighting {
+inline fn Track.sighting(self, phase: Phase, x_velocity: F64) -> Sighting {
   // The columns were read first, so x is brought forward to the time of the rows.
-  lag = pair(F64(@known.y_time - @known.x_time), 0.0)
-  tip = @known.peak + @known.velocity * lag + @posture.reach
+  lag = pair(x_velocity * F64(@known.y_time - @known.x_time), 0.0)
+  tip = @known.peak + lag + @posture.reach
   overhang = (-tip).larger(tip - size)
   nearest = tip + 0.5
   Sighting {

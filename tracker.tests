@@ -126,3 +126,70 @@ test middle_phase {
   0, 602, 604, 606    => 603
   4095, 604, 0, 602   => 603
 }
+
+// Plays the script, and returns how far the worst sighting is from a tip that's at this pose.
+fn worst_miss(edit tablet: Tablet, pose: Pose) -> F64 {
+  var tracker = Tracker(), worst = 0.0
+  while tablet.is_playing() {
+    seen = tracker.step(edit tablet) else continue
+    (x, y) = (F64(seen.position.x), F64(seen.position.y))
+    worst = max(worst, (x - pose.x * 1000.0).hypot(y - pose.y * 1000.0))
+  }
+
+  expect tracker.is_following()
+  worst
+}
+
+// The 120 readings cover the search, the two looks that confirm it, and the first refit.
+fn worst_miss_after_any_silence(pose: Pose, readings: Int) -> F64 {
+  var worst = 0.0
+  for before in 0..120 {
+    var tablet = Tablet()
+    tablet.place(pose)
+    tablet.hold(before * 50us)
+    tablet.take_away()
+    tablet.hold(readings * 50us)
+    tablet.place(pose)
+    tablet.hold(5ms)
+    worst = max(worst, worst_miss(edit tablet, pose))
+  }
+
+  worst
+}
+
+test "an upright tip stays put, whichever reading misses it" {
+  pose = Pose { x: each(0.0, 5.0, 141.0, 279.0), y: each(1.0, 52.0) }
+  is_at_edge = pose.x < 2.5 or pose.x > 277.5 or pose.y < 2.5
+  expect worst_miss_after_any_silence(pose, 1) < if is_at_edge { 250.0 } else { 60.0 }
+}
+
+// A silent coil that would have been faint can't be told from a small swing of the handle, and a
+// silence during the search can spoil the first look.
+test "no tip moves by 0.8 mm, whichever readings miss it" (x: Across, y: Down, grip: Grip) {
+  set_time_limit(120s)
+  pose = grip.at(F64(x) / 10.0, F64(y) / 10.0)
+  expect worst_miss_after_any_silence(pose, each(1, 3)) < 800.0
+}
+
+test "a first look that misses a reading doesn't throw the first sighting off" {
+  pose = each(
+    Grip { tilt_x: 35, tilt_y: 0, loudness: 4_500 }.at(6.3, 0.0),
+    Grip { tilt_x: 37, tilt_y: 6, loudness: 6_000 }.at(192.0, 97.8),
+  )
+
+  expect worst_miss_after_any_silence(pose, 1) < 600.0
+}
+
+test "a coil that a swinging handle silences isn't a loss" (x: Across, y: Down, heading: Heading) {
+  (tilt_x, tilt_y) =
+    (45.0 * F64(heading).to_radians().cos(), 45.0 * F64(heading).to_radians().sin())
+  pose = Pose { x: F64(x) / 10.0, y: F64(y) / 10.0, tilt_x, tilt_y }
+  var tablet = Tablet(), tracker = Tracker()
+  tablet.place(pose)
+  tablet.move_to(Pose { ..pose, tilt_x: -tilt_x, tilt_y: -tilt_y }, 50ms)
+  pause = each(0s, 3ms, 4_600us)
+  while tablet.is_playing() {
+    expect tracker.step(edit tablet) is not none
+    tablet.stall(pause)
+  }
+}

@@ -64,12 +64,12 @@ pub inline fn Window.look(edit self, edit known: Estimate) -> (Glimpse, Weighing
   (known.update(x, y, readings), weighing)
 }
 
-// Takes four readings of each bank, and fits a whole new bell to them.
-pub inline fn Window.look_wide(edit self, edit known: Estimate) -> Glimpse {
+// Takes four readings of each bank, and fits a whole new bell to them. It also returns the samples
+// of the outer coils.
+pub inline fn Window.look_wide(edit self, edit known: Estimate) -> (Glimpse, [Sample; 2]) {
   claim Coils.listen.calls.size == 8
 
-  // The inner coils come last. If the brush vanishes partway through, they show it, where an outer
-  // coil that fell silent would only look like a tilt.
+  // The inner coils come last. If the brush vanishes partway through, they're sure to show it.
   lead: u8 = 5 * board.reading_time / 2
   x = @aim(:columns, known, lead)
   (x_low, x_high) = outer_coils(:columns, @column)
@@ -86,7 +86,7 @@ pub inline fn Window.look_wide(edit self, edit known: Estimate) -> Glimpse {
   low = outer_sample(x_low, y_low, pair(F64(x_low_signal), F64(y_low_signal)), 2.5 * drift)
   high = outer_sample(x_high, y_high, pair(F64(x_high_signal), F64(y_high_signal)), 1.5 * drift)
   known.bell = bell.fit(first, second, low, high)
-  known.update(x, y, readings)
+  (known.update(x, y, readings), [low, high])
 }
 
 // When one bank is looked at, how long that is after the last time, and its inner coils.

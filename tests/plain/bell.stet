@@ -1,4 +1,4 @@
-// bell.stet as it was before it was tuned. The tests hold the tuned code to its answers.
+// bell.stet without its tuning. The tests hold the tuned code to its answers.
 
 // A reading, and where along the bank it was taken. Lengths are in micrometers.
 pub data Sample { place: F64, signal: F64 }
@@ -11,6 +11,10 @@ pub data Bell { center: F64, height: F64, slope: F64, scale: F64 }
 pub fn Bell.peak(self) -> F64 { @center - @height * @slope / @lean() }
 
 pub fn Bell.peak_signal(self) -> F64 { @scale * @lean() / (2.0 * @height) }
+
+pub fn Bell.signal_at(self, place: F64) -> F64 {
+  @scale * @top(place - @center) / @bottom(place - @center)
+}
 
 fn Bell.lean(self) -> F64 { 1.0 + (1.0 + @slope * @slope).sqrt() }
 

@@ -1,6 +1,6 @@
-// tracker.stet as it was before it was tuned. The tests hold the tuned code to its answers.
+// tracker.stet without its tuning. The tests hold the tuned code to its answers.
 
-import /board { Bank, BrushId, Coils, Microseconds, Phase, Position }
+import /board { Bank, BrushId, Coils, Phase, Position }
 import /tracker { Sighting, Tilt }
 import ./search
 import ./window { Estimate, Glimpse }
@@ -19,6 +19,23 @@ const faintest_peak = 400.0
 
 // Below this, a reading's phase and brush number can't be trusted.
 const faintest_reading = 100
+
+// A slanting brush has a place where it's not heard, so an outer coil may rightly be silent, which
+// is a signal up to this. If the last bell was loud there, the brush was gone for that reading.
+const silence = 25.0
+
+// How far a silent coil may be from the last bell, as a fraction of its peak, and how much that
+// grows with each microsecond unseen. This allows for a handle that swings at 1,800° a second.
+const silent_misfit = 0.06
+const misfit_growth = 25e-6
+
+// The first look has no bell to be held to, so the second is held to it more strictly.
+const first_silent_misfit = 0.03
+const first_misfit = 0.07
+
+// A first look that missed a reading can still pass for a brush that's very quick. So the first
+// sighting allows for no more than this speed, in micrometers per microsecond.
+const first_speed = 2.5
 
 // The brush is lost if it's this far from where it was expected, since two coils can't place it.
 const largest_surprise = 2_500.0
@@ -78,17 +95,19 @@ fn acquire() -> Track? {
 
 fn Track.follow(edit self) -> Sighting? {
   now = Coils.now()
-  is_wide = now >= @next_refit
+  is_wide = now >= @next_refit or not @is_confirmed
   x = window.look(:columns, @x, is_wide)
   y = window.look(:rows, @y, is_wide)
   if not (is_from(x, @brush) and is_from(y, @brush)) { return none }
   if not (is_plausible(x.estimate, :columns) and is_plausible(y.estimate, :rows)) { return none }
   if not (@is_confirmed or banks_agree(x.estimate, y.estimate)) { return none }
   if not (follows_from(@x, x.estimate) and follows_from(@y, y.estimate)) { return none }
+  if not (@was_heard_throughout(@x, x) and @was_heard_throughout(@y, y)) { return none }
 
   velocity_gain = if @is_confirmed { 0.5 } else { 1.0 }
   @x = with_new_velocity(@x, x.estimate, velocity_gain)
   @y = with_new_velocity(@y, y.estimate, velocity_gain)
+  speed = if @is_confirmed { @x.velocity } else { @x.velocity.clamp(-first_speed, first_speed) }
   @is_confirmed = true
 
   if is_wide {
@@ -101,7 +120,7 @@ fn Track.follow(edit self) -> Sighting? {
     @next_refit = now
   }
 
-  @sighting(middle_phase(x.first.phase, x.second.phase, y.first.phase, y.second.phase))
+  @sighting(middle_phase(x.first.phase, x.second.phase, y.first.phase, y.second.phase), speed)
 }
 
 // Whether a brush in range could make this bell. The comparisons also refuse one that isn't finite.
@@ -124,6 +143,27 @@ fn is_from(glimpse: Glimpse, brush: BrushId) -> Bool {
   [glimpse.first, glimpse.second].all(
     heard => heard.signal >= faintest_reading and heard.brush == brush
   )
+}
+
+// Whether a wide window's outer coils are near enough to the last bell, moved to the new peak.
+fn Track.was_heard_throughout(self, before: Estimate, glimpse: Glimpse) -> Bool {
+  outer = glimpse.outer else return true
+  for sample in outer {
+    is_silent = sample.signal.abs() <= silence
+    if @is_confirmed and not is_silent { continue }
+    allowed = if @is_confirmed {
+      silent_misfit + misfit_growth * F64(glimpse.estimate.time - before.time)
+    } else if is_silent {
+      first_silent_misfit
+    } else {
+      first_misfit
+    }
+
+    expected = before.bell.signal_at(sample.place - (glimpse.estimate.peak - before.peak))
+    if not ((sample.signal - expected).abs() <= allowed * before.strength) { return false }
+  }
+
+  true
 }
 
 // Whether a brush could have got from one estimate to the next, without going unseen.
@@ -153,10 +193,11 @@ fn posture_of(x: Estimate, y: Estimate) -> Posture {
 
 fn degrees(slope: F64) -> Int { slope.atan().to_degrees().round().to_int_clamped(-90, 90) }
 
-fn Track.sighting(self, phase: Phase) -> Sighting {
+fn Track.sighting(self, phase: Phase, x_velocity: F64) -> Sighting {
   // The columns were read first, so x is brought forward to the time of the rows.
   time = @y.time
-  (x, y) = (@x.peak_at(time) + @posture.reach_x, @y.peak + @posture.reach_y)
+  x = @x.peak + x_velocity * F64(time - @x.time) + @posture.reach_x
+  y = @y.peak + @posture.reach_y
   overhang = max(max(-x, x - F64(board.width)), max(-y, y - F64(board.height)))
   Sighting {
     time,

@@ -1,4 +1,4 @@
-// window.stet as it was before it was tuned. The tests hold the tuned code to its answers.
+// window.stet without its tuning. The tests hold the tuned code to its answers.
 
 import ./bell { Bell, Sample }
 import /board { Bank, Coil, Coils, Microseconds, Reading }
@@ -7,8 +7,8 @@ import /board { Bank, Coil, Coils, Microseconds, Reading }
 // velocity is in micrometers per microsecond.
 pub data Estimate { time: Microseconds, bell: Bell, peak: F64, strength: F64, velocity: F64 }
 
-// A new estimate, and the readings of the window's two inner coils.
-pub data Glimpse { estimate: Estimate, first: Reading, second: Reading }
+// A new estimate, the readings of the window's two inner coils, and a wide window's outer samples.
+pub data Glimpse { estimate: Estimate, first: Reading, second: Reading, outer: [Sample; 2]? = none }
 
 // An estimate for a brush that's just been found, which is only good for a wide window.
 pub fn near(coil: Coil, time: Microseconds) -> Estimate {
@@ -36,18 +36,18 @@ pub fn look(bank: Bank, known: Estimate, is_wide: Bool) -> Glimpse {
   if is_wide {
     (low_coil, high_coil) = outer_coils(bank, left)
 
-    // The inner coils come last. If the brush vanishes partway through, they show it, where an
-    // outer coil that fell silent would only look like a tilt.
+    // The inner coils come last. If the brush vanishes partway through, they're sure to show it.
     (low, high) = (Coils.listen(low_coil), Coils.listen(high_coil))
     (first, second) = (Coils.listen(first_coil), Coils.listen(second_coil))
+    outer = [sample(low_coil, low, 2.5 * drift), sample(high_coil, high, 1.5 * drift)]
     fitted = bell.fit(
       sample(first_coil, first, 0.5 * drift),
       sample(second_coil, second, -0.5 * drift),
-      sample(low_coil, low, 2.5 * drift),
-      sample(high_coil, high, 1.5 * drift),
+      outer[0],
+      outer[1],
     )
 
-    return Glimpse { estimate: known.updated(time, fitted), first, second }
+    return Glimpse { estimate: known.updated(time, fitted), first, second, outer }
   }
 
   (first, second) = (Coils.listen(first_coil), Coils.listen(second_coil))
