@@ -37,7 +37,7 @@ fn main() {
 }
 ```
 
-Each poll returns one event. A stroke is a `begin`, any number of `draw`s, and an `end` that says why: `lifted`, `left_paper`, `lost` or `stopped`. Poll at least every 5 ms.
+Each poll returns one event. A stroke is a `begin`, any number of `draw`s, and an `end` that says why: `lifted`, `left_paper`, `lost` or `stopped`. Poll at least every 5 ms, counting the 0.4 ms that a poll may take, so pause for no more than 4.6 ms. At that rate a flick of 40 mm in 50 ms, from rest to rest, is still one stroke. A more abrupt one needs quicker polls.
 
 A point's position is in micrometers on a 280 × 200 mm area, its time in microseconds, its tilt in degrees, and its pressure from 1 to 10,000. The simulator's poses are in millimeters. A `Calibration` is four plain numbers, which you can keep for the next lesson. To drive something other than the simulator, provide the `Coils` port of board.stet.
 

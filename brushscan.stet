@@ -54,7 +54,8 @@ pub fn Driver.calibrate(edit self, calibration: Calibration) {
 
 pub fn Driver.calibration_of(self, brush: BrushId) -> Calibration? { @inker.calibration_of(brush) }
 
-// Call this at least every 5 ms. After a longer gap, the brush counts as lost.
+// Call this at least every 5 ms, counting the 0.4 ms that it may take, so pause for no more than
+// 4.6 ms. After a longer gap, the brush counts as lost.
 pub simd fn Driver.poll(edit self) -> Event uses Coils {
   spec before = (old self).last_point()
 

@@ -24,10 +24,15 @@ fn calibrated_driver() -> Driver {
 
 // Plays the script to its end, with a pause after each poll.
 fn play(edit tablet: Tablet, pause: Duration = 0s) -> List<Stroke> {
+  play_unevenly(edit tablet, [pause])
+}
+
+// The same with pauses that take turns.
+fn play_unevenly(edit tablet: Tablet, pauses: [Duration]) -> List<Stroke> {
   var driver = calibrated_driver(), events = List<Event>()
   while tablet.is_playing() {
     events.push(with Coils = edit tablet { driver.poll() })
-    tablet.stall(pause)
+    tablet.stall(pauses[events.size % pauses.size])
   }
 
   if driver.stop() is some(end) { events.push(end) }
@@ -156,6 +161,56 @@ test "a busy computer may poll every 4 ms, but a longer gap breaks the stroke" {
   var slower = copy tablet
   expect endings(play(edit tablet, 4ms)) == [:stopped]
   expect play(edit slower, 6ms).all(stroke => stroke.points.size == 1)
+}
+
+// Adds a flick of 40 mm from rest to rest, which is the smoothest that there is: it has least jerk.
+fn Tablet.flick(edit self, from: Pose, heading: Heading, duration: Duration) {
+  (dx, dy) = (F64(heading).to_radians().cos(), F64(heading).to_radians().sin())
+  for step in 1..=100 {
+    t = F64(step) / 100.0
+    gone = 40.0 * t.powi(3) * (10.0 - 15.0 * t + 6.0 * t * t)
+    @move_to(Pose { ..from, x: from.x + gone * dx, y: from.y + gone * dy }, duration / 100)
+  }
+}
+
+fn expect_a_whole_flick(from: Pose, heading: Heading, duration: Duration, pauses: [Duration]) {
+  var tablet = Tablet()
+  tablet.place(from)
+  tablet.hold(10ms)
+  tablet.flick(from, heading, duration)
+  tablet.hold(10ms)
+  strokes = play_unevenly(edit tablet, pauses)
+  expect endings(strokes) == [:stopped]
+  expect strokes[0].points[0].time < 10_000
+  expect strokes[0].points.last() is some(last) and last.time > 10_000 + duration.micros()
+  for point in strokes[0].points { expect miss(tablet, point) < 0.3 }
+}
+
+test "a smooth flick is one stroke, with the longest pause after each poll" {
+  from = Pose { x: 100.0, y: 100.0, force: 0.5 }
+  expect_a_whole_flick(from, each(0, 45, 90, 180), each(60ms, 50ms), [4_600us])
+}
+
+type Pause = Int where 0 <= it <= 4_600
+type Lean = Int where -45 <= it <= 45
+
+test "a smooth flick is one stroke, however unevenly it's polled" (
+  heading: Heading,
+  lean: [Lean; 2],
+  pauses: [Pause; 7],
+) {
+  set_time_limit(120s)
+  from = Pose { x: 140.0, y: 100.0, force: 0.5, tilt_x: F64(lean[0]), tilt_y: F64(lean[1]) }
+  expect_a_whole_flick(from, heading, 50ms, pauses.map(pause => pause * 1us))
+}
+
+test "a pause of 4.6 ms is safe after any poll, and a longer one isn't" {
+  (pause, is_safe) = each((4_600us, true), (4_601us, false))
+  var tablet = Tablet()
+  tablet.place(Pose { x: 50.0, y: 50.0, force: 0.5 })
+  tablet.hold(15ms)
+  strokes = play_unevenly(edit tablet, List.filled(each(1, 2, 5), 0s) + [pause])
+  expect (endings(strokes) == [:stopped]) == is_safe
 }
 
 test "a brush that's pressed on the frame leaves no ink" {

@@ -42,6 +42,13 @@ const first_speed = 2.5
 // The brush is lost if it's this far from where it was expected, since two coils can't place it.
 const largest_surprise = 2_500.0
 
+// A surprise corrects the velocity by its size over the time that it took, and over a damping. In
+// quick polls it's mostly noise. After a pause it's mostly the hand speeding up or slowing down, so
+// the velocity has by then changed by more than its average over the pause.
+const long_pause = 1_000
+const quick_damping = 2.0
+const pause_damping = 2.0 / 3.0
+
 // The brush is lost if its peak is this far past an edge, where the coils hear only the bell's
 // tail.
 const farthest_peak = 3_500.0
@@ -180,7 +187,7 @@ inline fn Track.slide(edit self, now: Microseconds) -> Phase? {
   is_steady = @known.bell.weighs_between(weighing, @band.low, @band.high)
   if is_on_course(glimpse, @known).also(is_steady).holds() {
     @weighing = weighing
-    @correct_velocity(glimpse, 2.0)
+    @correct_velocity(glimpse, damping_for(glimpse))
     return phase
   }
 
@@ -232,13 +239,17 @@ inline fn Track.accept(edit self, glimpse: Glimpse, old_strength: Pair, strength
   }
 
   if not (@is_confirmed or banks_agree(@known)) { return false }
-  @correct_velocity(glimpse, if @is_confirmed { 2.0 } else { 1.0 })
+  @correct_velocity(glimpse, if @is_confirmed { damping_for(glimpse) } else { 1.0 })
   @is_confirmed = true
   true
 }
 
 inline fn Track.correct_velocity(edit self, glimpse: Glimpse, damping: F64) {
   @known.velocity += glimpse.surprise / (damping * glimpse.elapsed)
+}
+
+inline fn damping_for(glimpse: Glimpse) -> F64 {
+  if glimpse.y_elapsed > long_pause { pause_damping } else { quick_damping }
 }
 
 inline fn is_on_course(glimpse: Glimpse, known: Estimate) -> Mask {

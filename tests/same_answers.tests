@@ -116,12 +116,14 @@ Flaky is Coils {
     @asked.push(coil)
     real = with Coils = edit @tablet { Coils.listen(coil) }
     if not @rng.chance(@trouble) { return real }
-    match @rng.below(6) {
+    match @rng.below(8) {
       0 => return Reading { ..real, signal: i16.wrap(@rng.next()) }
       1 => return Reading { ..real, signal: real.signal / 2 }
       2 => return Reading { ..real, phase: @rng.below(4096) }
       3 => return Reading { ..real, brush: u8(@rng.below(3)) }
       4 => @clock_error += @rng.between(-400, 400)
+      5 => return Reading { ..real, signal: i16(@rng.between(-30, 30)) }
+      6 => @tablet.stall(@rng.between(500, 4_700) * 1us)
       else => @clock_error = [0, -6_000, 4_700, board.end_of_time - 40_000][@rng.below(4)]
     }
 

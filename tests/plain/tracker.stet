@@ -40,6 +40,13 @@ const first_speed = 2.5
 // The brush is lost if it's this far from where it was expected, since two coils can't place it.
 const largest_surprise = 2_500.0
 
+// A surprise corrects the velocity by its size over the time that it took, and over a damping. In
+// quick polls it's mostly noise. After a pause it's mostly the hand speeding up or slowing down, so
+// the velocity has by then changed by more than its average over the pause.
+const long_pause = 1_000
+const quick_damping = 2.0
+const pause_damping = 2.0 / 3.0
+
 // The brush is lost if its peak is this far past an edge, where the coils hear only the bell's
 // tail.
 const farthest_peak = 3_500.0
@@ -104,9 +111,16 @@ fn Track.follow(edit self) -> Sighting? {
   if not (follows_from(@x, x.estimate) and follows_from(@y, y.estimate)) { return none }
   if not (@was_heard_throughout(@x, x) and @was_heard_throughout(@y, y)) { return none }
 
-  velocity_gain = if @is_confirmed { 0.5 } else { 1.0 }
-  @x = with_new_velocity(@x, x.estimate, velocity_gain)
-  @y = with_new_velocity(@y, y.estimate, velocity_gain)
+  damping = if not @is_confirmed {
+    1.0
+  } else if y.estimate.time - @y.time > long_pause {
+    pause_damping
+  } else {
+    quick_damping
+  }
+
+  @x = with_new_velocity(@x, x.estimate, damping)
+  @y = with_new_velocity(@y, y.estimate, damping)
   speed = if @is_confirmed { @x.velocity } else { @x.velocity.clamp(-first_speed, first_speed) }
   @is_confirmed = true
 
@@ -173,9 +187,10 @@ fn follows_from(before: Estimate, after: Estimate) -> Bool {
     and 0.5 * before.strength < after.strength < 2.0 * before.strength
 }
 
-fn with_new_velocity(before: Estimate, after: Estimate, gain: F64) -> Estimate {
+fn with_new_velocity(before: Estimate, after: Estimate, damping: F64) -> Estimate {
   surprise = after.peak - before.peak_at(after.time)
-  Estimate { ..after, velocity: before.velocity + gain * surprise / F64(after.time - before.time) }
+  elapsed = F64(after.time - before.time)
+  Estimate { ..after, velocity: before.velocity + surprise / (damping * elapsed) }
 }
 
 // The tilt correction. The resonator is up the shaft from the tip, and the peak is between the two.
