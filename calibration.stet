@@ -1,7 +1,7 @@
 // What one brush's phase means as pressure, and how that's measured.
 
-import ./board { BrushId, Phase }
-import ./tracker { Tracker }
+import ./board { BrushId, Coils, Phase }
+import ./tracker { Sighting, Tracker }
 
 pub const full_pressure = 10_000
 
@@ -39,20 +39,66 @@ const least_margin = 8
 
 // Listens to a brush for about 55 ms.
 pub fn measure() -> Measurement fails CalibrationError {
+  // Whatever the coils report, it ends.
+  claim terminates
+  claim Tracker.next.calls.size <= 256
+  claim Coils.listen.calls.size <= 42 + 255 * 8
+
+  // It succeeds exactly when the brush is seen 256 times in a row, within 3 mm of the paper.
+  claim succeeds == every Tracker.next(_) returned sighting { is_measurable(sighting) }
+  claim if succeeds { Tracker.next.calls.size == 256 }
+  claim (fails :no_brush) == Tracker.next(_) returned none
+  claim succeeds or fails :no_brush or fails :too_far
+
+  // The sightings are all of the one brush, and the lowest and the highest are theirs.
+  claim if succeeds {
+    every Tracker.next(_) returned sighting {
+      sighting is some(seen)
+        and seen.brush == result.brush
+        and result.lowest <= seen.phase <= result.highest
+    }
+  }
+
+  claim if succeeds {
+    any Tracker.next(_) returned sighting { sighting?.phase == result.lowest }
+  }
+
+  claim if succeeds {
+    any Tracker.next(_) returned sighting { sighting?.phase == result.highest }
+  }
+
+  claim if succeeds { result.mean == total_phase(Tracker.next.calls) / 256 }
+
   var tracker = Tracker()
-  first = tracker.next() else fail :no_brush
+  first = next_near_paper(edit tracker)
   var lowest = first.phase, highest = first.phase, total: Int = first.phase
   for count in 1..points_per_measurement {
     invariant lowest * count <= total <= highest * count
+    invariant total == total_phase(Tracker.next.calls)
+    invariant tracker.brush() == first.brush
+    invariant Coils.listen.calls.size <= 42 + (count - 1) * 8
 
-    seen = tracker.next() else fail :no_brush
-    if seen.clearance > highest_measurement { fail :too_far }
+    seen = next_near_paper(edit tracker)
     lowest = min(lowest, seen.phase)
     highest = max(highest, seen.phase)
     total += seen.phase
   }
 
   Measurement { brush: first.brush, lowest, mean: total / points_per_measurement, highest }
+}
+
+fn next_near_paper(edit tracker: Tracker) -> Sighting fails CalibrationError {
+  seen = tracker.next() else fail :no_brush
+  if seen.clearance > highest_measurement { fail :too_far }
+  seen
+}
+
+spec fn is_measurable(sighting: Sighting?) -> Bool {
+  sighting is some(seen) and seen.clearance <= 3_000
+}
+
+spec fn total_phase(calls: [CallOf<Tracker.next>]) -> Int {
+  calls.sum(call => if call.result is some(some(seen)) { seen.phase } else { 0 })
 }
 
 // Calibrates a brush from a measurement just above the paper, and one of a firm press. The steadier
@@ -62,6 +108,12 @@ pub fn Calibration.new(resting: Measurement, pressed: Measurement) -> Calibratio
   claim succeeds
     == (resting.brush == pressed.brush
       and pressed.lowest > resting.highest + max(2 * (resting.highest - resting.lowest), 8))
+
+  // Pressure runs from the mean at rest to the mean of the press, and ink begins at the margin.
+  claim if succeeds {
+    (result.rest, result.full) == (resting.mean, pressed.mean)
+      and result.threshold == resting.highest + max(2 * (resting.highest - resting.lowest), 8)
+  }
 
   // Nothing that the brush did at rest would begin a stroke, or keep one going, and all of the
   // press would.
@@ -89,6 +141,11 @@ pub fn Calibration.keeps_ink(self, phase: Phase) -> Bool { phase > (@rest + @thr
 pub fn Calibration.pressure(self, phase: Phase) -> Pressure {
   claim (result == 0) == (phase <= @rest)
   claim (result == full_pressure) == (phase >= @full)
+
+  // In between, it's in proportion, rounded down.
+  claim if @rest <= phase <= @full {
+    0 <= 10_000 * (phase - @rest) - result * (@full - @rest) < @full - @rest
+  }
 
   (phase.clamp(@rest, @full) - @rest) * full_pressure / (@full - @rest)
 }

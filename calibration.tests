@@ -29,6 +29,29 @@ test "a brush can't be measured unless it stays near the paper" {
   with Coils = edit tablet { expect measure() fails :no_brush }
 }
 
+test "a brush is measured up to 3 mm from the paper, above it or past the edge" {
+  expect measured(each(Pose { x: 90.0, y: 60.0, lift: 2.8 }, Pose { x: -2.8, y: 60.0 })) succeeds
+  expect measured(
+    each(Pose { x: 90.0, y: 60.0, lift: 3.1 }, Pose { x: -3.1, y: 60.0 })
+  ) fails :too_far
+}
+
+test "a measurement has the lightest and the hardest press, whenever they come" {
+  var tablet = Tablet(noise: 0.0)
+  pose = Pose { x: 90.0, y: 60.0, force: 0.5 }
+  tablet.place(pose)
+  tablet.hold(each(0ms, 20ms, 50ms))
+  for force in each([0.0, 1.0], [1.0, 0.0]) {
+    tablet.place(Pose { ..pose, force })
+    tablet.hold(2_500us)
+  }
+
+  tablet.place(pose)
+  found = with Coils = edit tablet { measure() }
+  expect (found.lowest, found.highest) == (600, 3_200) and (found.mean - 1_900).abs() < 60
+  expect 55_000 < tablet.time < 57_000
+}
+
 test "the press has to be of the same brush, and clear of its noise" {
   resting = Measurement { brush: 1, lowest: 598, mean: 600, highest: 603 }
   pressed = Measurement { brush: 1, lowest: 614, mean: 700, highest: 800 }

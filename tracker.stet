@@ -97,9 +97,16 @@ pub fn Tracker.new() -> Tracker { Tracker {} }
 
 pub fn Tracker.is_following(self) -> Bool { @track is not none }
 
+// The brush that's being followed.
+pub fn Tracker.brush(self) -> BrushId? { @track?.brush }
+
 // Returns none if there's no brush to be found, or if it has just been lost. The call that loses a
 // brush doesn't search again, so no loss goes unreported.
 pub inline fn Tracker.next(edit self) -> Sighting? {
+  claim Coils.listen.calls.size <= if (old self).is_following() { 8 } else { 42 }
+  claim @brush() == result?.brush
+  claim if (old self).is_following() and result is some(seen) { (old self).brush() == seen.brush }
+
   edit track = @track else return @acquire()
   sighting = track.follow()
   if sighting is none { @track = none }
