@@ -98,6 +98,24 @@ pub simd fn Driver.poll(edit self) -> Event uses Coils {
     }
   }
 
+  // Without ink, the event says why, and a brush that's seen is passed on.
+  claim every Tracker.next(_) returned sighting {
+    match result {
+      :no_brush => sighting is none
+      :uncalibrated(seen) => sighting == seen and @calibration_of(seen.brush) is none
+      :hover(seen) => sighting == seen and @calibration_of(seen.brush) is not none
+      :end(why) =>
+        before is some(last) and why == ending_of(last, sighting, @calibration_of(last.brush))
+      :begin(_) | :draw(_) => true
+    }
+  }
+
+  // Ink begins only if two clear readings of that very brush were past its threshold.
+  claim if result is :begin(point) {
+    @calibration_of(point.brush) is some(brush)
+      and tracker.heard_from(Coils.listen.calls, point.brush, brush.threshold + 1, 4095) >= 2
+  }
+
   // An open stroke can only go on or end, and nothing else can.
   claim (result is :draw(_) | :end(_)) == (before is not none)
   claim @last_point() == point_in(result)
@@ -133,6 +151,14 @@ pub spec fn point_in(event: Event) -> Point? {
     :begin(point) | :draw(point) => point
     else => none
   }
+}
+
+// Why a stroke that can't go on from its last point has ended.
+pub spec fn ending_of(last: Point, sighting: Sighting?, calibration: Calibration?) -> Ending {
+  seen = sighting else return :lost
+  brush = calibration else return :lost
+  if not is_within_reach(last, seen.brush, seen.time, seen.position) { return :lost }
+  if 2 * seen.phase <= brush.rest + brush.threshold { :lifted } else { :left_paper }
 }
 
 // The same brush, at most 5 ms later, and no farther than 1 mm plus what 5 m/s would cover.

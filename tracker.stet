@@ -107,16 +107,39 @@ pub inline fn Tracker.next(edit self) -> Sighting? {
   claim @brush() == result?.brush
   claim if (old self).is_following() and result is some(seen) { (old self).brush() == seen.brush }
 
+  // A sighting's phase was heard from its brush. No single reading can raise it or lower it alone.
+  claim if result is some(seen) { is_amid(Coils.listen.calls, seen.brush, seen.phase) }
+
+  // Its time is the clock's, at the readings of the rows.
+  claim if result is some(seen) {
+    last Coils.now() returned now and now <= seen.time <= now + 125
+  }
+
   edit track = @track else return @acquire()
   sighting = track.follow()
   if sighting is none { @track = none }
   sighting
 }
 
+// How many of the readings are clear ones of this brush, with a phase in this range.
+pub spec fn heard_from(calls: [CallOf<Coils.listen>], brush: BrushId, low: Int, high: Int) -> Int {
+  calls.count(call => {
+    call.result is some(reading)
+      and reading.signal >= 100
+      and reading.brush == brush
+      and low <= reading.phase <= high
+  })
+}
+
+spec fn is_amid(calls: [CallOf<Coils.listen>], brush: BrushId, phase: Phase) -> Bool {
+  heard_from(calls, brush, 0, phase) >= 2 and heard_from(calls, brush, phase, 4095) >= 2
+}
+
 // Nothing is reported of a brush until a second look has confirmed it, and has shown how fast it's
 // moving.
 simd fn Tracker.acquire(edit self) -> Sighting? {
   claim Coils.listen.calls.size <= 42
+  claim if result is some(seen) { is_amid(Coils.listen.calls, seen.brush, seen.phase) }
 
   var track = try first_look()
   phase = try track.refit(Coils.now())
@@ -158,6 +181,8 @@ inline fn Track.follow(edit self) -> Sighting? {
 }
 
 simd fn Track.refit(edit self, now: Microseconds) -> Phase? {
+  claim if result is some(phase) { is_amid(Coils.listen.calls, @brush, phase) }
+
   old_strength = @strength()
   before = @known
   (glimpse, [low, high]) = @window.look_wide(edit @known)
@@ -189,6 +214,8 @@ inline fn Track.was_heard(self, outer: Sample, before: Estimate, glimpse: Glimps
 }
 
 inline fn Track.slide(edit self, now: Microseconds) -> Phase? {
+  claim if result is some(phase) { is_amid(Coils.listen.calls, @brush, phase) }
+
   (glimpse, weighing) = @window.look(edit @known)
   phase = try @phase_in(glimpse)
   is_steady = @known.bell.weighs_between(weighing, @band.low, @band.high)
@@ -319,5 +346,8 @@ inline fn Track.sighting(self, phase: Phase, x_velocity: F64) -> Sighting {
 
 // The median of four, so that one bad reading can't put ink on the paper.
 fn middle_phase(a: Phase, b: Phase, c: Phase, d: Phase) -> Phase {
+  claim [a, b, c, d].count(phase => phase <= result) >= 2
+  claim [a, b, c, d].count(phase => phase >= result) >= 2
+
   (max(min(a, b), min(c, d)) + min(max(a, b), max(c, d))) / 2
 }
