@@ -16,7 +16,7 @@
 ## Other rules that a user would notice
 - Once begun, a stroke goes on until the pressure falls to half of the threshold, or the tip is over 2 mm from the drawing area.
 - A tip that's just past the edge draws on the edge. Farther out, the stroke ends.
-- A brush is followed up to about 9 mm above the paper, and 2 or 3 mm past its edges.
+- The faintest brush is followed up to about 9 mm above the paper, and the loudest to about 11 mm. An upright one is followed 3.5 mm past the edges, and a leaning one from 2 to 5 mm.
 - A brush counts as lost if its signal fades, halves or doubles, it's 2.5 mm from where it was expected, or another brush takes its place.
 - A brush that's silent for a single reading counts as lost too, unless that coil would have been faint anyway. A handle that swings at over 1,800° a second can be mistaken for that.
 - A brush is measured for calibration within 3 mm of the paper. The nearer it's held, the lighter the touch that will count.

@@ -16,7 +16,7 @@ pub const longest_gap = 5_000
 const refit_interval = 3_400
 const refit_drift = 0.02
 
-// The brush is lost if its bell is this faint, which is about 9 mm above the paper.
+// The brush is lost if its bell is this faint, which for a faint one is about 9 mm above the paper.
 const faintest_peak = 400.0
 
 // Below this, a reading's phase and brush number can't be trusted.

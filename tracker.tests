@@ -193,3 +193,77 @@ test "a coil that a swinging handle silences isn't a loss" (x: Across, y: Down, 
     tablet.stall(pause)
   }
 }
+
+// Moves a brush slowly out of range, and returns where it was last seen before it was lost.
+fn last_seen(from: Pose, to: Pose) -> Pose {
+  var tablet = Tablet(noise: 0.0), tracker = Tracker(), last = from
+  tablet.place(from)
+  tablet.move_to(to, 100ms)
+  while tracker.step(edit tablet) is some(seen) {
+    expect tablet.is_playing()
+    last = tablet.pose_at(seen.time) else panic("a brush that isn't there")
+  }
+
+  last
+}
+
+fn is_found(pose: Pose) -> Bool {
+  var tablet = Tablet(noise: 0.0), tracker = Tracker()
+  tablet.place(pose)
+  tracker.step(edit tablet) is not none
+}
+
+test "a brush is found and followed up to 9 mm above the paper, and a loud one a little higher" {
+  (loudness, highest) = each((4_500.0, 8.7), (6_000.0, 10.2), (7_500.0, 11.6))
+  pose = Pose { x: each(0.0, 51.0), y: 17.5, brush: Brush { loudness } }
+  expect last_seen(pose, Pose { ..pose, lift: 15.0 }).lift.is_near(highest, 0.1)
+  expect is_found(Pose { ..pose, lift: highest - 0.2 })
+  expect not is_found(Pose { ..pose, lift: highest + 0.2 })
+}
+
+test "the faintest brush is followed above 8 mm, however it leans" (
+  x: Across,
+  y: Down,
+  grip: Grip,
+) {
+  pose = Grip { ..grip, loudness: 4_500 }.at(F64(x) / 10.0, F64(y) / 10.0)
+  expect 8.0 < last_seen(pose, Pose { ..pose, lift: 15.0 }).lift < 9.1
+}
+
+test "a brush is followed past each edge, and farther if its handle leans back over the paper" {
+  (outward, farthest) = each((45.0, 2.3), (0.0, 3.5), (-45.0, 4.7))
+  (dx, dy) = each((1.0, 0.0), (-1.0, 0.0), (0.0, 1.0), (0.0, -1.0))
+  edge = Pose {
+    x: 140.0 + 140.0 * dx,
+    y: 100.0 + 100.0 * dy,
+    tilt_x: outward * dx,
+    tilt_y: outward * dy,
+  }
+
+  last = last_seen(edge, Pose { ..edge, x: edge.x + 10.0 * dx, y: edge.y + 10.0 * dy })
+  expect (last.x - edge.x).hypot(last.y - edge.y).is_near(farthest, 0.1)
+}
+
+// Whether a brush that changes between two polls is still followed, by either kind of window.
+fn is_kept(from: Pose, to: Pose, pause: Duration) -> Bool {
+  var tablet = Tablet(noise: 0.0), tracker = Tracker()
+  tablet.place(from)
+  for _ in 0..2 { expect tracker.step(edit tablet) is not none }
+  tablet.stall(pause)
+  tablet.place(to)
+  tracker.step(edit tablet) is not none
+}
+
+test "a brush is lost once its signal halves or doubles" {
+  (factor, is_similar) = each((0.49, false), (0.51, true), (1.98, true), (2.02, false))
+  pose = Pose { x: 51.0, y: 52.0 }
+  changed = Pose { ..pose, brush: Brush { loudness: 6_000.0 * factor } }
+  expect is_kept(pose, changed, each(0ms, 4ms)) == is_similar
+}
+
+test "a brush is lost once it's 2.5 mm from where it was expected" {
+  (jump, is_near) = each((-2.6, false), (-2.4, true), (2.4, true), (2.6, false))
+  pose = Pose { x: 50.0, y: 50.0 }
+  moved = each(Pose { ..pose, x: 50.0 + jump }, Pose { ..pose, y: 50.0 + jump })
+  expect is_kept(pose, moved, each(0ms, 4ms)) == is_near
+}
