@@ -23,3 +23,4 @@
 - Pressure is in proportion to the phase, from rest to the firm press of calibration. Pressing harder than that reads as full.
 - Calibrating a brush again takes effect at the next poll, even during a stroke.
 - A brush that's still pressed after `stop` begins a new stroke at the next poll.
+- The simulator's clock stops after two thousand years. A wait or a movement that would run past that ends there, and the coils can still be read.

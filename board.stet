@@ -20,6 +20,13 @@ pub const reading_time = 50
 pub const end_of_time = 1 << 56
 pub type Microseconds = Int where 0 <= it <= end_of_time
 
+// When a wait of this many microseconds is over, or the end of time if that comes first.
+internal inline fn after(time: Microseconds, wait: Int) -> Microseconds {
+  require wait >= 0
+
+  time + min(wait, end_of_time - time)
+}
+
 pub type BrushId = u8
 
 // Pressing a brush detunes its resonator, which raises the phase. How far depends on the brush.

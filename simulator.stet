@@ -83,7 +83,7 @@ pub fn Tablet.take_away(edit self) { @extend(none, 0s) }
 pub fn Tablet.stall(edit self, duration: Duration) {
   require duration >= 0s
 
-  @time += duration.micros()
+  @time = board.after(@time, duration.micros())
   if duration > 0s { @forecast.clear() }
 }
 
@@ -103,7 +103,9 @@ pub Tablet is Coils {
 
   inline fn listen(edit self, coil: Coil) -> Reading {
     if @time >= @forecast.until { return @listen_unforeseen(coil) }
-    @listen_as_foreseen(coil)
+    reading = @listen_as_foreseen(coil)
+    @tick()
+    reading
   }
 }
 
@@ -121,7 +123,6 @@ const doubt = 16
 // same ones, in the same order.
 inline fn Tablet.listen_as_foreseen(edit self, coil: Coil) -> Reading {
   clean = @forecast.reading(@reading_count, coil)
-  @tick()
   hiss = @rng.normal()
   strength = clean.signal.abs()
   signal = rounded(hiss.mul_add(@signal_noise, clean.signal), -32_768, 32_767)
@@ -159,19 +160,20 @@ inline fn rounded(units: F64, low: i16, high: i16) -> Int? {
 
 // An empty tablet needs no forecast. Its readings are many, so they have a short path of their own.
 simd fn Tablet.listen_unforeseen(edit self, coil: Coil) -> Reading {
-  if @time < @stretch.end and @stretch.kind is :away {
-    @tick()
-    return @garbled(signal_of(@noise * @rng.normal()))
+  reading = if @time < @stretch.end and @stretch.kind is :away {
+    @garbled(signal_of(@noise * @rng.normal()))
+  } else {
+    @listen_afresh(coil)
   }
 
-  @listen_afresh(coil)
+  @tick()
+  reading
 }
 
 simd fn Tablet.listen_afresh(edit self, coil: Coil) -> Reading {
   if @time >= @stretch.end { @find_stretch() }
   if @stretch.kind is :ordinary { @forecast.fill(@reading_count, @time) }
   if @time < @forecast.until { return @listen_as_foreseen(coil) }
-  @tick()
   hiss = @rng.normal()
   if @stretch.kind is :away {
     @garbled(signal_of(@noise * hiss))
@@ -195,13 +197,15 @@ fn Tablet.find_stretch(edit self) {
 }
 
 inline fn Tablet.tick(edit self) {
-  @time += board.reading_time
-  @reading_count += 1
+  @time = board.after(@time, board.reading_time)
+
+  // Readings go on after the clock has stopped, so nothing else limits their count.
+  @reading_count +%= 1
 }
 
-// Works out the reading that has just been taken, whose first random number was hiss.
+// Works out the reading that's being taken, whose first random number was hiss.
 fn Tablet.exact_reading(edit self, coil: Coil, hiss: F64) -> Reading {
-  held = @pose_just_read()
+  held = @held_pose()
   clean = signal_from(held, coil)
   signal = signal_of(clean + @noise * hiss)
   if not (clean.abs() >= faintest_readable) { return @garbled(signal) }
@@ -209,13 +213,11 @@ fn Tablet.exact_reading(edit self, coil: Coil, hiss: F64) -> Reading {
 }
 
 fn Tablet.exact_phase(self, coil: Coil, wobble: F64) -> Phase {
-  held = @pose_just_read()
+  held = @held_pose()
   phase_from(held, signal_from(held, coil), @noise, wobble)
 }
 
-fn Tablet.pose_just_read(self) -> Pose {
-  pose_in(@stretch.leg, @time - board.reading_time) else panic("the brush is away")
-}
+fn Tablet.held_pose(self) -> Pose { pose_in(@stretch.leg, @time) else panic("the brush is away") }
 
 inline fn Tablet.garbled(edit self, signal: i16) -> Reading {
   Reading { signal, phase: @rng.below(4096), brush: u8(@rng.below(256)) }
@@ -223,7 +225,7 @@ inline fn Tablet.garbled(edit self, signal: i16) -> Reading {
 
 inline fn signal_of(value: F64) -> i16 { i16(value.round().to_int_clamped(-32_768, 32_767)) }
 
-fn pose_in(leg: Leg, time: Int) -> Pose? {
+fn pose_in(leg: Leg, time: Microseconds) -> Pose? {
   start = try leg.from.pose
   to = leg.to else return start
   between(start, to.pose else start, F64(time - leg.from.time) / F64(to.time - leg.from.time))
@@ -240,7 +242,7 @@ fn Tablet.extend(edit self, pose: Pose?, duration: Duration) {
 
   // If the script has run out, the new part starts now.
   if @script_end() < @time { @script.push(Keyframe { ..@script.last, time: @time }) }
-  @script.push(Keyframe { time: @script_end() + duration.micros(), pose })
+  @script.push(Keyframe { time: board.after(@script_end(), duration.micros()), pose })
 }
 
 fn between(from: Pose, to: Pose, fraction: F64) -> Pose {

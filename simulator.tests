@@ -50,6 +50,17 @@ test "a script that has run out goes on from the present" {
   expect tablet.pose_at(1_000_000)?.x == 10.0 and tablet.pose_at(1_001_000)?.x == 15.0
 }
 
+test "the clock stops at the end of time, however long a wait is" {
+  ages = 30_000_000h
+  var tablet = Tablet(noise: 0.0)
+  tablet.place(Pose { x: 47.5, y: 80.0 })
+  tablet.hold(ages)
+  tablet.stall(ages)
+  reading = with Coils = edit tablet { Coils.listen(Coil { bank: :columns, index: 10 }) }
+  expect reading.signal == 6_000 and tablet.reading_count == 1
+  expect tablet.time == board.end_of_time and not tablet.is_playing()
+}
+
 // Half of the time, a number is at one of its limits, where a forecast is at its worst.
 fn up_to(edit rng: random.Rng, low: F64, high: F64) -> F64 {
   low + (high - low) * (2.0 * rng.float() - 0.5).clamp(0.0, 1.0)

@@ -177,10 +177,10 @@ fn expect_the_same(take flaky: Flaky) {
   }
 }
 
-test "the tablet gives the plain one's readings up to the end of time" {
+test "the tablet gives the plain one's readings up to the end of time, and after it" {
   (from, to) = (Pose { x: 47.0, y: 80.0 }, Pose { x: 52.0, y: 80.0, tilt_x: 30.0, force: 1.0 })
   var tuned = Tablet(), plain = plain_simulator.Tablet()
-  (wait, travel) = ((board.end_of_time - 1_000) * 1us, each(500us, 1ms))
+  (wait, travel) = ((board.end_of_time - each(1_000, 1_020)) * 1us, each(500us, 1ms, 2ms))
   tuned.place(from)
   plain.place(from)
   tuned.stall(wait)
@@ -188,10 +188,10 @@ test "the tablet gives the plain one's readings up to the end of time" {
   tuned.move_to(to, travel)
   plain.move_to(to, travel)
   coil = Coil { bank: :columns, index: 10 }
-  while plain.time < board.end_of_time {
+  for _ in 0..30 {
     expected = with Coils = edit plain { Coils.listen(coil) }
     expect (with Coils = edit tuned { Coils.listen(coil) }) == expected
   }
 
-  expect tuned.pose_at(tuned.time) == to
+  expect tuned.time == board.end_of_time and tuned.pose_at(tuned.time) == to
 }

@@ -1,4 +1,4 @@
-// simulator.stet as it was before it was tuned. The tests hold the tuned code to its answers.
+// simulator.stet without its tuning. The tests hold the tuned code to its answers.
 
 import random
 import /board { BrushId, Coil, Coils, Microseconds, Reading }
@@ -36,7 +36,7 @@ pub fn Tablet.take_away(edit self) { @extend(none, 0s) }
 pub fn Tablet.stall(edit self, duration: Duration) {
   require duration >= 0s
 
-  @time += duration.micros()
+  @time = min(@time + duration.micros(), board.end_of_time)
 }
 
 // When the script ends. After that, the brush stays as it was left.
@@ -58,7 +58,7 @@ pub Tablet is Coils {
 
   fn listen(edit self, coil: Coil) -> Reading {
     pose = @pose_at(@time)
-    @time += board.reading_time
+    @time = min(@time + board.reading_time, board.end_of_time)
     @reading_count += 1
 
     clean = if pose is some(held) { signal_from(held, coil) } else { 0.0 }
@@ -87,7 +87,8 @@ fn Tablet.extend(edit self, pose: Pose?, duration: Duration) {
 
   // If the script has run out, the new part starts now.
   if @script_end() < @time { @script.push(Keyframe { ..@last_keyframe(), time: @time }) }
-  @script.push(Keyframe { time: @script_end() + duration.micros(), pose })
+  time = min(@script_end() + duration.micros(), board.end_of_time)
+  @script.push(Keyframe { time, pose })
 }
 
 fn between(from: Pose, to: Pose, fraction: F64) -> Pose {
