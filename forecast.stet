@@ -114,6 +114,9 @@ pub inline fn Forecast.fill(edit self, number: Int, time: Microseconds) {
   @rows.fill(@movement, F64(elapsed_at_slot_0), slot / lanes, (slot + count).ceil_div(lanes))
 }
 
+// When the movement that it's aimed at ends.
+pub spec fn Forecast.end(self) -> Int { @movement.end }
+
 pub fn Forecast.clear(edit self) {
   @until = 0
   @batch = least_batch

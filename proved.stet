@@ -3,7 +3,9 @@
 
 must not panic
 
-import ./brushscan { Calibration, Driver, Event, is_within_reach, point_in }
+import ./brushscan { Calibration, Driver, Event, Measurement, is_within_reach, point_in }
+import ./board { Coils }
+import ./simulator { Tablet }
 
 pub type Call = poll | stop | calibrate(Calibration)
 
@@ -30,6 +32,22 @@ pub fn session(calls: [Call]) -> List<Event> {
 
   if driver.stop() is some(end) { events.push(end) }
   events
+}
+
+// With the simulator as the provider, nothing is left to assume: these end and don't panic,
+// whatever the tablet's script.
+pub fn simulated_poll(edit driver: Driver, edit tablet: Tablet) -> Event {
+  claim never panics
+  claim terminates
+
+  with Coils = edit tablet { driver.poll() }
+}
+
+pub fn simulated_measure(edit tablet: Tablet) -> Measurement {
+  claim never panics
+  claim terminates
+
+  with Coils = edit tablet { brushscan.measure() }
 }
 
 spec fn is_open_at(events: [Event], i: Int) -> Bool {

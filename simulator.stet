@@ -8,6 +8,8 @@
 
 pub module
 
+must not panic
+
 import random
 import ./board { BrushId, Coil, Coils, Microseconds, Phase, Reading }
 import ./forecast { Forecast, fraction_bits, unit }
@@ -53,6 +55,14 @@ pub type Tablet {
   pub readonly reading_count: Int = 0,
   forecast: Forecast,
 }
+  claim @script.has_leg(@stretch.leg) and @stretch.leg.from.time <= @time
+  claim (@stretch.kind is :away) == (@stretch.leg.from.pose is none)
+
+  // A forecast is only used during the ordinary stretch that it was made for.
+  claim if @stretch.kind is :ordinary { @stretch.end == 0 or @forecast.end() == @stretch.end }
+  claim if @time < @forecast.until {
+    @stretch.kind is :ordinary and @forecast.until <= @stretch.end
+  }
 
 // The noise is the standard deviation of a reading's signal. A seed always gives the same noise.
 pub fn Tablet.new(seed: Int = 0, noise: F64 = 2.0) -> Tablet {
@@ -68,13 +78,21 @@ pub fn Tablet.new(seed: Int = 0, noise: F64 = 2.0) -> Tablet {
 }
 
 // Adds a straight, steady movement to the script. A brush that was away appears when it's over.
-pub fn Tablet.move_to(edit self, pose: Pose, duration: Duration) { @extend(pose, duration) }
+pub fn Tablet.move_to(edit self, pose: Pose, duration: Duration) {
+  require duration >= 0s
+
+  @extend(pose, duration)
+}
 
 // Adds a jump that takes no time to the script.
 pub fn Tablet.place(edit self, pose: Pose) { @extend(pose, 0s) }
 
 // Adds a time in which nothing moves to the script.
-pub fn Tablet.hold(edit self, duration: Duration) { @extend(@script.last.pose, duration) }
+pub fn Tablet.hold(edit self, duration: Duration) {
+  require duration >= 0s
+
+  @extend(@script.last.pose, duration)
+}
 
 // Adds to the script that the brush vanishes.
 pub fn Tablet.take_away(edit self) { @extend(none, 0s) }
@@ -122,6 +140,8 @@ const doubt = 16
 // The random numbers for the signal and the phase are the hiss and the wobble. Each path draws the
 // same ones, in the same order.
 inline fn Tablet.listen_as_foreseen(edit self, coil: Coil) -> Reading {
+  proved require @stretch.kind is not :away
+
   clean = @forecast.reading(@reading_count, coil)
   hiss = @rng.normal()
   strength = clean.signal.abs()
@@ -146,6 +166,8 @@ simd fn Tablet.faint_reading(
   strength: F64,
   signal: i16,
 ) -> Reading {
+  proved require @stretch.kind is not :away
+
   if strength < faintest_readable * F64(unit) - F64(doubt) { return @garbled(signal) }
   @exact_reading(coil, hiss)
 }
@@ -160,6 +182,8 @@ inline fn rounded(units: F64, low: i16, high: i16) -> Int? {
 
 // An empty tablet needs no forecast. Its readings are many, so they have a short path of their own.
 simd fn Tablet.listen_unforeseen(edit self, coil: Coil) -> Reading {
+  proved require @time >= @forecast.until
+
   reading = if @time < @stretch.end and @stretch.kind is :away {
     @garbled(signal_of(@noise * @rng.normal()))
   } else {
@@ -171,6 +195,8 @@ simd fn Tablet.listen_unforeseen(edit self, coil: Coil) -> Reading {
 }
 
 simd fn Tablet.listen_afresh(edit self, coil: Coil) -> Reading {
+  proved require @time >= @forecast.until
+
   if @time >= @stretch.end { @find_stretch() }
   if @stretch.kind is :ordinary { @forecast.fill(@reading_count, @time) }
   if @time < @forecast.until { return @listen_as_foreseen(coil) }
@@ -184,6 +210,8 @@ simd fn Tablet.listen_afresh(edit self, coil: Coil) -> Reading {
 
 // Time only goes forward, so this starts from the last stretch.
 fn Tablet.find_stretch(edit self) {
+  proved require @time >= @forecast.until
+
   leg = @script.leg_after(@stretch.leg, @time)
   (from, to) = (leg.from, leg.to else Keyframe { time: board.end_of_time, pose: none })
   @stretch = Stretch { leg, end: to.time }
@@ -205,6 +233,8 @@ inline fn Tablet.tick(edit self) {
 
 // Works out the reading that's being taken, whose first random number was hiss.
 fn Tablet.exact_reading(edit self, coil: Coil, hiss: F64) -> Reading {
+  proved require @stretch.kind is not :away
+
   held = @held_pose()
   clean = signal_from(held, coil)
   signal = signal_of(clean + @noise * hiss)
@@ -213,11 +243,17 @@ fn Tablet.exact_reading(edit self, coil: Coil, hiss: F64) -> Reading {
 }
 
 fn Tablet.exact_phase(self, coil: Coil, wobble: F64) -> Phase {
+  proved require @stretch.kind is not :away
+
   held = @held_pose()
   phase_from(held, signal_from(held, coil), @noise, wobble)
 }
 
-fn Tablet.held_pose(self) -> Pose { pose_in(@stretch.leg, @time) else panic("the brush is away") }
+fn Tablet.held_pose(self) -> Pose {
+  proved require @stretch.kind is not :away
+
+  pose_in(@stretch.leg, @time) else panic("the brush is away")
+}
 
 inline fn Tablet.garbled(edit self, signal: i16) -> Reading {
   Reading { signal, phase: @rng.below(4096), brush: u8(@rng.below(256)) }
