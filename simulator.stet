@@ -10,6 +10,8 @@ pub module
 
 must not panic
 
+part proofs/rounding
+
 import random
 import ./board { BrushId, Coil, Coils, Microseconds, Phase, Reading }
 import ./forecast { Forecast, fraction_bits, unit }
@@ -71,11 +73,15 @@ pub fn Tablet.new(seed: Int = 0, noise: F64 = 2.0) -> Tablet {
     stretch: Stretch { leg: Leg.first() },
     rng: random.new(seed),
     noise,
-    signal_noise: noise * F64(unit),
-    phase_noise: noise * phase_jitter * F64(unit) * F64(unit),
+    signal_noise: signal_noise_of(noise),
+    phase_noise: phase_noise_of(noise),
     forecast: Forecast(),
   }
 }
+
+fn signal_noise_of(noise: F64) -> F64 { noise * F64(unit) }
+
+fn phase_noise_of(noise: F64) -> F64 { noise * phase_jitter * F64(unit) * F64(unit) }
 
 // Adds a straight, steady movement to the script. A brush that was away appears when it's over.
 pub fn Tablet.move_to(edit self, pose: Pose, duration: Duration) {
@@ -145,16 +151,13 @@ inline fn Tablet.listen_as_foreseen(edit self, coil: Coil) -> Reading {
   clean = @forecast.reading(@reading_count, coil)
   hiss = @rng.normal()
   strength = clean.signal.abs()
-  signal = rounded(hiss.mul_add(@signal_noise, clean.signal), -32_768, 32_767)
-    else return @exact_reading(coil, hiss)
+  signal = foreseen_signal(clean.signal, @signal_noise, hiss) else return @exact_reading(coil, hiss)
 
-  if not (strength > faintest_readable * F64(unit) + F64(doubt)) {
-    return @faint_reading(coil, hiss, strength, i16(signal))
-  }
+  if not is_surely_readable(strength) { return @faint_reading(coil, hiss, strength, i16(signal)) }
 
   wobble = @rng.normal()
-  phase = rounded((@phase_noise / strength).mul_add(wobble, clean.phase), 0, 4095)
-    else @exact_phase(coil, wobble)
+  phase =
+    foreseen_phase(clean.phase, strength, @phase_noise, wobble) else @exact_phase(coil, wobble)
 
   Reading { signal: i16(signal), phase, brush: @stretch.brush }
 }
@@ -168,8 +171,24 @@ simd fn Tablet.faint_reading(
 ) -> Reading {
   proved require @stretch.kind is not :away
 
-  if strength < faintest_readable * F64(unit) - F64(doubt) { return @garbled(signal) }
+  if is_surely_garbled(strength) { return @garbled(signal) }
   @exact_reading(coil, hiss)
+}
+
+inline fn is_surely_readable(strength: F64) -> Bool {
+  strength > faintest_readable * F64(unit) + F64(doubt)
+}
+
+inline fn is_surely_garbled(strength: F64) -> Bool {
+  strength < faintest_readable * F64(unit) - F64(doubt)
+}
+
+inline fn foreseen_signal(signal: F64, signal_noise: F64, hiss: F64) -> Int? {
+  rounded(hiss.mul_add(signal_noise, signal), -32_768, 32_767)
+}
+
+inline fn foreseen_phase(phase: F64, strength: F64, phase_noise: F64, wobble: F64) -> Int? {
+  rounded((phase_noise / strength).mul_add(wobble, phase), 0, 4095)
 }
 
 // Rounds a number of units to a whole number from low to high, or returns none if it's in doubt.
@@ -314,7 +333,9 @@ fn signal_from(pose: Pose, coil: Coil) -> F64 {
 
 fn phase_from(pose: Pose, clean: F64, noise: F64, wobble: F64) -> Phase {
   Brush { resting_phase, pressed_phase, .. } = pose.brush
-  jitter = noise * phase_jitter / clean.abs() * wobble
-  phase = resting_phase + pose.force * (pressed_phase - resting_phase) + jitter
-  phase.round().to_int_clamped(0, 4095)
+  jittered(resting_phase + pose.force * (pressed_phase - resting_phase), clean, noise, wobble)
+}
+
+fn jittered(phase: F64, clean: F64, noise: F64, wobble: F64) -> Phase {
+  (phase + noise * phase_jitter / clean.abs() * wobble).round().to_int_clamped(0, 4095)
 }
