@@ -91,7 +91,7 @@ pub inline fn Bell.weighs_between(self, weighing: Weighing, low: Pair, high: Pai
 }
 
 // A step of Newton's method on the ratio of the two signals, with its fractions multiplied out.
-inline fn Bell.nearer(self, center: Pair, a: Sample, b: Sample) -> Pair {
+pub inline fn Bell.nearer(self, center: Pair, a: Sample, b: Sample) -> Pair {
   (to_a, to_b) = (a.place - center, b.place - center)
   (top_a, top_b) = (@top(to_a), @top(to_b))
   (bottom_a, bottom_b) = (@bottom(to_a), @bottom(to_b))

@@ -1,5 +1,7 @@
 // Finds the brush, follows it, and notices when it's lost.
 
+part proofs/band
+
 import ./angle { degrees }
 import ./bell { Bell, Sample, Weighing }
 import ./board { BrushId, Coils, Microseconds, Phase, Position, Reading }
@@ -230,10 +232,7 @@ inline fn Track.slide(edit self, now: Microseconds) -> Phase? {
   @known.bell.rescale(weighing)
   strength = @known.bell.peak_signal()
   if not @accept(glimpse, old_strength, strength) { return none }
-  if not (strength.x() + strength.y()).is_near(@posture.strength, refit_drift * @posture.strength) {
-    @next_refit = now
-  }
-
+  if has_drifted(@posture.strength, strength) { @next_refit = now }
   phase
 }
 
@@ -267,8 +266,7 @@ inline fn Track.gave(self, reading: Reading) -> Bool {
 
 // Returns false if no brush could have got to the new estimate. Otherwise it corrects the velocity.
 inline fn Track.accept(edit self, glimpse: Glimpse, old_strength: Pair, strength: Pair) -> Bool {
-  is_similar = (0.5 * old_strength).below(strength).also(strength.below(2.0 * old_strength))
-  if not is_on_course(glimpse, @known).also(is_audible(strength)).also(is_similar).holds() {
+  if not is_on_course(glimpse, @known).also(is_same_signal(old_strength, strength)).holds() {
     return false
   }
 
@@ -296,6 +294,16 @@ inline fn is_in_reach(known: Estimate) -> Mask {
 }
 
 inline fn is_audible(strength: Pair) -> Mask { both(faintest_peak).at_most(strength) }
+
+inline fn is_same_signal(old_strength: Pair, strength: Pair) -> Mask {
+  is_audible(strength)
+    .also((0.5 * old_strength).below(strength))
+    .also(strength.below(2.0 * old_strength))
+}
+
+inline fn has_drifted(at_refit: F64, strength: Pair) -> Bool {
+  not (strength.x() + strength.y()).is_near(at_refit, refit_drift * at_refit)
+}
 
 // Whether a brush could make a bell of this shape, which only a wide window changes.
 inline fn is_plausible(known: Estimate) -> Mask {

@@ -54,21 +54,21 @@ fn off_the_line(a: Sample, b: Sample, other: Sample) -> Linear {
 // Returns a bell of the same height and slope that passes through both samples. The search starts
 // from this one, which should be within half a coil of the answer.
 pub fn Bell.slide_to(self, a: Sample, b: Sample) -> Bell {
-  // This is Newton's method on the ratio of the two signals, with its fractions multiplied out.
-  var center = @center
-  for _ in 0..2 {
-    (to_a, to_b) = (a.place - center, b.place - center)
-    (top_a, top_b) = (@top(to_a), @top(to_b))
-    (bottom_a, bottom_b) = (@bottom(to_a), @bottom(to_b))
-    error = a.signal * bottom_a * top_b - b.signal * bottom_b * top_a
-    change = a.signal * (bottom_a * @slope - 2.0 * to_a * top_b)
-      - b.signal * (bottom_b * @slope - 2.0 * to_b * top_a)
-    center -= error / change
-  }
-
+  center = @nearer(@nearer(@center, a, b), a, b)
   (to_a, to_b) = (a.place - center, b.place - center)
   expected = @top(to_a) / @bottom(to_a) + @top(to_b) / @bottom(to_b)
   Bell { ..self, center, scale: (a.signal + b.signal) / expected }
+}
+
+// A step of Newton's method on the ratio of the two signals, with its fractions multiplied out.
+pub fn Bell.nearer(self, center: F64, a: Sample, b: Sample) -> F64 {
+  (to_a, to_b) = (a.place - center, b.place - center)
+  (top_a, top_b) = (@top(to_a), @top(to_b))
+  (bottom_a, bottom_b) = (@bottom(to_a), @bottom(to_b))
+  error = a.signal * bottom_a * top_b - b.signal * bottom_b * top_a
+  change = a.signal * (bottom_a * @slope - 2.0 * to_a * top_b)
+    - b.signal * (bottom_b * @slope - 2.0 * to_b * top_a)
+  center - error / change
 }
 
 fn Bell.top(self, distance: F64) -> F64 { @height - @slope * distance }
