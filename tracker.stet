@@ -33,6 +33,11 @@ const silence = 25.0
 const silent_misfit = 0.06
 const misfit_growth = 25e-6
 
+// A swing leaves both banks with the same height and scale, where a missed reading seldom does. So
+// unless they're this close, no more time is allowed for than one wide window takes.
+const swing_tolerance = 0.04
+const wide_time = F64(8 * board.reading_time)
+
 // The first look has no bell to be held to, so the second is held to it more strictly.
 const first_silent_misfit = 0.03
 const first_misfit = 0.07
@@ -207,12 +212,18 @@ inline fn Track.was_heard(self, outer: Sample, before: Estimate, glimpse: Glimps
   misfit = (outer.signal - expected).abs()
   is_loud = both(silence).below(outer.signal.abs())
   if @is_confirmed {
-    allowed = silent_misfit + misfit_growth * glimpse.elapsed
+    unseen = if could_be_a_swing(@known.bell) { glimpse.elapsed } else { both(wide_time) }
+    allowed = silent_misfit + misfit_growth * unseen
     return is_loud.or_else(misfit.at_most(allowed * old_strength))
   }
 
   is_loud.or_else(misfit.at_most(first_silent_misfit * old_strength))
     .also(misfit.at_most(first_misfit * old_strength))
+}
+
+inline fn could_be_a_swing(bell: Bell) -> Bool {
+  bell.height.x().is_near(bell.height.y(), swing_tolerance * bell.height.y())
+    and bell.scale.x().is_near(bell.scale.y(), swing_tolerance * bell.scale.y())
 }
 
 inline fn Track.slide(edit self, now: Microseconds) -> Phase? {

@@ -127,13 +127,16 @@ test middle_phase {
   4095, 604, 0, 602   => 603
 }
 
+fn miss(seen: Sighting, pose: Pose) -> F64 {
+  (F64(seen.position.x) - pose.x * 1000.0).hypot(F64(seen.position.y) - pose.y * 1000.0)
+}
+
 // Plays the script, and returns how far the worst sighting is from a tip that's at this pose.
 fn worst_miss(edit tablet: Tablet, pose: Pose) -> F64 {
   var tracker = Tracker(), worst = 0.0
   while tablet.is_playing() {
     seen = tracker.step(edit tablet) else continue
-    (x, y) = (F64(seen.position.x), F64(seen.position.y))
-    worst = max(worst, (x - pose.x * 1000.0).hypot(y - pose.y * 1000.0))
+    worst = max(worst, miss(seen, pose))
   }
 
   expect tracker.is_following()
@@ -169,6 +172,23 @@ test "no tip moves by 0.8 mm, whichever readings miss it" (x: Across, y: Down, g
   set_time_limit(120s)
   pose = grip.at(F64(x) / 10.0, F64(y) / 10.0)
   expect worst_miss_after_any_silence(pose, each(1, 3)) < 800.0
+}
+
+test "no tip moves by 1.1 mm, whichever reading of a late poll misses it" (
+  x: Across,
+  y: Down,
+  grip: Grip,
+) {
+  pose = grip.at(F64(x) / 10.0, F64(y) / 10.0)
+  var tablet = Tablet(), tracker = Tracker()
+  tablet.place(pose)
+  expect tracker.step(edit tablet) is not none
+  tablet.stall(4_600us)
+  tablet.hold(each(0..8) * 50us)
+  tablet.take_away()
+  tablet.hold(50us)
+  tablet.place(pose)
+  if tracker.step(edit tablet) is some(seen) { expect miss(seen, pose) < 1_100.0 }
 }
 
 test "a first look that misses a reading doesn't throw the first sighting off" {

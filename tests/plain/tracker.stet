@@ -2,6 +2,7 @@
 
 import /board { Bank, BrushId, Coils, Phase, Position }
 import /tracker { Sighting, Tilt }
+import ./bell { Bell }
 import ./search
 import ./window { Estimate, Glimpse }
 
@@ -28,6 +29,11 @@ const silence = 25.0
 // grows with each microsecond unseen. This allows for a handle that swings at 1,800° a second.
 const silent_misfit = 0.06
 const misfit_growth = 25e-6
+
+// A swing leaves both banks with the same height and scale, where a missed reading seldom does. So
+// unless they're this close, no more time is allowed for than one wide window takes.
+const swing_tolerance = 0.04
+const wide_time = F64(8 * board.reading_time)
 
 // The first look has no bell to be held to, so the second is held to it more strictly.
 const first_silent_misfit = 0.03
@@ -109,7 +115,10 @@ fn Track.follow(edit self) -> Sighting? {
   if not (is_plausible(x.estimate, :columns) and is_plausible(y.estimate, :rows)) { return none }
   if not (@is_confirmed or banks_agree(x.estimate, y.estimate)) { return none }
   if not (follows_from(@x, x.estimate) and follows_from(@y, y.estimate)) { return none }
-  if not (@was_heard_throughout(@x, x) and @was_heard_throughout(@y, y)) { return none }
+  is_swing = could_be_a_swing(x.estimate.bell, y.estimate.bell)
+  if not (@was_heard_throughout(@x, x, is_swing) and @was_heard_throughout(@y, y, is_swing)) {
+    return none
+  }
 
   damping = if not @is_confirmed {
     1.0
@@ -159,14 +168,20 @@ fn is_from(glimpse: Glimpse, brush: BrushId) -> Bool {
   )
 }
 
+fn could_be_a_swing(x: Bell, y: Bell) -> Bool {
+  x.height.is_near(y.height, swing_tolerance * y.height)
+    and x.scale.is_near(y.scale, swing_tolerance * y.scale)
+}
+
 // Whether a wide window's outer coils are near enough to the last bell, moved to the new peak.
-fn Track.was_heard_throughout(self, before: Estimate, glimpse: Glimpse) -> Bool {
+fn Track.was_heard_throughout(self, before: Estimate, glimpse: Glimpse, is_swing: Bool) -> Bool {
   outer = glimpse.outer else return true
+  unseen = if is_swing { F64(glimpse.estimate.time - before.time) } else { wide_time }
   for sample in outer {
     is_silent = sample.signal.abs() <= silence
     if @is_confirmed and not is_silent { continue }
     allowed = if @is_confirmed {
-      silent_misfit + misfit_growth * F64(glimpse.estimate.time - before.time)
+      silent_misfit + misfit_growth * unseen
     } else if is_silent {
       first_silent_misfit
     } else {
