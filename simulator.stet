@@ -60,6 +60,10 @@ pub type Tablet {
   claim @script.has_leg(@stretch.leg) and @stretch.leg.from.time <= @time
   claim (@stretch.kind is :away) == (@stretch.leg.from.pose is none)
 
+  // These are what proofs/rounding.stet takes the noise to be.
+  claim identical((@signal_noise, @phase_noise), (signal_noise_of(@noise), phase_noise_of(@noise)))
+  claim if @stretch.kind is :ordinary { @noise.abs() < 1e9 }
+
   // A forecast is only used during the ordinary stretch that it was made for.
   claim if @stretch.kind is :ordinary { @stretch.end == 0 or @forecast.end() == @stretch.end }
   claim if @time < @forecast.until {

@@ -287,3 +287,23 @@ test "a brush is lost once it's 2.5 mm from where it was expected" {
   moved = each(Pose { ..pose, x: 50.0 + jump }, Pose { ..pose, y: 50.0 + jump })
   expect is_kept(pose, moved, each(0ms, 4ms)) == is_near
 }
+
+// A tablet whose rows hear more or less than they should.
+type Lopsided { tablet: Tablet, factor: F64 }
+
+Lopsided is Coils {
+  fn now(self) -> Microseconds { @tablet.time }
+
+  fn listen(edit self, coil: board.Coil) -> Reading {
+    real = with Coils = edit @tablet { Coils.listen(coil) }
+    if coil.bank is :columns { return real }
+    Reading { ..real, signal: i16((F64(real.signal) * @factor).to_int_clamped(-32_768, 32_767)) }
+  }
+}
+
+test "a signal whose banks disagree by over 15% isn't taken for a brush" {
+  (factor, is_brush) = each((0.85, false), (0.89, true), (1.15, true), (1.2, false))
+  var coils = Lopsided { tablet: Tablet(), factor }, tracker = Tracker()
+  coils.tablet.place(Pose { x: 51.0, y: 52.0 })
+  expect ((with Coils = edit coils { tracker.next() }) is not none) == is_brush
+}
