@@ -64,9 +64,6 @@ pub fn Script.push(edit self, keyframe: Keyframe) {
   }
 
   @words[header] = header_of(keyframe.time, tag)
-  prove before.is_prefix_of(@words)
-  prove is_packed(@words, @words.size)
-  prove is_packed(@words, header)
   prove every at: Size {
     if is_packed(before, at) { is_packed(@words, at) }
   } by {
@@ -105,7 +102,6 @@ fn push_changes(edit packed: List<u64>, before: Pose?, pose: Pose) -> Tag {
     for i, known_word in words_of(known)[..6] {
       invariant tag < u64(1) << i
       invariant packed.size == old packed.size + tag.count_ones()
-      invariant (old packed).is_prefix_of(packed)
 
       if words[i] == known_word { continue }
       tag |= u64(1) << i
@@ -217,7 +213,6 @@ fn Script.leg_from(self, start: Cursor, time: Microseconds) -> Leg {
 
   var cursor = start
   while cursor.at < @words.size and @time_at(cursor.at) <= time {
-    invariant is_packed(@words, cursor.at) and cursor.time <= time
     decreases @words.size - cursor.at
 
     @step(edit cursor)

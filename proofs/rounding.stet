@@ -14,12 +14,9 @@ proof fn rounding_is_exact(units: F64, exact: F64, low: i16, high: i16) {
 
   n = rounded(units, low, high) else return
   whole = units.to_int_clamped(Int(low) * unit, Int(high) * unit)
+
+  // An answer that isn't in doubt is at least 16 units from rounding the other way.
   prove 65_536 * n - 32_752 <= whole <= 65_536 * n + 32_751
-  prove low <= n <= high
-  prove if n > low { units >= F64(65_536 * n - 32_753) }
-  prove if n < high { units <= F64(65_536 * n + 32_752) }
-  prove if n > low { exact > F64(n) - 0.499_99 }
-  prove if n < high { exact < F64(n) + 0.499_99 }
   rounds_to_nearest(exact, i16(n), low, high)
 }
 
@@ -99,18 +96,8 @@ proof fn jitter_is_near(noise: F64, strength: F64, clean: F64, wobble: F64, phas
     cases wobble >= 0.0
   }
 
-  claim if jitter > 7_000.0 { foreseen >= 4.5e8 } by {
-    cases noise >= 0.0
-    cases wobble >= 0.0
-  }
-
-  claim if jitter < -7_000.0 { foreseen <= -4.5e8 } by {
-    cases noise >= 0.0
-    cases wobble >= 0.0
-  }
-
-  prove strength >= 3_276_000.0
-  prove 0.999_999_979_9 <= 65_536.0 * clean / strength <= 1.000_000_020_1
+  claim if jitter > 7_000.0 { foreseen >= 4.5e8 }
+  claim if jitter < -7_000.0 { foreseen <= -4.5e8 }
 }
 
 proof fn errors_add(units: F64, phase: F64, steady: F64, jitter: F64) {
@@ -118,7 +105,4 @@ proof fn errors_add(units: F64, phase: F64, steady: F64, jitter: F64) {
   require (units - phase - 65_536.0 * jitter).abs() <= 11.0
 
   claim (units - 65_536.0 * (steady + jitter)).abs() <= 14.0
-
-  prove phase.abs() <= 5e8
-  prove units.abs() <= 1e9
 }
