@@ -4,6 +4,7 @@
 - **Which tablet?** SPEC.md gives no size, timing or signal. The package defines one board, in board.stet, and the driver is made for it. Real hardware would need its own numbers, and perhaps another curve in bell.stet.
 - **How is "that brush" known?** I assumed that each brush sends a number with its signal, so that children can swap brushes at one tablet. Only one brush is in range at a time.
 - **Does a brush that's found again, still pressed, draw?** I assumed so. It begins a new stroke where it's found.
+- **How quick is "my quickest flick" on a busy computer?** I assumed 40 mm in 50 ms, from rest to rest, at the slowest polls that are allowed. At that rate one of 40 mm in 40 ms sometimes breaks in two, because the brush gets 2.5 mm from where it was expected.
 
 ## Rules that must always hold
 1. Ink begins only when the pressure passes the calibrated threshold of the brush that I'm holding.

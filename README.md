@@ -57,7 +57,7 @@ A reading takes 50 µs, so readings are what the driver saves.
 
 Tilt moves the signal's peak away from the tip, and the tracker moves it back. At an edge the window stops, reads its outer coils from one side, and allows for the weaker coil under the frame.
 
-test/lesson.stet plays a 45-minute lesson: 5,324 strokes at up to 2 m/s, with up to 45° of tilt on each axis, and as little as 1% of full force. Each comes out as one stroke. Its 4.7 million points take 4.25 readings each, and miss the tip by 0.015 mm RMS, or 0.6 mm at worst.
+test/lesson.stet plays a 45-minute lesson: 5,324 strokes at up to 2 m/s, with up to 45° of tilt on each axis, and as little as 1% of full force. Each comes out as one stroke. Its 4.7 million points take 4.25 readings each, and miss the tip by 0.015 mm RMS, or 0.5 mm at worst.
 
 ## Speed
 bench/ plays another 45-minute lesson, with curves and hovering: 5,122 strokes in 10.8 million polls.
@@ -77,14 +77,26 @@ Those are from a 2.3 GHz Xeon with AVX-512, when nothing else is using its core.
 
 ## What's proved
 These hold whatever the coils report. "Seen" means as the tracker reports it.
-- Ink begins exactly when no stroke is open, and a calibrated brush is seen within 1 mm of the paper, with a phase past that brush's own threshold.
-- In any series of calls that ends with `stop`, every stroke ends exactly once, and nothing is drawn outside a stroke (proved.stet).
-- The poll that loses the brush ends its stroke. Neighboring points of a stroke are from one brush, at most 5 ms apart, and no farther apart than 1 mm plus what 5 m/s would cover.
+- Ink begins exactly when no stroke is open, and a calibrated brush is seen within 1 mm of the paper, with a phase past that brush's own threshold. At least two of that poll's readings were then clear ones of that brush, and past the threshold too.
+- In any series of calls that ends with `stop`, every stroke ends exactly once, and nothing is drawn outside a stroke (proved.stet). Each end gives the right reason for what was seen.
+- The poll that loses the brush ends its stroke. Neighboring points of a stroke are from one brush, at most 5 ms apart, and no farther apart than 1 mm plus what 5 m/s would cover. A point's time is within 125 µs of the last time that its poll read the clock.
 - Every position is within the tablet.
-- No phase that was measured at rest passes the threshold that is made from it. Ink's pressure is never zero, and a higher phase never reads as a lighter one.
-- A poll takes at most 8 readings while following and 42 otherwise. It ends and doesn't panic, provided that the port's provider does the same. It allocates nothing with the lesson's replaying provider.
+- Measuring succeeds exactly when one brush is seen 256 times in a row, within 3 mm of the paper. Its lowest, mean and highest are those of the phases that were seen, and each of those lies among the readings of its poll.
+- No phase that was measured at rest passes the threshold that is made from it. Pressure is in proportion to the phase, from the mean at rest to the mean of the press, and ink's pressure is never zero.
+- A poll takes at most 8 readings while following and 42 otherwise, and measuring takes at most 2,082. Both end and don't panic on the simulated tablet, whatever its script. With another provider, that holds if the provider does the same. A poll allocates nothing with the lesson's replaying provider.
+- No call of the simulator panics, unless it's given a negative duration, which is checked at run time.
+
+Three parts of the tuning are proved to change no answer (proofs/):
+- Fitting a bell and sliding it give, in each lane, the very bits of the plain code (lanes.stet).
+- If the simulator's forecast is within a millionth of its exact formula, and a random number is within 100 standard deviations, then each signal and phase that's rounded from the forecast is the exact formula's, and so is the choice to garble a faint one (rounding.stet).
+- If a plausible bell's scale stays in the tracker's band, give or take one part in a hundred million, then it would pass the tests of strength that the poll skips (band.stet).
 
 ## What's only tested
-That the tracker sees the brush as it really is: finding it, its position, tilt, height and phase, noticing that it's gone, and so catching light touches and flicks. The tests compare these with the simulator's true pose, and the search with a scan of every coil. The driver assumes the same signal curve as the simulator, so these figures say nothing about real hardware.
+**That the tracker sees the brush as it really is:** finding it, its position, tilt and height, noticing that it's gone, and so catching light touches and flicks. The tests compare these with the simulator's true pose, and the search with a scan of every coil. They pin the heights, edges and changes at which a brush is lost, and play flicks with slow and uneven polls. The driver assumes the same signal curve as the simulator, so these figures say nothing about real hardware.
 
-That the tuned tracker and simulator give exactly the answers of the plain ones in tests/plain, including the bound on the forecast's error that this rests on. They're compared on every reading of the benchmark's lesson (test/same_answers.stet), and on generated scripts, faulty readings and faulty clocks (tests/same_answers.tests). To change what either does, change its plain version too.
+**That a missed reading leaves no spur.** The tests take a still brush away for each reading in turn. Nearly always it counts as lost. But a coil that would have been faint can't be told from a small swing of the handle, so a leaning tip may be off by up to 0.8 mm until the next refit, or 1.1 mm if the polls are slow. A reading that's loud but wrong isn't looked for in the outer coils.
+
+**That the tuned tracker and simulator, as wholes, give exactly the answers of the plain ones** in tests/plain. They're compared on every reading of the benchmark's lesson (test/same_answers.stet), and on generated scripts, faulty readings and faulty clocks (tests/same_answers.tests). To change what either does, change its plain version too. Only tests cover:
+- the forecast's bound of a millionth, which is tried on both banks and to the limits of every pose that's forecast (simulator.tests)
+- that the quick test of the band agrees with working out the scale (bell.tests)
+- the search, the windows, the table of degrees, that a packed script gives back its keyframes, and the code that joins the proved parts
