@@ -94,7 +94,7 @@ Three parts of the tuning are proved to change no answer (proofs/):
 ## What's only tested
 **That the tracker sees the brush as it really is:** finding it, its position, tilt and height, noticing that it's gone, and so catching light touches and flicks. The tests compare these with the simulator's true pose, and the search with a scan of every coil. They pin the heights, edges and changes at which a brush is lost, and play flicks with slow and uneven polls. The driver assumes the same signal curve as the simulator, so these figures say nothing about real hardware.
 
-**That a missed reading leaves no spur.** The tests take a still brush away for each reading in turn. Nearly always it counts as lost. But a coil that would have been faint can't be told from a small swing of the handle, so a leaning tip may be off by up to 0.8 mm until the next refit, or 1.1 mm if the polls are slow. A reading that's loud but wrong isn't looked for in the outer coils.
+**That a missed reading leaves no spur.** The tests take a still brush away for each reading in turn. Once it is being followed, it nearly always counts as lost. But a coil that would have been faint can't be told from a small swing of the handle, so a leaning tip may be off by up to 0.8 mm until the next refit, or 1.1 mm if the polls are slow. Trials outside the tests, with a moving brush, found up to 1.2 mm. A reading that's loud but wrong isn't looked for in the outer coils.
 
 **That the tuned tracker and simulator, as wholes, give exactly the answers of the plain ones** in tests/plain. They're compared on every reading of the benchmark's lesson (test/same_answers.stet), and on generated scripts, faulty readings and faulty clocks (tests/same_answers.tests). To change what either does, change its plain version too. Only tests cover:
 - the forecast's bound of a millionth, which is tried on both banks and to the limits of every pose that's forecast (simulator.tests)
