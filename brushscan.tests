@@ -29,10 +29,15 @@ fn play(edit tablet: Tablet, pause: Duration = 0s) -> List<Stroke> {
 
 // The same with pauses that take turns.
 fn play_unevenly(edit tablet: Tablet, pauses: [Duration]) -> List<Stroke> {
-  var driver = calibrated_driver(), events = List<Event>()
+  play_on(calibrated_driver(), edit tablet, pauses)
+}
+
+fn play_on(take driver: Driver, edit tablet: Tablet, pauses: [Duration]) -> List<Stroke> {
+  var events = List<Event>()
   while tablet.is_playing() {
+    pause = pauses[events.size % pauses.size]
     events.push(with Coils = edit tablet { driver.poll() })
-    tablet.stall(pauses[events.size % pauses.size])
+    tablet.stall(pause)
   }
 
   if driver.stop() is some(end) { events.push(end) }
@@ -303,4 +308,68 @@ test "a brush calibrated where it's steadiest doesn't ink where it's noisiest" (
   tablet.place(Pose { x: 140.0, y: 100.0, lift: 1.0, brush })
   hovering = with Coils = edit tablet { measure() }
   expect hovering.highest + 3 < calibration.threshold
+}
+
+fn usual_driver() -> Driver {
+  var driver = Driver()
+  driver.calibrate(Calibration { brush: 1, rest: 600, threshold: 615, full: 3_200 })
+  driver
+}
+
+fn spot(x: F64, y: F64, tilt_x: F64, tilt_y: F64) -> Pose { Pose { x, y, tilt_x, tilt_y } }
+
+// A brush comes steadily down on a spot, and is pressed, held and released there.
+data Landing { spot: Pose, descent: Duration }
+
+fn expect_one_stroke(landing: Landing, pauses: [Duration]) {
+  var tablet = Tablet()
+  tablet.place(Pose { ..landing.spot, lift: 15.0 })
+  tablet.move_to(landing.spot, landing.descent)
+  tablet.move_to(Pose { ..landing.spot, force: 0.5 }, 10ms)
+  tablet.hold(40ms)
+  tablet.move_to(landing.spot, 10ms)
+  tablet.hold(10ms)
+
+  strokes = play_on(usual_driver(), edit tablet, pauses)
+  expect endings(strokes) == [:lifted]
+  for point in strokes[0].points { expect miss(tablet, point) < 0.5 }
+}
+
+test "a brush that's set down briskly between pauses leaves no stray dot" {
+  (landing, pauses) = each(
+    (Landing { spot: spot(102.0, 103.0, -30.0, 30.0), descent: 75ms }, [2ms, 2ms]),
+    (Landing { spot: spot(104.0, 108.0, 20.0, 20.0), descent: 60ms }, [2_500us, 2_500us]),
+    (Landing { spot: spot(102.0, 102.0, -30.0, 30.0), descent: 30ms }, [1_500us, 1_500us]),
+    (Landing { spot: spot(108.0, 103.0, 20.0, 20.0), descent: 50ms }, [2ms, 2ms]),
+    (Landing { spot: spot(107.0, 104.0, -30.0, 30.0), descent: 50ms }, [2ms, 3ms]),
+  )
+
+  expect_one_stroke(landing, pauses)
+}
+
+test "the quickest flick is one stroke after a rest, at the slowest polls" {
+  from = Pose { x: 100.0, y: 100.0, force: 0.5 }
+  var tablet = Tablet()
+  tablet.place(from)
+  tablet.hold(20ms)
+  tablet.flick(from, 0, 50ms)
+  tablet.hold(20ms)
+  expect endings(play_on(usual_driver(), edit tablet, [4_600us])) == [:stopped]
+}
+
+test "no line joins a brush that jumps between pauses to where it's found" {
+  from = Pose { ..spot(102.0, 103.0, -30.0, 30.0), force: 0.5 }
+  var tablet = Tablet()
+  tablet.place(from)
+  tablet.hold(20ms)
+  tablet.place(Pose { ..from, x: 112.0 })
+  tablet.hold(20ms)
+
+  strokes = play_on(usual_driver(), edit tablet, [2ms])
+  expect endings(strokes) == [:lost, :stopped]
+  for index, x in [102_000, 112_000] {
+    for point in strokes[index].points {
+      expect F64(point.position.x - x).hypot(F64(point.position.y - 103_000)) < 500.0
+    }
+  }
 }
