@@ -1,3 +1,4 @@
+import random { Rng }
 import ./board { Coils }
 import ./simulator { Brush, Pose, Tablet }
 
@@ -318,14 +319,21 @@ fn usual_driver() -> Driver {
 
 fn spot(x: F64, y: F64, tilt_x: F64, tilt_y: F64) -> Pose { Pose { x, y, tilt_x, tilt_y } }
 
-// A brush comes steadily down on a spot, and is pressed, held and released there.
-data Landing { spot: Pose, descent: Duration }
+// A brush comes steadily down on a spot from this many millimeters above it. It's then pressed,
+// held and released.
+data Landing {
+  spot: Pose,
+  descent: Duration,
+  height: F64 = 15.0,
+  press: Duration = 10ms,
+  seed: Int = 0,
+}
 
 fn expect_one_stroke(landing: Landing, pauses: [Duration]) {
-  var tablet = Tablet()
-  tablet.place(Pose { ..landing.spot, lift: 15.0 })
+  var tablet = Tablet(landing.seed)
+  tablet.place(Pose { ..landing.spot, lift: landing.height })
   tablet.move_to(landing.spot, landing.descent)
-  tablet.move_to(Pose { ..landing.spot, force: 0.5 }, 10ms)
+  tablet.move_to(Pose { ..landing.spot, force: 0.5 }, landing.press)
   tablet.hold(40ms)
   tablet.move_to(landing.spot, 10ms)
   tablet.hold(10ms)
@@ -345,6 +353,57 @@ test "a brush that's set down briskly between pauses leaves no stray dot" {
   )
 
   expect_one_stroke(landing, pauses)
+}
+
+// Half of the places are within 5 mm of an edge, and some are on it.
+fn any_place(edit rng: Rng, length: F64) -> F64 {
+  if rng.chance(0.5) { return length * rng.float() }
+  inset = max(6.0 * rng.float() - 1.0, 0.0)
+  if rng.chance(0.5) { inset } else { length - inset }
+}
+
+// Half of the tilts are at the limit.
+fn any_tilt(edit rng: Rng) -> F64 { (180.0 * rng.float() - 90.0).clamp(-45.0, 45.0) }
+
+// Any landing within the README's limits. Half are at the top speed of 0.5 m/s, and half start so
+// low that the brush may be found just as it lands.
+fn any_landing(edit rng: Rng) -> Landing {
+  pose = Pose {
+    x: any_place(edit rng, 280.0),
+    y: any_place(edit rng, 200.0),
+    tilt_x: any_tilt(edit rng),
+    tilt_y: any_tilt(edit rng),
+    brush: Brush { loudness: F64(rng.between(4_500, 7_500)) },
+  }
+
+  micrometers = if rng.chance(0.5) { 15_000 } else { rng.below(3_000) }
+  quickest = micrometers * 2us
+  Landing {
+    spot: pose,
+    descent: if rng.chance(0.5) { quickest } else { quickest * rng.between(100, 400) / 100 },
+    height: F64(micrometers) / 1000.0,
+    press: rng.below(11) * 1ms,
+    seed: rng.below(1_000),
+  }
+}
+
+// Pauses of up to 3 ms: none, even ones, uneven ones, short ones, or long ones among quick polls.
+fn any_pauses(edit rng: Rng) -> List<Duration> {
+  match rng.below(5) {
+    0 => [0s]
+    1 => [rng.below(3_001) * 1us]
+    2 => List.filled_by(11, _ => rng.below(3_001) * 1us)
+    3 => List.filled_by(11, _ => rng.below(500) * 1us)
+    else => List.filled_by(11, _ => if rng.chance(0.3) { 3ms } else { 0s })
+  }
+}
+
+test "any landing within the limits is one stroke, at the tip" (seed: u32) {
+  set_time_limit(120s)
+  var rng = random.new(seed)
+  for _ in 0..50 {
+    expect_one_stroke(any_landing(edit rng), any_pauses(edit rng))
+  }
 }
 
 test "the quickest flick is one stroke after a rest, at the slowest polls" {
