@@ -18,6 +18,10 @@ pub const longest_gap = 5_000
 const refit_interval = 3_400
 const refit_drift = 0.02
 
+// They're also wide if the last sighting is older than this, as it is after a pause of 0.2 ms. The
+// brush may have sunk since, and a bell of the wrong height slides to the wrong place.
+const stale_after = 275
+
 // The brush is lost if its bell is this faint, which for a faint one is about 9 mm above the paper.
 const faintest_peak = 400.0
 
@@ -183,7 +187,8 @@ inline fn Track.follow(edit self) -> Sighting? {
   claim Coils.listen.calls.size <= 8
 
   now = Coils.now()
-  phase = try if now >= @next_refit { @refit(now) } else { @slide(now) }
+  is_wide = now >= @next_refit or now - @known.y_time > stale_after
+  phase = try if is_wide { @refit(now) } else { @slide(now) }
   @sighting(phase, @known.velocity.x())
 }
 

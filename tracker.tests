@@ -87,6 +87,17 @@ test "a steady stroke costs four and a quarter readings a point" {
   expect tablet.reading_count - start == 6_800
 }
 
+test "a point takes eight readings after a pause of over 0.2 ms" {
+  (pause, readings) = each((0us, 4), (200us, 4), (201us, 8), (4_600us, 8))
+  var tablet = Tablet(), tracker = Tracker()
+  tablet.place(Pose { x: 20.0, y: 20.0 })
+  _ = tracker.step(edit tablet)
+  tablet.stall(pause)
+  start = tablet.reading_count
+  expect tracker.step(edit tablet) is not none
+  expect tablet.reading_count - start == readings
+}
+
 test "the clearance tells how far the tip is above the paper, or past the edge" {
   (pose, clearance) = each(
     (Pose { x: 50.0, y: 50.0, tilt_y: 40.0 }, 0),

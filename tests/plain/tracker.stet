@@ -15,6 +15,10 @@ pub const longest_gap = 5_000
 const refit_interval = 3_400
 const refit_drift = 0.02
 
+// They're also wide if the last sighting is older than this, as it is after a pause of 0.2 ms. The
+// brush may have sunk since, and a bell of the wrong height slides to the wrong place.
+const stale_after = 275
+
 // The brush is lost if its bell is this faint, which is about 9 mm above the paper.
 const faintest_peak = 400.0
 
@@ -108,7 +112,7 @@ fn acquire() -> Track? {
 
 fn Track.follow(edit self) -> Sighting? {
   now = Coils.now()
-  is_wide = now >= @next_refit or not @is_confirmed
+  is_wide = now >= @next_refit or now - @y.time > stale_after or not @is_confirmed
   x = window.look(:columns, @x, is_wide)
   y = window.look(:rows, @y, is_wide)
   if not (is_from(x, @brush) and is_from(y, @brush)) { return none }
