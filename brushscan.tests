@@ -355,6 +355,12 @@ test "a brush that's set down briskly between pauses leaves no stray dot" {
   expect_one_stroke(landing, pauses)
 }
 
+test "a brush that lands on an edge, leaning out over it, begins at the tip" {
+  (x, tilt_x) = each((0.0, -45.0), (1.0, 45.0), (280.0, 45.0))
+  (y, tilt_y) = each((0.0, -45.0), (200.0, 45.0))
+  expect_one_stroke(Landing { spot: spot(x, y, tilt_x, tilt_y), descent: 30ms }, [each(0us, 100us)])
+}
+
 // Half of the places are within 5 mm of an edge, and some are on it.
 fn any_place(edit rng: Rng, length: F64) -> F64 {
   if rng.chance(0.5) { return length * rng.float() }

@@ -74,15 +74,15 @@ pub inline fn Window.look_wide(edit self, edit known: Estimate) -> (Glimpse, [Sa
   x = @aim(:columns, known, lead)
   (x_low, x_high) = outer_coils(:columns, @column)
   (x_low_signal, x_high_signal) = (Coils.listen(x_low).signal, Coils.listen(x_high).signal)
-  (x_first, x_second) = (Coils.listen(x.first), Coils.listen(x.second))
+  (x_first, x_second) = x.listen_after_outer()
   y = @aim(:rows, known, lead)
   (y_low, y_high) = outer_coils(:rows, @row)
   (y_low_signal, y_high_signal) = (Coils.listen(y_low).signal, Coils.listen(y_high).signal)
-  (y_first, y_second) = (Coils.listen(y.first), Coils.listen(y.second))
+  (y_first, y_second) = y.listen_after_outer()
 
   readings = [x_first, x_second, y_first, y_second]
   drift = known.drift()
-  (first, second) = @inner_samples(readings, drift)
+  (first, second) = @inner_samples(readings, drift * pair(x.direction(), y.direction()))
   low = outer_sample(x_low, y_low, pair(F64(x_low_signal), F64(y_low_signal)), 2.5 * drift)
   high = outer_sample(x_high, y_high, pair(F64(x_high_signal), F64(y_high_signal)), 1.5 * drift)
   known.bell = bell.fit(first, second, low, high)
@@ -91,6 +91,22 @@ pub inline fn Window.look_wide(edit self, edit known: Estimate) -> (Glimpse, [Sa
 
 // When one bank is looked at, how long that is after the last time, and its inner coils.
 data Aim { time: Microseconds, elapsed: F64, first: Coil, second: Coil }
+
+// A sinking brush grows louder from one reading to the next. With all four coils on one side, that
+// moves the tip by up to 0.6 mm, unless they're read in order, toward the edge. So at the start of
+// a bank, a wide window is read backward.
+inline fn Aim.is_backward(self) -> Bool { @first.index == 0 }
+
+inline fn Aim.direction(self) -> F64 {
+  if @is_backward() { -1.0 } else { 1.0 }
+}
+
+// The readings of a wide window's first and second inner coils.
+inline fn Aim.listen_after_outer(self) -> (Reading, Reading) {
+  if not @is_backward() { return (Coils.listen(@first), Coils.listen(@second)) }
+  second = Coils.listen(@second)
+  (Coils.listen(@first), second)
+}
 
 inline fn Window.aim(edit self, bank: Bank, known: Estimate, lead: u8) -> Aim {
   lane = Int(bank)
@@ -127,13 +143,13 @@ inline fn Window.move(edit self, bank: Bank, along: F64) {
 }
 
 // The outer coils are best a little way out on each side. At an edge, both have to be on one side,
-// and there they're best far apart.
+// and there they're best far apart. They're returned in the order in which they're read.
 inline fn outer_coils(bank: Bank, left: Int) -> (Coil, Coil) {
   require 0 <= left < bank.last_coil
 
   last = bank.last_coil
   (a, b) = if left == 0 {
-    (2, 6)
+    (6, 2)
   } else if left == last - 1 {
     (last - 6, last - 2)
   } else {

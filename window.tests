@@ -34,6 +34,16 @@ test "both windows allow for the brush moving between their readings" {
   expect is_upright_at(found, 106_675.0, 102_325.0) and tablet.reading_count == 12
 }
 
+test "a window that's read backward allows for the brush moving too" {
+  var tablet = Tablet(noise: 0.0), window = Window()
+  tablet.place(Pose { x: 0.0, y: 0.0 })
+  tablet.move_to(Pose { x: 30.0, y: 20.0 }, 10ms)
+  var found = near(Coil { bank: :columns, index: 0 }, Coil { bank: :rows, index: 0 }, 0)
+  found.velocity = pair(3.0, 2.0)
+  _ = with Coils = edit tablet { window.look_wide(edit found) }
+  expect is_upright_at(found, 375.0, 650.0)
+}
+
 test "the window changes coils exactly where dividing by the pitch would" {
   var window = Window()
   for index in [-1, 0, 1, 2, 1, 17, 55, 56, 57, 56, 58] {

@@ -38,11 +38,19 @@ pub fn look(bank: Bank, known: Estimate, is_wide: Bool) -> Glimpse {
 
     // The inner coils come last. If the brush vanishes partway through, they're sure to show it.
     (low, high) = (Coils.listen(low_coil), Coils.listen(high_coil))
-    (first, second) = (Coils.listen(first_coil), Coils.listen(second_coil))
+
+    // At the start of a bank they're read backward, toward the edge.
+    (first, second, inner_drift) = if left == 0 {
+      earlier = Coils.listen(second_coil)
+      (Coils.listen(first_coil), earlier, -drift)
+    } else {
+      (Coils.listen(first_coil), Coils.listen(second_coil), drift)
+    }
+
     outer = [sample(low_coil, low, 2.5 * drift), sample(high_coil, high, 1.5 * drift)]
     fitted = bell.fit(
-      sample(first_coil, first, 0.5 * drift),
-      sample(second_coil, second, -0.5 * drift),
+      sample(first_coil, first, 0.5 * inner_drift),
+      sample(second_coil, second, -0.5 * inner_drift),
       outer[0],
       outer[1],
     )
@@ -67,7 +75,7 @@ fn outer_coils(bank: Bank, left: Int) -> (Coil, Coil) {
 
   last = bank.last_coil
   (a, b) = if left == 0 {
-    (2, 6)
+    (6, 2)
   } else if left == last - 1 {
     (last - 6, last - 2)
   } else {
