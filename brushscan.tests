@@ -361,6 +361,11 @@ test "a brush that lands on an edge, leaning out over it, begins at the tip" {
   expect_one_stroke(Landing { spot: spot(x, y, tilt_x, tilt_y), descent: 30ms }, [each(0us, 100us)])
 }
 
+test "a brush that's found just as it lands isn't lost in the next pause" {
+  pose = each(spot(100.5, 102.0, 45.0, -45.0), spot(1.0, 5.0, -45.0, 45.0))
+  expect_one_stroke(Landing { spot: pose, descent: 1_600us, height: 0.8, press: 1ms }, [3ms])
+}
+
 // Half of the places are within 5 mm of an edge, and some are on it.
 fn any_place(edit rng: Rng, length: F64) -> F64 {
   if rng.chance(0.5) { return length * rng.float() }

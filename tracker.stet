@@ -165,7 +165,7 @@ inline fn first_look() -> Track? {
   found = try search.find_brush()
   now = Coils.now()
   var known = window.near(found.column, found.row, now), frame = Window()
-  [first, second, _, _] = frame.look_wide(edit known).0.readings
+  [first, second, _, _] = frame.look_wide(edit known, is_first: true).0.readings
   strength = known.bell.peak_signal()
   if not is_in_reach(known).also(is_plausible(known)).also(is_audible(strength)).holds() {
     return none

@@ -41,9 +41,15 @@ pub fn Window.new() -> Window { Window {} }
 
 // An estimate for a brush that's just been found, which is only good for a wide window.
 pub inline fn near(column: Coil, row: Coil, time: Microseconds) -> Estimate {
-  (peak, zero) = (pair(column.place(), row.place()), both(0.0))
+  (peak, zero) = (pair(first_guess(column), first_guess(row)), both(0.0))
   bell = Bell { center: peak, height: zero, slope: zero, scale: zero, lean: zero, offset: zero }
   Estimate { x_time: time, y_time: time, bell, peak, velocity: zero }
+}
+
+// Where to aim a first look, given the loudest coil. The second coil of a bank has no room for two
+// more before it, so there the window at the edge is used.
+inline fn first_guess(loudest: Coil) -> F64 {
+  if loudest.index == 1 { F64(board.first_coil_place) } else { loudest.place() }
 }
 
 // Takes two readings of each bank, and updates all of the estimate but its velocity and its scale.
@@ -65,18 +71,22 @@ pub inline fn Window.look(edit self, edit known: Estimate) -> (Glimpse, Weighing
 }
 
 // Takes four readings of each bank, and fits a whole new bell to them. It also returns the samples
-// of the outer coils.
-pub inline fn Window.look_wide(edit self, edit known: Estimate) -> (Glimpse, [Sample; 2]) {
+// of the outer coils. The first look at a brush is the one whose estimate comes from `near`.
+pub inline fn Window.look_wide(
+  edit self,
+  edit known: Estimate,
+  is_first: Bool = false,
+) -> (Glimpse, [Sample; 2]) {
   claim Coils.listen.calls.size == 8
 
   // The inner coils come last. If the brush vanishes partway through, they're sure to show it.
   lead: u8 = 5 * board.reading_time / 2
   x = @aim(:columns, known, lead)
-  (x_low, x_high) = outer_coils(:columns, @column)
+  (x_low, x_high) = outer_coils(:columns, @column, is_first)
   (x_low_signal, x_high_signal) = (Coils.listen(x_low).signal, Coils.listen(x_high).signal)
   (x_first, x_second) = x.listen_after_outer()
   y = @aim(:rows, known, lead)
-  (y_low, y_high) = outer_coils(:rows, @row)
+  (y_low, y_high) = outer_coils(:rows, @row, is_first)
   (y_low_signal, y_high_signal) = (Coils.listen(y_low).signal, Coils.listen(y_high).signal)
   (y_first, y_second) = y.listen_after_outer()
 
@@ -144,7 +154,11 @@ inline fn Window.move(edit self, bank: Bank, along: F64) {
 
 // The outer coils are best a little way out on each side. At an edge, both have to be on one side,
 // and there they're best far apart. They're returned in the order in which they're read.
-inline fn outer_coils(bank: Bank, left: Int) -> (Coil, Coil) {
+//
+// In a first look, the peak may be half a pitch before the inner coils. The usual window would put
+// a sinking brush 0.5 mm off there, which the second look would take for a speed of over 1 m/s. So
+// both outer coils are on that side.
+inline fn outer_coils(bank: Bank, left: Int, is_first: Bool) -> (Coil, Coil) {
   require 0 <= left < bank.last_coil
 
   last = bank.last_coil
@@ -152,6 +166,8 @@ inline fn outer_coils(bank: Bank, left: Int) -> (Coil, Coil) {
     (6, 2)
   } else if left == last - 1 {
     (last - 6, last - 2)
+  } else if is_first {
+    (max(left - 3, 0), left - 1)
   } else {
     (max(left - 2, 0), min(left + 3, last))
   }

@@ -94,8 +94,8 @@ pub fn Tracker.next(edit self) -> Sighting? {
 fn acquire() -> Track? {
   found = try search.find_brush()
   now = Coils.now()
-  x = window.look(:columns, window.near(found.column, now), is_wide: true)
-  y = window.look(:rows, window.near(found.row, now), is_wide: true)
+  x = window.look(:columns, window.near(found.column, now), is_wide: true, is_first: true)
+  y = window.look(:rows, window.near(found.row, now), is_wide: true, is_first: true)
   if not (is_plausible(x.estimate, :columns) and is_plausible(y.estimate, :rows)) { return none }
 
   // This window was placed roughly, so one of its coils may have heard almost nothing.

@@ -12,14 +12,20 @@ pub data Glimpse { estimate: Estimate, first: Reading, second: Reading, outer: [
 
 // An estimate for a brush that's just been found, which is only good for a wide window.
 pub fn near(coil: Coil, time: Microseconds) -> Estimate {
-  bell = Bell { center: coil.place(), height: 0.0, slope: 0.0, scale: 0.0 }
-  Estimate { time, bell, peak: coil.place(), strength: 0.0, velocity: 0.0 }
+  bell = Bell { center: first_guess(coil), height: 0.0, slope: 0.0, scale: 0.0 }
+  Estimate { time, bell, peak: first_guess(coil), strength: 0.0, velocity: 0.0 }
+}
+
+// Where to aim a first look, given the loudest coil. The second coil of a bank has no room for two
+// more before it, so there the window at the edge is used.
+fn first_guess(loudest: Coil) -> F64 {
+  if loudest.index == 1 { F64(board.first_coil_place) } else { loudest.place() }
 }
 
 pub fn Estimate.peak_at(self, time: Microseconds) -> F64 { @peak + @velocity * F64(time - @time) }
 
 // Takes two readings, or four if the window is wide. The velocity is passed on unchanged.
-pub fn look(bank: Bank, known: Estimate, is_wide: Bool) -> Glimpse {
+pub fn look(bank: Bank, known: Estimate, is_wide: Bool, is_first: Bool = false) -> Glimpse {
   // The new estimate is for the moment halfway between the two inner readings.
   lead = if is_wide { 5 * board.reading_time / 2 } else { board.reading_time / 2 }
   time = min(Coils.now() + lead, board.end_of_time)
@@ -34,7 +40,7 @@ pub fn look(bank: Bank, known: Estimate, is_wide: Bool) -> Glimpse {
   drift = known.velocity * F64(board.reading_time)
 
   if is_wide {
-    (low_coil, high_coil) = outer_coils(bank, left)
+    (low_coil, high_coil) = outer_coils(bank, left, is_first)
 
     // The inner coils come last. If the brush vanishes partway through, they're sure to show it.
     (low, high) = (Coils.listen(low_coil), Coils.listen(high_coil))
@@ -70,7 +76,7 @@ pub fn look(bank: Bank, known: Estimate, is_wide: Bool) -> Glimpse {
 
 // The outer coils are best a little way out on each side. At an edge, both have to be on one side,
 // and there they're best far apart.
-fn outer_coils(bank: Bank, left: Int) -> (Coil, Coil) {
+fn outer_coils(bank: Bank, left: Int, is_first: Bool) -> (Coil, Coil) {
   require 0 <= left < bank.last_coil
 
   last = bank.last_coil
@@ -78,6 +84,8 @@ fn outer_coils(bank: Bank, left: Int) -> (Coil, Coil) {
     (6, 2)
   } else if left == last - 1 {
     (last - 6, last - 2)
+  } else if is_first {
+    (max(left - 3, 0), left - 1)
   } else {
     (max(left - 2, 0), min(left + 3, last))
   }
