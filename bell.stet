@@ -33,6 +33,12 @@ pub inline fn Bell.signal_at(self, place: Pair) -> Pair {
   @scale * @top(place - @center) / @bottom(place - @center)
 }
 
+// The same brush's bell, once it has sunk this far. The scale falls with the square of the height.
+pub inline fn Bell.lowered(self, drop: Pair) -> Bell {
+  height = @height - drop
+  Bell(@center, height, @slope, @scale * (@height * @height) / (height * height))
+}
+
 // Returns the bell through four samples, of which a and b should be the strongest. If they aren't
 // from a bell, the result is nonsense, and may not be finite.
 pub inline fn fit(a: Sample, b: Sample, c: Sample, d: Sample) -> Bell {

@@ -366,6 +366,11 @@ test "a brush that's found just as it lands isn't lost in the next pause" {
   expect_one_stroke(Landing { spot: pose, descent: 1_600us, height: 0.8, press: 1ms }, [3ms])
 }
 
+test "a brush that sinks between two quick polls begins at the tip" {
+  pose = spot(1.5, 0.5, 45.0, -45.0)
+  expect_one_stroke(Landing { spot: pose, descent: 32ms, press: 1ms }, [0us, 0us, 0us, 200us])
+}
+
 // Half of the places are within 5 mm of an edge, and some are on it.
 fn any_place(edit rng: Rng, length: F64) -> F64 {
   if rng.chance(0.5) { return length * rng.float() }

@@ -22,6 +22,13 @@ const refit_drift = 0.02
 // brush may have sunk since, and a bell of the wrong height slides to the wrong place.
 const stale_after = 275
 
+// A brisk landing changes the height even between quick polls. So if a narrow window's strength has
+// grown by a fraction in this range, its bell is lowered by that fraction over growth_per_drop.
+// Less growth hardly moves the tip, and more is too sudden for a hand.
+const least_growth = 0.03
+const most_growth = 0.25
+const growth_per_drop = 2.7
+
 // The brush is lost if its bell is this faint, which for a faint one is about 9 mm above the paper.
 const faintest_peak = 400.0
 
@@ -59,6 +66,9 @@ const largest_surprise = 2_500.0
 const long_pause = 1_000
 const quick_damping = 2.0
 const pause_damping = 2.0 / 3.0
+
+// A bell that was lowered is placed less surely than one that was fitted.
+const lowered_damping = 4.0
 
 // The brush is lost if its peak is this far past an edge, where the coils hear only the bell's
 // tail.
@@ -202,7 +212,8 @@ simd fn Track.refit(edit self, now: Microseconds) -> Phase? {
   phase = try @phase_in(glimpse)
   is_whole = @was_heard(low, before, glimpse).also(@was_heard(high, before, glimpse))
   if not is_plausible(@known).also(is_whole).holds() { return none }
-  if not @accept(glimpse, old_strength, strength) { return none }
+  damping = if @is_confirmed { damping_for(glimpse) } else { 1.0 }
+  if not @accept(glimpse, old_strength, strength, damping) { return none }
   @posture = posture_of(@known, strength)
   @band = band_around(@known.bell.scale, strength)
   @next_refit = now + refit_interval
@@ -247,9 +258,22 @@ inline fn Track.slide(edit self, now: Microseconds) -> Phase? {
   old_strength = @strength()
   @known.bell.rescale(weighing)
   strength = @known.bell.peak_signal()
-  if not @accept(glimpse, old_strength, strength) { return none }
-  if has_drifted(@posture.strength, strength) { @next_refit = now }
-  phase
+  if has_drifted(@posture.strength, strength) {
+    @next_refit = now
+    growth = (strength.x() + strength.y()) / @posture.strength - 1.0
+    if least_growth < growth < most_growth {
+      return if @accept_lower(glimpse, old_strength, growth) { phase } else { none }
+    }
+  }
+
+  if @accept(glimpse, old_strength, strength, damping_for(glimpse)) { phase } else { none }
+}
+
+// Like `accept`, for a brush that has sunk since its bell was fitted.
+inline fn Track.accept_lower(edit self, glimpse: Glimpse, old_strength: Pair, growth: F64) -> Bool {
+  lower = @window.slide_lower(edit @known, glimpse, @known.bell.height * (growth / growth_per_drop))
+  is_plausible(@known).holds()
+    and @accept(lower, old_strength, @known.bell.peak_signal(), lowered_damping)
 }
 
 // The signal at the bell's peak.
@@ -281,13 +305,19 @@ inline fn Track.gave(self, reading: Reading) -> Bool {
 }
 
 // Returns false if no brush could have got to the new estimate. Otherwise it corrects the velocity.
-inline fn Track.accept(edit self, glimpse: Glimpse, old_strength: Pair, strength: Pair) -> Bool {
+inline fn Track.accept(
+  edit self,
+  glimpse: Glimpse,
+  old_strength: Pair,
+  strength: Pair,
+  damping: F64,
+) -> Bool {
   if not is_on_course(glimpse, @known).also(is_same_signal(old_strength, strength)).holds() {
     return false
   }
 
   if not (@is_confirmed or banks_agree(@known)) { return false }
-  @correct_velocity(glimpse, if @is_confirmed { damping_for(glimpse) } else { 1.0 })
+  @correct_velocity(glimpse, damping)
   @is_confirmed = true
   true
 }

@@ -23,6 +23,7 @@ pub data Glimpse {
   x_elapsed: Int,
   y_elapsed: Int,
   elapsed: Pair,
+  expected: Pair,
   surprise: Pair,
 }
 
@@ -68,6 +69,21 @@ pub inline fn Window.look(edit self, edit known: Estimate) -> (Glimpse, Weighing
   expected = known.peak + known.velocity * pair(x.elapsed, y.elapsed)
   weighing = known.bell.slide_to(known.bell.center + (expected - known.peak), first, second)
   (known.update(x, y, readings), weighing)
+}
+
+// Does the last `look` over with a lower bell. It takes no more readings.
+pub inline fn Window.slide_lower(
+  self,
+  edit known: Estimate,
+  glimpse: Glimpse,
+  drop: Pair,
+) -> Glimpse {
+  (first, second) = @inner_samples(glimpse.readings, known.drift())
+  known.bell = known.bell.lowered(drop)
+  weighing = known.bell.slide_to(known.bell.center, first, second)
+  known.bell.rescale(weighing)
+  known.peak = known.bell.peak()
+  Glimpse { ..glimpse, surprise: known.peak - glimpse.expected }
 }
 
 // Takes four readings of each bank, and fits a whole new bell to them. It also returns the samples
@@ -198,12 +214,14 @@ inline fn outer_sample(column: Coil, row: Coil, signal: Pair, shift: Pair) -> Sa
 // Brings the rest of the estimate into line with its new bell.
 inline fn Estimate.update(edit self, x: Aim, y: Aim, readings: [Reading; 4]) -> Glimpse {
   (peak, elapsed) = (@bell.peak(), pair(x.elapsed, y.elapsed))
+  expected = @peak + @velocity * elapsed
   glimpse = Glimpse {
     readings,
     x_elapsed: x.time - @x_time,
     y_elapsed: y.time - @y_time,
     elapsed,
-    surprise: peak - (@peak + @velocity * elapsed),
+    expected,
+    surprise: peak - expected,
   }
 
   @x_time = x.time

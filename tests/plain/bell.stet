@@ -18,6 +18,12 @@ pub fn Bell.signal_at(self, place: F64) -> F64 {
 
 fn Bell.lean(self) -> F64 { 1.0 + (1.0 + @slope * @slope).sqrt() }
 
+// The same brush's bell, once it has sunk this far. The scale falls with the square of the height.
+pub fn Bell.lowered(self, drop: F64) -> Bell {
+  height = @height - drop
+  Bell { ..self, height, scale: @scale * (@height * @height) / (height * height) }
+}
+
 // Returns the bell through four samples, of which a and b should be the strongest. If they aren't
 // from a bell, the result is nonsense, and may not be finite.
 pub fn fit(a: Sample, b: Sample, c: Sample, d: Sample) -> Bell {

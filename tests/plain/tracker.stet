@@ -19,6 +19,13 @@ const refit_drift = 0.02
 // brush may have sunk since, and a bell of the wrong height slides to the wrong place.
 const stale_after = 275
 
+// A brisk landing changes the height even between quick polls. So if a narrow window's strength has
+// grown by a fraction in this range, its bell is lowered by that fraction over growth_per_drop.
+// Less growth hardly moves the tip, and more is too sudden for a hand.
+const least_growth = 0.03
+const most_growth = 0.25
+const growth_per_drop = 2.7
+
 // The brush is lost if its bell is this faint, which is about 9 mm above the paper.
 const faintest_peak = 400.0
 
@@ -56,6 +63,9 @@ const largest_surprise = 2_500.0
 const long_pause = 1_000
 const quick_damping = 2.0
 const pause_damping = 2.0 / 3.0
+
+// A bell that was lowered is placed less surely than one that was fitted.
+const lowered_damping = 4.0
 
 // The brush is lost if its peak is this far past an edge, where the coils hear only the bell's
 // tail.
@@ -113,8 +123,14 @@ fn acquire() -> Track? {
 fn Track.follow(edit self) -> Sighting? {
   now = Coils.now()
   is_wide = now >= @next_refit or now - @y.time > stale_after or not @is_confirmed
-  x = window.look(:columns, @x, is_wide)
-  y = window.look(:rows, @y, is_wide)
+  var x = window.look(:columns, @x, is_wide), y = window.look(:rows, @y, is_wide)
+  growth = (x.estimate.strength + y.estimate.strength) / @posture.strength - 1.0
+  is_lowered = not is_wide and least_growth < growth < most_growth
+  if is_lowered {
+    x.slide_lower(growth / growth_per_drop)
+    y.slide_lower(growth / growth_per_drop)
+  }
+
   if not (is_from(x, @brush) and is_from(y, @brush)) { return none }
   if not (is_plausible(x.estimate, :columns) and is_plausible(y.estimate, :rows)) { return none }
   if not (@is_confirmed or banks_agree(x.estimate, y.estimate)) { return none }
@@ -126,6 +142,8 @@ fn Track.follow(edit self) -> Sighting? {
 
   damping = if not @is_confirmed {
     1.0
+  } else if is_lowered {
+    lowered_damping
   } else if y.estimate.time - @y.time > long_pause {
     pause_damping
   } else {

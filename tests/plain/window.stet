@@ -7,8 +7,15 @@ import /board { Bank, Coil, Coils, Microseconds, Reading }
 // velocity is in micrometers per microsecond.
 pub data Estimate { time: Microseconds, bell: Bell, peak: F64, strength: F64, velocity: F64 }
 
-// A new estimate, the readings of the window's two inner coils, and a wide window's outer samples.
-pub data Glimpse { estimate: Estimate, first: Reading, second: Reading, outer: [Sample; 2]? = none }
+// A new estimate, and the readings of the window's two inner coils. It also has a narrow window's
+// samples, or a wide window's outer ones.
+pub data Glimpse {
+  estimate: Estimate,
+  first: Reading,
+  second: Reading,
+  narrow: [Sample; 2]? = none,
+  outer: [Sample; 2]? = none,
+}
 
 // An estimate for a brush that's just been found, which is only good for a wide window.
 pub fn near(coil: Coil, time: Microseconds) -> Estimate {
@@ -66,12 +73,16 @@ pub fn look(bank: Bank, known: Estimate, is_wide: Bool, is_first: Bool = false) 
 
   (first, second) = (Coils.listen(first_coil), Coils.listen(second_coil))
   guess = Bell { ..known.bell, center: known.bell.center + (expected - known.peak) }
-  slid = guess.slide_to(
-    sample(first_coil, first, 0.5 * drift),
-    sample(second_coil, second, -0.5 * drift),
-  )
+  narrow = [sample(first_coil, first, 0.5 * drift), sample(second_coil, second, -0.5 * drift)]
+  slid = guess.slide_to(narrow[0], narrow[1])
+  Glimpse { estimate: known.updated(time, slid), first, second, narrow }
+}
 
-  Glimpse { estimate: known.updated(time, slid), first, second }
+// Does a narrow look over, with a bell that's lower by this fraction.
+pub fn Glimpse.slide_lower(edit self, fraction: F64) {
+  [first, second] = @narrow else panic("a wide window needs no lowering")
+  lower = @estimate.bell.lowered(@estimate.bell.height * fraction)
+  @estimate = @estimate.updated(@estimate.time, lower.slide_to(first, second))
 }
 
 // The outer coils are best a little way out on each side. At an edge, both have to be on one side,
