@@ -341,6 +341,11 @@ fn expect_one_stroke(landing: Landing, pauses: [Duration]) {
   strokes = play_on(usual_driver(), edit tablet, pauses)
   expect endings(strokes) == [:lifted]
   for point in strokes[0].points { expect miss(tablet, point) < 0.5 }
+
+  // A brush that came from out of range has been found by now, so its ink waits for just one pause.
+  if landing.height == 15.0 and pauses.max() is some(longest) {
+    expect strokes[0].points[0].time * 1us < landing.descent + longest + 1ms
+  }
 }
 
 test "a brush that's set down briskly between pauses leaves no stray dot" {
@@ -369,6 +374,10 @@ test "a brush that's found just as it lands isn't lost in the next pause" {
 test "a brush that sinks between two quick polls begins at the tip" {
   pose = spot(1.5, 0.5, 45.0, -45.0)
   expect_one_stroke(Landing { spot: pose, descent: 32ms, press: 1ms }, [0us, 0us, 0us, 200us])
+}
+
+test "a brush whose signal doubles as it lands keeps the head of its stroke" {
+  expect_one_stroke(Landing { spot: spot(102.0, 101.0, 45.0, -45.0), descent: 30ms }, [3ms])
 }
 
 // Half of the places are within 5 mm of an edge, and some are on it.
