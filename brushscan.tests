@@ -229,6 +229,15 @@ test "a brush that's pressed on the frame leaves no ink" {
   expect play(edit tablet).is_empty()
 }
 
+// Past an edge, a wide window's error can feed the velocity, and grow from one poll to the next.
+test "a brush that rests just past an edge leaves no ink, with a pause after each poll" {
+  (x, tilt_x) = each((-1.8, -45.0), (281.8, 45.0))
+  var tablet = Tablet()
+  tablet.place(Pose { x, y: 100.0, force: 0.5, tilt_x, tilt_y: -45.0 })
+  tablet.hold(200ms)
+  expect play(edit tablet, each(250us, 620us, 1ms, 3ms)).is_empty()
+}
+
 test "a brush that vanishes partway through a window leaves no spur" {
   var tablet = Tablet()
   tablet.place(Pose { x: 51.0, y: 52.0, force: 0.5, tilt_x: 20.0 })

@@ -205,16 +205,25 @@ inline fn Track.follow(edit self) -> Sighting? {
 simd fn Track.refit(edit self, now: Microseconds) -> Phase? {
   claim if result is some(phase) { is_amid(Coils.listen.calls, @brush, phase) }
 
-  old_strength = @strength()
-  before = @known
+  var old_strength = @strength(), before = @known
   (glimpse, [low, high]) = @window.look_wide(edit @known)
   strength = @known.bell.peak_signal()
   phase = try @phase_in(glimpse)
+  posture = posture_of(@known, strength)
+
+  // A landing brush's signal can rightly double in a pause. So the new bell is held to what the
+  // last one would be at this height.
+  drop = @posture.lift - larger(posture.lift, 0.0)
+  if glimpse.y_elapsed > long_pause and drop > 0.0 {
+    before = before.lowered(both(drop))
+    old_strength = before.bell.peak_signal()
+  }
+
   is_whole = @was_heard(low, before, glimpse).also(@was_heard(high, before, glimpse))
   if not is_plausible(@known).also(is_whole).holds() { return none }
   damping = if @is_confirmed { damping_for(glimpse) } else { 1.0 }
   if not @accept(glimpse, old_strength, strength, damping) { return none }
-  @posture = posture_of(@known, strength)
+  @posture = posture
   @band = band_around(@known.bell.scale, strength)
   @next_refit = now + refit_interval
   phase

@@ -287,9 +287,15 @@ fn is_kept(from: Pose, to: Pose, pause: Duration) -> Bool {
 
 test "a brush is lost once its signal halves or doubles" {
   (factor, is_similar) = each((0.49, false), (0.51, true), (1.98, true), (2.02, false))
-  pose = Pose { x: 51.0, y: 52.0 }
+  pose = Pose { x: 51.0, y: 52.0, lift: each(0.0, 2.0) }
   changed = Pose { ..pose, brush: Brush { loudness: 6_000.0 * factor } }
   expect is_kept(pose, changed, each(0ms, 4ms)) == is_similar
+}
+
+test "a signal may double because the brush sank, but only in a pause" {
+  pose = Pose { x: 51.0, y: 52.0, tilt_x: 45.0 }
+  (pause, is_possible) = each((0ms, false), (3ms, true))
+  expect is_kept(Pose { ..pose, lift: 2.0 }, pose, pause) == is_possible
 }
 
 test "a brush is lost once it's 2.5 mm from where it was expected" {

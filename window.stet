@@ -53,6 +53,12 @@ inline fn first_guess(loudest: Coil) -> F64 {
   if loudest.index == 1 { F64(board.first_coil_place) } else { loudest.place() }
 }
 
+// What would be known of the same brush, once it had sunk this far.
+pub inline fn Estimate.lowered(self, drop: Pair) -> Estimate {
+  bell = @bell.lowered(drop)
+  Estimate { ..self, bell, peak: bell.peak() }
+}
+
 // Takes two readings of each bank, and updates all of the estimate but its velocity and its scale.
 pub inline fn Window.look(edit self, edit known: Estimate) -> (Glimpse, Weighing) {
   claim Coils.listen.calls.size == 4

@@ -54,6 +54,11 @@ proof fn a_step_is_the_same(tuned: Bell, center: Pair, a: Sample, b: Sample, k: 
   claim identical(tuned.nearer(center, a, b).lanes[k], model)
 }
 
+pub proof fn lowering_is_the_same(tuned: Bell, drop: Pair, k: Lane) {
+  claim identical(bell_in(tuned.lowered(drop), k), bell_in(tuned, k).lowered(drop.lanes[k]))
+  claim is_up_to_date(tuned.lowered(drop))
+}
+
 pub proof fn the_curve_is_the_same(tuned: Bell, place: Pair, k: Lane) {
   require is_up_to_date(tuned)
 

@@ -134,9 +134,16 @@ fn Track.follow(edit self) -> Sighting? {
   if not (is_from(x, @brush) and is_from(y, @brush)) { return none }
   if not (is_plausible(x.estimate, :columns) and is_plausible(y.estimate, :rows)) { return none }
   if not (@is_confirmed or banks_agree(x.estimate, y.estimate)) { return none }
+
+  // After a pause, the new bells are held to what the last ones would be at this height.
+  drop = @posture.lift - max(posture_of(x.estimate, y.estimate).lift, 0.0)
+  has_sunk = is_wide and y.estimate.time - @y.time > long_pause and drop > 0.0
+  (last_x, last_y) = if has_sunk { (@x.lowered(drop), @y.lowered(drop)) } else { (@x, @y) }
+  if not (is_same_signal(last_x, x.estimate) and is_same_signal(last_y, y.estimate)) { return none }
   if not (follows_from(@x, x.estimate) and follows_from(@y, y.estimate)) { return none }
   is_swing = could_be_a_swing(x.estimate.bell, y.estimate.bell)
-  if not (@was_heard_throughout(@x, x, is_swing) and @was_heard_throughout(@y, y, is_swing)) {
+  if not (@was_heard_throughout(last_x, x, is_swing)
+      and @was_heard_throughout(last_y, y, is_swing)) {
     return none
   }
 
@@ -221,7 +228,10 @@ fn Track.was_heard_throughout(self, before: Estimate, glimpse: Glimpse, is_swing
 fn follows_from(before: Estimate, after: Estimate) -> Bool {
   0 < after.time - before.time <= longest_gap
     and after.peak.is_near(before.peak_at(after.time), largest_surprise)
-    and 0.5 * before.strength < after.strength < 2.0 * before.strength
+}
+
+fn is_same_signal(before: Estimate, after: Estimate) -> Bool {
+  0.5 * before.strength < after.strength < 2.0 * before.strength
 }
 
 fn with_new_velocity(before: Estimate, after: Estimate, damping: F64) -> Estimate {

@@ -31,6 +31,9 @@ fn first_guess(loudest: Coil) -> F64 {
 
 pub fn Estimate.peak_at(self, time: Microseconds) -> F64 { @peak + @velocity * F64(time - @time) }
 
+// What would be known of the same brush, once it had sunk this far.
+pub fn Estimate.lowered(self, drop: F64) -> Estimate { @updated(@time, @bell.lowered(drop)) }
+
 // Takes two readings, or four if the window is wide. The velocity is passed on unchanged.
 pub fn look(bank: Bank, known: Estimate, is_wide: Bool, is_first: Bool = false) -> Glimpse {
   // The new estimate is for the moment halfway between the two inner readings.
