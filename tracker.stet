@@ -219,8 +219,8 @@ simd fn Track.refit(edit self, now: Microseconds) -> Phase? {
     old_strength = before.bell.peak_signal()
   }
 
-  is_whole = @was_heard(low, before, glimpse).also(@was_heard(high, before, glimpse))
-  if not is_plausible(@known).also(is_whole).holds() { return none }
+  if not (@was_heard(low, before, glimpse) and @was_heard(high, before, glimpse)) { return none }
+  if not is_plausible(@known).holds() { return none }
   damping = if @is_confirmed { damping_for(glimpse) } else { 1.0 }
   if not @accept(glimpse, old_strength, strength, damping) { return none }
   @posture = posture
@@ -231,19 +231,22 @@ simd fn Track.refit(edit self, now: Microseconds) -> Phase? {
 
 // Whether an outer coil is near enough to the last bell, moved to the new peak. Without this test,
 // one that missed the brush would look like a sudden tilt, and move the tip by millimeters.
-inline fn Track.was_heard(self, outer: Sample, before: Estimate, glimpse: Glimpse) -> Mask {
+inline fn Track.was_heard(self, outer: Sample, before: Estimate, glimpse: Glimpse) -> Bool {
+  is_loud = both(silence).below(outer.signal.abs())
+  if @is_confirmed and is_loud.holds() { return true }
+
   old_strength = before.bell.peak_signal()
   expected = before.bell.signal_at(outer.place - (@known.peak - before.peak))
   misfit = (outer.signal - expected).abs()
-  is_loud = both(silence).below(outer.signal.abs())
   if @is_confirmed {
     unseen = if could_be_a_swing(@known.bell) { glimpse.elapsed } else { both(wide_time) }
     allowed = silent_misfit + misfit_growth * unseen
-    return is_loud.or_else(misfit.at_most(allowed * old_strength))
+    return is_loud.or_else(misfit.at_most(allowed * old_strength)).holds()
   }
 
   is_loud.or_else(misfit.at_most(first_silent_misfit * old_strength))
     .also(misfit.at_most(first_misfit * old_strength))
+    .holds()
 }
 
 inline fn could_be_a_swing(bell: Bell) -> Bool {
