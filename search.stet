@@ -31,6 +31,8 @@ inline fn sweep(bank: Bank) -> Heard? {
   // Which coil is loudest is pure chance when there's no brush, so it mustn't be a branch.
   var best = Int.min_value()
   for step in 0..=bank.last_coil / stride {
+    invariant best == Int.min_value() or 7 - (best & 7) < step
+
     best = max(best, hear(Coil { bank, index: step * stride }).level * 8 + (7 - step))
   }
 
