@@ -156,7 +156,7 @@ fn main() {
   )
   Console.print("driver alone: {busy} in all, {busy.micros() * 1000 / tally.polls} ns a poll")
   if replayed_points != tally.points { panic("the replay gave other points") }
-  if readings > 4.4 or typical_miss > 0.05 or tally.worst_miss > 1.0 {
+  if readings > 4.4 or typical_miss > 0.05 or tally.worst_miss > 0.5 {
     panic("the driver got worse")
   }
 }
