@@ -1,24 +1,25 @@
 # Notes
 
 ## Open questions
-- **Which tablet?** SPEC.md gives no size, timing or signal. The package defines one board, in board.stet, and the driver is made for it. Real hardware would need its own numbers, and perhaps another curve in bell.stet.
-- **How is "that brush" known?** I assumed that each brush sends a number with its signal, so that children can swap brushes at one tablet. Only one brush is in range at a time.
-- **Does a brush that's found again, still pressed, draw?** I assumed so. It begins a new stroke where it's found.
-- **How quick is "my quickest flick" on a busy computer?** I assumed 40 mm in 50 ms, from rest to rest, at the slowest polls that are allowed. At that rate one of 40 mm in 40 ms sometimes breaks in two, because the brush gets 2.5 mm from where it was expected.
+None.
 
 ## Rules that must always hold
 1. Ink begins only when the pressure passes the calibrated threshold of the brush that I'm holding.
 2. Every stroke ends exactly once, and has no ink before its beginning or after its end.
 3. If the tablet loses my brush, the stroke ends, and no line joins it to where the brush is found.
 4. No point lies outside the tablet.
-5. My lightest touch and my quickest flick leave ink, where the tip was.
+5. My lightest touch and my quickest flick leave ink, where the tip was. That flick is one stroke: at the slowest polls, it's 40 mm in 50 ms, from rest to rest.
 6. Following my brush takes only a few coil readings for each point, and nothing that the coils report can crash or hang the driver.
+7. Setting my brush down within README.md's limits makes one stroke, which begins where the tip was.
 
 ## Other rules that a user would notice
+- The driver is made for the one board in board.stet.
+- Each brush sends a number with its signal, so that children can swap brushes at one tablet. Only one brush is in range at a time.
+- A brush that's found again, still pressed, begins a new stroke where it's found.
 - Once begun, a stroke goes on until the pressure falls to half of the threshold, or the tip is over 2 mm from the drawing area.
 - A tip that's just past the edge draws on the edge. Farther out, the stroke ends.
 - The faintest brush is followed up to about 9 mm above the paper, and the loudest to about 11 mm. An upright one is followed 3.5 mm past the edges, and a leaning one from 2 to 5 mm.
-- A brush counts as lost if its signal fades, halves or doubles, it's 2.5 mm from where it was expected, or another brush takes its place.
+- A brush counts as lost if its signal fades, halves or doubles, it's 2.5 mm from where it was expected, or another brush takes its place. A signal that grows in a pause because the brush came down doesn't count as doubling.
 - A brush that's silent for a single reading counts as lost too, unless that coil would have been faint anyway. A handle that swings at over 1,800° a second can be mistaken for that.
 - A brush is measured for calibration within 3 mm of the paper. The nearer it's held, the lighter the touch that will count.
 - Pressure is in proportion to the phase, from rest to the firm press of calibration. Pressing harder than that reads as full.

@@ -39,6 +39,8 @@ fn main() {
 
 Each poll returns one event. A stroke is a `begin`, any number of `draw`s, and an `end` that says why: `lifted`, `left_paper`, `lost` or `stopped`. Poll at least every 5 ms, counting the 0.4 ms that a poll may take, so pause for no more than 4.6 ms. At that rate a flick of 40 mm in 50 ms, from rest to rest, is still one stroke. A more abrupt one needs quicker polls.
 
+A brush that comes down at up to 0.5 m/s, leaning up to 45° on each axis, makes one stroke, with every point within 0.5 mm of the tip. That holds for any pauses of up to 3 ms, even or uneven. With longer ones, a brisk landing can now and then leave a dot before its stroke.
+
 A point's position is in micrometers on a 280 × 200 mm area, its time in microseconds, its tilt in degrees, and its pressure from 1 to 10,000. The simulator's poses are in millimeters. A `Calibration` is four plain numbers, which you can keep for the next lesson. To drive something other than the simulator, provide the `Coils` port of board.stet.
 
 The demo calibrates a brush, writes 永, and prints the strokes as a picture:
@@ -53,11 +55,11 @@ A reading takes 50 µs, so readings are what the driver saves.
 | finds no brush | 6 | It sweeps every eighth row (search.stet). |
 | finds one | up to 42 | It narrows down the loudest coils, and looks twice. That's about 2 ms to the first point. |
 | follows it | 4 | Two coils on each axis slide a known curve into place (window.stet, bell.stet). Their phase gives the pressure. |
-| also refits | 8 | Two more on each axis give height and tilt, every 3.4 ms or when the signal's strength changes. |
+| also refits | 8 | Two more on each axis give height and tilt, every 3.4 ms, after a pause of over 0.2 ms, or when the signal's strength changes. |
 
-Tilt moves the signal's peak away from the tip, and the tracker moves it back. At an edge the window stops, reads its outer coils from one side, and allows for the weaker coil under the frame.
+Tilt moves the signal's peak away from the tip, and the tracker moves it back. At an edge the window stops, reads its outer coils from one side, and allows for the weaker coil under the frame. Between refits, the tracker judges how far a landing brush has sunk by how much louder it is.
 
-test/lesson.stet plays a 45-minute lesson: 5,324 strokes at up to 2 m/s, with up to 45° of tilt on each axis, and as little as 1% of full force. Each comes out as one stroke. Its 4.7 million points take 4.25 readings each, and miss the tip by 0.015 mm RMS, or 0.5 mm at worst.
+test/lesson.stet plays a 45-minute lesson: 5,324 strokes at up to 2 m/s, with up to 45° of tilt on each axis, and as little as 1% of full force. Each comes out as one stroke. Its 4.7 million points take 4.25 readings each, and miss the tip by 0.014 mm RMS, or 0.43 mm at worst.
 
 ## Speed
 bench/ plays another 45-minute lesson, with curves and hovering: 5,122 strokes in 10.8 million polls.
@@ -87,12 +89,14 @@ These hold whatever the coils report. "Seen" means as the tracker reports it.
 - No call of the simulator panics, unless it's given a negative duration, which is checked at run time.
 
 Three parts of the tuning are proved to change no answer (proofs/):
-- Fitting a bell and sliding it give, in each lane, the very bits of the plain code (lanes.stet).
+- Fitting a bell, sliding it and lowering it give, in each lane, the very bits of the plain code (lanes.stet).
 - If the simulator's forecast is within a millionth of its exact formula, and a random number is within 100 standard deviations, then each signal and phase that's rounded from the forecast is the exact formula's, and so is the choice to garble a faint one (rounding.stet).
 - If a plausible bell's scale stays in the tracker's band, give or take one part in a hundred million, then it would pass the tests of strength that the poll skips (band.stet).
 
 ## What's only tested
 **That the tracker sees the brush as it really is:** finding it, its position, tilt and height, noticing that it's gone, and so catching light touches and flicks. The tests compare these with the simulator's true pose, and the search with a scan of every coil. They pin the heights, edges and changes at which a brush is lost, and play flicks with slow and uneven polls. The driver assumes the same signal curve as the simulator, so these figures say nothing about real hardware.
+
+**That setting a brush down makes one stroke, at the tip.** The tests draw landings and pauses within the limits above, all over the tablet and on its edges. They also expect a brush that comes from out of range to ink within one pause and 1 ms of touching. In over ten million trials outside the tests, no landing that came straight down broke, and the worst point was 0.33 mm off. Of those that also moved sideways at up to 0.5 m/s, and then stopped dead, about one in a million broke.
 
 **That a missed reading leaves no spur.** The tests take a still brush away for each reading in turn. Once it is being followed, it nearly always counts as lost. But a coil that would have been faint can't be told from a small swing of the handle, so a leaning tip may be off by up to 0.8 mm until the next refit, or 1.1 mm if the polls are slow. Trials outside the tests, with a moving brush, found up to 1.2 mm. A reading that's loud but wrong isn't looked for in the outer coils.
 
