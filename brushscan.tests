@@ -385,6 +385,11 @@ test "a brush that sinks between two quick polls begins at the tip" {
   expect_one_stroke(Landing { spot: pose, descent: 32ms, press: 1ms }, [0us, 0us, 0us, 200us])
 }
 
+test "a quick poll as the brush lands doesn't lose it in the next pause" {
+  pose = spot(100.5, 102.7, -45.0, -45.0)
+  expect_one_stroke(Landing { spot: pose, descent: 5_600us, height: 2.8, press: 1ms }, [0ms, 3ms])
+}
+
 test "a brush whose signal doubles as it lands keeps the head of its stroke" {
   expect_one_stroke(Landing { spot: spot(102.0, 101.0, 45.0, -45.0), descent: 30ms }, [3ms])
 }

@@ -43,6 +43,7 @@ test "a window that's read backward allows for the brush moving too" {
   found.velocity = pair(3.0, 2.0)
   _ = with Coils = edit tablet { window.look_wide(edit found) }
   expect is_upright_at(found, 375.0, 650.0)
+  expect (found.peak - pair(375.0, 650.0)).abs().at_most(both(5.0)).holds()
 }
 
 test "the window changes coils exactly where dividing by the pitch would" {
