@@ -471,3 +471,34 @@ test "no line joins a brush that jumps between pauses to where it's found" {
     }
   }
 }
+
+// A brush that's moving sideways at this many meters a second comes down on a spot at 0.5 m/s, from
+// a height in micrometers. It draws for 25 ms, and is released without stopping.
+data Glide { spot: Pose, speed_x: F64, speed_y: F64, height: Int = 0, seed: Int = 0 }
+
+fn Glide.after(self, milliseconds: F64) -> Pose {
+  Pose { ..@spot, x: @spot.x + @speed_x * milliseconds, y: @spot.y + @speed_y * milliseconds }
+}
+
+fn Glide.tablet(self) -> Tablet {
+  lift = F64(@height) / 1000.0
+  var tablet = Tablet(@seed)
+  tablet.place(Pose { ..@after(-2.0 * lift), lift })
+  tablet.move_to(@spot, @height * 2us)
+  tablet.place(Pose { ..@spot, force: 0.1 })
+  tablet.move_to(@after(25.0), 25ms)
+  tablet.move_to(@after(35.0), 10ms)
+  tablet
+}
+
+fn expect_a_whole_glide(glide: Glide, pauses: [Duration]) {
+  var tablet = glide.tablet()
+  strokes = play_on(usual_driver(), edit tablet, pauses)
+  expect endings(strokes) == [:lifted]
+  for point in strokes[0].points { expect miss(tablet, point) < 0.5 }
+}
+
+test "a brush that's found on the move isn't lost in the next pause" {
+  glide = Glide { spot: spot(100.0, 196.5, -45.0, -45.0), speed_x: 0.0, speed_y: -2.0 }
+  expect_a_whole_glide(glide, [3ms])
+}
