@@ -502,3 +502,25 @@ test "a brush that's found on the move isn't lost in the next pause" {
   glide = Glide { spot: spot(100.0, 196.5, -45.0, -45.0), speed_x: 0.0, speed_y: -2.0 }
   expect_a_whole_glide(glide, [3ms])
 }
+
+// Any glide at up to this speed that stays on the paper. Half are at the top speed.
+fn any_glide(edit rng: Rng, top_speed: F64) -> Glide {
+  landing = any_landing(edit rng)
+  speed = top_speed * min(2.0 * rng.float(), 1.0)
+  heading = (150.0 * rng.float() - 30.0).clamp(0.0, 90.0).to_radians()
+  Glide {
+    spot: landing.spot,
+    speed_x: heading.cos() * if landing.spot.x < 140.0 { speed } else { -speed },
+    speed_y: heading.sin() * if landing.spot.y < 100.0 { speed } else { -speed },
+    height: [0, rng.below(3_000), 15_000][rng.below(3)],
+    seed: landing.seed,
+  }
+}
+
+test "any landing that glides on at up to 2 m/s is one stroke, at the tip" (seed: u32) {
+  set_time_limit(120s)
+  var rng = random.new(seed)
+  for _ in 0..50 {
+    expect_a_whole_glide(any_glide(edit rng, 2.0), any_pauses(edit rng))
+  }
+}
