@@ -104,38 +104,42 @@ pub inline fn Window.look_wide(
   // The inner coils come last. If the brush vanishes partway through, they're sure to show it.
   lead: u8 = 5 * board.reading_time / 2
   x = @aim(:columns, known, lead)
-  (x_low, x_high) = outer_coils(:columns, @column, is_first)
-  (x_low_signal, x_high_signal) = (Coils.listen(x_low).signal, Coils.listen(x_high).signal)
-  (x_first, x_second) = x.listen_after_outer()
+  (x_far, x_near) = outer_coils(:columns, @column, is_first)
+  (x_far_signal, x_near_signal) = (Coils.listen(x_far).signal, Coils.listen(x_near).signal)
+  (x_first, x_second) = x.listen_after(x_near)
   y = @aim(:rows, known, lead)
-  (y_low, y_high) = outer_coils(:rows, @row, is_first)
-  (y_low_signal, y_high_signal) = (Coils.listen(y_low).signal, Coils.listen(y_high).signal)
-  (y_first, y_second) = y.listen_after_outer()
+  (y_far, y_near) = outer_coils(:rows, @row, is_first)
+  (y_far_signal, y_near_signal) = (Coils.listen(y_far).signal, Coils.listen(y_near).signal)
+  (y_first, y_second) = y.listen_after(y_near)
 
   readings = [x_first, x_second, y_first, y_second]
   drift = known.drift()
-  (first, second) = @inner_samples(readings, drift * pair(x.direction(), y.direction()))
-  low = outer_sample(x_low, y_low, pair(F64(x_low_signal), F64(y_low_signal)), 2.5 * drift)
-  high = outer_sample(x_high, y_high, pair(F64(x_high_signal), F64(y_high_signal)), 1.5 * drift)
-  known.bell = bell.fit(first, second, low, high)
-  (known.update(x, y, readings), [low, high])
+  direction = pair(x.direction_after(x_near), y.direction_after(y_near))
+  (first, second) = @inner_samples(readings, drift * direction)
+  outer = [
+    outer_sample(x_far, y_far, pair(F64(x_far_signal), F64(y_far_signal)), 2.5 * drift),
+    outer_sample(x_near, y_near, pair(F64(x_near_signal), F64(y_near_signal)), 1.5 * drift),
+  ]
+
+  known.bell = bell.fit(first, second, outer[0], outer[1])
+  (known.update(x, y, readings), outer)
 }
 
 // When one bank is looked at, how long that is after the last time, and its inner coils.
 data Aim { time: Microseconds, elapsed: F64, first: Coil, second: Coil }
 
-// A sinking brush grows louder from one reading to the next. With all four coils on one side, that
-// moves the tip by up to 0.6 mm, unless they're read in order, toward the edge. So at the start of
-// a bank, a wide window is read backward.
-inline fn Aim.is_backward(self) -> Bool { @first.index == 0 }
+// A brush moves and sinks from one reading to the next. That can move the tip by up to 0.6 mm,
+// unless the three neighboring coils are read in a row. So the inner coils are read backward if the
+// near outer one comes after them in the bank.
+inline fn Aim.is_backward_after(self, outer: Coil) -> Bool { outer.index > @second.index }
 
-inline fn Aim.direction(self) -> F64 {
-  if @is_backward() { -1.0 } else { 1.0 }
+inline fn Aim.direction_after(self, outer: Coil) -> F64 {
+  if @is_backward_after(outer) { -1.0 } else { 1.0 }
 }
 
 // The readings of a wide window's first and second inner coils.
-inline fn Aim.listen_after_outer(self) -> (Reading, Reading) {
-  if not @is_backward() { return (Coils.listen(@first), Coils.listen(@second)) }
+inline fn Aim.listen_after(self, outer: Coil) -> (Reading, Reading) {
+  if not @is_backward_after(outer) { return (Coils.listen(@first), Coils.listen(@second)) }
   second = Coils.listen(@second)
   (Coils.listen(@first), second)
 }
@@ -174,12 +178,12 @@ inline fn Window.move(edit self, bank: Bank, along: F64) {
   }
 }
 
-// The outer coils are best a little way out on each side. At an edge, both have to be on one side,
-// and there they're best far apart. They're returned in the order in which they're read.
+// Returns the far outer coil and the near one, which is next to the inner coils. A speed that the
+// fit doesn't know of moves the peak least if they're on opposite sides, with the far one three
+// coils out. At an edge, both have to be on one side, and there they're best far apart.
 //
-// In a first look, the peak may be half a pitch before the inner coils. The usual window would put
-// a sinking brush 0.5 mm off there, which the second look would take for a speed of over 1 m/s. So
-// both outer coils are on that side.
+// In a first look, the peak may be half a pitch before the inner coils, and the second look would
+// take any error for speed. So both outer coils are on that side.
 inline fn outer_coils(bank: Bank, left: Int, is_first: Bool) -> (Coil, Coil) {
   require 0 <= left < bank.last_coil
 
@@ -190,8 +194,10 @@ inline fn outer_coils(bank: Bank, left: Int, is_first: Bool) -> (Coil, Coil) {
     (last - 6, last - 2)
   } else if is_first {
     (max(left - 3, 0), left - 1)
+  } else if left + 4 <= last {
+    (left + 4, left - 1)
   } else {
-    (max(left - 2, 0), min(left + 3, last))
+    (left - 3, left + 2)
   }
 
   (Coil { bank, index: a }, Coil { bank, index: b })

@@ -50,20 +50,20 @@ pub fn look(bank: Bank, known: Estimate, is_wide: Bool, is_first: Bool = false) 
   drift = known.velocity * F64(board.reading_time)
 
   if is_wide {
-    (low_coil, high_coil) = outer_coils(bank, left, is_first)
+    (far_coil, near_coil) = outer_coils(bank, left, is_first)
 
     // The inner coils come last. If the brush vanishes partway through, they're sure to show it.
-    (low, high) = (Coils.listen(low_coil), Coils.listen(high_coil))
+    (far, close) = (Coils.listen(far_coil), Coils.listen(near_coil))
 
-    // At the start of a bank they're read backward, toward the edge.
-    (first, second, inner_drift) = if left == 0 {
+    // The three neighboring coils are read in a row, which may be backward.
+    (first, second, inner_drift) = if near_coil.index > left {
       earlier = Coils.listen(second_coil)
       (Coils.listen(first_coil), earlier, -drift)
     } else {
       (Coils.listen(first_coil), Coils.listen(second_coil), drift)
     }
 
-    outer = [sample(low_coil, low, 2.5 * drift), sample(high_coil, high, 1.5 * drift)]
+    outer = [sample(far_coil, far, 2.5 * drift), sample(near_coil, close, 1.5 * drift)]
     fitted = bell.fit(
       sample(first_coil, first, 0.5 * inner_drift),
       sample(second_coil, second, -0.5 * inner_drift),
@@ -88,8 +88,7 @@ pub fn Glimpse.slide_lower(edit self, fraction: F64) {
   @estimate = @estimate.updated(@estimate.time, lower.slide_to(first, second))
 }
 
-// The outer coils are best a little way out on each side. At an edge, both have to be on one side,
-// and there they're best far apart.
+// The far outer coil, and the one that's next to the inner coils.
 fn outer_coils(bank: Bank, left: Int, is_first: Bool) -> (Coil, Coil) {
   require 0 <= left < bank.last_coil
 
@@ -100,8 +99,10 @@ fn outer_coils(bank: Bank, left: Int, is_first: Bool) -> (Coil, Coil) {
     (last - 6, last - 2)
   } else if is_first {
     (max(left - 3, 0), left - 1)
+  } else if left + 4 <= last {
+    (left + 4, left - 1)
   } else {
-    (max(left - 2, 0), min(left + 3, last))
+    (left - 3, left + 2)
   }
 
   (Coil { bank, index: a }, Coil { bank, index: b })
