@@ -305,6 +305,23 @@ test "a brush is lost once it's 2.5 mm from where it was expected" {
   expect is_kept(pose, moved, each(0ms, 4ms)) == is_near
 }
 
+test "a brush may stray that far in a pause, wherever it is and however it leans" (
+  x: Across,
+  y: Down,
+  grip: Grip,
+) {
+  set_time_limit(120s)
+  (jump, is_near) = each((-2.6, false), (-2.4, true), (2.4, true), (2.6, false))
+
+  // These steps cross a whole pitch, and stay on the paper.
+  for step in 0..20 {
+    shift = 2.6 + 0.25 * F64(step)
+    pose = grip.at(F64(min(x, 2_700)) / 10.0 + shift, F64(min(y, 1_900)) / 10.0 + shift)
+    expect is_kept(pose, Pose { ..pose, x: pose.x + jump }, 4ms) == is_near
+    expect is_kept(pose, Pose { ..pose, y: pose.y + jump }, 4ms) == is_near
+  }
+}
+
 // A tablet whose rows hear more or less than they should.
 type Lopsided { tablet: Tablet, factor: F64 }
 
