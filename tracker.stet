@@ -7,7 +7,7 @@ import ./bell { Bell, Sample, Weighing }
 import ./board { BrushId, Coils, Microseconds, Phase, Position, Reading }
 import ./pair { Mask, Pair, both, larger, pair }
 import ./search
-import ./window { Estimate, Glimpse, Window }
+import ./window { Estimate, Glimpse, Window, long_pause }
 
 // After this many microseconds unseen, the brush may have been lifted and put down again.
 pub const longest_gap = 5_000
@@ -63,7 +63,6 @@ const largest_surprise = 2_500.0
 // A surprise corrects the velocity by its size over the time that it took, and over a damping. In
 // quick polls it's mostly noise. After a pause it's mostly the hand speeding up or slowing down, so
 // the velocity has by then changed by more than its average over the pause.
-const long_pause = 1_000
 const quick_damping = 2.0
 const pause_damping = 2.0 / 3.0
 

@@ -7,6 +7,14 @@ import ./bell { Bell, Sample, Weighing }
 import ./board { Bank, Coil, Coils, Microseconds, Reading }
 import ./pair { Pair, both, pair }
 
+// A look that comes over this many microseconds after the last one follows a long pause.
+pub const long_pause = 1_000
+
+// A leaning brush is silent in a coil about 7 mm from its peak, toward its handle. After a long
+// pause it may be so far from where it's expected that an inner coil is there. So the window is
+// then aimed the other way, by this share of the distance from the peak to the resonator.
+const lean_allowance = 0.4
+
 // What's known of the brush. The columns are read before the rows, so each has its own time. The
 // velocity is in micrometers per microsecond.
 pub data Estimate {
@@ -149,9 +157,12 @@ inline fn Window.aim(edit self, bank: Bank, known: Estimate, lead: u8) -> Aim {
   time = min(Coils.now() + lead, board.end_of_time)
   elapsed = F64(time - if bank is :columns { known.x_time } else { known.y_time })
   expected = known.peak.lanes[lane] + known.velocity.lanes[lane] * elapsed
+  var along = expected - F64(board.first_coil_place)
+  if elapsed > F64(long_pause) {
+    along -= lean_allowance * (known.bell.center.lanes[lane] - known.peak.lanes[lane])
+  }
 
   // This is a branch so that the processor can guess the coils, and go on before it has `expected`.
-  along = expected - F64(board.first_coil_place)
   if not (@from.lanes[lane] <= along < @to.lanes[lane]) { @move(bank, along) }
 
   index = if bank is :columns { @column } else { @row }

@@ -4,7 +4,7 @@ import /board { Bank, BrushId, Coils, Phase, Position }
 import /tracker { Sighting, Tilt }
 import ./bell { Bell }
 import ./search
-import ./window { Estimate, Glimpse }
+import ./window { Estimate, Glimpse, long_pause }
 
 // After this many microseconds unseen, the brush may have been lifted and put down again.
 pub const longest_gap = 5_000
@@ -60,7 +60,6 @@ const largest_surprise = 2_500.0
 // A surprise corrects the velocity by its size over the time that it took, and over a damping. In
 // quick polls it's mostly noise. After a pause it's mostly the hand speeding up or slowing down, so
 // the velocity has by then changed by more than its average over the pause.
-const long_pause = 1_000
 const quick_damping = 2.0
 const pause_damping = 2.0 / 3.0
 

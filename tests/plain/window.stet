@@ -3,6 +3,14 @@
 import ./bell { Bell, Sample }
 import /board { Bank, Coil, Coils, Microseconds, Reading }
 
+// A look that comes over this many microseconds after the last one follows a long pause.
+pub const long_pause = 1_000
+
+// A leaning brush is silent in a coil about 7 mm from its peak, toward its handle. After a long
+// pause it may be so far from where it's expected that an inner coil is there. So the window is
+// then aimed the other way, by this share of the distance from the peak to the resonator.
+const lean_allowance = 0.4
+
 // What's known of the brush along one bank. The strength is the signal at the peak, and the
 // velocity is in micrometers per microsecond.
 pub data Estimate { time: Microseconds, bell: Bell, peak: F64, strength: F64, velocity: F64 }
@@ -40,9 +48,11 @@ pub fn look(bank: Bank, known: Estimate, is_wide: Bool, is_first: Bool = false) 
   lead = if is_wide { 5 * board.reading_time / 2 } else { board.reading_time / 2 }
   time = min(Coils.now() + lead, board.end_of_time)
   expected = known.peak_at(time)
+  var along = expected - F64(board.first_coil_place)
+  if time - known.time > long_pause { along -= lean_allowance * (known.bell.center - known.peak) }
 
   // Near an edge, the window stops moving and the brush goes on.
-  pitches = (expected - F64(board.first_coil_place)) / F64(board.coil_pitch)
+  pitches = along / F64(board.coil_pitch)
   left = pitches.to_int_clamped(0, bank.last_coil - 1)
   (first_coil, second_coil) = (Coil { bank, index: left }, Coil { bank, index: left + 1 })
 
