@@ -215,6 +215,11 @@ test "a leaning flick is one stroke, though it runs 1.8 mm ahead in a pause" {
   expect_a_whole_flick(from, 180, 50ms, [4_600us, 700us, 4_600us, 4_600us, 700us])
 }
 
+test "a leaning flick is one stroke, with quick polls between its pauses" {
+  from = Pose { x: 101.4, y: 100.0, force: 0.5, tilt_x: -45.0, tilt_y: 45.0 }
+  expect_a_whole_flick(from, 0, 50ms, [0s, 0s, 0s, 0s, 0s, 4_600us, 0s, 0s, 0s])
+}
+
 test "a pause of 4.6 ms is safe after any poll, and a longer one isn't" {
   (pause, is_safe) = each((4_600us, true), (4_601us, false))
   var tablet = Tablet()
