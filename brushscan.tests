@@ -534,3 +534,15 @@ test "any landing that glides on at up to 2 m/s is one stroke, at the tip" (seed
     expect_a_whole_glide(any_glide(edit rng, 2.0), any_pauses(edit rng))
   }
 }
+
+// A look that doesn't know the brush's speed may be 0.5 mm off. Its error mustn't last, or the
+// polls after it would take the correction for a change of speed.
+test "a stroke that's found on the move is within 0.15 mm by its third point" (seed: u32) {
+  set_time_limit(120s)
+  var rng = random.new(seed)
+  for _ in 0..10 {
+    var tablet = Glide { ..any_glide(edit rng, 2.0), height: 0 }.tablet()
+    [stroke] = play_on(usual_driver(), edit tablet, [0s]) else panic("not one stroke")
+    for point in stroke.points[2..] { expect miss(tablet, point) < 0.15 }
+  }
+}
