@@ -19,6 +19,10 @@ const refit_drift = 0.02
 // brush may have sunk since, and a bell of the wrong height slides to the wrong place.
 const stale_after = 275
 
+// And they're wide again if a wide look has corrected the velocity by more than this, in
+// micrometers per microsecond. Its bell was fitted at the wrong speed, so it has the wrong shape.
+const refit_speed_change = 0.2
+
 // A brisk landing changes the height even between quick polls. So if a narrow window's strength has
 // grown by a fraction in this range, its bell is lowered by that fraction over growth_per_drop.
 // Less growth hardly moves the tip, and more is too sudden for a hand.
@@ -163,7 +167,9 @@ fn Track.follow(edit self) -> Sighting? {
 
   if is_wide {
     @posture = posture_of(@x, @y)
-    @next_refit = now + refit_interval
+    had_right_speed = @x.velocity.is_near(x.estimate.velocity, refit_speed_change)
+      and @y.velocity.is_near(y.estimate.velocity, refit_speed_change)
+    @next_refit = if had_right_speed { now + refit_interval } else { now }
   } else if not (@x.strength + @y.strength).is_near(
     @posture.strength,
     refit_drift * @posture.strength,
