@@ -546,3 +546,18 @@ test "a stroke that's found on the move is within 0.15 mm by its third point" (s
     for point in stroke.points[2..] { expect miss(tablet, point) < 0.15 }
   }
 }
+
+// The brush is out of range for this many readings, and then it's there, pressed.
+fn expect_one_stroke_after(readings: Int, pose: Pose, pause: Duration) {
+  var tablet = Tablet()
+  tablet.hold(readings * 50us)
+  tablet.place(Pose { ..pose, force: 0.5 })
+  tablet.hold(25ms)
+  strokes = play_on(usual_driver(), edit tablet, [pause])
+  expect endings(strokes) == [:stopped]
+  for point in strokes[0].points { expect miss(tablet, point) < 0.15 }
+}
+
+test "a brush that comes back partway through a search leaves no stray dot" {
+  expect_one_stroke_after(4, Pose { x: 100.0, y: 105.0 }, 3ms)
+}
