@@ -561,3 +561,12 @@ fn expect_one_stroke_after(readings: Int, pose: Pose, pause: Duration) {
 test "a brush that comes back partway through a search leaves no stray dot" {
   expect_one_stroke_after(4, Pose { x: 100.0, y: 105.0 }, 3ms)
 }
+
+test "a brush that comes back is one stroke, at whichever reading it does" (seed: u32) {
+  set_time_limit(120s)
+  var rng = random.new(seed)
+  for _ in 0..20 {
+    pose = any_landing(edit rng).spot
+    for readings in 0..=6 { expect_one_stroke_after(readings, pose, 4_600us) }
+  }
+}
