@@ -61,6 +61,10 @@ const first_misfit = 0.07
 // sighting allows for no more than this speed, in micrometers per microsecond.
 const first_speed = 2.5
 
+// A search that missed the brush for a reading can end far from it. A first look from there is too
+// rough to tell a speed by, so it only counts if its peak is this near to where the search ended.
+const farthest_find = 7_500.0
+
 // The brush is lost if it's this far from where it was expected, since two coils can't place it.
 const largest_surprise = 2_500.0
 
@@ -183,6 +187,9 @@ inline fn first_look() -> Track? {
   if not is_in_reach(known).also(is_plausible(known)).also(is_audible(strength)).holds() {
     return none
   }
+
+  astray = known.peak - pair(found.column.place(), found.row.place())
+  if not astray.abs().at_most(both(farthest_find)).holds() { return none }
 
   // This window was placed roughly, so one of its coils may have heard almost nothing.
   brush = if first.signal > second.signal { first.brush } else { second.brush }

@@ -58,6 +58,10 @@ const first_misfit = 0.07
 // sighting allows for no more than this speed, in micrometers per microsecond.
 const first_speed = 2.5
 
+// A search that missed the brush for a reading can end far from it. A first look from there is too
+// rough to tell a speed by, so it only counts if its peak is this near to where the search ended.
+const farthest_find = 7_500.0
+
 // The brush is lost if it's this far from where it was expected, since two coils can't place it.
 const largest_surprise = 2_500.0
 
@@ -110,6 +114,8 @@ fn acquire() -> Track? {
   x = window.look(:columns, window.near(found.column, now), is_wide: true, is_first: true)
   y = window.look(:rows, window.near(found.row, now), is_wide: true, is_first: true)
   if not (is_plausible(x.estimate, :columns) and is_plausible(y.estimate, :rows)) { return none }
+  if not x.estimate.peak.is_near(found.column.place(), farthest_find) { return none }
+  if not y.estimate.peak.is_near(found.row.place(), farthest_find) { return none }
 
   // This window was placed roughly, so one of its coils may have heard almost nothing.
   brush = if x.first.signal > x.second.signal { x.first.brush } else { x.second.brush }
