@@ -570,3 +570,36 @@ test "a brush that comes back is one stroke, at whichever reading it does" (seed
     for readings in 0..=6 { expect_one_stroke_after(readings, pose, 4_600us) }
   }
 }
+
+// A computer that's busy with something else in the middle of a poll, just before one reading.
+type Busy { tablet: Tablet, reading: Int, delay: Duration }
+
+Busy is Coils {
+  fn now(self) -> board.Microseconds { @tablet.time }
+
+  fn listen(edit self, coil: board.Coil) -> board.Reading {
+    if @tablet.reading_count == @reading { @tablet.stall(@delay) }
+    with Coils = edit @tablet { Coils.listen(coil) }
+  }
+}
+
+// Expects every point to be within 1 mm of the tip, and returns how the strokes ended.
+fn play_held_up(glide: Glide, reading: Int, delay: Duration) -> List<Ending> {
+  var busy = Busy { tablet: glide.tablet(), reading, delay }
+  var driver = usual_driver(), events = List<Event>()
+  while busy.tablet.is_playing() {
+    events.push(with Coils = edit busy { driver.poll() })
+  }
+
+  strokes = strokes_in(events)
+  for stroke in strokes {
+    for point in stroke.points { expect miss(busy.tablet, point) < 1.0 }
+  }
+
+  endings(strokes)
+}
+
+test "a poll that's held up for 3 ms leaves no spur" {
+  glide = Glide { spot: Pose { x: 100.0, y: 100.0 }, speed_x: 0.3, speed_y: 0.0 }
+  expect play_held_up(glide, each(60..64), 3ms) == [:lost, :lifted]
+}
