@@ -603,3 +603,17 @@ test "a poll that's held up for 3 ms leaves no spur" {
   glide = Glide { spot: Pose { x: 100.0, y: 100.0 }, speed_x: 0.3, speed_y: 0.0 }
   expect play_held_up(glide, each(60..64), 3ms) == [:lost, :lifted]
 }
+
+test "no point is off the tip, wherever a poll is held up and for however long" (seed: u32) {
+  set_time_limit(120s)
+  var rng = random.new(seed)
+  for _ in 0..20 {
+    glide = any_glide(edit rng, [0.05, 0.3, 2.0][rng.below(3)])
+    delay = rng.below([100, 1_000, 6_000][rng.below(3)]) * 1us
+
+    // The readings are from just before the brush lands, until after its first refit.
+    landing = 2 * glide.height / board.reading_time
+    reading = max(landing - 10, 0) + rng.below(130)
+    expect play_held_up(glide, reading, delay).last() == :lifted
+  }
+}
