@@ -617,3 +617,13 @@ test "no point is off the tip, wherever a poll is held up and for however long" 
     expect play_held_up(glide, reading, delay).last() == :lifted
   }
 }
+
+test "a stroke outlasts a delay of up to 1 ms, in which the brush moves up to 0.1 mm" {
+  (speed, delay, is_harmless) =
+    each((0.0, 1_000us, true), (0.0, 1_001us, false), (1.0, 70us, true), (1.0, 110us, false))
+
+  glide = Glide { spot: Pose { x: 100.0, y: 100.0 }, speed_x: 0.0, speed_y: speed }
+  for reading in 50..120 {
+    expect (play_held_up(glide, reading, delay) == [:lifted]) == is_harmless
+  }
+}

@@ -12,6 +12,15 @@ import ./window { Estimate, Glimpse, Window, long_pause }
 // After this many microseconds unseen, the brush may have been lifted and put down again.
 pub const longest_gap = 5_000
 
+// A look takes its readings to come one straight after another. If the computer held them up, they
+// can't place the brush, unless that was for at most this many microseconds, and the brush moved at
+// most this many micrometers meanwhile.
+const longest_delay = 1_000
+const largest_blur = 100.0
+
+// A brush that's higher than that may be coming down this fast, in micrometers per microsecond.
+const landing_speed = 0.5
+
 // The windows are wide after this many microseconds, which is at every 16th point, and whenever the
 // signal's strength has changed by more than refit_drift, which means that the brush has risen,
 // sunk or tilted.
@@ -138,9 +147,17 @@ pub inline fn Tracker.next(edit self) -> Sighting? {
   // A sighting's phase was heard from its brush. No single reading can raise it or lower it alone.
   claim if result is some(seen) { is_amid(Coils.listen.calls, seen.brush, seen.phase) }
 
-  // Its time is the clock's, at the readings of the rows.
+  // Its time is the clock's, at the readings of the rows. The clock is read once more after those.
   claim if result is some(seen) {
-    last Coils.now() returned now and now <= seen.time <= now + 125
+    Coils.now.calls.get(Coils.now.calls.size - 2)?.result is some(now)
+      and now <= seen.time <= now + 125
+  }
+
+  // A brush is never followed by readings that were held up for over 1 ms.
+  claim if (old self).is_following() and result is not none {
+    Coils.now.calls.first()?.result is some(began)
+      and last Coils.now() returned ended
+      and ended - began <= 50 * Coils.listen.calls.size + 1_000
   }
 
   edit track = @track else return @acquire()
@@ -169,18 +186,20 @@ simd fn Tracker.acquire(edit self) -> Sighting? {
   claim Coils.listen.calls.size <= 42
   claim if result is some(seen) { is_amid(Coils.listen.calls, seen.brush, seen.phase) }
 
-  var track = try first_look()
+  found = try search.find_brush()
+  began = Coils.now()
+  var track = try first_look(found, began)
+  old_speed = track.speed()
   phase = try track.refit(Coils.now())
+  if track.was_held_up(began, 16, old_speed) { return none }
   sighting = track.sighting(phase, track.known.velocity.x().clamp(-first_speed, first_speed))
   @track = track
   sighting
 }
 
-inline fn first_look() -> Track? {
-  claim Coils.listen.calls.size <= 34
+inline fn first_look(found: search.Found, now: Microseconds) -> Track? {
+  claim Coils.listen.calls.size <= 8
 
-  found = try search.find_brush()
-  now = Coils.now()
   var known = window.near(found.column, found.row, now), frame = Window()
   [first, second, _, _] = frame.look_wide(edit known, is_first: true).0.readings
   strength = known.bell.peak_signal()
@@ -208,8 +227,24 @@ inline fn Track.follow(edit self) -> Sighting? {
 
   now = Coils.now()
   is_wide = now >= @next_refit or now - @known.y_time > stale_after
+  old_speed = @speed()
   phase = try if is_wide { @refit(now) } else { @slide(now) }
+  if @was_held_up(now, if is_wide { 8 } else { 4 }, old_speed) { return none }
   @sighting(phase, @known.velocity.x())
+}
+
+// Whether the readings that have just ended took too long, at the brush's speed before or after.
+inline fn Track.was_held_up(self, began: Microseconds, readings: u8, old_speed: F64) -> Bool {
+  delay = Coils.now() - began - Int(readings) * board.reading_time
+  if delay <= 0 { return false }
+  delay > longest_delay or F64(delay) * larger(old_speed, @speed()) > largest_blur
+}
+
+// How fast the brush may be moving along any one axis, including down.
+inline fn Track.speed(self) -> F64 {
+  sideways = @known.velocity.abs()
+  sinking = if @posture.lift > largest_blur { landing_speed } else { 0.0 }
+  larger(larger(sideways.x(), sideways.y()), sinking)
 }
 
 simd fn Track.refit(edit self, now: Microseconds) -> Phase? {

@@ -9,6 +9,15 @@ import ./window { Estimate, Glimpse, long_pause }
 // After this many microseconds unseen, the brush may have been lifted and put down again.
 pub const longest_gap = 5_000
 
+// A look takes its readings to come one straight after another. If the computer held them up, they
+// can't place the brush, unless that was for at most this many microseconds, and the brush moved at
+// most this many micrometers meanwhile.
+const longest_delay = 1_000
+const largest_blur = 100.0
+
+// A brush that's higher than that may be coming down this fast, in micrometers per microsecond.
+const landing_speed = 0.5
+
 // The windows are wide after this many microseconds, which is at every 16th point, and whenever the
 // signal's strength has changed by more than refit_drift, which means that the brush has risen,
 // sunk or tilted.
@@ -132,6 +141,14 @@ fn acquire() -> Track? {
 fn Track.follow(edit self) -> Sighting? {
   now = Coils.now()
   is_wide = now >= @next_refit or now - @y.time > stale_after or not @is_confirmed
+
+  // Until a brush is confirmed, next_refit is when its first look began.
+  (began, readings) = if not @is_confirmed {
+    (@next_refit, 16)
+  } else {
+    (now, if is_wide { 8 } else { 4 })
+  }
+
   var x = window.look(:columns, @x, is_wide), y = window.look(:rows, @y, is_wide)
   growth = (x.estimate.strength + y.estimate.strength) / @posture.strength - 1.0
   is_lowered = not is_wide and least_growth < growth < most_growth
@@ -166,8 +183,12 @@ fn Track.follow(edit self) -> Sighting? {
     quick_damping
   }
 
+  old_speed = @speed()
   @x = with_new_velocity(@x, x.estimate, damping)
   @y = with_new_velocity(@y, y.estimate, damping)
+  delay = Coils.now() - began - readings * board.reading_time
+  if delay > longest_delay or F64(delay) * max(old_speed, @speed()) > largest_blur { return none }
+
   speed = if @is_confirmed { @x.velocity } else { @x.velocity.clamp(-first_speed, first_speed) }
   @is_confirmed = true
 
@@ -184,6 +205,12 @@ fn Track.follow(edit self) -> Sighting? {
   }
 
   @sighting(middle_phase(x.first.phase, x.second.phase, y.first.phase, y.second.phase), speed)
+}
+
+// How fast the brush may be moving along any one axis, including down.
+fn Track.speed(self) -> F64 {
+  sideways = max(@x.velocity.abs(), @y.velocity.abs())
+  if @posture.lift > largest_blur { max(sideways, landing_speed) } else { sideways }
 }
 
 // Whether a brush in range could make this bell. The comparisons also refuse one that isn't finite.
