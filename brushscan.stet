@@ -11,6 +11,7 @@ must only panic explicitly
 import ./board { BrushId, Coils, Position }
 import ./calibration
 import ./ink { Inker }
+import ./search
 import ./tracker { Tracker }
 
 pub type Event = ink.Event
@@ -27,6 +28,7 @@ pub const full_pressure = calibration.full_pressure
 
 // A driver can't be copied, since both copies would end the same stroke.
 pub unique type Driver { tracker: Tracker, inker: Inker }
+  claim if @is_drawing() { @is_following() }
 
 // No brush inks until it has been calibrated.
 pub fn Driver.new() -> Driver {
@@ -123,6 +125,11 @@ pub simd fn Driver.poll(edit self) -> Event uses Coils {
   // A brush that's lost ends its stroke, so no stroke is open during a search.
   claim if before is not none and not @is_following() { result == :end(:lost) }
   claim if @is_drawing() { @is_following() }
+
+  // So a line is never drawn to a brush that had to be found, and each takes only a few readings.
+  claim if result is :draw(_) {
+    search.find_brush never called and Coils.listen.calls.size <= 8
+  }
 
   claim every brush: BrushId { @calibration_of(brush) == (old self).calibration_of(brush) }
 

@@ -147,6 +147,17 @@ test "no line joins a lost brush to where it's found, whenever and wherever that
   }
 }
 
+test "calibrating during a stroke changes its pressure at the next poll, and nothing else" {
+  var tablet = Tablet(noise: 0.0), driver = usual_driver()
+  tablet.place(Pose { x: 50.0, y: 50.0, force: 0.5 })
+  expect (with Coils = edit tablet { driver.poll() }) is :begin(Point { pressure: 5_000, .. })
+
+  driver.calibrate(Calibration { brush: 1, rest: 600, threshold: 615, full: 1_900 })
+  before = tablet.reading_count
+  expect (with Coils = edit tablet { driver.poll() }) is :draw(Point { pressure: 10_000, .. })
+  expect tablet.reading_count - before == 4
+}
+
 test "a stroke that runs off the edge ends there, and doesn't follow the brush along it" {
   pose = Pose { x: 270.0, y: 50.0, force: 0.5, tilt_x: each(-30.0, 0.0, 30.0) }
   var tablet = Tablet()
