@@ -524,6 +524,21 @@ test "a brush that's found on the move isn't lost in the next pause" {
   expect_a_whole_glide(glide, [3ms])
 }
 
+test "a brush that glides on from its landing isn't lost after a few quick polls" {
+  glide = Glide { spot: spot(101.9, 100.0, -45.0, 45.0), speed_x: 1.0, speed_y: 0.0, height: 2_600 }
+  expect_a_whole_glide(glide, [3ms, 0s, 0s, 0s, 0s, 0s, 0s])
+}
+
+test "a brush that drifts in and lands during a pause isn't lost in the next one" {
+  pose = spot(4.0, 100.0, 45.0, 45.0)
+  var tablet = Tablet()
+  tablet.place(Pose { ..pose, x: -11.0, lift: 15.0 })
+  tablet.move_to(pose, 30ms)
+  tablet.place(Pose { ..pose, force: 0.5 })
+  tablet.hold(20ms)
+  expect endings(play_on(usual_driver(), edit tablet, [3ms])) == [:stopped]
+}
+
 // Any glide at up to this speed that stays on the paper. Half are at the top speed.
 fn any_glide(edit rng: Rng, top_speed: F64) -> Glide {
   landing = any_landing(edit rng)
