@@ -31,8 +31,9 @@ const refit_drift = 0.02
 // brush may have sunk since, and a bell of the wrong height slides to the wrong place.
 const stale_after = 275
 
-// And they're wide again if a wide look has corrected the velocity by more than this, in
-// micrometers per microsecond. Its bell was fitted at the wrong speed, so it has the wrong shape.
+// And they're wide again if a wide look finds that the velocity was off by more than this, in
+// micrometers per microsecond, or that the brush was sinking that fast. Its bell was fitted at the
+// wrong speed, so it has the wrong shape.
 const refit_speed_change = 0.2
 
 // A brisk landing changes the height even between quick polls. So if a narrow window's strength has
@@ -270,8 +271,10 @@ simd fn Track.refit(edit self, now: Microseconds) -> Phase? {
   if not @accept(glimpse, old_strength, strength, damping) { return none }
   @posture = posture
   @band = band_around(@known.bell.scale, strength)
-  had_right_speed = (@known.velocity - before.velocity).abs().at_most(both(refit_speed_change))
-  @next_refit = if had_right_speed.holds() { now + refit_interval } else { now }
+  correction = (@known.velocity - before.velocity).abs()
+  had_right_speed = correction.at_most(both(refit_speed_change)).holds()
+    and drop <= refit_speed_change * glimpse.elapsed.y()
+  @next_refit = if had_right_speed { now + refit_interval } else { now }
   phase
 }
 

@@ -28,8 +28,9 @@ const refit_drift = 0.02
 // brush may have sunk since, and a bell of the wrong height slides to the wrong place.
 const stale_after = 275
 
-// And they're wide again if a wide look has corrected the velocity by more than this, in
-// micrometers per microsecond. Its bell was fitted at the wrong speed, so it has the wrong shape.
+// And they're wide again if a wide look finds that the velocity was off by more than this, in
+// micrometers per microsecond, or that the brush was sinking that fast. Its bell was fitted at the
+// wrong speed, so it has the wrong shape.
 const refit_speed_change = 0.2
 
 // A brisk landing changes the height even between quick polls. So if a narrow window's strength has
@@ -163,7 +164,8 @@ fn Track.follow(edit self) -> Sighting? {
 
   // After a pause, the new bells are held to what the last ones would be at this height.
   drop = @posture.lift - max(posture_of(x.estimate, y.estimate).lift, 0.0)
-  has_sunk = is_wide and y.estimate.time - @y.time > long_pause and drop > 0.0
+  elapsed = y.estimate.time - @y.time
+  has_sunk = is_wide and elapsed > long_pause and drop > 0.0
   (last_x, last_y) = if has_sunk { (@x.lowered(drop), @y.lowered(drop)) } else { (@x, @y) }
   if not (is_same_signal(last_x, x.estimate) and is_same_signal(last_y, y.estimate)) { return none }
   if not (follows_from(@x, x.estimate) and follows_from(@y, y.estimate)) { return none }
@@ -177,7 +179,7 @@ fn Track.follow(edit self) -> Sighting? {
     1.0
   } else if is_lowered {
     lowered_damping
-  } else if y.estimate.time - @y.time > long_pause {
+  } else if elapsed > long_pause {
     pause_damping
   } else {
     quick_damping
@@ -196,6 +198,7 @@ fn Track.follow(edit self) -> Sighting? {
     @posture = posture_of(@x, @y)
     had_right_speed = @x.velocity.is_near(x.estimate.velocity, refit_speed_change)
       and @y.velocity.is_near(y.estimate.velocity, refit_speed_change)
+      and drop <= refit_speed_change * F64(elapsed)
     @next_refit = if had_right_speed { now + refit_interval } else { now }
   } else if not (@x.strength + @y.strength).is_near(
     @posture.strength,
