@@ -81,6 +81,10 @@ const largest_surprise = 2_500.0
 const quick_damping = 2.0
 const pause_damping = 2.0 / 3.0
 
+// But if the brush sank this many micrometers in the pause, the surprise is mostly its landing,
+// which won't go on. The velocity is then taken to be its average over the pause.
+const landing_drop = 200.0
+
 // A bell that was lowered is placed less surely than one that was fitted.
 const lowered_damping = 4.0
 
@@ -175,7 +179,7 @@ fn Track.follow(edit self) -> Sighting? {
     return none
   }
 
-  damping = if not @is_confirmed {
+  damping = if not @is_confirmed or (has_sunk and drop > landing_drop) {
     1.0
   } else if is_lowered {
     lowered_damping
