@@ -152,13 +152,18 @@ pub inline fn Tracker.next(edit self) -> Sighting? {
   // A sighting's phase was heard from its brush. No single reading can raise it or lower it alone.
   claim if result is some(seen) { is_amid(Coils.listen.calls, seen.brush, seen.phase) }
 
-  // Its time is the clock's, at the readings of the rows. The clock is read once more after those.
+  // Its time is the clock's, at the readings of the rows.
   claim if result is some(seen) {
     Coils.now.calls.get(Coils.now.calls.size - 2)?.result is some(now)
       and now <= seen.time <= now + 125
   }
 
-  // A brush is never followed by readings that were held up for over 1 ms.
+  // The clock is read once more after those, so a brush is never followed by readings that were
+  // held up for over 1 ms.
+  claim if result is not none {
+    after Coils.listen(_) returned _ { Coils.now called }
+  }
+
   claim if (old self).is_following() and result is not none {
     Coils.now.calls.first()?.result is some(began)
       and last Coils.now() returned ended
@@ -256,7 +261,7 @@ simd fn Track.refit(edit self, now: Microseconds) -> Phase? {
   claim if result is some(phase) { is_amid(Coils.listen.calls, @brush, phase) }
 
   var old_strength = @strength(), before = @known
-  (glimpse, [low, high]) = @window.look_wide(edit @known)
+  (glimpse, [far, near]) = @window.look_wide(edit @known)
   strength = @known.bell.peak_signal()
   phase = try @phase_in(glimpse)
   posture = posture_of(@known, strength)
@@ -269,7 +274,7 @@ simd fn Track.refit(edit self, now: Microseconds) -> Phase? {
     old_strength = before.bell.peak_signal()
   }
 
-  if not (@was_heard(low, before, glimpse) and @was_heard(high, before, glimpse)) { return none }
+  if not (@was_heard(far, before, glimpse) and @was_heard(near, before, glimpse)) { return none }
   if not is_plausible(@known).holds() { return none }
   is_landing = glimpse.y_elapsed > long_pause and drop > landing_drop
   damping = if @is_confirmed and not is_landing { damping_for(glimpse) } else { 1.0 }
