@@ -37,9 +37,11 @@ fn main() {
 }
 ```
 
-Each poll returns one event. A stroke is a `begin`, any number of `draw`s, and an `end` that says why: `lifted`, `left_paper`, `lost` or `stopped`. Poll at least every 5 ms, counting the 0.4 ms that a poll may take, so pause for no more than 4.6 ms. At that rate a flick of 40 mm in 50 ms, from rest to rest, is still one stroke. A more abrupt one needs quicker polls.
+Each poll returns one event. A stroke is a `begin`, any number of `draw`s, and an `end` that says why: `lifted`, `left_paper`, `lost` or `stopped`. Poll at least every 5 ms, counting the 0.4 ms that following the brush may take, so pause for no more than 4.6 ms. (A poll that searches may take 2.1 ms.) At that rate a flick of 40 mm in 50 ms, from rest to rest, is still one stroke. A more abrupt one needs quicker polls.
 
-A brush that comes down at up to 0.5 m/s, leaning up to 45° on each axis, makes one stroke, with every point within 0.5 mm of the tip. That holds for any pauses of up to 3 ms, even or uneven. With longer ones, a brisk landing can now and then leave a dot before its stroke.
+A brush that comes down at up to 0.5 m/s, leaning up to 45° on each axis, makes one stroke, with every point within 0.5 mm of the tip. That holds for any pauses of up to 3 ms, even or uneven. With longer ones, or if the brush drifts sideways and stops dead as it lands, it can now and then leave a dot before its stroke.
+
+Pause between polls, and not inside one. A poll that's held up for over 1 ms, or while the brush moves 0.1 mm, loses the brush.
 
 A point's position is in micrometers on a 280 × 200 mm area, its time in microseconds, its tilt in degrees, and its pressure from 1 to 10,000. The simulator's poses are in millimeters. A `Calibration` is four plain numbers, which you can keep for the next lesson. To drive something other than the simulator, provide the `Coils` port of board.stet.
 
@@ -52,17 +54,17 @@ A reading takes 50 µs, so readings are what the driver saves.
 
 | A poll that | Readings | |
 |-|-|-|
-| finds no brush | 6 | It sweeps every eighth row (search.stet). |
-| finds one | up to 42 | It narrows down the loudest coils, and looks twice. That's about 2 ms to the first point. |
+| hears no brush | 6 | It sweeps every eighth row (search.stet). |
+| hears one | up to 42 | It narrows down the loudest coils, and looks twice. That's about 2 ms to the first point. A brush that's just too high to follow costs nearly as much, at every poll. |
 | follows it | 4 | Two coils on each axis slide a known curve into place (window.stet, bell.stet). Their phase gives the pressure. |
-| also refits | 8 | Two more on each axis give height and tilt, every 3.4 ms, after a pause of over 0.2 ms, or when the signal's strength changes. |
+| also refits | 8 | Two more on each axis give height and tilt, every 3.4 ms, after a pause of over 0.2 ms, when the signal's strength changes, or when the last fit had the speed wrong. |
 
 Tilt moves the signal's peak away from the tip, and the tracker moves it back. At an edge the window stops, reads its outer coils from one side, and allows for the weaker coil under the frame. Between refits, the tracker judges how far a landing brush has sunk by how much louder it is.
 
-test/lesson.stet plays a 45-minute lesson: 5,324 strokes at up to 2 m/s, with up to 45° of tilt on each axis, and as little as 1% of full force. Each comes out as one stroke. Its 4.7 million points take 4.25 readings each, and miss the tip by 0.014 mm RMS, or 0.43 mm at worst.
+test/lesson.stet plays a 45-minute lesson: 5,324 strokes at up to 2 m/s, with up to 45° of tilt on each axis, and as little as 1% of full force. Each comes out as one stroke. Its 4.7 million points take 4.26 readings each, and miss the tip by 0.014 mm RMS, or 0.40 mm at worst.
 
 ## Speed
-bench/ plays another 45-minute lesson, with curves and hovering: 5,122 strokes in 10.8 million polls.
+bench/ plays another 45-minute lesson, with curves and hovering: 5,115 strokes in 10.6 million polls. A few of its curves pass 5 m/s, and break there.
 
     stet build bench/main.stet -o tmp/bench && tmp/bench live 3
 
@@ -81,7 +83,8 @@ Those are from a 2.3 GHz Xeon with AVX-512, when nothing else is using its core.
 These hold whatever the coils report. "Seen" means as the tracker reports it.
 - Ink begins exactly when no stroke is open, and a calibrated brush is seen within 1 mm of the paper, with a phase past that brush's own threshold. At least two of that poll's readings were then clear ones of that brush, and past the threshold too.
 - In any series of calls that ends with `stop`, every stroke ends exactly once, and nothing is drawn outside a stroke (proved.stet). Each end gives the right reason for what was seen.
-- The poll that loses the brush ends its stroke. Neighboring points of a stroke are from one brush, at most 5 ms apart, and no farther apart than 1 mm plus what 5 m/s would cover. A point's time is within 125 µs of the last time that its poll read the clock.
+- The poll that loses the brush ends its stroke, and a poll that searches never continues one. Neighboring points of a stroke are from one brush, at most 5 ms apart, and no farther apart than 1 mm plus what 5 m/s would cover. A point's time is within 125 µs of its poll's last look at the clock but one.
+- A stroke never goes on from readings that the clock shows were held up for over 1 ms.
 - Every position is within the tablet.
 - Measuring succeeds exactly when one brush is seen 256 times in a row, within 3 mm of the paper. Its lowest, mean and highest are those of the phases that were seen, and each of those lies among the readings of its poll.
 - No phase that was measured at rest passes the threshold that is made from it. Pressure is in proportion to the phase, from the mean at rest to the mean of the press, and ink's pressure is never zero.
@@ -90,15 +93,26 @@ These hold whatever the coils report. "Seen" means as the tracker reports it.
 
 Three parts of the tuning are proved to change no answer (proofs/):
 - Fitting a bell, sliding it and lowering it give, in each lane, the very bits of the plain code (lanes.stet).
-- If the simulator's forecast is within a millionth of its exact formula, and a random number is within 100 standard deviations, then each signal and phase that's rounded from the forecast is the exact formula's, and so is the choice to garble a faint one (rounding.stet).
-- If a plausible bell's scale stays in the tracker's band, give or take one part in a hundred million, then it would pass the tests of strength that the poll skips (band.stet).
+- If the simulator's forecast is within a millionth of its exact formula, its signal and phase are of an ordinary size, and a random number is within 100 standard deviations, then each signal and phase that's rounded from the forecast is the exact formula's, and so is the choice to garble a faint one (rounding.stet).
+- If a bell has an ordinary height, lean and scale, and its scale stays in the tracker's band, give or take one part in a hundred million, then it would pass the tests of strength that the poll skips (band.stet). That every bell which the tracker accepts is so ordinary isn't proved.
 
 ## What's only tested
 **That the tracker sees the brush as it really is:** finding it, its position, tilt and height, noticing that it's gone, and so catching light touches and flicks. The tests compare these with the simulator's true pose, and the search with a scan of every coil. They pin the heights, edges and changes at which a brush is lost, and play flicks with slow and uneven polls. The driver assumes the same signal curve as the simulator, so these figures say nothing about real hardware.
 
-**That setting a brush down makes one stroke, at the tip.** The tests draw landings and pauses within the limits above, all over the tablet and on its edges. They also expect a brush that comes from out of range to ink within one pause and 1 ms of touching. In over ten million trials outside the tests, no landing that came straight down broke, and the worst point was 0.33 mm off. Of those that also moved sideways at up to 0.5 m/s, and then stopped dead, about one in a million broke.
+**That setting a brush down makes one stroke, at the tip.** The tests draw landings and pauses within the limits above, all over the tablet and on its edges, both straight down and gliding on at up to 2 m/s. They also expect a brush that comes from out of range to ink within one pause and 1 ms of touching. Trials outside the tests drew them in the same way, which favors edges, full leans and top speeds:
 
-**That a missed reading leaves no spur.** The tests take a still brush away for each reading in turn. Once it is being followed, it nearly always counts as lost. But a coil that would have been faint can't be told from a small swing of the handle, so a leaning tip may be off by up to 0.8 mm until the next refit, or 1.1 mm if the polls are slow. Trials outside the tests, with a moving brush, found up to 1.2 mm. A reading that's loud but wrong isn't looked for in the outer coils.
+| A landing that | Broke |
+|-|-|
+| comes straight down | none in ten million, and the worst point was 0.31 mm off |
+| glides on at 0.4 to 1.5 m/s | none in twenty million |
+| glides on at 2 m/s | one in four million |
+| drifts at 0.25 m/s, and stops dead | 1 in 35,000 |
+| drifts at 0.5 m/s, and stops dead | 1 in 2,600 |
+| comes straight down, with pauses of up to 4.6 ms | 1 in 10,000 |
+
+**That a poll that's held up leaves no spur.** The tests delay any one reading by up to 6 ms, and expect every point within 1 mm of the tip.
+
+**That a missed reading leaves no spur.** The tests take a still brush away for each reading in turn. Once it is being followed, it nearly always counts as lost. But a coil that would have been faint can't be told from a small swing of the handle, so a leaning tip may be off by up to 0.8 mm until the next refit, or 1.1 mm if the polls are slow. Trials outside the tests, with a moving brush, found a little over 1.2 mm. A reading that's loud but wrong is only caught if it makes the brush count as lost, and can leave a spur of over 4 mm. So can a simulated brush that jumps in the middle of a poll, and now and then its jump is drawn as a line.
 
 **That the tuned tracker and simulator, as wholes, give exactly the answers of the plain ones** in tests/plain. They're compared on every reading of the benchmark's lesson (test/same_answers.stet), and on generated scripts, faulty readings and faulty clocks (tests/same_answers.tests). To change what either does, change its plain version too. Only tests cover:
 - the forecast's bound of a millionth, which is tried on both banks and to the limits of every pose that's forecast (simulator.tests)

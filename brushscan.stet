@@ -56,8 +56,9 @@ pub fn Driver.calibrate(edit self, calibration: Calibration) {
 
 pub fn Driver.calibration_of(self, brush: BrushId) -> Calibration? { @inker.calibration_of(brush) }
 
-// Call this at least every 5 ms, counting the 0.4 ms that it may take, so pause for no more than
-// 4.6 ms. After a longer gap, the brush counts as lost.
+// Call this at least every 5 ms, counting the 0.4 ms that following the brush may take, so pause
+// for no more than 4.6 ms. After a longer gap, the brush counts as lost. So it does if the poll
+// itself is held up for over 1 ms, or while the brush moves 0.1 mm.
 pub simd fn Driver.poll(edit self) -> Event uses Coils {
   spec before = (old self).last_point()
 

@@ -45,7 +45,8 @@ pub fn add_moves(edit tablet: Tablet, moves: [Move]) {
   }
 }
 
-// One turn: the brush comes down, hovers, draws at 0.05 to 2 m/s, rises, and is put away.
+// One turn: the brush comes down, hovers, draws, rises, and is put away. It gets from one end of
+// the stroke to the other at 0.05 to 2 m/s, so along a deep curve it's several times faster.
 pub fn turn(edit rng: random.Rng, number: Size) -> List<Move> {
   brush = brushes[number % 2]
   from = leaning(edit rng, somewhere(edit rng, 280.0), somewhere(edit rng, 200.0), brush)
