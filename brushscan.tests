@@ -1,3 +1,4 @@
+import math { pi }
 import random { Rng }
 import ./board { Coils }
 import ./simulator { Brush, Pose, Tablet }
@@ -180,13 +181,17 @@ test "a busy computer may poll every 4 ms, but a longer gap breaks the stroke" {
   expect play(edit slower, 6ms).all(stroke => stroke.points.size == 1)
 }
 
-// Adds a flick of 40 mm from rest to rest, which is the smoothest that there is: it has least jerk.
-fn Tablet.flick(edit self, from: Pose, heading: Heading, duration: Duration) {
+// Partway through a flick of 40 mm from rest to rest, which is the smoothest that there is: it has
+// least jerk.
+fn flicked(from: Pose, heading: Heading, t: F64) -> Pose {
   (dx, dy) = (F64(heading).to_radians().cos(), F64(heading).to_radians().sin())
+  gone = 40.0 * t.powi(3) * (10.0 - 15.0 * t + 6.0 * t * t)
+  Pose { ..from, x: from.x + gone * dx, y: from.y + gone * dy }
+}
+
+fn Tablet.flick(edit self, from: Pose, heading: Heading, duration: Duration) {
   for step in 1..=100 {
-    t = F64(step) / 100.0
-    gone = 40.0 * t.powi(3) * (10.0 - 15.0 * t + 6.0 * t * t)
-    @move_to(Pose { ..from, x: from.x + gone * dx, y: from.y + gone * dy }, duration / 100)
+    @move_to(flicked(from, heading, F64(step) / 100.0), duration / 100)
   }
 }
 
@@ -571,6 +576,46 @@ test "a stroke that's found on the move is within 0.15 mm by its third point" (s
     [stroke] = play_on(usual_driver(), edit tablet, [0s]) else panic("not one stroke")
     for point in stroke.points[2..] { expect miss(tablet, point) < 0.15 }
   }
+}
+
+// A brush rests this many millimeters above a spot. It then makes the quickest flick, and on the
+// way it swoops down and up again. It's pressed by as much as it would have dipped below the paper.
+data Swoop {
+  spot: Pose,
+  rest: Duration,
+  height: F64,
+  dip: F64,
+  heading: Heading = 0,
+  seed: Int = 0,
+}
+
+fn Swoop.tablet(self) -> Tablet {
+  var tablet = Tablet(@seed)
+  tablet.place(Pose { ..@spot, lift: @height })
+  tablet.hold(@rest)
+  for step in 1..=100 {
+    t = F64(step) / 100.0
+    z = @height - (@height + @dip) * (pi * t).sin().powi(2)
+    pose = Pose { ..flicked(@spot, @heading, t), lift: max(z, 0.0), force: max(-z, 0.0) / 6.0 }
+    tablet.move_to(pose, 500us)
+  }
+
+  tablet
+}
+
+// Expects one stroke, at the tip, and returns how it ended.
+fn play_swoop(swoop: Swoop, pauses: [Duration]) -> Ending {
+  var tablet = swoop.tablet()
+  strokes = play_on(usual_driver(), edit tablet, pauses)
+  expect strokes.size == 1
+  for point in strokes[0].points { expect miss(tablet, point) < 0.5 }
+  strokes[0].ending
+}
+
+test "a leaning flick that lands and lifts on the move is one stroke, at the slowest polls" {
+  (rest, height, dip) = each((21ms, 4.0, 2.0), (23ms, 3.0, 3.0))
+  swoop = Swoop { spot: spot(100.0, 100.0, -45.0, 0.0), rest, height, dip }
+  expect play_swoop(swoop, [4_600us]) == :lifted
 }
 
 // The brush is out of range for this many readings, and then it's there, pressed.
