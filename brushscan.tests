@@ -452,14 +452,15 @@ fn any_landing(edit rng: Rng) -> Landing {
   }
 }
 
-// Pauses of up to 3 ms: none, even ones, uneven ones, short ones, or long ones among quick polls.
-fn any_pauses(edit rng: Rng) -> List<Duration> {
+// Pauses of up to this many microseconds: none, even ones, uneven ones, short ones, or long ones
+// among quick polls.
+fn any_pauses(edit rng: Rng, longest: Int = 3_000) -> List<Duration> {
   match rng.below(5) {
     0 => [0s]
-    1 => [rng.below(3_001) * 1us]
-    2 => List.filled_by(11, _ => rng.below(3_001) * 1us)
+    1 => [rng.below(longest + 1) * 1us]
+    2 => List.filled_by(11, _ => rng.below(longest + 1) * 1us)
     3 => List.filled_by(11, _ => rng.below(500) * 1us)
-    else => List.filled_by(11, _ => if rng.chance(0.3) { 3ms } else { 0s })
+    else => List.filled_by(11, _ => if rng.chance(0.3) { longest * 1us } else { 0s })
   }
 }
 
@@ -603,12 +604,17 @@ fn Swoop.tablet(self) -> Tablet {
   tablet
 }
 
-// Expects one stroke, at the tip, and returns how it ended.
+// Expects one stroke, at the tip, and returns how it ended. A brush that rises fast may be lost.
 fn play_swoop(swoop: Swoop, pauses: [Duration]) -> Ending {
   var tablet = swoop.tablet()
   strokes = play_on(usual_driver(), edit tablet, pauses)
   expect strokes.size == 1
   for point in strokes[0].points { expect miss(tablet, point) < 0.5 }
+
+  // The stroke mustn't be cut short either: the brush is all but up by the poll after its last
+  // point.
+  last = strokes[0].points.last() else panic("an empty stroke")
+  expect tablet.pose_at(last.time + 5_000) is some(pose) and pose.force < 0.01
   strokes[0].ending
 }
 
@@ -616,6 +622,32 @@ test "a leaning flick that lands and lifts on the move is one stroke, at the slo
   (rest, height, dip) = each((21ms, 4.0, 2.0), (23ms, 3.0, 3.0))
   swoop = Swoop { spot: spot(100.0, 100.0, -45.0, 0.0), rest, height, dip }
   expect play_swoop(swoop, [4_600us]) == :lifted
+}
+
+// Any swoop that stays over the paper, from 2 to 6 mm above it, with a light or a firm press.
+fn any_swoop(edit rng: Rng) -> Swoop {
+  landing = any_landing(edit rng)
+  turn = rng.between(-30, 120).clamp(0, 90)
+  across = if landing.spot.x < 140.0 { turn } else { 180 - turn }
+  Swoop {
+    spot: landing.spot,
+    rest: rng.below(25_000) * 1us,
+    height: (1.0 + 6.0 * rng.float()).clamp(2.0, 6.0),
+    dip: 0.5 + 5.5 * rng.float(),
+    heading: if landing.spot.y < 100.0 { across } else { (360 - across) % 360 },
+    seed: landing.seed,
+  }
+}
+
+test "any flick that lands and lifts on the move is one stroke, however it's polled" (seed: u32) {
+  set_time_limit(120s)
+  var rng = random.new(seed)
+  for _ in 0..20 {
+    swoop = any_swoop(edit rng)
+    for pauses in [[4_600us], any_pauses(edit rng, 4_600)] {
+      expect play_swoop(swoop, pauses) is :lifted | :lost
+    }
+  }
 }
 
 // The brush is out of range for this many readings, and then it's there, pressed.
