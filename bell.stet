@@ -39,6 +39,9 @@ pub inline fn Bell.lowered(self, drop: Pair) -> Bell {
   Bell(@center, height, @slope, @scale * (@height * @height) / (height * height))
 }
 
+// How far the peak moves if the brush sinks straight down. It moves toward the handle.
+pub inline fn Bell.shift_of(self, drop: F64) -> Pair { drop * @slope / @lean }
+
 // Returns the bell through four samples, of which a and b should be the strongest. If they aren't
 // from a bell, the result is nonsense, and may not be finite.
 pub inline fn fit(a: Sample, b: Sample, c: Sample, d: Sample) -> Bell {

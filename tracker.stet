@@ -84,10 +84,6 @@ const largest_surprise = 2_500.0
 const quick_damping = 2.0
 const pause_damping = 2.0 / 3.0
 
-// But if the brush sank this many micrometers in the pause, the surprise is mostly its landing,
-// which won't go on. The velocity is then taken to be its average over the pause.
-const landing_drop = 200.0
-
 // A bell that was lowered is placed less surely than one that was fitted.
 const lowered_damping = 4.0
 
@@ -276,8 +272,7 @@ simd fn Track.refit(edit self, now: Microseconds) -> Phase? {
 
   if not (@was_heard(far, before, glimpse) and @was_heard(near, before, glimpse)) { return none }
   if not is_plausible(@known).holds() { return none }
-  is_landing = glimpse.y_elapsed > long_pause and drop > landing_drop
-  damping = if @is_confirmed and not is_landing { damping_for(glimpse) } else { 1.0 }
+  damping = if @is_confirmed { damping_for(glimpse) } else { 1.0 }
   if not @accept(glimpse, old_strength, strength, damping) { return none }
   @posture = posture
   @band = band_around(@known.bell.scale, strength)

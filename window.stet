@@ -129,7 +129,13 @@ pub inline fn Window.look_wide(
     outer_sample(x_near, y_near, pair(F64(x_near_signal), F64(y_near_signal)), 1.5 * drift),
   ]
 
-  known.bell = bell.fit(first, second, outer[0], outer[1])
+  fitted = bell.fit(first, second, outer[0], outer[1])
+
+  // A leaning brush's peak also moves as it sinks or rises. That part is no surprise, and mustn't
+  // get into the velocity, since it stops dead when the brush lands.
+  drop = known.bell.height - fitted.height
+  known.peak += known.bell.shift_of(0.5 * (drop.x() + drop.y()))
+  known.bell = fitted
   (known.update(x, y, readings), outer)
 }
 

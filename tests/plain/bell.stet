@@ -24,6 +24,9 @@ pub fn Bell.lowered(self, drop: F64) -> Bell {
   Bell { ..self, height, scale: @scale * (@height * @height) / (height * height) }
 }
 
+// How far the peak moves if the brush sinks straight down. It moves toward the handle.
+pub fn Bell.shift_of(self, drop: F64) -> F64 { drop * @slope / @lean() }
+
 // Returns the bell through four samples, of which a and b should be the strongest. If they aren't
 // from a bell, the result is nonsense, and may not be finite.
 pub fn fit(a: Sample, b: Sample, c: Sample, d: Sample) -> Bell {

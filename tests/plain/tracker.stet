@@ -81,10 +81,6 @@ const largest_surprise = 2_500.0
 const quick_damping = 2.0
 const pause_damping = 2.0 / 3.0
 
-// But if the brush sank this many micrometers in the pause, the surprise is mostly its landing,
-// which won't go on. The velocity is then taken to be its average over the pause.
-const landing_drop = 200.0
-
 // A bell that was lowered is placed less surely than one that was fitted.
 const lowered_damping = 4.0
 
@@ -172,14 +168,19 @@ fn Track.follow(edit self) -> Sighting? {
   has_sunk = is_wide and elapsed > long_pause and drop > 0.0
   (last_x, last_y) = if has_sunk { (@x.lowered(drop), @y.lowered(drop)) } else { (@x, @y) }
   if not (is_same_signal(last_x, x.estimate) and is_same_signal(last_y, y.estimate)) { return none }
-  if not (follows_from(@x, x.estimate) and follows_from(@y, y.estimate)) { return none }
+
+  // The part of the peak's move that a change of height explains is no surprise.
+  fall =
+    0.5 * ((@x.bell.height - x.estimate.bell.height) + (@y.bell.height - y.estimate.bell.height))
+  (from_x, from_y) = if is_wide { (shifted(@x, fall), shifted(@y, fall)) } else { (@x, @y) }
+  if not (follows_from(from_x, x.estimate) and follows_from(from_y, y.estimate)) { return none }
   is_swing = could_be_a_swing(x.estimate.bell, y.estimate.bell)
   if not (@was_heard_throughout(last_x, x, is_swing)
       and @was_heard_throughout(last_y, y, is_swing)) {
     return none
   }
 
-  damping = if not @is_confirmed or (has_sunk and drop > landing_drop) {
+  damping = if not @is_confirmed {
     1.0
   } else if is_lowered {
     lowered_damping
@@ -190,8 +191,8 @@ fn Track.follow(edit self) -> Sighting? {
   }
 
   old_speed = @speed()
-  @x = with_new_velocity(@x, x.estimate, damping)
-  @y = with_new_velocity(@y, y.estimate, damping)
+  @x = with_new_velocity(from_x, x.estimate, damping)
+  @y = with_new_velocity(from_y, y.estimate, damping)
   delay = Coils.now() - began - readings * board.reading_time
   if delay > longest_delay or F64(delay) * max(old_speed, @speed()) > largest_blur { return none }
 
@@ -267,6 +268,10 @@ fn Track.was_heard_throughout(self, before: Estimate, glimpse: Glimpse, is_swing
   }
 
   true
+}
+
+fn shifted(known: Estimate, drop: F64) -> Estimate {
+  Estimate { ..known, peak: known.peak + known.bell.shift_of(drop) }
 }
 
 // Whether a brush could have got from one estimate to the next, without going unseen.
