@@ -624,6 +624,11 @@ test "a leaning flick that lands and lifts on the move is one stroke, at the slo
   expect play_swoop(swoop, [4_600us]) == :lifted
 }
 
+test "a flick that dives toward its handle in a pause begins at the tip" {
+  swoop = Swoop { spot: spot(101.6, 100.0, 45.0, 45.0), rest: 21_400us, height: 6.0, dip: 5.0 }
+  _ = play_swoop(swoop, [4_600us, 3ms, 0s, 4_600us])
+}
+
 // Any swoop that stays over the paper, from 2 to 6 mm above it, with a light or a firm press.
 fn any_swoop(edit rng: Rng) -> Swoop {
   landing = any_landing(edit rng)
