@@ -257,7 +257,7 @@ simd fn Track.refit(edit self, now: Microseconds) -> Phase? {
   claim if result is some(phase) { is_amid(Coils.listen.calls, @brush, phase) }
 
   var old_strength = @strength(), before = @known
-  (glimpse, [far, near]) = @window.look_wide(edit @known)
+  (glimpse, [far, near]) = @window.look_wide(edit @known, lift: @posture.lift)
   strength = @known.bell.peak_signal()
   phase = try @phase_in(glimpse)
   posture = posture_of(@known, strength)

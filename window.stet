@@ -15,6 +15,12 @@ pub const long_pause = 1_000
 // then aimed the other way, by this share of the distance from the peak to the resonator.
 const lean_allowance = 0.4
 
+// But a brush in the air may have dived in that pause, at up to this many micrometers per
+// microsecond, which moves its peak toward its handle. A sinking bell is fitted badly if its peak
+// is past the inner coils on that side. So the aim comes back by this many times that move.
+const dive_speed = 1.0
+const dive_allowance = 2.0
+
 // What's known of the brush. The columns are read before the rows, so each has its own time. The
 // velocity is in micrometers per microsecond.
 pub data Estimate {
@@ -101,21 +107,23 @@ pub inline fn Window.slide_lower(
 }
 
 // Takes four readings of each bank, and fits a whole new bell to them. It also returns the samples
-// of the outer coils. The first look at a brush is the one whose estimate comes from `near`.
+// of the outer coils. The first look at a brush is the one whose estimate comes from `near`. The
+// lift is how far above the paper the brush was.
 pub inline fn Window.look_wide(
   edit self,
   edit known: Estimate,
   is_first: Bool = false,
+  lift: F64 = 0.0,
 ) -> (Glimpse, [Sample; 2]) {
   claim Coils.listen.calls.size == 8
 
   // The inner coils come last. If the brush vanishes partway through, they're sure to show it.
   lead: u8 = 5 * board.reading_time / 2
-  x = @aim(:columns, known, lead)
+  x = @aim(:columns, known, lead, lift)
   (x_far, x_near) = outer_coils(:columns, @column, is_first)
   (x_far_signal, x_near_signal) = (Coils.listen(x_far).signal, Coils.listen(x_near).signal)
   (x_first, x_second) = x.listen_after(x_near)
-  y = @aim(:rows, known, lead)
+  y = @aim(:rows, known, lead, lift)
   (y_far, y_near) = outer_coils(:rows, @row, is_first)
   (y_far_signal, y_near_signal) = (Coils.listen(y_far).signal, Coils.listen(y_near).signal)
   (y_first, y_second) = y.listen_after(y_near)
@@ -158,7 +166,7 @@ inline fn Aim.listen_after(self, outer: Coil) -> (Reading, Reading) {
   (Coils.listen(@first), second)
 }
 
-inline fn Window.aim(edit self, bank: Bank, known: Estimate, lead: u8) -> Aim {
+inline fn Window.aim(edit self, bank: Bank, known: Estimate, lead: u8, lift: F64 = 0.0) -> Aim {
   lane = Int(bank)
   time = min(Coils.now() + lead, board.end_of_time)
   elapsed = F64(time - if bank is :columns { known.x_time } else { known.y_time })
@@ -166,6 +174,10 @@ inline fn Window.aim(edit self, bank: Bank, known: Estimate, lead: u8) -> Aim {
   var along = expected - F64(board.first_coil_place)
   if elapsed > F64(long_pause) {
     along -= lean_allowance * (known.bell.center.lanes[lane] - known.peak.lanes[lane])
+    if lift > 0.0 {
+      shift = known.bell.shift_of(min(lift, dive_speed * elapsed))
+      along += dive_allowance * shift.lanes[lane]
+    }
   }
 
   // This is a branch so that the processor can guess the coils, and go on before it has `expected`.

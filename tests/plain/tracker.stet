@@ -150,7 +150,8 @@ fn Track.follow(edit self) -> Sighting? {
     (now, if is_wide { 8 } else { 4 })
   }
 
-  var x = window.look(:columns, @x, is_wide), y = window.look(:rows, @y, is_wide)
+  var x = window.look(:columns, @x, is_wide, lift: @posture.lift)
+  var y = window.look(:rows, @y, is_wide, lift: @posture.lift)
   growth = (x.estimate.strength + y.estimate.strength) / @posture.strength - 1.0
   is_lowered = not is_wide and least_growth < growth < most_growth
   if is_lowered {

@@ -11,6 +11,12 @@ pub const long_pause = 1_000
 // then aimed the other way, by this share of the distance from the peak to the resonator.
 const lean_allowance = 0.4
 
+// But a brush in the air may have dived in that pause, at up to this many micrometers per
+// microsecond, which moves its peak toward its handle. A sinking bell is fitted badly if its peak
+// is past the inner coils on that side. So the aim comes back by this many times that move.
+const dive_speed = 1.0
+const dive_allowance = 2.0
+
 // What's known of the brush along one bank. The strength is the signal at the peak, and the
 // velocity is in micrometers per microsecond.
 pub data Estimate { time: Microseconds, bell: Bell, peak: F64, strength: F64, velocity: F64 }
@@ -42,14 +48,27 @@ pub fn Estimate.peak_at(self, time: Microseconds) -> F64 { @peak + @velocity * F
 // What would be known of the same brush, once it had sunk this far.
 pub fn Estimate.lowered(self, drop: F64) -> Estimate { @updated(@time, @bell.lowered(drop)) }
 
-// Takes two readings, or four if the window is wide. The velocity is passed on unchanged.
-pub fn look(bank: Bank, known: Estimate, is_wide: Bool, is_first: Bool = false) -> Glimpse {
+// Takes two readings, or four if the window is wide. The velocity is passed on unchanged. The lift
+// is how far above the paper the brush was.
+pub fn look(
+  bank: Bank,
+  known: Estimate,
+  is_wide: Bool,
+  is_first: Bool = false,
+  lift: F64 = 0.0,
+) -> Glimpse {
   // The new estimate is for the moment halfway between the two inner readings.
   lead = if is_wide { 5 * board.reading_time / 2 } else { board.reading_time / 2 }
   time = min(Coils.now() + lead, board.end_of_time)
   expected = known.peak_at(time)
   var along = expected - F64(board.first_coil_place)
-  if time - known.time > long_pause { along -= lean_allowance * (known.bell.center - known.peak) }
+  if time - known.time > long_pause {
+    along -= lean_allowance * (known.bell.center - known.peak)
+    if is_wide and lift > 0.0 {
+      drop = min(lift, dive_speed * F64(time - known.time))
+      along += dive_allowance * known.bell.shift_of(drop)
+    }
+  }
 
   // Near an edge, the window stops moving and the brush goes on.
   pitches = along / F64(board.coil_pitch)
