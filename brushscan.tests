@@ -629,6 +629,15 @@ test "a flick that dives toward its handle in a pause begins at the tip" {
   _ = play_swoop(swoop, [4_600us, 3ms, 0s, 4_600us])
 }
 
+test "a flick that lands between short pauses isn't lost in the next long one" {
+  (x, rest, height, pauses) = each(
+    (100.2, 17_200us, 4.0, [700us, 4_600us, 0s, 0s]),
+    (100.9, 15_600us, 5.0, [700us, 700us, 4_600us, 4_600us]),
+  )
+
+  _ = play_swoop(Swoop { spot: spot(x, 100.0, -45.0, 45.0), rest, height, dip: 5.0 }, pauses)
+}
+
 // Any swoop that stays over the paper, from 2 to 6 mm above it, with a light or a firm press.
 fn any_swoop(edit rng: Rng) -> Swoop {
   landing = any_landing(edit rng)
