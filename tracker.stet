@@ -32,9 +32,10 @@ const refit_drift = 0.02
 const stale_after = 275
 
 // And they're wide again if a wide look finds that the velocity was off by more than this, in
-// micrometers per microsecond, or that the brush was sinking that fast. Its bell was fitted at the
-// wrong speed, so it has the wrong shape.
+// micrometers per microsecond, or that the brush was sinking faster than refit_sinking_speed. Its
+// bell was fitted at the wrong speed, so it has the wrong shape.
 const refit_speed_change = 0.2
+const refit_sinking_speed = 0.1
 
 // A brisk landing changes the height even between quick polls. So if a narrow window's strength has
 // grown by a fraction in this range, its bell is lowered by that fraction over growth_per_drop.
@@ -84,6 +85,10 @@ const largest_surprise = 2_500.0
 const quick_damping = 2.0
 const pause_damping = 2.0 / 3.0
 
+// A bell that was fitted while the brush sank is a little out of place, and part of the next
+// surprise only makes up for that. So that one is taken to have needed this many microseconds more.
+const settling_time = 500.0
+
 // A bell that was lowered is placed less surely than one that was fitted.
 const lowered_damping = 4.0
 
@@ -114,6 +119,7 @@ type Track {
   posture: Posture,
   is_confirmed: Bool,
   next_refit: Int,
+  was_sinking: Bool = false,
   band: Band = no_band,
 
   // The bell's scale is only brought up to date, from this, when it's needed.
@@ -272,13 +278,14 @@ simd fn Track.refit(edit self, now: Microseconds) -> Phase? {
 
   if not (@was_heard(far, before, glimpse) and @was_heard(near, before, glimpse)) { return none }
   if not is_plausible(@known).holds() { return none }
-  damping = if @is_confirmed { damping_for(glimpse) } else { 1.0 }
+  settling = if @was_sinking { settling_time / glimpse.elapsed.y() } else { 0.0 }
+  damping = if @is_confirmed { damping_for(glimpse) + settling } else { 1.0 }
   if not @accept(glimpse, old_strength, strength, damping) { return none }
   @posture = posture
   @band = band_around(@known.bell.scale, strength)
   correction = (@known.velocity - before.velocity).abs()
-  had_right_speed = correction.at_most(both(refit_speed_change)).holds()
-    and drop <= refit_speed_change * glimpse.elapsed.y()
+  @was_sinking = drop > refit_sinking_speed * glimpse.elapsed.y()
+  had_right_speed = correction.at_most(both(refit_speed_change)).holds() and not @was_sinking
   @next_refit = if had_right_speed { now + refit_interval } else { now }
   phase
 }

@@ -29,9 +29,10 @@ const refit_drift = 0.02
 const stale_after = 275
 
 // And they're wide again if a wide look finds that the velocity was off by more than this, in
-// micrometers per microsecond, or that the brush was sinking that fast. Its bell was fitted at the
-// wrong speed, so it has the wrong shape.
+// micrometers per microsecond, or that the brush was sinking faster than refit_sinking_speed. Its
+// bell was fitted at the wrong speed, so it has the wrong shape.
 const refit_speed_change = 0.2
+const refit_sinking_speed = 0.1
 
 // A brisk landing changes the height even between quick polls. So if a narrow window's strength has
 // grown by a fraction in this range, its bell is lowered by that fraction over growth_per_drop.
@@ -81,6 +82,10 @@ const largest_surprise = 2_500.0
 const quick_damping = 2.0
 const pause_damping = 2.0 / 3.0
 
+// A bell that was fitted while the brush sank is a little out of place, and part of the next
+// surprise only makes up for that. So that one is taken to have needed this many microseconds more.
+const settling_time = 500.0
+
 // A bell that was lowered is placed less surely than one that was fitted.
 const lowered_damping = 4.0
 
@@ -97,6 +102,7 @@ type Track {
   posture: Posture,
   is_confirmed: Bool,
   next_refit: Int,
+  was_sinking: Bool = false,
 }
 
 // What the last wide windows said about how the brush is held. The reach is from peak to tip.
@@ -181,14 +187,15 @@ fn Track.follow(edit self) -> Sighting? {
     return none
   }
 
+  settling = if is_wide and @was_sinking { settling_time / F64(elapsed) } else { 0.0 }
   damping = if not @is_confirmed {
     1.0
   } else if is_lowered {
     lowered_damping
   } else if elapsed > long_pause {
-    pause_damping
+    pause_damping + settling
   } else {
-    quick_damping
+    quick_damping + settling
   }
 
   old_speed = @speed()
@@ -202,9 +209,10 @@ fn Track.follow(edit self) -> Sighting? {
 
   if is_wide {
     @posture = posture_of(@x, @y)
+    @was_sinking = drop > refit_sinking_speed * F64(elapsed)
     had_right_speed = @x.velocity.is_near(x.estimate.velocity, refit_speed_change)
       and @y.velocity.is_near(y.estimate.velocity, refit_speed_change)
-      and drop <= refit_speed_change * F64(elapsed)
+      and not @was_sinking
     @next_refit = if had_right_speed { now + refit_interval } else { now }
   } else if not (@x.strength + @y.strength).is_near(
     @posture.strength,
