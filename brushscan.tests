@@ -688,32 +688,101 @@ test "a brush that comes back is one stroke, at whichever reading it does" (seed
   }
 }
 
-// A computer that's busy with something else in the middle of a poll, just before one reading.
-type Busy { tablet: Tablet, reading: Int, delay: Duration }
+// The delay passes just before the first reading that would begin at or after the time.
+data HoldUp { time: Duration, delay: Duration }
+
+// A computer that's busy with something else in the middle of a poll. Its hold-ups are in order.
+type Busy { tablet: Tablet, hold_ups: List<HoldUp> = [] }
 
 Busy is Coils {
   fn now(self) -> board.Microseconds { @tablet.time }
 
   fn listen(edit self, coil: board.Coil) -> board.Reading {
-    if @tablet.reading_count == @reading { @tablet.stall(@delay) }
+    if @hold_ups.first() is some(next) and next.time <= @tablet.time * 1us {
+      @tablet.stall(@hold_ups.remove(0).delay)
+    }
+
     with Coils = edit @tablet { Coils.listen(coil) }
   }
 }
 
-// Expects every point to be within 1 mm of the tip, and returns how the strokes ended.
-fn play_held_up(glide: Glide, reading: Int, delay: Duration) -> List<Ending> {
-  var busy = Busy { tablet: glide.tablet(), reading, delay }
+// Expects the poll to keep to its limit of readings.
+fn Busy.poll(edit self, edit driver: Driver) -> Event {
+  (readings, began, is_following) = (@tablet.reading_count, @tablet.time, driver.is_following())
+  event = with Coils = edit self { driver.poll() }
+  count = @tablet.reading_count - readings
+  was_held_up = @tablet.time - began > count * board.reading_time
+  expect count <= if not is_following { 42 } else if was_held_up { 16 } else { 8 }
+  event
+}
+
+fn Busy.play(edit self, pause: Duration = 0s) -> List<Stroke> {
   var driver = usual_driver(), events = List<Event>()
-  while busy.tablet.is_playing() {
-    events.push(with Coils = edit busy { driver.poll() })
+  while @tablet.is_playing() {
+    events.push(@poll(edit driver))
+    @tablet.stall(pause)
   }
 
-  strokes = strokes_in(events)
+  if driver.stop() is some(end) { events.push(end) }
+  strokes_in(events)
+}
+
+// Expects every point to be within this many millimeters of the tip, and returns how the strokes
+// ended.
+fn endings_within(limit: F64, tablet: Tablet, strokes: [Stroke]) -> List<Ending> {
   for stroke in strokes {
-    for point in stroke.points { expect miss(busy.tablet, point) < 1.0 }
+    for point in stroke.points { expect miss(tablet, point) < limit }
   }
 
   endings(strokes)
+}
+
+fn play_held_up(glide: Glide, reading: Int, delay: Duration) -> List<Ending> {
+  var busy = Busy { tablet: glide.tablet(), hold_ups: [HoldUp { time: reading * 50us, delay }] }
+  strokes = busy.play()
+  endings_within(1.0, busy.tablet, strokes)
+}
+
+// An upright brush goes steadily from (100, 100) to this y in 40 ms.
+fn busy_line(y: F64, hold_up: HoldUp) -> Busy {
+  var tablet = Tablet()
+  tablet.place(Pose { x: 100.0, y: 100.0, force: 0.5 })
+  tablet.move_to(Pose { x: 100.0, y, force: 0.5 }, 40ms)
+  Busy { tablet, hold_ups: [hold_up] }
+}
+
+test "a brief hold-up doesn't cut a stroke in two, whichever reading it comes before" {
+  (y, delay, pause) = each(
+    (112.0, 500us, 0ms),
+    (180.0, 60us, 0ms),
+    (180.0, 1ms, 0ms),
+    (180.0, 2_500us, 0ms),
+    (112.0, 1_500us, 1ms),
+  )
+
+  for later in 0..=80 {
+    var busy = busy_line(y, HoldUp { time: 20ms + later * 50us, delay })
+    strokes = busy.play(pause)
+    expect endings_within(0.5, busy.tablet, strokes) == [:stopped]
+  }
+}
+
+test "a brush is lost in a hold-up of 6 ms" {
+  var busy = busy_line(112.0, HoldUp { time: 20ms, delay: 6ms })
+  strokes = busy.play()
+  expect endings_within(1.0, busy.tablet, strokes) == [:lost, :stopped]
+}
+
+test "no line joins a brush that jumps in a hold-up to where it's found" {
+  var busy = Busy { tablet: Tablet(), hold_ups: [HoldUp { time: 20ms, delay: 2ms }] }
+  busy.tablet.place(Pose { x: 100.0, y: 100.0, force: 0.5 })
+  busy.tablet.hold(21ms)
+  busy.tablet.place(Pose { x: 120.0, y: 100.0, force: 0.5 })
+  busy.tablet.hold(19ms)
+  strokes = busy.play()
+  expect endings_within(0.5, busy.tablet, strokes) == [:lost, :stopped]
+  expect strokes[0].points.all(point => point.position.x < 100_500)
+  expect strokes[1].points.all(point => point.position.x > 119_500)
 }
 
 test "a poll that's held up for 3 ms leaves no spur" {
