@@ -364,15 +364,19 @@ data Landing {
   seed: Int = 0,
 }
 
-fn expect_one_stroke(landing: Landing, pauses: [Duration]) {
-  var tablet = Tablet(landing.seed)
-  tablet.place(Pose { ..landing.spot, lift: landing.height })
-  tablet.move_to(landing.spot, landing.descent)
-  tablet.move_to(Pose { ..landing.spot, force: 0.5 }, landing.press)
+fn Landing.tablet(self) -> Tablet {
+  var tablet = Tablet(@seed)
+  tablet.place(Pose { ..@spot, lift: @height })
+  tablet.move_to(@spot, @descent)
+  tablet.move_to(Pose { ..@spot, force: 0.5 }, @press)
   tablet.hold(40ms)
-  tablet.move_to(landing.spot, 10ms)
+  tablet.move_to(@spot, 10ms)
   tablet.hold(10ms)
+  tablet
+}
 
+fn expect_one_stroke(landing: Landing, pauses: [Duration]) {
+  var tablet = landing.tablet()
   strokes = play_on(usual_driver(), edit tablet, pauses)
   expect endings(strokes) == [:lifted]
   for point in strokes[0].points { expect miss(tablet, point) < 0.5 }
@@ -737,8 +741,16 @@ fn endings_within(limit: F64, tablet: Tablet, strokes: [Stroke]) -> List<Ending>
   endings(strokes)
 }
 
-fn play_held_up(glide: Glide, reading: Int, delay: Duration) -> List<Ending> {
-  var busy = Busy { tablet: glide.tablet(), hold_ups: [HoldUp { time: reading * 50us, delay }] }
+// With no pauses, this reading is held up. A second delay comes eight readings later.
+fn play_held_up(
+  glide: Glide,
+  reading: Int,
+  delay: Duration,
+  second: Duration = 0s,
+) -> List<Ending> {
+  first = HoldUp { time: reading * 50us, delay }
+  hold_ups: List<HoldUp> = [first, HoldUp { time: first.time + delay + 400us, delay: second }]
+  var busy = Busy { tablet: glide.tablet(), hold_ups }
   strokes = busy.play()
   endings_within(1.0, busy.tablet, strokes)
 }
@@ -764,6 +776,53 @@ test "a brief hold-up doesn't cut a stroke in two, whichever reading it comes be
     var busy = busy_line(y, HoldUp { time: 20ms + later * 50us, delay })
     strokes = busy.play(pause)
     expect endings_within(0.5, busy.tablet, strokes) == [:stopped]
+  }
+}
+
+// Holds up some or all of the polls that follow the brush, each before any one of its readings. A
+// hold-up and the pause before it come to at most 2.5 ms.
+fn endings_when_busy(take tablet: Tablet, pauses: [Duration], edit rng: Rng) -> List<Ending> {
+  var busy = Busy { tablet }, driver = usual_driver(), events = List<Event>(), pause = 0s
+  chance = [0.05, 0.3, 1.0][rng.below(3)]
+  while busy.tablet.is_playing() {
+    busy.hold_ups.clear()
+    if driver.is_following() and pause < 2_500us and rng.chance(chance) {
+      delay = min(rng.below([20, 250, 5_000][rng.below(3)]) * 1us, 2_500us - pause)
+      busy.hold_ups.push(HoldUp { time: busy.tablet.time * 1us + rng.below(8) * 50us, delay })
+    }
+
+    events.push(busy.poll(edit driver))
+    pause = pauses[events.size % pauses.size]
+    busy.tablet.stall(pause)
+  }
+
+  if driver.stop() is some(end) { events.push(end) }
+  endings_within(0.5, busy.tablet, strokes_in(events))
+}
+
+test "any landing is one stroke, at the tip, through hold-ups within the limits" (seed: u32) {
+  set_time_limit(120s)
+  var rng = random.new(seed)
+  for _ in 0..10 {
+    for tablet in [any_landing(edit rng).tablet(), any_glide(edit rng, 2.0).tablet()] {
+      expect endings_when_busy(tablet, any_pauses(edit rng), edit rng) == [:lifted]
+    }
+  }
+}
+
+test "any flick is one stroke, at the tip, through hold-ups within the limits" (seed: u32) {
+  set_time_limit(120s)
+  var rng = random.new(seed)
+  for _ in 0..10 {
+    (swoop, pauses) = (any_swoop(edit rng), any_pauses(edit rng, 4_600))
+    expect endings_when_busy(swoop.tablet(), pauses, edit rng) is [:lifted | :lost]
+
+    var tablet = Tablet(swoop.seed)
+    pressed = Pose { ..swoop.spot, force: 0.5 }
+    tablet.place(pressed)
+    tablet.hold(10ms)
+    tablet.flick(pressed, swoop.heading, 50ms)
+    expect endings_when_busy(tablet, pauses, edit rng) == [:stopped]
   }
 }
 
@@ -800,7 +859,9 @@ test "no point is off the tip, wherever a poll is held up and for however long" 
     // The readings are from just before the brush lands, until after its first refit.
     landing = 2 * glide.height / board.reading_time
     reading = max(landing - 10, 0) + rng.below(130)
+    second = rng.below([100, 1_000, 6_000][rng.below(3)]) * 1us
     expect play_held_up(glide, reading, delay).last() == :lifted
+    expect play_held_up(glide, reading, delay, second).last() == :lifted
   }
 }
 

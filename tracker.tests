@@ -341,3 +341,45 @@ test "a signal whose banks disagree by over 15% isn't taken for a brush" {
   coils.tablet.place(Pose { x: 51.0, y: 52.0 })
   expect ((with Coils = edit coils { tracker.next() }) is not none) == is_brush
 }
+
+// A computer that's busy with something else, just before one reading.
+type Busy { tablet: Tablet, reading: Int, delay: Duration }
+
+Busy is Coils {
+  fn now(self) -> Microseconds { @tablet.time }
+
+  fn listen(edit self, coil: board.Coil) -> Reading {
+    if @tablet.reading_count == @reading { @tablet.stall(@delay) }
+    with Coils = edit @tablet { Coils.listen(coil) }
+  }
+}
+
+type Delay = Int where 1 <= it <= 6_000
+
+test "a look that's held up counts as a pause, and changes nothing else" (
+  grip: Grip,
+  delay: Delay,
+  seed: u8,
+) {
+  set_time_limit(120s)
+  var tablet = Tablet(noise: 0.0), tracker = Tracker()
+  tablet.place(Pose { ..grip.at(100.0, 100.0), lift: F64(seed % 4) })
+  tablet.move_to(grip.at(100.0 + F64(seed) / 8.0, 110.0), 20ms)
+  for _ in 0..1 + seed % 20 { expect tracker.step(edit tablet) is not none }
+  tablet.stall(each(0us, 1_500us))
+
+  var twin = copy tracker, undisturbed = copy tablet
+  _ = twin.step(edit undisturbed)
+  readings = undisturbed.reading_count - tablet.reading_count
+
+  var paused = copy tablet, waiting = copy tracker
+  paused.stall(readings * 50us + delay * 1us)
+  expected = waiting.step(edit paused)
+
+  for before in 0..readings {
+    var held = copy tracker
+    var busy = Busy { tablet, reading: tablet.reading_count + before, delay: delay * 1us }
+    expect (with Coils = edit busy { held.next() }) == expected
+    expect held.track?.known == waiting.track?.known
+  }
+}
