@@ -57,13 +57,17 @@ pub fn Driver.calibrate(edit self, calibration: Calibration) {
 pub fn Driver.calibration_of(self, brush: BrushId) -> Calibration? { @inker.calibration_of(brush) }
 
 // Call this at least every 5 ms, counting the 0.4 ms that following the brush may take, so pause
-// for no more than 4.6 ms. After a longer gap, the brush counts as lost. So it does if the poll
-// itself is held up for over 1 ms, or while the brush moves 0.1 mm.
+// for no more than 4.6 ms. After a longer gap, the brush counts as lost. If the computer holds
+// up a poll that's following the brush, its readings count as a pause, and it takes 8 more.
 pub simd fn Driver.poll(edit self) -> Event uses Coils {
   spec before = (old self).last_point()
 
-  // Whatever the coils report, a poll is short.
-  claim Coils.listen.calls.size <= if (old self).is_following() { 8 } else { 42 }
+  // Whatever the coils report, a poll is short. It only looks again if it was held up.
+  claim Coils.listen.calls.size <= if (old self).is_following() { 16 } else { 42 }
+  claim if (old self).is_following() and Coils.listen.calls.size > 8 {
+    tracker.overran(Coils.now.calls, Coils.listen.calls.size - 8)
+  }
+
   claim terminates
 
   claim Tracker.next.calls.size == 1
@@ -129,7 +133,7 @@ pub simd fn Driver.poll(edit self) -> Event uses Coils {
 
   // So a line is never drawn to a brush that had to be found, and each takes only a few readings.
   claim if result is :draw(_) {
-    search.find_brush never called and Coils.listen.calls.size <= 8
+    search.find_brush never called and Coils.listen.calls.size <= 16
   }
 
   claim every brush: BrushId { @calibration_of(brush) == (old self).calibration_of(brush) }

@@ -756,11 +756,11 @@ fn play_held_up(
 }
 
 // An upright brush goes steadily from (100, 100) to this y in 40 ms.
-fn busy_line(y: F64, hold_up: HoldUp) -> Busy {
+fn busy_line(y: F64, take hold_ups: List<HoldUp> = []) -> Busy {
   var tablet = Tablet()
   tablet.place(Pose { x: 100.0, y: 100.0, force: 0.5 })
   tablet.move_to(Pose { x: 100.0, y, force: 0.5 }, 40ms)
-  Busy { tablet, hold_ups: [hold_up] }
+  Busy { tablet, hold_ups }
 }
 
 test "a brief hold-up doesn't cut a stroke in two, whichever reading it comes before" {
@@ -773,7 +773,7 @@ test "a brief hold-up doesn't cut a stroke in two, whichever reading it comes be
   )
 
   for later in 0..=80 {
-    var busy = busy_line(y, HoldUp { time: 20ms + later * 50us, delay })
+    var busy = busy_line(y, [HoldUp { time: 20ms + later * 50us, delay }])
     strokes = busy.play(pause)
     expect endings_within(0.5, busy.tablet, strokes) == [:stopped]
   }
@@ -827,7 +827,7 @@ test "any flick is one stroke, at the tip, through hold-ups within the limits" (
 }
 
 test "a brush is lost in a hold-up of 6 ms" {
-  var busy = busy_line(112.0, HoldUp { time: 20ms, delay: 6ms })
+  var busy = busy_line(112.0, [HoldUp { time: 20ms, delay: 6ms }])
   strokes = busy.play()
   expect endings_within(1.0, busy.tablet, strokes) == [:lost, :stopped]
 }
@@ -846,7 +846,7 @@ test "no line joins a brush that jumps in a hold-up to where it's found" {
 
 test "a poll that's held up for 3 ms leaves no spur" {
   glide = Glide { spot: Pose { x: 100.0, y: 100.0 }, speed_x: 0.3, speed_y: 0.0 }
-  expect play_held_up(glide, each(60..64), 3ms) == [:lost, :lifted]
+  expect play_held_up(glide, each(60..64), 3ms) == [:lifted]
 }
 
 test "no point is off the tip, wherever a poll is held up and for however long" (seed: u32) {
@@ -865,12 +865,26 @@ test "no point is off the tip, wherever a poll is held up and for however long" 
   }
 }
 
-test "a stroke outlasts a delay of up to 1 ms, in which the brush moves up to 0.1 mm" {
+test "a stroke outlasts a poll's second delay of up to 1 ms, in which the brush moves up to 0.1 mm" {
   (speed, delay, is_harmless) =
     each((0.0, 1_000us, true), (0.0, 1_001us, false), (1.0, 70us, true), (1.0, 110us, false))
 
   glide = Glide { spot: Pose { x: 100.0, y: 100.0 }, speed_x: 0.0, speed_y: speed }
   for reading in 50..120 {
-    expect (play_held_up(glide, reading, delay) == [:lifted]) == is_harmless
+    expect (play_held_up(glide, reading, 500us, delay) == [:lifted]) == is_harmless
+  }
+}
+
+test "a poll with no time to look again outlasts such a delay too" {
+  (y, is_harmless) = each((112.0, true), (180.0, false))
+  for later in 0..8 {
+    var busy = busy_line(y), driver = usual_driver()
+    for _ in 0..2 {
+      _ = busy.poll(edit driver)
+      busy.tablet.stall(4_500us)
+    }
+
+    busy.hold_ups.push(HoldUp { time: busy.tablet.time * 1us + later * 50us, delay: 70us })
+    expect (busy.poll(edit driver) is :draw(_)) == is_harmless
   }
 }

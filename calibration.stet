@@ -42,7 +42,7 @@ pub fn measure() -> Measurement fails CalibrationError {
   // Whatever the coils report, it ends.
   claim terminates
   claim Tracker.next.calls.size <= 256
-  claim Coils.listen.calls.size <= 42 + 255 * 8
+  claim Coils.listen.calls.size <= 42 + 255 * 16
 
   // It succeeds exactly when the brush is seen 256 times in a row, within 3 mm of the paper.
   claim succeeds == every Tracker.next(_) returned sighting { is_measurable(sighting) }
@@ -76,7 +76,7 @@ pub fn measure() -> Measurement fails CalibrationError {
     invariant lowest * count <= total <= highest * count
     invariant total == total_phase(Tracker.next.calls)
     invariant tracker.brush() == first.brush
-    invariant Coils.listen.calls.size <= 42 + (count - 1) * 8
+    invariant Coils.listen.calls.size <= 42 + (count - 1) * 16
 
     seen = next_near_paper(edit tracker)
     lowest = min(lowest, seen.phase)

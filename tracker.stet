@@ -7,14 +7,18 @@ import ./bell { Bell, Sample, Weighing }
 import ./board { BrushId, Coils, Microseconds, Phase, Position, Reading }
 import ./pair { Mask, Pair, both, larger, pair }
 import ./search
-import ./window { Estimate, Glimpse, Window, long_pause }
+import ./window { Estimate, Glimpse, Scan, WideScan, Window, long_pause }
 
 // After this many microseconds unseen, the brush may have been lifted and put down again.
 pub const longest_gap = 5_000
 
 // A look takes its readings to come one straight after another. If the computer held them up, they
-// can't place the brush, unless that was for at most this many microseconds, and the brush moved at
-// most this many micrometers meanwhile.
+// count as a pause, and a wide look is taken in their place. To be within the longest gap, that has
+// to begin by this long after the brush was last seen.
+const latest_second_look = longest_gap - 13 * board.reading_time / 2
+
+// Readings that were held up, and can't be taken again, still place the brush if that was for at
+// most this many microseconds, and the brush moved at most this many micrometers meanwhile.
 const longest_delay = 1_000
 const largest_blur = 100.0
 
@@ -135,6 +139,9 @@ const no_band = Band { low: both(0.0), high: both(0.0) }
 // What the last wide windows said about how the brush is held. The reach is from peak to tip.
 data Posture { reach: Pair, lift: F64, tilt: Tilt, strength: F64 }
 
+// The phase that a look heard, and how long its readings were held up.
+data Look { phase: Phase, delay: Int }
+
 const size = pair(F64(board.width), F64(board.height))
 
 pub fn Tracker.new() -> Tracker { Tracker {} }
@@ -147,7 +154,11 @@ pub fn Tracker.brush(self) -> BrushId? { @track?.brush }
 // Returns none if there's no brush to be found, or if it has just been lost. The call that loses a
 // brush doesn't search again, so no loss goes unreported.
 pub inline fn Tracker.next(edit self) -> Sighting? {
-  claim Coils.listen.calls.size <= if (old self).is_following() { 8 } else { 42 }
+  claim Coils.listen.calls.size <= if (old self).is_following() { 16 } else { 42 }
+  claim if (old self).is_following() and Coils.listen.calls.size > 8 {
+    overran(Coils.now.calls, Coils.listen.calls.size - 8)
+  }
+
   claim @brush() == result?.brush
   claim if (old self).is_following() and result is some(seen) { (old self).brush() == seen.brush }
 
@@ -161,21 +172,29 @@ pub inline fn Tracker.next(edit self) -> Sighting? {
   }
 
   // The clock is read once more after those, so a brush is never followed by readings that were
-  // held up for over 1 ms.
+  // held up for over 1 ms. A look reads it four times, and a second one begins where the first
+  // ended.
   claim if result is not none {
     after Coils.listen(_) returned _ { Coils.now called }
   }
 
   claim if (old self).is_following() and result is not none {
-    Coils.now.calls.first()?.result is some(began)
+    Coils.now.calls.get(Coils.now.calls.size - 4)?.result is some(began)
       and last Coils.now() returned ended
-      and ended - began <= 50 * Coils.listen.calls.size + 1_000
+      and ended - began <= 50 * min(Coils.listen.calls.size, 8) + 1_000
   }
 
   edit track = @track else return @acquire()
   sighting = track.follow()
   if sighting is none { @track = none }
   sighting
+}
+
+// Whether the clock showed that a poll's first look took longer than this many readings need.
+pub spec fn overran(clock: [CallOf<Coils.now>], readings: Int) -> Bool {
+  clock.first()?.result is some(began)
+    and clock.get(3)?.result is some(ended)
+    and ended - began > 50 * readings
 }
 
 // How many of the readings are clear ones of this brush, with a phase in this range.
@@ -202,9 +221,11 @@ simd fn Tracker.acquire(edit self) -> Sighting? {
   began = Coils.now()
   var track = try first_look(found, began)
   old_speed = track.speed()
-  phase = try track.refit(Coils.now())
-  if track.was_held_up(began, 16, old_speed) { return none }
-  sighting = track.sighting(phase, track.known.velocity.x().clamp(-first_speed, first_speed))
+  now = Coils.now()
+  first_delay = now - began - 8 * board.reading_time
+  look = try track.look_wide(now, is_last: true)
+  if track.is_blurred(first_delay + look.delay, old_speed) { return none }
+  sighting = track.sighting(look.phase, track.known.velocity.x().clamp(-first_speed, first_speed))
   @track = track
   sighting
 }
@@ -213,7 +234,8 @@ inline fn first_look(found: search.Found, now: Microseconds) -> Track? {
   claim Coils.listen.calls.size <= 8
 
   var known = window.near(found.column, found.row, now), frame = Window()
-  [first, second, _, _] = frame.look_wide(edit known, is_first: true).0.readings
+  scan = frame.scan_wide(known, now, is_first: true)
+  [first, second, _, _] = frame.fit(edit known, scan).readings
   strength = known.bell.peak_signal()
   if not is_in_reach(known).also(is_plausible(known)).also(is_audible(strength)).holds() {
     return none
@@ -235,19 +257,42 @@ inline fn first_look(found: search.Found, now: Microseconds) -> Track? {
 }
 
 inline fn Track.follow(edit self) -> Sighting? {
-  claim Coils.listen.calls.size <= 8
+  claim Coils.listen.calls.size <= 16
 
   now = Coils.now()
   is_wide = now >= @next_refit or now - @known.y_time > stale_after
   old_speed = @speed()
-  phase = try if is_wide { @refit(now) } else { @slide(now) }
-  if @was_held_up(now, if is_wide { 8 } else { 4 }, old_speed) { return none }
-  @sighting(phase, @known.velocity.x())
+  look = try if is_wide { @look_wide(now, is_last: false) } else { @look(now) }
+  if @is_blurred(look.delay, old_speed) { return none }
+  @sighting(look.phase, @known.velocity.x())
 }
 
-// Whether the readings that have just ended took too long, at the brush's speed before or after.
-inline fn Track.was_held_up(self, began: Microseconds, readings: u8, old_speed: F64) -> Bool {
-  delay = Coils.now() - began - Int(readings) * board.reading_time
+inline fn Track.look(edit self, now: Microseconds) -> Look? {
+  claim if result is some(look) { is_amid(Coils.listen.calls, @brush, look.phase) }
+
+  scan = @window.scan(@known, now)
+  if @should_look_again(scan) { return @look_wide(scan.ended, is_last: true) }
+  Look { phase: try @slide(scan), delay: scan.delay }
+}
+
+// A poll's last look isn't taken again.
+simd fn Track.look_wide(edit self, now: Microseconds, is_last: Bool) -> Look? {
+  claim if result is some(look) { is_amid(Coils.listen.calls, @brush, look.phase) }
+
+  var scan = @window.scan_wide(@known, now, lift: @posture.lift)
+  if not is_last and @should_look_again(scan.inner) {
+    scan = @window.scan_wide(@known, scan.inner.ended, lift: @posture.lift)
+  }
+
+  Look { phase: try @refit(scan), delay: scan.inner.delay }
+}
+
+inline fn Track.should_look_again(self, scan: Scan) -> Bool {
+  scan.delay > 0 and scan.ended - @known.y_time <= latest_second_look
+}
+
+// Whether the readings that were used took too long, at the brush's speed before or after.
+inline fn Track.is_blurred(self, delay: Int, old_speed: F64) -> Bool {
   if delay <= 0 { return false }
   delay > longest_delay or F64(delay) * larger(old_speed, @speed()) > largest_blur
 }
@@ -259,11 +304,9 @@ inline fn Track.speed(self) -> F64 {
   larger(larger(sideways.x(), sideways.y()), sinking)
 }
 
-simd fn Track.refit(edit self, now: Microseconds) -> Phase? {
-  claim if result is some(phase) { is_amid(Coils.listen.calls, @brush, phase) }
-
+inline fn Track.refit(edit self, scan: WideScan) -> Phase? {
   var old_strength = @strength(), before = @known
-  (glimpse, [far, near]) = @window.look_wide(edit @known, lift: @posture.lift)
+  (glimpse, [far, near]) = (@window.fit(edit @known, scan), scan.outer)
   strength = @known.bell.peak_signal()
   phase = try @phase_in(glimpse)
   posture = posture_of(@known, strength)
@@ -286,7 +329,7 @@ simd fn Track.refit(edit self, now: Microseconds) -> Phase? {
   correction = (@known.velocity - before.velocity).abs()
   @was_sinking = drop > refit_sinking_speed * glimpse.elapsed.y()
   had_right_speed = correction.at_most(both(refit_speed_change)).holds() and not @was_sinking
-  @next_refit = if had_right_speed { now + refit_interval } else { now }
+  @next_refit = scan.inner.began + if had_right_speed { refit_interval } else { 0 }
   phase
 }
 
@@ -315,10 +358,8 @@ inline fn could_be_a_swing(bell: Bell) -> Bool {
     and bell.scale.x().is_near(bell.scale.y(), swing_tolerance * bell.scale.y())
 }
 
-inline fn Track.slide(edit self, now: Microseconds) -> Phase? {
-  claim if result is some(phase) { is_amid(Coils.listen.calls, @brush, phase) }
-
-  (glimpse, weighing) = @window.look(edit @known)
+inline fn Track.slide(edit self, scan: Scan) -> Phase? {
+  (glimpse, weighing) = @window.slide(edit @known, scan)
   phase = try @phase_in(glimpse)
   is_steady = @known.bell.weighs_between(weighing, @band.low, @band.high)
   if is_on_course(glimpse, @known).also(is_steady).holds() {
@@ -332,7 +373,7 @@ inline fn Track.slide(edit self, now: Microseconds) -> Phase? {
   @known.bell.rescale(weighing)
   strength = @known.bell.peak_signal()
   if has_drifted(@posture.strength, strength) {
-    @next_refit = now
+    @next_refit = scan.began
     growth = (strength.x() + strength.y()) / @posture.strength - 1.0
     if least_growth < growth < most_growth {
       return if @accept_lower(glimpse, old_strength, growth) { phase } else { none }

@@ -31,6 +31,20 @@ pub data Estimate {
   velocity: Pair,
 }
 
+// A look's readings of the inner coils, before anything is made of them. The delay is how much
+// longer the look took than its readings need, which is how long the computer held it up.
+pub data Scan {
+  began: Microseconds,
+  ended: Microseconds,
+  delay: Int,
+  x_time: Microseconds,
+  y_time: Microseconds,
+  readings: [Reading; 4],
+}
+
+// The direction is -1 for a bank whose inner coils were read backward.
+pub data WideScan { inner: Scan, direction: Pair, outer: [Sample; 2] }
+
 // What a look heard in the inner coils, and how it changed the estimate.
 pub data Glimpse {
   readings: [Reading; 4],
@@ -73,8 +87,8 @@ pub inline fn Estimate.lowered(self, drop: Pair) -> Estimate {
   Estimate { ..self, bell, peak: bell.peak() }
 }
 
-// Takes two readings of each bank, and updates all of the estimate but its velocity and its scale.
-pub inline fn Window.look(edit self, edit known: Estimate) -> (Glimpse, Weighing) {
+// Takes two readings of each bank, in a look that began at this time.
+pub inline fn Window.scan(edit self, known: Estimate, began: Microseconds) -> Scan {
   claim Coils.listen.calls.size == 4
 
   // The new estimate is for the moment halfway between a bank's two inner readings.
@@ -83,15 +97,18 @@ pub inline fn Window.look(edit self, edit known: Estimate) -> (Glimpse, Weighing
   (x_first, x_second) = (Coils.listen(x.first), Coils.listen(x.second))
   y = @aim(:rows, known, lead)
   (y_first, y_second) = (Coils.listen(y.first), Coils.listen(y.second))
-
-  readings = [x_first, x_second, y_first, y_second]
-  (first, second) = @inner_samples(readings, known.drift())
-  expected = known.peak + known.velocity * pair(x.elapsed, y.elapsed)
-  weighing = known.bell.slide_to(known.bell.center + (expected - known.peak), first, second)
-  (known.update(x, y, readings), weighing)
+  end_scan(began, 4, x, y, [x_first, x_second, y_first, y_second])
 }
 
-// Does the last `look` over with a lower bell. It takes no more readings.
+// Updates all of the estimate but its velocity and its scale, from the last scan.
+pub inline fn Window.slide(self, edit known: Estimate, scan: Scan) -> (Glimpse, Weighing) {
+  (first, second) = @inner_samples(scan.readings, known.drift())
+  expected = known.peak + known.velocity * known.time_to(scan)
+  weighing = known.bell.slide_to(known.bell.center + (expected - known.peak), first, second)
+  (known.update(scan), weighing)
+}
+
+// Does the last `slide` over with a lower bell. It takes no more readings.
 pub inline fn Window.slide_lower(
   self,
   edit known: Estimate,
@@ -106,15 +123,15 @@ pub inline fn Window.slide_lower(
   Glimpse { ..glimpse, surprise: known.peak - glimpse.expected }
 }
 
-// Takes four readings of each bank, and fits a whole new bell to them. It also returns the samples
-// of the outer coils. The first look at a brush is the one whose estimate comes from `near`. The
-// lift is how far above the paper the brush was.
-pub inline fn Window.look_wide(
+// Takes four readings of each bank. The first look at a brush is the one whose estimate comes from
+// `near`. The lift is how far above the paper the brush was.
+pub inline fn Window.scan_wide(
   edit self,
-  edit known: Estimate,
+  known: Estimate,
+  began: Microseconds,
   is_first: Bool = false,
   lift: F64 = 0.0,
-) -> (Glimpse, [Sample; 2]) {
+) -> WideScan {
   claim Coils.listen.calls.size == 8
 
   // The inner coils come last. If the brush vanishes partway through, they're sure to show it.
@@ -128,27 +145,38 @@ pub inline fn Window.look_wide(
   (y_far_signal, y_near_signal) = (Coils.listen(y_far).signal, Coils.listen(y_near).signal)
   (y_first, y_second) = y.listen_after(y_near)
 
-  readings = [x_first, x_second, y_first, y_second]
   drift = known.drift()
-  direction = pair(x.direction_after(x_near), y.direction_after(y_near))
-  (first, second) = @inner_samples(readings, drift * direction)
-  outer = [
-    outer_sample(x_far, y_far, pair(F64(x_far_signal), F64(y_far_signal)), 2.5 * drift),
-    outer_sample(x_near, y_near, pair(F64(x_near_signal), F64(y_near_signal)), 1.5 * drift),
-  ]
+  WideScan {
+    inner: end_scan(began, 8, x, y, [x_first, x_second, y_first, y_second]),
+    direction: pair(x.direction_after(x_near), y.direction_after(y_near)),
+    outer: [
+      outer_sample(x_far, y_far, pair(F64(x_far_signal), F64(y_far_signal)), 2.5 * drift),
+      outer_sample(x_near, y_near, pair(F64(x_near_signal), F64(y_near_signal)), 1.5 * drift),
+    ],
+  }
+}
 
-  fitted = bell.fit(first, second, outer[0], outer[1])
+// Fits a whole new bell to the last scan.
+pub inline fn Window.fit(self, edit known: Estimate, scan: WideScan) -> Glimpse {
+  (first, second) = @inner_samples(scan.inner.readings, known.drift() * scan.direction)
+  fitted = bell.fit(first, second, scan.outer[0], scan.outer[1])
 
   // A leaning brush's peak also moves as it sinks or rises. That part is no surprise, and mustn't
   // get into the velocity, since it stops dead when the brush lands.
   drop = known.bell.height - fitted.height
   known.peak += known.bell.shift_of(0.5 * (drop.x() + drop.y()))
   known.bell = fitted
-  (known.update(x, y, readings), outer)
+  known.update(scan.inner)
 }
 
-// When one bank is looked at, how long that is after the last time, and its inner coils.
-data Aim { time: Microseconds, elapsed: F64, first: Coil, second: Coil }
+inline fn end_scan(began: Microseconds, count: u8, x: Aim, y: Aim, readings: [Reading; 4]) -> Scan {
+  ended = Coils.now()
+  delay = ended - began - Int(count) * board.reading_time
+  Scan { began, ended, delay, x_time: x.time, y_time: y.time, readings }
+}
+
+// When one bank is looked at, and its inner coils.
+data Aim { time: Microseconds, first: Coil, second: Coil }
 
 // A brush moves and sinks from one reading to the next. That can move the tip by up to 0.6 mm,
 // unless the three neighboring coils are read in a row. So the inner coils are read backward if the
@@ -184,7 +212,7 @@ inline fn Window.aim(edit self, bank: Bank, known: Estimate, lead: u8, lift: F64
   if not (@from.lanes[lane] <= along < @to.lanes[lane]) { @move(bank, along) }
 
   index = if bank is :columns { @column } else { @row }
-  Aim { time, elapsed, first: Coil { bank, index }, second: Coil { bank, index: index + 1 } }
+  Aim { time, first: Coil { bank, index }, second: Coil { bank, index: index + 1 } }
 }
 
 inline fn Window.move(edit self, bank: Bank, along: F64) {
@@ -252,21 +280,25 @@ inline fn outer_sample(column: Coil, row: Coil, signal: Pair, shift: Pair) -> Sa
   }
 }
 
+inline fn Estimate.time_to(self, scan: Scan) -> Pair {
+  pair(F64(scan.x_time - @x_time), F64(scan.y_time - @y_time))
+}
+
 // Brings the rest of the estimate into line with its new bell.
-inline fn Estimate.update(edit self, x: Aim, y: Aim, readings: [Reading; 4]) -> Glimpse {
-  (peak, elapsed) = (@bell.peak(), pair(x.elapsed, y.elapsed))
+inline fn Estimate.update(edit self, scan: Scan) -> Glimpse {
+  (peak, elapsed) = (@bell.peak(), @time_to(scan))
   expected = @peak + @velocity * elapsed
   glimpse = Glimpse {
-    readings,
-    x_elapsed: x.time - @x_time,
-    y_elapsed: y.time - @y_time,
+    readings: scan.readings,
+    x_elapsed: scan.x_time - @x_time,
+    y_elapsed: scan.y_time - @y_time,
     elapsed,
     expected,
     surprise: peak - expected,
   }
 
-  @x_time = x.time
-  @y_time = y.time
+  @x_time = scan.x_time
+  @y_time = scan.y_time
   @peak = peak
   glimpse
 }

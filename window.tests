@@ -1,5 +1,10 @@
 import ./simulator { Pose, Tablet }
 
+fn Window.look_wide(edit self, edit known: Estimate, is_first: Bool = false) -> Glimpse {
+  scan = @scan_wide(known, Coils.now(), is_first)
+  @fit(edit known, scan)
+}
+
 // The resonator of an upright brush on the paper is 7 mm above the coils.
 fn is_upright_at(found: Estimate, x: F64, y: F64) -> Bool {
   (found.peak - pair(x, y)).abs().at_most(both(30.0)).holds()
@@ -30,7 +35,8 @@ test "both windows allow for the brush moving between their readings" {
   expect (found.x_time, found.y_time) == (125, 325) and is_upright_at(found, 100_375.0, 100_325.0)
 
   tablet.stall(1800us)
-  _ = with Coils = edit tablet { window.look(edit found) }
+  scan = with Coils = edit tablet { window.scan(found, Coils.now()) }
+  _ = window.slide(edit found, scan)
   expect (found.x_time, found.y_time) == (2_225, 2_325)
   expect is_upright_at(found, 106_675.0, 102_325.0) and tablet.reading_count == 12
 }

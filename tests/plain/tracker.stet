@@ -10,8 +10,12 @@ import ./window { Estimate, Glimpse, long_pause }
 pub const longest_gap = 5_000
 
 // A look takes its readings to come one straight after another. If the computer held them up, they
-// can't place the brush, unless that was for at most this many microseconds, and the brush moved at
-// most this many micrometers meanwhile.
+// count as a pause, and a wide look is taken in their place. To be within the longest gap, that has
+// to begin by this long after the brush was last seen.
+const latest_second_look = longest_gap - 13 * board.reading_time / 2
+
+// Readings that were held up, and can't be taken again, still place the brush if that was for at
+// most this many microseconds, and the brush moved at most this many micrometers meanwhile.
 const longest_delay = 1_000
 const largest_blur = 100.0
 
@@ -145,9 +149,9 @@ fn acquire() -> Track? {
   }
 }
 
-fn Track.follow(edit self) -> Sighting? {
+fn Track.follow(edit self, is_second: Bool = false) -> Sighting? {
   now = Coils.now()
-  is_wide = now >= @next_refit or now - @y.time > stale_after or not @is_confirmed
+  is_wide = now >= @next_refit or now - @y.time > stale_after or not @is_confirmed or is_second
 
   // Until a brush is confirmed, next_refit is when its first look began.
   (began, readings) = if not @is_confirmed {
@@ -158,6 +162,11 @@ fn Track.follow(edit self) -> Sighting? {
 
   var x = window.look(:columns, @x, is_wide, lift: @posture.lift)
   var y = window.look(:rows, @y, is_wide, lift: @posture.lift)
+  delay = Coils.now() - began - readings * board.reading_time
+  if delay > 0 and @is_confirmed and not is_second and Coils.now() - @y.time <= latest_second_look {
+    return @follow(is_second: true)
+  }
+
   growth = (x.estimate.strength + y.estimate.strength) / @posture.strength - 1.0
   is_lowered = not is_wide and least_growth < growth < most_growth
   if is_lowered {
@@ -201,7 +210,6 @@ fn Track.follow(edit self) -> Sighting? {
   old_speed = @speed()
   @x = with_new_velocity(from_x, x.estimate, damping)
   @y = with_new_velocity(from_y, y.estimate, damping)
-  delay = Coils.now() - began - readings * board.reading_time
   if delay > longest_delay or F64(delay) * max(old_speed, @speed()) > largest_blur { return none }
 
   speed = if @is_confirmed { @x.velocity } else { @x.velocity.clamp(-first_speed, first_speed) }
