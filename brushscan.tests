@@ -888,3 +888,15 @@ test "a poll with no time to look again outlasts such a delay too" {
     expect (busy.poll(edit driver) is :draw(_)) == is_harmless
   }
 }
+
+fn measured_when_busy(pose: Pose?, take hold_ups: List<HoldUp>, seed: Int = 0) -> Measurement {
+  var busy = Busy { tablet: Tablet(seed), hold_ups }
+  if pose is some(held) { busy.tablet.place(held) }
+  with Coils = edit busy { measure() }
+}
+
+test "a still brush is measured through a hold-up, even in the first search" {
+  (time, delay) = each((20ms, 300us), (20ms, 2_500us), (1_500us, 2_500us))
+  found = measured_when_busy(Pose { x: 50.0, y: 50.0, lift: 0.5 }, [HoldUp { time, delay }])
+  expect found.brush == 1 and 598 <= found.mean <= 601
+}
