@@ -900,3 +900,35 @@ test "a still brush is measured through a hold-up, even in the first search" {
   found = measured_when_busy(Pose { x: 50.0, y: 50.0, lift: 0.5 }, [HoldUp { time, delay }])
   expect found.brush == 1 and 598 <= found.mean <= 601
 }
+
+// Hold-ups of up to 2.5 ms, at least 10 ms apart. Half of the first ones are in the first search.
+fn any_hold_ups(edit rng: Rng) -> List<HoldUp> {
+  var hold_ups = List<HoldUp>(), time = rng.below([2_100, 10_000][rng.below(2)]) * 1us
+  while time < 100ms {
+    delay = min(rng.below([20, 1_200, 5_000][rng.below(3)]), 2_500) * 1us
+    hold_ups.push(HoldUp { time, delay })
+    time += 10ms + rng.below([1, 2_000][rng.below(2)]) * 1us
+  }
+
+  hold_ups
+}
+
+test "any still brush is measured through hold-ups that are 10 ms apart" (seed: u32) {
+  set_time_limit(120s)
+  var rng = random.new(seed)
+  for _ in 0..5 {
+    pose = any_landing(edit rng).spot
+    for (lift, force, phase) in [(2.7 * rng.float(), 0.0, 600), (0.0, 1.0, 3_200)] {
+      found = measured_when_busy(Pose { ..pose, lift, force }, any_hold_ups(edit rng), seed)
+      expect found.brush == 1 and (found.mean - phase).abs() <= 2
+    }
+  }
+}
+
+test "a brush that's absent or too high is refused, with hold-ups too" (seed: u32) {
+  var rng = random.new(seed)
+  (pose, hold_ups) = (any_landing(edit rng).spot, any_hold_ups(edit rng))
+  expect measured_when_busy(none, hold_ups) fails :no_brush
+  expect measured_when_busy(Pose { ..pose, lift: 15.0 }, hold_ups) fails :no_brush
+  expect measured_when_busy(Pose { ..pose, lift: 3.5 + 3.0 * rng.float() }, hold_ups) fails :too_far
+}
