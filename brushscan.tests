@@ -889,8 +889,13 @@ test "a poll with no time to look again outlasts such a delay too" {
   }
 }
 
-fn measured_when_busy(pose: Pose?, take hold_ups: List<HoldUp>, seed: Int = 0) -> Measurement {
-  var busy = Busy { tablet: Tablet(seed), hold_ups }
+fn measured_when_busy(
+  pose: Pose?,
+  take hold_ups: List<HoldUp>,
+  seed: Int = 0,
+  noise: F64 = 2.0,
+) -> Measurement {
+  var busy = Busy { tablet: Tablet(seed, noise), hold_ups }
   if pose is some(held) { busy.tablet.place(held) }
   with Coils = edit busy { measure() }
 }
@@ -930,5 +935,9 @@ test "a brush that's absent or too high is refused, with hold-ups too" (seed: u3
   (pose, hold_ups) = (any_landing(edit rng).spot, any_hold_ups(edit rng))
   expect measured_when_busy(none, hold_ups) fails :no_brush
   expect measured_when_busy(Pose { ..pose, lift: 15.0 }, hold_ups) fails :no_brush
-  expect measured_when_busy(Pose { ..pose, lift: 3.5 + 3.0 * rng.float() }, hold_ups) fails :too_far
+
+  // Up there, noise can make a search find nothing, whether or not it's held up.
+  high = Pose { ..pose, lift: 3.5 + 3.0 * rng.float() }
+  expect measured_when_busy(high, hold_ups, noise: 0.0) fails :too_far
+  expect measured_when_busy(high, hold_ups) fails :too_far | :no_brush
 }

@@ -37,12 +37,12 @@ const highest_measurement = 3_000
 // A brush that's measured leaning has a steadier phase than it will have upright in the air.
 const least_margin = 8
 
-// Listens to a brush for about 55 ms.
+// Listens to a brush for about 55 ms, or longer if it's held up.
 pub fn measure() -> Measurement fails CalibrationError {
   // Whatever the coils report, it ends.
   claim terminates
   claim Tracker.next.calls.size <= 256
-  claim Coils.listen.calls.size <= 42 + 255 * 16
+  claim Coils.listen.calls.size <= 58 + 255 * 16
 
   // It succeeds exactly when the brush is seen 256 times in a row, within 3 mm of the paper.
   claim succeeds == every Tracker.next(_) returned sighting { is_measurable(sighting) }
@@ -76,7 +76,7 @@ pub fn measure() -> Measurement fails CalibrationError {
     invariant lowest * count <= total <= highest * count
     invariant total == total_phase(Tracker.next.calls)
     invariant tracker.brush() == first.brush
-    invariant Coils.listen.calls.size <= 42 + (count - 1) * 16
+    invariant Coils.listen.calls.size <= 58 + (count - 1) * 16
 
     seen = next_near_paper(edit tracker)
     lowest = min(lowest, seen.phase)
@@ -88,7 +88,7 @@ pub fn measure() -> Measurement fails CalibrationError {
 }
 
 fn next_near_paper(edit tracker: Tracker) -> Sighting fails CalibrationError {
-  seen = tracker.next() else fail :no_brush
+  seen = tracker.next(is_patient: true) else fail :no_brush
   if seen.clearance > highest_measurement { fail :too_far }
   seen
 }

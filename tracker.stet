@@ -152,9 +152,11 @@ pub fn Tracker.is_following(self) -> Bool { @track is not none }
 pub fn Tracker.brush(self) -> BrushId? { @track?.brush }
 
 // Returns none if there's no brush to be found, or if it has just been lost. The call that loses a
-// brush doesn't search again, so no loss goes unreported.
-pub inline fn Tracker.next(edit self) -> Sighting? {
-  claim Coils.listen.calls.size <= if (old self).is_following() { 16 } else { 42 }
+// brush doesn't search again, so no loss goes unreported. A search that's held up may find nothing,
+// unless it's patient: it then takes its two looks again, which suits a brush that's still.
+pub inline fn Tracker.next(edit self, is_patient: Bool = false) -> Sighting? {
+  claim Coils.listen.calls.size
+    <= if (old self).is_following() { 16 } else if is_patient { 58 } else { 42 }
   claim if (old self).is_following() and Coils.listen.calls.size > 8 {
     overran(Coils.now.calls, Coils.listen.calls.size - 8)
   }
@@ -184,7 +186,7 @@ pub inline fn Tracker.next(edit self) -> Sighting? {
       and ended - began <= 50 * min(Coils.listen.calls.size, 8) + 1_000
   }
 
-  edit track = @track else return @acquire()
+  edit track = @track else return @acquire(is_patient)
   sighting = track.follow()
   if sighting is none { @track = none }
   sighting
@@ -211,14 +213,24 @@ spec fn is_amid(calls: [CallOf<Coils.listen>], brush: BrushId, phase: Phase) -> 
   heard_from(calls, brush, 0, phase) >= 2 and heard_from(calls, brush, phase, 4095) >= 2
 }
 
-// Nothing is reported of a brush until a second look has confirmed it, and has shown how fast it's
-// moving.
-simd fn Tracker.acquire(edit self) -> Sighting? {
-  claim Coils.listen.calls.size <= 42
+simd fn Tracker.acquire(edit self, is_patient: Bool) -> Sighting? {
+  claim Coils.listen.calls.size <= if is_patient { 58 } else { 42 }
   claim if result is some(seen) { is_amid(Coils.listen.calls, seen.brush, seen.phase) }
 
   found = try search.find_brush()
   began = Coils.now()
+  sighting = @confirm(found, began)
+  if sighting is not none or not is_patient { return sighting }
+  now = Coils.now()
+  if now - began > 16 * board.reading_time { @confirm(found, now) } else { none }
+}
+
+// Nothing is reported of a brush until a second look has confirmed it, and has shown how fast it's
+// moving.
+simd fn Tracker.confirm(edit self, found: search.Found, began: Microseconds) -> Sighting? {
+  claim Coils.listen.calls.size <= 16
+  claim if result is some(seen) { is_amid(Coils.listen.calls, seen.brush, seen.phase) }
+
   var track = try first_look(found, began)
   old_speed = track.speed()
   now = Coils.now()

@@ -170,7 +170,9 @@ fn expect_the_same(take flaky: Flaky) {
   var coils = copy flaky, twin = flaky
   var tuned = Tracker(), plain = plain_tracker.Tracker()
   while coils.tablet.is_playing() {
-    expect (with Coils = edit coils { tuned.next() }) == (with Coils = edit twin { plain.next() })
+    is_patient = coils.tablet.reading_count % 2 == 1
+    expect (with Coils = edit coils { tuned.next(is_patient) })
+      == (with Coils = edit twin { plain.next(is_patient) })
     expect coils.asked == twin.asked and tuned.is_following() == plain.is_following()
     coils.asked.clear()
     twin.asked.clear()

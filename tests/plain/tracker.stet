@@ -118,8 +118,20 @@ pub fn Tracker.is_following(self) -> Bool { @track is not none }
 
 // Returns none if there's no brush to be found, or if it has just been lost. The call that loses a
 // brush doesn't search again, so no loss goes unreported.
-pub fn Tracker.next(edit self) -> Sighting? {
-  if @track is none { @track = acquire() }
+pub fn Tracker.next(edit self, is_patient: Bool = false) -> Sighting? {
+  if @track is not none { return @follow() }
+  found = try search.find_brush()
+  began = Coils.now()
+  @track = acquire(found)
+  if @follow() is some(sighting) { return sighting }
+
+  // A patient search takes its two looks again, if they were held up.
+  if not is_patient or Coils.now() - began <= 16 * board.reading_time { return none }
+  @track = acquire(found)
+  @follow()
+}
+
+fn Tracker.follow(edit self) -> Sighting? {
   edit track = try @track
   sighting = track.follow()
   if sighting is none { @track = none }
@@ -128,8 +140,7 @@ pub fn Tracker.next(edit self) -> Sighting? {
 
 // Takes a first look at a brush. Nothing is reported until a second look has confirmed it, and has
 // shown how fast it's moving.
-fn acquire() -> Track? {
-  found = try search.find_brush()
+fn acquire(found: search.Found) -> Track? {
   now = Coils.now()
   x = window.look(:columns, window.near(found.column, now), is_wide: true, is_first: true)
   y = window.look(:rows, window.near(found.row, now), is_wide: true, is_first: true)
