@@ -140,7 +140,7 @@ const no_band = Band { low: both(0.0), high: both(0.0) }
 data Posture { reach: Pair, lift: F64, tilt: Tilt, strength: F64 }
 
 // The phase that a look heard, and how long its readings were held up.
-data Look { phase: Phase, delay: Int }
+data Look { phase: Phase, delay: window.Delay }
 
 const size = pair(F64(board.width), F64(board.height))
 
@@ -235,7 +235,7 @@ simd fn Tracker.confirm(edit self, found: search.Found, began: Microseconds) -> 
   old_speed = track.speed()
   now = Coils.now()
   first_delay = now - began - 8 * board.reading_time
-  look = try track.look_wide(now, is_last: true)
+  look = try track.last_look(now)
   if track.is_blurred(first_delay + look.delay, old_speed) { return none }
   sighting = track.sighting(look.phase, track.known.velocity.x().clamp(-first_speed, first_speed))
   @track = track
@@ -274,7 +274,7 @@ inline fn Track.follow(edit self) -> Sighting? {
   now = Coils.now()
   is_wide = now >= @next_refit or now - @known.y_time > stale_after
   old_speed = @speed()
-  look = try if is_wide { @look_wide(now, is_last: false) } else { @look(now) }
+  look = try if is_wide { @look_wide(now) } else { @look(now) }
   if @is_blurred(look.delay, old_speed) { return none }
   @sighting(look.phase, @known.velocity.x())
 }
@@ -283,19 +283,23 @@ inline fn Track.look(edit self, now: Microseconds) -> Look? {
   claim if result is some(look) { is_amid(Coils.listen.calls, @brush, look.phase) }
 
   scan = @window.scan(@known, now)
-  if @should_look_again(scan) { return @look_wide(scan.ended, is_last: true) }
+  if @should_look_again(scan) { return @last_look(scan.ended) }
   Look { phase: try @slide(scan), delay: scan.delay }
 }
 
-// A poll's last look isn't taken again.
-simd fn Track.look_wide(edit self, now: Microseconds, is_last: Bool) -> Look? {
+simd fn Track.look_wide(edit self, now: Microseconds) -> Look? {
   claim if result is some(look) { is_amid(Coils.listen.calls, @brush, look.phase) }
 
-  var scan = @window.scan_wide(@known, now, lift: @posture.lift)
-  if not is_last and @should_look_again(scan.inner) {
-    scan = @window.scan_wide(@known, scan.inner.ended, lift: @posture.lift)
-  }
+  scan = @window.scan_wide(@known, now, lift: @posture.lift)
+  if @should_look_again(scan.inner) { return @last_look(scan.inner.ended) }
+  Look { phase: try @refit(scan), delay: scan.inner.delay }
+}
 
+// A wide look that isn't taken again, even if it's held up.
+simd fn Track.last_look(edit self, now: Microseconds) -> Look? {
+  claim if result is some(look) { is_amid(Coils.listen.calls, @brush, look.phase) }
+
+  scan = @window.scan_wide(@known, now, lift: @posture.lift)
   Look { phase: try @refit(scan), delay: scan.inner.delay }
 }
 

@@ -354,11 +354,11 @@ Busy is Coils {
   }
 }
 
-type Delay = Int where 1 <= it <= 6_000
+type HoldUp = Int where 1 <= it <= 6_000
 
 test "a look that's held up counts as a pause, and changes nothing else" (
   grip: Grip,
-  delay: Delay,
+  delay: HoldUp,
   seed: u8,
 ) {
   set_time_limit(120s)

@@ -31,12 +31,15 @@ pub data Estimate {
   velocity: Pair,
 }
 
-// A look's readings of the inner coils, before anything is made of them. The delay is how much
-// longer the look took than its readings need, which is how long the computer held it up.
+// How much longer a look took than its readings need, which is how long the computer held it up.
+// It's negative if the clock stopped or went back.
+pub type Delay = Int where -board.end_of_time - 8 * board.reading_time <= it <= board.end_of_time
+
+// A look's readings of the inner coils, before anything is made of them.
 pub data Scan {
   began: Microseconds,
   ended: Microseconds,
-  delay: Int,
+  delay: Delay,
   x_time: Microseconds,
   y_time: Microseconds,
   readings: [Reading; 4],
@@ -170,6 +173,8 @@ pub inline fn Window.fit(self, edit known: Estimate, scan: WideScan) -> Glimpse 
 }
 
 inline fn end_scan(began: Microseconds, count: u8, x: Aim, y: Aim, readings: [Reading; 4]) -> Scan {
+  require count <= 8
+
   ended = Coils.now()
   delay = ended - began - Int(count) * board.reading_time
   Scan { began, ended, delay, x_time: x.time, y_time: y.time, readings }

@@ -161,6 +161,8 @@ fn acquire(found: search.Found) -> Track? {
 }
 
 fn Track.follow(edit self, is_second: Bool = false) -> Sighting? {
+  decreases if is_second { 0 } else { 1 }
+
   now = Coils.now()
   is_wide = now >= @next_refit or now - @y.time > stale_after or not @is_confirmed or is_second
 
