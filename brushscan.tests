@@ -865,6 +865,23 @@ test "no point is off the tip, wherever a poll is held up and for however long" 
   }
 }
 
+// A still brush sets off at 2 m/s, at this time. Expects every point to be within 1 mm of the tip.
+fn expect_no_spur(from: Pose, heading: Heading, start: Duration, take hold_ups: List<HoldUp>) {
+  var busy = Busy { tablet: Tablet(), hold_ups }
+  pressed = Pose { ..from, force: 0.5 }
+  busy.tablet.place(pressed)
+  busy.tablet.hold(start)
+  busy.tablet.move_to(flicked(pressed, heading, 1.0), 20ms)
+  strokes = busy.play()
+  expect endings_within(1.0, busy.tablet, strokes).last() == :stopped
+}
+
+test "a brush that sets off while a second look is held up leaves no spur" {
+  (first, second) =
+    (HoldUp { time: 10_100us, delay: 100us }, HoldUp { time: 10_450us, delay: 700us })
+  expect_no_spur(Pose { x: 102.0, y: 100.0 }, 0, 10_350us, [first, second])
+}
+
 test "a stroke outlasts a poll's second delay of up to 1 ms, in which the brush moves up to 0.1 mm" {
   (speed, delay, is_harmless) =
     each((0.0, 1_000us, true), (0.0, 1_001us, false), (1.0, 70us, true), (1.0, 110us, false))
