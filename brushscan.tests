@@ -882,6 +882,20 @@ test "a brush that sets off while a second look is held up leaves no spur" {
   expect_no_spur(Pose { x: 102.0, y: 100.0 }, 0, 10_350us, [first, second])
 }
 
+test "no point is off the tip, whenever a brush sets off among hold-ups" (seed: u32) {
+  set_time_limit(120s)
+  var rng = random.new(seed)
+  for _ in 0..30 {
+    // Half of these are in the search. The second comes in the look after the first's.
+    time = (if rng.chance(0.5) { rng.below(30) } else { rng.between(50, 120) }) * 50us
+    first = HoldUp { time, delay: 20us }
+    second = HoldUp { time: time + rng.between(4, 12) * 50us, delay: rng.below(1_100) * 1us }
+    swoop = any_swoop(edit rng)
+    start = second.time + rng.between(-200, 400) * 1us
+    expect_no_spur(swoop.spot, swoop.heading, start, [first, second])
+  }
+}
+
 test "a stroke outlasts a poll's second delay of up to 1 ms, in which the brush moves up to 0.1 mm" {
   (speed, delay, is_harmless) =
     each((0.0, 1_000us, true), (0.0, 1_001us, false), (1.0, 70us, true), (1.0, 110us, false))
