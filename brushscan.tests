@@ -896,9 +896,9 @@ test "no point is off the tip, whenever a brush sets off among hold-ups" (seed: 
   }
 }
 
-test "a stroke outlasts a poll's second delay of up to 1 ms, in which the brush moves up to 0.1 mm" {
+test "a stroke outlasts a second delay of up to 0.1 ms, in which the brush moves up to 0.1 mm" {
   (speed, delay, is_harmless) =
-    each((0.0, 1_000us, true), (0.0, 1_001us, false), (1.0, 70us, true), (1.0, 110us, false))
+    each((0.0, 100us, true), (0.0, 101us, false), (2.0, 35us, true), (2.0, 55us, false))
 
   glide = Glide { spot: Pose { x: 100.0, y: 100.0 }, speed_x: 0.0, speed_y: speed }
   for reading in 50..120 {

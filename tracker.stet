@@ -18,12 +18,10 @@ pub const longest_gap = 5_000
 const latest_second_look = longest_gap - 13 * board.reading_time / 2
 
 // Readings that were held up, and can't be taken again, still place the brush if that was for at
-// most this many microseconds, and the brush moved at most this many micrometers meanwhile.
-const longest_delay = 1_000
+// most this many microseconds, and the brush moved at most this many micrometers meanwhile. Its
+// speed is judged from those same readings, so the time has to be short even if it seems still.
+const longest_delay = 100
 const largest_blur = 100.0
-
-// A brush that's higher than that may be coming down this fast, in micrometers per microsecond.
-const landing_speed = 0.5
 
 // The windows are wide after this many microseconds, which is at every 16th point, and whenever the
 // signal's strength has changed by more than refit_drift, which means that the brush has risen,
@@ -174,7 +172,7 @@ pub inline fn Tracker.next(edit self, is_patient: Bool = false) -> Sighting? {
   }
 
   // The clock is read once more after those, so a brush is never followed by readings that were
-  // held up for over 1 ms. A look reads it four times, and a second one begins where the first
+  // held up for over 0.1 ms. A look reads it four times, and a second one begins where the first
   // ended.
   claim if result is not none {
     after Coils.listen(_) returned _ { Coils.now called }
@@ -183,7 +181,7 @@ pub inline fn Tracker.next(edit self, is_patient: Bool = false) -> Sighting? {
   claim if (old self).is_following() and result is not none {
     Coils.now.calls.get(Coils.now.calls.size - 4)?.result is some(began)
       and last Coils.now() returned ended
-      and ended - began <= 50 * min(Coils.listen.calls.size, 8) + 1_000
+      and ended - began <= 50 * min(Coils.listen.calls.size, 8) + 100
   }
 
   edit track = @track else return @acquire(is_patient)
@@ -313,11 +311,10 @@ inline fn Track.is_blurred(self, delay: Int, old_speed: F64) -> Bool {
   delay > longest_delay or F64(delay) * larger(old_speed, @speed()) > largest_blur
 }
 
-// How fast the brush may be moving along any one axis, including down.
+// How fast the brush is moving along either axis.
 inline fn Track.speed(self) -> F64 {
   sideways = @known.velocity.abs()
-  sinking = if @posture.lift > largest_blur { landing_speed } else { 0.0 }
-  larger(larger(sideways.x(), sideways.y()), sinking)
+  larger(sideways.x(), sideways.y())
 }
 
 inline fn Track.refit(edit self, scan: WideScan) -> Phase? {

@@ -15,12 +15,10 @@ pub const longest_gap = 5_000
 const latest_second_look = longest_gap - 13 * board.reading_time / 2
 
 // Readings that were held up, and can't be taken again, still place the brush if that was for at
-// most this many microseconds, and the brush moved at most this many micrometers meanwhile.
-const longest_delay = 1_000
+// most this many microseconds, and the brush moved at most this many micrometers meanwhile. Its
+// speed is judged from those same readings, so the time has to be short even if it seems still.
+const longest_delay = 100
 const largest_blur = 100.0
-
-// A brush that's higher than that may be coming down this fast, in micrometers per microsecond.
-const landing_speed = 0.5
 
 // The windows are wide after this many microseconds, which is at every 16th point, and whenever the
 // signal's strength has changed by more than refit_drift, which means that the brush has risen,
@@ -245,11 +243,8 @@ fn Track.follow(edit self, is_second: Bool = false) -> Sighting? {
   @sighting(middle_phase(x.first.phase, x.second.phase, y.first.phase, y.second.phase), speed)
 }
 
-// How fast the brush may be moving along any one axis, including down.
-fn Track.speed(self) -> F64 {
-  sideways = max(@x.velocity.abs(), @y.velocity.abs())
-  if @posture.lift > largest_blur { max(sideways, landing_speed) } else { sideways }
-}
+// How fast the brush is moving along either axis.
+fn Track.speed(self) -> F64 { max(@x.velocity.abs(), @y.velocity.abs()) }
 
 // Whether a brush in range could make this bell. The comparisons also refuse one that isn't finite.
 fn is_plausible(estimate: Estimate, bank: Bank) -> Bool {
