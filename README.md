@@ -37,11 +37,17 @@ fn main() {
 }
 ```
 
-Each poll returns one event. A stroke is a `begin`, any number of `draw`s, and an `end` that says why: `lifted`, `left_paper`, `lost` or `stopped`. Poll at least every 5 ms, counting the 0.4 ms that following the brush may take, so pause for no more than 4.6 ms. (A poll that searches may take 2.1 ms.) At that rate a flick of 40 mm in 50 ms, from rest to rest, is still one stroke. A more abrupt one needs quicker polls.
+Each poll returns one event. A stroke is a `begin`, any number of `draw`s, and an `end` that says why: `lifted`, `left_paper`, `lost` or `stopped`. Poll at least every 5 ms, counting the 0.4 ms that following the brush may take, so pause for no more than 4.6 ms. (A poll that searches may take 2.1 ms.) At that rate a flick of 40 mm in 50 ms, from rest to rest, is still one stroke, with every point within 0.5 mm of the tip. That holds too if it starts and ends 2 to 6 mm above the paper, and lands and lifts on the move, though a brush that rises fast may end its stroke as `lost`. A more abrupt flick needs quicker polls.
 
-A brush that comes down at up to 0.5 m/s, leaning up to 45° on each axis, makes one stroke, with every point within 0.5 mm of the tip. That holds for any pauses of up to 3 ms, even or uneven. With longer ones, or if the brush drifts sideways and stops dead as it lands, it can now and then leave a dot before its stroke.
+A brush that comes down at up to 0.5 m/s, leaning up to 45° on each axis, makes one stroke, with every point within 0.5 mm of the tip. That holds for any pauses of up to 3 ms, even or uneven. With longer ones, or if the brush drifts sideways and stops dead as it lands, it can now and then leave a dot before its stroke. Slow strokes stay whole at a lean of 60° on one axis or 55° on both, but nothing is promised past 45°, and at 65° they break at every coil.
 
-Pause between polls, and not inside one. A poll that's held up for over 1 ms, or while the brush moves 0.1 mm, loses the brush.
+The computer may also hold a poll up between its readings. If the poll is following the brush, the spoiled readings count as a pause, and it looks again.
+- If it's held up once, and that and the pause before it come to at most 2.5 ms, those flicks and landings stay whole, with every point within 0.5 mm of the tip.
+- A longer hold-up, or a second in one poll, may end the stroke as `lost`, but leaves no point over 1 mm from the tip. A brush that's unseen for over 5 ms is always lost.
+- A search that's held up may find nothing.
+- Measuring a still brush succeeds through hold-ups of up to 2.5 ms that are at least 10 ms apart, wherever they fall.
+
+The driver isn't made to withstand a reading that's loud but wrong, or a brush that jumps in the middle of a poll that isn't held up.
 
 A point's position is in micrometers on a 280 × 200 mm area, its time in microseconds, its tilt in degrees, and its pressure from 1 to 10,000. The simulator's poses are in millimeters. A `Calibration` is four plain numbers, which you can keep for the next lesson. To drive something other than the simulator, provide the `Coils` port of board.stet.
 
@@ -57,14 +63,15 @@ A reading takes 50 µs, so readings are what the driver saves.
 | hears no brush | 6 | It sweeps every eighth row (search.stet). |
 | hears one | up to 42 | It narrows down the loudest coils, and looks twice. That's about 2 ms to the first point. A brush that's just too high to follow costs nearly as much, at every poll. |
 | follows it | 4 | Two coils on each axis slide a known curve into place (window.stet, bell.stet). Their phase gives the pressure. |
-| also refits | 8 | Two more on each axis give height and tilt, every 3.4 ms, after a pause of over 0.2 ms, when the signal's strength changes, or when the last fit had the speed wrong. |
+| also refits | 8 | Two more on each axis give height and tilt, every 3.4 ms, after a pause of over 0.2 ms, when the signal's strength changes, or when the last fit had the speed wrong or was of a sinking brush. |
+| is held up while following | 12 or 16 | It drops the 4 or 8 that it took, and refits. |
 
-Tilt moves the signal's peak away from the tip, and the tracker moves it back. At an edge the window stops, reads its outer coils from one side, and allows for the weaker coil under the frame. Between refits, the tracker judges how far a landing brush has sunk by how much louder it is.
+Tilt moves the signal's peak away from the tip, and the tracker moves it back. At an edge the window stops, reads its outer coils from one side, and allows for the weaker coil under the frame. Between refits, the tracker judges how far a landing brush has sunk by how much louder it is. Sinking moves a leaning brush's peak too, and that's kept out of its sideways speed.
 
 test/lesson.stet plays a 45-minute lesson: 5,324 strokes at up to 2 m/s, with up to 45° of tilt on each axis, and as little as 1% of full force. Each comes out as one stroke. Its 4.7 million points take 4.26 readings each, and miss the tip by 0.014 mm RMS, or 0.40 mm at worst.
 
 ## Speed
-bench/ plays another 45-minute lesson, with curves and hovering: 5,115 strokes in 10.6 million polls. A few of its curves pass 5 m/s, and break there.
+bench/ plays another 45-minute lesson, with curves and hovering: 5,115 strokes in 10.5 million polls. A few of its curves pass 5 m/s, and break there.
 
     stet build bench/main.stet -o tmp/bench && tmp/bench live 3
 
@@ -84,11 +91,11 @@ These hold whatever the coils report. "Seen" means as the tracker reports it.
 - Ink begins exactly when no stroke is open, and a calibrated brush is seen within 1 mm of the paper, with a phase past that brush's own threshold. At least two of that poll's readings were then clear ones of that brush, and past the threshold too.
 - In any series of calls that ends with `stop`, every stroke ends exactly once, and nothing is drawn outside a stroke (proved.stet). Each end gives the right reason for what was seen.
 - The poll that loses the brush ends its stroke, and a poll that searches never continues one. Neighboring points of a stroke are from one brush, at most 5 ms apart, and no farther apart than 1 mm plus what 5 m/s would cover. A point's time is within 125 µs of its poll's last look at the clock but one.
-- A stroke never goes on from readings that the clock shows were held up for over 1 ms.
+- A stroke never goes on from a poll whose last look, by the clock, was held up for over 0.1 ms.
 - Every position is within the tablet.
 - Measuring succeeds exactly when one brush is seen 256 times in a row, within 3 mm of the paper. Its lowest, mean and highest are those of the phases that were seen, and each of those lies among the readings of its poll.
 - No phase that was measured at rest passes the threshold that is made from it. Pressure is in proportion to the phase, from the mean at rest to the mean of the press, and ink's pressure is never zero.
-- A poll takes at most 8 readings while following and 42 otherwise, and measuring takes at most 2,082. Both end and don't panic on the simulated tablet, whatever its script. With another provider, that holds if the provider does the same. A poll allocates nothing with the lesson's replaying provider.
+- A poll takes at most 8 readings while following, or 16 if the clock shows that its first look was held up. One that searches takes at most 42, and measuring at most 4,138. Both polling and measuring end and don't panic on the simulated tablet, whatever its script. With another provider, that holds if the provider does the same. A poll allocates nothing with the lesson's replaying provider.
 - No call of the simulator panics, unless it's given a negative duration, which is checked at run time.
 
 Three parts of the tuning are proved to change no answer (proofs/):
@@ -99,18 +106,19 @@ Three parts of the tuning are proved to change no answer (proofs/):
 ## What's only tested
 **That the tracker sees the brush as it really is:** finding it, its position, tilt and height, noticing that it's gone, and so catching light touches and flicks. The tests compare these with the simulator's true pose, and the search with a scan of every coil. They pin the heights, edges and changes at which a brush is lost, and play flicks with slow and uneven polls. The driver assumes the same signal curve as the simulator, so these figures say nothing about real hardware.
 
-**That setting a brush down makes one stroke, at the tip.** The tests draw landings and pauses within the limits above, all over the tablet and on its edges, both straight down and gliding on at up to 2 m/s. They also expect a brush that comes from out of range to ink within one pause and 1 ms of touching. Trials outside the tests drew them in the same way, which favors edges, full leans and top speeds:
+**That setting a brush down makes one stroke, at the tip.** The tests draw landings and pauses within the limits above, all over the tablet and on its edges, both straight down and gliding on at up to 2 m/s. They also expect a brush that comes from out of range to ink within one pause and 1 ms of touching. Trials outside the tests drew them in much the same way, favoring edges, full leans, top speeds and the longest pauses:
 
 | A landing that | Broke |
 |-|-|
-| comes straight down | none in ten million, and the worst point was 0.31 mm off |
-| glides on at 0.4 to 1.5 m/s | none in twenty million |
-| glides on at 2 m/s | one in four million |
-| drifts at 0.25 m/s, and stops dead | 1 in 35,000 |
-| drifts at 0.5 m/s, and stops dead | 1 in 2,600 |
-| comes straight down, with pauses of up to 4.6 ms | 1 in 10,000 |
+| comes straight down | none in five million, and the worst point was 0.25 mm off |
+| glides on at up to 2 m/s | 1 in 300,000 |
+| drifts at 0.25 m/s, and stops dead | 1 in a million |
+| drifts at 0.5 m/s, and stops dead | 1 in 3,000 |
+| comes straight down, with pauses of up to 4.6 ms | 1 in a million |
 
-**That a poll that's held up leaves no spur.** The tests delay any one reading by up to 6 ms, and expect every point within 1 mm of the tip.
+**That the quickest flick is one stroke, even if it lands and lifts on the move.** The tests draw those as they do landings, with pauses of up to 4.6 ms. In trials, none of five million that stayed on the paper broke. Of those that swooped down to at most half of full force, 1 in 7 million broke. Of those that swooped to a harder press, sinking at up to 0.75 m/s, 1 in 400,000 broke. No point was over 0.45 mm off.
+
+**That a hold-up within the limits keeps a stroke whole, and that none leaves a spur.** The tests hold up any reading of any poll of those flicks and landings, and trials found them to break no more often than without. A held-up poll has to see exactly what it would after a pause as long. With one or two hold-ups of up to 6 ms, every point has to be within 1 mm of the tip, and the worst in trials was 0.82 mm. If searches are held up, about 1 in 5,000 gliding landings leaves a dot before its stroke. Measuring is tested with hold-ups too.
 
 **That a missed reading leaves no spur.** The tests take a still brush away for each reading in turn. Once it is being followed, it nearly always counts as lost. But a coil that would have been faint can't be told from a small swing of the handle, so a leaning tip may be off by up to 0.8 mm until the next refit, or 1.1 mm if the polls are slow. Trials outside the tests, with a moving brush, found a little over 1.2 mm. A reading that's loud but wrong is only caught if it makes the brush count as lost, and can leave a spur of over 4 mm. So can a simulated brush that jumps in the middle of a poll, and now and then its jump is drawn as a line.
 

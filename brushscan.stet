@@ -38,8 +38,8 @@ pub fn Driver.new() -> Driver {
   Driver { tracker: Tracker(), inker: Inker() }
 }
 
-// Listens for about 55 ms to a brush that's within 3 mm of the paper. Measure it once at rest and
-// once pressed firmly, and give the two to Calibration.new.
+// Listens for about 55 ms, or longer if it's held up, to a brush that's within 3 mm of the paper.
+// Measure it once at rest and once pressed firmly, and give the two to Calibration.new.
 pub fn measure() -> Measurement fails CalibrationError uses Coils { calibration.measure() }
 
 // Replaces any earlier calibration of the same brush, from the next poll on.
