@@ -185,6 +185,11 @@ test "no tip moves by 0.8 mm, whichever readings miss it" (x: Across, y: Down, g
   expect worst_miss_after_any_silence(pose, each(1, 3)) < 800.0
 }
 
+test "a missed reading of a faint coil isn't taken for a swing of 9°" {
+  pose = Grip { tilt_x: 8, tilt_y: 45, loudness: 6_270 }.at(52.1, 0.0)
+  expect worst_miss_after_any_silence(pose, 1) < 800.0
+}
+
 test "no tip moves by 1.1 mm, whichever reading of a late poll misses it" (
   x: Across,
   y: Down,
