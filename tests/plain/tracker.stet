@@ -55,7 +55,7 @@ const silence = 25.0
 
 // How far a silent coil may be from the last bell, as a fraction of its peak, and how much that
 // grows with each microsecond unseen. This allows for a handle that swings at 1,800° a second.
-const silent_misfit = 0.06
+const silent_misfit = 0.055
 const misfit_growth = 25e-6
 
 // A swing leaves both banks with the same height and scale, where a missed reading seldom does. So
