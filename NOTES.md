@@ -1,17 +1,19 @@
 # Notes
 
 ## Open questions
-- **Will a real tablet's readings take exactly 50 µs?** I assumed so, as the simulator's do, so a look that runs over by even 1 µs counts as held up. A provider that's always slow by up to 6 µs a reading still works, but takes 12 readings a point and not 4. A slower one finds no brush. Letting 10 µs pass would avoid that, but such a delay can then break a stroke in a following pause of 4.6 ms.
+None.
 
 ## Rules that must always hold
 1. Ink begins only when the pressure passes the calibrated threshold of the brush that I'm holding.
-2. Every stroke ends exactly once, and has no ink before its beginning or after its end.
+2. However I mix frames, polls and stops, every stroke ends exactly once, and has no ink before its beginning or after its end.
 3. If the tablet loses my brush, the stroke ends exactly once, and no line joins it to where the brush is found.
 4. No point lies outside the tablet.
 5. My lightest touch and my quickest flick leave ink, where the tip was. That flick is one stroke, even if it lands and lifts on the move: at the slowest polls, it's 40 mm in 50 ms, from rest to rest.
 6. Following my brush takes only a few coil readings for each point, and nothing that the coils report can crash or hang the driver.
 7. Setting my brush down within README.md's limits makes one stroke, which begins where the tip was.
 8. A hold-up within README.md's limits never breaks my stroke, and no hold-up draws a spur.
+9. Thinning never changes my writing: I get the same strokes, with the same first points, last points and endings, and every point that's left out is close to the line that I'm given.
+10. Within README.md's limits, resting never costs me my lightest touch or my quickest flick.
 
 ## Other rules that a user would notice
 - The driver is made for the one board in board.stet.
@@ -27,4 +29,5 @@
 - Pressure is in proportion to the phase, from rest to the firm press of calibration. Pressing harder than that reads as full.
 - Calibrating a brush again takes effect at the next poll, even during a stroke.
 - A brush that's still pressed after `stop` begins a new stroke at the next poll, or the one after if it has gone unseen for over 5 ms.
+- A frame returns early, with the events so far, as soon as one of its polls ends no later than it began. The clock has then stopped or run backward.
 - The simulator's clock stops after two thousand years. A wait or a movement that would run past that ends there, and the coils can still be read.
