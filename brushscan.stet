@@ -141,6 +141,19 @@ pub simd fn Driver.poll(edit self) -> Event uses Coils {
   @inker.next(@tracker.next())
 }
 
+// Polls until a poll ends at or after the deadline, which is on the tablet's clock, and returns the
+// events in order. It returns early if the clock stops or runs backward.
+pub fn Driver.frame_without_rests(edit self, deadline: Int) -> List<Event> uses Coils {
+  var events = List<Event>(), began = Coils.now()
+  if began >= deadline { return events }
+  loop {
+    events.push(@poll())
+    ended = Coils.now()
+    if ended >= deadline or ended <= began { return events }
+    began = ended
+  }
+}
+
 // Returns the end of the stroke that's being drawn, if there is one. Call it after the last poll.
 pub fn Driver.stop(edit self) -> Event? {
   claim result == if (old self).is_drawing() { some(Event.end(:stopped)) } else { none }

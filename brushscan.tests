@@ -3,7 +3,7 @@ import random { Rng }
 import ./board { Coils }
 import ./simulator { Brush, Pose, Tablet }
 
-data Stroke { points: List<Point>, ending: Ending }
+pub data Stroke { points: List<Point>, ending: Ending }
 
 const soft = Brush { id: 1 }
 const stiff = Brush { id: 2, resting_phase: 1_400.0, pressed_phase: 3_900.0, loudness: 4_500.0 }
@@ -48,7 +48,7 @@ fn play_on(take driver: Driver, edit tablet: Tablet, pauses: [Duration]) -> List
 }
 
 // Gathers the strokes, and expects each to begin once and end once.
-fn strokes_in(events: [Event]) -> List<Stroke> {
+pub fn strokes_in(events: [Event]) -> List<Stroke> {
   var strokes = List<Stroke>(), points = List<Point>()
   for event in events {
     expect points.is_empty() != (event is :draw(_) | :end(_))
@@ -63,7 +63,7 @@ fn strokes_in(events: [Event]) -> List<Stroke> {
   strokes
 }
 
-fn endings(strokes: [Stroke]) -> List<Ending> { strokes.map(stroke => stroke.ending) }
+pub fn endings(strokes: [Stroke]) -> List<Ending> { strokes.map(stroke => stroke.ending) }
 
 // How far a point is from where the tip really was, in millimeters.
 fn miss(tablet: Tablet, point: Point) -> F64 {
@@ -346,7 +346,7 @@ test "a brush calibrated where it's steadiest doesn't ink where it's noisiest" (
   expect hovering.highest + 3 < calibration.threshold
 }
 
-fn usual_driver() -> Driver {
+pub fn usual_driver() -> Driver {
   var driver = Driver()
   driver.calibrate(Calibration { brush: 1, rest: 600, threshold: 615, full: 3_200 })
   driver
