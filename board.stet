@@ -59,5 +59,11 @@ pub port Coils {
   listen(coil: Coil) -> Reading
 }
 
+// Only frames that rest need this. It's apart from Coils, so that a provider may do without it.
+pub port Timer {
+  // Lets this long pass on the clock of Coils, with no readings.
+  wait(duration: Microseconds)
+}
+
 // A place on the drawing area. No value of this type is outside the tablet.
 pub data Position { x: Int, y: Int } where 0 <= x <= width and 0 <= y <= height

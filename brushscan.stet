@@ -8,7 +8,7 @@ pub module
 // proved.stet has the stricter line. Here, it would also bind every provider of Coils.
 must only panic explicitly
 
-import ./board { BrushId, Coils, Position }
+import ./board { BrushId, Coils, Microseconds, Position, Timer }
 import ./calibration
 import ./ink { Inker }
 import ./search
@@ -25,6 +25,11 @@ pub type Measurement = calibration.Measurement
 pub type Pressure = calibration.Pressure
 
 pub const full_pressure = calibration.full_pressure
+
+// A frame's longest rests, in microseconds. After a full 1 ms, a brush that set off at 1.5 m/s can
+// be just too far from where it's expected.
+const following_rest = 900
+const searching_rest = 3_000
 
 // A driver can't be copied, since both copies would end the same stroke.
 pub unique type Driver { tracker: Tracker, inker: Inker }
@@ -142,16 +147,36 @@ pub simd fn Driver.poll(edit self) -> Event uses Coils {
 }
 
 // Polls until a poll ends at or after the deadline, which is on the tablet's clock, and returns the
-// events in order. It returns early if the clock stops or runs backward.
+// events in order. It rests between polls, and returns early if the clock stops or runs backward.
+pub fn Driver.frame(edit self, deadline: Int) -> List<Event> uses Coils, Timer {
+  @poll_until(deadline, rest => Timer.wait(rest))
+}
+
+// The same with no rests, so the provider needn't be able to wait.
 pub fn Driver.frame_without_rests(edit self, deadline: Int) -> List<Event> uses Coils {
-  var events = List<Event>(), began = Coils.now()
-  if began >= deadline { return events }
-  loop {
+  @poll_until(deadline, _ => {})
+}
+
+fn Driver.poll_until(edit self, deadline: Int, rest: fn(Microseconds)) -> List<Event> {
+  var events = List<Event>(), now = Coils.now()
+  while now < deadline {
+    if not events.is_empty() { rest(rest_for(@is_following(), deadline - now)) }
     events.push(@poll())
     ended = Coils.now()
-    if ended >= deadline or ended <= began { return events }
-    began = ended
+    if ended <= now { break }
+    now = ended
   }
+
+  events
+}
+
+// The next frame's first poll may come straight after this one's last, and is then held closely to
+// that one's bell. A bell is fitted badly if the brush set off in a long rest, so while a brush is
+// followed, the rests taper off toward the deadline.
+fn rest_for(is_following: Bool, time_left: Int) -> Microseconds {
+  require time_left > 0
+
+  if is_following { min(following_rest, time_left / 3) } else { min(searching_rest, time_left) }
 }
 
 // Returns the end of the stroke that's being drawn, if there is one. Call it after the last poll.

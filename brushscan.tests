@@ -66,7 +66,7 @@ pub fn strokes_in(events: [Event]) -> List<Stroke> {
 pub fn endings(strokes: [Stroke]) -> List<Ending> { strokes.map(stroke => stroke.ending) }
 
 // How far a point is from where the tip really was, in millimeters.
-fn miss(tablet: Tablet, point: Point) -> F64 {
+pub fn miss(tablet: Tablet, point: Point) -> F64 {
   truth = tablet.pose_at(point.time) else panic("ink with no brush")
   (F64(point.position.x) / 1000.0 - truth.x).hypot(F64(point.position.y) / 1000.0 - truth.y)
 }
@@ -108,7 +108,7 @@ test "a brush that isn't pressed leaves no ink, at any height" {
   expect play(edit tablet).is_empty()
 }
 
-type Heading = Int where 0 <= it < 360
+pub type Heading = Int where 0 <= it < 360
 
 test "a flick that dives in and touches for 5 ms is caught" (heading: Heading, seed: u8) {
   set_time_limit(120s)
@@ -183,7 +183,7 @@ test "a busy computer may poll every 4 ms, but a longer gap breaks the stroke" {
 
 // Partway through a flick of 40 mm from rest to rest, which is the smoothest that there is: it has
 // least jerk.
-fn flicked(from: Pose, heading: Heading, t: F64) -> Pose {
+pub fn flicked(from: Pose, heading: Heading, t: F64) -> Pose {
   (dx, dy) = (F64(heading).to_radians().cos(), F64(heading).to_radians().sin())
   gone = 40.0 * t.powi(3) * (10.0 - 15.0 * t + 6.0 * t * t)
   Pose { ..from, x: from.x + gone * dx, y: from.y + gone * dy }
@@ -352,11 +352,11 @@ pub fn usual_driver() -> Driver {
   driver
 }
 
-fn spot(x: F64, y: F64, tilt_x: F64, tilt_y: F64) -> Pose { Pose { x, y, tilt_x, tilt_y } }
+pub fn spot(x: F64, y: F64, tilt_x: F64, tilt_y: F64) -> Pose { Pose { x, y, tilt_x, tilt_y } }
 
 // A brush comes steadily down on a spot from this many millimeters above it. It's then pressed,
 // held and released.
-data Landing {
+pub data Landing {
   spot: Pose,
   descent: Duration,
   height: F64 = 15.0,
@@ -364,7 +364,7 @@ data Landing {
   seed: Int = 0,
 }
 
-fn Landing.tablet(self) -> Tablet {
+pub fn Landing.tablet(self) -> Tablet {
   var tablet = Tablet(@seed)
   tablet.place(Pose { ..@spot, lift: @height })
   tablet.move_to(@spot, @descent)
@@ -436,7 +436,7 @@ fn any_tilt(edit rng: Rng) -> F64 { (180.0 * rng.float() - 90.0).clamp(-45.0, 45
 
 // Any landing within the README's limits. Half are at the top speed of 0.5 m/s, and half start so
 // low that the brush may be found just as it lands.
-fn any_landing(edit rng: Rng) -> Landing {
+pub fn any_landing(edit rng: Rng) -> Landing {
   pose = Pose {
     x: any_place(edit rng, 280.0),
     y: any_place(edit rng, 200.0),
@@ -458,7 +458,7 @@ fn any_landing(edit rng: Rng) -> Landing {
 
 // Pauses of up to this many microseconds: none, even ones, uneven ones, short ones, or long ones
 // among quick polls.
-fn any_pauses(edit rng: Rng, longest: Int = 3_000) -> List<Duration> {
+pub fn any_pauses(edit rng: Rng, longest: Int = 3_000) -> List<Duration> {
   match rng.below(5) {
     0 => [0s]
     1 => [rng.below(longest + 1) * 1us]
@@ -505,13 +505,13 @@ test "no line joins a brush that jumps between pauses to where it's found" {
 
 // A brush that's moving sideways at this many meters a second comes down on a spot at 0.5 m/s, from
 // a height in micrometers. It draws for 25 ms, and is released without stopping.
-data Glide { spot: Pose, speed_x: F64, speed_y: F64, height: Int = 0, seed: Int = 0 }
+pub data Glide { spot: Pose, speed_x: F64, speed_y: F64, height: Int = 0, seed: Int = 0 }
 
 fn Glide.after(self, milliseconds: F64) -> Pose {
   Pose { ..@spot, x: @spot.x + @speed_x * milliseconds, y: @spot.y + @speed_y * milliseconds }
 }
 
-fn Glide.tablet(self) -> Tablet {
+pub fn Glide.tablet(self) -> Tablet {
   lift = F64(@height) / 1000.0
   var tablet = Tablet(@seed)
   tablet.place(Pose { ..@after(-2.0 * lift), lift })
@@ -550,7 +550,7 @@ test "a brush that drifts in and lands during a pause isn't lost in the next one
 }
 
 // Any glide at up to this speed that stays on the paper. Half are at the top speed.
-fn any_glide(edit rng: Rng, top_speed: F64) -> Glide {
+pub fn any_glide(edit rng: Rng, top_speed: F64) -> Glide {
   landing = any_landing(edit rng)
   speed = top_speed * min(2.0 * rng.float(), 1.0)
   heading = (150.0 * rng.float() - 30.0).clamp(0.0, 90.0).to_radians()
@@ -585,7 +585,7 @@ test "a stroke that's found on the move is within 0.15 mm by its third point" (s
 
 // A brush rests this many millimeters above a spot. It then makes the quickest flick, and on the
 // way it swoops down and up again. It's pressed by as much as it would have dipped below the paper.
-data Swoop {
+pub data Swoop {
   spot: Pose,
   rest: Duration,
   height: F64,
@@ -594,7 +594,7 @@ data Swoop {
   seed: Int = 0,
 }
 
-fn Swoop.tablet(self) -> Tablet {
+pub fn Swoop.tablet(self) -> Tablet {
   var tablet = Tablet(@seed)
   tablet.place(Pose { ..@spot, lift: @height })
   tablet.hold(@rest)
@@ -643,7 +643,7 @@ test "a flick that lands between short pauses isn't lost in the next long one" {
 }
 
 // Any swoop that stays over the paper, from 2 to 6 mm above it, with a light or a firm press.
-fn any_swoop(edit rng: Rng) -> Swoop {
+pub fn any_swoop(edit rng: Rng) -> Swoop {
   landing = any_landing(edit rng)
   turn = rng.between(-30, 120).clamp(0, 90)
   across = if landing.spot.x < 140.0 { turn } else { 180 - turn }
@@ -733,7 +733,7 @@ fn Busy.play(edit self, pause: Duration = 0s) -> List<Stroke> {
 
 // Expects every point to be within this many millimeters of the tip, and returns how the strokes
 // ended.
-fn endings_within(limit: F64, tablet: Tablet, strokes: [Stroke]) -> List<Ending> {
+pub fn endings_within(limit: F64, tablet: Tablet, strokes: [Stroke]) -> List<Ending> {
   for stroke in strokes {
     for point in stroke.points { expect miss(tablet, point) < limit }
   }

@@ -1,7 +1,7 @@
 // A simulated tablet, with a brush that follows a script.
 //
-// Time passes only while a coil is being read, or in `stall`. So the brush moves between one
-// reading and the next, and a driver that takes more readings sees less of a quick stroke.
+// Time passes only while a coil is being read, or in a wait or a stall. So the brush moves between
+// one reading and the next, and a driver that takes more readings sees less of a quick stroke.
 //
 // signal_from and phase_from define a reading. Most readings are rounded from a forecast instead,
 // but only where that's sure to give the same integers.
@@ -13,7 +13,7 @@ must not panic
 part proofs/rounding
 
 import random
-import ./board { BrushId, Coil, Coils, Microseconds, Phase, Reading }
+import ./board { BrushId, Coil, Coils, Microseconds, Phase, Reading, Timer }
 import ./forecast { Forecast, fraction_bits, unit }
 import ./script { Keyframe, Leg, Script }
 
@@ -135,6 +135,10 @@ pub Tablet is Coils {
     @tick()
     reading
   }
+}
+
+pub Tablet is Timer {
+  fn wait(edit self, duration: Microseconds) { @stall(duration * 1us) }
 }
 
 // Below this signal, the phase and the brush's number are garbage.

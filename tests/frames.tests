@@ -1,5 +1,9 @@
-import ../brushscan { Calibration, Driver, Event, endings, strokes_in, usual_driver }
-import ../board { Coils, Microseconds }
+import random { Rng }
+import ../brushscan {
+  Driver, Ending, Event, Heading, Stroke, Swoop, any_glide, any_landing, any_pauses, any_swoop,
+  endings, endings_within, flicked, spot, strokes_in, usual_driver,
+}
+import ../board { Coils, Microseconds, Timer }
 import ../simulator { Pose, Tablet }
 
 const pressed = Pose { x: 100.0, y: 100.0, force: 0.5 }
@@ -16,16 +20,47 @@ fn poll(edit driver: Driver, edit tablet: Tablet) -> Event {
   with Coils = edit tablet { driver.poll() }
 }
 
-fn frame(edit driver: Driver, edit tablet: Tablet, deadline: Int) -> List<Event> {
-  with Coils = edit tablet { driver.frame_without_rests(deadline) }
+data Mode { rests: Bool = true }
+
+fn frame(
+  edit driver: Driver,
+  edit tablet: Tablet,
+  deadline: Int,
+  mode: Mode = Mode {},
+) -> List<Event> {
+  if mode.rests {
+    with Coils, Timer = edit tablet { driver.frame(deadline) }
+  } else {
+    with Coils = edit tablet { driver.frame_without_rests(deadline) }
+  }
 }
 
-test "a frame polls until a poll ends at or after its deadline" {
+data Played { frames: List<List<Event>>, strokes: List<Stroke> }
+
+// Plays the script to its end in frames of 16 ms, with pauses that take turns, and then stops.
+fn play(edit tablet: Tablet, mode: Mode = Mode {}, pauses: [Duration] = [0s]) -> Played {
+  var driver = usual_driver(), frames = List<List<Event>>()
+  while tablet.is_playing() {
+    frames.push(frame(edit driver, edit tablet, tablet.time + 16_000, mode))
+    tablet.stall(pauses[frames.size % pauses.size])
+  }
+
+  strokes = stop(edit driver, frames.flat_map(events => events))
+  Played { frames, strokes }
+}
+
+fn stop(edit driver: Driver, take events: List<Event>) -> List<Stroke> {
+  if driver.stop() is some(end) { events.push(end) }
+  strokes_in(events)
+}
+
+test "a frame without rests polls until a poll ends at or after its deadline" {
   var tablet = still(each(none, some(pressed)), 1s), driver = usual_driver()
   var twin = copy tablet, twin_driver = usual_driver(), polled = List<Event>()
   deadline = each(1, 299, 300, 301, 16_000)
   while twin.time < deadline { polled.push(poll(edit twin_driver, edit twin)) }
-  expect frame(edit driver, edit tablet, deadline) == polled and tablet.time == twin.time
+  expect frame(edit driver, edit tablet, deadline, Mode { rests: false }) == polled
+  expect tablet.time == twin.time
 }
 
 test "a frame whose deadline has come reads nothing, and leaves the stroke open" {
@@ -50,18 +85,171 @@ BadClock is Coils {
   }
 }
 
+BadClock is Timer {
+  fn wait(edit self, duration: Microseconds) { @tablet.stall(duration * 1us) }
+}
+
 test "a frame returns as soon as the clock stops or runs backward, however far its deadline" {
   var coils = BadClock { tablet: still(pressed, 1s), from: 10_000, rate: each(0, -1) }
   var driver = usual_driver()
-  deadline = each(16_000, Int.max_value())
-  var events = with Coils = edit coils { driver.frame_without_rests(deadline) }
-  expect 10_000 < coils.tablet.time < 11_000
-  if driver.stop() is some(end) { events.push(end) }
-  expect strokes_in(events).size == 1
+  (deadline, rests) = (each(16_000, Int.max_value()), each(false, true))
+  events = with Coils, Timer = edit coils {
+    if rests { driver.frame(deadline) } else { driver.frame_without_rests(deadline) }
+  }
+
+  // The fault may lose the brush, so there may be one more rest and one search.
+  expect 10_000 < coils.tablet.time < if rests { 17_000 } else { 11_000 }
+  expect stop(edit driver, events).size == 1
 }
 
 test "a frame returns at the end of time" {
   var tablet = Tablet(), driver = usual_driver()
   tablet.stall(30_000_000h)
   expect frame(edit driver, edit tablet, board.end_of_time + 16_000) == [:no_brush]
+}
+
+test "an empty tablet takes 2,500 readings a second, or 20,000 without rests" {
+  var resting = still(none, 1s), restless = still(none, 1s)
+  _ = play(edit resting)
+  _ = play(edit restless, Mode { rests: false })
+  expect resting.reading_count <= 2_500 and restless.reading_count >= 20_000
+}
+
+test "a still brush takes 8,000 readings a second" {
+  var tablet = still(each(pressed, Pose { x: 100.0, y: 100.0, lift: 3.0 }), 1s)
+  _ = play(edit tablet)
+  expect tablet.reading_count <= 8_000
+}
+
+test "rests are short, end by the deadline, and have a poll on each side" (length: u16) {
+  (pose, longest) = each((none, 3_000), (some(pressed), 1_000))
+  var coils = Watched { tablet: still(pose, 1s) }, driver = usual_driver()
+  events = with Coils, Timer = edit coils { driver.frame(length) }
+  expect coils.rests.size == max(events.size - 1, 0) and coils.tablet.time >= length
+
+  var readings = 0
+  for rest in coils.rests {
+    expect rest.duration <= longest and rest.began + rest.duration <= length
+    expect readings < rest.readings < coils.tablet.reading_count
+    readings = rest.readings
+  }
+}
+
+// The readings are how many the tablet had taken by then.
+data Rest { began: Int, duration: Int, readings: Int }
+
+// A poll is held up before the reading that comes this many after its first.
+data HoldUp { reading: Int, delay: Duration }
+
+// Keeps its rests. If it has hold-ups, they take turns after each rest.
+type Watched { tablet: Tablet, rests: List<Rest> = [], hold_ups: List<HoldUp> = [] }
+
+Watched is Coils {
+  fn now(self) -> Microseconds { @tablet.time }
+
+  fn listen(edit self, coil: board.Coil) -> board.Reading {
+    if not @hold_ups.is_empty() and @rests.last() is some(rest) {
+      hold_up = @hold_ups[@rests.size % @hold_ups.size]
+      if @tablet.reading_count == rest.readings + hold_up.reading { @tablet.stall(hold_up.delay) }
+    }
+
+    with Coils = edit @tablet { Coils.listen(coil) }
+  }
+}
+
+Watched is Timer {
+  fn wait(edit self, duration: Microseconds) {
+    @rests.push(Rest { began: @tablet.time, duration, readings: @tablet.reading_count })
+    with Timer = edit @tablet { Timer.wait(duration) }
+  }
+}
+
+// Expects every point to be within 0.5 mm of the tip. Frames are of 16 ms, or of any length up to
+// that. In some runs, a frame that begins by following the brush is held up after each rest.
+fn endings_in_frames(take tablet: Tablet, longest_pause: Int, edit rng: Rng) -> List<Ending> {
+  (pauses, length) = (any_pauses(edit rng, longest_pause), any_length(edit rng))
+  hold_ups = List.filled_by(rng.below(2) * 5, _ => {
+    HoldUp { reading: rng.below(8), delay: min(rng.below(3_000), 1_500) * 1us }
+  })
+
+  var coils = Watched { tablet }, driver = usual_driver(), events = List<Event>()
+  while coils.tablet.is_playing() {
+    coils.rests.clear()
+    coils.hold_ups = if driver.is_following() { hold_ups } else { [] }
+    deadline = coils.tablet.time + length
+    events.append(with Coils, Timer = edit coils { driver.frame(deadline) })
+    coils.tablet.stall(pauses[events.size % pauses.size])
+  }
+
+  endings_within(0.5, coils.tablet, stop(edit driver, events))
+}
+
+fn any_length(edit rng: Rng) -> Int { min(rng.between(1, 32_000), 16_000) }
+
+test "any landing within the limits is one stroke in frames, at the tip" (seed: u32) {
+  set_time_limit(120s)
+  var rng = random.new(seed)
+  for _ in 0..10 {
+    for tablet in [any_landing(edit rng).tablet(), any_glide(edit rng, 2.0).tablet()] {
+      expect endings_in_frames(tablet, 3_000, edit rng) == [:lifted]
+    }
+  }
+}
+
+test "any flick within the limits is one stroke in frames, at the tip" (seed: u32) {
+  set_time_limit(120s)
+  var rng = random.new(seed)
+  for _ in 0..10 {
+    swoop = any_swoop(edit rng)
+    expect endings_in_frames(swoop.tablet(), 4_600, edit rng) is [:lifted | :lost]
+
+    from = Pose { ..swoop.spot, force: 0.5 }
+    var tablet = still(from, 10ms + swoop.rest)
+    for step in 1..=100 {
+      tablet.move_to(flicked(from, swoop.heading, F64(step) / 100.0), 500us)
+    }
+
+    expect endings_in_frames(tablet, 4_600, edit rng) == [:stopped]
+  }
+}
+
+test "a followed brush's touch of 2 ms at one percent leaves ink, whenever it comes" (seed: u32) {
+  set_time_limit(120s)
+  var rng = random.new(seed)
+  for _ in 0..20 {
+    pose = any_landing(edit rng).spot
+    var tablet = still(pose, rng.between(2_100, 35_000) * 1us)
+    tablet.place(Pose { ..pose, force: 0.01 })
+    tablet.hold(2ms)
+    tablet.place(pose)
+    tablet.hold(2ms)
+    expect endings(play(edit tablet).strokes) == [:lifted]
+  }
+}
+
+// A pressed brush is still until the start, and then at once goes at 1.5 m/s. It's released after
+// 20 mm.
+fn expect_a_whole_dash(pose: Pose, heading: Heading, start: Duration) {
+  halfway = flicked(pose, heading, 0.5)
+  var tablet = still(Pose { ..pose, force: 0.5 }, start)
+  tablet.move_to(Pose { ..halfway, force: 0.5 }, 13_333us)
+  tablet.place(halfway)
+  tablet.move_to(flicked(pose, heading, 1.0), 13_333us)
+  played = play(edit tablet)
+  expect endings_within(0.5, tablet, played.strokes) == [:lifted]
+}
+
+test "a pressed brush that sets off at once at 1.5 m/s stays one stroke" (seed: u32) {
+  set_time_limit(120s)
+  var rng = random.new(seed)
+  for _ in 0..20 {
+    swoop = any_swoop(edit rng)
+    expect_a_whole_dash(swoop.spot, swoop.heading, swoop.rest)
+  }
+}
+
+// With rests of 1 ms up to the deadline, the second frame's first poll would lose these.
+test "a brush that sets off toward its handle just before a frame ends stays one stroke" {
+  (x, start) = each((102.6, 14_500us), (102.7, 14_430us), (102.8, 14_370us))
+  expect_a_whole_dash(spot(x, 100.0, -45.0, -45.0), 180, start)
 }
