@@ -12,6 +12,7 @@ import ./board { BrushId, Coils, Microseconds, Position, Timer }
 import ./calibration
 import ./ink { Inker }
 import ./search
+import ./thinning { Thinner }
 import ./tracker { Tracker }
 
 pub type Event = ink.Event
@@ -148,26 +149,30 @@ pub simd fn Driver.poll(edit self) -> Event uses Coils {
 
 // Polls until a poll ends at or after the deadline, which is on the tablet's clock, and returns the
 // events in order. It rests between polls, and returns early if the clock stops or runs backward.
-pub fn Driver.frame(edit self, deadline: Int) -> List<Event> uses Coils, Timer {
-  @poll_until(deadline, rest => Timer.wait(rest))
+//
+// If it thins, it leaves out points that are close to the line between those that it gives, and of
+// each run of events outside a stroke, it gives only the last.
+pub fn Driver.frame(edit self, deadline: Int, thins: Bool = true) -> List<Event> uses Coils, Timer {
+  @poll_until(deadline, thins, rest => Timer.wait(rest))
 }
 
 // The same with no rests, so the provider needn't be able to wait.
-pub fn Driver.frame_without_rests(edit self, deadline: Int) -> List<Event> uses Coils {
-  @poll_until(deadline, _ => {})
+pub fn Driver.frame_without_rests(edit self, deadline: Int, thins: Bool = true) -> List<Event>
+    uses Coils {
+  @poll_until(deadline, thins, _ => {})
 }
 
-fn Driver.poll_until(edit self, deadline: Int, rest: fn(Microseconds)) -> List<Event> {
-  var events = List<Event>(), now = Coils.now()
+fn Driver.poll_until(edit self, deadline: Int, thins: Bool, rest: fn(Microseconds)) -> List<Event> {
+  var events = Thinner(thins, @last_point()), now = Coils.now()
   while now < deadline {
     if not events.is_empty() { rest(rest_for(@is_following(), deadline - now)) }
-    events.push(@poll())
+    events.add(@poll())
     ended = Coils.now()
     if ended <= now { break }
     now = ended
   }
 
-  events
+  events.finish()
 }
 
 // The next frame's first poll may come straight after this one's last, and is then held closely to

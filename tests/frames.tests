@@ -1,10 +1,11 @@
 import random { Rng }
 import ../brushscan {
-  Driver, Ending, Event, Heading, Stroke, Swoop, any_glide, any_landing, any_pauses, any_swoop,
-  endings, endings_within, flicked, spot, strokes_in, usual_driver,
+  Calibration, Driver, Ending, Event, Heading, Stroke, Swoop, any_glide, any_landing, any_pauses,
+  any_swoop, endings, endings_within, flicked, spot, strokes_in, usual_driver,
 }
 import ../board { Coils, Microseconds, Timer }
 import ../simulator { Pose, Tablet }
+import ../thinning { expect_a_thinning }
 
 const pressed = Pose { x: 100.0, y: 100.0, force: 0.5 }
 
@@ -20,7 +21,9 @@ fn poll(edit driver: Driver, edit tablet: Tablet) -> Event {
   with Coils = edit tablet { driver.poll() }
 }
 
-data Mode { rests: Bool = true }
+data Mode { thins: Bool = true, rests: Bool = true }
+
+const both_off = Mode { thins: false, rests: false }
 
 fn frame(
   edit driver: Driver,
@@ -29,9 +32,9 @@ fn frame(
   mode: Mode = Mode {},
 ) -> List<Event> {
   if mode.rests {
-    with Coils, Timer = edit tablet { driver.frame(deadline) }
+    with Coils, Timer = edit tablet { driver.frame(deadline, mode.thins) }
   } else {
-    with Coils = edit tablet { driver.frame_without_rests(deadline) }
+    with Coils = edit tablet { driver.frame_without_rests(deadline, mode.thins) }
   }
 }
 
@@ -54,12 +57,12 @@ fn stop(edit driver: Driver, take events: List<Event>) -> List<Stroke> {
   strokes_in(events)
 }
 
-test "a frame without rests polls until a poll ends at or after its deadline" {
+test "with thinning and resting off, a frame polls until a poll ends at or after its deadline" {
   var tablet = still(each(none, some(pressed)), 1s), driver = usual_driver()
   var twin = copy tablet, twin_driver = usual_driver(), polled = List<Event>()
   deadline = each(1, 299, 300, 301, 16_000)
   while twin.time < deadline { polled.push(poll(edit twin_driver, edit twin)) }
-  expect frame(edit driver, edit tablet, deadline, Mode { rests: false }) == polled
+  expect frame(edit driver, edit tablet, deadline, both_off) == polled
   expect tablet.time == twin.time
 }
 
@@ -124,7 +127,7 @@ test "a still brush takes 8,000 readings a second" {
 test "rests are short, end by the deadline, and have a poll on each side" (length: u16) {
   (pose, longest) = each((none, 3_000), (some(pressed), 1_000))
   var coils = Watched { tablet: still(pose, 1s) }, driver = usual_driver()
-  events = with Coils, Timer = edit coils { driver.frame(length) }
+  events = with Coils, Timer = edit coils { driver.frame(length, thins: false) }
   expect coils.rests.size == max(events.size - 1, 0) and coils.tablet.time >= length
 
   var readings = 0
@@ -252,4 +255,66 @@ test "a pressed brush that sets off at once at 1.5 m/s stays one stroke" (seed: 
 test "a brush that sets off toward its handle just before a frame ends stays one stroke" {
   (x, start) = each((102.6, 14_500us), (102.7, 14_430us), (102.8, 14_370us))
   expect_a_whole_dash(spot(x, 100.0, -45.0, -45.0), 180, start)
+}
+
+// The brush draws three short lines far apart, and vanishes from each while it's pressed.
+fn any_script(edit rng: Rng) -> Tablet {
+  var tablet = Tablet(rng.below(1_000))
+  for x in [50.0, 100.0, 150.0] {
+    tablet.place(Pose { x, y: 90.0, lift: 3.0 })
+    tablet.move_to(Pose { ..pressed, x }, rng.below(2) * 15ms)
+    tablet.move_to(Pose { x: x + 5.0, y: 104.0, force: rng.float(), tilt_x: 20.0 }, 20ms)
+    tablet.take_away()
+    tablet.hold(rng.between(500, 4_000) * 1us)
+  }
+
+  tablet
+}
+
+// Two drivers get the same calls, and only the first one's frames are thinned.
+test "thinning only leaves out what may go, however the calls are mixed" (seed: u32) {
+  set_time_limit(120s)
+  var rng = random.new(seed), driver = usual_driver(), twin_driver = usual_driver()
+  var tablet = any_script(edit rng), events = List<Event>()
+  var twin = copy tablet
+  while tablet.is_playing() {
+    match rng.below(8) {
+      0 => {
+        events.push(poll(edit driver, edit tablet))
+        expect events.last() == poll(edit twin_driver, edit twin)
+      }
+      1 => {
+        stopped = driver.stop()
+        expect stopped == twin_driver.stop()
+        if stopped is some(end) { events.push(end) }
+      }
+      2 => {
+        calibration = Calibration {
+          brush: 1,
+          rest: 600,
+          threshold: 615,
+          full: rng.between(700, 4_000),
+        }
+
+        driver.calibrate(calibration)
+        twin_driver.calibrate(calibration)
+      }
+      else => {
+        (deadline, rests) = (tablet.time + rng.between(-2_000, 20_000), rng.chance(0.7))
+        earlier = driver.last_point()
+        kept = frame(edit driver, edit tablet, deadline, Mode { rests })
+        polled = frame(edit twin_driver, edit twin, deadline, Mode { thins: false, rests })
+        expect_a_thinning(earlier, polled, kept)
+        events.append(kept)
+      }
+    }
+
+    expect (tablet.time, tablet.reading_count) == (twin.time, twin.reading_count)
+  }
+
+  // A stroke that was over 6 mm wide would have joined two of the lines.
+  for stroke in stop(edit driver, events) {
+    first = stroke.points[0]
+    expect stroke.points.all(point => (point.position.x - first.position.x).abs() < 6_000)
+  }
 }
