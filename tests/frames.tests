@@ -1,9 +1,10 @@
 import random { Rng }
 import ../brushscan {
-  Calibration, Driver, Ending, Event, Heading, Stroke, Swoop, any_glide, any_landing, any_pauses,
-  any_swoop, endings, endings_within, flicked, spot, strokes_in, usual_driver,
+  Calibration, Driver, Ending, Event, Heading, Point, Stroke, Swoop, any_glide, any_landing,
+  any_pauses, any_swoop, endings, endings_within, flicked, spot, strokes_in, usual_driver,
 }
 import ../board { Coils, Microseconds, Timer }
+import ../demo/hand
 import ../simulator { Pose, Tablet }
 import ../thinning { expect_a_thinning }
 
@@ -317,4 +318,119 @@ test "thinning only leaves out what may go, however the calls are mixed" (seed: 
     first = stroke.points[0]
     expect stroke.points.all(point => (point.position.x - first.position.x).abs() < 6_000)
   }
+}
+
+test "a frame with no ink gives one event" {
+  mode = Mode { rests: each(true, false) }
+  var empty = still(none, 1s), hovering = still(Pose { x: 100.0, y: 100.0, lift: 3.0 }, 1s)
+  var unknown = copy hovering, driver = Driver()
+  expect play(edit empty, mode).frames.all(events => events == [:no_brush])
+  expect play(edit hovering, mode).frames.all(events => events is [:hover(_)])
+  while unknown.is_playing() {
+    expect frame(edit driver, edit unknown, unknown.time + 16_000, mode) is [:uncalibrated(_)]
+  }
+}
+
+test "a still brush gives about one point a frame, and the ink never lags" {
+  var tablet = still(Pose { ..pressed, force: each(0.5, 0.01) }, 1s)
+  var driver = usual_driver(), events = List<Event>()
+  while tablet.is_playing() {
+    events.append(frame(edit driver, edit tablet, tablet.time + 16_000))
+    expect events.last() is some(:draw(point)) and 0 <= tablet.time - point.time <= 1_000
+  }
+
+  [stroke] = stop(edit driver, events) else panic("not one stroke")
+  expect stroke.ending == :stopped and stroke.points.size <= 70 and tablet.reading_count <= 8_000
+}
+
+test "a frame of a minute gives just the two ends of a still brush's line" {
+  var tablet = still(pressed, 60s), driver = usual_driver()
+  expect frame(edit driver, edit tablet, 60_000_000) is [:begin(_), :draw(_)]
+  expect tablet.time >= 60_000_000
+}
+
+test "thinning keeps a corner" {
+  var tablet = still(pressed, 0s)
+  tablet.move_to(Pose { ..pressed, x: 130.0 }, 100ms)
+  tablet.move_to(Pose { ..pressed, x: 130.0, y: 130.0 }, 100ms)
+  var twin = copy tablet
+  [thinned] = play(edit tablet).strokes else panic("not one stroke")
+  [whole] = play(edit twin, Mode { thins: false }).strokes else panic("not one stroke")
+  expect thinned.points.size <= 25 and thinned.points.any(point => is_near(point, 130, 100))
+  expect whole.points.size > 130 and thinned.points.all(point => whole.points.has(point))
+  expect tablet.reading_count == twin.reading_count
+}
+
+// Whether a point is within 0.5 mm of a place, which is in millimeters.
+fn is_near(point: Point, x: Int, y: Int) -> Bool {
+  F64(point.position.x - 1_000 * x).hypot(F64(point.position.y - 1_000 * y)) <= 500.0
+}
+
+test "thinning keeps a brief press" {
+  light = Pose { ..pressed, force: 0.2 }
+  var tablet = still(light, 20ms)
+  tablet.move_to(Pose { ..pressed, force: 0.6 }, 4ms)
+  tablet.move_to(light, 4ms)
+  tablet.hold(20ms)
+  [stroke] = play(edit tablet).strokes else panic("not one stroke")
+  expect stroke.points.size <= 15 and stroke.points.any(point => point.pressure > 5_000)
+}
+
+test "one frame can hold two whole light touches" {
+  var tablet = Tablet()
+  for (force, duration) in [(0.0, 18ms), (0.01, 3ms), (0.0, 3ms), (0.01, 3ms), (0.0, 20ms)] {
+    tablet.place(Pose { ..pressed, force })
+    tablet.hold(duration)
+  }
+
+  [first, second, third] = play(edit tablet).frames else panic("not three frames")
+  expect first is [:hover(_)] and third is [:hover(_)]
+  expect endings(strokes_in(second)) == [:lifted, :lifted]
+  expect second.last_items(2) is [:end(_), :hover(_)]
+}
+
+test "no line joins a brush that's lost in a frame to where it's found" {
+  var tablet = still(pressed, 19ms)
+  tablet.take_away()
+  tablet.move_to(Pose { ..pressed, x: 120.0 }, 2ms)
+  tablet.hold(27ms)
+  strokes = play(edit tablet).strokes
+  expect endings(strokes) == [:lost, :stopped]
+  expect strokes[0].points.all(point => is_near(point, 100, 100))
+  expect strokes[1].points.all(point => is_near(point, 120, 100))
+}
+
+test "a swooping flick is one stroke, whatever the app does between frames" {
+  (pause, polls) = each((0s, false), (4_600us, false), (0s, true))
+  swoop = Swoop { spot: spot(100.0, 100.0, -45.0, 0.0), rest: 21ms, height: 4.0, dip: 2.0 }
+  var tablet = swoop.tablet(), driver = usual_driver(), events = List<Event>()
+  while tablet.is_playing() {
+    events.append(frame(edit driver, edit tablet, tablet.time + 16_000))
+    before = (tablet.reading_count, driver.last_point())
+    expect frame(edit driver, edit tablet, 0).is_empty()
+    expect (tablet.reading_count, driver.last_point()) == before
+    tablet.stall(pause)
+    if polls { events.push(poll(edit driver, edit tablet)) }
+  }
+
+  expect endings_within(0.5, tablet, stop(edit driver, events)) == [:lifted]
+}
+
+test "the demo's character takes few points and few readings" {
+  var tablet = Tablet()
+  hand.write_yong(edit tablet)
+  strokes = play(edit tablet).strokes
+  expect endings(strokes) == List.filled(5, Ending.lifted)
+  expect strokes.sum(stroke => stroke.points.size) <= 400 and tablet.reading_count <= 35_000
+}
+
+test "with thinning and resting off, the demo's character is exactly that of single polls" {
+  var tablet = Tablet(), driver = usual_driver()
+  hand.write_yong(edit tablet)
+  var twin = copy tablet
+  for events in play(edit tablet, both_off).frames {
+    for event in events { expect event == poll(edit driver, edit twin) }
+  }
+
+  expect tablet.reading_count == twin.reading_count
 }
