@@ -1,7 +1,7 @@
 // Calibrates a brush, has a simulated hand write 永, and prints the driver's strokes as an SVG.
 import brushscan { Calibration, Driver, Event, Measurement, Point }
 import markup
-import brushscan/board { Coils }
+import brushscan/board { Coils, Timer }
 import brushscan/simulator { Pose, Tablet }
 import ./hand
 
@@ -27,35 +27,52 @@ fn main() {
   driver.calibrate(Calibration(resting, pressed))
 
   hand.write_yong(edit tablet)
-  var ink_readings = 0
+  before = tablet.reading_count
   while tablet.is_playing() {
-    before = tablet.reading_count
-    page.add(with Coils = edit tablet { driver.poll() })
-    if driver.is_drawing() { ink_readings += tablet.reading_count - before }
+    deadline = tablet.time + 16_000
+    events = with Coils, Timer = edit tablet { driver.frame(deadline) }
+    for event in events { page.add(event) }
   }
 
   if driver.stop() is some(end) { page.add(end) }
 
   points = page.strokes.sum(stroke => stroke.size)
-  each_point = (F64(ink_readings) / F64(points)).to_fixed(2)
-  Log.line("{page.strokes.size} strokes, {points} points, {each_point} coil readings a point")
+  readings = tablet.reading_count - before
+  Log.line("{page.strokes.size} strokes, {points} points, {readings} coil readings")
   Console.print(page.picture().text())
 }
 
-// The picture is in tenths of a millimeter. Each dab is the footprint of the hairs, which spread as
-// they're pressed.
+// The footprint of the hairs, which spread as they're pressed. The picture is in tenths of a
+// millimeter.
+data Dab { x: Int, y: Int, radius: Int }
+
+fn Dab.new(x: Int, y: Int, pressure: Int) -> Dab {
+  Dab { x: x / 100, y: y / 100, radius: 2 + pressure / 125 }
+}
+
+// Thinned points can be far apart, so each line between two is filled in, with a dab at least every
+// 0.2 mm and every 2% of full pressure.
+fn dabs_along(stroke: [Point]) -> List<Dab> {
+  first = stroke[0]
+  var dabs: List<Dab> = [Dab(first.position.x, first.position.y, first.pressure)]
+  for i in 1..stroke.size {
+    (from, to) = (stroke[i - 1], stroke[i])
+    (dx, dy) = (to.position.x - from.position.x, to.position.y - from.position.y)
+    swell = to.pressure - from.pressure
+    steps = max(dx.abs() + dy.abs(), swell.abs()).ceil_div(200)
+    for step in 1..=steps {
+      (x, y) = (from.position.x + dx * step / steps, from.position.y + dy * step / steps)
+      dabs.push(Dab(x, y, from.pressure + swell * step / steps))
+    }
+  }
+
+  dabs
+}
+
 fn Page.picture(self) -> Html {
   var dabs = List<Html>()
-  for stroke in @strokes {
-    var last = stroke[0]
-    for i, point in stroke {
-      moved =
-        (point.position.x - last.position.x).abs() + (point.position.y - last.position.y).abs()
-      if i > 0 and moved < 300 and (point.pressure - last.pressure).abs() < 200 { continue }
-      last = point
-      (x, y) = (point.position.x / 100, point.position.y / 100)
-      dabs.push("<circle cx='{x}' cy='{y}' r='{2 + point.pressure / 125}'/>")
-    }
+  for dab in @strokes.flat_map(dabs_along) {
+    dabs.push("<circle cx='{dab.x}' cy='{dab.y}' r='{dab.radius}'/>")
   }
 
   """
