@@ -153,26 +153,50 @@ pub simd fn Driver.poll(edit self) -> Event uses Coils {
 // If it thins, it leaves out points that are close to the line between those that it gives, and of
 // each run of events outside a stroke, it gives only the last.
 pub fn Driver.frame(edit self, deadline: Int, thins: Bool = true) -> List<Event> uses Coils, Timer {
+  claim gives(result, (old self).last_point(), Driver.poll.calls, thins)
+
+  // A rest is short, isn't planned past the deadline, and has a poll on each side.
+  claim before Timer.wait(rest) {
+    rest <= 3_000 and last Coils.now() returned now and now + rest <= deadline
+  }
+
+  claim before Timer.wait(rest) { rest <= 1_000 or last Tracker.next(_) returned none }
+  claim before Timer.wait(_) { Driver.poll.calls.size == Timer.wait.calls.size + 1 }
+  claim after Timer.wait(_) returned _ { Driver.poll called }
+
   @poll_until(deadline, thins, rest => Timer.wait(rest))
 }
 
 // The same with no rests, so the provider needn't be able to wait.
 pub fn Driver.frame_without_rests(edit self, deadline: Int, thins: Bool = true) -> List<Event>
     uses Coils {
+  claim gives(result, (old self).last_point(), Driver.poll.calls, thins)
+
   @poll_until(deadline, thins, _ => {})
 }
 
 fn Driver.poll_until(edit self, deadline: Int, thins: Bool, rest: fn(Microseconds)) -> List<Event> {
-  var events = Thinner(thins, @last_point()), now = Coils.now()
+  claim gives(result, (old self).last_point(), Driver.poll.calls, thins)
+  claim terminates
+
+  // It reads and returns nothing exactly when the deadline has already come.
+  claim Coils.now.calls.first()?.result is some(began) and result.is_empty() == (began >= deadline)
+  claim if result.is_empty() { Coils.listen never called }
+
+  var thinner = Thinner(thins, @last_point()), now = Coils.now()
   while now < deadline {
-    if not events.is_empty() { rest(rest_for(@is_following(), deadline - now)) }
-    events.add(@poll())
+    invariant thinner.polled == events_of(Driver.poll.calls)
+    invariant thinner.is_on == thins and thinner.earlier == (old self).last_point()
+    decreases board.end_of_time - now
+
+    if not thinner.is_empty() { rest(rest_for(@is_following(), deadline - now)) }
+    thinner.add(@poll())
     ended = Coils.now()
     if ended <= now { break }
     now = ended
   }
 
-  events.finish()
+  thinner.finish()
 }
 
 // The next frame's first poll may come straight after this one's last, and is then held closely to
@@ -200,6 +224,19 @@ pub fn Driver.is_drawing(self) -> Bool { @last_point() is not none }
 
 // Whether the driver knows where the brush is. If it doesn't, the next poll searches for it.
 pub fn Driver.is_following(self) -> Bool { @tracker.is_following() }
+
+// Whether a frame's events are those of its polls, less only some that thinning may leave out.
+pub spec fn gives(
+  events: [Event],
+  earlier: Point?,
+  polls: [CallOf<Driver.poll>],
+  thins: Bool,
+) -> Bool {
+  if not thins { return events == events_of(polls) }
+  thinning.can_thin_to(earlier, events_of(polls), events)
+}
+
+spec fn events_of(polls: [CallOf<Driver.poll>]) -> [Event] { polls.filter_map(poll => poll.result) }
 
 pub spec fn point_in(event: Event) -> Point? {
   match event {

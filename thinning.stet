@@ -137,6 +137,11 @@ pub fn Thinner.add(edit self, event: Event) {
   @events.push(event)
 }
 
-pub fn Thinner.finish(take self) -> List<Event> { take @events }
+pub fn Thinner.finish(take self) -> List<Event> {
+  claim result == old @events and can_thin_to(old @earlier, old @polled, result)
+
+  prove Ranking { ranks: @ranks }.thins(@earlier, @polled, @events)
+  take @events
+}
 
 fn is_idle(event: Event) -> Bool { event is :no_brush | :hover(_) | :uncalibrated(_) }

@@ -5,7 +5,7 @@ part of thinning
 // Whether the kept events are the polled ones, in order, less only some that may go. For each
 // polled event, `ranks` has how many were kept before it. `earlier` is the last point that the app
 // had.
-pub spec fn is_thinning(earlier: Point?, polled: [Event], kept: [Event], ranks: [Int]) -> Bool {
+spec fn is_thinning(earlier: Point?, polled: [Event], kept: [Event], ranks: [Int]) -> Bool {
   ranks.size == polled.size and (ranks.first() else kept.size) == 0 and every i in 0..polled.size {
     (rank, next) = (ranks[i], ranks.get(i + 1) else kept.size)
     0 <= rank < kept.size
@@ -15,6 +15,17 @@ pub spec fn is_thinning(earlier: Point?, polled: [Event], kept: [Event], ranks: 
         next == rank + 1 and polled[i] == kept[rank]
       }
   }
+}
+
+// The same, for some ranks or other. They're in a spec record so that there can be any number.
+pub spec fn can_thin_to(earlier: Point?, polled: [Event], kept: [Event]) -> Bool {
+  any ranking: Ranking { ranking.thins(earlier, polled, kept) }
+}
+
+spec data Ranking { ranks: List<Int> }
+
+spec fn Ranking.thins(self, earlier: Point?, polled: [Event], kept: [Event]) -> Bool {
+  is_thinning(earlier, polled, kept, @ranks)
 }
 
 // The latest point of the stroke that's open just before this index, if there is one.
