@@ -4,27 +4,36 @@
 must not panic
 
 import ./brushscan { Calibration, Driver, Event, Measurement, is_within_reach, point_in }
-import ./board { Coils }
+import ./board { Coils, Timer }
 import ./simulator { Tablet }
 
-pub type Call = poll | stop | calibrate(Calibration)
+pub data Frame { deadline: Int, thins: Bool, rests: Bool }
+pub type Call = poll | frame(Frame) | stop | calibrate(Calibration)
 
 // Returns the events from any series of calls on a new driver, which is stopped at the end.
 pub fn session(calls: [Call]) -> List<Event> {
   // Every stroke ends exactly once: a draw or an end comes after each point and nowhere else.
   claim every i in 0..=result.size { is_open_at(result, i) == goes_on_at(result, i) }
 
-  // No line crosses a gap in time or space, or joins two brushes.
-  claim every i in 1..result.size { is_short_line(result[i - 1], result[i]) }
+  // No line crosses a gap in time or space, or joins two brushes. A thinned frame's line may be
+  // longer, but Driver.frame claims that it only stands for a run of these.
+  claim if not calls.any(is_thinned) {
+    every i in 1..result.size { is_short_line(result[i - 1], result[i]) }
+  }
 
   var driver = Driver(), events = List<Event>()
-  for call in calls {
+  for at, call in calls {
     invariant driver.last_point()
       == if events.is_empty() { none } else { point_in(events[events.size - 1]) }
     invariant every i in 0..events.size { is_open_at(events, i) == goes_on_at(events, i) }
+    invariant if not calls[..at].any(is_thinned) {
+      every i in 1..events.size { is_short_line(events[i - 1], events[i]) }
+    }
 
     match call {
       :poll => events.push(driver.poll())
+      :frame(frame) if frame.rests => events.append(driver.frame(frame.deadline, frame.thins))
+      :frame(frame) => events.append(driver.frame_without_rests(frame.deadline, frame.thins))
       :stop => if driver.stop() is some(end) { events.push(end) }
       :calibrate(calibration) => driver.calibrate(calibration)
     }
@@ -43,12 +52,24 @@ pub fn simulated_poll(edit driver: Driver, edit tablet: Tablet) -> Event {
   with Coils = edit tablet { driver.poll() }
 }
 
+pub fn simulated_frame(edit driver: Driver, edit tablet: Tablet, frame: Frame) -> List<Event> {
+  claim never panics
+  claim terminates
+
+  Frame { deadline, thins, rests } = frame
+  with Coils, Timer = edit tablet {
+    if rests { driver.frame(deadline, thins) } else { driver.frame_without_rests(deadline, thins) }
+  }
+}
+
 pub fn simulated_measure(edit tablet: Tablet) -> Measurement {
   claim never panics
   claim terminates
 
   with Coils = edit tablet { brushscan.measure() }
 }
+
+spec fn is_thinned(call: Call) -> Bool { call is :frame(frame) and frame.thins }
 
 spec fn is_open_at(events: [Event], i: Int) -> Bool {
   0 < i <= events.size and events[i - 1] is :begin(_) | :draw(_)

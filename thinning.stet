@@ -118,7 +118,9 @@ pub fn Thinner.new(is_on: Bool, last_point: Point?) -> Thinner {
 pub fn Thinner.is_empty(self) -> Bool { @events.is_empty() }
 
 pub fn Thinner.add(edit self, event: Event) {
-  claim @polled == old @polled + [event] and @events.last() == event
+  claim @polled == old @polled + [event]
+  claim @events == old @events + [event]
+    or (@is_on and has_replaced_last(@events, old @events, event))
   claim @is_on == old @is_on and @earlier == old @earlier
 
   if @is_on and @events.last() is some(last) {

@@ -34,6 +34,13 @@ pub spec fn point_before(earlier: Point?, events: [Event], index: Int) -> Point?
   if previous is :begin(point) | :draw(point) { point } else { none }
 }
 
+// Whether the event has taken the place of the last one, which was of the same kind.
+pub spec fn has_replaced_last(events: [Event], before: [Event], event: Event) -> Bool {
+  before.last() is some(last)
+    and events == before[..before.size - 1] + [event]
+    and if event is :draw(_) { last is :draw(_) } else { is_idle(event) and is_idle(last) }
+}
+
 // Whether an event may be left out, given the point that's kept before it and the event after it.
 spec fn may_go(before: Point?, event: Event, after: Event) -> Bool {
   match event {
