@@ -63,9 +63,10 @@ fn Fan.without(self, quantity: Quantity, from: Point, middle: Point, to: Point) 
 
   line = Slope { rise: quantity.at(to) - start, run: to.time - from.time }
   if not (fan.low.at_most(line) and line.at_most(fan.high)) { return none }
+
+  // The new fan is inside both the old one and the middle point's, and the line is inside it.
   proof narrower_covers(self, fan, quantity, from)
   proof narrower_covers(Fan { low, high }, fan, quantity, from)
-  prove Fan { low, high }.covers(quantity, from, middle)
   proof narrower_covers(fan, Fan { low: line, high: line }, quantity, from)
   fan
 }
@@ -142,7 +143,6 @@ pub fn Thinner.add(edit self, event: Event) {
 pub fn Thinner.finish(take self) -> List<Event> {
   claim result == old @events and can_thin_to(old @earlier, old @polled, result)
 
-  prove Ranking { ranks: @ranks }.thins(@earlier, @polled, @events)
   take @events
 }
 

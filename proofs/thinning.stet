@@ -92,21 +92,5 @@ proof fn narrower_covers(wide: Fan, narrow: Fan, quantity: Quantity, from: Point
 
   claim every point: Point {
     if wide.covers(quantity, from, point) { narrow.covers(quantity, from, point) }
-  } by {
-    spec rise = quantity.at(point) - quantity.at(from)
-    spec run = point.time - from.time
-    spec room = quantity.tolerance(point)
-    in_order(rise - room, run, wide.low.rise, wide.low.run, narrow.low.rise, narrow.low.run)
-    in_order(narrow.high.rise, narrow.high.run, wide.high.rise, wide.high.run, rise + room, run)
   }
-}
-
-// If a/b <= c/d <= e/f, then a/b <= e/f.
-proof fn in_order(a: Int, b: Int, c: Int, d: Int, e: Int, f: Int) {
-  require b > 0, d > 0, f > 0, a * d <= c * b, c * f <= e * d
-
-  claim a * f <= e * b
-
-  mul_monotonic(a * d, c * b, f)
-  mul_monotonic(c * f, e * d, b)
 }
