@@ -47,6 +47,8 @@ The computer may also hold a poll up between its readings. If the poll is follow
 - A search that's held up may find nothing.
 - Measuring a still brush succeeds through hold-ups of up to 2.5 ms that are at least 10 ms apart, wherever they fall.
 
+A reading has to take exactly 50 µs, and any overrun counts as a hold-up. So a provider that's always a little slow takes 12 or 16 readings a point, and not 4 or 8. At 6 µs too slow, it only finds a brush that's moving at under about 1 m/s, and any slower, it finds none.
+
 The driver isn't made to withstand a reading that's loud but wrong, or a brush that jumps in the middle of a poll that isn't held up.
 
 A point's position is in micrometers on a 280 × 200 mm area, its time in microseconds, its tilt in degrees, and its pressure from 1 to 10,000. The simulator's poses are in millimeters. A `Calibration` is four plain numbers, which you can keep for the next lesson. To drive something other than the simulator, provide the `Coils` port of board.stet.

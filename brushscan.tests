@@ -972,3 +972,20 @@ test "a brush that's absent or too high is refused, with hold-ups too" (seed: u3
   expect measured_when_busy(high, hold_ups, noise: 0.0) fails :too_far
   expect measured_when_busy(high, hold_ups) fails :too_far | :no_brush
 }
+
+test "a provider that's always a little slow takes more readings, and a slower one finds no brush" {
+  (delay, y, is_found) =
+    each((1us, 180.0, true), (6us, 136.0, true), (6us, 148.0, false), (7us, 100.0, false))
+
+  var busy = busy_line(y, List.filled(700, HoldUp { time: 0s, delay })), driver = usual_driver()
+  _ = busy.poll(edit driver)
+  for _ in 0..10 {
+    before = busy.tablet.reading_count
+    event = busy.poll(edit driver)
+    if is_found {
+      expect event is :draw(_) and busy.tablet.reading_count - before is 12 | 16
+    } else {
+      expect event == :no_brush
+    }
+  }
+}
