@@ -1,7 +1,7 @@
 # Notes
 
 ## Open questions
-None.
+- **Does "a poll after a rest withstands a hold-up of 1.5 ms" include a search?** I assumed that it means a poll that's following the brush. A search that's held up may still find nothing, as in single polls, and the frame then searches again after its next rest.
 
 ## Rules that must always hold
 1. Ink begins only when the pressure passes the calibrated threshold of the brush that I'm holding.
@@ -29,5 +29,5 @@ None.
 - Pressure is in proportion to the phase, from rest to the firm press of calibration. Pressing harder than that reads as full.
 - Calibrating a brush again takes effect at the next poll, even during a stroke.
 - A brush that's still pressed after `stop` begins a new stroke at the next poll, or the one after if it has gone unseen for over 5 ms.
-- A frame returns early, with the events so far, as soon as one of its polls ends no later than it began. The clock has then stopped or run backward.
+- A frame returns early, with the events so far, as soon as a poll ends no later than the one before it did, or than the frame began. The clock has then stopped or run backward.
 - The simulator's clock stops after two thousand years. A wait or a movement that would run past that ends there, and the coils can still be read.

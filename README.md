@@ -6,7 +6,7 @@ Add it to your project with `stet add path/to/brushscan school/brushscan`.
 
 ```stet
 import school/brushscan { Calibration, Driver }
-import school/brushscan/board { Coils }
+import school/brushscan/board { Coils, Timer }
 import school/brushscan/simulator { Pose, Tablet }
 
 fn main() {
@@ -19,16 +19,20 @@ fn main() {
   pressed = with Coils = edit tablet { brushscan.measure() }
   driver.calibrate(Calibration(resting, pressed))
 
-  // Script a flick of 20 mm in 10 ms, which fades to nothing.
-  tablet.move_to(Pose { x: 70.0, y: 50.0, tilt_x: 5.0 }, 10ms)
-  tablet.hold(1ms)
+  // Script a flick of 30 mm in 30 ms, which fades to nothing.
+  tablet.move_to(Pose { x: 80.0, y: 50.0, tilt_x: 5.0 }, 30ms)
+  tablet.hold(2ms)
 
   while tablet.is_playing() {
-    match with Coils = edit tablet { driver.poll() } {
-      :begin(point) | :draw(point) => Console.print("{point.position} at {point.pressure}")
-      :end(why) => Console.print("ended: {why}")
-      :uncalibrated(seen) => Console.print("brush {seen.brush} needs calibrating")
-      :hover(_) | :no_brush => {}
+    deadline = tablet.time + 16_000
+    events = with Coils, Timer = edit tablet { driver.frame(deadline) }
+    for event in events {
+      match event {
+        :begin(point) | :draw(point) => Console.print("{point.position} at {point.pressure}")
+        :end(why) => Console.print("ended: {why}")
+        :uncalibrated(seen) => Console.print("brush {seen.brush} needs calibrating")
+        :hover(_) | :no_brush => {}
+      }
     }
   }
 
@@ -37,7 +41,30 @@ fn main() {
 }
 ```
 
-Each poll returns one event. A stroke is a `begin`, any number of `draw`s, and an `end` that says why: `lifted`, `left_paper`, `lost` or `stopped`. Poll at least every 5 ms, counting the 0.4 ms that following the brush may take, so pause for no more than 4.6 ms. (A poll that searches may take 2.1 ms.) At that rate a flick of 40 mm in 50 ms, from rest to rest, is still one stroke, with every point within 0.5 mm of the tip. That holds too if it starts and ends 2 to 6 mm above the paper, and lands and lifts on the move, though a brush that rises fast may end its stroke as `lost`. A more abrupt flick needs quicker polls.
+A stroke is a `begin`, any number of `draw`s, and an `end` that says why: `lifted`, `left_paper`, `lost` or `stopped`. It stays open between calls, and `frame`, `poll`, `stop` and `calibrate` mix in any order.
+
+A point's position is in micrometers on a 280 × 200 mm area, its time in microseconds, its tilt in degrees, and its pressure from 1 to 10,000. The simulator's poses are in millimeters. A `Calibration` is four plain numbers, which you can keep for the next lesson.
+
+The demo calibrates a brush, writes 永, and prints the strokes as a picture:
+
+    stet run demo/main.stet > yong.svg
+
+### Frames
+`driver.frame(deadline)` polls until a poll ends at or after the deadline, which is on the tablet's clock, and returns the events in order. So it may run over by one poll. If the deadline has already come, it reads and returns nothing, and if the clock stops or runs backward, it returns early. Pause for no more than 4.6 ms between calls.
+
+**Thinning** only leaves events out. Pass `thins: false` to turn it off.
+- It keeps every `begin` and `end`, and the last point of each stroke and of each frame.
+- Another point may go if it's close to the straight blend, at its own time, of the points that you're given before and after it: within 0.1 mm and 2° on each axis, and in pressure within 20 plus 2% of its own.
+- A still or steadily moving brush gives about one point a frame, so draw the lines between points, as the demo does.
+- Of each unbroken run of `hover`, `uncalibrated` and `no_brush`, a frame gives only the last.
+
+**Resting** lets time pass between a frame's polls, with no readings. Call `frame_without_rests` to turn it off. With both off, a frame gives exactly what polling would.
+- A rest is at most 0.9 ms while a brush is followed, and 3 ms otherwise. None is planned past the deadline, and a frame begins and ends with a poll.
+- A rest counts as a pause, so the promises below for flicks and landings hold in frames. A poll that follows the brush after a rest withstands a hold-up of 1.5 ms.
+- If the app doesn't pause, a followed brush's touch of 2 ms at 1% of full force leaves ink, and a pressed brush that sets off at once at 1.5 m/s stays one stroke. A sharper jolt can break a stroke that would be whole without rests.
+
+### Polls and pauses
+`driver.poll()` returns one event. Poll at least every 5 ms, counting the 0.4 ms that following the brush may take, so pause for no more than 4.6 ms. (A poll that searches may take 2.1 ms.) At that rate a flick of 40 mm in 50 ms, from rest to rest, is still one stroke, with every point within 0.5 mm of the tip. That holds too if it starts and ends 2 to 6 mm above the paper, and lands and lifts on the move, though a brush that rises fast may end its stroke as `lost`. A more abrupt flick needs quicker polls.
 
 A brush that comes down at up to 0.5 m/s, leaning up to 45° on each axis, makes one stroke, with every point within 0.5 mm of the tip. That holds for any pauses of up to 3 ms, even or uneven. With longer ones, or if the brush drifts sideways and stops dead as it lands, it can now and then leave a dot before its stroke. Slow strokes stay whole at a lean of 60° on one axis or 55° on both, but nothing is promised past 45°, and at 65° they break at every coil.
 
@@ -47,15 +74,22 @@ The computer may also hold a poll up between its readings. If the poll is follow
 - A search that's held up may find nothing.
 - Measuring a still brush succeeds through hold-ups of up to 2.5 ms that are at least 10 ms apart, wherever they fall.
 
-A reading has to take exactly 50 µs, and any overrun counts as a hold-up. So a provider that's always a little slow takes 12 or 16 readings a point, and not 4 or 8. At 6 µs too slow, it only finds a brush that's moving at under about 1 m/s, and any slower, it finds none.
-
 The driver isn't made to withstand a reading that's loud but wrong, or a brush that jumps in the middle of a poll that isn't held up.
 
-A point's position is in micrometers on a 280 × 200 mm area, its time in microseconds, its tilt in degrees, and its pressure from 1 to 10,000. The simulator's poses are in millimeters. A `Calibration` is four plain numbers, which you can keep for the next lesson. To drive something other than the simulator, provide the `Coils` port of board.stet.
+### Another tablet
+To drive something other than the simulator, provide the `Coils` port of board.stet. That's enough for everything but `frame`, which also needs `Timer`. Its `wait` lets that many microseconds pass on the clock of `Coils`, with no readings:
 
-The demo calibrates a brush, writes 永, and prints the strokes as a picture:
+```stet
+MyTablet is Timer {
+  fn wait(edit self, duration: board.Microseconds) {
+    @sleep_until(@clock() + duration)  // however your tablet does these
+  }
+}
+```
 
-    stet run demo/main.stet > yong.svg
+Any time that it oversleeps adds to the pause. A provider that can't wait can still have `frame_without_rests`.
+
+A reading has to take exactly 50 µs, and any overrun counts as a hold-up. So a provider that's always a little slow takes 12 or 16 readings a point, and not 4 or 8. At 6 µs too slow, it only finds a brush that's moving at under about 1 m/s, and any slower, it finds none.
 
 ## How it works
 A reading takes 50 µs, so readings are what the driver saves.
@@ -70,10 +104,12 @@ A reading takes 50 µs, so readings are what the driver saves.
 
 Tilt moves the signal's peak away from the tip, and the tracker moves it back. At an edge the window stops, reads its outer coils from one side, and allows for the weaker coil under the frame. Between refits, the tracker judges how far a landing brush has sunk by how much louder it is. Sinking moves a leaning brush's peak too, and that's kept out of its sideways speed.
 
+With frames of 16 ms, a second takes about 2,200 readings of an empty tablet, 6,700 of a followed brush, and 9,100 of one that's just too high to follow, where polling takes 20,000. The demo's 永 is 219 points, for 27,000 readings. A followed brush's rests taper off toward the deadline, since a long rest just before two quick polls can lose a brush that has just set off. Thinning keeps only the range of slopes that a line may still have (thinning.stet), so a frame's time is in proportion to its length, and its memory to what it gives.
+
 test/lesson.stet plays a 45-minute lesson: 5,324 strokes at up to 2 m/s, with up to 45° of tilt on each axis, and as little as 1% of full force. Each comes out as one stroke. Its 4.7 million points take 4.26 readings each, and miss the tip by 0.014 mm RMS, or 0.40 mm at worst.
 
 ## Speed
-bench/ plays another 45-minute lesson, with curves and hovering: 5,115 strokes in 10.5 million polls. A few of its curves pass 5 m/s, and break there.
+bench/ plays another 45-minute lesson, with curves and hovering: 5,115 strokes in 10.5 million polls. A few of its curves pass 5 m/s, and break there. In frames of 16 ms it's 222,000 events, for under a third of the readings, and breaks about 100 more times, at jolts of over 1.5 m/s.
 
     stet build bench/main.stet -o tmp/bench && tmp/bench live 3
 
@@ -91,10 +127,13 @@ Those are from a 2.3 GHz Xeon with AVX-512, when nothing else is using its core.
 ## What's proved
 These hold whatever the coils report. "Seen" means as the tracker reports it.
 - Ink begins exactly when no stroke is open, and a calibrated brush is seen within 1 mm of the paper, with a phase past that brush's own threshold. At least two of that poll's readings were then clear ones of that brush, and past the threshold too.
-- In any series of calls that ends with `stop`, every stroke ends exactly once, and nothing is drawn outside a stroke (proved.stet). Each end gives the right reason for what was seen.
-- The poll that loses the brush ends its stroke, and a poll that searches never continues one. Neighboring points of a stroke are from one brush, at most 5 ms apart, and no farther apart than 1 mm plus what 5 m/s would cover. A point's time is within 125 µs of its poll's last look at the clock but one.
+- In any series of frames, polls, stops and calibrations that ends with `stop`, every stroke ends exactly once, and nothing is drawn outside a stroke (proved.stet). Each end gives the right reason for what was seen.
+- The poll that loses the brush ends its stroke, and a poll that searches never continues one. Before thinning, neighboring points of a stroke are from one brush, at most 5 ms apart, and no farther apart than 1 mm plus what 5 m/s would cover. A point's time is within 125 µs of its poll's last look at the clock but one.
 - A stroke never goes on from a poll whose last look, by the clock, was held up for over 0.1 ms.
 - Every position is within the tablet.
+- A frame gives the events of its polls, unchanged and in order, and all of them if thinning is off. It only leaves out a `draw` that's close to the line between the points of its stroke that are given before and after it, or an event outside a stroke that's followed by another such.
+- A rest is at most 1 ms after a poll that saw the brush, and 3 ms otherwise. None is planned past the deadline, and each has a poll of its frame on both sides.
+- A frame ends whatever the clock does, if the provider's calls return, and doesn't panic on the simulated tablet. It returns nothing exactly when its deadline has already come, and then takes no reading.
 - Measuring succeeds exactly when one brush is seen 256 times in a row, within 3 mm of the paper. Its lowest, mean and highest are those of the phases that were seen, and each of those lies among the readings of its poll.
 - No phase that was measured at rest passes the threshold that is made from it. Pressure is in proportion to the phase, from the mean at rest to the mean of the press, and ink's pressure is never zero.
 - A poll takes at most 8 readings while following, or 16 if the clock shows that its first look was held up. One that searches takes at most 42, and measuring at most 4,138. Both polling and measuring end and don't panic on the simulated tablet, whatever its script. With another provider, that holds if the provider does the same. A poll allocates nothing with the lesson's replaying provider.
@@ -121,6 +160,10 @@ Three parts of the tuning are proved to change no answer (proofs/):
 **That the quickest flick is one stroke, even if it lands and lifts on the move.** The tests draw those as they do landings, with pauses of up to 4.6 ms. In trials, none of five million that stayed on the paper broke. Of those that swooped down to at most half of full force, 1 in 7 million broke. Of those that swooped to a harder press, sinking at up to 0.75 m/s, 1 in 400,000 broke. No point was over 0.45 mm off.
 
 **That a hold-up within the limits keeps a stroke whole, and that none leaves a spur.** The tests hold up any reading of any poll of those flicks and landings, and trials found them to break no more often than without. A held-up poll has to see exactly what it would after a pause as long. With one or two hold-ups of up to 6 ms, every point has to be within 1 mm of the tip, and the worst in trials was 0.82 mm. If searches are held up, about 1 in 5,000 gliding landings leaves a dot before its stroke. Measuring is tested with hold-ups too.
+
+**That resting costs no touch or flick.** The tests draw those flicks and landings in frames of up to 16 ms, with pauses between them, and hold-ups of up to 1.5 ms after rests (tests/frames.tests). They draw light touches and sudden starts too. In five million trials of each, no touch was missed, and no sudden start, flick or straight landing broke. One gliding landing did, or 8 with hold-ups. No point was over 0.5 mm off.
+
+**That frames save points and readings,** that a frame goes on until its deadline, and that thinning changes no reading.
 
 **That a missed reading leaves no spur.** The tests take a still brush away for each reading in turn. Once it is being followed, it nearly always counts as lost. But a coil that would have been faint can't be told from a small swing of the handle, so a leaning tip may be off by up to 0.8 mm until the next refit, or 1.1 mm if the polls are slow. Trials outside the tests, with a moving brush, found a little over 1.2 mm. A reading that's loud but wrong is only caught if it makes the brush count as lost, and can leave a spur of over 4 mm. So can a simulated brush that jumps in the middle of a poll, and now and then its jump is drawn as a line.
 

@@ -1,7 +1,8 @@
 // A driver for a calligraphy tablet that can listen to one coil at a time.
 //
-// Provide board.Coils, as simulator.Tablet does, and call `poll` in a loop. Each call takes a few
-// readings and returns one event. Positions are in micrometers, and times in microseconds.
+// Provide board.Coils and board.Timer, as simulator.Tablet does, and call `frame` for each frame's
+// events. Or call `poll` in a loop, which takes a few readings and returns one event. Positions are
+// in micrometers, and times in microseconds.
 
 pub module
 
