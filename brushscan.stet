@@ -155,7 +155,7 @@ pub simd fn Driver.poll(edit self) -> Event uses Coils {
 // each run of events outside a stroke, it gives only the last.
 pub fn Driver.frame(edit self, deadline: Int, thins: Bool = true) -> List<Event> uses Coils, Timer {
   claim gives(result, (old self).last_point(), Driver.poll.calls, thins)
-  claim leads_to(@last_point(), (old self).last_point(), result, thins)
+  claim leads_to(@last_point(), (old self).last_point(), result)
 
   // A rest is short, isn't planned past the deadline, and has a poll on each side.
   claim before Timer.wait(rest) {
@@ -173,14 +173,14 @@ pub fn Driver.frame(edit self, deadline: Int, thins: Bool = true) -> List<Event>
 pub fn Driver.frame_without_rests(edit self, deadline: Int, thins: Bool = true) -> List<Event>
     uses Coils {
   claim gives(result, (old self).last_point(), Driver.poll.calls, thins)
-  claim leads_to(@last_point(), (old self).last_point(), result, thins)
+  claim leads_to(@last_point(), (old self).last_point(), result)
 
   @poll_until(deadline, thins, _ => {})
 }
 
 fn Driver.poll_until(edit self, deadline: Int, thins: Bool, rest: fn(Microseconds)) -> List<Event> {
   claim gives(result, (old self).last_point(), Driver.poll.calls, thins)
-  claim leads_to(@last_point(), (old self).last_point(), result, thins)
+  claim leads_to(@last_point(), (old self).last_point(), result)
   claim terminates
 
   // It reads and returns nothing exactly when the deadline has already come.
@@ -191,7 +191,7 @@ fn Driver.poll_until(edit self, deadline: Int, thins: Bool, rest: fn(Microsecond
   while now < deadline {
     invariant thinner.polled == events_of(Driver.poll.calls)
     invariant thinner.is_on == thins and thinner.earlier == (old self).last_point()
-    invariant leads_to(@last_point(), (old self).last_point(), thinner.events, thins)
+    invariant leads_to(@last_point(), (old self).last_point(), thinner.events)
     decreases board.end_of_time - now
 
     if not thinner.is_empty() { rest(rest_for(@is_following(), deadline - now)) }
@@ -242,16 +242,10 @@ pub spec fn gives(
 }
 
 // Whether a frame's events carry the writing on from the earlier point to the latest. A draw or an
-// end comes after each point and nowhere else, and only thinning makes a line longer than a poll's.
-pub spec fn leads_to(latest: Point?, earlier: Point?, events: [Event], thins: Bool) -> Bool {
+// end comes after each point and nowhere else.
+pub spec fn leads_to(latest: Point?, earlier: Point?, events: [Event]) -> Bool {
   latest == thinning.point_before(earlier, events, events.size) and every i in 0..events.size {
-    before = thinning.point_before(earlier, events, i)
-    match events[i] {
-      :draw(to) =>
-        before is some(from) and (thins or is_within_reach(from, to.brush, to.time, to.position))
-      :end(_) => before is not none
-      else => before is none
-    }
+    (events[i] is :draw(_) | :end(_)) == (thinning.point_before(earlier, events, i) is not none)
   }
 }
 

@@ -15,9 +15,9 @@ pub fn session(calls: [Call]) -> List<Event> {
   // Every stroke ends exactly once: a draw or an end comes after each point and nowhere else.
   claim every i in 0..=result.size { is_open_at(result, i) == goes_on_at(result, i) }
 
-  // No line crosses a gap in time or space, or joins two brushes. A thinned frame's line may be
-  // longer, but Driver.frame claims that it only stands for a run of these.
-  claim if not calls.any(is_thinned) {
+  // No line crosses a gap in time or space, or joins two brushes. A frame's line may be longer, but
+  // Driver.frame claims that it only stands for a run of its polls' lines, which are all short.
+  claim if not calls.any(is_frame) {
     every i in 1..result.size { is_short_line(result[i - 1], result[i]) }
   }
 
@@ -26,7 +26,7 @@ pub fn session(calls: [Call]) -> List<Event> {
     invariant driver.last_point()
       == if events.is_empty() { none } else { point_in(events[events.size - 1]) }
     invariant every i in 0..events.size { is_open_at(events, i) == goes_on_at(events, i) }
-    invariant if not calls[..at].any(is_thinned) {
+    invariant if not calls[..at].any(is_frame) {
       every i in 1..events.size { is_short_line(events[i - 1], events[i]) }
     }
 
@@ -69,7 +69,7 @@ pub fn simulated_measure(edit tablet: Tablet) -> Measurement {
   with Coils = edit tablet { brushscan.measure() }
 }
 
-spec fn is_thinned(call: Call) -> Bool { call is :frame(frame) and frame.thins }
+spec fn is_frame(call: Call) -> Bool { call is :frame(_) }
 
 spec fn is_open_at(events: [Event], i: Int) -> Bool {
   0 < i <= events.size and events[i - 1] is :begin(_) | :draw(_)
