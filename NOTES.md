@@ -1,26 +1,30 @@
 # Notes
 
 ## Open questions
-- **Does "a poll after a rest withstands a hold-up of 1.5 ms" include a search?** I assumed that it means a poll that's following the brush. A search that's held up may still find nothing, as in single polls, and the frame then searches again after its next rest.
+- **What should a stroke do when it runs off the sheet?** The ticket asks for a `hover` in place of each point off the sheet, but a poll gives one event, and rule 2 says that the stroke must end. So the first such poll gives `end(left_paper)`, and the hovers follow. A brush that comes back begins a new stroke, once it's past its threshold.
+- **Should a stroke along the sheet's very edge be kept whole?** I assumed not, since the ticket goes by the brush's position and gives no margin. Noise carries that position on and off the sheet, so such a stroke breaks into dots. README.md's limits for rules 5, 7, 8 and 10 now ask for a tip that's 0.5 mm inside the sheet, except at an edge of the drawing area.
 
 ## Rules that must always hold
 1. Ink begins only when the pressure passes the calibrated threshold of the brush that I'm holding.
 2. However I mix frames, polls and stops, every stroke ends exactly once, and has no ink before its beginning or after its end.
 3. If the tablet loses my brush, the stroke ends exactly once, and no line joins it to where the brush is found.
 4. No point lies outside the tablet.
-5. My lightest touch and my quickest flick leave ink, where the tip was. That flick is one stroke, even if it lands and lifts on the move: at the slowest polls, it's 40 mm in 50 ms, from rest to rest.
+5. On my sheet, my lightest touch and my quickest flick leave ink, where the tip was. That flick is one stroke, even if it lands and lifts on the move: at the slowest polls, it's 40 mm in 50 ms, from rest to rest.
 6. Following my brush takes only a few coil readings for each point, and nothing that the coils report can crash or hang the driver.
 7. Setting my brush down within README.md's limits makes one stroke, which begins where the tip was.
 8. A hold-up within README.md's limits never breaks my stroke, and no hold-up draws a spur.
 9. Thinning never changes my writing: I get the same strokes, with the same first points, last points and endings, and every point that's left out is close to the line that I'm given.
 10. Within README.md's limits, resting never costs me my lightest touch or my quickest flick.
+11. No ink lies off my sheet.
+12. What I write wholly on the sheet comes out just as it would with no sheet set.
 
 ## Other rules that a user would notice
 - The driver is made for the one board in board.stet.
 - Each brush sends a number with its signal, so that children can swap brushes at one tablet. Only one brush is in range at a time.
 - A brush that's found again, still pressed, begins a new stroke where it's found.
-- Once begun, a stroke goes on until the pressure falls to half of the threshold, or the tip is over 2 mm from the drawing area.
-- A tip that's just past the edge draws on the edge. Farther out, the stroke ends.
+- Once begun, a stroke goes on until the pressure falls to half of the threshold, the tip is over 2 mm from the drawing area, or its position is off the sheet. A brush that's lifted or lost just as it leaves the sheet ends its stroke as `lifted` or `lost`.
+- A tip that's just past the drawing area's edge draws on that edge, where the sheet reaches it. Farther out, the stroke ends.
+- If a new sheet leaves out an open stroke's latest point, the next poll ends that stroke, even if the brush is by then on the new sheet. The line between the two would lie partly off it.
 - The faintest brush is followed up to about 9 mm above the paper, and the loudest to about 11 mm. An upright one is followed 3.5 mm past the edges, and a leaning one from 2 to 5 mm.
 - A brush counts as lost if its signal fades, halves or doubles, it's 2.5 mm sideways from where it was expected, or another brush takes its place. A signal that grows in a pause because the brush came down doesn't count as doubling.
 - A brush that's silent for a single reading counts as lost too, unless that coil would have been faint anyway. A handle that swings at over 1,800° a second can be mistaken for that.
