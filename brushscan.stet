@@ -13,6 +13,7 @@ import ./board { BrushId, Coils, Microseconds, Position, Timer }
 import ./calibration
 import ./ink { Inker }
 import ./search
+import ./sheet
 import ./thinning { Thinner }
 import ./tracker { Tracker }
 
@@ -25,8 +26,13 @@ pub type Calibration = calibration.Calibration
 pub type CalibrationError = calibration.CalibrationError
 pub type Measurement = calibration.Measurement
 pub type Pressure = calibration.Pressure
+pub type Sheet = sheet.Sheet
+pub type SheetError = sheet.SheetError
 
 pub const full_pressure = calibration.full_pressure
+
+// A new driver's sheet.
+pub const whole_area: Sheet = sheet.whole_area
 
 // A frame's longest rests, in microseconds. After a full 1 ms, a brush that set off at 1.5 m/s can
 // be just too far from where it's expected.
@@ -62,6 +68,12 @@ pub fn Driver.calibrate(edit self, calibration: Calibration) {
 }
 
 pub fn Driver.calibration_of(self, brush: BrushId) -> Calibration? { @inker.calibration_of(brush) }
+
+// Keeps every brush's ink on this rectangle, edges included, from the next poll on. If it's
+// refused, the sheet stays as it was.
+pub fn Driver.set_sheet(edit self, sheet: Sheet) fails SheetError { @inker.set_sheet(sheet) }
+
+pub fn Driver.sheet(self) -> Sheet { @inker.sheet }
 
 // Call this at least every 5 ms, counting the 0.4 ms that following the brush may take, so pause
 // for no more than 4.6 ms. After a longer gap, the brush counts as lost. If the computer holds

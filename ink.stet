@@ -2,6 +2,7 @@
 
 import ./board { BrushId, Microseconds, Position }
 import ./calibration { Calibration, Pressure }
+import ./sheet { Sheet, SheetError, whole_area }
 import ./tracker { Sighting, Tilt }
 
 // The phase is noisy in the air, so it only counts within this many micrometers of the drawing
@@ -38,7 +39,11 @@ pub type Event =
 data Packed { rest: u16, threshold: u16, full: u16 } where rest <= threshold < full <= 4095
 
 // last_point is the latest point of the stroke that's being drawn, if there is one.
-pub type Inker { calibrations: [Packed?; 256], pub readonly last_point: Point? = none }
+pub type Inker {
+  calibrations: [Packed?; 256],
+  pub readonly sheet: Sheet = whole_area,
+  pub readonly last_point: Point? = none,
+}
 
 pub fn Inker.new() -> Inker { Inker { calibrations: [none; 256] } }
 
@@ -50,6 +55,11 @@ pub fn Inker.calibrate(edit self, calibration: Calibration) {
 pub inline fn Inker.calibration_of(self, brush: BrushId) -> Calibration? {
   Packed { rest, threshold, full } = try @calibrations[brush]
   Calibration { brush, rest, threshold, full }
+}
+
+pub fn Inker.set_sheet(edit self, sheet: Sheet) fails SheetError {
+  sheet.check()
+  @sheet = sheet
 }
 
 // The sighting is none if the brush is lost or away.
