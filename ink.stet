@@ -23,7 +23,7 @@ pub data Point {
   pressure: Pressure,
 }
 
-// left_paper means that the brush, still pressed, went over the edge or into the air.
+// left_paper means that the brush, still pressed, went off the sheet or into the air.
 pub type Ending = lifted | left_paper | lost | stopped
 
 // A stroke is one begin, any number of draws and one end, with no other event among them.
@@ -84,12 +84,16 @@ inline fn Inker.decide(self, sighting: Sighting?) -> Event {
     if not can_join(last, seen) { return :end(:lost) }
     if not brush.keeps_ink(seen.phase) { return :end(:lifted) }
     if seen.clearance > clearance_to_go_on { return :end(:left_paper) }
+
+    // The last point can be off the sheet too, if the sheet has just been changed.
+    if not (@sheet.has(last.position) and @sheet.has(seen.position)) { return :end(:left_paper) }
     return :draw(point_of(seen, brush))
   }
 
   seen = sighting else return :no_brush
   brush = @calibration_of(seen.brush) else return :uncalibrated(seen)
-  if brush.begins_ink(seen.phase) and seen.clearance <= clearance_to_begin {
+  is_on_sheet = seen.clearance <= clearance_to_begin and @sheet.has(seen.position)
+  if brush.begins_ink(seen.phase) and is_on_sheet {
     :begin(point_of(seen, brush))
   } else {
     :hover(seen)

@@ -9,8 +9,9 @@ fn calibrated() -> Inker {
 data Step { phase: Int = 1_600, brush: u8 = 1, clearance: Int = 0, dx: Int = 0, dt: Int = 200 }
 
 // Gives each event's name, with the pressure of a point or the reason for an end.
-fn story(steps: [Step?]) -> Text {
+fn story(steps: [Step?], sheet: Sheet = whole_area) -> Text {
   var inker = calibrated(), time = 10_000, x = 100_000, words = List<Text>()
+  inker.set_sheet(sheet)
   for step in steps {
     var sighting: Sighting? = none
     if step is some(seen) {
@@ -69,6 +70,30 @@ test "a step that no hand could make ends the stroke" {
 test "the longest steps that a hand could make are joined" {
   expect story([Step {}, Step { dx: 2_000 }, Step { dt: 5_000 }])
     == "begin:5000 draw:5000 draw:5000"
+}
+
+// A story starts on this sheet's right edge.
+const left_part = Sheet { ..whole_area, right: 100_000 }
+
+test "a stroke ends a micrometer off the sheet, and another begins back on its edge" {
+  expect story([Step {}, Step {}, Step { dx: 1 }, Step {}, Step { dx: -1 }], left_part)
+    == "begin:5000 draw:5000 end:left_paper hover begin:5000"
+}
+
+test "a brush that comes back to the sheet has to pass its threshold again" {
+  steps: List<Step?> = [Step {}, Step { dx: 1 }, Step { dx: -1, phase: 620 }, Step { phase: 621 }]
+  expect story(steps, left_part) == "begin:5000 end:left_paper hover begin:105"
+}
+
+test "a brush that's lifted or lost as it leaves the sheet ends as it would with no sheet" {
+  sheet = each(left_part, whole_area)
+  expect story([Step {}, Step { dx: 1, phase: 610 }], sheet) == "begin:5000 end:lifted"
+  expect story([Step {}, Step { dx: 2_001 }], sheet) == "begin:5000 end:lost"
+}
+
+test "the sheet is the same for every brush, and one with no calibration still says so" {
+  expect story([Step { dx: 1, phase: 4_095 }, Step { brush: 2 }, Step { brush: 3 }], left_part)
+    == "hover hover uncalibrated"
 }
 
 test "a calibration is given back as it was, for its own brush alone" (calibration: Calibration) {

@@ -27,3 +27,8 @@ internal fn Sheet.check(self) fails SheetError {
     fail :outside_drawing_area
   }
 }
+
+// The edges count as on the sheet.
+internal inline fn Sheet.has(self, position: Position) -> Bool {
+  @left <= position.x <= @right and @top <= position.y <= @bottom
+}

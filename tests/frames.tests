@@ -1,32 +1,32 @@
 import random { Rng }
 import ../brushscan {
-  Calibration, Driver, Ending, Event, Heading, Point, Stroke, Swoop, any_glide, any_landing,
-  any_pauses, any_swoop, endings, endings_within, flicked, spot, strokes_in, usual_driver,
+  Calibration, Driver, Ending, Event, Heading, Stroke, Swoop, any_glide, any_landing, any_pauses,
+  any_swoop, endings, endings_within, flicked, spot, strokes_in, usual_driver,
 }
-import ../board { Coils, Microseconds, Timer }
+import ../board { Coils, Microseconds, Position, Timer }
 import ../demo/hand
 import ../simulator { Pose, Tablet }
 import ../thinning { expect_a_thinning }
 
-const pressed = Pose { x: 100.0, y: 100.0, force: 0.5 }
+pub const pressed = Pose { x: 100.0, y: 100.0, force: 0.5 }
 
 // A tablet whose brush is still, or away, for this long.
-fn still(pose: Pose?, duration: Duration) -> Tablet {
+pub fn still(pose: Pose?, duration: Duration) -> Tablet {
   var tablet = Tablet()
   if pose is some(held) { tablet.place(held) }
   tablet.hold(duration)
   tablet
 }
 
-fn poll(edit driver: Driver, edit tablet: Tablet) -> Event {
+pub fn poll(edit driver: Driver, edit tablet: Tablet) -> Event {
   with Coils = edit tablet { driver.poll() }
 }
 
-data Mode { thins: Bool = true, rests: Bool = true }
+pub data Mode { thins: Bool = true, rests: Bool = true }
 
 const both_off = Mode { thins: false, rests: false }
 
-fn frame(
+pub fn frame(
   edit driver: Driver,
   edit tablet: Tablet,
   deadline: Int,
@@ -53,7 +53,7 @@ fn play(edit tablet: Tablet, mode: Mode = Mode {}, pauses: [Duration] = [0s]) ->
   Played { frames, strokes }
 }
 
-fn stop(edit driver: Driver, take events: List<Event>) -> List<Stroke> {
+pub fn stop(edit driver: Driver, take events: List<Event>) -> List<Stroke> {
   if driver.stop() is some(end) { events.push(end) }
   strokes_in(events)
 }
@@ -356,14 +356,15 @@ test "thinning keeps a corner" {
   var twin = copy tablet
   [thinned] = play(edit tablet).strokes else panic("not one stroke")
   [whole] = play(edit twin, Mode { thins: false }).strokes else panic("not one stroke")
-  expect thinned.points.size <= 25 and thinned.points.any(point => is_near(point, 130, 100))
+  expect thinned.points.size <= 25
+    and thinned.points.any(point => is_near(point.position, 130, 100))
   expect whole.points.size > 130 and thinned.points.all(point => whole.points.has(point))
   expect tablet.reading_count == twin.reading_count
 }
 
-// Whether a point is within 0.5 mm of a place, which is in millimeters.
-fn is_near(point: Point, x: Int, y: Int) -> Bool {
-  F64(point.position.x - 1_000 * x).hypot(F64(point.position.y - 1_000 * y)) <= 500.0
+// Whether a position is within 0.5 mm of a place, which is in millimeters.
+pub fn is_near(position: Position, x: Int, y: Int) -> Bool {
+  F64(position.x - 1_000 * x).hypot(F64(position.y - 1_000 * y)) <= 500.0
 }
 
 test "thinning keeps a brief press" {
@@ -396,8 +397,8 @@ test "no line joins a brush that's lost in a frame to where it's found" {
   tablet.hold(27ms)
   strokes = play(edit tablet).strokes
   expect endings(strokes) == [:lost, :stopped]
-  expect strokes[0].points.all(point => is_near(point, 100, 100))
-  expect strokes[1].points.all(point => is_near(point, 120, 100))
+  expect strokes[0].points.all(point => is_near(point.position, 100, 100))
+  expect strokes[1].points.all(point => is_near(point.position, 120, 100))
 }
 
 test "a swooping flick is one stroke, whatever the app does between frames" {
