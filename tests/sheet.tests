@@ -1,6 +1,8 @@
+import random { Rng }
 import ../brushscan {
   Calibration, Driver, Ending, Event, Sheet, SheetError, Stroke, endings, usual_driver, whole_area,
 }
+import ../board { Position }
 import ../demo/hand
 import ../simulator { Pose, Tablet }
 import ./frames { Mode, frame, is_near, poll, pressed, still, stop }
@@ -140,4 +142,110 @@ test "the demo's character is exactly what it is with no sheet" {
   played = play(tablet, driver_on(square))
   expect endings(played.strokes) == List.filled(5, Ending.lifted)
   expect played == play(tablet, usual_driver())
+}
+
+const every_way: List<Asking> = [
+  :polls,
+  :frames(Mode {}),
+  :frames(Mode { thins: false }),
+  :frames(Mode { rests: false }),
+]
+
+fn lies_on(sheet: Sheet, position: Position) -> Bool {
+  position.x.clamp(sheet.left, sheet.right) == position.x
+    and position.y.clamp(sheet.top, sheet.bottom) == position.y
+}
+
+test "a stroke that runs off the sheet and back is two, which each reach the edge" {
+  var tablet = still(Pose { ..pressed, x: 60.0 }, 10ms)
+  tablet.move_to(Pose { ..pressed, x: 40.0 }, 100ms)
+  tablet.move_to(Pose { ..pressed, x: 40.0, y: 120.0 }, 100ms)
+  tablet.move_to(Pose { ..pressed, x: 60.0, y: 120.0 }, 100ms)
+
+  strokes = play(tablet, driver_on(square), each(every_way)).strokes
+  expect endings(strokes) == [:left_paper, :stopped]
+  expect strokes.all(stroke => stroke.points.all(point => lies_on(square, point.position)))
+  expect strokes[0].points.last() is some(last) and is_near(last.position, 50, 100)
+  expect is_near(strokes[1].points[0].position, 50, 120)
+}
+
+test "setting a sheet during a stroke ends it at the next poll, unless the brush is on it" {
+  var tablet = still(pressed, 1s), driver = usual_driver()
+  _ = frame(edit driver, edit tablet, 16_000)
+  driver.set_sheet(square)
+  expect frame(edit driver, edit tablet, 32_000) is [:draw(_)]
+  driver.set_sheet(sheet_of(150, 10, 230, 190))
+  expect driver.is_drawing()
+  expect frame(edit driver, edit tablet, 48_000) is [:end(:left_paper), :hover(_)]
+  expect driver.stop() is none
+}
+
+test "no line is drawn onto a new sheet from a point that's off it" {
+  var tablet = still(pressed, 0s), driver = usual_driver()
+  tablet.move_to(Pose { ..pressed, x: 150.0 }, 100ms)
+  _ = frame(edit driver, edit tablet, 16_000)
+  last = driver.last_point() else panic("no stroke")
+  driver.set_sheet(Sheet { ..square, left: last.position.x + 1_000 })
+  tablet.stall(4ms)
+  expect frame(edit driver, edit tablet, 32_000) is [:end(:left_paper), :begin(_), ..]
+}
+
+// A brush wanders within 5 mm of (100, 100). It's pressed and released, and at times it vanishes.
+fn any_scribble(edit rng: Rng) -> Tablet {
+  var tablet = Tablet(rng.below(1_000))
+  for _ in 0..16 {
+    (x, y) = (95.0 + 10.0 * rng.float(), 95.0 + 10.0 * rng.float())
+    tablet.move_to(Pose { x, y, force: if rng.chance(0.6) { 0.0 } else { rng.float() } }, 12ms)
+    if rng.chance(0.1) { tablet.take_away() }
+  }
+
+  tablet
+}
+
+// Its edges are each 1 to 6 mm from (100, 100), so most of them cut through a scribble.
+fn any_sheet(edit rng: Rng) -> Sheet {
+  (left, top) = (rng.between(94_000, 99_000), rng.between(94_000, 99_000))
+  Sheet { left, top, right: rng.between(101_000, 106_000), bottom: rng.between(101_000, 106_000) }
+}
+
+test "a stroke that's wholly on the sheet is unchanged, whatever is written around it" (seed: u32) {
+  set_time_limit(120s)
+  var rng = random.new(seed)
+  (tablet, sheet) = (any_scribble(edit rng), any_sheet(edit rng))
+  for asking in every_way {
+    (played, plain) = (play(tablet, driver_on(sheet), asking), play(tablet, usual_driver(), asking))
+    expect played.readings == plain.readings
+    for stroke in plain.strokes {
+      is_wholly_on = stroke.points.all(point => lies_on(sheet, point.position))
+      expect played.strokes.has(stroke) == is_wholly_on
+    }
+  }
+}
+
+// The twin has no sheet and no calibration, so it passes on each sighting as it is.
+test "as the sheet changes, ink stays on it, and the brush is seen as usual" (seed: u32) {
+  set_time_limit(120s)
+  var rng = random.new(seed), driver = usual_driver(), twin_driver = Driver()
+  var tablet = any_scribble(edit rng), events = List<Event>()
+  var twin = copy tablet
+  while tablet.is_playing() {
+    sheet = any_sheet(edit rng)
+    driver.set_sheet(sheet)
+    deadline = tablet.time + rng.between(1, 8_000)
+    mode = Mode { thins: false, rests: rng.chance(0.5) }
+    polled = frame(edit driver, edit tablet, deadline, mode)
+    sighted = frame(edit twin_driver, edit twin, deadline, mode)
+    expect polled.size == sighted.size and tablet.reading_count == twin.reading_count
+    for i, event in polled {
+      if event is :begin(point) | :draw(point) { expect lies_on(sheet, point.position) }
+      if event is :hover(seen) { expect sighted[i] == :uncalibrated(seen) }
+      if sighted[i] is :uncalibrated(seen) and not lies_on(sheet, seen.position) {
+        expect event is :hover(_) | :end(_)
+      }
+    }
+
+    events.append(polled)
+  }
+
+  _ = stop(edit driver, events)
 }
