@@ -1,9 +1,12 @@
 // Calibrates a brush, has a simulated hand write 永, and prints the driver's strokes as an SVG.
-import brushscan { Calibration, Driver, Event, Measurement, Point }
+import brushscan { Calibration, Driver, Event, Measurement, Point, Sheet }
 import markup
 import brushscan/board { Coils, Timer }
 import brushscan/simulator { Pose, Tablet }
 import ./hand
+
+// The square that the picture shows.
+const sheet = Sheet { left: 50_000, top: 10_000, right: 230_000, bottom: 190_000 }
 
 fn measure(edit tablet: Tablet, pose: Pose) -> Measurement {
   tablet.place(pose)
@@ -25,6 +28,7 @@ fn main() {
   resting = measure(edit tablet, Pose { x: 140.0, y: 100.0, lift: 0.5 })
   pressed = measure(edit tablet, Pose { x: 140.0, y: 100.0, force: 1.0 })
   driver.calibrate(Calibration(resting, pressed))
+  driver.set_sheet(sheet)
 
   hand.write_yong(edit tablet)
   before = tablet.reading_count
