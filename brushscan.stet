@@ -47,6 +47,7 @@ pub unique type Driver { tracker: Tracker, inker: Inker }
 pub fn Driver.new() -> Driver {
   claim not result.is_drawing()
   claim every brush: BrushId { result.calibration_of(brush) is none }
+  claim every position: Position { is_on(result.sheet(), position) }
 
   Driver { tracker: Tracker(), inker: Inker() }
 }
@@ -63,6 +64,7 @@ pub fn Driver.calibrate(edit self, calibration: Calibration) {
   }
 
   claim @last_point() == (old self).last_point()
+  claim @sheet() == (old self).sheet()
 
   @inker.calibrate(calibration)
 }
@@ -71,7 +73,15 @@ pub fn Driver.calibration_of(self, brush: BrushId) -> Calibration? { @inker.cali
 
 // Keeps every brush's ink on this rectangle, edges included, from the next poll on. If it's
 // refused, the sheet stays as it was.
-pub fn Driver.set_sheet(edit self, sheet: Sheet) fails SheetError { @inker.set_sheet(sheet) }
+pub fn Driver.set_sheet(edit self, sheet: Sheet) fails SheetError {
+  claim succeeds
+    == (0 <= sheet.left < sheet.right <= 280_000 and 0 <= sheet.top < sheet.bottom <= 200_000)
+  claim @sheet() == if succeeds { sheet } else { (old self).sheet() }
+  claim @last_point() == (old self).last_point()
+  claim every brush: BrushId { @calibration_of(brush) == (old self).calibration_of(brush) }
+
+  @inker.set_sheet(sheet)
+}
 
 pub fn Driver.sheet(self) -> Sheet { @inker.sheet }
 
@@ -91,22 +101,26 @@ pub simd fn Driver.poll(edit self) -> Event uses Coils {
 
   claim Tracker.next.calls.size == 1
 
-  // Ink begins exactly when a brush at the paper passes its own threshold.
+  // Ink begins exactly when a brush on the sheet passes its own threshold.
   claim every Tracker.next(_) returned sighting {
     (result is :begin(_))
       == (before is none
         and sighting is some(seen)
         and seen.clearance <= 1_000
+        and is_on(@sheet(), seen.position)
         and @calibration_of(seen.brush) is some(brush)
         and seen.phase > brush.threshold)
   }
 
-  // It goes on exactly while that brush stays within a hand's reach and above half its threshold.
+  // It goes on exactly while that brush stays on the sheet, within a hand's reach and above half
+  // its threshold.
   claim every Tracker.next(_) returned sighting {
     (result is :draw(_))
       == (before is some(last)
         and sighting is some(seen)
         and seen.clearance <= 2_000
+        and is_on(@sheet(), last.position)
+        and is_on(@sheet(), seen.position)
         and is_within_reach(last, seen.brush, seen.time, seen.position)
         and @calibration_of(seen.brush) is some(brush)
         and 2 * seen.phase > brush.rest + brush.threshold)
@@ -123,6 +137,9 @@ pub simd fn Driver.poll(edit self) -> Event uses Coils {
         and point.pressure > 0
     }
   }
+
+  // No ink lies off the sheet.
+  claim stays_on(@sheet(), before, result)
 
   // Without ink, the event says why, and a brush that's seen is passed on.
   claim every Tracker.next(_) returned sighting {
@@ -156,6 +173,7 @@ pub simd fn Driver.poll(edit self) -> Event uses Coils {
   }
 
   claim every brush: BrushId { @calibration_of(brush) == (old self).calibration_of(brush) }
+  claim @sheet() == (old self).sheet()
 
   @inker.next(@tracker.next())
 }
@@ -168,6 +186,7 @@ pub simd fn Driver.poll(edit self) -> Event uses Coils {
 pub fn Driver.frame(edit self, deadline: Int, thins: Bool = true) -> List<Event> uses Coils, Timer {
   claim gives(result, (old self).last_point(), Driver.poll.calls, thins)
   claim leads_to(@last_point(), (old self).last_point(), result)
+  claim @sheet() == (old self).sheet() and all_stay_on(@sheet(), (old self).last_point(), result)
 
   // A rest is short, isn't planned past the deadline, and has a poll on each side.
   claim before Timer.wait(rest) {
@@ -186,6 +205,7 @@ pub fn Driver.frame_without_rests(edit self, deadline: Int, thins: Bool = true) 
     uses Coils {
   claim gives(result, (old self).last_point(), Driver.poll.calls, thins)
   claim leads_to(@last_point(), (old self).last_point(), result)
+  claim @sheet() == (old self).sheet() and all_stay_on(@sheet(), (old self).last_point(), result)
 
   @poll_until(deadline, thins, _ => {})
 }
@@ -193,6 +213,7 @@ pub fn Driver.frame_without_rests(edit self, deadline: Int, thins: Bool = true) 
 fn Driver.poll_until(edit self, deadline: Int, thins: Bool, rest: fn(Microseconds)) -> List<Event> {
   claim gives(result, (old self).last_point(), Driver.poll.calls, thins)
   claim leads_to(@last_point(), (old self).last_point(), result)
+  claim @sheet() == (old self).sheet() and all_stay_on(@sheet(), (old self).last_point(), result)
   claim terminates
 
   // It reads and returns nothing exactly when the deadline has already come.
@@ -204,6 +225,8 @@ fn Driver.poll_until(edit self, deadline: Int, thins: Bool, rest: fn(Microsecond
     invariant thinner.polled == events_of(Driver.poll.calls)
     invariant thinner.is_on == thins and thinner.earlier == (old self).last_point()
     invariant leads_to(@last_point(), (old self).last_point(), thinner.events)
+    invariant @sheet() == (old self).sheet()
+    invariant all_stay_on(@sheet(), (old self).last_point(), thinner.events)
     decreases board.end_of_time - now
 
     if not thinner.is_empty() { rest(rest_for(@is_following(), deadline - now)) }
@@ -230,6 +253,7 @@ pub fn Driver.stop(edit self) -> Event? {
   claim result == if (old self).is_drawing() { some(Event.end(:stopped)) } else { none }
   claim not @is_drawing()
   claim every brush: BrushId { @calibration_of(brush) == (old self).calibration_of(brush) }
+  claim @sheet() == (old self).sheet()
 
   @inker.stop()
 }
@@ -258,6 +282,25 @@ pub spec fn gives(
 pub spec fn leads_to(latest: Point?, earlier: Point?, events: [Event]) -> Bool {
   latest == thinning.point_before(earlier, events, events.size) and every i in 0..events.size {
     (events[i] is :draw(_) | :end(_)) == (thinning.point_before(earlier, events, i) is not none)
+  }
+}
+
+pub spec fn is_on(sheet: Sheet, position: Position) -> Bool {
+  sheet.left <= position.x <= sheet.right and sheet.top <= position.y <= sheet.bottom
+}
+
+// Whether any ink that an event leaves is on the sheet. A straight line is, if both its ends are.
+pub spec fn stays_on(sheet: Sheet, earlier: Point?, event: Event) -> Bool {
+  match event {
+    :begin(point) => is_on(sheet, point.position)
+    :draw(to) => earlier is some(from) and is_on(sheet, from.position) and is_on(sheet, to.position)
+    else => true
+  }
+}
+
+pub spec fn all_stay_on(sheet: Sheet, earlier: Point?, events: [Event]) -> Bool {
+  every i in 0..events.size {
+    stays_on(sheet, thinning.point_before(earlier, events, i), events[i])
   }
 }
 

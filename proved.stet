@@ -3,12 +3,15 @@
 
 must not panic
 
-import ./brushscan { Calibration, Driver, Event, Measurement, is_within_reach, point_in }
+import ./brushscan {
+  Calibration, Driver, Event, Measurement, Sheet, Sighting, is_on, is_within_reach, point_in,
+}
 import ./board { Coils, Timer }
+import ./ink { Inker }
 import ./simulator { Tablet }
 
 pub data Frame { deadline: Int, thins: Bool, rests: Bool }
-pub type Call = poll | frame(Frame) | stop | calibrate(Calibration)
+pub type Call = poll | frame(Frame) | stop | calibrate(Calibration) | set_sheet(Sheet)
 
 // Returns the events from any series of calls on a new driver, which is stopped at the end.
 pub fn session(calls: [Call]) -> List<Event> {
@@ -36,10 +39,60 @@ pub fn session(calls: [Call]) -> List<Event> {
       :frame(frame) => events.append(driver.frame_without_rests(frame.deadline, frame.thins))
       :stop => if driver.stop() is some(end) { events.push(end) }
       :calibrate(calibration) => driver.calibrate(calibration)
+      :set_sheet(sheet) => driver.set_sheet(sheet) catch _ {}  // The app goes on after a refusal.
     }
   }
 
   if driver.stop() is some(end) { events.push(end) }
+  events
+}
+
+// One sighting's event with no sheet set, and with one.
+pub data Twins { plain: Event, on_sheet: Event }
+
+// Turns the same sightings into events twice, as a driver's polls do.
+pub fn with_and_without(
+  sheet: Sheet,
+  calibrations: [Calibration],
+  sightings: [Sighting?],
+) -> List<Twins> {
+  // What's written wholly on the sheet comes out the same, whatever was written before it. That's
+  // from any moment when neither has a stroke open, for as long as the plain ink is on the sheet.
+  claim if succeeds {
+    every from in 0..result.size {
+      every to in from..result.size {
+        if is_between_strokes(result, from) and is_wholly_on(sheet, result, from, to) {
+          result[to].on_sheet == result[to].plain
+        }
+      }
+    }
+  }
+
+  var plain = Inker(), events = List<Twins>()
+  for calibration in calibrations { plain.calibrate(calibration) }
+  var on_sheet = copy plain
+  on_sheet.set_sheet(sheet)
+  for sighting in sightings {
+    invariant plain.sheet == brushscan.whole_area and on_sheet.sheet == sheet
+    invariant every brush: board.BrushId {
+      plain.calibration_of(brush) == on_sheet.calibration_of(brush)
+    }
+
+    invariant plain.last_point
+      == if events.last() is some(last) { point_in(last.plain) } else { none }
+    invariant on_sheet.last_point
+      == if events.last() is some(last) { point_in(last.on_sheet) } else { none }
+    invariant every from in 0..events.size {
+      every to in from..events.size {
+        if is_between_strokes(events, from) and is_wholly_on(sheet, events, from, to) {
+          events[to].on_sheet == events[to].plain
+        }
+      }
+    }
+
+    events.push(Twins { plain: plain.next(sighting), on_sheet: on_sheet.next(sighting) })
+  }
+
   events
 }
 
@@ -67,6 +120,17 @@ pub fn simulated_measure(edit tablet: Tablet) -> Measurement {
   claim terminates
 
   with Coils = edit tablet { brushscan.measure() }
+}
+
+spec fn is_between_strokes(events: [Twins], at: Int) -> Bool {
+  last = events.get(at - 1) else return true
+  point_in(last.plain) is none and point_in(last.on_sheet) is none
+}
+
+spec fn is_wholly_on(sheet: Sheet, events: [Twins], from: Int, to: Int) -> Bool {
+  every i in 0..events.size {
+    if from <= i <= to and point_in(events[i].plain) is some(point) { is_on(sheet, point.position) }
+  }
 }
 
 spec fn is_frame(call: Call) -> Bool { call is :frame(_) }
