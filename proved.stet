@@ -29,6 +29,8 @@ pub fn session(calls: [Call]) -> List<Event> {
     invariant driver.last_point()
       == if events.is_empty() { none } else { point_in(events[events.size - 1]) }
     invariant every i in 0..events.size { is_open_at(events, i) == goes_on_at(events, i) }
+
+    // Until there's a frame, each line is one poll's.
     invariant if not calls[..at].any(is_frame) {
       every i in 1..events.size { is_short_line(events[i - 1], events[i]) }
     }
@@ -73,7 +75,10 @@ pub fn with_and_without(
   var on_sheet = copy plain
   on_sheet.set_sheet(sheet)
   for sighting in sightings {
+    // Each keeps its own sheet.
     invariant plain.sheet == brushscan.whole_area and on_sheet.sheet == sheet
+
+    // Their calibrations stay the same, so only an open stroke can carry a difference forward.
     invariant every brush: board.BrushId {
       plain.calibration_of(brush) == on_sheet.calibration_of(brush)
     }
