@@ -5,7 +5,7 @@ A driver for a simulated calligraphy tablet that can listen to only one buried c
 Add it to your project with `stet add path/to/brushscan school/brushscan`.
 
 ```stet
-import school/brushscan { Calibration, Driver }
+import school/brushscan { Calibration, Driver, Sheet }
 import school/brushscan/board { Coils, Timer }
 import school/brushscan/simulator { Pose, Tablet }
 
@@ -18,6 +18,9 @@ fn main() {
   tablet.place(Pose { x: 50.0, y: 50.0, force: 1.0 })
   pressed = with Coils = edit tablet { brushscan.measure() }
   driver.calibrate(Calibration(resting, pressed))
+
+  // Keep the ink off the buttons in the margins.
+  driver.set_sheet(Sheet { left: 40_000, top: 10_000, right: 220_000, bottom: 190_000 })
 
   // Script a flick of 30 mm in 30 ms, which fades to nothing.
   tablet.move_to(Pose { x: 80.0, y: 50.0, tilt_x: 5.0 }, 30ms)
@@ -41,13 +44,20 @@ fn main() {
 }
 ```
 
-A stroke is a `begin`, any number of `draw`s, and an `end` that says why: `lifted`, `left_paper`, `lost` or `stopped`. It stays open between calls, and `frame`, `poll`, `stop` and `calibrate` mix in any order.
+A stroke is a `begin`, any number of `draw`s, and an `end` that says why: `lifted`, `left_paper`, `lost` or `stopped`. It stays open between calls, and `frame`, `poll`, `stop`, `calibrate` and `set_sheet` mix in any order.
 
 A point's position is in micrometers on a 280 × 200 mm area, its time in microseconds, its tilt in degrees, and its pressure from 1 to 10,000. The simulator's poses are in millimeters. A `Calibration` is four plain numbers, which you can keep for the next lesson.
 
-The demo calibrates a brush, writes 永, and prints the strokes as a picture:
+The demo calibrates a brush, writes 永 on a square sheet, and prints the strokes as a picture:
 
     stet run demo/main.stet > yong.svg
+
+### The sheet
+`driver.set_sheet(sheet)` keeps every brush's ink on a rectangle, from the next poll on, and `driver.sheet()` returns it. A `Sheet` runs from (`left`, `top`) to (`right`, `bottom`), in micrometers, and its edges count as on it. A new driver's is `brushscan.whole_area`. A bad one fails as `wrong_way_round`, `empty` or `outside_drawing_area`, and the sheet stays as it was.
+- Off the sheet, a calibrated brush gives `hover`, however hard it's pressed. Work your buttons from its position and phase. A thinned frame gives only the last of a run of hovers, so pass `thins: false` to catch a press that's shorter than a frame.
+- A stroke that runs off the sheet ends as `left_paper`, at its last point on it. If the brush comes back pressed, it begins a new stroke.
+- The sheet goes by the brush's position, which is a little noisy, so a stroke along its very edge breaks into dots. The promises below for touches, flicks and landings are for a tip that's at least 0.5 mm inside it, except at an edge of the drawing area.
+- It changes no reading, and a brush can be measured anywhere.
 
 ### Frames
 `driver.frame(deadline)` polls until a poll ends at or after the deadline, which is on the tablet's clock, and returns the events in order. So it may run over by one poll. If the deadline has already come, it reads and returns nothing, and if the clock stops or runs backward, it returns early. Pause for no more than 4.6 ms between calls.
@@ -126,11 +136,14 @@ Those are from a 2.3 GHz Xeon with AVX-512, when nothing else is using its core.
 
 ## What's proved
 These hold whatever the coils report. "Seen" means as the tracker reports it.
-- Ink begins exactly when no stroke is open, and a calibrated brush is seen within 1 mm of the paper, with a phase past that brush's own threshold. At least two of that poll's readings were then clear ones of that brush, and past the threshold too.
-- In any series of frames, polls, stops and calibrations that ends with `stop`, every stroke ends exactly once, and nothing is drawn outside a stroke (proved.stet). Each end gives the right reason for what was seen.
+- Ink begins exactly when no stroke is open, and a calibrated brush is seen on the sheet and within 1 mm of the paper, with a phase past that brush's own threshold. At least two of that poll's readings were then clear ones of that brush, and past the threshold too.
+- In any series of frames, polls, stops, calibrations and changes of sheet that ends with `stop`, every stroke ends exactly once, and nothing is drawn outside a stroke (proved.stet). Each end gives the right reason for what was seen.
 - The poll that loses the brush ends its stroke, and a poll that searches never continues one. Before thinning, neighboring points of a stroke are from one brush, at most 5 ms apart, and no farther apart than 1 mm plus what 5 m/s would cover. A point's time is within 125 µs of its poll's last look at the clock but one.
 - A stroke never goes on from a poll whose last look, by the clock, was held up for over 0.1 ms.
 - Every position is within the tablet.
+- Each point that a poll or a frame gives is on the sheet that's set at the time, and so are both ends of each line. A `hover` passes on just what was seen.
+- Given the same sightings, a sheet changes no poll's event from any moment when no stroke is open with it or without, for as long as the ink with no sheet would all be on it (proved.stet).
+- A sheet is accepted exactly when it has width and height, is the right way round, and is within the drawing area. No refusal, poll, frame, stop or calibration changes it.
 - A frame gives the events of its polls, unchanged and in order, and all of them if thinning is off. It only leaves out a `draw` that's close to the line between the points of its stroke that are given before and after it, or an event outside a stroke that's followed by another such.
 - A rest is at most 1 ms after a poll that saw the brush, and 3 ms otherwise. None is planned past the deadline, and each has a poll of its frame on both sides.
 - A frame ends whatever the clock does, if the provider's calls return, and doesn't panic on the simulated tablet. It returns nothing exactly when its deadline has already come, and then takes no reading.
@@ -164,6 +177,8 @@ Three parts of the tuning are proved to change no answer (proofs/):
 **That resting costs no touch or flick.** The tests draw those flicks and landings in frames of up to 16 ms, with pauses between them, and hold-ups of up to 1.5 ms after rests (tests/frames.tests). They draw light touches and sudden starts too. In five million trials of each, no touch was missed, and no sudden start, flick or straight landing broke. One gliding landing did, or 8 with hold-ups. No point was over 0.5 mm off.
 
 **That frames save points and readings,** that a frame goes on until its deadline, and that thinning changes no reading.
+
+**That a sheet changes no reading or sighting,** and that a stroke which is wholly on it is thinned just as it is with no sheet. The tests play scribbles across the edges of random sheets, with and without them, in polls and in frames (tests/sheet.tests).
 
 **That a missed reading leaves no spur.** The tests take a still brush away for each reading in turn. Once it is being followed, it nearly always counts as lost. But a coil that would have been faint can't be told from a small swing of the handle, so a leaning tip may be off by up to 0.8 mm until the next refit, or 1.1 mm if the polls are slow. Trials outside the tests, with a moving brush, found a little over 1.2 mm. A reading that's loud but wrong is only caught if it makes the brush count as lost, and can leave a spur of over 4 mm. So can a simulated brush that jumps in the middle of a poll, and now and then its jump is drawn as a line.
 
