@@ -135,21 +135,35 @@ Those are from a 2.3 GHz Xeon with AVX-512, when nothing else is using its core.
 - The script keeps only what changes between keyframes (script.stet). `pose_at` is quickest for a time in the movement that's playing, and otherwise takes 150 to 300 ns in a script of this size.
 
 ## What's proved
-These hold whatever the coils report. "Seen" means as the tracker reports it.
-- Ink begins exactly when no stroke is open, and a calibrated brush is seen on the sheet and within 1 mm of the paper, with a phase past that brush's own threshold. At least two of that poll's readings were then clear ones of that brush, and past the threshold too.
-- In any series of frames, polls, stops, calibrations and changes of sheet that ends with `stop`, every stroke ends exactly once, and nothing is drawn outside a stroke (proved.stet). Each end gives the right reason for what was seen.
-- The poll that loses the brush ends its stroke, and a poll that searches never continues one. Before thinning, neighboring points of a stroke are from one brush, at most 5 ms apart, and no farther apart than 1 mm plus what 5 m/s would cover. A point's time is within 125 µs of its poll's last look at the clock but one.
-- A stroke never goes on from a poll whose last look, by the clock, was held up for over 0.1 ms.
+These hold whatever the coils report. They're about the brush as the driver sees it. That it sees the real tip, and notices when the brush is gone, is only tested.
+
+**Strokes**
+- Ink begins exactly when no stroke is open, and a calibrated brush is on the sheet, within 1 mm of the paper, and pressed past its own threshold. At least two clear readings of that brush have to show the press.
+- However you mix frames, polls, stops, calibrations and changes of sheet, every stroke ends exactly once, as long as you finish with `stop`. Nothing is drawn outside a stroke, and each end gives the right reason (proved.stet).
+- The poll that loses the brush ends its stroke, and a poll that searches never continues one.
+- Before thinning, neighboring points of a stroke are from one brush, at most 5 ms apart, and no farther apart than 1 mm plus what 5 m/s would cover. A point's time is within 125 µs of what the clock showed during its poll.
+- A stroke never goes on from readings that the clock shows were held up for over 0.1 ms.
 - Every position is within the tablet.
-- Each point that a poll or a frame gives is on the sheet that's set at the time, and so are both ends of each line. A `hover` passes on just what was seen.
-- Given the same sightings, a sheet changes no poll's event from any moment when no stroke is open with it or without, for as long as the ink with no sheet would all be on it (proved.stet).
+
+**The sheet**
+- Every point of ink is on the sheet that's set at the time, and so are both ends of each line.
+- Before thinning, writing whose points are all on the sheet gives the same events as with no sheet, if the brush is seen the same way (proved.stet).
 - A sheet is accepted exactly when it has width and height, is the right way round, and is within the drawing area. No refusal, poll, frame, stop or calibration changes it.
-- A frame gives the events of its polls, unchanged and in order, and all of them if thinning is off. It only leaves out a `draw` that's close to the line between the points of its stroke that are given before and after it, or an event outside a stroke that's followed by another such.
-- A rest is at most 1 ms after a poll that saw the brush, and 3 ms otherwise. None is planned past the deadline, and each has a poll of its frame on both sides.
-- A frame ends whatever the clock does, if the provider's calls return, and doesn't panic on the simulated tablet. It returns nothing exactly when its deadline has already come, and then takes no reading.
-- Measuring succeeds exactly when one brush is seen 256 times in a row, within 3 mm of the paper. Its lowest, mean and highest are those of the phases that were seen, and each of those lies among the readings of its poll.
-- No phase that was measured at rest passes the threshold that is made from it. Pressure is in proportion to the phase, from the mean at rest to the mean of the press, and ink's pressure is never zero.
-- A poll takes at most 8 readings while following, or 16 if the clock shows that its first look was held up. One that searches takes at most 42, and measuring at most 4,138. Both polling and measuring end and don't panic on the simulated tablet, whatever its script. With another provider, that holds if the provider does the same. A poll allocates nothing with the lesson's replaying provider.
+
+**Frames**
+- A frame gives the events of its polls, unchanged and in order, and all of them if thinning is off. Thinning only leaves out a `draw` that's close to the line that you're given, by the limits above, or an event outside a stroke that's followed by another such.
+- A rest is never over 1 ms while a brush is followed, or 3 ms otherwise. None is planned past the deadline, and each has a poll of its frame on both sides.
+- A frame can't go on forever, even if the clock stops or runs backward. That it keeps to its deadline is only tested.
+
+**Calibration**
+- Measuring succeeds exactly when one brush is seen 256 times in a row, within 3 mm of the paper. It gives the lowest, mean and highest of those 256 phases, which are the tablet's raw measure of force. Each lies among the readings of its poll.
+- No phase that was measured at rest passes the threshold that's made from it. Nothing is proved about how light a touch will pass it.
+- Pressure is in proportion to the phase, from the mean at rest to the mean of the press, and ink's pressure is never zero.
+
+**Readings, hangs and crashes**
+- A poll takes at most 8 readings while following, or 16 if the clock shows that it was held up. One that searches takes at most 42, and measuring at most 4,138.
+- Polls, frames and measuring end and don't panic on the simulated tablet, whatever its script. With another provider, that holds if its own calls do the same.
+- A poll allocates no memory, with the provider that replays the lesson in test/lesson.stet.
 - No call of the simulator panics, unless it's given a negative duration, which is checked at run time.
 
 Three parts of the tuning are proved to change no answer (proofs/):
@@ -176,7 +190,9 @@ Three parts of the tuning are proved to change no answer (proofs/):
 
 **That resting costs no touch or flick.** The tests draw those flicks and landings in frames of up to 16 ms, with pauses between them, and hold-ups of up to 1.5 ms after rests (tests/frames.tests). They draw light touches and sudden starts too. In five million trials of each, no touch was missed, and no sudden start, flick or straight landing broke. One gliding landing did, or 8 with hold-ups. No point was over 0.5 mm off.
 
-**That frames save points and readings,** that a frame goes on until its deadline, and that thinning changes no reading.
+**That a frame keeps to its deadline:** it goes on until then, runs over by at most one poll, and reads and returns nothing if the deadline has already come.
+
+**That frames save points and readings,** and that thinning changes no reading.
 
 **That a sheet changes no reading or sighting,** and that a stroke which is wholly on it is thinned just as it is with no sheet. The tests play scribbles across the edges of random sheets, with and without them, in polls and in frames (tests/sheet.tests).
 
