@@ -34,3 +34,47 @@ README.md or NOTES.md names all but the second. I saw each happen.
 
 ### What's called proved
 No claim says that a frame ends at its deadline. In a scratch copy, I halved the deadline in `frame_without_rests`, and had both kinds of frame poll on past it while a stroke was open. All 16 claims of `frame`, `frame_without_rests` and `poll_until` were still proved. README.md called it proved that a frame returns nothing exactly when its deadline has come, and didn't say that stopping on time is only tested.
+
+## 2027-01-08, at c2a3252
+The cases have the same defaults as above, with no sheet set. Tilts are in degrees along x and y, and "of 1,000 seeds" means `Tablet(0)` to `Tablet(999)`. The review above drew its trials at random, so I searched for the worst inputs within README.md's limits. Its bug is still open, and I didn't try its gaps again.
+
+### What I tried
+A separate program imported the package, and changed a flick, a landing or a sudden start step by step toward a break or a point off the tip. It varied place, lean, loudness, timing, pauses and frame length, in several thousand searches. Beyond what's listed below, these showed nothing wrong:
+- Straight landings, and sudden starts from a brush that's already on the paper. None broke, or left a point over 0.5 mm off.
+- Flicks and landings with two hold-ups of up to 5 ms. The worst point was 0.75 mm off.
+- 1.4 million measurements, favoring edges and full leans, half of them with hold-ups. All succeeded up to 2.5 mm high. At 2.8 mm, 4 in 200,000 were refused, and at 2.9 mm about 0.2%.
+- Still brushes, pressed or not, with a noise of 0 to 4, some exactly on or between coils. At the usual noise, tilt was within 2° and pressure within 24.
+- 44 hours of unpressed brushes that were measured in one pose and held in another. None left ink.
+- Brushes numbered 0 and 255, and ones whose phase reaches 0 or 4,095.
+
+### Bugs
+**1. The quickest flick can come out as a dot, a hole and a second stroke.**
+- Input: a brush tilted (-45, 0) is placed 6 mm above (101, 101), and at once makes 100 movements of 0.5 ms. For movement i, let t = i / 100 and z = 6 - 12 sin²(πt). It goes to x = 101 + 40 (10t³ - 15t⁴ + 6t⁵), with a lift of max(z, 0) and a force of max(-z, 0) / 6. Take single polls, and pause after them for 4.6, 0.7, 4.1 and 0 ms by turns.
+- Right answer: one stroke. README.md promises that for a flick of 40 mm in 50 ms that starts and ends 2 to 6 mm up, with pauses of up to 4.6 ms, and so does NOTES.md's rule 5. It lands at 0.75 m/s, which is what the project's own flicks reach.
+- What it did: a dot at x = 105.4, which ends as `lost`, and then a stroke from 114.5. It breaks for 990 of 1,000 seeds.
+
+The same flick breaks with every pause at 4.6 ms, in frames too, and at half force. The seed is 0, and the brush first rests in the air for the time given:
+
+| From | Tilt | Rest | Also | Hole, in x | Of 1,000 seeds |
+|-|-|-|-|-|-|
+| (4, 193) | (45, -45) | 19 ms | single polls | 7.9 to 22.9 | 526 |
+| (13.7, 193) | (-45, 45) | 5.25 ms | frames | 17.8 to 30.1 | 879 |
+| (279.8, 11) | (43, 38) | 4 ms | single polls, loudness 4,500, leftward, z = 6 - 9 sin²(πt) | 272.4 to 256.2 | 414 |
+
+README.md's trials admit to 1 break in 400,000, or 1 in 7 million at up to half force. But those are averages, and some places are far worse. On a grid of 154,752 flicks, mostly near edges, with single polls and pauses of 4.6 ms, the default brush broke 26 at full force and none at half. The faintest broke 205 and 13. In the middle of the tablet, I found no break with pauses of up to 4 ms.
+
+A flick that stays on the paper broke too, though only for seed 0 of 100. It has loudness 4,500, tilt (-43, 44) and force 0.5, rests at (0, 7.2) for 11.15 ms, and heads 80° from x toward y. The pauses between single polls are 3.4, 4.5, 1.95, 4.6, 0, 4.6, 1.05, 3.95 and 4.6 ms by turns. The hole is from y = 8.0 to 13.4.
+
+**2. In frames, a brush that sets off as it lands can lose the first 10 mm of its stroke.**
+- Input: a brush tilted (45, 45) is placed 1 mm above (100, 101.6) with no force, and comes steadily down in 2 ms. It's then placed at force 0.5, and goes steadily to (100, 131.6) in 20 ms. Ask for frames, with no pause.
+- Right answer: one stroke. README.md says that a brush that comes down at up to 0.5 m/s makes one, and that "a pressed brush that sets off at once at 1.5 m/s stays one stroke". NOTES.md's rule 7 promises the landing too.
+- What it did: a dot at y = 101.4, which ends as `lost`, and then a stroke from 111.3. It breaks for all of 1,000 seeds, and for none with `frame_without_rests` or single polls.
+- That brush is found just before it lands, and 149 of 200,000 such landings broke. It's much rarer for one that's already followed, but it happens: at (100, 102.2), after 1.1 ms at 5 mm up and a descent of 10 ms, 97 of 1,000 seeds break. From 2 to 15 mm up, about 1 in 10,000 has a point that's over 0.5 mm off, and up to 0.62 mm. If the brush waits 0.2 ms before it sets off, none of 800,000 broke or was that far off.
+
+### Gaps, for the owner to decide
+I saw each happen.
+1. **A graze during calibration silently deadens the brush.** A child has to hold it just above the paper. It's measured while it sinks from 0.5 mm in 25 ms, presses up to force 0.1 and back in 4 ms, and rises again. `Calibration` accepts that, with a threshold of 1,356 where 612 is usual, and a whole second at force 0.25 then leaves no ink. A graze of only 0.01 gives 681, which is past the lightest touch.
+2. **The hold-up that a frame "withstands" can cost a touch or a sudden start.** README.md promises all three in neighboring lines, and says only that the app mustn't pause. A brush that's followed at (100, 100) is held up for 1.5 ms, just before the first reading at or after the moment when it acts. Of 1,000 such moments, a touch of 2 ms at force 0.01 left no ink for 858, and a start at 1.5 m/s broke for 996, with a hole of up to 12 mm. Without rests it's 316 and 990. If a hold-up counts as the app's pause here, README.md should say so.
+3. **An app that draws between frames misses light touches.** With the allowed pause of 4.6 ms, 153 of 1,000 touches of 2 ms left no ink. With 2 ms it's 23, and with 1 ms none.
+4. **A `Timer` that oversleeps by 1 ms breaks sudden starts,** 106 of 160 at 1.5 m/s. README.md says that oversleeping adds to the pause, but not how much of it a frame can bear.
+5. **A damaged saved calibration panics the app.** README.md says to keep its four numbers, but doesn't give the rule that they have to meet. Reading back rest 600, threshold 615 and full 320 into a `Calibration` stops the program.
