@@ -67,3 +67,28 @@ test "pressure is in proportion between rest and a full press" {
   expect [0, 1_000, 1_011, 2_000, 3_000, 4_095].map(phase => Int(brush.pressure(phase)))
     == [0, 0, 55, 5_000, 10_000, 10_000]
 }
+
+const usual_spot = Pose { x: 50.0, y: 50.0 }
+
+// Measures the tablet's script as the brush at rest, and then a firm press at this spot.
+fn calibrated(edit tablet: Tablet, spot: Pose = usual_spot) -> Calibration {
+  resting = with Coils = edit tablet { measure() }
+  tablet.place(Pose { ..spot, force: 1.0 })
+  Calibration(resting, with Coils = edit tablet { measure() })
+}
+
+test "a brush that grazes the paper while it's measured at rest is refused" {
+  var tablet = Tablet()
+  tablet.place(Pose { ..usual_spot, lift: 0.5 })
+  tablet.move_to(usual_spot, 25ms)
+  tablet.move_to(Pose { ..usual_spot, force: each(0.1, 0.01) }, 2ms)
+  tablet.move_to(usual_spot, 2ms)
+  tablet.move_to(Pose { ..usual_spot, lift: 0.5 }, 25ms)
+  expect calibrated(edit tablet) fails _
+}
+
+test "a brush that's held still just above the paper is accepted" {
+  var tablet = Tablet()
+  tablet.place(Pose { ..usual_spot, lift: 0.5 })
+  expect calibrated(edit tablet) == Calibration { brush: 1, rest: 599, threshold: 612, full: 3_199 }
+}
