@@ -1,3 +1,4 @@
+import random
 import ./board { Coils }
 import ./simulator { Brush, Pose, Tablet }
 
@@ -91,4 +92,16 @@ test "a brush that's held still just above the paper is accepted" {
   var tablet = Tablet()
   tablet.place(Pose { ..usual_spot, lift: 0.5 })
   expect calibrated(edit tablet) == Calibration { brush: 1, rest: 599, threshold: 612, full: 3_199 }
+}
+
+// Two percent of the default brush's full force is a phase of 652.
+test "no graze deadens a brush that's accepted, however hard, long or late it is" (seed: u32) {
+  var rng = random.new(seed), tablet = Tablet(seed)
+  tablet.place(usual_spot)
+  tablet.hold(rng.between(3, 50) * 1ms)
+  tablet.move_to(Pose { ..usual_spot, force: rng.float().powi(6) }, rng.below(10) * 1ms)
+  tablet.hold(rng.below(50) * 1ms)
+  tablet.move_to(usual_spot, rng.below(10) * 1ms)
+  found = calibrated(edit tablet) catch _ { return }
+  expect found.begins_ink(652) and not found.keeps_ink(600)
 }
