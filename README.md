@@ -52,6 +52,12 @@ The demo calibrates a brush, writes 永 on a square sheet, and prints the stroke
 
     stet run demo/main.stet > yong.svg
 
+### Calibration
+`Calibration(resting, pressed)` makes a brush's threshold from its two measurements. It refuses them for the first of these that applies:
+- `different_brushes`
+- `press_too_light`, unless all of the press is past the threshold
+- `unsteady`, if the lowest or highest phase at rest is more than 8 from the mean at rest, as it is if the brush grazed the paper. Measure again, close to the paper but not touching it.
+
 ### The sheet
 `driver.set_sheet(sheet)` keeps every brush's ink on a rectangle, from the next poll on, and `driver.sheet()` returns it. A `Sheet` runs from (`left`, `top`) to (`right`, `bottom`), in micrometers, and its edges count as on it. A new driver's is `brushscan.whole_area`. A bad one fails as `wrong_way_round`, `empty` or `outside_drawing_area`, and the sheet stays as it was.
 - Off the sheet, a calibrated brush gives `hover`, however hard it's pressed. Work your buttons from its position and phase. A thinned frame gives only the last of a run of hovers, so pass `thins: false` to catch a press that's shorter than a frame.

@@ -16,7 +16,7 @@ pub data Calibration { brush: BrushId, rest: Phase, threshold: Phase, full: Phas
 pub data Measurement { brush: BrushId, lowest: Phase, mean: Phase, highest: Phase }
   where lowest <= mean <= highest
 
-pub type CalibrationError = no_brush | too_far | different_brushes | press_too_light
+pub type CalibrationError = no_brush | too_far | different_brushes | press_too_light | unsteady
 
 CalibrationError is Shown {
   fn text(self) -> Text {
@@ -25,6 +25,7 @@ CalibrationError is Shown {
       :too_far => "the brush is more than 3 mm from the paper"
       :different_brushes => "the two measurements are of different brushes"
       :press_too_light => "the press can't be told from the brush at rest"
+      :unsteady => "the brush was unsteady: measure again, close to the paper but not touching it"
     }
   }
 }
@@ -36,6 +37,9 @@ const highest_measurement = 3_000
 
 // A brush that's measured leaning has a steadier phase than it will have upright in the air.
 const least_margin = 8
+
+// A phase that strays farther than this from its mean at rest shows a touch, or too much noise.
+const largest_stray = 8
 
 // Listens to a brush for about 55 ms, or longer if it's held up.
 pub fn measure() -> Measurement fails CalibrationError {
@@ -107,7 +111,9 @@ pub fn Calibration.new(resting: Measurement, pressed: Measurement) -> Calibratio
     fails CalibrationError {
   claim succeeds
     == (resting.brush == pressed.brush
-      and pressed.lowest > resting.highest + max(2 * (resting.highest - resting.lowest), 8))
+      and pressed.lowest > resting.highest + max(2 * (resting.highest - resting.lowest), 8)
+      and resting.mean - 8 <= resting.lowest
+      and resting.highest <= resting.mean + 8)
 
   // Pressure runs from the mean at rest to the mean of the press, and ink begins at the margin.
   claim if succeeds {
@@ -129,6 +135,8 @@ pub fn Calibration.new(resting: Measurement, pressed: Measurement) -> Calibratio
   // The margin allows for rarer noise than a short measurement meets.
   threshold = resting.highest + max(2 * (resting.highest - resting.lowest), least_margin)
   if pressed.lowest <= threshold { fail :press_too_light }
+  stray = max(resting.mean - resting.lowest, resting.highest - resting.mean)
+  if stray > largest_stray { fail :unsteady }
   Calibration { brush: resting.brush, rest: resting.mean, threshold, full: pressed.mean }
 }
 

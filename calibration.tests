@@ -63,6 +63,26 @@ test "the press has to be of the same brush, and clear of its noise" {
   expect Calibration(pressed, resting) fails :press_too_light
 }
 
+fn phases(lowest: Phase, mean: Phase, highest: Phase) -> Measurement {
+  Measurement { brush: 1, lowest, mean, highest }
+}
+
+const firm = phases(3_197, 3_200, 3_203)
+
+test "a brush is unsteady once its phase at rest strays over 8 from its mean" {
+  expect Calibration(phases(592, 600, 608), firm) succeeds
+  expect Calibration(each(phases(597, 600, 609), phases(591, 600, 603)), firm) fails :unsteady
+  expect "{CalibrationError.unsteady}".ends_with(
+    "measure again, close to the paper but not touching it"
+  )
+}
+
+test "another brush, and then a light press, are refused before an unsteady one" {
+  (resting, pressed) = (phases(597, 600, 609), phases(620, 700, 800))
+  expect Calibration(resting, pressed) fails :press_too_light
+  expect Calibration(resting, Measurement { ..pressed, brush: 2 }) fails :different_brushes
+}
+
 test "pressure is in proportion between rest and a full press" {
   brush = Calibration { brush: 1, rest: 1_000, threshold: 1_010, full: 3_000 }
   expect [0, 1_000, 1_011, 2_000, 3_000, 4_095].map(phase => Int(brush.pressure(phase)))
@@ -85,7 +105,7 @@ test "a brush that grazes the paper while it's measured at rest is refused" {
   tablet.move_to(Pose { ..usual_spot, force: each(0.1, 0.01) }, 2ms)
   tablet.move_to(usual_spot, 2ms)
   tablet.move_to(Pose { ..usual_spot, lift: 0.5 }, 25ms)
-  expect calibrated(edit tablet) fails _
+  expect calibrated(edit tablet) fails :unsteady
 }
 
 test "a brush that's held still just above the paper is accepted" {
