@@ -92,7 +92,7 @@ test "pressure is in proportion between rest and a full press" {
 const usual_spot = Pose { x: 50.0, y: 50.0 }
 
 // Measures the tablet's script as the brush at rest, and then a firm press at this spot.
-fn calibrated(edit tablet: Tablet, spot: Pose = usual_spot) -> Calibration {
+pub fn calibrated(edit tablet: Tablet, spot: Pose = usual_spot) -> Calibration {
   resting = with Coils = edit tablet { measure() }
   tablet.place(Pose { ..spot, force: 1.0 })
   Calibration(resting, with Coils = edit tablet { measure() })

@@ -4,8 +4,9 @@ import ../brushscan {
   any_swoop, endings, endings_within, flicked, spot, strokes_in, usual_driver,
 }
 import ../board { Coils, Microseconds, Position, Timer }
+import ../calibration { calibrated }
 import ../demo/hand
-import ../simulator { Pose, Tablet }
+import ../simulator { Brush, Pose, Tablet }
 import ../thinning { expect_a_thinning }
 
 pub const pressed = Pose { x: 100.0, y: 100.0, force: 0.5 }
@@ -42,8 +43,13 @@ pub fn frame(
 data Played { frames: List<List<Event>>, strokes: List<Stroke> }
 
 // Plays the script to its end in frames of 16 ms, with pauses that take turns, and then stops.
-fn play(edit tablet: Tablet, mode: Mode = Mode {}, pauses: [Duration] = [0s]) -> Played {
-  var driver = usual_driver(), frames = List<List<Event>>()
+fn play(
+  edit tablet: Tablet,
+  mode: Mode = Mode {},
+  pauses: [Duration] = [0s],
+  take driver: Driver = usual_driver(),
+) -> Played {
+  var frames = List<List<Event>>()
   while tablet.is_playing() {
     frames.push(frame(edit driver, edit tablet, tablet.time + 16_000, mode))
     tablet.stall(pauses[frames.size % pauses.size])
@@ -217,18 +223,40 @@ test "any flick within the limits is one stroke in frames, at the tip" (seed: u3
   }
 }
 
+// Adds the lightest touch that's promised to leave ink.
+fn Tablet.touch(edit self, pose: Pose) {
+  @place(Pose { ..pose, force: 0.01 })
+  @hold(2ms)
+  @place(pose)
+}
+
 test "a followed brush's touch of 2 ms at one percent leaves ink, whenever it comes" (seed: u32) {
   set_time_limit(120s)
   var rng = random.new(seed)
   for _ in 0..20 {
     pose = any_landing(edit rng).spot
     var tablet = still(pose, rng.between(2_100, 35_000) * 1us)
-    tablet.place(Pose { ..pose, force: 0.01 })
-    tablet.hold(2ms)
-    tablet.place(pose)
+    tablet.touch(pose)
     tablet.hold(2ms)
     expect endings(play(edit tablet).strokes) == [:lifted]
   }
+}
+
+test "a brush that was measured faint or high up still inks at the lightest touch" {
+  (seed, loudness, lift) = each((236, 4_500.0, 0.5), (2, 6_000.0, 2.0))
+  measured_at = Pose { x: 50.0, y: 50.0, brush: Brush { loudness } }
+  var tablet = Tablet(seed), driver = Driver()
+  tablet.place(Pose { ..measured_at, lift })
+  driver.calibrate(calibrated(edit tablet, measured_at))
+  calibration = driver.calibration_of(1)
+
+  pose = Pose { ..measured_at, x: 100.0, y: 100.0 }
+  tablet.place(pose)
+  tablet.hold(20ms)
+  tablet.touch(pose)
+  tablet.hold(10ms)
+  expect endings(play(edit tablet, driver: driver).strokes) == [:lifted]
+  expect calibration == Calibration { brush: 1, rest: 599, threshold: 619, full: 3_199 }
 }
 
 // A pressed brush is still until the start, and then at once goes at 1.5 m/s. It's released after
