@@ -130,6 +130,11 @@ pub fn Calibration.new(resting: Measurement, pressed: Measurement) -> Calibratio
       and result.begins_ink(pressed.lowest)
   }
 
+  // However it was measured, a touch that raises the phase by 26 inks, even if noise takes 5 off.
+  claim if succeeds {
+    every phase: Phase { phase < resting.mean + 26 - 5 or result.begins_ink(phase) }
+  }
+
   if resting.brush != pressed.brush { fail :different_brushes }
 
   // The margin allows for rarer noise than a short measurement meets.

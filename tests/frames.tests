@@ -259,6 +259,26 @@ test "a brush that was measured faint or high up still inks at the lightest touc
   expect calibration == Calibration { brush: 1, rest: 599, threshold: 619, full: 3_199 }
 }
 
+test "any brush that's accepted inks at the lightest touch, and not without one" (seed: u32) {
+  set_time_limit(120s)
+  var rng = random.new(seed)
+  for _ in 0..5 {
+    pose = any_landing(edit rng).spot
+    measured_at = Pose { ..any_landing(edit rng).spot, brush: pose.brush }
+    var tablet = Tablet(rng.below(1_000)), driver = Driver()
+    tablet.place(Pose { ..measured_at, lift: 2.5 * rng.float() })
+    driver.calibrate(calibrated(edit tablet, measured_at) catch :unsteady { continue })
+
+    tablet.place(Pose { ..pose, lift: 1.2 })
+    tablet.move_to(pose, rng.between(20_000, 36_000) * 1us)
+    touched = tablet.script_end()
+    tablet.touch(pose)
+    tablet.hold(10ms)
+    strokes = play(edit tablet, driver: driver).strokes
+    expect endings(strokes) == [:lifted] and strokes[0].points[0].time >= touched
+  }
+}
+
 // A pressed brush is still until the start, and then at once goes at 1.5 m/s. It's released after
 // 20 mm.
 fn expect_a_whole_dash(pose: Pose, heading: Heading, start: Duration) {
