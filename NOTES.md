@@ -17,6 +17,7 @@
 10. Within README.md's limits, resting never costs me my lightest touch or my quickest flick.
 11. No ink lies off my sheet.
 12. What I write wholly on the sheet comes out just as it would with no sheet set.
+13. Within README.md's limits, if my measured calibration is accepted, my lightest touch leaves ink, and my unpressed brush leaves none.
 
 ## Other rules that a user would notice
 - The driver is made for the one board in board.stet.
@@ -29,7 +30,7 @@
 - A brush counts as lost if its signal fades, halves or doubles, it's 2.5 mm sideways from where it was expected, or another brush takes its place. A signal that grows in a pause because the brush came down doesn't count as doubling.
 - A brush that's silent for a single reading counts as lost too, unless that coil would have been faint anyway. A handle that swings at over 1,800° a second can be mistaken for that.
 - Readings that were held up can't be taken again in a poll's second look, in a search, or if the brush would by then be unseen for over 5 ms. They then count only if the hold-up was at most 0.1 ms, and the brush moved at most 0.1 mm in it.
-- A brush is measured for calibration within 3 mm of the paper. The nearer it's held, the lighter the touch that will count.
+- A brush is measured for calibration within 3 mm of the paper. The nearer it's held, the lighter the touch that will count, and the less likely it is to be refused as `unsteady`.
 - Pressure is in proportion to the phase, from rest to the firm press of calibration. Pressing harder than that reads as full.
 - Calibrating a brush again takes effect at the next poll, even during a stroke.
 - A brush that's still pressed after `stop` begins a new stroke at the next poll, or the one after if it has gone unseen for over 5 ms.

@@ -53,10 +53,18 @@ The demo calibrates a brush, writes 永 on a square sheet, and prints the stroke
     stet run demo/main.stet > yong.svg
 
 ### Calibration
-`Calibration(resting, pressed)` makes a brush's threshold from its two measurements. It refuses them for the first of these that applies:
+`Calibration(resting, pressed)` makes a brush's threshold from its two measurements. That's clear of the noise at rest, but at most 20 above the mean there. It refuses them for the first of these that applies:
 - `different_brushes`
 - `press_too_light`, unless all of the press is past the threshold
 - `unsteady`, if the lowest or highest phase at rest is more than 8 from the mean at rest, as it is if the brush grazed the paper. Measure again, close to the paper but not touching it.
+
+If it's accepted, the lightest touch leaves ink, and an unpressed brush leaves none, within these limits:
+- The touch raises the phase by at least 26, which is 1% of the default brush's full force.
+- The tablet has the usual noise, which is the simulator's 2. A much noisier one is refused. Now and then, so is a faint brush that's held 2 mm up or more.
+- The brush isn't pressed while it's measured at rest. A steady press can't be told from rest, so it's accepted, and only a harder one then leaves ink.
+- Noise is random, and worst for the faintest brush in the tablet's very corners. There, up to 4 in 100,000 touches of 2 ms are missed. If it was measured at a full lean, and hovers just under 1 mm up there, it may leave a dot every few minutes.
+
+A `Calibration` that's given as four numbers is taken as it is.
 
 ### The sheet
 `driver.set_sheet(sheet)` keeps every brush's ink on a rectangle, from the next poll on, and `driver.sheet()` returns it. A `Sheet` runs from (`left`, `top`) to (`right`, `bottom`), in micrometers, and its edges count as on it. A new driver's is `brushscan.whole_area`. A bad one fails as `wrong_way_round`, `empty` or `outside_drawing_area`, and the sheet stays as it was.
@@ -163,7 +171,8 @@ These hold whatever the coils report. They're about the brush as the driver sees
 
 **Calibration**
 - Measuring succeeds exactly when one brush is seen 256 times in a row, within 3 mm of the paper. It gives the lowest, mean and highest of those 256 phases, which are the tablet's raw measure of force. Each lies among the readings of its poll.
-- No phase that was measured at rest passes the threshold that's made from it. Nothing is proved about how light a touch will pass it.
+- Two measurements are accepted exactly when they're of one brush, its phases at rest are within 8 of their mean, and all of the press is past the threshold. Which refusal is given is only tested.
+- No phase that was measured at rest passes the threshold that's made from it, and every phase that's over 20 above the mean at rest does.
 - Pressure is in proportion to the phase, from the mean at rest to the mean of the press, and ink's pressure is never zero.
 
 **Readings, hangs and crashes**
@@ -195,6 +204,8 @@ Three parts of the tuning are proved to change no answer (proofs/):
 **That a hold-up within the limits keeps a stroke whole, and that none leaves a spur.** The tests hold up any reading of any poll of those flicks and landings, and trials found them to break no more often than without. A held-up poll has to see exactly what it would after a pause as long. With one or two hold-ups of up to 6 ms, every point has to be within 1 mm of the tip, and the worst in trials was 0.82 mm. If searches are held up, about 1 in 5,000 gliding landings leaves a dot before its stroke. Measuring is tested with hold-ups too.
 
 **That resting costs no touch or flick.** The tests draw those flicks and landings in frames of up to 16 ms, with pauses between them, and hold-ups of up to 1.5 ms after rests (tests/frames.tests). They draw light touches and sudden starts too. In five million trials of each, no touch was missed, and no sudden start, flick or straight landing broke. One gliding landing did, or 8 with hold-ups. No point was over 0.5 mm off.
+
+**That an accepted brush inks at the lightest touch, and not without one,** through the simulator's noise. The tests measure brushes of any loudness, anywhere and up to 2.5 mm high, and then touch the paper somewhere else. They also draw grazes of any force and length.
 
 **That a frame keeps to its deadline:** it goes on until then, runs over by at most one poll, and reads and returns nothing if the deadline has already come.
 

@@ -32,11 +32,14 @@ CalibrationError is Shown {
 
 const points_per_measurement = 256
 
-// Higher up, the phase is so noisy that the threshold would miss light touches.
+// Higher up, the phase is too noisy to tell a light touch by.
 const highest_measurement = 3_000
 
 // A brush that's measured leaning has a steadier phase than it will have upright in the air.
 const least_margin = 8
+
+// The lightest touch raises the phase by 26, give or take its noise, and has to pass the threshold.
+const most_above_rest = 20
 
 // A phase that strays farther than this from its mean at rest shows a touch, or too much noise.
 const largest_stray = 8
@@ -109,16 +112,18 @@ spec fn total_phase(calls: [CallOf<Tracker.next>]) -> Int {
 // the brush is at rest, the lighter the touch that will count.
 pub fn Calibration.new(resting: Measurement, pressed: Measurement) -> Calibration
     fails CalibrationError {
+  spec past_noise = resting.highest + max(2 * (resting.highest - resting.lowest), 8)
+
   claim succeeds
     == (resting.brush == pressed.brush
-      and pressed.lowest > resting.highest + max(2 * (resting.highest - resting.lowest), 8)
+      and pressed.lowest > min(past_noise, resting.mean + 20)
       and resting.mean - 8 <= resting.lowest
       and resting.highest <= resting.mean + 8)
 
   // Pressure runs from the mean at rest to the mean of the press, and ink begins at the margin.
   claim if succeeds {
     (result.rest, result.full) == (resting.mean, pressed.mean)
-      and result.threshold == resting.highest + max(2 * (resting.highest - resting.lowest), 8)
+      and result.threshold == min(past_noise, resting.mean + 20)
   }
 
   // Nothing that the brush did at rest would begin a stroke, or keep one going, and all of the
@@ -138,7 +143,8 @@ pub fn Calibration.new(resting: Measurement, pressed: Measurement) -> Calibratio
   if resting.brush != pressed.brush { fail :different_brushes }
 
   // The margin allows for rarer noise than a short measurement meets.
-  threshold = resting.highest + max(2 * (resting.highest - resting.lowest), least_margin)
+  margin = max(2 * (resting.highest - resting.lowest), least_margin)
+  threshold = min(resting.highest + margin, resting.mean + most_above_rest)
   if pressed.lowest <= threshold { fail :press_too_light }
   stray = max(resting.mean - resting.lowest, resting.highest - resting.mean)
   if stray > largest_stray { fail :unsteady }

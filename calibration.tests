@@ -69,6 +69,15 @@ fn phases(lowest: Phase, mean: Phase, highest: Phase) -> Measurement {
 
 const firm = phases(3_197, 3_200, 3_203)
 
+test "a measured threshold is at most 20 above rest, and the press is judged against that" {
+  noisy = phases(592, 600, 608)
+  expect Calibration(phases(598, 600, 603), firm).threshold == 613
+  expect Calibration(noisy, firm).threshold == 620
+  expect Calibration(noisy, phases(620, 700, 800)) fails :press_too_light
+  expect Calibration(noisy, phases(621, 700, 800))
+    == Calibration { brush: 1, rest: 600, threshold: 620, full: 700 }
+}
+
 test "a brush is unsteady once its phase at rest strays over 8 from its mean" {
   expect Calibration(phases(592, 600, 608), firm) succeeds
   expect Calibration(each(phases(597, 600, 609), phases(591, 600, 603)), firm) fails :unsteady

@@ -247,8 +247,8 @@ test "a brush that was measured faint or high up still inks at the lightest touc
   measured_at = Pose { x: 50.0, y: 50.0, brush: Brush { loudness } }
   var tablet = Tablet(seed), driver = Driver()
   tablet.place(Pose { ..measured_at, lift })
-  driver.calibrate(calibrated(edit tablet, measured_at))
-  calibration = driver.calibration_of(1)
+  calibration = calibrated(edit tablet, measured_at)
+  driver.calibrate(calibration)
 
   pose = Pose { ..measured_at, x: 100.0, y: 100.0 }
   tablet.place(pose)
@@ -277,6 +277,13 @@ test "any brush that's accepted inks at the lightest touch, and not without one"
     strokes = play(edit tablet, driver: driver).strokes
     expect endings(strokes) == [:lifted] and strokes[0].points[0].time >= touched
   }
+}
+
+test "a calibration that's given as four numbers is taken as it is" {
+  (force, strokes) = each((0.1, 0), (0.2, 1))
+  var tablet = still(Pose { ..pressed, force }, 48ms), driver = Driver()
+  driver.calibrate(Calibration { brush: 1, rest: 600, threshold: 900, full: 3_200 })
+  expect play(edit tablet, driver: driver).strokes.size == strokes
 }
 
 // A pressed brush is still until the start, and then at once goes at 1.5 m/s. It's released after
