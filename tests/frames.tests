@@ -313,6 +313,22 @@ test "a brush that sets off toward its handle just before a frame ends stays one
   expect_a_whole_dash(spot(x, 100.0, -45.0, -45.0), 180, start)
 }
 
+test "a brush that sets off as it lands keeps the head of its stroke" {
+  set_time_limit(120s)
+  (y, lift, stay, descent) = each((101.6, 1.0, 0us, 2ms), (102.2, 5.0, 1_100us, 10ms))
+  pose = spot(100.0, y, 45.0, 45.0)
+  for seed in 0..1_000 {
+    var tablet = Tablet(seed)
+    tablet.place(Pose { ..pose, lift })
+    tablet.hold(stay)
+    tablet.move_to(pose, descent)
+    tablet.place(Pose { ..pose, force: 0.5 })
+    tablet.move_to(Pose { ..pose, y: y + 30.0, force: 0.5 }, 20ms)
+    played = play(edit tablet)
+    expect endings_within(0.5, tablet, played.strokes) == [:stopped]
+  }
+}
+
 // The brush draws three short lines far apart, and vanishes from each while it's pressed.
 fn any_script(edit rng: Rng) -> Tablet {
   var tablet = Tablet(rng.below(1_000))
