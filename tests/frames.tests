@@ -329,6 +329,78 @@ test "a brush that sets off as it lands keeps the head of its stroke" {
   }
 }
 
+// A brush appears this many micrometers above a spot, stays there, and comes straight down. It's
+// then pressed, and at once sets off. The speeds are in meters a second.
+data QuickStart {
+  spot: Pose,
+  heading: Heading,
+  height: Int,
+  appears: Duration = 0s,
+  stay: Duration = 0s,
+  sinking_speed: F64 = 0.5,
+  speed: F64 = 1.5,
+  seed: Int = 0,
+}
+
+fn QuickStart.after(self, milliseconds: F64) -> Pose {
+  (angle, gone) = (F64(@heading).to_radians(), @speed * milliseconds)
+  Pose { ..@spot, x: @spot.x + gone * angle.cos(), y: @spot.y + gone * angle.sin() }
+}
+
+// It draws for 8 ms, and is released without stopping.
+fn QuickStart.tablet(self) -> Tablet {
+  descent = (F64(@height) / @sinking_speed).ceil().to_int() else panic("it never lands")
+  var tablet = Tablet(@seed)
+  tablet.move_to(Pose { ..@spot, lift: F64(@height) / 1000.0 }, @appears)
+  tablet.hold(@stay)
+  tablet.move_to(@spot, descent * 1us)
+  tablet.place(Pose { ..@spot, force: 0.5 })
+  tablet.move_to(Pose { ..@after(8.0), force: 0.5 }, 8ms)
+  tablet.place(@after(8.0))
+  tablet.move_to(@after(10.0), 2ms)
+  tablet
+}
+
+// The frames aren't thinned, so every point is checked. A frame of 1 µs is a single poll.
+fn expect_a_whole_start(start: QuickStart, frame_length: Int = 16_000) {
+  var tablet = start.tablet(), driver = usual_driver(), events = List<Event>()
+  while tablet.is_playing() {
+    deadline = tablet.time + frame_length
+    events.append(frame(edit driver, edit tablet, deadline, Mode { thins: false }))
+  }
+
+  expect endings_within(0.5, tablet, stop(edit driver, events)) == [:lifted]
+}
+
+// Most are at the top speeds, and from so low that the whole descent fits in a rest or a search.
+fn any_quick_start(edit rng: Rng) -> QuickStart {
+  swoop = any_swoop(edit rng)
+  QuickStart {
+    spot: swoop.spot,
+    heading: swoop.heading,
+    height: rng.below([200, 1_000, 15_000][rng.below(3)]),
+    appears: rng.below(2) * rng.below(3_300) * 1us,
+    stay: rng.below([2_000, 20_000][rng.below(2)]) * 1us,
+    sinking_speed: min(0.1 + rng.float(), 0.5),
+    speed: min(5.0 * rng.float(), 1.5),
+    seed: swoop.seed,
+  }
+}
+
+test "any brush that sets off as it lands is one stroke, at whichever reading it does" (seed: u32) {
+  set_time_limit(120s)
+  var rng = random.new(seed)
+  for _ in 0..5 {
+    (start, length) =
+      (any_quick_start(edit rng), if rng.chance(0.1) { 1 } else { any_length(edit rng) })
+
+    // These moments span a rest and a poll.
+    for readings in 0..26 {
+      expect_a_whole_start(QuickStart { ..start, stay: start.stay + readings * 50us }, length)
+    }
+  }
+}
+
 // The brush draws three short lines far apart, and vanishes from each while it's pressed.
 fn any_script(edit rng: Rng) -> Tablet {
   var tablet = Tablet(rng.below(1_000))
