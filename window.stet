@@ -21,6 +21,13 @@ const lean_allowance = 0.4
 const dive_speed = 1.0
 const dive_allowance = 2.0
 
+// A brush that's within this many micrometers of the paper may land and set off at any reading.
+pub const near_paper = 1_000.0
+
+// If it does that during a look, its bell is fitted badly even where its peak is short of the inner
+// coil on its handle's side, by up to this share of the distance from the peak to the resonator.
+const jolt_allowance = 0.5
+
 // What's known of the brush. The columns are read before the rows, so each has its own time. The
 // velocity is in micrometers per microsecond.
 pub data Estimate {
@@ -140,11 +147,11 @@ pub inline fn Window.scan_wide(
   // The inner coils come last. If the brush vanishes partway through, they're sure to show it.
   lead: u8 = 5 * board.reading_time / 2
   x = @aim(:columns, known, lead, lift)
-  (x_far, x_near) = outer_coils(:columns, @column, is_first)
+  (x_far, x_near) = outer_coils(:columns, @column, is_first, x.side_of(known, lift))
   (x_far_signal, x_near_signal) = (Coils.listen(x_far).signal, Coils.listen(x_near).signal)
   (x_first, x_second) = x.listen_after(x_near)
   y = @aim(:rows, known, lead, lift)
-  (y_far, y_near) = outer_coils(:rows, @row, is_first)
+  (y_far, y_near) = outer_coils(:rows, @row, is_first, y.side_of(known, lift))
   (y_far_signal, y_near_signal) = (Coils.listen(y_far).signal, Coils.listen(y_near).signal)
   (y_first, y_second) = y.listen_after(y_near)
 
@@ -180,8 +187,18 @@ inline fn end_scan(began: Microseconds, count: u8, x: Aim, y: Aim, readings: [Re
   Scan { began, ended, delay, x_time: x.time, y_time: y.time, readings }
 }
 
-// When one bank is looked at, and its inner coils.
-data Aim { time: Microseconds, first: Coil, second: Coil }
+// When one bank is looked at, where its peak is then expected, and its inner coils.
+data Aim { time: Microseconds, expected: F64, first: Coil, second: Coil }
+
+type Side = before | after | neither
+
+// Which side of the inner coils a brush that's near the paper leans out over.
+inline fn Aim.side_of(self, known: Estimate, lift: F64) -> Side {
+  if lift >= near_paper { return :neither }
+  lane = Int(@first.bank)
+  place = @expected + jolt_allowance * (known.bell.center.lanes[lane] - known.peak.lanes[lane])
+  if place < @first.place() { :before } else if place > @second.place() { :after } else { :neither }
+}
 
 // A brush moves and sinks from one reading to the next. That can move the tip by up to 0.6 mm,
 // unless the three neighboring coils are read in a row. So the inner coils are read backward if the
@@ -217,7 +234,7 @@ inline fn Window.aim(edit self, bank: Bank, known: Estimate, lead: u8, lift: F64
   if not (@from.lanes[lane] <= along < @to.lanes[lane]) { @move(bank, along) }
 
   index = if bank is :columns { @column } else { @row }
-  Aim { time, first: Coil { bank, index }, second: Coil { bank, index: index + 1 } }
+  Aim { time, expected, first: Coil { bank, index }, second: Coil { bank, index: index + 1 } }
 }
 
 inline fn Window.move(edit self, bank: Bank, along: F64) {
@@ -245,8 +262,9 @@ inline fn Window.move(edit self, bank: Bank, along: F64) {
 // coils out. At an edge, both have to be on one side, and there they're best far apart.
 //
 // In a first look, the peak may be half a pitch before the inner coils, and the second look would
-// take any error for speed. So both outer coils are on that side.
-inline fn outer_coils(bank: Bank, left: Int, is_first: Bool) -> (Coil, Coil) {
+// take any error for speed. So both outer coils are on that side. They're also both on the far
+// one's side if a brush that's near the paper leans out over that side.
+inline fn outer_coils(bank: Bank, left: Int, is_first: Bool, side: Side) -> (Coil, Coil) {
   require 0 <= left < bank.last_coil
 
   last = bank.last_coil
@@ -257,9 +275,9 @@ inline fn outer_coils(bank: Bank, left: Int, is_first: Bool) -> (Coil, Coil) {
   } else if is_first {
     (max(left - 3, 0), left - 1)
   } else if left + 4 <= last {
-    (left + 4, left - 1)
+    (left + 4, if side is :after { left + 2 } else { left - 1 })
   } else {
-    (left - 3, left + 2)
+    (left - 3, if side is :before { left - 1 } else { left + 2 })
   }
 
   (Coil { bank, index: a }, Coil { bank, index: b })

@@ -372,6 +372,21 @@ fn expect_a_whole_start(start: QuickStart, frame_length: Int = 16_000) {
   expect endings_within(0.5, tablet, stop(edit driver, events)) == [:lifted]
 }
 
+test "a brush that lands between two readings, and sets off toward its handle, begins at the tip" {
+  (pose, height, stay, length) = each(
+    (spot(102.2, 100.0, 45.0, 45.0), 800, 1_500us, 16_000),
+    (spot(102.2, 100.0, 45.0, 45.0), 50, 4_300us, 16_000),
+    (spot(267.8, 100.0, -45.0, 45.0), 400, 2_000us, 16_000),
+    (spot(6.3, 5.0, 45.0, 0.0), 700, 0us, 1),
+  )
+
+  for readings in 0..8 {
+    heading = if pose.tilt_x > 0.0 { 0 } else { 180 }
+    start = QuickStart { spot: pose, heading, height, stay: stay + readings * 50us }
+    expect_a_whole_start(start, length)
+  }
+}
+
 // Most are at the top speeds, and from so low that the whole descent fits in a rest or a search.
 fn any_quick_start(edit rng: Rng) -> QuickStart {
   swoop = any_swoop(edit rng)

@@ -17,6 +17,13 @@ const lean_allowance = 0.4
 const dive_speed = 1.0
 const dive_allowance = 2.0
 
+// A brush that's within this many micrometers of the paper may land and set off at any reading.
+pub const near_paper = 1_000.0
+
+// If it does that during a look, its bell is fitted badly even where its peak is short of the inner
+// coil on its handle's side, by up to this share of the distance from the peak to the resonator.
+const jolt_allowance = 0.5
+
 // What's known of the brush along one bank. The strength is the signal at the peak, and the
 // velocity is in micrometers per microsecond.
 pub data Estimate { time: Microseconds, bell: Bell, peak: F64, strength: F64, velocity: F64 }
@@ -79,7 +86,11 @@ pub fn look(
   drift = known.velocity * F64(board.reading_time)
 
   if is_wide {
-    (far_coil, near_coil) = outer_coils(bank, left, is_first)
+    // A brush that's near the paper may lean out over either side of the inner coils.
+    leaning_to = expected + jolt_allowance * (known.bell.center - known.peak)
+    is_before = lift < near_paper and leaning_to < first_coil.place()
+    is_after = lift < near_paper and leaning_to > second_coil.place()
+    (far_coil, near_coil) = outer_coils(bank, left, is_first, is_before, is_after)
 
     // The inner coils come last. If the brush vanishes partway through, they're sure to show it.
     (far, close) = (Coils.listen(far_coil), Coils.listen(near_coil))
@@ -118,7 +129,13 @@ pub fn Glimpse.slide_lower(edit self, fraction: F64) {
 }
 
 // The far outer coil, and the one that's next to the inner coils.
-fn outer_coils(bank: Bank, left: Int, is_first: Bool) -> (Coil, Coil) {
+fn outer_coils(
+  bank: Bank,
+  left: Int,
+  is_first: Bool,
+  is_before: Bool,
+  is_after: Bool,
+) -> (Coil, Coil) {
   require 0 <= left < bank.last_coil
 
   last = bank.last_coil
@@ -129,9 +146,9 @@ fn outer_coils(bank: Bank, left: Int, is_first: Bool) -> (Coil, Coil) {
   } else if is_first {
     (max(left - 3, 0), left - 1)
   } else if left + 4 <= last {
-    (left + 4, left - 1)
+    (left + 4, if is_after { left + 2 } else { left - 1 })
   } else {
-    (left - 3, left + 2)
+    (left - 3, if is_before { left - 1 } else { left + 2 })
   }
 
   (Coil { bank, index: a }, Coil { bank, index: b })
