@@ -229,7 +229,7 @@ fn Driver.poll_until(edit self, deadline: Int, thins: Bool, rest: fn(Microsecond
     invariant all_stay_on(@sheet(), (old self).last_point(), thinner.events)
     decreases board.end_of_time - now
 
-    if not thinner.is_empty() { rest(rest_for(@is_following(), deadline - now)) }
+    if not thinner.is_empty() { rest(@rest_for(deadline - now)) }
     thinner.add(@poll())
     ended = Coils.now()
     if ended <= now { break }
@@ -242,10 +242,11 @@ fn Driver.poll_until(edit self, deadline: Int, thins: Bool, rest: fn(Microsecond
 // The next frame's first poll may come straight after this one's last, and is then held closely to
 // that one's bell. A bell is fitted badly if the brush set off in a long rest, so while a brush is
 // followed, the rests taper off toward the deadline.
-fn rest_for(is_following: Bool, time_left: Int) -> Microseconds {
+fn Driver.rest_for(self, time_left: Int) -> Microseconds {
   require time_left > 0
 
-  if is_following { min(following_rest, time_left / 3) } else { min(searching_rest, time_left) }
+  if not @is_following() { return min(searching_rest, time_left) }
+  if @tracker.may_be_landing() { 0 } else { min(following_rest, time_left / 3) }
 }
 
 // Returns the end of the stroke that's being drawn, if there is one. Call it after the last poll.

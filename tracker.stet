@@ -7,7 +7,7 @@ import ./bell { Bell, Sample, Weighing }
 import ./board { BrushId, Coils, Microseconds, Phase, Position, Reading }
 import ./pair { Mask, Pair, both, larger, pair }
 import ./search
-import ./window { Estimate, Glimpse, Scan, WideScan, Window, long_pause }
+import ./window { Estimate, Glimpse, Scan, WideScan, Window, long_pause, near_paper }
 
 // After this many microseconds unseen, the brush may have been lifted and put down again.
 pub const longest_gap = 5_000
@@ -122,6 +122,7 @@ type Track {
   is_confirmed: Bool,
   next_refit: Int,
   was_sinking: Bool = false,
+  first_sighted: Microseconds = 0,
   band: Band = no_band,
 
   // The bell's scale is only brought up to date, from this, when it's needed.
@@ -145,6 +146,14 @@ const size = pair(F64(board.width), F64(board.height))
 pub fn Tracker.new() -> Tracker { Tracker {} }
 
 pub fn Tracker.is_following(self) -> Bool { @track is not none }
+
+// Whether the brush is near the paper, and is sinking or has only just been found. It may then have
+// landed and set off during the last look, which leaves its speed badly wrong.
+pub fn Tracker.may_be_landing(self) -> Bool {
+  @track is some(track)
+    and track.posture.lift < near_paper
+    and (track.was_sinking or track.known.y_time == track.first_sighted)
+}
 
 // The brush that's being followed.
 pub fn Tracker.brush(self) -> BrushId? { @track?.brush }
@@ -236,6 +245,7 @@ simd fn Tracker.confirm(edit self, found: search.Found, began: Microseconds) -> 
   look = try track.last_look(now)
   if track.is_blurred(first_delay + look.delay, old_speed) { return none }
   sighting = track.sighting(look.phase, track.known.velocity.x().clamp(-first_speed, first_speed))
+  track.first_sighted = sighting.time
   @track = track
   sighting
 }

@@ -387,6 +387,17 @@ test "a brush that lands between two readings, and sets off toward its handle, b
   }
 }
 
+test "a brush that lands in a look isn't lost in a rest, whether it's just found or seen sinking" {
+  (pose, heading, height, stay, length) = each(
+    (spot(103.5, 100.0, -45.0, 45.0), 180, 100, 1_550us, 16_000),
+    (spot(6.29, 190.56, 40.7, -45.0), 0, 635, 15_560us, 15_428),
+  )
+
+  for seed in 0..20 {
+    expect_a_whole_start(QuickStart { spot: pose, heading, height, stay, seed }, length)
+  }
+}
+
 // Most are at the top speeds, and from so low that the whole descent fits in a rest or a search.
 fn any_quick_start(edit rng: Rng) -> QuickStart {
   swoop = any_swoop(edit rng)
@@ -581,6 +592,22 @@ test "the demo's character takes few points and few readings" {
   strokes = play(edit tablet).strokes
   expect endings(strokes) == List.filled(5, Ending.lifted)
   expect strokes.sum(stroke => stroke.points.size) <= 400 and tablet.reading_count <= 35_000
+}
+
+// The usual counts are those of a driver that rests even while a brush lands.
+test "watching for a landing takes at most 5% more readings" {
+  var yong = Tablet()
+  hand.write_yong(edit yong)
+  (script, usual) = each(
+    (still(none, 1s), 2_232),
+    (still(pressed, 1s), 6_832),
+    (still(Pose { x: 100.0, y: 100.0, lift: 0.9, brush: Brush { loudness: 4_500.0 } }, 1s), 6_832),
+    (yong, 27_043),
+  )
+
+  var tablet = copy script
+  _ = play(edit tablet)
+  expect tablet.reading_count * 100 <= usual * 105
 }
 
 test "with thinning and resting off, the demo's character is exactly that of single polls" {
