@@ -18,6 +18,7 @@
 11. No ink lies off my sheet.
 12. What I write wholly on the sheet comes out just as it would with no sheet set.
 13. Within README.md's limits, if my measured calibration is accepted, my lightest touch leaves ink, and my unpressed brush leaves none.
+14. Within those limits, setting my brush down and writing at once makes one stroke.
 
 ## Other rules that a user would notice
 - The driver is made for the one board in board.stet.

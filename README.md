@@ -86,6 +86,7 @@ A `Calibration` that's given as four numbers is taken as it is.
 - A rest is at most 0.9 ms while a brush is followed, and 3 ms otherwise. There's none while a brush within 1 mm of the paper is sinking, or has just been found. None is planned past the deadline, and a frame begins and ends with a poll.
 - A rest counts as a pause, so the promises below for flicks and landings hold in frames. A poll that follows the brush after a rest withstands a hold-up of 1.5 ms.
 - If the app doesn't pause, a followed brush's touch of 2 ms at 1% of full force leaves ink, and a pressed brush that sets off at once at 1.5 m/s stays one stroke. A sharper jolt can break a stroke that would be whole without rests.
+- If the app doesn't pause and isn't held up, a brush that comes straight down within the limits below, and sets off at once at up to 1.5 m/s, makes one stroke, with every point within 0.5 mm of the tip. That holds even if it was found just before it landed.
 
 ### Polls and pauses
 `driver.poll()` returns one event. Poll at least every 5 ms, counting the 0.4 ms that following the brush may take, so pause for no more than 4.6 ms. (A poll that searches may take 2.1 ms.) At that rate a flick of 40 mm in 50 ms, from rest to rest, is still one stroke, with every point within 0.5 mm of the tip. That holds too if it starts and ends 2 to 6 mm above the paper, and lands and lifts on the move, though a brush that rises fast may end its stroke as `lost`. A more abrupt flick needs quicker polls.

@@ -61,6 +61,10 @@ const silence = 25.0
 const silent_misfit = 0.055
 const misfit_growth = 25e-6
 
+// A bell that was fitted at the wrong speed has the wrong shape, so this much more is allowed for
+// each micrometer per microsecond by which its look corrected the velocity.
+const misfit_per_speed = 0.015
+
 // A swing leaves both banks with the same height and scale, where a missed reading seldom does. So
 // unless they're this close, no more time is allowed for than one wide window takes.
 const swing_tolerance = 0.04
@@ -122,6 +126,7 @@ type Track {
   is_confirmed: Bool,
   next_refit: Int,
   was_sinking: Bool = false,
+  refit_correction: Pair = both(0.0),
   first_sighted: Microseconds = 0,
   band: Band = no_band,
 
@@ -349,9 +354,9 @@ inline fn Track.refit(edit self, scan: WideScan) -> Phase? {
   if not @accept(glimpse, old_strength, strength, damping) { return none }
   @posture = posture
   @band = band_around(@known.bell.scale, strength)
-  correction = (@known.velocity - before.velocity).abs()
+  @refit_correction = (@known.velocity - before.velocity).abs()
   @was_sinking = drop > refit_sinking_speed * glimpse.elapsed.y()
-  had_right_speed = correction.at_most(both(refit_speed_change)).holds() and not @was_sinking
+  had_right_speed = @refit_correction.at_most(both(refit_speed_change)).holds() and not @was_sinking
   @next_refit = scan.inner.began + if had_right_speed { refit_interval } else { 0 }
   phase
 }
@@ -367,7 +372,7 @@ inline fn Track.was_heard(self, outer: Sample, before: Estimate, glimpse: Glimps
   misfit = (outer.signal - expected).abs()
   if @is_confirmed {
     unseen = if could_be_a_swing(@known.bell) { glimpse.elapsed } else { both(wide_time) }
-    allowed = silent_misfit + misfit_growth * unseen
+    allowed = silent_misfit + misfit_growth * unseen + misfit_per_speed * @refit_correction
     return is_loud.or_else(misfit.at_most(allowed * old_strength)).holds()
   }
 

@@ -398,6 +398,17 @@ test "a brush that lands in a look isn't lost in a rest, whether it's just found
   }
 }
 
+test "a brush that has just landed and set off isn't lost when its lean silences a coil" {
+  (pose, heading, height, stay, length) = each(
+    (spot(15.25, 177.94, -35.3, -45.0), 270, 147, 2_052us, 16_000),
+    (spot(97.94, 12.94, -45.0, -45.0), 180, 74, 3_052us, 5_633),
+  )
+
+  for seed in 0..20 {
+    expect_a_whole_start(QuickStart { spot: pose, heading, height, stay, seed }, length)
+  }
+}
+
 // Most are at the top speeds, and from so low that the whole descent fits in a rest or a search.
 fn any_quick_start(edit rng: Rng) -> QuickStart {
   swoop = any_swoop(edit rng)

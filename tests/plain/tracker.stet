@@ -58,6 +58,10 @@ const silence = 25.0
 const silent_misfit = 0.055
 const misfit_growth = 25e-6
 
+// A bell that was fitted at the wrong speed has the wrong shape, so this much more is allowed for
+// each micrometer per microsecond by which its look corrected the velocity.
+const misfit_per_speed = 0.015
+
 // A swing leaves both banks with the same height and scale, where a missed reading seldom does. So
 // unless they're this close, no more time is allowed for than one wide window takes.
 const swing_tolerance = 0.04
@@ -105,6 +109,8 @@ type Track {
   is_confirmed: Bool,
   next_refit: Int,
   was_sinking: Bool = false,
+  refit_correction_x: F64 = 0.0,
+  refit_correction_y: F64 = 0.0,
 }
 
 // What the last wide windows said about how the brush is held. The reach is from peak to tip.
@@ -202,8 +208,8 @@ fn Track.follow(edit self, is_second: Bool = false) -> Sighting? {
   (from_x, from_y) = if is_wide { (shifted(@x, fall), shifted(@y, fall)) } else { (@x, @y) }
   if not (follows_from(from_x, x.estimate) and follows_from(from_y, y.estimate)) { return none }
   is_swing = could_be_a_swing(x.estimate.bell, y.estimate.bell)
-  if not (@was_heard_throughout(last_x, x, is_swing)
-      and @was_heard_throughout(last_y, y, is_swing)) {
+  if not (@was_heard_throughout(last_x, x, is_swing, @refit_correction_x)
+      and @was_heard_throughout(last_y, y, is_swing, @refit_correction_y)) {
     return none
   }
 
@@ -229,8 +235,10 @@ fn Track.follow(edit self, is_second: Bool = false) -> Sighting? {
   if is_wide {
     @posture = posture_of(@x, @y)
     @was_sinking = drop > refit_sinking_speed * F64(elapsed)
-    had_right_speed = @x.velocity.is_near(x.estimate.velocity, refit_speed_change)
-      and @y.velocity.is_near(y.estimate.velocity, refit_speed_change)
+    @refit_correction_x = (@x.velocity - x.estimate.velocity).abs()
+    @refit_correction_y = (@y.velocity - y.estimate.velocity).abs()
+    had_right_speed = @refit_correction_x <= refit_speed_change
+      and @refit_correction_y <= refit_speed_change
       and not @was_sinking
     @next_refit = if had_right_speed { now + refit_interval } else { now }
   } else if not (@x.strength + @y.strength).is_near(
@@ -274,14 +282,20 @@ fn could_be_a_swing(x: Bell, y: Bell) -> Bool {
 }
 
 // Whether a wide window's outer coils are near enough to the last bell, moved to the new peak.
-fn Track.was_heard_throughout(self, before: Estimate, glimpse: Glimpse, is_swing: Bool) -> Bool {
+fn Track.was_heard_throughout(
+  self,
+  before: Estimate,
+  glimpse: Glimpse,
+  is_swing: Bool,
+  correction: F64,
+) -> Bool {
   outer = glimpse.outer else return true
   unseen = if is_swing { F64(glimpse.estimate.time - before.time) } else { wide_time }
   for sample in outer {
     is_silent = sample.signal.abs() <= silence
     if @is_confirmed and not is_silent { continue }
     allowed = if @is_confirmed {
-      silent_misfit + misfit_growth * unseen
+      silent_misfit + misfit_growth * unseen + misfit_per_speed * correction
     } else if is_silent {
       first_silent_misfit
     } else {
