@@ -9,7 +9,7 @@
 2. However I mix frames, polls and stops, every stroke ends exactly once, and has no ink before its beginning or after its end.
 3. If the tablet loses my brush, the stroke ends exactly once, and no line joins it to where the brush is found.
 4. No point lies outside the tablet.
-5. On my sheet, my lightest touch and my quickest flick leave ink, where the tip was. That flick is one stroke, even if it lands and lifts on the move: at the slowest polls, it's 40 mm in 50 ms, from rest to rest.
+5. On my sheet, my lightest touch and my quickest flick leave ink, where the tip was. That flick is one stroke, even if it lands and lifts on the move: with pauses of up to 3 ms, it's 40 mm in 50 ms, from rest to rest, anywhere on the tablet. Longer pauses can break it.
 6. Following my brush takes only a few coil readings for each point, and nothing that the coils report can crash or hang the driver.
 7. Setting my brush down within README.md's limits makes one stroke, which begins where the tip was.
 8. A hold-up within README.md's limits never breaks my stroke, and no hold-up draws a spur.

@@ -74,7 +74,7 @@ A `Calibration` that's given as four numbers is taken as it is.
 - It changes no reading, and a brush can be measured anywhere.
 
 ### Frames
-`driver.frame(deadline)` polls until a poll ends at or after the deadline, which is on the tablet's clock, and returns the events in order. So it may run over by one poll. If the deadline has already come, it reads and returns nothing, and if the clock stops or runs backward, it returns early. Pause for no more than 4.6 ms between calls.
+`driver.frame(deadline)` polls until a poll ends at or after the deadline, which is on the tablet's clock, and returns the events in order. So it may run over by one poll. If the deadline has already come, it reads and returns nothing, and if the clock stops or runs backward, it returns early. Pause for no more than 4.6 ms between calls, or 3 ms to keep flicks and landings whole.
 
 **Thinning** only leaves events out. Pass `thins: false` to turn it off.
 - It keeps every `begin` and `end`, and the last point of each stroke and of each frame.
@@ -89,7 +89,9 @@ A `Calibration` that's given as four numbers is taken as it is.
 - If the app doesn't pause and isn't held up, a brush that comes straight down within the limits below, and sets off at once at up to 1.5 m/s, makes one stroke, with every point within 0.5 mm of the tip. That holds even if it was found just before it landed.
 
 ### Polls and pauses
-`driver.poll()` returns one event. Poll at least every 5 ms, counting the 0.4 ms that following the brush may take, so pause for no more than 4.6 ms. (A poll that searches may take 2.1 ms.) At that rate a flick of 40 mm in 50 ms, from rest to rest, is still one stroke, with every point within 0.5 mm of the tip. That holds too if it starts and ends 2 to 6 mm above the paper, and lands and lifts on the move, though a brush that rises fast may end its stroke as `lost`. A more abrupt flick needs quicker polls.
+`driver.poll()` returns one event. Poll at least every 5 ms, counting the 0.4 ms that following the brush may take, so pause for no more than 4.6 ms. (A poll that searches may take 2.1 ms.)
+
+With pauses of up to 3 ms, a flick of 40 mm in 50 ms, from rest to rest, is one stroke anywhere on the tablet, with every point within 0.5 mm of the tip. That holds too if it starts and ends 2 to 6 mm above the paper, and lands and lifts on the move, though a brush that rises fast may end its stroke as `lost`. A more abrupt flick needs quicker polls. **Longer pauses can break a flick** into a dot, a hole of up to 16 mm and a second stroke. That's rare on average, but in some places, with some leans and timings, it nearly always happens.
 
 A brush that comes down at up to 0.5 m/s, leaning up to 45° on each axis, makes one stroke, with every point within 0.5 mm of the tip. That holds for any pauses of up to 3 ms, even or uneven. With longer ones, or if the brush drifts sideways and stops dead as it lands, it can now and then leave a dot before its stroke. Slow strokes stay whole at a lean of 60° on one axis or 55° on both, but nothing is promised past 45°, and at 65° they break at every coil.
 

@@ -503,6 +503,19 @@ test "no line joins a brush that jumps between pauses to where it's found" {
   }
 }
 
+test "a jump of 8 mm isn't taken for a flick, even in the longest pause" {
+  var tablet = Tablet()
+  for x in [100.0, 108.0] {
+    tablet.place(Pose { x, y: 100.0, force: 0.5 })
+    tablet.hold(20ms)
+  }
+
+  strokes = play_on(usual_driver(), edit tablet, [4_600us])
+  expect endings_within(0.5, tablet, strokes) == [:lost, :stopped]
+  expect strokes[0].points.all(point => point.position.x <= 100_500)
+  expect strokes[1].points.all(point => point.position.x >= 107_500)
+}
+
 // A brush that's moving sideways at this many meters a second comes down on a spot at 0.5 m/s, from
 // a height in micrometers. It draws for 25 ms, and is released without stopping.
 pub data Glide { spot: Pose, speed_x: F64, speed_y: F64, height: Int = 0, seed: Int = 0 }
@@ -640,6 +653,15 @@ test "a flick that lands between short pauses isn't lost in the next long one" {
   )
 
   _ = play_swoop(Swoop { spot: spot(x, 100.0, -45.0, 45.0), rest, height, dip: 5.0 }, pauses)
+}
+
+test "flicks that pauses of 4.6 ms can break are whole with pauses of up to 3 ms" (seed: u8) {
+  (pose, rest, pauses) = each(
+    (spot(101.0, 101.0, -45.0, 0.0), 0ms, [3ms, 700us, 3ms, 0s]),
+    (spot(4.0, 193.0, 45.0, -45.0), 19ms, [3ms; 4]),
+  )
+
+  _ = play_swoop(Swoop { spot: pose, rest, height: 6.0, dip: 6.0, seed }, pauses)
 }
 
 // Any swoop that stays over the paper, from 2 to 6 mm above it, with a light or a firm press.

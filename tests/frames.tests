@@ -223,6 +223,13 @@ test "any flick within the limits is one stroke in frames, at the tip" (seed: u3
   }
 }
 
+test "a flick that pauses of 4.6 ms between frames can break is whole with 3 ms" (seed: u8) {
+  pose = spot(13.7, 193.0, -45.0, 45.0)
+  var tablet = Swoop { spot: pose, rest: 5_250us, height: 6.0, dip: 6.0, seed }.tablet()
+  played = play(edit tablet, pauses: [3ms])
+  expect endings_within(0.5, tablet, played.strokes) is [:lifted | :lost]
+}
+
 // Adds the lightest touch that's promised to leave ink.
 fn Tablet.touch(edit self, pose: Pose) {
   @place(Pose { ..pose, force: 0.01 })
