@@ -664,6 +664,12 @@ test "flicks that pauses of 4.6 ms can break are whole with pauses of up to 3 ms
   _ = play_swoop(Swoop { spot: pose, rest, height: 6.0, dip: 6.0, seed }, pauses)
 }
 
+test "a flick that lifts between two quick polls ends at the tip" {
+  pose = spot(102.0, 101.5, 45.0, 45.0)
+  swoop = Swoop { spot: pose, rest: 300us, height: 5.9, dip: 6.0, heading: 180 }
+  _ = play_swoop(swoop, [2ms, 100us])
+}
+
 // Any swoop that stays over the paper, from 2 to 6 mm above it, with a light or a firm press.
 pub fn any_swoop(edit rng: Rng) -> Swoop {
   landing = any_landing(edit rng)
