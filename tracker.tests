@@ -142,6 +142,24 @@ fn miss(seen: Sighting, pose: Pose) -> F64 {
   (F64(seen.position.x) - pose.x * 1000.0).hypot(F64(seen.position.y) - pose.y * 1000.0)
 }
 
+// In micrometers. The quickest flick rises or sinks by about this much between two quick polls.
+type Rise = Int where -300 <= it <= 300
+
+test "a tip stays put if it rises or sinks between two quick polls" (
+  x: Across,
+  y: Down,
+  grip: Grip,
+  rise: Rise,
+) {
+  pose = Pose { ..grip.at(F64(x) / 10.0, F64(y) / 10.0), lift: F64(max(-rise, 0)) / 1000.0 }
+  var tablet = Tablet(), tracker = Tracker()
+  tablet.place(pose)
+  expect tracker.step(edit tablet) is not none
+  tablet.stall(200us)
+  tablet.place(Pose { ..pose, lift: F64(max(rise, 0)) / 1000.0 })
+  expect tracker.step(edit tablet) is some(seen) and miss(seen, pose) < 250.0
+}
+
 // Plays the script, and returns how far the worst sighting is from a tip that's at this pose.
 fn worst_miss(edit tablet: Tablet, pose: Pose) -> F64 {
   var tracker = Tracker(), worst = 0.0
