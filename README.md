@@ -129,7 +129,7 @@ A reading takes 50 µs, so readings are what the driver saves.
 | also refits | 8 | Two more on each axis give height and tilt, every 3.4 ms, after a pause of over 0.2 ms, when the signal's strength changes, or when the last fit had the speed wrong or was of a sinking brush. |
 | is held up while following | 12 or 16 | It drops the 4 or 8 that it took, and refits. |
 
-Tilt moves the signal's peak away from the tip, and the tracker moves it back. At an edge the window stops, reads its outer coils from one side, and allows for the weaker coil under the frame. Between refits, the tracker judges how far a landing brush has sunk by how much louder it is. Sinking moves a leaning brush's peak too, and that's kept out of its sideways speed.
+Tilt moves the signal's peak away from the tip, and the tracker moves it back. At an edge the window stops, reads its outer coils from one side, and allows for the weaker coil under the frame. Between refits, the tracker judges how far a brush has sunk or risen by how much louder or fainter it is. Sinking moves a leaning brush's peak too, and that's kept out of its sideways speed.
 
 With frames of 16 ms, a second takes about 2,200 readings of an empty tablet, 6,700 of a followed brush, and 9,100 of one that's just too high to follow, where polling takes 20,000. The demo's 永 is 219 points, for 27,000 readings. A followed brush's rests taper off toward the deadline, since a long rest just before two quick polls can lose a brush that has just set off. Thinning keeps only the range of slopes that a line may still have (thinning.stet), so a frame's time is in proportion to its length, and its memory to what it gives.
 

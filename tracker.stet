@@ -46,6 +46,10 @@ const least_growth = 0.03
 const most_growth = 0.25
 const growth_per_drop = 2.7
 
+// A bell whose strength has fallen by that much is raised in the same way. But a jump can look like
+// that too, so the brush has to be this near to where it was expected.
+const rising_surprise = 1_000.0
+
 // The brush is lost if its bell is this faint, which for a faint one is about 9 mm above the paper.
 const faintest_peak = 400.0
 
@@ -403,7 +407,7 @@ inline fn Track.slide(edit self, scan: Scan) -> Phase? {
   if has_drifted(@posture.strength, strength) {
     @next_refit = scan.began
     growth = (strength.x() + strength.y()) / @posture.strength - 1.0
-    if least_growth < growth < most_growth {
+    if least_growth < growth < most_growth or has_risen(glimpse, growth) {
       return if @accept_lower(glimpse, old_strength, growth) { phase } else { none }
     }
   }
@@ -411,7 +415,13 @@ inline fn Track.slide(edit self, scan: Scan) -> Phase? {
   if @accept(glimpse, old_strength, strength, damping_for(glimpse)) { phase } else { none }
 }
 
-// Like `accept`, for a brush that has sunk since its bell was fitted.
+inline fn has_risen(glimpse: Glimpse, growth: F64) -> Bool {
+  least_growth < -growth < most_growth
+    and glimpse.surprise.abs().at_most(both(rising_surprise)).holds()
+}
+
+// Like `accept`, for a brush that has sunk since its bell was fitted, or risen if the growth is
+// negative.
 inline fn Track.accept_lower(edit self, glimpse: Glimpse, old_strength: Pair, growth: F64) -> Bool {
   lower = @window.slide_lower(edit @known, glimpse, @known.bell.height * (growth / growth_per_drop))
   is_plausible(@known).holds()

@@ -43,6 +43,10 @@ const least_growth = 0.03
 const most_growth = 0.25
 const growth_per_drop = 2.7
 
+// A bell whose strength has fallen by that much is raised in the same way. But a jump can look like
+// that too, so the brush has to be this near to where it was expected.
+const rising_surprise = 1_000.0
+
 // The brush is lost if its bell is this faint, which is about 9 mm above the paper.
 const faintest_peak = 400.0
 
@@ -185,7 +189,10 @@ fn Track.follow(edit self, is_second: Bool = false) -> Sighting? {
   }
 
   growth = (x.estimate.strength + y.estimate.strength) / @posture.strength - 1.0
-  is_lowered = not is_wide and least_growth < growth < most_growth
+  has_risen = least_growth < -growth < most_growth
+    and x.estimate.peak.is_near(@x.peak_at(x.estimate.time), rising_surprise)
+    and y.estimate.peak.is_near(@y.peak_at(y.estimate.time), rising_surprise)
+  is_lowered = not is_wide and (least_growth < growth < most_growth or has_risen)
   if is_lowered {
     x.slide_lower(growth / growth_per_drop)
     y.slide_lower(growth / growth_per_drop)
