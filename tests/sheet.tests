@@ -1,6 +1,7 @@
 import random { Rng }
 import ../brushscan {
-  Calibration, Driver, Ending, Event, Sheet, SheetError, Stroke, endings, usual_driver, whole_area,
+  Calibration, Driver, Ending, Event, Sheet, SheetError, Sighting, Stroke, endings, usual_driver,
+  whole_area,
 }
 import ../board { Position }
 import ../demo/hand
@@ -114,6 +115,30 @@ test "pressing a button and then the sheet leaves one stroke, and not two" {
   [stroke] = play(tablet, driver_on(square), asking).strokes else panic("not one stroke")
   expect stroke.ending == :lifted and stroke.points.all(point => is_near(point.position, 100, 100))
   expect play(tablet, usual_driver(), asking).strokes.size == 2
+}
+
+// README.md's rule for working buttons.
+fn is_press(driver: Driver, seen: Sighting) -> Bool {
+  driver.calibration_of(seen.brush) is some(brush) and seen.phase > brush.threshold
+}
+
+// Whether each hover of a brush that's off the sheet counts as a press.
+fn presses(take tablet: Tablet, mode: Mode = Mode {}) -> List<Bool> {
+  events = play(tablet, driver_on(square), :frames(mode)).calls.flat_map(call => call)
+  driver = usual_driver()
+  events.filter_map(event => if event is :hover(seen) {
+    some(is_press(driver, seen))
+  } else {
+    none
+  })
+}
+
+const over_a_button = Pose { x: 20.0, y: 100.0 }
+
+test "a brush in the air presses no button, and the lightest touch does" {
+  in_the_air = presses(still(Pose { ..over_a_button, lift: 9.0 }, 10s))
+  expect in_the_air.size > 600 and in_the_air.count(press => press) == 0
+  expect presses(still(Pose { ..over_a_button, force: 0.01 }, 48ms)) == [true, true, true]
 }
 
 test "a tip that's just past the drawing area draws on its edge, if the sheet reaches that" {
