@@ -1,7 +1,7 @@
 import random { Rng }
 import ../brushscan {
-  Calibration, Driver, Ending, Event, Sheet, SheetError, Sighting, Stroke, endings, usual_driver,
-  whole_area,
+  Calibration, Driver, Ending, Event, Sheet, SheetError, Sighting, Stroke, any_landing, endings,
+  usual_driver, whole_area,
 }
 import ../board { Position }
 import ../demo/hand
@@ -139,6 +139,21 @@ test "a brush in the air presses no button, and the lightest touch does" {
   in_the_air = presses(still(Pose { ..over_a_button, lift: 9.0 }, 10s))
   expect in_the_air.size > 600 and in_the_air.count(press => press) == 0
   expect presses(still(Pose { ..over_a_button, force: 0.01 }, 48ms)) == [true, true, true]
+}
+
+test "any brush presses a button with the lightest touch, and at no height without one" (
+  seed: u32,
+) {
+  set_time_limit(120s)
+  var rng = random.new(seed)
+  pose = Pose { ..any_landing(edit rng).spot, x: 49.0 * rng.float() }
+  every_hover = Mode { thins: false }
+  touching = presses(still(Pose { ..pose, force: 0.01 }, 16ms), every_hover)
+  expect touching.has(true) and not touching.has(false)
+
+  var rising = still(pose, 0s)
+  rising.move_to(Pose { ..pose, lift: 12.0 }, 200ms)
+  expect not presses(rising, every_hover).has(true)
 }
 
 test "a tip that's just past the drawing area draws on its edge, if the sheet reaches that" {
