@@ -5,9 +5,16 @@ A driver for a simulated calligraphy tablet that can listen to only one buried c
 Add it to your project with `stet add path/to/brushscan school/brushscan`.
 
 ```stet
-import school/brushscan { Calibration, Driver, Sheet }
+import school/brushscan { Calibration, Driver, Sheet, Sighting }
 import school/brushscan/board { Coils, Timer }
 import school/brushscan/simulator { Pose, Tablet }
+
+// Whether a brush that's off the sheet is pressing a button.
+fn is_press(driver: Driver, seen: Sighting) -> Bool {
+  driver.calibration_of(seen.brush) is some(brush)
+    and seen.phase > brush.threshold
+    and seen.clearance <= 1_000
+}
 
 fn main() {
   var tablet = Tablet(), driver = Driver()
@@ -34,6 +41,7 @@ fn main() {
         :begin(point) | :draw(point) => Console.print("{point.position} at {point.pressure}")
         :end(why) => Console.print("ended: {why}")
         :uncalibrated(seen) => Console.print("brush {seen.brush} needs calibrating")
+        :hover(seen) if is_press(driver, seen) => Console.print("pressed at {seen.position}")
         :hover(_) | :no_brush => {}
       }
     }
@@ -68,7 +76,7 @@ A `Calibration` that's given as four numbers is taken as it is.
 
 ### The sheet
 `driver.set_sheet(sheet)` keeps every brush's ink on a rectangle, from the next poll on, and `driver.sheet()` returns it. A `Sheet` runs from (`left`, `top`) to (`right`, `bottom`), in micrometers, and its edges count as on it. A new driver's is `brushscan.whole_area`. A bad one fails as `wrong_way_round`, `empty` or `outside_drawing_area`, and the sheet stays as it was.
-- Off the sheet, a calibrated brush gives `hover`, however hard it's pressed. Work your buttons from its position and phase. A thinned frame gives only the last of a run of hovers, so pass `thins: false` to catch a press that's shorter than a frame.
+- Off the sheet, a calibrated brush gives `hover`, however hard it's pressed. Work your buttons from its position. A hover counts as a press only if its phase is past its brush's threshold and its `clearance` is at most 1 mm, as in the example, since the phase is noisy in the air. A thinned frame gives only the last of a run of hovers, so pass `thins: false` to catch a press that's shorter than a frame.
 - A stroke that runs off the sheet ends as `left_paper`, at its last point on it. If the brush comes back pressed, it begins a new stroke.
 - The sheet goes by the brush's position, which is a little noisy, so a stroke along its very edge breaks into dots. The promises below for touches, flicks and landings are for a tip that's at least 0.5 mm inside it, except at an edge of the drawing area.
 - It changes no reading, and a brush can be measured anywhere.

@@ -119,7 +119,9 @@ test "pressing a button and then the sheet leaves one stroke, and not two" {
 
 // README.md's rule for working buttons.
 fn is_press(driver: Driver, seen: Sighting) -> Bool {
-  driver.calibration_of(seen.brush) is some(brush) and seen.phase > brush.threshold
+  driver.calibration_of(seen.brush) is some(brush)
+    and seen.phase > brush.threshold
+    and seen.clearance <= 1_000
 }
 
 // Whether each hover of a brush that's off the sheet counts as a press.
