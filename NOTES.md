@@ -1,8 +1,7 @@
 # Notes
 
 ## Open questions
-- **What should a stroke do when it runs off the sheet?** The ticket asks for a `hover` in place of each point off the sheet, but a poll gives one event, and rule 2 says that the stroke must end. So the first such poll gives `end(left_paper)`, and the hovers follow. A brush that comes back begins a new stroke, once it's past its threshold.
-- **Should a stroke along the sheet's very edge be kept whole?** I assumed not, since the ticket goes by the brush's position and gives no margin. Noise carries that position on and off the sheet, so such a stroke breaks into dots. README.md's limits for rules 5, 7, 8 and 10 now ask for a tip that's 0.5 mm inside the sheet, except at an edge of the drawing area.
+- **Is rule 13 good enough in the tablet's very corners?** I assumed so, and kept the threshold as it was asked for. The coils under the frame hear less, so the faintest brush's phase is noisiest there, and noise can still hide a touch or make a dot. README.md's limits say how rarely.
 
 ## Rules that must always hold
 1. Ink begins only when the pressure passes the calibrated threshold of the brush that I'm holding.
@@ -25,6 +24,8 @@
 - Each brush sends a number with its signal, so that children can swap brushes at one tablet. Only one brush is in range at a time.
 - A brush that's found again, still pressed, begins a new stroke where it's found.
 - Once begun, a stroke goes on until the pressure falls to half of the threshold, the tip is over 2 mm from the drawing area, or its position is off the sheet. A brush that's lifted or lost just as it leaves the sheet ends its stroke as `lifted` or `lost`.
+- When a stroke runs off the sheet, the first poll off it gives `end(left_paper)`, and the hovers follow. A brush that comes back begins a new stroke, once it's past its threshold.
+- A stroke along the sheet's very edge isn't promised to be whole. The touches, flicks and landings of rules 5, 7, 8, 10, 13 and 14 are for a tip that's 0.5 mm inside the sheet, except at an edge of the drawing area.
 - A tip that's just past the drawing area's edge draws on that edge, where the sheet reaches it. Farther out, the stroke ends.
 - If a new sheet leaves out an open stroke's latest point, the next poll ends that stroke, even if the brush is by then on the new sheet. The line between the two would lie partly off it.
 - The faintest brush is followed up to about 9 mm above the paper, and the loudest to about 11 mm. An upright one is followed 3.5 mm past the edges, and a leaning one from 2 to 5 mm.
