@@ -159,9 +159,12 @@ pub fn Tracker.is_following(self) -> Bool { @track is not none }
 // Whether the brush is near the paper, and is sinking or has only just been found. It may then have
 // landed and set off during the last look, which leaves its speed badly wrong.
 pub fn Tracker.may_be_landing(self) -> Bool {
-  @track is some(track)
-    and track.posture.lift < near_paper
-    and (track.was_sinking or track.known.y_time == track.first_sighted)
+  track = @track else return false
+
+  // A narrow look only shows a change of height as a change of strength.
+  may_be_sinking =
+    track.was_sinking or has_drifted(track.posture.strength, track.known.bell.peak_signal())
+  track.posture.lift < near_paper and (may_be_sinking or track.known.y_time == track.first_sighted)
 }
 
 // The brush that's being followed.

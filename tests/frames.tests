@@ -398,6 +398,7 @@ test "a brush that lands in a look isn't lost in a rest, whether it's just found
   (pose, heading, height, stay, length) = each(
     (spot(103.5, 100.0, -45.0, 45.0), 180, 100, 1_550us, 16_000),
     (spot(6.29, 190.56, 40.7, -45.0), 0, 635, 15_560us, 15_428),
+    (spot(271.26, 10.82, 45.0, -21.4), 180, 54, 3_618us, 3_593),
   )
 
   for seed in 0..20 {
