@@ -91,7 +91,7 @@ A `Calibration` that's given as four numbers is taken as it is.
 - Of each unbroken run of `hover`, `uncalibrated` and `no_brush`, a frame gives only the last.
 
 **Resting** lets time pass between a frame's polls, with no readings. Call `frame_without_rests` to turn it off. With both off, a frame gives exactly what polling would.
-- A rest is at most 0.9 ms while a brush is followed, and 3 ms otherwise. There's none while a brush within 1 mm of the paper is sinking, or has just been found. None is planned past the deadline, and a frame begins and ends with a poll.
+- A rest is at most 0.9 ms while a brush is followed, and 3 ms otherwise. There's none while a brush within 1 mm of the paper is changing its height, or has just changed its speed sharply. None is planned past the deadline, and a frame begins and ends with a poll.
 - A rest counts as a pause, so the promises below for flicks and landings hold in frames. A poll that follows the brush after a rest withstands a hold-up of 1.5 ms.
 - If the app doesn't pause, a followed brush's touch of 2 ms at 1% of full force leaves ink, and a pressed brush that sets off at once at 1.5 m/s stays one stroke. A sharper jolt can break a stroke that would be whole without rests.
 - If the app doesn't pause and isn't held up, a brush that comes straight down within the limits below, and sets off at once at up to 1.5 m/s, makes one stroke, with every point within 0.5 mm of the tip. That holds even if it was found just before it landed.

@@ -246,7 +246,7 @@ fn Driver.rest_for(self, time_left: Int) -> Microseconds {
   require time_left > 0
 
   if not @is_following() { return min(searching_rest, time_left) }
-  if @tracker.may_be_landing() { 0 } else { min(following_rest, time_left / 3) }
+  if @tracker.doubts_velocity() { 0 } else { min(following_rest, time_left / 3) }
 }
 
 // Returns the end of the stroke that's being drawn, if there is one. Call it after the last poll.

@@ -39,6 +39,9 @@ const stale_after = 275
 const refit_speed_change = 0.2
 const refit_sinking_speed = 0.1
 
+// A velocity that's wrong by this much still finds a brush that set off at 1.5 m/s, after a rest.
+const trusted_correction = 0.15
+
 // A brisk landing changes the height even between quick polls. So if a narrow window's strength has
 // grown by a fraction in this range, its bell is lowered by that fraction over growth_per_drop.
 // Less growth hardly moves the tip, and more is too sudden for a hand.
@@ -130,9 +133,10 @@ type Track {
   is_confirmed: Bool,
   next_refit: Int,
   was_sinking: Bool = false,
-  refit_correction: Pair = both(0.0),
-  first_sighted: Microseconds = 0,
   band: Band = no_band,
+
+  // How much the last look changed the velocity.
+  correction: Pair = both(0.0),
 
   // The bell's scale is only brought up to date, from this, when it's needed.
   weighing: Weighing? = none,
@@ -156,15 +160,16 @@ pub fn Tracker.new() -> Tracker { Tracker {} }
 
 pub fn Tracker.is_following(self) -> Bool { @track is not none }
 
-// Whether the brush is near the paper, and is sinking or has only just been found. It may then have
-// landed and set off during the last look, which leaves its speed badly wrong.
-pub fn Tracker.may_be_landing(self) -> Bool {
+// Whether the brush is near the paper, and its height or its velocity has just changed. If it
+// landed or set off between two readings, the velocity that's known may even point the wrong way.
+pub fn Tracker.doubts_velocity(self) -> Bool {
   track = @track else return false
+  if track.posture.lift >= near_paper { return false }
 
   // A narrow look only shows a change of height as a change of strength.
-  may_be_sinking =
-    track.was_sinking or has_drifted(track.posture.strength, track.known.bell.peak_signal())
-  track.posture.lift < near_paper and (may_be_sinking or track.known.y_time == track.first_sighted)
+  track.was_sinking
+    or has_drifted(track.posture.strength, track.known.bell.peak_signal())
+    or not track.correction.at_most(both(trusted_correction)).holds()
 }
 
 // The brush that's being followed.
@@ -257,7 +262,6 @@ simd fn Tracker.confirm(edit self, found: search.Found, began: Microseconds) -> 
   look = try track.last_look(now)
   if track.is_blurred(first_delay + look.delay, old_speed) { return none }
   sighting = track.sighting(look.phase, track.known.velocity.x().clamp(-first_speed, first_speed))
-  track.first_sighted = sighting.time
   @track = track
   sighting
 }
@@ -361,9 +365,8 @@ inline fn Track.refit(edit self, scan: WideScan) -> Phase? {
   if not @accept(glimpse, old_strength, strength, damping) { return none }
   @posture = posture
   @band = band_around(@known.bell.scale, strength)
-  @refit_correction = (@known.velocity - before.velocity).abs()
   @was_sinking = drop > refit_sinking_speed * glimpse.elapsed.y()
-  had_right_speed = @refit_correction.at_most(both(refit_speed_change)).holds() and not @was_sinking
+  had_right_speed = @correction.at_most(both(refit_speed_change)).holds() and not @was_sinking
   @next_refit = scan.inner.began + if had_right_speed { refit_interval } else { 0 }
   phase
 }
@@ -379,7 +382,7 @@ inline fn Track.was_heard(self, outer: Sample, before: Estimate, glimpse: Glimps
   misfit = (outer.signal - expected).abs()
   if @is_confirmed {
     unseen = if could_be_a_swing(@known.bell) { glimpse.elapsed } else { both(wide_time) }
-    allowed = silent_misfit + misfit_growth * unseen + misfit_per_speed * @refit_correction
+    allowed = silent_misfit + misfit_growth * unseen + misfit_per_speed * @correction
     return is_loud.or_else(misfit.at_most(allowed * old_strength)).holds()
   }
 
@@ -478,7 +481,9 @@ inline fn Track.accept(
 }
 
 inline fn Track.correct_velocity(edit self, glimpse: Glimpse, damping: F64) {
+  before = @known.velocity
   @known.velocity += glimpse.surprise / (damping * glimpse.elapsed)
+  @correction = (@known.velocity - before).abs()
 }
 
 inline fn damping_for(glimpse: Glimpse) -> F64 {

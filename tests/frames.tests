@@ -349,6 +349,10 @@ data QuickStart {
   seed: Int = 0,
 }
 
+fn QuickStart.descent(self) -> Duration {
+  ((F64(@height) / @sinking_speed).ceil().to_int() else panic("it never lands")) * 1us
+}
+
 fn QuickStart.after(self, milliseconds: F64) -> Pose {
   (angle, gone) = (F64(@heading).to_radians(), @speed * milliseconds)
   Pose { ..@spot, x: @spot.x + gone * angle.cos(), y: @spot.y + gone * angle.sin() }
@@ -356,11 +360,10 @@ fn QuickStart.after(self, milliseconds: F64) -> Pose {
 
 // It draws for 8 ms, and is released without stopping.
 fn QuickStart.tablet(self) -> Tablet {
-  descent = (F64(@height) / @sinking_speed).ceil().to_int() else panic("it never lands")
   var tablet = Tablet(@seed)
   tablet.move_to(Pose { ..@spot, lift: F64(@height) / 1000.0 }, @appears)
   tablet.hold(@stay)
-  tablet.move_to(@spot, descent * 1us)
+  tablet.move_to(@spot, @descent())
   tablet.place(Pose { ..@spot, force: 0.5 })
   tablet.move_to(Pose { ..@after(8.0), force: 0.5 }, 8ms)
   tablet.place(@after(8.0))
@@ -376,7 +379,13 @@ fn expect_a_whole_start(start: QuickStart, frame_length: Int = 16_000) {
     events.append(frame(edit driver, edit tablet, deadline, Mode { thins: false }))
   }
 
-  expect endings_within(0.5, tablet, stop(edit driver, events)) == [:lifted]
+  strokes = stop(edit driver, events)
+  expect endings_within(0.5, tablet, strokes) == [:lifted]
+
+  // A brush that was lost just as it landed would make one stroke too, but without its head.
+  if events.first_where(event => event is not :no_brush) is some(:hover(_)) {
+    expect strokes[0].points[0].time * 1us < start.appears + start.stay + start.descent() + 1_800us
+  }
 }
 
 test "a brush that lands between two readings, and sets off toward its handle, begins at the tip" {
@@ -394,11 +403,12 @@ test "a brush that lands between two readings, and sets off toward its handle, b
   }
 }
 
-test "a brush that lands in a look isn't lost in a rest, whether it's just found or seen sinking" {
+test "a brush that lands in a look isn't lost in a rest, whatever kind of look it is" {
   (pose, heading, height, stay, length) = each(
     (spot(103.5, 100.0, -45.0, 45.0), 180, 100, 1_550us, 16_000),
     (spot(6.29, 190.56, 40.7, -45.0), 0, 635, 15_560us, 15_428),
     (spot(271.26, 10.82, 45.0, -21.4), 180, 54, 3_618us, 3_593),
+    (spot(280.0, 196.82, 34.7, 29.2), 270, 58, 1_942us, 16_000),
   )
 
   for seed in 0..20 {

@@ -113,8 +113,8 @@ type Track {
   is_confirmed: Bool,
   next_refit: Int,
   was_sinking: Bool = false,
-  refit_correction_x: F64 = 0.0,
-  refit_correction_y: F64 = 0.0,
+  correction_x: F64 = 0.0,
+  correction_y: F64 = 0.0,
 }
 
 // What the last wide windows said about how the brush is held. The reach is from peak to tip.
@@ -215,8 +215,8 @@ fn Track.follow(edit self, is_second: Bool = false) -> Sighting? {
   (from_x, from_y) = if is_wide { (shifted(@x, fall), shifted(@y, fall)) } else { (@x, @y) }
   if not (follows_from(from_x, x.estimate) and follows_from(from_y, y.estimate)) { return none }
   is_swing = could_be_a_swing(x.estimate.bell, y.estimate.bell)
-  if not (@was_heard_throughout(last_x, x, is_swing, @refit_correction_x)
-      and @was_heard_throughout(last_y, y, is_swing, @refit_correction_y)) {
+  if not (@was_heard_throughout(last_x, x, is_swing, @correction_x)
+      and @was_heard_throughout(last_y, y, is_swing, @correction_y)) {
     return none
   }
 
@@ -234,6 +234,8 @@ fn Track.follow(edit self, is_second: Bool = false) -> Sighting? {
   old_speed = @speed()
   @x = with_new_velocity(from_x, x.estimate, damping)
   @y = with_new_velocity(from_y, y.estimate, damping)
+  @correction_x = (@x.velocity - x.estimate.velocity).abs()
+  @correction_y = (@y.velocity - y.estimate.velocity).abs()
   if delay > longest_delay or F64(delay) * max(old_speed, @speed()) > largest_blur { return none }
 
   speed = if @is_confirmed { @x.velocity } else { @x.velocity.clamp(-first_speed, first_speed) }
@@ -242,10 +244,8 @@ fn Track.follow(edit self, is_second: Bool = false) -> Sighting? {
   if is_wide {
     @posture = posture_of(@x, @y)
     @was_sinking = drop > refit_sinking_speed * F64(elapsed)
-    @refit_correction_x = (@x.velocity - x.estimate.velocity).abs()
-    @refit_correction_y = (@y.velocity - y.estimate.velocity).abs()
-    had_right_speed = @refit_correction_x <= refit_speed_change
-      and @refit_correction_y <= refit_speed_change
+    had_right_speed = @correction_x <= refit_speed_change
+      and @correction_y <= refit_speed_change
       and not @was_sinking
     @next_refit = if had_right_speed { now + refit_interval } else { now }
   } else if not (@x.strength + @y.strength).is_near(
