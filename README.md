@@ -137,14 +137,14 @@ A reading takes 50 µs, so readings are what the driver saves.
 | also refits | 8 | Two more on each axis give height and tilt, every 3.4 ms, after a pause of over 0.2 ms, when the signal's strength changes, or when the last fit had the speed wrong or was of a sinking brush. |
 | is held up while following | 12 or 16 | It drops the 4 or 8 that it took, and refits. |
 
-Tilt moves the signal's peak away from the tip, and the tracker moves it back. At an edge the window stops, reads its outer coils from one side, and allows for the weaker coil under the frame. Between refits, the tracker judges how far a brush has sunk or risen by how much louder or fainter it is. Sinking moves a leaning brush's peak too, and that's kept out of its sideways speed.
+Tilt moves the signal's peak away from the tip, and the tracker moves it back. At an edge the window stops, reads its outer coils from one side, and allows for the weaker coil under the frame. Between refits, the tracker judges how far a brush has sunk or risen by how much louder or fainter it is. Sinking moves a leaning brush's peak too, and that's kept out of its sideways speed. Near the paper, a leaning brush's outer coils may both be read on its handle's side, where landing and setting off between two readings spoils the fit least.
 
-With frames of 16 ms, a second takes about 2,200 readings of an empty tablet, 6,700 of a followed brush, and 9,100 of one that's just too high to follow, where polling takes 20,000. The demo's 永 is 219 points, for 27,000 readings. A followed brush's rests taper off toward the deadline, since a long rest just before two quick polls can lose a brush that has just set off. Thinning keeps only the range of slopes that a line may still have (thinning.stet), so a frame's time is in proportion to its length, and its memory to what it gives.
+With frames of 16 ms, a second takes about 2,200 readings of an empty tablet, 6,700 of a followed brush, and 9,100 of one that's just too high to follow, where polling takes 20,000. The demo's 永 is 218 points, for 27,000 readings. A followed brush's rests taper off toward the deadline, since a long rest just before two quick polls can lose a brush that has just set off. Thinning keeps only the range of slopes that a line may still have (thinning.stet), so a frame's time is in proportion to its length, and its memory to what it gives.
 
-test/lesson.stet plays a 45-minute lesson: 5,324 strokes at up to 2 m/s, with up to 45° of tilt on each axis, and as little as 1% of full force. Each comes out as one stroke. Its 4.7 million points take 4.26 readings each, and miss the tip by 0.014 mm RMS, or 0.40 mm at worst.
+test/lesson.stet plays a 45-minute lesson: 5,324 strokes at up to 2 m/s, with up to 45° of tilt on each axis, and as little as 1% of full force. Each comes out as one stroke. Its 4.7 million points take 4.26 readings each, and miss the tip by 0.014 mm RMS, or 0.42 mm at worst.
 
 ## Speed
-bench/ plays another 45-minute lesson, with curves and hovering: 5,115 strokes in 10.5 million polls. A few of its curves pass 5 m/s, and break there. In frames of 16 ms it's 222,000 events, for under a third of the readings, and breaks about 100 more times, at jolts of over 1.5 m/s.
+bench/ plays another 45-minute lesson, with curves and hovering: 5,115 strokes in 10.5 million polls. A few of its curves pass 5 m/s, and break there. In frames of 16 ms it's 223,000 events, for under a third of the readings, and breaks about 70 more times, at jolts of over 1.5 m/s.
 
     stet build bench/main.stet -o tmp/bench && tmp/bench live 3
 
@@ -204,17 +204,21 @@ Three parts of the tuning are proved to change no answer (proofs/):
 
 | A landing that | Broke |
 |-|-|
-| comes straight down | none in five million, and the worst point was 0.25 mm off |
+| comes straight down | none in five million, and the worst point was 0.26 mm off |
 | glides on at up to 2 m/s | 1 in 300,000 |
 | drifts at 0.25 m/s, and stops dead | 1 in a million |
 | drifts at 0.5 m/s, and stops dead | 1 in 3,000 |
 | comes straight down, with pauses of up to 4.6 ms | 1 in a million |
 
-**That the quickest flick is one stroke, even if it lands and lifts on the move.** The tests draw those as they do landings, with pauses of up to 4.6 ms. In trials, none of five million that stayed on the paper broke. Of those that swooped down to at most half of full force, 1 in 7 million broke. Of those that swooped to a harder press, sinking at up to 0.75 m/s, 1 in 400,000 broke. No point was over 0.45 mm off.
+**That the quickest flick is one stroke, even if it lands and lifts on the move.** The tests draw those as they do landings, with pauses of up to 4.6 ms. In trials, none of five million that stayed on the paper broke. Of those that swooped down to at most half of full force, 1 in 7 million broke. Of those that swooped to a harder press, sinking at up to 0.75 m/s, 1 in 400,000 broke. No point was over 0.45 mm off. With pauses of up to 3 ms, none of ten million broke, nor any in thousands of searches for the worst place, lean and timing.
 
 **That a hold-up within the limits keeps a stroke whole, and that none leaves a spur.** The tests hold up any reading of any poll of those flicks and landings, and trials found them to break no more often than without. A held-up poll has to see exactly what it would after a pause as long. With one or two hold-ups of up to 6 ms, every point has to be within 1 mm of the tip, and the worst in trials was 0.82 mm. If searches are held up, about 1 in 5,000 gliding landings leaves a dot before its stroke. Measuring is tested with hold-ups too.
 
 **That resting costs no touch or flick.** The tests draw those flicks and landings in frames of up to 16 ms, with pauses between them, and hold-ups of up to 1.5 ms after rests (tests/frames.tests). They draw light touches and sudden starts too. In five million trials of each, no touch was missed, and no sudden start, flick or straight landing broke. One gliding landing did, or 8 with hold-ups. No point was over 0.5 mm off.
+
+**That a brush which sets off as it lands makes one stroke, from its head.** The tests draw those in frames and in single polls, and land them at each reading in turn. None broke in five million trials, or in 29,000 searches for the worst, and no point was over 0.48 mm off.
+
+**That a hover only counts as a press when the brush is pressed,** by the example's rule, at any height.
 
 **That an accepted brush inks at the lightest touch, and not without one,** through the simulator's noise. The tests measure brushes of any loudness, anywhere and up to 2.5 mm high, and then touch the paper somewhere else. They also draw grazes of any force and length.
 

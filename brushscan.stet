@@ -86,8 +86,9 @@ pub fn Driver.set_sheet(edit self, sheet: Sheet) fails SheetError {
 pub fn Driver.sheet(self) -> Sheet { @inker.sheet }
 
 // Call this at least every 5 ms, counting the 0.4 ms that following the brush may take, so pause
-// for no more than 4.6 ms. After a longer gap, the brush counts as lost. If the computer holds
-// up a poll that's following the brush, its readings count as a pause, and it takes 8 more.
+// for no more than 4.6 ms, or 3 ms to keep flicks and landings whole. After a gap of over 5 ms, the
+// brush counts as lost. If the computer holds up a poll that's following the brush, its readings
+// count as a pause, and it takes 8 more.
 pub simd fn Driver.poll(edit self) -> Event uses Coils {
   spec before = (old self).last_point()
 
