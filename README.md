@@ -72,7 +72,7 @@ If it's accepted, the lightest touch leaves ink, and an unpressed brush leaves n
 - The brush isn't pressed while it's measured at rest. A steady press can't be told from rest, so it's accepted, and only a harder one then leaves ink.
 - Noise is random, and worst for the faintest brush in the tablet's very corners. There, up to 4 in 100,000 touches of 2 ms are missed. If it was measured at a full lean, and hovers just under 1 mm up there, it may leave a dot every few minutes.
 
-A `Calibration` that's given as four numbers is taken as it is.
+A `Calibration` that's given as four numbers is taken as it is. It must have rest ≤ threshold < full, or building it panics.
 
 ### The sheet
 `driver.set_sheet(sheet)` keeps every brush's ink on a rectangle, from the next poll on, and `driver.sheet()` returns it. A `Sheet` runs from (`left`, `top`) to (`right`, `bottom`), in micrometers, and its edges count as on it. A new driver's is `brushscan.whole_area`. A bad one fails as `wrong_way_round`, `empty` or `outside_drawing_area`, and the sheet stays as it was.
@@ -93,7 +93,7 @@ A `Calibration` that's given as four numbers is taken as it is.
 **Resting** lets time pass between a frame's polls, with no readings. Call `frame_without_rests` to turn it off. With both off, a frame gives exactly what polling would.
 - A rest is at most 0.9 ms while a brush is followed, and 3 ms otherwise. There's none while a brush within 1 mm of the paper is changing its height, or has just changed its speed sharply. None is planned past the deadline, and a frame begins and ends with a poll.
 - A rest counts as a pause, so the promises below for flicks and landings hold in frames. A poll that follows the brush after a rest withstands a hold-up of 1.5 ms.
-- If the app doesn't pause, a followed brush's touch of 2 ms at 1% of full force leaves ink, and a pressed brush that sets off at once at 1.5 m/s stays one stroke. A sharper jolt can break a stroke that would be whole without rests.
+- If the app doesn't pause, a followed brush's touch of 2 ms at 1% of full force leaves ink, and a pressed brush that sets off at once at 1.5 m/s stays one stroke. A sharper jolt can break a stroke that would be whole without rests. A hold-up, or a pause of over 1 ms between frames, can cost that touch, and a hold-up can also break that sudden start.
 - If the app doesn't pause and isn't held up, a brush that comes straight down within the limits below, and sets off at once at up to 1.5 m/s, makes one stroke, with every point within 0.5 mm of the tip. That holds even if it was found just before it landed.
 
 ### Polls and pauses
@@ -122,7 +122,7 @@ MyTablet is Timer {
 }
 ```
 
-Any time that it oversleeps adds to the pause. A provider that can't wait can still have `frame_without_rests`.
+Any time that it oversleeps adds to the pause. Oversleeping by 0.5 ms can break a sudden start. At 0.2 ms, none broke in trials. A provider that can't wait can still have `frame_without_rests`.
 
 A reading has to take exactly 50 µs, and any overrun counts as a hold-up. So a provider that's always a little slow takes 12 or 16 readings a point, and not 4 or 8. At 6 µs too slow, it only finds a brush that's moving at under about 1 m/s, and any slower, it finds none.
 
