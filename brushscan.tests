@@ -1,7 +1,9 @@
-import math { pi }
 import random { Rng }
 import ./board { Coils }
 import ./simulator { Brush, Pose, Tablet }
+import ./tests/support/hands {
+  Glide, Heading, Landing, Lean, Swoop, any_glide, any_landing, any_swoop, flick, flicked, spot,
+}
 
 pub data Stroke { points: List<Point>, ending: Ending }
 
@@ -108,8 +110,6 @@ test "a brush that isn't pressed leaves no ink, at any height" {
   expect play(edit tablet).is_empty()
 }
 
-pub type Heading = Int where 0 <= it < 360
-
 test "a flick that dives in and touches for 5 ms is caught" (heading: Heading, seed: u8) {
   set_time_limit(120s)
   (dx, dy) = (F64(heading).to_radians().cos(), F64(heading).to_radians().sin())
@@ -181,25 +181,11 @@ test "a busy computer may poll every 4 ms, but a longer gap breaks the stroke" {
   expect play(edit slower, 6ms).all(stroke => stroke.points.size == 1)
 }
 
-// Partway through a flick of 40 mm from rest to rest, which is the smoothest that there is: it has
-// least jerk.
-pub fn flicked(from: Pose, heading: Heading, t: F64) -> Pose {
-  (dx, dy) = (F64(heading).to_radians().cos(), F64(heading).to_radians().sin())
-  gone = 40.0 * t.powi(3) * (10.0 - 15.0 * t + 6.0 * t * t)
-  Pose { ..from, x: from.x + gone * dx, y: from.y + gone * dy }
-}
-
-fn Tablet.flick(edit self, from: Pose, heading: Heading, duration: Duration) {
-  for step in 1..=100 {
-    @move_to(flicked(from, heading, F64(step) / 100.0), duration / 100)
-  }
-}
-
 fn expect_a_whole_flick(from: Pose, heading: Heading, duration: Duration, pauses: [Duration]) {
   var tablet = Tablet()
   tablet.place(from)
   tablet.hold(10ms)
-  tablet.flick(from, heading, duration)
+  flick(edit tablet, from, heading, duration)
   tablet.hold(10ms)
   strokes = play_unevenly(edit tablet, pauses)
   expect endings(strokes) == [:stopped]
@@ -214,7 +200,6 @@ test "a smooth flick is one stroke, with the longest pause after each poll" {
 }
 
 type Pause = Int where 0 <= it <= 4_600
-type Lean = Int where -45 <= it <= 45
 
 test "a smooth flick is one stroke, however unevenly it's polled" (
   heading: Heading,
@@ -352,29 +337,6 @@ pub fn usual_driver() -> Driver {
   driver
 }
 
-pub fn spot(x: F64, y: F64, tilt_x: F64, tilt_y: F64) -> Pose { Pose { x, y, tilt_x, tilt_y } }
-
-// A brush comes steadily down on a spot from this many millimeters above it. It's then pressed,
-// held and released.
-pub data Landing {
-  spot: Pose,
-  descent: Duration,
-  height: F64 = 15.0,
-  press: Duration = 10ms,
-  seed: Int = 0,
-}
-
-pub fn Landing.tablet(self) -> Tablet {
-  var tablet = Tablet(@seed)
-  tablet.place(Pose { ..@spot, lift: @height })
-  tablet.move_to(@spot, @descent)
-  tablet.move_to(Pose { ..@spot, force: 0.5 }, @press)
-  tablet.hold(40ms)
-  tablet.move_to(@spot, 10ms)
-  tablet.hold(10ms)
-  tablet
-}
-
 fn expect_one_stroke(landing: Landing, pauses: [Duration]) {
   var tablet = landing.tablet()
   strokes = play_on(usual_driver(), edit tablet, pauses)
@@ -424,38 +386,6 @@ test "a brush whose signal doubles as it lands keeps the head of its stroke" {
   expect_one_stroke(Landing { spot: spot(102.0, 101.0, 45.0, -45.0), descent: 30ms }, [3ms])
 }
 
-// Half of the places are within 5 mm of an edge, and some are on it.
-fn any_place(edit rng: Rng, length: F64) -> F64 {
-  if rng.chance(0.5) { return length * rng.float() }
-  inset = max(6.0 * rng.float() - 1.0, 0.0)
-  if rng.chance(0.5) { inset } else { length - inset }
-}
-
-// Half of the tilts are at the limit.
-fn any_tilt(edit rng: Rng) -> F64 { (180.0 * rng.float() - 90.0).clamp(-45.0, 45.0) }
-
-// Any landing within the README's limits. Half are at the top speed of 0.5 m/s, and half start so
-// low that the brush may be found just as it lands.
-pub fn any_landing(edit rng: Rng) -> Landing {
-  pose = Pose {
-    x: any_place(edit rng, 280.0),
-    y: any_place(edit rng, 200.0),
-    tilt_x: any_tilt(edit rng),
-    tilt_y: any_tilt(edit rng),
-    brush: Brush { loudness: F64(rng.between(4_500, 7_500)) },
-  }
-
-  micrometers = if rng.chance(0.5) { 15_000 } else { rng.below(3_000) }
-  quickest = micrometers * 2us
-  Landing {
-    spot: pose,
-    descent: if rng.chance(0.5) { quickest } else { quickest * rng.between(100, 400) / 100 },
-    height: F64(micrometers) / 1000.0,
-    press: rng.below(11) * 1ms,
-    seed: rng.below(1_000),
-  }
-}
-
 // Pauses of up to this many microseconds: none, even ones, uneven ones, short ones, or long ones
 // among quick polls.
 pub fn any_pauses(edit rng: Rng, longest: Int = 3_000) -> List<Duration> {
@@ -481,7 +411,7 @@ test "the quickest flick is one stroke after a rest, at the slowest polls" {
   var tablet = Tablet()
   tablet.place(from)
   tablet.hold(20ms)
-  tablet.flick(from, 0, 50ms)
+  flick(edit tablet, from, 0, 50ms)
   tablet.hold(20ms)
   expect endings(play_on(usual_driver(), edit tablet, [4_600us])) == [:stopped]
 }
@@ -516,25 +446,6 @@ test "a jump of 8 mm isn't taken for a flick, even in the longest pause" {
   expect strokes[1].points.all(point => point.position.x >= 107_500)
 }
 
-// A brush that's moving sideways at this many meters a second comes down on a spot at 0.5 m/s, from
-// a height in micrometers. It draws for 25 ms, and is released without stopping.
-pub data Glide { spot: Pose, speed_x: F64, speed_y: F64, height: Int = 0, seed: Int = 0 }
-
-fn Glide.after(self, milliseconds: F64) -> Pose {
-  Pose { ..@spot, x: @spot.x + @speed_x * milliseconds, y: @spot.y + @speed_y * milliseconds }
-}
-
-pub fn Glide.tablet(self) -> Tablet {
-  lift = F64(@height) / 1000.0
-  var tablet = Tablet(@seed)
-  tablet.place(Pose { ..@after(-2.0 * lift), lift })
-  tablet.move_to(@spot, @height * 2us)
-  tablet.place(Pose { ..@spot, force: 0.1 })
-  tablet.move_to(@after(25.0), 25ms)
-  tablet.move_to(@after(35.0), 10ms)
-  tablet
-}
-
 fn expect_a_whole_glide(glide: Glide, pauses: [Duration]) {
   var tablet = glide.tablet()
   strokes = play_on(usual_driver(), edit tablet, pauses)
@@ -562,20 +473,6 @@ test "a brush that drifts in and lands during a pause isn't lost in the next one
   expect endings(play_on(usual_driver(), edit tablet, [3ms])) == [:stopped]
 }
 
-// Any glide at up to this speed that stays on the paper. Half are at the top speed.
-pub fn any_glide(edit rng: Rng, top_speed: F64) -> Glide {
-  landing = any_landing(edit rng)
-  speed = top_speed * min(2.0 * rng.float(), 1.0)
-  heading = (150.0 * rng.float() - 30.0).clamp(0.0, 90.0).to_radians()
-  Glide {
-    spot: landing.spot,
-    speed_x: heading.cos() * if landing.spot.x < 140.0 { speed } else { -speed },
-    speed_y: heading.sin() * if landing.spot.y < 100.0 { speed } else { -speed },
-    height: [0, rng.below(3_000), 15_000][rng.below(3)],
-    seed: landing.seed,
-  }
-}
-
 test "any landing that glides on at up to 2 m/s is one stroke, at the tip" (seed: u32) {
   set_time_limit(120s)
   var rng = random.new(seed)
@@ -594,31 +491,6 @@ test "a stroke that's found on the move is within 0.15 mm by its third point" (s
     [stroke] = play_on(usual_driver(), edit tablet, [0s]) else panic("not one stroke")
     for point in stroke.points[2..] { expect miss(tablet, point) < 0.15 }
   }
-}
-
-// A brush rests this many millimeters above a spot. It then makes the quickest flick, and on the
-// way it swoops down and up again. It's pressed by as much as it would have dipped below the paper.
-pub data Swoop {
-  spot: Pose,
-  rest: Duration,
-  height: F64,
-  dip: F64,
-  heading: Heading = 0,
-  seed: Int = 0,
-}
-
-pub fn Swoop.tablet(self) -> Tablet {
-  var tablet = Tablet(@seed)
-  tablet.place(Pose { ..@spot, lift: @height })
-  tablet.hold(@rest)
-  for step in 1..=100 {
-    t = F64(step) / 100.0
-    z = @height - (@height + @dip) * (pi * t).sin().powi(2)
-    pose = Pose { ..flicked(@spot, @heading, t), lift: max(z, 0.0), force: max(-z, 0.0) / 6.0 }
-    tablet.move_to(pose, 500us)
-  }
-
-  tablet
 }
 
 // Expects one stroke, at the tip, and returns how it ended. A brush that rises fast may be lost.
@@ -668,21 +540,6 @@ test "a flick that lifts between two quick polls ends at the tip" {
   pose = spot(102.0, 101.5, 45.0, 45.0)
   swoop = Swoop { spot: pose, rest: 300us, height: 5.9, dip: 6.0, heading: 180 }
   _ = play_swoop(swoop, [2ms, 100us])
-}
-
-// Any swoop that stays over the paper, from 2 to 6 mm above it, with a light or a firm press.
-pub fn any_swoop(edit rng: Rng) -> Swoop {
-  landing = any_landing(edit rng)
-  turn = rng.between(-30, 120).clamp(0, 90)
-  across = if landing.spot.x < 140.0 { turn } else { 180 - turn }
-  Swoop {
-    spot: landing.spot,
-    rest: rng.below(25_000) * 1us,
-    height: (1.0 + 6.0 * rng.float()).clamp(2.0, 6.0),
-    dip: 0.5 + 5.5 * rng.float(),
-    heading: if landing.spot.y < 100.0 { across } else { (360 - across) % 360 },
-    seed: landing.seed,
-  }
 }
 
 test "any flick that lands and lifts on the move is one stroke, however it's polled" (seed: u32) {
@@ -849,7 +706,7 @@ test "any flick is one stroke, at the tip, through hold-ups within the limits" (
     pressed = Pose { ..swoop.spot, force: 0.5 }
     tablet.place(pressed)
     tablet.hold(10ms)
-    tablet.flick(pressed, swoop.heading, 50ms)
+    flick(edit tablet, pressed, swoop.heading, 50ms)
     expect endings_when_busy(tablet, pauses, edit rng) == [:stopped]
   }
 }

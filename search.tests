@@ -1,9 +1,9 @@
 import ./simulator { Pose, Tablet }
 import ./tests/plain/search as plain
+import ./tests/support/hands { Lean }
 
 type AcrossMm = Int where 0 <= it <= 280
 type DownMm = Int where 0 <= it <= 200
-type Lean = Int where -45 <= it <= 45
 
 // The plain version listens to every coil.
 fn loudest_signal(bank: Bank) -> F64 {

@@ -1,11 +1,10 @@
 import ./simulator { Brush, Pose, Tablet }
+import ./tests/support/hands { Heading, Lean }
 
 // Generated places are in tenths of a millimeter.
 type Across = Int where 0 <= it <= 2_800
 type Down = Int where 0 <= it <= 2_000
-type Lean = Int where -45 <= it <= 45
 type Loudness = Int where 4_500 <= it <= 7_500
-type Heading = Int where 0 <= it < 360
 
 data Grip { tilt_x: Lean, tilt_y: Lean, loudness: Loudness }
 

@@ -1,22 +1,16 @@
 import random { Rng }
 import ../brushscan {
-  Calibration, Driver, Ending, Event, Heading, Stroke, Swoop, any_glide, any_landing, any_pauses,
-  any_swoop, endings, endings_within, flicked, spot, strokes_in, usual_driver,
+  Calibration, Driver, Ending, Event, Stroke, any_pauses, endings, endings_within, strokes_in,
+  usual_driver,
 }
 import ../board { Coils, Microseconds, Position, Timer }
 import ../calibration { calibrated }
 import ../demo/hand
 import ../simulator { Brush, Pose, Tablet }
 import ../thinning { expect_a_thinning }
-
-pub const pressed = Pose { x: 100.0, y: 100.0, force: 0.5 }
-
-// A tablet whose brush is still, or away, for this long.
-pub fn still(pose: Pose?, duration: Duration) -> Tablet {
-  var tablet = Tablet()
-  if pose is some(held) { tablet.place(held) }
-  tablet.hold(duration)
-  tablet
+import ./support/hands {
+  Heading, QuickStart, Swoop, any_glide, any_landing, any_quick_start, any_swoop, flick, flicked,
+  pressed, spot, still,
 }
 
 pub fn poll(edit driver: Driver, edit tablet: Tablet) -> Event {
@@ -215,10 +209,7 @@ test "any flick within the limits is one stroke in frames, at the tip" (seed: u3
 
     from = Pose { ..swoop.spot, force: 0.5 }
     var tablet = still(from, 10ms + swoop.rest)
-    for step in 1..=100 {
-      tablet.move_to(flicked(from, swoop.heading, F64(step) / 100.0), 500us)
-    }
-
+    flick(edit tablet, from, swoop.heading, 50ms)
     expect endings_in_frames(tablet, 4_600, edit rng) == [:stopped]
   }
 }
@@ -336,41 +327,6 @@ test "a brush that sets off as it lands keeps the head of its stroke" {
   }
 }
 
-// A brush appears this many micrometers above a spot, stays there, and comes straight down. It's
-// then pressed, and at once sets off. The speeds are in meters a second.
-data QuickStart {
-  spot: Pose,
-  heading: Heading,
-  height: Int,
-  appears: Duration = 0s,
-  stay: Duration = 0s,
-  sinking_speed: F64 = 0.5,
-  speed: F64 = 1.5,
-  seed: Int = 0,
-}
-
-fn QuickStart.descent(self) -> Duration {
-  ((F64(@height) / @sinking_speed).ceil().to_int() else panic("it never lands")) * 1us
-}
-
-fn QuickStart.after(self, milliseconds: F64) -> Pose {
-  (angle, gone) = (F64(@heading).to_radians(), @speed * milliseconds)
-  Pose { ..@spot, x: @spot.x + gone * angle.cos(), y: @spot.y + gone * angle.sin() }
-}
-
-// It draws for 8 ms, and is released without stopping.
-fn QuickStart.tablet(self) -> Tablet {
-  var tablet = Tablet(@seed)
-  tablet.move_to(Pose { ..@spot, lift: F64(@height) / 1000.0 }, @appears)
-  tablet.hold(@stay)
-  tablet.move_to(@spot, @descent())
-  tablet.place(Pose { ..@spot, force: 0.5 })
-  tablet.move_to(Pose { ..@after(8.0), force: 0.5 }, 8ms)
-  tablet.place(@after(8.0))
-  tablet.move_to(@after(10.0), 2ms)
-  tablet
-}
-
 // The frames aren't thinned, so every point is checked. A frame of 1 µs is a single poll.
 fn expect_a_whole_start(start: QuickStart, frame_length: Int = 16_000) {
   var tablet = start.tablet(), driver = usual_driver(), events = List<Event>()
@@ -424,21 +380,6 @@ test "a brush that has just landed and set off isn't lost when its lean silences
 
   for seed in 0..20 {
     expect_a_whole_start(QuickStart { spot: pose, heading, height, stay, seed }, length)
-  }
-}
-
-// Most are at the top speeds, and from so low that the whole descent fits in a rest or a search.
-fn any_quick_start(edit rng: Rng) -> QuickStart {
-  swoop = any_swoop(edit rng)
-  QuickStart {
-    spot: swoop.spot,
-    heading: swoop.heading,
-    height: rng.below([200, 1_000, 15_000][rng.below(3)]),
-    appears: rng.below(2) * rng.below(3_300) * 1us,
-    stay: rng.below([2_000, 20_000][rng.below(2)]) * 1us,
-    sinking_speed: min(0.1 + rng.float(), 0.5),
-    speed: min(5.0 * rng.float(), 1.5),
-    seed: swoop.seed,
   }
 }
 

@@ -1,12 +1,13 @@
 import random { Rng }
 import ../brushscan {
-  Calibration, Driver, Ending, Event, Sheet, SheetError, Sighting, Stroke, any_landing, endings,
-  usual_driver, whole_area,
+  Calibration, Driver, Ending, Event, Sheet, SheetError, Sighting, Stroke, endings, usual_driver,
+  whole_area,
 }
 import ../board { Position }
 import ../demo/hand
 import ../simulator { Pose, Tablet }
-import ./frames { Mode, frame, is_near, poll, pressed, still, stop }
+import ./frames { Mode, frame, is_near, poll, stop }
+import ./support/hands { any_landing, pressed, still }
 
 // The corners are in millimeters.
 fn sheet_of(left: Int, top: Int, right: Int, bottom: Int) -> Sheet {
