@@ -2,7 +2,8 @@ import random { Rng }
 import ./board { Coils }
 import ./simulator { Brush, Pose, Tablet }
 import ./tests/support/hands {
-  Glide, Heading, Landing, Lean, Swoop, any_glide, any_landing, any_swoop, flick, flicked, spot,
+  Glide, Heading, Landing, Lean, Swoop, any_glide, any_heading, any_landing, any_spot, any_swoop,
+  flick, flicked, spot, time_to_sink,
 }
 
 pub data Stroke { points: List<Point>, ending: Ending }
@@ -459,7 +460,7 @@ test "a brush that's found on the move isn't lost in the next pause" {
 }
 
 test "a brush that glides on from its landing isn't lost after a few quick polls" {
-  glide = Glide { spot: spot(101.9, 100.0, -45.0, 45.0), speed_x: 1.0, speed_y: 0.0, height: 2_600 }
+  glide = Glide { spot: spot(101.9, 100.0, -45.0, 45.0), speed_x: 1.0, speed_y: 0.0, height: 2.6 }
   expect_a_whole_glide(glide, [3ms, 0s, 0s, 0s, 0s, 0s, 0s])
 }
 
@@ -487,7 +488,7 @@ test "a stroke that's found on the move is within 0.15 mm by its third point" (s
   set_time_limit(120s)
   var rng = random.new(seed)
   for _ in 0..10 {
-    var tablet = Glide { ..any_glide(edit rng, 2.0), height: 0 }.tablet()
+    var tablet = Glide { ..any_glide(edit rng, 2.0), height: 0.0 }.tablet()
     [stroke] = play_on(usual_driver(), edit tablet, [0s]) else panic("not one stroke")
     for point in stroke.points[2..] { expect miss(tablet, point) < 0.15 }
   }
@@ -572,7 +573,7 @@ test "a brush that comes back is one stroke, at whichever reading it does" (seed
   set_time_limit(120s)
   var rng = random.new(seed)
   for _ in 0..20 {
-    pose = any_landing(edit rng).spot
+    pose = any_spot(edit rng)
     for readings in 0..=6 { expect_one_stroke_after(readings, pose, 4_600us) }
   }
 }
@@ -742,7 +743,7 @@ test "no point is off the tip, wherever a poll is held up and for however long" 
     delay = rng.below([100, 1_000, 6_000][rng.below(3)]) * 1us
 
     // The readings are from just before the brush lands, until after its first refit.
-    landing = 2 * glide.height / board.reading_time
+    landing = time_to_sink(glide.height).micros() / board.reading_time
     reading = max(landing - 10, 0) + rng.below(130)
     second = rng.below([100, 1_000, 6_000][rng.below(3)]) * 1us
     expect play_held_up(glide, reading, delay).last() == :lifted
@@ -775,9 +776,9 @@ test "no point is off the tip, whenever a brush sets off among hold-ups" (seed: 
     time = (if rng.chance(0.5) { rng.below(30) } else { rng.between(50, 120) }) * 50us
     first = HoldUp { time, delay: 20us }
     second = HoldUp { time: time + rng.between(4, 12) * 50us, delay: rng.below(1_100) * 1us }
-    swoop = any_swoop(edit rng)
+    from = any_spot(edit rng)
     start = second.time + rng.between(-200, 400) * 1us
-    expect_no_spur(swoop.spot, swoop.heading, start, [first, second])
+    expect_no_spur(from, any_heading(edit rng, from), start, [first, second])
   }
 }
 
@@ -838,7 +839,7 @@ test "any still brush is measured through hold-ups that are 10 ms apart" (seed: 
   set_time_limit(120s)
   var rng = random.new(seed)
   for _ in 0..5 {
-    pose = any_landing(edit rng).spot
+    pose = any_spot(edit rng)
     for (lift, force, phase) in [(2.7 * rng.float(), 0.0, 600), (0.0, 1.0, 3_200)] {
       found = measured_when_busy(Pose { ..pose, lift, force }, any_hold_ups(edit rng), seed)
       expect found.brush == 1 and (found.mean - phase).abs() <= 2
@@ -848,7 +849,7 @@ test "any still brush is measured through hold-ups that are 10 ms apart" (seed: 
 
 test "a brush that's absent or too high is refused, with hold-ups too" (seed: u32) {
   var rng = random.new(seed)
-  (pose, hold_ups) = (any_landing(edit rng).spot, any_hold_ups(edit rng))
+  (pose, hold_ups) = (any_spot(edit rng), any_hold_ups(edit rng))
   expect measured_when_busy(none, hold_ups) fails :no_brush
   expect measured_when_busy(Pose { ..pose, lift: 15.0 }, hold_ups) fails :no_brush
 

@@ -9,8 +9,8 @@ import ../demo/hand
 import ../simulator { Brush, Pose, Tablet }
 import ../thinning { expect_a_thinning }
 import ./support/hands {
-  Heading, QuickStart, Swoop, any_glide, any_landing, any_quick_start, any_swoop, flick, flicked,
-  pressed, spot, still,
+  Heading, QuickStart, Swoop, any_glide, any_heading, any_landing, any_quick_start, any_spot,
+  any_swoop, flick, flicked, pressed, spot, still,
 }
 
 pub fn poll(edit driver: Driver, edit tablet: Tablet) -> Event {
@@ -232,7 +232,7 @@ test "a followed brush's touch of 2 ms at one percent leaves ink, whenever it co
   set_time_limit(120s)
   var rng = random.new(seed)
   for _ in 0..20 {
-    pose = any_landing(edit rng).spot
+    pose = any_spot(edit rng)
     var tablet = still(pose, rng.between(2_100, 35_000) * 1us)
     tablet.touch(pose)
     tablet.hold(2ms)
@@ -261,8 +261,8 @@ test "any brush that's accepted inks at the lightest touch, and not without one"
   set_time_limit(120s)
   var rng = random.new(seed)
   for _ in 0..5 {
-    pose = any_landing(edit rng).spot
-    measured_at = Pose { ..any_landing(edit rng).spot, brush: pose.brush }
+    pose = any_spot(edit rng)
+    measured_at = Pose { ..any_spot(edit rng), brush: pose.brush }
     var tablet = Tablet(rng.below(1_000)), driver = Driver()
     tablet.place(Pose { ..measured_at, lift: 2.5 * rng.float() })
     driver.calibrate(calibrated(edit tablet, measured_at) catch :unsteady { continue })
@@ -300,8 +300,8 @@ test "a pressed brush that sets off at once at 1.5 m/s stays one stroke" (seed: 
   set_time_limit(120s)
   var rng = random.new(seed)
   for _ in 0..20 {
-    swoop = any_swoop(edit rng)
-    expect_a_whole_dash(swoop.spot, swoop.heading, swoop.rest)
+    from = any_spot(edit rng)
+    expect_a_whole_dash(from, any_heading(edit rng, from), rng.below(25_000) * 1us)
   }
 }
 
@@ -346,10 +346,10 @@ fn expect_a_whole_start(start: QuickStart, frame_length: Int = 16_000) {
 
 test "a brush that lands between two readings, and sets off toward its handle, begins at the tip" {
   (pose, height, stay, length) = each(
-    (spot(102.2, 100.0, 45.0, 45.0), 800, 1_500us, 16_000),
-    (spot(102.2, 100.0, 45.0, 45.0), 50, 4_300us, 16_000),
-    (spot(267.8, 100.0, -45.0, 45.0), 400, 2_000us, 16_000),
-    (spot(6.3, 5.0, 45.0, 0.0), 700, 0us, 1),
+    (spot(102.2, 100.0, 45.0, 45.0), 0.8, 1_500us, 16_000),
+    (spot(102.2, 100.0, 45.0, 45.0), 0.05, 4_300us, 16_000),
+    (spot(267.8, 100.0, -45.0, 45.0), 0.4, 2_000us, 16_000),
+    (spot(6.3, 5.0, 45.0, 0.0), 0.7, 0us, 1),
   )
 
   for readings in 0..8 {
@@ -361,10 +361,10 @@ test "a brush that lands between two readings, and sets off toward its handle, b
 
 test "a brush that lands in a look isn't lost in a rest, whatever kind of look it is" {
   (pose, heading, height, stay, length) = each(
-    (spot(103.5, 100.0, -45.0, 45.0), 180, 100, 1_550us, 16_000),
-    (spot(6.29, 190.56, 40.7, -45.0), 0, 635, 15_560us, 15_428),
-    (spot(271.26, 10.82, 45.0, -21.4), 180, 54, 3_618us, 3_593),
-    (spot(280.0, 196.82, 34.7, 29.2), 270, 58, 1_942us, 16_000),
+    (spot(103.5, 100.0, -45.0, 45.0), 180, 0.1, 1_550us, 16_000),
+    (spot(6.29, 190.56, 40.7, -45.0), 0, 0.635, 15_560us, 15_428),
+    (spot(271.26, 10.82, 45.0, -21.4), 180, 0.054, 3_618us, 3_593),
+    (spot(280.0, 196.82, 34.7, 29.2), 270, 0.058, 1_942us, 16_000),
   )
 
   for seed in 0..20 {
@@ -374,8 +374,8 @@ test "a brush that lands in a look isn't lost in a rest, whatever kind of look i
 
 test "a brush that has just landed and set off isn't lost when its lean silences a coil" {
   (pose, heading, height, stay, length) = each(
-    (spot(15.25, 177.94, -35.3, -45.0), 270, 147, 2_052us, 16_000),
-    (spot(97.94, 12.94, -45.0, -45.0), 180, 74, 3_052us, 5_633),
+    (spot(15.25, 177.94, -35.3, -45.0), 270, 0.147, 2_052us, 16_000),
+    (spot(97.94, 12.94, -45.0, -45.0), 180, 0.074, 3_052us, 5_633),
   )
 
   for seed in 0..20 {

@@ -7,7 +7,7 @@ import ../board { Position }
 import ../demo/hand
 import ../simulator { Pose, Tablet }
 import ./frames { Mode, frame, is_near, poll, stop }
-import ./support/hands { any_landing, pressed, still }
+import ./support/hands { any_spot, pressed, still }
 
 // The corners are in millimeters.
 fn sheet_of(left: Int, top: Int, right: Int, bottom: Int) -> Sheet {
@@ -149,7 +149,7 @@ test "any brush presses a button with the lightest touch, and at no height witho
 ) {
   set_time_limit(120s)
   var rng = random.new(seed)
-  pose = Pose { ..any_landing(edit rng).spot, x: 49.0 * rng.float() }
+  pose = Pose { ..any_spot(edit rng), x: 49.0 * rng.float() }
   every_hover = Mode { thins: false }
   touching = presses(still(Pose { ..pose, force: 0.01 }, 16ms), every_hover)
   expect touching.has(true) and not touching.has(false)

@@ -13,6 +13,17 @@ pub const pressed = Pose { x: 100.0, y: 100.0, force: 0.5 }
 
 pub fn spot(x: F64, y: F64, tilt_x: F64, tilt_y: F64) -> Pose { Pose { x, y, tilt_x, tilt_y } }
 
+// A brush of any loudness that rests on the paper, unpressed, at any place and lean.
+pub fn any_spot(edit rng: Rng) -> Pose {
+  Pose {
+    x: any_place(edit rng, 280.0),
+    y: any_place(edit rng, 200.0),
+    tilt_x: any_tilt(edit rng),
+    tilt_y: any_tilt(edit rng),
+    brush: Brush { loudness: F64(rng.between(4_500, 7_500)) },
+  }
+}
+
 // Half of the places are within 5 mm of an edge, and some are on it.
 fn any_place(edit rng: Rng, length: F64) -> F64 {
   if rng.chance(0.5) { return length * rng.float() }
@@ -22,6 +33,21 @@ fn any_place(edit rng: Rng, length: F64) -> F64 {
 
 // Half of the tilts are at the limit.
 fn any_tilt(edit rng: Rng) -> F64 { (180.0 * rng.float() - 90.0).clamp(-45.0, 45.0) }
+
+// Any heading that keeps a flick from this spot over the paper. Four in ten are along an axis.
+pub fn any_heading(edit rng: Rng, from: Pose) -> Heading {
+  turn = rng.between(-30, 120).clamp(0, 90)
+  across = if from.x < 140.0 { turn } else { 180 - turn }
+  if from.y < 100.0 { across } else { (360 - across) % 360 }
+}
+
+// Any height below this one, in whole micrometers.
+fn any_height(edit rng: Rng, limit: F64) -> F64 { (1000.0 * limit * rng.float()).floor() / 1000.0 }
+
+// How long it takes to come down from a height, to the next microsecond.
+pub fn time_to_sink(height: F64, speed: F64 = 0.5) -> Duration {
+  (((1000.0 * height).round() / speed).ceil().to_int() else panic("it never lands")) * 1us
+}
 
 // A tablet whose brush is still, or away, for this long.
 pub fn still(pose: Pose?, duration: Duration) -> Tablet {
@@ -46,8 +72,7 @@ pub fn flick(edit tablet: Tablet, from: Pose, heading: Heading, duration: Durati
   }
 }
 
-// A brush comes steadily down on a spot from this many millimeters above it. It's then pressed,
-// held and released.
+// A brush comes steadily down on a spot from a height. It's then pressed, held and released.
 pub data Landing {
   spot: Pose,
   descent: Duration,
@@ -67,41 +92,32 @@ pub fn Landing.tablet(self) -> Tablet {
   tablet
 }
 
-// Any landing within the README's limits. Half are at the top speed of 0.5 m/s, and half start so
-// low that the brush may be found just as it lands.
+// Half are at the top speed of 0.5 m/s, and half start so low that the brush may be found just as
+// it lands.
 pub fn any_landing(edit rng: Rng) -> Landing {
-  pose = Pose {
-    x: any_place(edit rng, 280.0),
-    y: any_place(edit rng, 200.0),
-    tilt_x: any_tilt(edit rng),
-    tilt_y: any_tilt(edit rng),
-    brush: Brush { loudness: F64(rng.between(4_500, 7_500)) },
-  }
-
-  micrometers = if rng.chance(0.5) { 15_000 } else { rng.below(3_000) }
-  quickest = micrometers * 2us
+  height = if rng.chance(0.5) { 15.0 } else { any_height(edit rng, 3.0) }
+  quickest = time_to_sink(height)
   Landing {
-    spot: pose,
+    spot: any_spot(edit rng),
     descent: if rng.chance(0.5) { quickest } else { quickest * rng.between(100, 400) / 100 },
-    height: F64(micrometers) / 1000.0,
+    height,
     press: rng.below(11) * 1ms,
     seed: rng.below(1_000),
   }
 }
 
-// A brush that's moving sideways at this many meters a second comes down on a spot at 0.5 m/s, from
-// a height in micrometers. It draws for 25 ms, and is released without stopping.
-pub data Glide { spot: Pose, speed_x: F64, speed_y: F64, height: Int = 0, seed: Int = 0 }
+// A brush that's moving sideways comes down on a spot from a height, at 0.5 m/s. It draws for
+// 25 ms, and is released without stopping.
+pub data Glide { spot: Pose, speed_x: F64, speed_y: F64, height: F64 = 0.0, seed: Int = 0 }
 
 fn Glide.after(self, milliseconds: F64) -> Pose {
   Pose { ..@spot, x: @spot.x + @speed_x * milliseconds, y: @spot.y + @speed_y * milliseconds }
 }
 
 pub fn Glide.tablet(self) -> Tablet {
-  lift = F64(@height) / 1000.0
   var tablet = Tablet(@seed)
-  tablet.place(Pose { ..@after(-2.0 * lift), lift })
-  tablet.move_to(@spot, @height * 2us)
+  tablet.place(Pose { ..@after(-2.0 * @height), lift: @height })
+  tablet.move_to(@spot, time_to_sink(@height))
   tablet.place(Pose { ..@spot, force: 0.1 })
   tablet.move_to(@after(25.0), 25ms)
   tablet.move_to(@after(35.0), 10ms)
@@ -110,24 +126,24 @@ pub fn Glide.tablet(self) -> Tablet {
 
 // Any glide at up to this speed that stays on the paper. Half are at the top speed.
 pub fn any_glide(edit rng: Rng, top_speed: F64) -> Glide {
-  landing = any_landing(edit rng)
+  from = any_spot(edit rng)
   speed = top_speed * min(2.0 * rng.float(), 1.0)
   heading = (150.0 * rng.float() - 30.0).clamp(0.0, 90.0).to_radians()
   Glide {
-    spot: landing.spot,
-    speed_x: heading.cos() * if landing.spot.x < 140.0 { speed } else { -speed },
-    speed_y: heading.sin() * if landing.spot.y < 100.0 { speed } else { -speed },
-    height: [0, rng.below(3_000), 15_000][rng.below(3)],
-    seed: landing.seed,
+    spot: from,
+    speed_x: heading.cos() * if from.x < 140.0 { speed } else { -speed },
+    speed_y: heading.sin() * if from.y < 100.0 { speed } else { -speed },
+    height: [0.0, any_height(edit rng, 3.0), 15.0][rng.below(3)],
+    seed: rng.below(1_000),
   }
 }
 
-// A brush appears this many micrometers above a spot, stays there, and comes straight down. It's
-// then pressed, and at once sets off. The speeds are in meters a second.
+// A brush appears at a height above a spot, stays there, and comes straight down. It's then
+// pressed, and at once sets off.
 pub data QuickStart {
   spot: Pose,
   heading: Heading,
-  height: Int,
+  height: F64,
   appears: Duration = 0s,
   stay: Duration = 0s,
   sinking_speed: F64 = 0.5,
@@ -135,9 +151,7 @@ pub data QuickStart {
   seed: Int = 0,
 }
 
-pub fn QuickStart.descent(self) -> Duration {
-  ((F64(@height) / @sinking_speed).ceil().to_int() else panic("it never lands")) * 1us
-}
+pub fn QuickStart.descent(self) -> Duration { time_to_sink(@height, @sinking_speed) }
 
 fn QuickStart.after(self, milliseconds: F64) -> Pose {
   (angle, gone) = (F64(@heading).to_radians(), @speed * milliseconds)
@@ -147,7 +161,7 @@ fn QuickStart.after(self, milliseconds: F64) -> Pose {
 // It draws for 8 ms, and is released without stopping.
 pub fn QuickStart.tablet(self) -> Tablet {
   var tablet = Tablet(@seed)
-  tablet.move_to(Pose { ..@spot, lift: F64(@height) / 1000.0 }, @appears)
+  tablet.move_to(Pose { ..@spot, lift: @height }, @appears)
   tablet.hold(@stay)
   tablet.move_to(@spot, @descent())
   tablet.place(Pose { ..@spot, force: 0.5 })
@@ -159,21 +173,21 @@ pub fn QuickStart.tablet(self) -> Tablet {
 
 // Most are at the top speeds, and from so low that the whole descent fits in a rest or a search.
 pub fn any_quick_start(edit rng: Rng) -> QuickStart {
-  swoop = any_swoop(edit rng)
+  (from, highest) = (any_spot(edit rng), [0.2, 1.0, 15.0][rng.below(3)])
   QuickStart {
-    spot: swoop.spot,
-    heading: swoop.heading,
-    height: rng.below([200, 1_000, 15_000][rng.below(3)]),
+    spot: from,
+    heading: any_heading(edit rng, from),
+    height: any_height(edit rng, highest),
     appears: rng.below(2) * rng.below(3_300) * 1us,
     stay: rng.below([2_000, 20_000][rng.below(2)]) * 1us,
     sinking_speed: min(0.1 + rng.float(), 0.5),
     speed: min(5.0 * rng.float(), 1.5),
-    seed: swoop.seed,
+    seed: rng.below(1_000),
   }
 }
 
-// A brush rests this many millimeters above a spot. It then makes the quickest flick, and on the
-// way it swoops down and up again. It's pressed by as much as it would have dipped below the paper.
+// A brush rests at a height above a spot. It then makes the quickest flick, and on the way it
+// swoops down and up again. It's pressed by as much as it would have dipped below the paper.
 pub data Swoop {
   spot: Pose,
   rest: Duration,
@@ -199,15 +213,13 @@ pub fn Swoop.tablet(self) -> Tablet {
 
 // Any swoop that stays over the paper, from 2 to 6 mm above it, with a light or a firm press.
 pub fn any_swoop(edit rng: Rng) -> Swoop {
-  landing = any_landing(edit rng)
-  turn = rng.between(-30, 120).clamp(0, 90)
-  across = if landing.spot.x < 140.0 { turn } else { 180 - turn }
+  from = any_spot(edit rng)
   Swoop {
-    spot: landing.spot,
+    spot: from,
     rest: rng.below(25_000) * 1us,
     height: (1.0 + 6.0 * rng.float()).clamp(2.0, 6.0),
     dip: 0.5 + 5.5 * rng.float(),
-    heading: if landing.spot.y < 100.0 { across } else { (360 - across) % 360 },
-    seed: landing.seed,
+    heading: any_heading(edit rng, from),
+    seed: rng.below(1_000),
   }
 }
