@@ -1,6 +1,7 @@
 import random { Rng }
 import ./board { Coils }
 import ./simulator { Brush, Pose, Tablet }
+import ./tests/support/busy { Busy, HoldUp }
 import ./tests/support/hands {
   Glide, Heading, Landing, Lean, Swoop, any_glide, any_heading, any_landing, any_spot, any_swoop,
   flick, flicked, spot, time_to_sink,
@@ -578,24 +579,6 @@ test "a brush that comes back is one stroke, at whichever reading it does" (seed
   }
 }
 
-// The delay passes just before the first reading that would begin at or after the time.
-data HoldUp { time: Duration, delay: Duration }
-
-// A computer that's busy with something else in the middle of a poll. Its hold-ups are in order.
-type Busy { tablet: Tablet, hold_ups: List<HoldUp> = [] }
-
-Busy is Coils {
-  fn now(self) -> board.Microseconds { @tablet.time }
-
-  fn listen(edit self, coil: board.Coil) -> board.Reading {
-    if @hold_ups.first() is some(next) and next.time <= @tablet.time * 1us {
-      @tablet.stall(@hold_ups.remove(0).delay)
-    }
-
-    with Coils = edit @tablet { Coils.listen(coil) }
-  }
-}
-
 // Expects the poll to keep to its limit of readings.
 fn Busy.poll(edit self, edit driver: Driver) -> Event {
   (readings, began, is_following) = (@tablet.reading_count, @tablet.time, driver.is_following())
@@ -674,7 +657,7 @@ fn endings_when_busy(take tablet: Tablet, pauses: [Duration], edit rng: Rng) -> 
     busy.hold_ups.clear()
     if driver.is_following() and pause < 2_500us and rng.chance(chance) {
       delay = min(rng.below([20, 250, 5_000][rng.below(3)]) * 1us, 2_500us - pause)
-      busy.hold_ups.push(HoldUp { time: busy.tablet.time * 1us + rng.below(8) * 50us, delay })
+      busy.hold_up_soon(HoldUp { time: rng.below(8) * 50us, delay })
     }
 
     events.push(busy.poll(edit driver))
@@ -801,7 +784,7 @@ test "a poll with no time to look again outlasts such a delay too" {
       busy.tablet.stall(4_500us)
     }
 
-    busy.hold_ups.push(HoldUp { time: busy.tablet.time * 1us + later * 50us, delay: 70us })
+    busy.hold_up_soon(HoldUp { time: later * 50us, delay: 70us })
     expect (busy.poll(edit driver) is :draw(_)) == is_harmless
   }
 }

@@ -1,4 +1,5 @@
 import ./simulator { Brush, Pose, Tablet }
+import ./tests/support/busy { Busy, HoldUp }
 import ./tests/support/hands { Heading, Lean }
 
 // Generated places are in tenths of a millimeter.
@@ -367,23 +368,12 @@ test "a signal whose banks disagree by over 15% isn't taken for a brush" {
   expect ((with Coils = edit coils { tracker.next() }) is not none) == is_brush
 }
 
-// A computer that's busy with something else, just before one reading.
-type Busy { tablet: Tablet, reading: Int, delay: Duration }
-
-Busy is Coils {
-  fn now(self) -> Microseconds { @tablet.time }
-
-  fn listen(edit self, coil: board.Coil) -> Reading {
-    if @tablet.reading_count == @reading { @tablet.stall(@delay) }
-    with Coils = edit @tablet { Coils.listen(coil) }
-  }
-}
-
-type HoldUp = Int where 1 <= it <= 6_000
+// In microseconds.
+type Delay = Int where 1 <= it <= 6_000
 
 test "a look that's held up counts as a pause, and changes nothing else" (
   grip: Grip,
-  delay: HoldUp,
+  delay: Delay,
   seed: u8,
 ) {
   set_time_limit(120s)
@@ -402,8 +392,8 @@ test "a look that's held up counts as a pause, and changes nothing else" (
   expected = waiting.step(edit paused)
 
   for before in 0..readings {
-    var held = copy tracker
-    var busy = Busy { tablet, reading: tablet.reading_count + before, delay: delay * 1us }
+    var held = copy tracker, busy = Busy { tablet }
+    busy.hold_up_soon(HoldUp { time: before * 50us, delay: delay * 1us })
     expect (with Coils = edit busy { held.next() }) == expected
     expect held.track?.known == waiting.track?.known
   }

@@ -8,6 +8,7 @@ import ../calibration { calibrated }
 import ../demo/hand
 import ../simulator { Brush, Pose, Tablet }
 import ../thinning { expect_a_thinning }
+import ./support/busy { Busy, HoldUp }
 import ./support/hands {
   Heading, QuickStart, Swoop, any_glide, any_heading, any_landing, any_quick_start, any_spot,
   any_swoop, flick, flicked, pressed, spot, still,
@@ -127,7 +128,7 @@ test "a still brush takes 8,000 readings a second" {
 
 test "rests are short, end by the deadline, and have a poll on each side" (length: u16) {
   (pose, longest) = each((none, 3_000), (some(pressed), 1_000))
-  var coils = Watched { tablet: still(pose, 1s) }, driver = usual_driver()
+  var coils = Busy { tablet: still(pose, 1s) }, driver = usual_driver()
   events = with Coils, Timer = edit coils { driver.frame(length, thins: false) }
   expect coils.rests.size == max(events.size - 1, 0) and coils.tablet.time >= length
 
@@ -139,47 +140,18 @@ test "rests are short, end by the deadline, and have a poll on each side" (lengt
   }
 }
 
-// The readings are how many the tablet had taken by then.
-data Rest { began: Int, duration: Int, readings: Int }
-
-// A poll is held up before the reading that comes this many after its first.
-data HoldUp { reading: Int, delay: Duration }
-
-// Keeps its rests. If it has hold-ups, they take turns after each rest.
-type Watched { tablet: Tablet, rests: List<Rest> = [], hold_ups: List<HoldUp> = [] }
-
-Watched is Coils {
-  fn now(self) -> Microseconds { @tablet.time }
-
-  fn listen(edit self, coil: board.Coil) -> board.Reading {
-    if not @hold_ups.is_empty() and @rests.last() is some(rest) {
-      hold_up = @hold_ups[@rests.size % @hold_ups.size]
-      if @tablet.reading_count == rest.readings + hold_up.reading { @tablet.stall(hold_up.delay) }
-    }
-
-    with Coils = edit @tablet { Coils.listen(coil) }
-  }
-}
-
-Watched is Timer {
-  fn wait(edit self, duration: Microseconds) {
-    @rests.push(Rest { began: @tablet.time, duration, readings: @tablet.reading_count })
-    with Timer = edit @tablet { Timer.wait(duration) }
-  }
-}
-
 // Expects every point to be within 0.5 mm of the tip. Frames are of 16 ms, or of any length up to
 // that. In some runs, a frame that begins by following the brush is held up after each rest.
 fn endings_in_frames(take tablet: Tablet, longest_pause: Int, edit rng: Rng) -> List<Ending> {
   (pauses, length) = (any_pauses(edit rng, longest_pause), any_length(edit rng))
   hold_ups = List.filled_by(rng.below(2) * 5, _ => {
-    HoldUp { reading: rng.below(8), delay: min(rng.below(3_000), 1_500) * 1us }
+    HoldUp { time: rng.below(8) * 50us, delay: min(rng.below(3_000), 1_500) * 1us }
   })
 
-  var coils = Watched { tablet }, driver = usual_driver(), events = List<Event>()
+  var coils = Busy { tablet }, driver = usual_driver(), events = List<Event>()
   while coils.tablet.is_playing() {
-    coils.rests.clear()
-    coils.hold_ups = if driver.is_following() { hold_ups } else { [] }
+    coils.hold_ups.clear()
+    coils.after_rests = if driver.is_following() { hold_ups } else { [] }
     deadline = coils.tablet.time + length
     events.append(with Coils, Timer = edit coils { driver.frame(deadline) })
     coils.tablet.stall(pauses[events.size % pauses.size])
