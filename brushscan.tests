@@ -6,27 +6,13 @@ import ./tests/support/hands {
   Glide, Heading, Landing, Lean, Swoop, any_glide, any_heading, any_landing, any_spot, any_swoop,
   flick, flicked, spot, time_to_sink,
 }
-
-pub data Stroke { points: List<Point>, ending: Ending }
+import ./tests/support/measuring { calibrations_of, driver_with, measured }
+import ./tests/support/strokes { Stroke, endings, endings_within, miss, strokes_in, tip_at }
 
 const soft = Brush { id: 1 }
 const stiff = Brush { id: 2, resting_phase: 1_400.0, pressed_phase: 3_900.0, loudness: 4_500.0 }
 
-fn measured(pose: Pose) -> Measurement {
-  var tablet = Tablet()
-  tablet.place(pose)
-  with Coils = edit tablet { measure() }
-}
-
-fn calibrated_driver() -> Driver {
-  var driver = Driver()
-  for brush in [soft, stiff] {
-    resting = measured(Pose { x: 141.0, y: 98.0, lift: 0.5, brush })
-    driver.calibrate(Calibration(resting, measured(Pose { x: 141.0, y: 98.0, force: 1.0, brush })))
-  }
-
-  driver
-}
+fn calibrated_driver() -> Driver { driver_with(calibrations_of([soft, stiff])) }
 
 // Plays the script to its end, with a pause after each poll.
 fn play(edit tablet: Tablet, pause: Duration = 0s) -> List<Stroke> {
@@ -51,30 +37,6 @@ fn play_on(take driver: Driver, edit tablet: Tablet, pauses: [Duration]) -> List
   strokes_in(events)
 }
 
-// Gathers the strokes, and expects each to begin once and end once.
-pub fn strokes_in(events: [Event]) -> List<Stroke> {
-  var strokes = List<Stroke>(), points = List<Point>()
-  for event in events {
-    expect points.is_empty() != (event is :draw(_) | :end(_))
-    match event {
-      :begin(point) | :draw(point) => points.push(point)
-      :end(ending) => strokes.push(Stroke { points: replace(edit points, []), ending })
-      :no_brush | :hover(_) | :uncalibrated(_) => {}
-    }
-  }
-
-  expect points.is_empty()
-  strokes
-}
-
-pub fn endings(strokes: [Stroke]) -> List<Ending> { strokes.map(stroke => stroke.ending) }
-
-// How far a point is from where the tip really was, in millimeters.
-pub fn miss(tablet: Tablet, point: Point) -> F64 {
-  truth = tablet.pose_at(point.time) else panic("ink with no brush")
-  (F64(point.position.x) / 1000.0 - truth.x).hypot(F64(point.position.y) / 1000.0 - truth.y)
-}
-
 test "a brush lands, draws a line with growing pressure, and lifts" {
   start = Pose { x: 60.0, y: 80.0, tilt_x: 25.0, tilt_y: -15.0, brush: each(soft, stiff) }
   var tablet = Tablet()
@@ -87,9 +49,9 @@ test "a brush lands, draws a line with growing pressure, and lifts" {
   [stroke] = play(edit tablet) else panic("not one stroke")
   expect stroke.ending == :lifted and stroke.points.size > 950
   for point in stroke.points {
-    force = tablet.pose_at(point.time)?.force else panic("ink with no brush")
-    expect force > 0.0 and F64(point.pressure).is_near(force * 10_000.0, 60.0)
-    expect miss(tablet, point) < 0.1 and point.brush == start.brush.id
+    tip = tip_at(tablet, point.time)
+    expect tip.force > 0.0 and F64(point.pressure).is_near(tip.force * 10_000.0, 60.0)
+    expect miss(point.position, tip) < 0.1 and point.brush == start.brush.id
   }
 }
 
@@ -125,9 +87,8 @@ test "a flick that dives in and touches for 5 ms is caught" (heading: Heading, s
   tablet.move_to(Pose { ..pose, x: 140.0 + 5.0 * dx, y: 100.0 + 5.0 * dy }, 2500us)
   tablet.move_to(Pose { ..pose, x: 140.0 + 45.0 * dx, y: 100.0 + 45.0 * dy, lift: 15.0 }, 20ms)
 
-  [stroke] = play(edit tablet) else panic("not one stroke")
-  expect stroke.ending == :lifted and stroke.points.size >= 18
-  for point in stroke.points { expect miss(tablet, point) < 0.25 }
+  strokes = play(edit tablet)
+  expect endings_within(0.25, tablet, strokes) == [:lifted] and strokes[0].points.size >= 18
 }
 
 test "no line joins a lost brush to where it's found, whenever and wherever that is" {
@@ -190,10 +151,9 @@ fn expect_a_whole_flick(from: Pose, heading: Heading, duration: Duration, pauses
   flick(edit tablet, from, heading, duration)
   tablet.hold(10ms)
   strokes = play_unevenly(edit tablet, pauses)
-  expect endings(strokes) == [:stopped]
+  expect endings_within(0.3, tablet, strokes) == [:stopped]
   expect strokes[0].points[0].time < 10_000
   expect strokes[0].points.last() is some(last) and last.time > 10_000 + duration.micros()
-  for point in strokes[0].points { expect miss(tablet, point) < 0.3 }
 }
 
 test "a smooth flick is one stroke, with the longest pause after each poll" {
@@ -274,8 +234,7 @@ test "a brush that's silent for one reading of an outer coil ends its stroke, wi
   tablet.place(pose)
   tablet.hold(5ms)
   strokes = play(edit tablet)
-  expect endings(strokes) == [:lost, :stopped]
-  expect strokes.all(stroke => stroke.points.all(point => miss(tablet, point) < 0.06))
+  expect endings_within(0.06, tablet, strokes) == [:lost, :stopped]
 }
 
 // A tablet that's damaged now and then: a reading is replaced, or the clock jumps either way.
@@ -306,7 +265,7 @@ test "a bad coil or clock may break a stroke, but the driver recovers" (faults: 
   }
 
   last = driver.last_point() else panic("the driver didn't recover")
-  expect miss(faulty.tablet, last) < 0.06
+  expect miss(last.position, tip_at(faulty.tablet, last.time)) < 0.06
   expect driver.stop() is some(end) and not strokes_in(events + [end]).is_empty()
 }
 
@@ -342,8 +301,7 @@ pub fn usual_driver() -> Driver {
 fn expect_one_stroke(landing: Landing, pauses: [Duration]) {
   var tablet = landing.tablet()
   strokes = play_on(usual_driver(), edit tablet, pauses)
-  expect endings(strokes) == [:lifted]
-  for point in strokes[0].points { expect miss(tablet, point) < 0.5 }
+  expect endings_within(0.5, tablet, strokes) == [:lifted]
 
   // A brush that came from out of range has been found by now, so its ink waits for just one pause.
   if landing.height == 15.0 and pauses.max() is some(longest) {
@@ -428,10 +386,8 @@ test "no line joins a brush that jumps between pauses to where it's found" {
 
   strokes = play_on(usual_driver(), edit tablet, [2ms])
   expect endings(strokes) == [:lost, :stopped]
-  for index, x in [102_000, 112_000] {
-    for point in strokes[index].points {
-      expect F64(point.position.x - x).hypot(F64(point.position.y - 103_000)) < 500.0
-    }
+  for index, x in [102.0, 112.0] {
+    expect strokes[index].points.all(point => miss(point.position, Pose { ..from, x }) < 0.5)
   }
 }
 
@@ -451,8 +407,7 @@ test "a jump of 8 mm isn't taken for a flick, even in the longest pause" {
 fn expect_a_whole_glide(glide: Glide, pauses: [Duration]) {
   var tablet = glide.tablet()
   strokes = play_on(usual_driver(), edit tablet, pauses)
-  expect endings(strokes) == [:lifted]
-  for point in strokes[0].points { expect miss(tablet, point) < 0.5 }
+  expect endings_within(0.5, tablet, strokes) == [:lifted]
 }
 
 test "a brush that's found on the move isn't lost in the next pause" {
@@ -491,7 +446,9 @@ test "a stroke that's found on the move is within 0.15 mm by its third point" (s
   for _ in 0..10 {
     var tablet = Glide { ..any_glide(edit rng, 2.0), height: 0.0 }.tablet()
     [stroke] = play_on(usual_driver(), edit tablet, [0s]) else panic("not one stroke")
-    for point in stroke.points[2..] { expect miss(tablet, point) < 0.15 }
+    for point in stroke.points[2..] {
+      expect miss(point.position, tip_at(tablet, point.time)) < 0.15
+    }
   }
 }
 
@@ -499,8 +456,7 @@ test "a stroke that's found on the move is within 0.15 mm by its third point" (s
 fn play_swoop(swoop: Swoop, pauses: [Duration]) -> Ending {
   var tablet = swoop.tablet()
   strokes = play_on(usual_driver(), edit tablet, pauses)
-  expect strokes.size == 1
-  for point in strokes[0].points { expect miss(tablet, point) < 0.5 }
+  expect endings_within(0.5, tablet, strokes).size == 1
 
   // The stroke mustn't be cut short either: the brush is all but up by the poll after its last
   // point.
@@ -562,8 +518,7 @@ fn expect_one_stroke_after(readings: Int, pose: Pose, pause: Duration) {
   tablet.place(Pose { ..pose, force: 0.5 })
   tablet.hold(25ms)
   strokes = play_on(usual_driver(), edit tablet, [pause])
-  expect endings(strokes) == [:stopped]
-  for point in strokes[0].points { expect miss(tablet, point) < 0.15 }
+  expect endings_within(0.15, tablet, strokes) == [:stopped]
 }
 
 test "a brush that comes back partway through a search leaves no stray dot" {
@@ -598,16 +553,6 @@ fn Busy.play(edit self, pause: Duration = 0s) -> List<Stroke> {
 
   if driver.stop() is some(end) { events.push(end) }
   strokes_in(events)
-}
-
-// Expects every point to be within this many millimeters of the tip, and returns how the strokes
-// ended.
-pub fn endings_within(limit: F64, tablet: Tablet, strokes: [Stroke]) -> List<Ending> {
-  for stroke in strokes {
-    for point in stroke.points { expect miss(tablet, point) < limit }
-  }
-
-  endings(strokes)
 }
 
 // With no pauses, this reading is held up. A second delay comes eight readings later.

@@ -1,12 +1,7 @@
 import random
 import ./board { Coils }
 import ./simulator { Brush, Pose, Tablet }
-
-fn measured(pose: Pose?, seed: Int = 0) -> Measurement {
-  var tablet = Tablet(seed)
-  if pose is some(held) { tablet.place(held) }
-  with Coils = edit tablet { measure() }
-}
+import ./tests/support/measuring { measured }
 
 test "each brush gets a threshold under one percent of its own range" (seed: u8) {
   brush = each(Brush {}, Brush { id: 9, resting_phase: 1_500.0, pressed_phase: 3_900.0 })

@@ -1,5 +1,5 @@
 // Brush 1 inks above 620 and lets go at 610. Brush 2 inks above 1,040 and lets go at 1,020.
-fn calibrated() -> Inker {
+fn calibrated_inker() -> Inker {
   var inker = Inker()
   inker.calibrate(Calibration { brush: 1, rest: 600, threshold: 620, full: 2_600 })
   inker.calibrate(Calibration { brush: 2, rest: 1_000, threshold: 1_040, full: 3_000 })
@@ -10,7 +10,7 @@ data Step { phase: Int = 1_600, brush: u8 = 1, clearance: Int = 0, dx: Int = 0, 
 
 // Gives each event's name, with the pressure of a point or the reason for an end.
 fn story(steps: [Step?], sheet: Sheet = whole_area) -> Text {
-  var inker = calibrated(), time = 10_000, x = 100_000, words = List<Text>()
+  var inker = calibrated_inker(), time = 10_000, x = 100_000, words = List<Text>()
   inker.set_sheet(sheet)
   for step in steps {
     var sighting: Sighting? = none

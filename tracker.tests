@@ -1,6 +1,7 @@
 import ./simulator { Brush, Pose, Tablet }
 import ./tests/support/busy { Busy, HoldUp }
 import ./tests/support/hands { Heading, Lean }
+import ./tests/support/strokes { miss, tip_at }
 
 // Generated places are in tenths of a millimeter.
 type Across = Int where 0 <= it <= 2_800
@@ -24,14 +25,13 @@ fn Tracker.step(edit self, edit tablet: Tablet) -> Sighting? {
 }
 
 // Plays the rest of the script, and expects the brush to be seen at every step. Returns the worst
-// errors of the position in micrometers, and of the tilt in degrees.
+// errors of the position in millimeters, and of the tilt in degrees.
 fn worst_errors(edit tablet: Tablet) -> (F64, F64) {
   var tracker = Tracker(), distance = 0.0, angle = 0.0
   while tablet.time < tablet.script_end() - 400 {
     seen = tracker.step(edit tablet) else panic("no brush at {tablet.time}")
-    truth = tablet.pose_at(seen.time) else panic("a brush that isn't there")
-    (x, y) = (F64(seen.position.x), F64(seen.position.y))
-    distance = max(distance, (x - truth.x * 1000.0).hypot(y - truth.y * 1000.0))
+    truth = tip_at(tablet, seen.time)
+    distance = max(distance, miss(seen.position, truth))
     angle = max(angle, (F64(seen.tilt.x) - truth.tilt_x).abs())
     angle = max(angle, (F64(seen.tilt.y) - truth.tilt_y).abs())
   }
@@ -44,8 +44,8 @@ test "a still tip is placed anywhere, however it leans" (x: Across, y: Down, gri
   tablet.place(grip.at(F64(x) / 10.0, F64(y) / 10.0))
   tablet.hold(10ms)
   (distance, angle) = worst_errors(edit tablet)
-  expect distance < 100.0 and angle < 1.5
-  if 100 <= x <= 2_700 and 100 <= y <= 1_900 { expect distance < 60.0 and angle < 1.0 }
+  expect distance < 0.1 and angle < 1.5
+  if 100 <= x <= 2_700 and 100 <= y <= 1_900 { expect distance < 0.06 and angle < 1.0 }
 }
 
 test "without noise, the corners are as exact as the middle" {
@@ -58,7 +58,7 @@ test "without noise, the corners are as exact as the middle" {
     )
   )
   tablet.hold(5ms)
-  expect worst_errors(edit tablet).0 < 60.0
+  expect worst_errors(edit tablet).0 < 0.06
 }
 
 test "a brush at 2 m/s is found at once and followed" (heading: Heading, grip: Grip, seed: u8) {
@@ -66,7 +66,7 @@ test "a brush at 2 m/s is found at once and followed" (heading: Heading, grip: G
   var tablet = Tablet(seed)
   tablet.place(grip.at(140.0, 100.0))
   tablet.move_to(grip.at(140.0 + 40.0 * angle.cos(), 100.0 + 40.0 * angle.sin()), 20ms)
-  expect worst_errors(edit tablet).0 < 250.0
+  expect worst_errors(edit tablet).0 < 0.25
 }
 
 test "the tip stays put while the handle swings over it" {
@@ -74,7 +74,7 @@ test "the tip stays put while the handle swings over it" {
   tablet.place(Pose { x: 101.0, y: 99.0, tilt_x: -45.0, tilt_y: 20.0 })
   tablet.move_to(Pose { x: 101.0, y: 99.0, tilt_x: 45.0, tilt_y: -20.0 }, 200ms)
   (distance, angle) = worst_errors(edit tablet)
-  expect distance < 150.0 and angle < 2.5
+  expect distance < 0.15 and angle < 2.5
 }
 
 test "a steady stroke costs four and a quarter readings a point" {
@@ -138,10 +138,6 @@ test middle_phase {
   4095, 604, 0, 602   => 603
 }
 
-fn miss(seen: Sighting, pose: Pose) -> F64 {
-  (F64(seen.position.x) - pose.x * 1000.0).hypot(F64(seen.position.y) - pose.y * 1000.0)
-}
-
 // In micrometers. The quickest flick rises or sinks by about this much between two quick polls.
 type Rise = Int where -300 <= it <= 300
 
@@ -159,8 +155,8 @@ test "a tip stays put if it rises or sinks between two quick polls" (
   tablet.place(Pose { ..pose, lift: F64(max(rise, 0)) / 1000.0 })
 
   // Height is judged from strength by a straight line, which fits a rise better than a drop.
-  limit = if rise >= 0 { 250.0 } else { 320.0 }
-  expect tracker.step(edit tablet) is some(seen) and miss(seen, pose) < limit
+  limit = if rise >= 0 { 0.25 } else { 0.32 }
+  expect tracker.step(edit tablet) is some(seen) and miss(seen.position, pose) < limit
 }
 
 // Plays the script, and returns how far the worst sighting is from a tip that's at this pose.
@@ -168,7 +164,7 @@ fn worst_miss(edit tablet: Tablet, pose: Pose) -> F64 {
   var tracker = Tracker(), worst = 0.0
   while tablet.is_playing() {
     seen = tracker.step(edit tablet) else continue
-    worst = max(worst, miss(seen, pose))
+    worst = max(worst, miss(seen.position, pose))
   }
 
   expect tracker.is_following()
@@ -195,7 +191,7 @@ fn worst_miss_after_any_silence(pose: Pose, readings: Int) -> F64 {
 test "an upright tip stays put, whichever reading misses it" {
   pose = Pose { x: each(0.0, 5.0, 141.0, 279.0), y: each(1.0, 52.0) }
   is_at_edge = pose.x < 2.5 or pose.x > 277.5 or pose.y < 2.5
-  expect worst_miss_after_any_silence(pose, 1) < if is_at_edge { 250.0 } else { 60.0 }
+  expect worst_miss_after_any_silence(pose, 1) < if is_at_edge { 0.25 } else { 0.06 }
 }
 
 // A silent coil that would have been faint can't be told from a small swing of the handle, and a
@@ -203,12 +199,12 @@ test "an upright tip stays put, whichever reading misses it" {
 test "no tip moves by 0.8 mm, whichever readings miss it" (x: Across, y: Down, grip: Grip) {
   set_time_limit(120s)
   pose = grip.at(F64(x) / 10.0, F64(y) / 10.0)
-  expect worst_miss_after_any_silence(pose, each(1, 3)) < 800.0
+  expect worst_miss_after_any_silence(pose, each(1, 3)) < 0.8
 }
 
 test "a missed reading of a faint coil isn't taken for a swing of 9°" {
   pose = Grip { tilt_x: 8, tilt_y: 45, loudness: 6_270 }.at(52.1, 0.0)
-  expect worst_miss_after_any_silence(pose, 1) < 800.0
+  expect worst_miss_after_any_silence(pose, 1) < 0.8
 }
 
 test "no tip moves by 1.1 mm, whichever reading of a late poll misses it" (
@@ -225,7 +221,7 @@ test "no tip moves by 1.1 mm, whichever reading of a late poll misses it" (
   tablet.take_away()
   tablet.hold(50us)
   tablet.place(pose)
-  if tracker.step(edit tablet) is some(seen) { expect miss(seen, pose) < 1_100.0 }
+  if tracker.step(edit tablet) is some(seen) { expect miss(seen.position, pose) < 1.1 }
 }
 
 test "a first look that misses a reading doesn't throw the first sighting off" {
@@ -234,7 +230,7 @@ test "a first look that misses a reading doesn't throw the first sighting off" {
     Grip { tilt_x: 37, tilt_y: 6, loudness: 6_000 }.at(192.0, 97.8),
   )
 
-  expect worst_miss_after_any_silence(pose, 1) < 600.0
+  expect worst_miss_after_any_silence(pose, 1) < 0.6
 }
 
 test "a coil that a swinging handle silences isn't a loss" (x: Across, y: Down, heading: Heading) {
@@ -258,7 +254,7 @@ fn last_seen(from: Pose, to: Pose) -> Pose {
   tablet.move_to(to, 100ms)
   while tracker.step(edit tablet) is some(seen) {
     expect tablet.is_playing()
-    last = tablet.pose_at(seen.time) else panic("a brush that isn't there")
+    last = tip_at(tablet, seen.time)
   }
 
   last

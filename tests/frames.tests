@@ -1,9 +1,6 @@
 import random { Rng }
-import ../brushscan {
-  Calibration, Driver, Ending, Event, Stroke, any_pauses, endings, endings_within, strokes_in,
-  usual_driver,
-}
-import ../board { Coils, Microseconds, Position, Timer }
+import ../brushscan { Calibration, Driver, Ending, Event, any_pauses, usual_driver }
+import ../board { Coils, Microseconds, Timer }
 import ../calibration { calibrated }
 import ../demo/hand
 import ../simulator { Brush, Pose, Tablet }
@@ -13,6 +10,7 @@ import ./support/hands {
   Heading, QuickStart, Swoop, any_glide, any_heading, any_landing, any_quick_start, any_spot,
   any_swoop, flick, flicked, pressed, spot, still,
 }
+import ./support/strokes { Stroke, endings, endings_within, is_near, strokes_in }
 
 pub fn poll(edit driver: Driver, edit tablet: Tablet) -> Event {
   with Coils = edit tablet { driver.poll() }
@@ -468,14 +466,9 @@ test "thinning keeps a corner" {
   [thinned] = play(edit tablet).strokes else panic("not one stroke")
   [whole] = play(edit twin, Mode { thins: false }).strokes else panic("not one stroke")
   expect thinned.points.size <= 25
-    and thinned.points.any(point => is_near(point.position, 130, 100))
+    and thinned.points.any(point => is_near(point.position, 130.0, 100.0))
   expect whole.points.size > 130 and thinned.points.all(point => whole.points.has(point))
   expect tablet.reading_count == twin.reading_count
-}
-
-// Whether a position is within 0.5 mm of a place, which is in millimeters.
-pub fn is_near(position: Position, x: Int, y: Int) -> Bool {
-  F64(position.x - 1_000 * x).hypot(F64(position.y - 1_000 * y)) <= 500.0
 }
 
 test "thinning keeps a brief press" {
@@ -508,8 +501,8 @@ test "no line joins a brush that's lost in a frame to where it's found" {
   tablet.hold(27ms)
   strokes = play(edit tablet).strokes
   expect endings(strokes) == [:lost, :stopped]
-  expect strokes[0].points.all(point => is_near(point.position, 100, 100))
-  expect strokes[1].points.all(point => is_near(point.position, 120, 100))
+  expect strokes[0].points.all(point => is_near(point.position, 100.0, 100.0))
+  expect strokes[1].points.all(point => is_near(point.position, 120.0, 100.0))
 }
 
 test "a swooping flick is one stroke, whatever the app does between frames" {

@@ -1,13 +1,13 @@
 import random { Rng }
 import ../brushscan {
-  Calibration, Driver, Ending, Event, Sheet, SheetError, Sighting, Stroke, endings, usual_driver,
-  whole_area,
+  Calibration, Driver, Ending, Event, Sheet, SheetError, Sighting, usual_driver, whole_area,
 }
 import ../board { Position }
 import ../demo/hand
 import ../simulator { Pose, Tablet }
-import ./frames { Mode, frame, is_near, poll, stop }
+import ./frames { Mode, frame, poll, stop }
 import ./support/hands { any_spot, pressed, still }
+import ./support/strokes { Stroke, endings, is_near }
 
 // The corners are in millimeters.
 fn sheet_of(left: Int, top: Int, right: Int, bottom: Int) -> Sheet {
@@ -88,7 +88,7 @@ test "a brush that's pressed off the sheet only hovers, for the same readings" {
   expect plain.strokes.size == 1 and played.readings == plain.readings
   for events in played.calls {
     [:hover(seen)] = events else panic("not one hover")
-    expect (F64(seen.position.x) / 1000.0 - x).hypot(F64(seen.position.y) / 1000.0 - y) <= 0.5
+    expect is_near(seen.position, x, y)
     expect seen.phase > 1_800
   }
 
@@ -114,7 +114,8 @@ test "pressing a button and then the sheet leaves one stroke, and not two" {
 
   asking = each(Asking.polls, Asking.frames(Mode {}))
   [stroke] = play(tablet, driver_on(square), asking).strokes else panic("not one stroke")
-  expect stroke.ending == :lifted and stroke.points.all(point => is_near(point.position, 100, 100))
+  expect stroke.ending == :lifted
+    and stroke.points.all(point => is_near(point.position, 100.0, 100.0))
   expect play(tablet, usual_driver(), asking).strokes.size == 2
 }
 
@@ -208,8 +209,8 @@ test "a stroke that runs off the sheet and back is two, which each reach the edg
   strokes = play(tablet, driver_on(square), each(every_way)).strokes
   expect endings(strokes) == [:left_paper, :stopped]
   expect strokes.all(stroke => stroke.points.all(point => lies_on(square, point.position)))
-  expect strokes[0].points.last() is some(last) and is_near(last.position, 50, 100)
-  expect is_near(strokes[1].points[0].position, 50, 120)
+  expect strokes[0].points.last() is some(last) and is_near(last.position, 50.0, 100.0)
+  expect is_near(strokes[1].points[0].position, 50.0, 120.0)
 }
 
 test "setting a sheet during a stroke ends it at the next poll, unless the brush is on it" {
