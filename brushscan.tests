@@ -1,41 +1,14 @@
 import random { Rng }
 import ./board { Coils }
 import ./simulator { Brush, Pose, Tablet }
+import ./tests/support/playing { App, any_pauses, measured_driver, usual_driver }
 import ./tests/support/busy { Busy, HoldUp }
 import ./tests/support/hands {
   Glide, Heading, Landing, Lean, Swoop, any_glide, any_heading, any_landing, any_spot, any_swoop,
-  flick, flicked, spot, time_to_sink,
+  flick, flicked, pressed, soft, spot, stiff, still, time_to_sink,
 }
-import ./tests/support/measuring { calibrations_of, driver_with, measured }
-import ./tests/support/strokes { Stroke, endings, endings_within, miss, strokes_in, tip_at }
-
-const soft = Brush { id: 1 }
-const stiff = Brush { id: 2, resting_phase: 1_400.0, pressed_phase: 3_900.0, loudness: 4_500.0 }
-
-fn calibrated_driver() -> Driver { driver_with(calibrations_of([soft, stiff])) }
-
-// Plays the script to its end, with a pause after each poll.
-fn play(edit tablet: Tablet, pause: Duration = 0s) -> List<Stroke> {
-  play_unevenly(edit tablet, [pause])
-}
-
-// The same with pauses that take turns.
-fn play_unevenly(edit tablet: Tablet, pauses: [Duration]) -> List<Stroke> {
-  play_on(calibrated_driver(), edit tablet, pauses)
-}
-
-fn play_on(take driver: Driver, edit tablet: Tablet, pauses: [Duration]) -> List<Stroke> {
-  var events = List<Event>()
-  while tablet.is_playing() {
-    pause = pauses[events.size % pauses.size]
-    events.push(with Coils = edit tablet { driver.poll() })
-    tablet.stall(pause)
-  }
-
-  if driver.stop() is some(end) { events.push(end) }
-  expect driver.stop() is none
-  strokes_in(events)
-}
+import ./tests/support/measuring { measured }
+import ./tests/support/strokes { miss, strokes_in, tip_at }
 
 test "a brush lands, draws a line with growing pressure, and lifts" {
   start = Pose { x: 60.0, y: 80.0, tilt_x: 25.0, tilt_y: -15.0, brush: each(soft, stiff) }
@@ -46,7 +19,7 @@ test "a brush lands, draws a line with growing pressure, and lifts" {
   tablet.move_to(Pose { ..start, x: 102.0 }, 20ms)
   tablet.move_to(Pose { ..start, x: 110.0, lift: 20.0 }, 100ms)
 
-  [stroke] = play(edit tablet) else panic("not one stroke")
+  [stroke] = App(tablet, measured_driver()).play().strokes else panic("not one stroke")
   expect stroke.ending == :lifted and stroke.points.size > 950
   for point in stroke.points {
     tip = tip_at(tablet, point.time)
@@ -61,7 +34,7 @@ test "a touch of one percent is one unbroken stroke" (seed: u8) {
   var tablet = Tablet(seed)
   tablet.place(start)
   tablet.move_to(Pose { ..start, x: 75.0 }, 50ms)
-  [stroke] = play(edit tablet) else panic("not one stroke")
+  [stroke] = App(tablet, measured_driver()).play().strokes else panic("not one stroke")
   expect stroke.points[0].time < 2_200 and stroke.ending == :stopped
 }
 
@@ -71,7 +44,7 @@ test "a brush that isn't pressed leaves no ink, at any height" {
   tablet.place(start)
   tablet.move_to(Pose { ..start, x: 140.0, y: 100.0, lift: 1.2 }, 1s)
   tablet.move_to(Pose { ..start, x: 280.0, y: 200.0, lift: 15.0 }, 1s)
-  expect play(edit tablet).is_empty()
+  expect App(tablet, measured_driver()).play().strokes.is_empty()
 }
 
 test "a flick that dives in and touches for 5 ms is caught" (heading: Heading, seed: u8) {
@@ -87,8 +60,8 @@ test "a flick that dives in and touches for 5 ms is caught" (heading: Heading, s
   tablet.move_to(Pose { ..pose, x: 140.0 + 5.0 * dx, y: 100.0 + 5.0 * dy }, 2500us)
   tablet.move_to(Pose { ..pose, x: 140.0 + 45.0 * dx, y: 100.0 + 45.0 * dy, lift: 15.0 }, 20ms)
 
-  strokes = play(edit tablet)
-  expect endings_within(0.25, tablet, strokes) == [:lifted] and strokes[0].points.size >= 18
+  played = App(tablet, measured_driver()).play()
+  expect played.endings_within(0.25) == [:lifted] and played.strokes[0].points.size >= 18
 }
 
 test "no line joins a lost brush to where it's found, whenever and wherever that is" {
@@ -102,9 +75,9 @@ test "no line joins a lost brush to where it's found, whenever and wherever that
 
   tablet.place(Pose { x: each(45.0, 56.0, 70.0, 250.0), y: 50.0, force: 0.5 })
   tablet.hold(10ms)
-  strokes = play(edit tablet)
-  expect endings(strokes) == [:lost, :stopped]
-  for stroke in strokes {
+  played = App(tablet).play()
+  expect played.endings() == [:lost, :stopped]
+  for stroke in played.strokes {
     expect stroke.points.all(
       point => (point.position.x - stroke.points[0].position.x).abs() < 2_000
     )
@@ -112,14 +85,14 @@ test "no line joins a lost brush to where it's found, whenever and wherever that
 }
 
 test "calibrating during a stroke changes its pressure at the next poll, and nothing else" {
-  var tablet = Tablet(noise: 0.0), driver = usual_driver()
-  tablet.place(Pose { x: 50.0, y: 50.0, force: 0.5 })
-  expect (with Coils = edit tablet { driver.poll() }) is :begin(Point { pressure: 5_000, .. })
+  var app = App(Tablet(noise: 0.0))
+  app.tablet().place(Pose { x: 50.0, y: 50.0, force: 0.5 })
+  expect app.poll() is :begin(Point { pressure: 5_000, .. })
 
-  driver.calibrate(Calibration { brush: 1, rest: 600, threshold: 615, full: 1_900 })
-  before = tablet.reading_count
-  expect (with Coils = edit tablet { driver.poll() }) is :draw(Point { pressure: 10_000, .. })
-  expect tablet.reading_count - before == 4
+  app.driver.calibrate(Calibration { brush: 1, rest: 600, threshold: 615, full: 1_900 })
+  before = app.tablet().reading_count
+  expect app.poll() is :draw(Point { pressure: 10_000, .. })
+  expect app.tablet().reading_count - before == 4
 }
 
 test "a stroke that runs off the edge ends there, and doesn't follow the brush along it" {
@@ -129,7 +102,7 @@ test "a stroke that runs off the edge ends there, and doesn't follow the brush a
   tablet.move_to(Pose { ..pose, x: each(283.0, 290.0, 330.0) }, 100ms)
   tablet.move_to(Pose { ..pose, x: 284.0, y: 150.0 }, 200ms)
   tablet.move_to(Pose { ..pose, y: 150.0 }, 100ms)
-  [out, back] = play(edit tablet) else panic("not two strokes")
+  [out, back] = App(tablet).play().strokes else panic("not two strokes")
   expect out.points.last()?.position.x == board.width and back.points[0].position.x == board.width
   expect out.points.all(point => point.position.y < 50_100)
   expect back.points.all(point => point.position.y > 149_900)
@@ -139,21 +112,19 @@ test "a busy computer may poll every 4 ms, but a longer gap breaks the stroke" {
   var tablet = Tablet()
   tablet.place(Pose { x: 50.0, y: 50.0, force: 0.5 })
   tablet.move_to(Pose { x: 150.0, y: 50.0, force: 0.5 }, 100ms)
-  var slower = copy tablet
-  expect endings(play(edit tablet, 4ms)) == [:stopped]
-  expect play(edit slower, 6ms).all(stroke => stroke.points.size == 1)
+  expect App(tablet).play(pauses: [4ms]).endings() == [:stopped]
+  expect App(tablet).play(pauses: [6ms]).strokes.all(stroke => stroke.points.size == 1)
 }
 
 fn expect_a_whole_flick(from: Pose, heading: Heading, duration: Duration, pauses: [Duration]) {
-  var tablet = Tablet()
-  tablet.place(from)
-  tablet.hold(10ms)
+  var tablet = still(from, 10ms)
   flick(edit tablet, from, heading, duration)
   tablet.hold(10ms)
-  strokes = play_unevenly(edit tablet, pauses)
-  expect endings_within(0.3, tablet, strokes) == [:stopped]
-  expect strokes[0].points[0].time < 10_000
-  expect strokes[0].points.last() is some(last) and last.time > 10_000 + duration.micros()
+  played = App(tablet).play(pauses: pauses)
+  expect played.endings_within(0.3) == [:stopped]
+  points = played.strokes[0].points
+  expect points[0].time < 10_000
+  expect points.last() is some(last) and last.time > 10_000 + duration.micros()
 }
 
 test "a smooth flick is one stroke, with the longest pause after each poll" {
@@ -185,11 +156,9 @@ test "a leaning flick is one stroke, with quick polls between its pauses" {
 
 test "a pause of 4.6 ms is safe after any poll, and a longer one isn't" {
   (pause, is_safe) = each((4_600us, true), (4_601us, false))
-  var tablet = Tablet()
-  tablet.place(Pose { x: 50.0, y: 50.0, force: 0.5 })
-  tablet.hold(15ms)
-  strokes = play_unevenly(edit tablet, List.filled(each(1, 2, 5), 0s) + [pause])
-  expect (endings(strokes) == [:stopped]) == is_safe
+  tablet = still(Pose { x: 50.0, y: 50.0, force: 0.5 }, 15ms)
+  played = App(tablet).play(pauses: List.filled(each(1, 2, 5), 0s) + [pause])
+  expect (played.endings() == [:stopped]) == is_safe
 }
 
 test "a brush that's pressed on the frame leaves no ink" {
@@ -199,7 +168,7 @@ test "a brush that's pressed on the frame leaves no ink" {
   tablet.place(pose)
   tablet.move_to(Pose { ..pose, y: 200.0 + beyond, tilt_y: tilt }, 1s)
   tablet.hold(200ms)
-  expect play(edit tablet).is_empty()
+  expect App(tablet, measured_driver()).play().strokes.is_empty()
 }
 
 // Past an edge, a wide window's error can feed the velocity, and grow from one poll to the next.
@@ -208,7 +177,7 @@ test "a brush that rests just past an edge leaves no ink, with a pause after eac
   var tablet = Tablet()
   tablet.place(Pose { x, y: 100.0, force: 0.5, tilt_x, tilt_y: -45.0 })
   tablet.hold(200ms)
-  expect play(edit tablet, each(250us, 620us, 1ms, 3ms)).is_empty()
+  expect App(tablet).play(pauses: [each(250us, 620us, 1ms, 3ms)]).strokes.is_empty()
 }
 
 test "a brush that vanishes partway through a window leaves no spur" {
@@ -217,7 +186,7 @@ test "a brush that vanishes partway through a window leaves no spur" {
   tablet.hold(4500us + each(0..24) * 50us)
   tablet.take_away()
   tablet.hold(2ms)
-  [stroke] = play(edit tablet) else panic("not one stroke")
+  [stroke] = App(tablet).play().strokes else panic("not one stroke")
   expect stroke.ending == :lost
   for point in stroke.points {
     expect (point.position.x - 51_000).abs() < 60 and (point.position.y - 52_000).abs() < 60
@@ -233,8 +202,7 @@ test "a brush that's silent for one reading of an outer coil ends its stroke, wi
   tablet.hold(50us)
   tablet.place(pose)
   tablet.hold(5ms)
-  strokes = play(edit tablet)
-  expect endings_within(0.06, tablet, strokes) == [:lost, :stopped]
+  expect App(tablet).play().endings_within(0.06) == [:lost, :stopped]
 }
 
 // A tablet that's damaged now and then: a reading is replaced, or the clock jumps either way.
@@ -257,7 +225,7 @@ Faulty is Coils {
 }
 
 test "a bad coil or clock may break a stroke, but the driver recovers" (faults: List<Fault?>) {
-  var faulty = Faulty { tablet: Tablet() }, driver = calibrated_driver(), events = List<Event>()
+  var faulty = Faulty { tablet: Tablet() }, driver = usual_driver(), events = List<Event>()
   faulty.tablet.place(Pose { x: 51.0, y: 51.0, force: 0.5 })
   for fault in faults + List.filled(40, none) {
     faulty.fault = fault
@@ -276,7 +244,7 @@ test "a leaning brush that stops dead at the edge keeps its stroke" {
   tablet.place(Pose { ..pose, y: 2.0 * F64(travel.micros()) / 1000.0 })
   tablet.move_to(pose, travel)
   tablet.hold(5ms)
-  expect endings(play(edit tablet)) == [:stopped]
+  expect App(tablet).play().endings() == [:stopped]
 }
 
 test "a brush calibrated where it's steadiest doesn't ink where it's noisiest" (seed: u8) {
@@ -292,20 +260,13 @@ test "a brush calibrated where it's steadiest doesn't ink where it's noisiest" (
   expect hovering.highest + 3 < calibration.threshold
 }
 
-pub fn usual_driver() -> Driver {
-  var driver = Driver()
-  driver.calibrate(Calibration { brush: 1, rest: 600, threshold: 615, full: 3_200 })
-  driver
-}
-
-fn expect_one_stroke(landing: Landing, pauses: [Duration]) {
-  var tablet = landing.tablet()
-  strokes = play_on(usual_driver(), edit tablet, pauses)
-  expect endings_within(0.5, tablet, strokes) == [:lifted]
+fn expect_a_whole_landing(landing: Landing, pauses: [Duration]) {
+  played = App(landing.tablet()).play(pauses: pauses)
+  expect played.endings_within(0.5) == [:lifted]
 
   // A brush that came from out of range has been found by now, so its ink waits for just one pause.
   if landing.height == 15.0 and pauses.max() is some(longest) {
-    expect strokes[0].points[0].time * 1us < landing.descent + longest + 1ms
+    expect played.strokes[0].points[0].time * 1us < landing.descent + longest + 1ms
   }
 }
 
@@ -318,51 +279,44 @@ test "a brush that's set down briskly between pauses leaves no stray dot" {
     (Landing { spot: spot(107.0, 104.0, -30.0, 30.0), descent: 50ms }, [2ms, 3ms]),
   )
 
-  expect_one_stroke(landing, pauses)
+  expect_a_whole_landing(landing, pauses)
 }
 
 test "a brush that lands on an edge, leaning out over it, begins at the tip" {
   (x, tilt_x) = each((0.0, -45.0), (1.0, 45.0), (280.0, 45.0))
   (y, tilt_y) = each((0.0, -45.0), (200.0, 45.0))
-  expect_one_stroke(Landing { spot: spot(x, y, tilt_x, tilt_y), descent: 30ms }, [each(0us, 100us)])
+  expect_a_whole_landing(Landing { spot: spot(x, y, tilt_x, tilt_y), descent: 30ms }, [
+    each(0us, 100us),
+  ])
 }
 
 test "a brush that's found just as it lands isn't lost in the next pause" {
   pose = each(spot(100.5, 102.0, 45.0, -45.0), spot(1.0, 5.0, -45.0, 45.0))
-  expect_one_stroke(Landing { spot: pose, descent: 1_600us, height: 0.8, press: 1ms }, [3ms])
+  expect_a_whole_landing(Landing { spot: pose, descent: 1_600us, height: 0.8, press: 1ms }, [3ms])
 }
 
 test "a brush that sinks between two quick polls begins at the tip" {
   pose = spot(1.5, 0.5, 45.0, -45.0)
-  expect_one_stroke(Landing { spot: pose, descent: 32ms, press: 1ms }, [0us, 0us, 0us, 200us])
+  expect_a_whole_landing(Landing { spot: pose, descent: 32ms, press: 1ms }, [0us, 0us, 0us, 200us])
 }
 
 test "a quick poll as the brush lands doesn't lose it in the next pause" {
   pose = spot(100.5, 102.7, -45.0, -45.0)
-  expect_one_stroke(Landing { spot: pose, descent: 5_600us, height: 2.8, press: 1ms }, [0ms, 3ms])
+  expect_a_whole_landing(Landing { spot: pose, descent: 5_600us, height: 2.8, press: 1ms }, [
+    0ms,
+    3ms,
+  ])
 }
 
 test "a brush whose signal doubles as it lands keeps the head of its stroke" {
-  expect_one_stroke(Landing { spot: spot(102.0, 101.0, 45.0, -45.0), descent: 30ms }, [3ms])
-}
-
-// Pauses of up to this many microseconds: none, even ones, uneven ones, short ones, or long ones
-// among quick polls.
-pub fn any_pauses(edit rng: Rng, longest: Int = 3_000) -> List<Duration> {
-  match rng.below(5) {
-    0 => [0s]
-    1 => [rng.below(longest + 1) * 1us]
-    2 => List.filled_by(11, _ => rng.below(longest + 1) * 1us)
-    3 => List.filled_by(11, _ => rng.below(500) * 1us)
-    else => List.filled_by(11, _ => if rng.chance(0.3) { longest * 1us } else { 0s })
-  }
+  expect_a_whole_landing(Landing { spot: spot(102.0, 101.0, 45.0, -45.0), descent: 30ms }, [3ms])
 }
 
 test "any landing within the limits is one stroke, at the tip" (seed: u32) {
   set_time_limit(120s)
   var rng = random.new(seed)
   for _ in 0..50 {
-    expect_one_stroke(any_landing(edit rng), any_pauses(edit rng))
+    expect_a_whole_landing(any_landing(edit rng), any_pauses(edit rng))
   }
 }
 
@@ -373,7 +327,7 @@ test "the quickest flick is one stroke after a rest, at the slowest polls" {
   tablet.hold(20ms)
   flick(edit tablet, from, 0, 50ms)
   tablet.hold(20ms)
-  expect endings(play_on(usual_driver(), edit tablet, [4_600us])) == [:stopped]
+  expect App(tablet).play(pauses: [4_600us]).endings() == [:stopped]
 }
 
 test "no line joins a brush that jumps between pauses to where it's found" {
@@ -384,10 +338,10 @@ test "no line joins a brush that jumps between pauses to where it's found" {
   tablet.place(Pose { ..from, x: 112.0 })
   tablet.hold(20ms)
 
-  strokes = play_on(usual_driver(), edit tablet, [2ms])
-  expect endings(strokes) == [:lost, :stopped]
+  played = App(tablet).play(pauses: [2ms])
+  expect played.endings() == [:lost, :stopped]
   for index, x in [102.0, 112.0] {
-    expect strokes[index].points.all(point => miss(point.position, Pose { ..from, x }) < 0.5)
+    expect played.strokes[index].points.all(point => miss(point.position, Pose { ..from, x }) < 0.5)
   }
 }
 
@@ -398,16 +352,14 @@ test "a jump of 8 mm isn't taken for a flick, even in the longest pause" {
     tablet.hold(20ms)
   }
 
-  strokes = play_on(usual_driver(), edit tablet, [4_600us])
-  expect endings_within(0.5, tablet, strokes) == [:lost, :stopped]
-  expect strokes[0].points.all(point => point.position.x <= 100_500)
-  expect strokes[1].points.all(point => point.position.x >= 107_500)
+  played = App(tablet).play(pauses: [4_600us])
+  expect played.endings_within(0.5) == [:lost, :stopped]
+  expect played.strokes[0].points.all(point => point.position.x <= 100_500)
+  expect played.strokes[1].points.all(point => point.position.x >= 107_500)
 }
 
 fn expect_a_whole_glide(glide: Glide, pauses: [Duration]) {
-  var tablet = glide.tablet()
-  strokes = play_on(usual_driver(), edit tablet, pauses)
-  expect endings_within(0.5, tablet, strokes) == [:lifted]
+  expect App(glide.tablet()).play(pauses: pauses).endings_within(0.5) == [:lifted]
 }
 
 test "a brush that's found on the move isn't lost in the next pause" {
@@ -427,7 +379,7 @@ test "a brush that drifts in and lands during a pause isn't lost in the next one
   tablet.move_to(pose, 30ms)
   tablet.place(Pose { ..pose, force: 0.5 })
   tablet.hold(20ms)
-  expect endings(play_on(usual_driver(), edit tablet, [3ms])) == [:stopped]
+  expect App(tablet).play(pauses: [3ms]).endings() == [:stopped]
 }
 
 test "any landing that glides on at up to 2 m/s is one stroke, at the tip" (seed: u32) {
@@ -444,8 +396,8 @@ test "a stroke that's found on the move is within 0.15 mm by its third point" (s
   set_time_limit(120s)
   var rng = random.new(seed)
   for _ in 0..10 {
-    var tablet = Glide { ..any_glide(edit rng, 2.0), height: 0.0 }.tablet()
-    [stroke] = play_on(usual_driver(), edit tablet, [0s]) else panic("not one stroke")
+    tablet = Glide { ..any_glide(edit rng, 2.0), height: 0.0 }.tablet()
+    [stroke] = App(tablet).play().strokes else panic("not one stroke")
     for point in stroke.points[2..] {
       expect miss(point.position, tip_at(tablet, point.time)) < 0.15
     }
@@ -453,27 +405,26 @@ test "a stroke that's found on the move is within 0.15 mm by its third point" (s
 }
 
 // Expects one stroke, at the tip, and returns how it ended. A brush that rises fast may be lost.
-fn play_swoop(swoop: Swoop, pauses: [Duration]) -> Ending {
-  var tablet = swoop.tablet()
-  strokes = play_on(usual_driver(), edit tablet, pauses)
-  expect endings_within(0.5, tablet, strokes).size == 1
+fn ending_of_swoop(swoop: Swoop, pauses: [Duration]) -> Ending {
+  played = App(swoop.tablet()).play(pauses: pauses)
+  expect played.endings_within(0.5).size == 1
 
   // The stroke mustn't be cut short either: the brush is all but up by the poll after its last
   // point.
-  last = strokes[0].points.last() else panic("an empty stroke")
-  expect tablet.pose_at(last.time + 5_000) is some(pose) and pose.force < 0.01
-  strokes[0].ending
+  last = played.strokes[0].points.last() else panic("an empty stroke")
+  expect played.tablet.pose_at(last.time + 5_000) is some(pose) and pose.force < 0.01
+  played.strokes[0].ending
 }
 
 test "a leaning flick that lands and lifts on the move is one stroke, at the slowest polls" {
   (rest, height, dip) = each((21ms, 4.0, 2.0), (23ms, 3.0, 3.0))
   swoop = Swoop { spot: spot(100.0, 100.0, -45.0, 0.0), rest, height, dip }
-  expect play_swoop(swoop, [4_600us]) == :lifted
+  expect ending_of_swoop(swoop, [4_600us]) == :lifted
 }
 
 test "a flick that dives toward its handle in a pause begins at the tip" {
   swoop = Swoop { spot: spot(101.6, 100.0, 45.0, 45.0), rest: 21_400us, height: 6.0, dip: 5.0 }
-  _ = play_swoop(swoop, [4_600us, 3ms, 0s, 4_600us])
+  _ = ending_of_swoop(swoop, [4_600us, 3ms, 0s, 4_600us])
 }
 
 test "a flick that lands between short pauses isn't lost in the next long one" {
@@ -482,7 +433,7 @@ test "a flick that lands between short pauses isn't lost in the next long one" {
     (100.9, 15_600us, 5.0, [700us, 700us, 4_600us, 4_600us]),
   )
 
-  _ = play_swoop(Swoop { spot: spot(x, 100.0, -45.0, 45.0), rest, height, dip: 5.0 }, pauses)
+  _ = ending_of_swoop(Swoop { spot: spot(x, 100.0, -45.0, 45.0), rest, height, dip: 5.0 }, pauses)
 }
 
 test "flicks that pauses of 4.6 ms can break are whole with pauses of up to 3 ms" (seed: u8) {
@@ -491,13 +442,13 @@ test "flicks that pauses of 4.6 ms can break are whole with pauses of up to 3 ms
     (spot(4.0, 193.0, 45.0, -45.0), 19ms, [3ms; 4]),
   )
 
-  _ = play_swoop(Swoop { spot: pose, rest, height: 6.0, dip: 6.0, seed }, pauses)
+  _ = ending_of_swoop(Swoop { spot: pose, rest, height: 6.0, dip: 6.0, seed }, pauses)
 }
 
 test "a flick that lifts between two quick polls ends at the tip" {
   pose = spot(102.0, 101.5, 45.0, 45.0)
   swoop = Swoop { spot: pose, rest: 300us, height: 5.9, dip: 6.0, heading: 180 }
-  _ = play_swoop(swoop, [2ms, 100us])
+  _ = ending_of_swoop(swoop, [2ms, 100us])
 }
 
 test "any flick that lands and lifts on the move is one stroke, however it's polled" (seed: u32) {
@@ -506,7 +457,7 @@ test "any flick that lands and lifts on the move is one stroke, however it's pol
   for _ in 0..20 {
     swoop = any_swoop(edit rng)
     for pauses in [[4_600us], any_pauses(edit rng, 4_600)] {
-      expect play_swoop(swoop, pauses) is :lifted | :lost
+      expect ending_of_swoop(swoop, pauses) is :lifted | :lost
     }
   }
 }
@@ -517,8 +468,7 @@ fn expect_one_stroke_after(readings: Int, pose: Pose, pause: Duration) {
   tablet.hold(readings * 50us)
   tablet.place(Pose { ..pose, force: 0.5 })
   tablet.hold(25ms)
-  strokes = play_on(usual_driver(), edit tablet, [pause])
-  expect endings_within(0.15, tablet, strokes) == [:stopped]
+  expect App(tablet).play(pauses: [pause]).endings_within(0.15) == [:stopped]
 }
 
 test "a brush that comes back partway through a search leaves no stray dot" {
@@ -534,29 +484,9 @@ test "a brush that comes back is one stroke, at whichever reading it does" (seed
   }
 }
 
-// Expects the poll to keep to its limit of readings.
-fn Busy.poll(edit self, edit driver: Driver) -> Event {
-  (readings, began, is_following) = (@tablet.reading_count, @tablet.time, driver.is_following())
-  event = with Coils = edit self { driver.poll() }
-  count = @tablet.reading_count - readings
-  was_held_up = @tablet.time - began > count * board.reading_time
-  expect count <= if not is_following { 42 } else if was_held_up { 16 } else { 8 }
-  event
-}
-
-fn Busy.play(edit self, pause: Duration = 0s) -> List<Stroke> {
-  var driver = usual_driver(), events = List<Event>()
-  while @tablet.is_playing() {
-    events.push(@poll(edit driver))
-    @tablet.stall(pause)
-  }
-
-  if driver.stop() is some(end) { events.push(end) }
-  strokes_in(events)
-}
-
-// With no pauses, this reading is held up. A second delay comes eight readings later.
-fn play_held_up(
+// With no pauses, this reading is held up. A second delay comes eight readings later. Expects every
+// point to be within 1 mm of the tip.
+fn endings_if_held_up(
   glide: Glide,
   reading: Int,
   delay: Duration,
@@ -564,17 +494,14 @@ fn play_held_up(
 ) -> List<Ending> {
   first = HoldUp { time: reading * 50us, delay }
   hold_ups: List<HoldUp> = [first, HoldUp { time: first.time + delay + 400us, delay: second }]
-  var busy = Busy { tablet: glide.tablet(), hold_ups }
-  strokes = busy.play()
-  endings_within(1.0, busy.tablet, strokes)
+  App(glide.tablet(), hold_ups: hold_ups).play().endings_within(1.0)
 }
 
 // An upright brush goes steadily from (100, 100) to this y in 40 ms.
-fn busy_line(y: F64, take hold_ups: List<HoldUp> = []) -> Busy {
-  var tablet = Tablet()
-  tablet.place(Pose { x: 100.0, y: 100.0, force: 0.5 })
-  tablet.move_to(Pose { x: 100.0, y, force: 0.5 }, 40ms)
-  Busy { tablet, hold_ups }
+fn line_to(y: F64) -> Tablet {
+  var tablet = still(pressed, 0s)
+  tablet.move_to(Pose { ..pressed, y }, 40ms)
+  tablet
 }
 
 test "a brief hold-up doesn't cut a stroke in two, whichever reading it comes before" {
@@ -587,31 +514,30 @@ test "a brief hold-up doesn't cut a stroke in two, whichever reading it comes be
   )
 
   for later in 0..=80 {
-    var busy = busy_line(y, [HoldUp { time: 20ms + later * 50us, delay }])
-    strokes = busy.play(pause)
-    expect endings_within(0.5, busy.tablet, strokes) == [:stopped]
+    app = App(line_to(y), hold_ups: [HoldUp { time: 20ms + later * 50us, delay }])
+    expect app.play(pauses: [pause]).endings_within(0.5) == [:stopped]
   }
 }
 
 // Holds up some or all of the polls that follow the brush, each before any one of its readings. A
 // hold-up and the pause before it come to at most 2.5 ms.
 fn endings_when_busy(take tablet: Tablet, pauses: [Duration], edit rng: Rng) -> List<Ending> {
-  var busy = Busy { tablet }, driver = usual_driver(), events = List<Event>(), pause = 0s
+  var app = App(tablet), polls = 0, pause = 0s
   chance = [0.05, 0.3, 1.0][rng.below(3)]
-  while busy.tablet.is_playing() {
-    busy.hold_ups.clear()
-    if driver.is_following() and pause < 2_500us and rng.chance(chance) {
+  while app.tablet().is_playing() {
+    app.busy.hold_ups.clear()
+    if app.driver.is_following() and pause < 2_500us and rng.chance(chance) {
       delay = min(rng.below([20, 250, 5_000][rng.below(3)]) * 1us, 2_500us - pause)
-      busy.hold_up_soon(HoldUp { time: rng.below(8) * 50us, delay })
+      app.busy.hold_up_soon(HoldUp { time: rng.below(8) * 50us, delay })
     }
 
-    events.push(busy.poll(edit driver))
-    pause = pauses[events.size % pauses.size]
-    busy.tablet.stall(pause)
+    _ = app.poll()
+    polls += 1
+    pause = pauses[polls % pauses.size]
+    app.tablet().stall(pause)
   }
 
-  if driver.stop() is some(end) { events.push(end) }
-  endings_within(0.5, busy.tablet, strokes_in(events))
+  app.finish().endings_within(0.5)
 }
 
 test "any landing is one stroke, at the tip, through hold-ups within the limits" (seed: u32) {
@@ -632,35 +558,32 @@ test "any flick is one stroke, at the tip, through hold-ups within the limits" (
     expect endings_when_busy(swoop.tablet(), pauses, edit rng) is [:lifted | :lost]
 
     var tablet = Tablet(swoop.seed)
-    pressed = Pose { ..swoop.spot, force: 0.5 }
-    tablet.place(pressed)
+    from = Pose { ..swoop.spot, force: 0.5 }
+    tablet.place(from)
     tablet.hold(10ms)
-    flick(edit tablet, pressed, swoop.heading, 50ms)
+    flick(edit tablet, from, swoop.heading, 50ms)
     expect endings_when_busy(tablet, pauses, edit rng) == [:stopped]
   }
 }
 
 test "a brush is lost in a hold-up of 6 ms" {
-  var busy = busy_line(112.0, [HoldUp { time: 20ms, delay: 6ms }])
-  strokes = busy.play()
-  expect endings_within(1.0, busy.tablet, strokes) == [:lost, :stopped]
+  app = App(line_to(112.0), hold_ups: [HoldUp { time: 20ms, delay: 6ms }])
+  expect app.play().endings_within(1.0) == [:lost, :stopped]
 }
 
 test "no line joins a brush that jumps in a hold-up to where it's found" {
-  var busy = Busy { tablet: Tablet(), hold_ups: [HoldUp { time: 20ms, delay: 2ms }] }
-  busy.tablet.place(Pose { x: 100.0, y: 100.0, force: 0.5 })
-  busy.tablet.hold(21ms)
-  busy.tablet.place(Pose { x: 120.0, y: 100.0, force: 0.5 })
-  busy.tablet.hold(19ms)
-  strokes = busy.play()
-  expect endings_within(0.5, busy.tablet, strokes) == [:lost, :stopped]
-  expect strokes[0].points.all(point => point.position.x < 100_500)
-  expect strokes[1].points.all(point => point.position.x > 119_500)
+  var tablet = still(pressed, 21ms)
+  tablet.place(Pose { x: 120.0, y: 100.0, force: 0.5 })
+  tablet.hold(19ms)
+  played = App(tablet, hold_ups: [HoldUp { time: 20ms, delay: 2ms }]).play()
+  expect played.endings_within(0.5) == [:lost, :stopped]
+  expect played.strokes[0].points.all(point => point.position.x < 100_500)
+  expect played.strokes[1].points.all(point => point.position.x > 119_500)
 }
 
 test "a poll that's held up for 3 ms leaves no spur" {
   glide = Glide { spot: Pose { x: 100.0, y: 100.0 }, speed_x: 0.3, speed_y: 0.0 }
-  expect play_held_up(glide, each(60..64), 3ms) == [:lifted]
+  expect endings_if_held_up(glide, each(60..64), 3ms) == [:lifted]
 }
 
 test "no point is off the tip, wherever a poll is held up and for however long" (seed: u32) {
@@ -674,20 +597,17 @@ test "no point is off the tip, wherever a poll is held up and for however long" 
     landing = time_to_sink(glide.height).micros() / board.reading_time
     reading = max(landing - 10, 0) + rng.below(130)
     second = rng.below([100, 1_000, 6_000][rng.below(3)]) * 1us
-    expect play_held_up(glide, reading, delay).last() == :lifted
-    expect play_held_up(glide, reading, delay, second).last() == :lifted
+    expect endings_if_held_up(glide, reading, delay).last() == :lifted
+    expect endings_if_held_up(glide, reading, delay, second).last() == :lifted
   }
 }
 
 // A still brush sets off at 2 m/s, at this time. Expects every point to be within 1 mm of the tip.
-fn expect_no_spur(from: Pose, heading: Heading, start: Duration, take hold_ups: List<HoldUp>) {
-  var busy = Busy { tablet: Tablet(), hold_ups }
-  pressed = Pose { ..from, force: 0.5 }
-  busy.tablet.place(pressed)
-  busy.tablet.hold(start)
-  busy.tablet.move_to(flicked(pressed, heading, 1.0), 20ms)
-  strokes = busy.play()
-  expect endings_within(1.0, busy.tablet, strokes).last() == :stopped
+fn expect_no_spur(at: Pose, heading: Heading, start: Duration, take hold_ups: List<HoldUp>) {
+  from = Pose { ..at, force: 0.5 }
+  var tablet = still(from, start)
+  tablet.move_to(flicked(from, heading, 1.0), 20ms)
+  expect App(tablet, hold_ups: hold_ups).play().endings_within(1.0).last() == :stopped
 }
 
 test "a brush that sets off while a second look is held up leaves no spur" {
@@ -716,21 +636,21 @@ test "a stroke outlasts a second delay of up to 0.1 ms, in which the brush moves
 
   glide = Glide { spot: Pose { x: 100.0, y: 100.0 }, speed_x: 0.0, speed_y: speed }
   for reading in 50..120 {
-    expect (play_held_up(glide, reading, 500us, delay) == [:lifted]) == is_harmless
+    expect (endings_if_held_up(glide, reading, 500us, delay) == [:lifted]) == is_harmless
   }
 }
 
 test "a poll with no time to look again outlasts such a delay too" {
   (y, is_harmless) = each((112.0, true), (180.0, false))
   for later in 0..8 {
-    var busy = busy_line(y), driver = usual_driver()
+    var app = App(line_to(y))
     for _ in 0..2 {
-      _ = busy.poll(edit driver)
-      busy.tablet.stall(4_500us)
+      _ = app.poll()
+      app.tablet().stall(4_500us)
     }
 
-    busy.hold_up_soon(HoldUp { time: later * 50us, delay: 70us })
-    expect (busy.poll(edit driver) is :draw(_)) == is_harmless
+    app.busy.hold_up_soon(HoldUp { time: later * 50us, delay: 70us })
+    expect (app.poll() is :draw(_)) == is_harmless
   }
 }
 
@@ -791,13 +711,13 @@ test "a provider that's always a little slow takes more readings, and a slower o
   (delay, y, is_found) =
     each((1us, 180.0, true), (6us, 136.0, true), (6us, 148.0, false), (7us, 100.0, false))
 
-  var busy = busy_line(y, List.filled(700, HoldUp { time: 0s, delay })), driver = usual_driver()
-  _ = busy.poll(edit driver)
+  var app = App(line_to(y), hold_ups: List.filled(700, HoldUp { time: 0s, delay }))
+  _ = app.poll()
   for _ in 0..10 {
-    before = busy.tablet.reading_count
-    event = busy.poll(edit driver)
+    before = app.tablet().reading_count
+    event = app.poll()
     if is_found {
-      expect event is :draw(_) and busy.tablet.reading_count - before is 12 | 16
+      expect event is :draw(_) and app.tablet().reading_count - before is 12 | 16
     } else {
       expect event == :no_brush
     }

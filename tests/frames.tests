@@ -1,10 +1,11 @@
 import random { Rng }
-import ../brushscan { Calibration, Driver, Ending, Event, any_pauses, usual_driver }
+import ../brushscan { Calibration, Driver, Ending, Event }
 import ../board { Coils, Microseconds, Timer }
 import ../calibration { calibrated }
 import ../demo/hand
 import ../simulator { Brush, Pose, Tablet }
 import ../thinning { expect_a_thinning }
+import ./support/playing { any_pauses, usual_driver }
 import ./support/busy { Busy, HoldUp }
 import ./support/hands {
   Heading, QuickStart, Swoop, any_glide, any_heading, any_landing, any_quick_start, any_spot,

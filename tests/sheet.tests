@@ -1,11 +1,10 @@
 import random { Rng }
-import ../brushscan {
-  Calibration, Driver, Ending, Event, Sheet, SheetError, Sighting, usual_driver, whole_area,
-}
+import ../brushscan { Calibration, Driver, Ending, Event, Sheet, SheetError, Sighting, whole_area }
 import ../board { Position }
 import ../demo/hand
 import ../simulator { Pose, Tablet }
 import ./frames { Mode, frame, poll, stop }
+import ./support/playing { usual_driver }
 import ./support/hands { any_spot, pressed, still }
 import ./support/strokes { Stroke, endings, is_near }
 

@@ -9,6 +9,9 @@ pub type Heading = Int where 0 <= it < 360
 
 pub type Lean = Int where -45 <= it <= 45
 
+pub const soft = Brush { id: 1 }
+pub const stiff = Brush { id: 2, resting_phase: 1_400.0, pressed_phase: 3_900.0, loudness: 4_500.0 }
+
 pub const pressed = Pose { x: 100.0, y: 100.0, force: 0.5 }
 
 pub fn spot(x: F64, y: F64, tilt_x: F64, tilt_y: F64) -> Pose { Pose { x, y, tilt_x, tilt_y } }

@@ -47,3 +47,12 @@ pub fn endings_within(limit: F64, tablet: Tablet, strokes: [Stroke]) -> List<End
 
   endings(strokes)
 }
+
+// A script that has been played. There's a list of events for each poll or frame.
+pub data Played { tablet: Tablet, calls: List<List<Event>>, strokes: List<Stroke> }
+
+pub fn Played.endings(self) -> List<Ending> { endings(@strokes) }
+
+pub fn Played.endings_within(self, limit: F64) -> List<Ending> {
+  endings_within(limit, @tablet, @strokes)
+}
