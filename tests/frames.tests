@@ -5,75 +5,30 @@ import ../calibration { calibrated }
 import ../demo/hand
 import ../simulator { Brush, Pose, Tablet }
 import ../thinning { expect_a_thinning }
-import ./support/playing { any_pauses, usual_driver }
-import ./support/busy { Busy, HoldUp }
+import ./support/playing { App, Frames, any_frame_length, any_pauses, usual_driver }
+import ./support/busy { HoldUp }
 import ./support/hands {
   Heading, QuickStart, Swoop, any_glide, any_heading, any_landing, any_quick_start, any_spot,
   any_swoop, flick, flicked, pressed, spot, still,
 }
-import ./support/strokes { Stroke, endings, endings_within, is_near, strokes_in }
-
-pub fn poll(edit driver: Driver, edit tablet: Tablet) -> Event {
-  with Coils = edit tablet { driver.poll() }
-}
-
-pub data Mode { thins: Bool = true, rests: Bool = true }
-
-const both_off = Mode { thins: false, rests: false }
-
-pub fn frame(
-  edit driver: Driver,
-  edit tablet: Tablet,
-  deadline: Int,
-  mode: Mode = Mode {},
-) -> List<Event> {
-  if mode.rests {
-    with Coils, Timer = edit tablet { driver.frame(deadline, mode.thins) }
-  } else {
-    with Coils = edit tablet { driver.frame_without_rests(deadline, mode.thins) }
-  }
-}
-
-data Played { frames: List<List<Event>>, strokes: List<Stroke> }
-
-// Plays the script to its end in frames of 16 ms, with pauses that take turns, and then stops.
-fn play(
-  edit tablet: Tablet,
-  mode: Mode = Mode {},
-  pauses: [Duration] = [0s],
-  take driver: Driver = usual_driver(),
-) -> Played {
-  var frames = List<List<Event>>()
-  while tablet.is_playing() {
-    frames.push(frame(edit driver, edit tablet, tablet.time + 16_000, mode))
-    tablet.stall(pauses[frames.size % pauses.size])
-  }
-
-  strokes = stop(edit driver, frames.flat_map(events => events))
-  Played { frames, strokes }
-}
-
-pub fn stop(edit driver: Driver, take events: List<Event>) -> List<Stroke> {
-  if driver.stop() is some(end) { events.push(end) }
-  strokes_in(events)
-}
+import ./support/strokes { is_near, strokes_in }
 
 test "with thinning and resting off, a frame polls until a poll ends at or after its deadline" {
-  var tablet = still(each(none, some(pressed)), 1s), driver = usual_driver()
-  var twin = copy tablet, twin_driver = usual_driver(), polled = List<Event>()
+  tablet = still(each(none, some(pressed)), 1s)
+  var app = App(tablet), twin = App(tablet), polled = List<Event>()
   deadline = each(1, 299, 300, 301, 16_000)
-  while twin.time < deadline { polled.push(poll(edit twin_driver, edit twin)) }
-  expect frame(edit driver, edit tablet, deadline, both_off) == polled
-  expect tablet.time == twin.time
+  while twin.tablet().time < deadline { polled.push(twin.poll()) }
+  expect app.frame(deadline, thins: false, rests: false) == polled
+  expect app.tablet().time == twin.tablet().time
 }
 
 test "a frame whose deadline has come reads nothing, and leaves the stroke open" {
-  var tablet = still(pressed, 1s), driver = usual_driver()
-  _ = frame(edit driver, edit tablet, 16_000)
-  (time, last_point) = (tablet.time, driver.last_point())
-  expect frame(edit driver, edit tablet, each(Int.min_value(), 0, time - 1, time)).is_empty()
-  expect tablet.time == time and driver.last_point() == last_point
-  expect frame(edit driver, edit tablet, time + 1) is [:draw(_)]
+  var app = App(still(pressed, 1s))
+  _ = app.frame(16_000)
+  (time, last_point) = (app.tablet().time, app.driver.last_point())
+  expect app.frame(each(Int.min_value(), 0, time - 1, time)).is_empty()
+  expect app.tablet().time == time and app.driver.last_point() == last_point
+  expect app.frame(time + 1) is [:draw(_)]
 }
 
 // From this time on, each microsecond moves the clock by the rate.
@@ -97,44 +52,42 @@ test "a frame returns as soon as the clock stops or runs backward, however far i
   var coils = BadClock { tablet: still(pressed, 1s), from: 10_000, rate: each(0, -1) }
   var driver = usual_driver()
   (deadline, rests) = (each(16_000, Int.max_value()), each(false, true))
-  events = with Coils, Timer = edit coils {
+  var events = with Coils, Timer = edit coils {
     if rests { driver.frame(deadline) } else { driver.frame_without_rests(deadline) }
   }
 
   // The fault may lose the brush, so there may be one more rest and one search.
   expect 10_000 < coils.tablet.time < if rests { 17_000 } else { 11_000 }
-  expect stop(edit driver, events).size == 1
+  if driver.stop() is some(end) { events.push(end) }
+  expect strokes_in(events).size == 1
 }
 
 test "a frame returns at the end of time" {
-  var tablet = Tablet(), driver = usual_driver()
-  tablet.stall(30_000_000h)
-  expect frame(edit driver, edit tablet, board.end_of_time + 16_000) == [:no_brush]
+  var app = App(Tablet())
+  app.tablet().stall(30_000_000h)
+  expect app.frame(board.end_of_time + 16_000) == [:no_brush]
 }
 
 test "an empty tablet takes 2,500 readings a second, or 20,000 without rests" {
-  var resting = still(none, 1s), restless = still(none, 1s)
-  _ = play(edit resting)
-  _ = play(edit restless, Mode { rests: false })
-  expect resting.reading_count <= 2_500 and restless.reading_count >= 20_000
+  expect App(still(none, 1s)).play(Frames {}).readings() <= 2_500
+  expect App(still(none, 1s)).play(Frames { rests: false }).readings() >= 20_000
 }
 
 test "a still brush takes 8,000 readings a second" {
-  var tablet = still(each(pressed, Pose { x: 100.0, y: 100.0, lift: 3.0 }), 1s)
-  _ = play(edit tablet)
-  expect tablet.reading_count <= 8_000
+  tablet = still(each(pressed, Pose { x: 100.0, y: 100.0, lift: 3.0 }), 1s)
+  expect App(tablet).play(Frames {}).readings() <= 8_000
 }
 
 test "rests are short, end by the deadline, and have a poll on each side" (length: u16) {
   (pose, longest) = each((none, 3_000), (some(pressed), 1_000))
-  var coils = Busy { tablet: still(pose, 1s) }, driver = usual_driver()
-  events = with Coils, Timer = edit coils { driver.frame(length, thins: false) }
-  expect coils.rests.size == max(events.size - 1, 0) and coils.tablet.time >= length
+  var app = App(still(pose, 1s))
+  events = app.frame(length, thins: false)
+  expect app.busy.rests.size == max(events.size - 1, 0) and app.tablet().time >= length
 
   var readings = 0
-  for rest in coils.rests {
+  for rest in app.busy.rests {
     expect rest.duration <= longest and rest.began + rest.duration <= length
-    expect readings < rest.readings < coils.tablet.reading_count
+    expect readings < rest.readings < app.tablet().reading_count
     readings = rest.readings
   }
 }
@@ -142,24 +95,21 @@ test "rests are short, end by the deadline, and have a poll on each side" (lengt
 // Expects every point to be within 0.5 mm of the tip. Frames are of 16 ms, or of any length up to
 // that. In some runs, a frame that begins by following the brush is held up after each rest.
 fn endings_in_frames(take tablet: Tablet, longest_pause: Int, edit rng: Rng) -> List<Ending> {
-  (pauses, length) = (any_pauses(edit rng, longest_pause), any_length(edit rng))
+  (pauses, length) = (any_pauses(edit rng, longest_pause), any_frame_length(edit rng))
   hold_ups = List.filled_by(rng.below(2) * 5, _ => {
     HoldUp { time: rng.below(8) * 50us, delay: min(rng.below(3_000), 1_500) * 1us }
   })
 
-  var coils = Busy { tablet }, driver = usual_driver(), events = List<Event>()
-  while coils.tablet.is_playing() {
-    coils.hold_ups.clear()
-    coils.after_rests = if driver.is_following() { hold_ups } else { [] }
-    deadline = coils.tablet.time + length
-    events.append(with Coils, Timer = edit coils { driver.frame(deadline) })
-    coils.tablet.stall(pauses[events.size % pauses.size])
+  var app = App(tablet), events = 0
+  while app.tablet().is_playing() {
+    app.busy.hold_ups.clear()
+    app.busy.after_rests = if app.driver.is_following() { hold_ups } else { [] }
+    events += app.next_frame(Frames { length }).size
+    app.tablet().stall(pauses[events % pauses.size])
   }
 
-  endings_within(0.5, coils.tablet, stop(edit driver, events))
+  app.finish().endings_within(0.5)
 }
-
-fn any_length(edit rng: Rng) -> Int { min(rng.between(1, 32_000), 16_000) }
 
 test "any landing within the limits is one stroke in frames, at the tip" (seed: u32) {
   set_time_limit(120s)
@@ -187,9 +137,8 @@ test "any flick within the limits is one stroke in frames, at the tip" (seed: u3
 
 test "a flick that pauses of 4.6 ms between frames can break is whole with 3 ms" (seed: u8) {
   pose = spot(13.7, 193.0, -45.0, 45.0)
-  var tablet = Swoop { spot: pose, rest: 5_250us, height: 6.0, dip: 6.0, seed }.tablet()
-  played = play(edit tablet, pauses: [3ms])
-  expect endings_within(0.5, tablet, played.strokes) is [:lifted | :lost]
+  tablet = Swoop { spot: pose, rest: 5_250us, height: 6.0, dip: 6.0, seed }.tablet()
+  expect App(tablet).play(Frames {}, [3ms]).endings_within(0.5) is [:lifted | :lost]
 }
 
 // Adds the lightest touch that's promised to leave ink.
@@ -207,7 +156,7 @@ test "a followed brush's touch of 2 ms at one percent leaves ink, whenever it co
     var tablet = still(pose, rng.between(2_100, 35_000) * 1us)
     tablet.touch(pose)
     tablet.hold(2ms)
-    expect endings(play(edit tablet).strokes) == [:lifted]
+    expect App(tablet).play(Frames {}).endings() == [:lifted]
   }
 }
 
@@ -224,7 +173,7 @@ test "a brush that was measured faint or high up still inks at the lightest touc
   tablet.hold(20ms)
   tablet.touch(pose)
   tablet.hold(10ms)
-  expect endings(play(edit tablet, driver: driver).strokes) == [:lifted]
+  expect App(tablet, driver).play(Frames {}).endings() == [:lifted]
   expect calibration == Calibration { brush: 1, rest: 599, threshold: 619, full: 3_199 }
 }
 
@@ -243,16 +192,17 @@ test "any brush that's accepted inks at the lightest touch, and not without one"
     touched = tablet.script_end()
     tablet.touch(pose)
     tablet.hold(10ms)
-    strokes = play(edit tablet, driver: driver).strokes
-    expect endings(strokes) == [:lifted] and strokes[0].points[0].time >= touched
+    played = App(tablet, driver).play(Frames {})
+    expect played.endings() == [:lifted] and played.strokes[0].points[0].time >= touched
   }
 }
 
 test "a calibration that's given as four numbers is taken as it is" {
   (force, strokes) = each((0.1, 0), (0.2, 1))
-  var tablet = still(Pose { ..pressed, force }, 48ms), driver = Driver()
+  tablet = still(Pose { ..pressed, force }, 48ms)
+  var driver = Driver()
   driver.calibrate(Calibration { brush: 1, rest: 600, threshold: 900, full: 3_200 })
-  expect play(edit tablet, driver: driver).strokes.size == strokes
+  expect App(tablet, driver).play(Frames {}).strokes.size == strokes
 }
 
 // A pressed brush is still until the start, and then at once goes at 1.5 m/s. It's released after
@@ -263,8 +213,7 @@ fn expect_a_whole_dash(pose: Pose, heading: Heading, start: Duration) {
   tablet.move_to(Pose { ..halfway, force: 0.5 }, 13_333us)
   tablet.place(halfway)
   tablet.move_to(flicked(pose, heading, 1.0), 13_333us)
-  played = play(edit tablet)
-  expect endings_within(0.5, tablet, played.strokes) == [:lifted]
+  expect App(tablet).play(Frames {}).endings_within(0.5) == [:lifted]
 }
 
 test "a pressed brush that sets off at once at 1.5 m/s stays one stroke" (seed: u32) {
@@ -293,25 +242,19 @@ test "a brush that sets off as it lands keeps the head of its stroke" {
     tablet.move_to(pose, descent)
     tablet.place(Pose { ..pose, force: 0.5 })
     tablet.move_to(Pose { ..pose, y: y + 30.0, force: 0.5 }, 20ms)
-    played = play(edit tablet)
-    expect endings_within(0.5, tablet, played.strokes) == [:stopped]
+    expect App(tablet).play(Frames {}).endings_within(0.5) == [:stopped]
   }
 }
 
 // The frames aren't thinned, so every point is checked. A frame of 1 µs is a single poll.
-fn expect_a_whole_start(start: QuickStart, frame_length: Int = 16_000) {
-  var tablet = start.tablet(), driver = usual_driver(), events = List<Event>()
-  while tablet.is_playing() {
-    deadline = tablet.time + frame_length
-    events.append(frame(edit driver, edit tablet, deadline, Mode { thins: false }))
-  }
-
-  strokes = stop(edit driver, events)
-  expect endings_within(0.5, tablet, strokes) == [:lifted]
+fn expect_a_whole_start(start: QuickStart, length: Int) {
+  played = App(start.tablet()).play(Frames { length, thins: false })
+  expect played.endings_within(0.5) == [:lifted]
 
   // A brush that was lost just as it landed would make one stroke too, but without its head.
-  if events.first_where(event => event is not :no_brush) is some(:hover(_)) {
-    expect strokes[0].points[0].time * 1us < start.appears + start.stay + start.descent() + 1_800us
+  if played.events().first_where(event => event is not :no_brush) is some(:hover(_)) {
+    landed = start.appears + start.stay + start.descent()
+    expect played.strokes[0].points[0].time * 1us < landed + 1_800us
   }
 }
 
@@ -359,7 +302,7 @@ test "any brush that sets off as it lands is one stroke, at whichever reading it
   var rng = random.new(seed)
   for _ in 0..5 {
     (start, length) =
-      (any_quick_start(edit rng), if rng.chance(0.1) { 1 } else { any_length(edit rng) })
+      (any_quick_start(edit rng), if rng.chance(0.1) { 1 } else { any_frame_length(edit rng) })
 
     // These moments span a rest and a poll.
     for readings in 0..26 {
@@ -369,7 +312,7 @@ test "any brush that sets off as it lands is one stroke, at whichever reading it
 }
 
 // The brush draws three short lines far apart, and vanishes from each while it's pressed.
-fn any_script(edit rng: Rng) -> Tablet {
+fn any_three_lines(edit rng: Rng) -> Tablet {
   var tablet = Tablet(rng.below(1_000))
   for x in [50.0, 100.0, 150.0] {
     tablet.place(Pose { x, y: 90.0, lift: 3.0 })
@@ -382,94 +325,78 @@ fn any_script(edit rng: Rng) -> Tablet {
   tablet
 }
 
-// Two drivers get the same calls, and only the first one's frames are thinned.
+// Two apps make the same calls, and only the first one's frames are thinned.
 test "thinning only leaves out what may go, however the calls are mixed" (seed: u32) {
   set_time_limit(120s)
-  var rng = random.new(seed), driver = usual_driver(), twin_driver = usual_driver()
-  var tablet = any_script(edit rng), events = List<Event>()
-  var twin = copy tablet
-  while tablet.is_playing() {
+  var rng = random.new(seed)
+  tablet = any_three_lines(edit rng)
+  var app = App(tablet), twin = App(tablet)
+  while app.tablet().is_playing() {
     match rng.below(8) {
-      0 => {
-        events.push(poll(edit driver, edit tablet))
-        expect events.last() == poll(edit twin_driver, edit twin)
-      }
-      1 => {
-        stopped = driver.stop()
-        expect stopped == twin_driver.stop()
-        if stopped is some(end) { events.push(end) }
-      }
+      0 => expect app.poll() == twin.poll()
+      1 => expect app.stop() == twin.stop()
       2 => {
-        calibration = Calibration {
-          brush: 1,
-          rest: 600,
-          threshold: 615,
-          full: rng.between(700, 4_000),
-        }
-
-        driver.calibrate(calibration)
-        twin_driver.calibrate(calibration)
+        full = rng.between(700, 4_000)
+        calibration = Calibration { brush: 1, rest: 600, threshold: 615, full }
+        app.driver.calibrate(calibration)
+        twin.driver.calibrate(calibration)
       }
       else => {
-        (deadline, rests) = (tablet.time + rng.between(-2_000, 20_000), rng.chance(0.7))
-        earlier = driver.last_point()
-        kept = frame(edit driver, edit tablet, deadline, Mode { rests })
-        polled = frame(edit twin_driver, edit twin, deadline, Mode { thins: false, rests })
-        expect_a_thinning(earlier, polled, kept)
-        events.append(kept)
+        (deadline, rests) = (app.tablet().time + rng.between(-2_000, 20_000), rng.chance(0.7))
+        earlier = app.driver.last_point()
+        kept = app.frame(deadline, rests: rests)
+        expect_a_thinning(earlier, twin.frame(deadline, thins: false, rests: rests), kept)
       }
     }
 
-    expect (tablet.time, tablet.reading_count) == (twin.time, twin.reading_count)
+    expect app.tablet().time == twin.tablet().time
+    expect app.tablet().reading_count == twin.tablet().reading_count
   }
 
   // A stroke that was over 6 mm wide would have joined two of the lines.
-  for stroke in stop(edit driver, events) {
+  for stroke in app.finish().strokes {
     first = stroke.points[0]
     expect stroke.points.all(point => (point.position.x - first.position.x).abs() < 6_000)
   }
 }
 
 test "a frame with no ink gives one event" {
-  mode = Mode { rests: each(true, false) }
-  var empty = still(none, 1s), hovering = still(Pose { x: 100.0, y: 100.0, lift: 3.0 }, 1s)
-  var unknown = copy hovering, driver = Driver()
-  expect play(edit empty, mode).frames.all(events => events == [:no_brush])
-  expect play(edit hovering, mode).frames.all(events => events is [:hover(_)])
-  while unknown.is_playing() {
-    expect frame(edit driver, edit unknown, unknown.time + 16_000, mode) is [:uncalibrated(_)]
-  }
+  frames = Frames { rests: each(true, false) }
+  hovering = still(Pose { x: 100.0, y: 100.0, lift: 3.0 }, 1s)
+  expect App(still(none, 1s)).play(frames).calls.all(events => events == [:no_brush])
+  expect App(hovering).play(frames).calls.all(events => events is [:hover(_)])
+  expect App(hovering, Driver()).play(frames).calls.all(events => events is [:uncalibrated(_)])
 }
 
 test "a still brush gives about one point a frame, and the ink never lags" {
-  var tablet = still(Pose { ..pressed, force: each(0.5, 0.01) }, 1s)
-  var driver = usual_driver(), events = List<Event>()
-  while tablet.is_playing() {
-    events.append(frame(edit driver, edit tablet, tablet.time + 16_000))
-    expect events.last() is some(:draw(point)) and 0 <= tablet.time - point.time <= 1_000
+  var app = App(still(Pose { ..pressed, force: each(0.5, 0.01) }, 1s))
+  while app.tablet().is_playing() {
+    events = app.next_frame()
+    expect events.last() is some(:draw(point)) and 0 <= app.tablet().time - point.time <= 1_000
   }
 
-  [stroke] = stop(edit driver, events) else panic("not one stroke")
-  expect stroke.ending == :stopped and stroke.points.size <= 70 and tablet.reading_count <= 8_000
+  played = app.finish()
+  expect played.endings() == [:stopped] and played.strokes[0].points.size <= 70
+  expect played.readings() <= 8_000
 }
 
 test "a frame of a minute gives just the two ends of a still brush's line" {
-  var tablet = still(pressed, 60s), driver = usual_driver()
-  expect frame(edit driver, edit tablet, 60_000_000) is [:begin(_), :draw(_)]
-  expect tablet.time >= 60_000_000
+  var app = App(still(pressed, 60s))
+  expect app.frame(60_000_000) is [:begin(_), :draw(_)]
+  expect app.tablet().time >= 60_000_000
 }
 
 test "thinning keeps a corner" {
   var tablet = still(pressed, 0s)
   tablet.move_to(Pose { ..pressed, x: 130.0 }, 100ms)
   tablet.move_to(Pose { ..pressed, x: 130.0, y: 130.0 }, 100ms)
-  var twin = copy tablet
-  [thinned] = play(edit tablet).strokes else panic("not one stroke")
-  [whole] = play(edit twin, Mode { thins: false }).strokes else panic("not one stroke")
+  (played, twin) = (App(tablet).play(Frames {}), App(tablet).play(Frames { thins: false }))
+  [thinned] = played.strokes else panic("not one stroke")
+  [whole] = twin.strokes else panic("not one stroke")
   expect thinned.points.size <= 25
     and thinned.points.any(point => is_near(point.position, 130.0, 100.0))
   expect whole.points.size > 130 and thinned.points.all(point => whole.points.has(point))
-  expect tablet.reading_count == twin.reading_count
+  expect played.readings() == twin.readings()
 }
 
 test "thinning keeps a brief press" {
@@ -478,7 +405,7 @@ test "thinning keeps a brief press" {
   tablet.move_to(Pose { ..pressed, force: 0.6 }, 4ms)
   tablet.move_to(light, 4ms)
   tablet.hold(20ms)
-  [stroke] = play(edit tablet).strokes else panic("not one stroke")
+  [stroke] = App(tablet).play(Frames {}).strokes else panic("not one stroke")
   expect stroke.points.size <= 15 and stroke.points.any(point => point.pressure > 5_000)
 }
 
@@ -489,9 +416,9 @@ test "one frame can hold two whole light touches" {
     tablet.hold(duration)
   }
 
-  [first, second, third] = play(edit tablet).frames else panic("not three frames")
+  [first, second, third] = App(tablet).play(Frames {}).calls else panic("not three frames")
   expect first is [:hover(_)] and third is [:hover(_)]
-  expect endings(strokes_in(second)) == [:lifted, :lifted]
+  expect strokes_in(second).map(stroke => stroke.ending) == [:lifted, :lifted]
   expect second.last_items(2) is [:end(_), :hover(_)]
 }
 
@@ -500,34 +427,35 @@ test "no line joins a brush that's lost in a frame to where it's found" {
   tablet.take_away()
   tablet.move_to(Pose { ..pressed, x: 120.0 }, 2ms)
   tablet.hold(27ms)
-  strokes = play(edit tablet).strokes
-  expect endings(strokes) == [:lost, :stopped]
-  expect strokes[0].points.all(point => is_near(point.position, 100.0, 100.0))
-  expect strokes[1].points.all(point => is_near(point.position, 120.0, 100.0))
+  played = App(tablet).play(Frames {})
+  expect played.endings() == [:lost, :stopped]
+  expect played.strokes[0].points.all(point => is_near(point.position, 100.0, 100.0))
+  expect played.strokes[1].points.all(point => is_near(point.position, 120.0, 100.0))
 }
 
 test "a swooping flick is one stroke, whatever the app does between frames" {
   (pause, polls) = each((0s, false), (4_600us, false), (0s, true))
   swoop = Swoop { spot: spot(100.0, 100.0, -45.0, 0.0), rest: 21ms, height: 4.0, dip: 2.0 }
-  var tablet = swoop.tablet(), driver = usual_driver(), events = List<Event>()
-  while tablet.is_playing() {
-    events.append(frame(edit driver, edit tablet, tablet.time + 16_000))
-    before = (tablet.reading_count, driver.last_point())
-    expect frame(edit driver, edit tablet, 0).is_empty()
-    expect (tablet.reading_count, driver.last_point()) == before
-    tablet.stall(pause)
-    if polls { events.push(poll(edit driver, edit tablet)) }
+  var app = App(swoop.tablet())
+  while app.tablet().is_playing() {
+    _ = app.next_frame()
+    before = (app.tablet().reading_count, app.driver.last_point())
+    expect app.frame(0).is_empty()
+    expect (app.tablet().reading_count, app.driver.last_point()) == before
+    app.tablet().stall(pause)
+    if polls { _ = app.poll() }
   }
 
-  expect endings_within(0.5, tablet, stop(edit driver, events)) == [:lifted]
+  expect app.finish().endings_within(0.5) == [:lifted]
 }
 
 test "the demo's character takes few points and few readings" {
   var tablet = Tablet()
   hand.write_yong(edit tablet)
-  strokes = play(edit tablet).strokes
-  expect endings(strokes) == List.filled(5, Ending.lifted)
-  expect strokes.sum(stroke => stroke.points.size) <= 400 and tablet.reading_count <= 35_000
+  played = App(tablet).play(Frames {})
+  expect played.endings() == List.filled(5, Ending.lifted)
+  expect played.strokes.sum(stroke => stroke.points.size) <= 400
+  expect played.readings() <= 35_000
 }
 
 // The usual counts are those of a driver that rests even while a brush lands.
@@ -541,18 +469,14 @@ test "watching for a landing takes at most 5% more readings" {
     (yong, 27_043),
   )
 
-  var tablet = copy script
-  _ = play(edit tablet)
-  expect tablet.reading_count * 100 <= usual * 105
+  expect App(script).play(Frames {}).readings() * 100 <= usual * 105
 }
 
 test "with thinning and resting off, the demo's character is exactly that of single polls" {
-  var tablet = Tablet(), driver = usual_driver()
+  var tablet = Tablet()
   hand.write_yong(edit tablet)
-  var twin = copy tablet
-  for events in play(edit tablet, both_off).frames {
-    for event in events { expect event == poll(edit driver, edit twin) }
-  }
-
-  expect tablet.reading_count == twin.reading_count
+  var twin = App(tablet)
+  played = App(tablet).play(Frames { thins: false, rests: false })
+  for event in played.events() { expect event == twin.poll() }
+  expect played.readings() == twin.tablet().reading_count
 }

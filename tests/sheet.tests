@@ -3,10 +3,9 @@ import ../brushscan { Calibration, Driver, Ending, Event, Sheet, SheetError, Sig
 import ../board { Position }
 import ../demo/hand
 import ../simulator { Pose, Tablet }
-import ./frames { Mode, frame, poll, stop }
-import ./support/playing { usual_driver }
+import ./support/playing { App, Frames, single_polls, usual_driver }
 import ./support/hands { any_spot, pressed, still }
-import ./support/strokes { Stroke, endings, is_near }
+import ./support/strokes { Played, is_near }
 
 // The corners are in millimeters.
 fn sheet_of(left: Int, top: Int, right: Int, bottom: Int) -> Sheet {
@@ -60,31 +59,12 @@ test "stopping and calibrating leave the sheet as it is" {
   expect driver.sheet() == square
 }
 
-// How the app asks for events: a poll at a time, or in frames of 16 ms.
-type Asking = polls | frames(Mode)
-
-// There's a list of events for each call, but for the last one, which stops.
-data Played { calls: List<List<Event>>, strokes: List<Stroke>, readings: Int }
-
-fn play(take tablet: Tablet, take driver: Driver, asking: Asking = :frames(Mode {})) -> Played {
-  var calls = List<List<Event>>()
-  while tablet.is_playing() {
-    calls.push(match asking {
-      :polls => [poll(edit driver, edit tablet)]
-      :frames(mode) => frame(edit driver, edit tablet, tablet.time + 16_000, mode)
-    })
-  }
-
-  strokes = stop(edit driver, calls.flat_map(events => events))
-  Played { calls, strokes, readings: tablet.reading_count }
-}
-
 test "a brush that's pressed off the sheet only hovers, for the same readings" {
   (x, y) = each((20.0, 100.0), (49.5, 100.0), (230.5, 100.0), (100.0, 9.5), (100.0, 190.5))
   tablet = still(Pose { ..pressed, x, y }, 48ms)
-  (played, plain) = (play(tablet, driver_on(square)), play(tablet, usual_driver()))
+  (played, plain) = (App(tablet, driver_on(square)).play(Frames {}), App(tablet).play(Frames {}))
   expect played.calls.size == 3 and played.strokes.is_empty()
-  expect plain.strokes.size == 1 and played.readings == plain.readings
+  expect plain.strokes.size == 1 and played.readings() == plain.readings()
   for events in played.calls {
     [:hover(seen)] = events else panic("not one hover")
     expect is_near(seen.position, x, y)
@@ -93,14 +73,20 @@ test "a brush that's pressed off the sheet only hovers, for the same readings" {
 
   var uncalibrated = Driver()
   uncalibrated.set_sheet(square)
-  expect play(tablet, uncalibrated).calls.all(events => events is [:uncalibrated(_)])
+  expect App(tablet, uncalibrated).play(Frames {}).calls.all(events => events is [:uncalibrated(_)])
+}
+
+// Plays the script in frames, and expects the same events and readings as with no sheet.
+fn unchanged_on(sheet: Sheet, tablet: Tablet) -> Played {
+  (played, plain) = (App(tablet, driver_on(sheet)).play(Frames {}), App(tablet).play(Frames {}))
+  expect played.calls == plain.calls and played.strokes == plain.strokes
+  expect played.readings() == plain.readings()
+  played
 }
 
 test "a brush just inside a corner of the sheet draws as it does with no sheet" {
   (x, y) = each((50.5, 10.5), (229.5, 189.5))
-  tablet = still(Pose { ..pressed, x, y }, 48ms)
-  played = play(tablet, driver_on(square))
-  expect endings(played.strokes) == [:stopped] and played == play(tablet, usual_driver())
+  expect unchanged_on(square, still(Pose { ..pressed, x, y }, 48ms)).endings() == [:stopped]
 }
 
 test "pressing a button and then the sheet leaves one stroke, and not two" {
@@ -111,11 +97,11 @@ test "pressing a button and then the sheet leaves one stroke, and not two" {
   tablet.move_to(Pose { x: 100.0, y: 100.0 }, 10ms)
   tablet.hold(20ms)
 
-  asking = each(Asking.polls, Asking.frames(Mode {}))
-  [stroke] = play(tablet, driver_on(square), asking).strokes else panic("not one stroke")
+  frames = each(single_polls, some(Frames {}))
+  [stroke] = App(tablet, driver_on(square)).play(frames).strokes else panic("not one stroke")
   expect stroke.ending == :lifted
     and stroke.points.all(point => is_near(point.position, 100.0, 100.0))
-  expect play(tablet, usual_driver(), asking).strokes.size == 2
+  expect App(tablet).play(frames).strokes.size == 2
 }
 
 // README.md's rule for working buttons.
@@ -126,8 +112,8 @@ fn is_press(driver: Driver, seen: Sighting) -> Bool {
 }
 
 // Whether each hover of a brush that's off the sheet counts as a press.
-fn presses(take tablet: Tablet, mode: Mode = Mode {}) -> List<Bool> {
-  events = play(tablet, driver_on(square), :frames(mode)).calls.flat_map(call => call)
+fn presses(take tablet: Tablet, frames: Frames = Frames {}) -> List<Bool> {
+  events = App(tablet, driver_on(square)).play(frames).events()
   driver = usual_driver()
   events.filter_map(event => if event is :hover(seen) {
     some(is_press(driver, seen))
@@ -150,7 +136,7 @@ test "any brush presses a button with the lightest touch, and at no height witho
   set_time_limit(120s)
   var rng = random.new(seed)
   pose = Pose { ..any_spot(edit rng), x: 49.0 * rng.float() }
-  every_hover = Mode { thins: false }
+  every_hover = Frames { thins: false }
   touching = presses(still(Pose { ..pose, force: 0.01 }, 16ms), every_hover)
   expect touching.has(true) and not touching.has(false)
 
@@ -161,37 +147,30 @@ test "any brush presses a button with the lightest touch, and at no height witho
 
 test "a tip that's just past the drawing area draws on its edge, if the sheet reaches that" {
   tablet = still(Pose { ..pressed, x: -0.5 }, 48ms)
-  played = play(tablet, driver_on(sheet_of(0, 0, 140, 200)))
+  played = unchanged_on(sheet_of(0, 0, 140, 200), tablet)
   [stroke] = played.strokes else panic("not one stroke")
   expect stroke.points.all(point => point.position.x == 0)
-  expect played == play(tablet, usual_driver())
 }
 
 test "a brush that's pressed in the margin inks as soon as the sheet takes it in" {
-  var tablet = still(Pose { ..pressed, x: 20.0 }, 96ms), driver = driver_on(square)
-  var calls = List<List<Event>>()
-  while tablet.is_playing() {
-    if calls.size == 3 { driver.set_sheet(whole_area) }
-    calls.push(frame(edit driver, edit tablet, tablet.time + 16_000))
-  }
-
-  expect calls[3][0] is :begin(_)
-  expect endings(stop(edit driver, calls.flat_map(events => events))) == [:stopped]
+  var app = App(still(Pose { ..pressed, x: 20.0 }, 96ms), driver_on(square))
+  for _ in 0..3 { _ = app.next_frame() }
+  app.driver.set_sheet(whole_area)
+  played = app.play(Frames {})
+  expect played.calls[3][0] is :begin(_) and played.endings() == [:stopped]
 }
 
 test "the demo's character is exactly what it is with no sheet" {
   var tablet = Tablet()
   hand.write_yong(edit tablet)
-  played = play(tablet, driver_on(square))
-  expect endings(played.strokes) == List.filled(5, Ending.lifted)
-  expect played == play(tablet, usual_driver())
+  expect unchanged_on(square, tablet).endings() == List.filled(5, Ending.lifted)
 }
 
-const every_way: List<Asking> = [
-  :polls,
-  :frames(Mode {}),
-  :frames(Mode { thins: false }),
-  :frames(Mode { rests: false }),
+const every_way: List<Frames?> = [
+  single_polls,
+  Frames {},
+  Frames { thins: false },
+  Frames { rests: false },
 ]
 
 fn lies_on(sheet: Sheet, position: Position) -> Bool {
@@ -205,32 +184,33 @@ test "a stroke that runs off the sheet and back is two, which each reach the edg
   tablet.move_to(Pose { ..pressed, x: 40.0, y: 120.0 }, 100ms)
   tablet.move_to(Pose { ..pressed, x: 60.0, y: 120.0 }, 100ms)
 
-  strokes = play(tablet, driver_on(square), each(every_way)).strokes
-  expect endings(strokes) == [:left_paper, :stopped]
+  played = App(tablet, driver_on(square)).play(each(every_way))
+  expect played.endings() == [:left_paper, :stopped]
+  strokes = played.strokes
   expect strokes.all(stroke => stroke.points.all(point => lies_on(square, point.position)))
   expect strokes[0].points.last() is some(last) and is_near(last.position, 50.0, 100.0)
   expect is_near(strokes[1].points[0].position, 50.0, 120.0)
 }
 
 test "setting a sheet during a stroke ends it at the next poll, unless the brush is on it" {
-  var tablet = still(pressed, 1s), driver = usual_driver()
-  _ = frame(edit driver, edit tablet, 16_000)
-  driver.set_sheet(square)
-  expect frame(edit driver, edit tablet, 32_000) is [:draw(_)]
-  driver.set_sheet(sheet_of(150, 10, 230, 190))
-  expect driver.is_drawing()
-  expect frame(edit driver, edit tablet, 48_000) is [:end(:left_paper), :hover(_)]
-  expect driver.stop() is none
+  var app = App(still(pressed, 1s))
+  _ = app.frame(16_000)
+  app.driver.set_sheet(square)
+  expect app.frame(32_000) is [:draw(_)]
+  app.driver.set_sheet(sheet_of(150, 10, 230, 190))
+  expect app.driver.is_drawing()
+  expect app.frame(48_000) is [:end(:left_paper), :hover(_)]
+  expect app.driver.stop() is none
 }
 
 test "no line is drawn onto a new sheet from a point that's off it" {
-  var tablet = still(pressed, 0s), driver = usual_driver()
-  tablet.move_to(Pose { ..pressed, x: 150.0 }, 100ms)
-  _ = frame(edit driver, edit tablet, 16_000)
-  last = driver.last_point() else panic("no stroke")
-  driver.set_sheet(Sheet { ..square, left: last.position.x + 1_000 })
-  tablet.stall(4ms)
-  expect frame(edit driver, edit tablet, 32_000) is [:end(:left_paper), :begin(_), ..]
+  var app = App(still(pressed, 0s))
+  app.tablet().move_to(Pose { ..pressed, x: 150.0 }, 100ms)
+  _ = app.frame(16_000)
+  last = app.driver.last_point() else panic("no stroke")
+  app.driver.set_sheet(Sheet { ..square, left: last.position.x + 1_000 })
+  app.tablet().stall(4ms)
+  expect app.frame(32_000) is [:end(:left_paper), :begin(_), ..]
 }
 
 // A brush wanders within 5 mm of (100, 100). It's pressed and released, and at times it vanishes.
@@ -255,9 +235,9 @@ test "a stroke that's wholly on the sheet is unchanged, whatever is written arou
   set_time_limit(120s)
   var rng = random.new(seed)
   (tablet, sheet) = (any_scribble(edit rng), any_sheet(edit rng))
-  for asking in every_way {
-    (played, plain) = (play(tablet, driver_on(sheet), asking), play(tablet, usual_driver(), asking))
-    expect played.readings == plain.readings
+  for frames in every_way {
+    (played, plain) = (App(tablet, driver_on(sheet)).play(frames), App(tablet).play(frames))
+    expect played.readings() == plain.readings()
     for stroke in plain.strokes {
       is_wholly_on = stroke.points.all(point => lies_on(sheet, point.position))
       expect played.strokes.has(stroke) == is_wholly_on
@@ -268,17 +248,17 @@ test "a stroke that's wholly on the sheet is unchanged, whatever is written arou
 // The twin has no sheet and no calibration, so it passes on each sighting as it is.
 test "as the sheet changes, ink stays on it, and the brush is seen as usual" (seed: u32) {
   set_time_limit(120s)
-  var rng = random.new(seed), driver = usual_driver(), twin_driver = Driver()
-  var tablet = any_scribble(edit rng), events = List<Event>()
-  var twin = copy tablet
-  while tablet.is_playing() {
+  var rng = random.new(seed)
+  tablet = any_scribble(edit rng)
+  var app = App(tablet), twin = App(tablet, Driver())
+  while app.tablet().is_playing() {
     sheet = any_sheet(edit rng)
-    driver.set_sheet(sheet)
-    deadline = tablet.time + rng.between(1, 8_000)
-    mode = Mode { thins: false, rests: rng.chance(0.5) }
-    polled = frame(edit driver, edit tablet, deadline, mode)
-    sighted = frame(edit twin_driver, edit twin, deadline, mode)
-    expect polled.size == sighted.size and tablet.reading_count == twin.reading_count
+    app.driver.set_sheet(sheet)
+    frames = Frames { length: rng.between(1, 8_000), thins: false, rests: rng.chance(0.5) }
+    (polled, sighted) = (app.next_frame(frames), twin.next_frame(frames))
+    expect polled.size == sighted.size
+    expect app.tablet().time == twin.tablet().time
+    expect app.tablet().reading_count == twin.tablet().reading_count
     for i, event in polled {
       if event is :begin(point) | :draw(point) { expect lies_on(sheet, point.position) }
       if event is :hover(seen) { expect sighted[i] == :uncalibrated(seen) }
@@ -286,9 +266,7 @@ test "as the sheet changes, ink stays on it, and the brush is seen as usual" (se
         expect event is :hover(_) | :end(_)
       }
     }
-
-    events.append(polled)
   }
 
-  _ = stop(edit driver, events)
+  _ = app.finish()
 }

@@ -110,3 +110,6 @@ pub fn any_pauses(edit rng: Rng, longest: Int = 3_000) -> List<Duration> {
     else => List.filled_by(11, _ => if rng.chance(0.3) { longest * 1us } else { 0s })
   }
 }
+
+// Half of the frames are of 16 ms, and the others are shorter.
+pub fn any_frame_length(edit rng: Rng) -> Int { min(rng.between(1, 32_000), 16_000) }

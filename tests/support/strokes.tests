@@ -22,8 +22,6 @@ pub fn strokes_in(events: [Event]) -> List<Stroke> {
   strokes
 }
 
-pub fn endings(strokes: [Stroke]) -> List<Ending> { strokes.map(stroke => stroke.ending) }
-
 // Where the brush really was.
 pub fn tip_at(tablet: Tablet, time: board.Microseconds) -> Pose {
   tablet.pose_at(time) else panic("no brush was there at {time}")
@@ -36,23 +34,22 @@ pub fn miss(position: Position, tip: Pose) -> F64 {
 
 pub fn is_near(position: Position, x: F64, y: F64) -> Bool { miss(position, Pose { x, y }) <= 0.5 }
 
-// Expects every point to be within this many millimeters of the tip, and returns how the strokes
-// ended.
-pub fn endings_within(limit: F64, tablet: Tablet, strokes: [Stroke]) -> List<Ending> {
-  for stroke in strokes {
-    for point in stroke.points {
-      expect miss(point.position, tip_at(tablet, point.time)) < limit
-    }
-  }
-
-  endings(strokes)
-}
-
 // A script that has been played. There's a list of events for each poll or frame.
 pub data Played { tablet: Tablet, calls: List<List<Event>>, strokes: List<Stroke> }
 
-pub fn Played.endings(self) -> List<Ending> { endings(@strokes) }
+pub fn Played.events(self) -> List<Event> { @calls.flat_map(events => events) }
 
+pub fn Played.readings(self) -> Int { @tablet.reading_count }
+
+pub fn Played.endings(self) -> List<Ending> { @strokes.map(stroke => stroke.ending) }
+
+// Expects every point to be within this distance of the tip, and returns how the strokes ended.
 pub fn Played.endings_within(self, limit: F64) -> List<Ending> {
-  endings_within(limit, @tablet, @strokes)
+  for stroke in @strokes {
+    for point in stroke.points {
+      expect miss(point.position, tip_at(@tablet, point.time)) < limit
+    }
+  }
+
+  @endings()
 }
