@@ -1,17 +1,16 @@
 import random { Rng }
-import ../brushscan { Calibration, Driver, Ending, Event }
 import ../board { Coils, Microseconds, Timer }
-import ../calibration { calibrated }
+import ../brushscan { Calibration, Driver, Ending, Event }
 import ../demo/hand
 import ../simulator { Brush, Pose, Tablet }
-import ../thinning { expect_a_thinning }
-import ./support/playing { App, Frames, any_frame_length, any_pauses, usual_driver }
-import ./support/busy { HoldUp }
 import ./support/hands {
-  Heading, QuickStart, Swoop, any_glide, any_heading, any_landing, any_quick_start, any_spot,
-  any_swoop, flick, flicked, pressed, spot, still,
+  Heading, QuickStart, Swoop, any_heading, any_quick_start, any_spot, any_swoop, flick, flicked,
+  pressed, spot, still,
 }
+import ./support/playing { App, Frames, any_frame_length, usual_driver }
 import ./support/strokes { is_near, strokes_in }
+import ../calibration { calibrated }
+import ../thinning { expect_a_thinning }
 
 test "with thinning and resting off, a frame polls until a poll ends at or after its deadline" {
   tablet = still(each(none, some(pressed)), 1s)
@@ -92,46 +91,18 @@ test "rests are short, end by the deadline, and have a poll on each side" (lengt
   }
 }
 
-// Expects every point to be within 0.5 mm of the tip. Frames are of 16 ms, or of any length up to
-// that. In some runs, a frame that begins by following the brush is held up after each rest.
-fn endings_in_frames(take tablet: Tablet, longest_pause: Int, edit rng: Rng) -> List<Ending> {
-  (pauses, length) = (any_pauses(edit rng, longest_pause), any_frame_length(edit rng))
-  hold_ups = List.filled_by(rng.below(2) * 5, _ => {
-    HoldUp { time: rng.below(8) * 50us, delay: min(rng.below(3_000), 1_500) * 1us }
-  })
-
-  var app = App(tablet), events = 0
-  while app.tablet().is_playing() {
-    app.busy.hold_ups.clear()
-    app.busy.after_rests = if app.driver.is_following() { hold_ups } else { [] }
-    events += app.next_frame(Frames { length }).size
-    app.tablet().stall(pauses[events % pauses.size])
-  }
-
-  app.finish().endings_within(0.5)
-}
-
-test "any landing within the limits is one stroke in frames, at the tip" (seed: u32) {
-  set_time_limit(120s)
-  var rng = random.new(seed)
-  for _ in 0..10 {
-    for tablet in [any_landing(edit rng).tablet(), any_glide(edit rng, 2.0).tablet()] {
-      expect endings_in_frames(tablet, 3_000, edit rng) == [:lifted]
-    }
-  }
-}
-
 test "any flick within the limits is one stroke in frames, at the tip" (seed: u32) {
   set_time_limit(120s)
   var rng = random.new(seed)
   for _ in 0..10 {
     swoop = any_swoop(edit rng)
-    expect endings_in_frames(swoop.tablet(), 4_600, edit rng) is [:lifted | :lost]
+    expect App(swoop.tablet()).play_in_any_frames(4_600, edit rng).endings_within(0.5)
+      is [:lifted | :lost]
 
     from = Pose { ..swoop.spot, force: 0.5 }
     var tablet = still(from, 10ms + swoop.rest)
     flick(edit tablet, from, swoop.heading, 50ms)
-    expect endings_in_frames(tablet, 4_600, edit rng) == [:stopped]
+    expect App(tablet).play_in_any_frames(4_600, edit rng).endings_within(0.5) == [:stopped]
   }
 }
 

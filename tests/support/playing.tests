@@ -113,3 +113,22 @@ pub fn any_pauses(edit rng: Rng, longest: Int = 3_000) -> List<Duration> {
 
 // Half of the frames are of 16 ms, and the others are shorter.
 pub fn any_frame_length(edit rng: Rng) -> Int { min(rng.between(1, 32_000), 16_000) }
+
+// Plays the script in frames of any length, with any pauses up to the longest. In half of the runs,
+// a frame that begins by following the brush is held up for up to 1.5 ms after each rest.
+pub fn App.play_in_any_frames(take self, longest_pause: Int, edit rng: Rng) -> Played {
+  (pauses, length) = (any_pauses(edit rng, longest_pause), any_frame_length(edit rng))
+  hold_ups = List.filled_by(rng.below(2) * 5, _ => {
+    HoldUp { time: rng.below(8) * 50us, delay: min(rng.below(3_000), 1_500) * 1us }
+  })
+
+  while @tablet().is_playing() {
+    @busy.hold_ups.clear()
+    @busy.after_rests = if @driver.is_following() { hold_ups } else { [] }
+    _ = @next_frame(Frames { length })
+    pause = pauses[@events.size % pauses.size]
+    @tablet().stall(pause)
+  }
+
+  @finish()
+}
