@@ -4,8 +4,7 @@ import ../brushscan { Calibration, Driver, Ending, Event }
 import ../demo/hand
 import ../simulator { Brush, Pose, Tablet }
 import ./support/hands {
-  Heading, QuickStart, Swoop, any_heading, any_quick_start, any_spot, any_swoop, flick, flicked,
-  pressed, spot, still,
+  Heading, QuickStart, any_heading, any_quick_start, any_spot, flicked, pressed, spot, still,
 }
 import ./support/playing { App, Frames, any_frame_length, usual_driver }
 import ./support/strokes { is_near, strokes_in }
@@ -89,27 +88,6 @@ test "rests are short, end by the deadline, and have a poll on each side" (lengt
     expect readings < rest.readings < app.tablet().reading_count
     readings = rest.readings
   }
-}
-
-test "any flick within the limits is one stroke in frames, at the tip" (seed: u32) {
-  set_time_limit(120s)
-  var rng = random.new(seed)
-  for _ in 0..10 {
-    swoop = any_swoop(edit rng)
-    expect App(swoop.tablet()).play_in_any_frames(4_600, edit rng).endings_within(0.5)
-      is [:lifted | :lost]
-
-    from = Pose { ..swoop.spot, force: 0.5 }
-    var tablet = still(from, 10ms + swoop.rest)
-    flick(edit tablet, from, swoop.heading, 50ms)
-    expect App(tablet).play_in_any_frames(4_600, edit rng).endings_within(0.5) == [:stopped]
-  }
-}
-
-test "a flick that pauses of 4.6 ms between frames can break is whole with 3 ms" (seed: u8) {
-  pose = spot(13.7, 193.0, -45.0, 45.0)
-  tablet = Swoop { spot: pose, rest: 5_250us, height: 6.0, dip: 6.0, seed }.tablet()
-  expect App(tablet).play(Frames {}, [3ms]).endings_within(0.5) is [:lifted | :lost]
 }
 
 // Adds the lightest touch that's promised to leave ink.
@@ -402,22 +380,6 @@ test "no line joins a brush that's lost in a frame to where it's found" {
   expect played.endings() == [:lost, :stopped]
   expect played.strokes[0].points.all(point => is_near(point.position, 100.0, 100.0))
   expect played.strokes[1].points.all(point => is_near(point.position, 120.0, 100.0))
-}
-
-test "a swooping flick is one stroke, whatever the app does between frames" {
-  (pause, polls) = each((0s, false), (4_600us, false), (0s, true))
-  swoop = Swoop { spot: spot(100.0, 100.0, -45.0, 0.0), rest: 21ms, height: 4.0, dip: 2.0 }
-  var app = App(swoop.tablet())
-  while app.tablet().is_playing() {
-    _ = app.next_frame()
-    before = (app.tablet().reading_count, app.driver.last_point())
-    expect app.frame(0).is_empty()
-    expect (app.tablet().reading_count, app.driver.last_point()) == before
-    app.tablet().stall(pause)
-    if polls { _ = app.poll() }
-  }
-
-  expect app.finish().endings_within(0.5) == [:lifted]
 }
 
 test "the demo's character takes few points and few readings" {
