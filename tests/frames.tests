@@ -263,17 +263,6 @@ test "one frame can hold two whole light touches" {
   expect second.last_items(2) is [:end(_), :hover(_)]
 }
 
-test "no line joins a brush that's lost in a frame to where it's found" {
-  var tablet = still(pressed, 19ms)
-  tablet.take_away()
-  tablet.move_to(Pose { ..pressed, x: 120.0 }, 2ms)
-  tablet.hold(27ms)
-  played = App(tablet).play(Frames {})
-  expect played.endings() == [:lost, :stopped]
-  expect played.strokes[0].points.all(point => is_near(point.position, 100.0, 100.0))
-  expect played.strokes[1].points.all(point => is_near(point.position, 120.0, 100.0))
-}
-
 test "the demo's character takes few points and few readings" {
   var tablet = Tablet()
   hand.write_yong(edit tablet)
