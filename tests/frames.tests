@@ -3,10 +3,9 @@ import ../board { Coils, Microseconds, Timer }
 import ../brushscan { Calibration, Driver, Ending, Event }
 import ../demo/hand
 import ../simulator { Brush, Pose, Tablet }
-import ./support/hands { any_spot, pressed, still }
+import ./support/hands { pressed, still }
 import ./support/playing { App, Frames, usual_driver }
 import ./support/strokes { is_near, strokes_in }
-import ../calibration { calibrated }
 import ../thinning { expect_a_thinning }
 
 test "with thinning and resting off, a frame polls until a poll ends at or after its deadline" {
@@ -86,70 +85,6 @@ test "rests are short, end by the deadline, and have a poll on each side" (lengt
     expect readings < rest.readings < app.tablet().reading_count
     readings = rest.readings
   }
-}
-
-// Adds the lightest touch that's promised to leave ink.
-fn Tablet.touch(edit self, pose: Pose) {
-  @place(Pose { ..pose, force: 0.01 })
-  @hold(2ms)
-  @place(pose)
-}
-
-test "a followed brush's touch of 2 ms at one percent leaves ink, whenever it comes" (seed: u32) {
-  set_time_limit(120s)
-  var rng = random.new(seed)
-  for _ in 0..20 {
-    pose = any_spot(edit rng)
-    var tablet = still(pose, rng.between(2_100, 35_000) * 1us)
-    tablet.touch(pose)
-    tablet.hold(2ms)
-    expect App(tablet).play(Frames {}).endings() == [:lifted]
-  }
-}
-
-test "a brush that was measured faint or high up still inks at the lightest touch" {
-  (seed, loudness, lift) = each((236, 4_500.0, 0.5), (2, 6_000.0, 2.0))
-  measured_at = Pose { x: 50.0, y: 50.0, brush: Brush { loudness } }
-  var tablet = Tablet(seed), driver = Driver()
-  tablet.place(Pose { ..measured_at, lift })
-  calibration = calibrated(edit tablet, measured_at)
-  driver.calibrate(calibration)
-
-  pose = Pose { ..measured_at, x: 100.0, y: 100.0 }
-  tablet.place(pose)
-  tablet.hold(20ms)
-  tablet.touch(pose)
-  tablet.hold(10ms)
-  expect App(tablet, driver).play(Frames {}).endings() == [:lifted]
-  expect calibration == Calibration { brush: 1, rest: 599, threshold: 619, full: 3_199 }
-}
-
-test "any brush that's accepted inks at the lightest touch, and not without one" (seed: u32) {
-  set_time_limit(120s)
-  var rng = random.new(seed)
-  for _ in 0..5 {
-    pose = any_spot(edit rng)
-    measured_at = Pose { ..any_spot(edit rng), brush: pose.brush }
-    var tablet = Tablet(rng.below(1_000)), driver = Driver()
-    tablet.place(Pose { ..measured_at, lift: 2.5 * rng.float() })
-    driver.calibrate(calibrated(edit tablet, measured_at) catch :unsteady { continue })
-
-    tablet.place(Pose { ..pose, lift: 1.2 })
-    tablet.move_to(pose, rng.between(20_000, 36_000) * 1us)
-    touched = tablet.script_end()
-    tablet.touch(pose)
-    tablet.hold(10ms)
-    played = App(tablet, driver).play(Frames {})
-    expect played.endings() == [:lifted] and played.strokes[0].points[0].time >= touched
-  }
-}
-
-test "a calibration that's given as four numbers is taken as it is" {
-  (force, strokes) = each((0.1, 0), (0.2, 1))
-  tablet = still(Pose { ..pressed, force }, 48ms)
-  var driver = Driver()
-  driver.calibrate(Calibration { brush: 1, rest: 600, threshold: 900, full: 3_200 })
-  expect App(tablet, driver).play(Frames {}).strokes.size == strokes
 }
 
 // The brush draws three short lines far apart, and vanishes from each while it's pressed.
@@ -248,19 +183,6 @@ test "thinning keeps a brief press" {
   tablet.hold(20ms)
   [stroke] = App(tablet).play(Frames {}).strokes else panic("not one stroke")
   expect stroke.points.size <= 15 and stroke.points.any(point => point.pressure > 5_000)
-}
-
-test "one frame can hold two whole light touches" {
-  var tablet = Tablet()
-  for (force, duration) in [(0.0, 18ms), (0.01, 3ms), (0.0, 3ms), (0.01, 3ms), (0.0, 20ms)] {
-    tablet.place(Pose { ..pressed, force })
-    tablet.hold(duration)
-  }
-
-  [first, second, third] = App(tablet).play(Frames {}).calls else panic("not three frames")
-  expect first is [:hover(_)] and third is [:hover(_)]
-  expect strokes_in(second).map(stroke => stroke.ending) == [:lifted, :lifted]
-  expect second.last_items(2) is [:end(_), :hover(_)]
 }
 
 test "the demo's character takes few points and few readings" {

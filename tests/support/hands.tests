@@ -60,6 +60,13 @@ pub fn still(pose: Pose?, duration: Duration) -> Tablet {
   tablet
 }
 
+// Adds the lightest touch that's promised to leave ink.
+pub fn touch(edit tablet: Tablet, pose: Pose) {
+  tablet.place(Pose { ..pose, force: 0.01 })
+  tablet.hold(2ms)
+  tablet.place(pose)
+}
+
 // Partway through a flick of 40 mm from rest to rest, which is the smoothest that there is: it has
 // least jerk.
 pub fn flicked(from: Pose, heading: Heading, t: F64) -> Pose {
