@@ -1,8 +1,13 @@
+// The driver's plain strokes. Each of its other promises has a file in tests/, and the helpers that
+// they share are in tests/support.
+
 import ./board
 import ./simulator { Pose, Tablet }
 import ./tests/support/hands { soft, stiff }
 import ./tests/support/playing { App, measured_driver }
 import ./tests/support/strokes { miss, tip_at }
+
+// ---- Strokes
 
 test "a brush lands, draws a line with growing pressure, and lifts" {
   start = Pose { x: 60.0, y: 80.0, tilt_x: 25.0, tilt_y: -15.0, brush: each(soft, stiff) }
@@ -22,6 +27,8 @@ test "a brush lands, draws a line with growing pressure, and lifts" {
   }
 }
 
+// ---- The tablet's edges
+
 test "a stroke that runs off the edge ends there, and doesn't follow the brush along it" {
   pose = Pose { x: 270.0, y: 50.0, force: 0.5, tilt_x: each(-30.0, 0.0, 30.0) }
   var tablet = Tablet()
@@ -33,6 +40,16 @@ test "a stroke that runs off the edge ends there, and doesn't follow the brush a
   expect out.points.last()?.position.x == board.width and back.points[0].position.x == board.width
   expect out.points.all(point => point.position.y < 50_100)
   expect back.points.all(point => point.position.y > 149_900)
+}
+
+test "a leaning brush that stops dead at the edge keeps its stroke" {
+  pose = Pose { x: 100.0, y: 0.0, force: 0.5, tilt_x: 27.0, tilt_y: -45.0 }
+  travel = 10ms + each(0..68) * 50us
+  var tablet = Tablet()
+  tablet.place(Pose { ..pose, y: 2.0 * F64(travel.micros()) / 1000.0 })
+  tablet.move_to(pose, travel)
+  tablet.hold(5ms)
+  expect App(tablet).play().endings() == [:stopped]
 }
 
 test "a brush that's pressed on the frame leaves no ink" {
@@ -52,14 +69,4 @@ test "a brush that rests just past an edge leaves no ink, with a pause after eac
   tablet.place(Pose { x, y: 100.0, force: 0.5, tilt_x, tilt_y: -45.0 })
   tablet.hold(200ms)
   expect App(tablet).play(pauses: [each(250us, 620us, 1ms, 3ms)]).strokes.is_empty()
-}
-
-test "a leaning brush that stops dead at the edge keeps its stroke" {
-  pose = Pose { x: 100.0, y: 0.0, force: 0.5, tilt_x: 27.0, tilt_y: -45.0 }
-  travel = 10ms + each(0..68) * 50us
-  var tablet = Tablet()
-  tablet.place(Pose { ..pose, y: 2.0 * F64(travel.micros()) / 1000.0 })
-  tablet.move_to(pose, travel)
-  tablet.hold(5ms)
-  expect App(tablet).play().endings() == [:stopped]
 }

@@ -24,6 +24,8 @@ fn Tracker.step(edit self, edit tablet: Tablet) -> Sighting? {
   with Coils = edit tablet { @next() }
 }
 
+// ---- Placing the tip
+
 // Plays the rest of the script, and expects the brush to be seen at every step. Returns the worst
 // errors of the position in millimeters, and of the tilt in degrees.
 fn worst_errors(edit tablet: Tablet) -> (F64, F64) {
@@ -77,6 +79,48 @@ test "the tip stays put while the handle swings over it" {
   expect distance < 0.15 and angle < 2.5
 }
 
+// In micrometers. The quickest flick rises or sinks by about this much between two quick polls.
+type Rise = Int where -300 <= it <= 300
+
+test "a tip stays put if it rises or sinks between two quick polls" (
+  x: Across,
+  y: Down,
+  grip: Grip,
+  rise: Rise,
+) {
+  pose = Pose { ..grip.at(F64(x) / 10.0, F64(y) / 10.0), lift: F64(max(-rise, 0)) / 1000.0 }
+  var tablet = Tablet(), tracker = Tracker()
+  tablet.place(pose)
+  expect tracker.step(edit tablet) is not none
+  tablet.stall(200us)
+  tablet.place(Pose { ..pose, lift: F64(max(rise, 0)) / 1000.0 })
+
+  // Height is judged from strength by a straight line, which fits a rise better than a drop.
+  limit = if rise >= 0 { 0.25 } else { 0.32 }
+  expect tracker.step(edit tablet) is some(seen) and miss(seen.position, pose) < limit
+}
+
+test "the clearance tells how far the tip is above the paper, or past the edge" {
+  (pose, clearance) = each(
+    (Pose { x: 50.0, y: 50.0, tilt_y: 40.0 }, 0),
+    (Pose { x: 50.0, y: 50.0, lift: 3.0 }, 3_000),
+    (Pose { x: -1.5, y: 50.0 }, 1_500),
+    (Pose { x: 50.0, y: 201.5 }, 1_500),
+  )
+
+  var tablet = Tablet(noise: 0.0), tracker = Tracker()
+  tablet.place(pose)
+  expect tracker.step(edit tablet) is some(seen) and (seen.clearance - clearance).abs() < 50
+}
+
+test middle_phase {
+  600, 600, 600, 4095 => 600
+  0, 602, 604, 606    => 603
+  4095, 604, 0, 602   => 603
+}
+
+// ---- Readings for each point
+
 test "a steady stroke costs four and a quarter readings a point" {
   var tablet = Tablet(), tracker = Tracker()
   tablet.place(Pose { x: 20.0, y: 20.0, tilt_x: 20.0 })
@@ -98,18 +142,79 @@ test "a point takes eight readings after a pause of over 0.2 ms" {
   expect tablet.reading_count - start == readings
 }
 
-test "the clearance tells how far the tip is above the paper, or past the edge" {
-  (pose, clearance) = each(
-    (Pose { x: 50.0, y: 50.0, tilt_y: 40.0 }, 0),
-    (Pose { x: 50.0, y: 50.0, lift: 3.0 }, 3_000),
-    (Pose { x: -1.5, y: 50.0 }, 1_500),
-    (Pose { x: 50.0, y: 201.5 }, 1_500),
-  )
+// ---- Where a brush is found and followed
 
+// Moves a brush slowly out of range, and returns where it was last seen before it was lost.
+fn last_seen(from: Pose, to: Pose) -> Pose {
+  var tablet = Tablet(noise: 0.0), tracker = Tracker(), last = from
+  tablet.place(from)
+  tablet.move_to(to, 100ms)
+  while tracker.step(edit tablet) is some(seen) {
+    expect tablet.is_playing()
+    last = tip_at(tablet, seen.time)
+  }
+
+  last
+}
+
+fn is_found(pose: Pose) -> Bool {
   var tablet = Tablet(noise: 0.0), tracker = Tracker()
   tablet.place(pose)
-  expect tracker.step(edit tablet) is some(seen) and (seen.clearance - clearance).abs() < 50
+  tracker.step(edit tablet) is not none
 }
+
+test "a brush is found and followed up to 9 mm above the paper, and a loud one a little higher" {
+  (loudness, highest) = each((4_500.0, 8.7), (6_000.0, 10.2), (7_500.0, 11.6))
+  pose = Pose { x: each(0.0, 51.0), y: 17.5, brush: Brush { loudness } }
+  expect last_seen(pose, Pose { ..pose, lift: 15.0 }).lift.is_near(highest, 0.1)
+  expect is_found(Pose { ..pose, lift: highest - 0.2 })
+  expect not is_found(Pose { ..pose, lift: highest + 0.2 })
+}
+
+test "the faintest brush is followed above 8 mm, however it leans" (
+  x: Across,
+  y: Down,
+  grip: Grip,
+) {
+  pose = Grip { ..grip, loudness: 4_500 }.at(F64(x) / 10.0, F64(y) / 10.0)
+  expect 8.0 < last_seen(pose, Pose { ..pose, lift: 15.0 }).lift < 9.1
+}
+
+test "a brush is followed past each edge, and farther if its handle leans back over the paper" {
+  (outward, farthest) = each((45.0, 2.3), (0.0, 3.5), (-45.0, 4.7))
+  (dx, dy) = each((1.0, 0.0), (-1.0, 0.0), (0.0, 1.0), (0.0, -1.0))
+  edge = Pose {
+    x: 140.0 + 140.0 * dx,
+    y: 100.0 + 100.0 * dy,
+    tilt_x: outward * dx,
+    tilt_y: outward * dy,
+  }
+
+  last = last_seen(edge, Pose { ..edge, x: edge.x + 10.0 * dx, y: edge.y + 10.0 * dy })
+  expect (last.x - edge.x).hypot(last.y - edge.y).is_near(farthest, 0.1)
+}
+
+// A tablet whose rows hear more or less than they should.
+type Lopsided { tablet: Tablet, factor: F64 }
+
+Lopsided is Coils {
+  fn now(self) -> Microseconds { @tablet.time }
+
+  fn listen(edit self, coil: board.Coil) -> Reading {
+    real = with Coils = edit @tablet { Coils.listen(coil) }
+    if coil.bank is :columns { return real }
+    Reading { ..real, signal: i16((F64(real.signal) * @factor).to_int_clamped(-32_768, 32_767)) }
+  }
+}
+
+test "a signal whose banks disagree by over 15% isn't taken for a brush" {
+  (factor, is_brush) = each((0.85, false), (0.89, true), (1.15, true), (1.2, false))
+  var coils = Lopsided { tablet: Tablet(), factor }, tracker = Tracker()
+  coils.tablet.place(Pose { x: 51.0, y: 52.0 })
+  expect ((with Coils = edit coils { tracker.next() }) is not none) == is_brush
+}
+
+// ---- Changes that lose it
 
 type Mishap = vanishes | jumps | rises | is_swapped | goes_unwatched
 
@@ -132,32 +237,54 @@ test "a loss is reported before the brush is seen again" {
   expect tracker.step(edit tablet) is not none
 }
 
-test middle_phase {
-  600, 600, 600, 4095 => 600
-  0, 602, 604, 606    => 603
-  4095, 604, 0, 602   => 603
+// Whether a brush that changes between two polls is still followed, by either kind of window.
+fn is_kept(from: Pose, to: Pose, pause: Duration) -> Bool {
+  var tablet = Tablet(noise: 0.0), tracker = Tracker()
+  tablet.place(from)
+  for _ in 0..2 { expect tracker.step(edit tablet) is not none }
+  tablet.stall(pause)
+  tablet.place(to)
+  tracker.step(edit tablet) is not none
 }
 
-// In micrometers. The quickest flick rises or sinks by about this much between two quick polls.
-type Rise = Int where -300 <= it <= 300
+test "a brush is lost once its signal halves or doubles" {
+  (factor, is_similar) = each((0.49, false), (0.51, true), (1.98, true), (2.02, false))
+  pose = Pose { x: 51.0, y: 52.0, lift: each(0.0, 2.0) }
+  changed = Pose { ..pose, brush: Brush { loudness: 6_000.0 * factor } }
+  expect is_kept(pose, changed, each(0ms, 4ms)) == is_similar
+}
 
-test "a tip stays put if it rises or sinks between two quick polls" (
+test "a signal may double because the brush sank, but only in a pause" {
+  pose = Pose { x: 51.0, y: 52.0, tilt_x: 45.0 }
+  (pause, is_possible) = each((0ms, false), (3ms, true))
+  expect is_kept(Pose { ..pose, lift: 2.0 }, pose, pause) == is_possible
+}
+
+test "a brush is lost once it's 2.5 mm from where it was expected" {
+  (jump, is_near) = each((-2.6, false), (-2.4, true), (2.4, true), (2.6, false))
+  pose = Pose { x: 50.0, y: 50.0 }
+  moved = each(Pose { ..pose, x: 50.0 + jump }, Pose { ..pose, y: 50.0 + jump })
+  expect is_kept(pose, moved, each(0ms, 4ms)) == is_near
+}
+
+test "a brush may stray that far in a pause, wherever it is and however it leans" (
   x: Across,
   y: Down,
   grip: Grip,
-  rise: Rise,
 ) {
-  pose = Pose { ..grip.at(F64(x) / 10.0, F64(y) / 10.0), lift: F64(max(-rise, 0)) / 1000.0 }
-  var tablet = Tablet(), tracker = Tracker()
-  tablet.place(pose)
-  expect tracker.step(edit tablet) is not none
-  tablet.stall(200us)
-  tablet.place(Pose { ..pose, lift: F64(max(rise, 0)) / 1000.0 })
+  set_time_limit(120s)
+  (jump, is_near) = each((-2.6, false), (-2.4, true), (2.4, true), (2.6, false))
 
-  // Height is judged from strength by a straight line, which fits a rise better than a drop.
-  limit = if rise >= 0 { 0.25 } else { 0.32 }
-  expect tracker.step(edit tablet) is some(seen) and miss(seen.position, pose) < limit
+  // These steps cross a whole pitch, and stay on the paper.
+  for step in 0..20 {
+    shift = 2.6 + 0.25 * F64(step)
+    pose = grip.at(F64(min(x, 2_700)) / 10.0 + shift, F64(min(y, 1_900)) / 10.0 + shift)
+    expect is_kept(pose, Pose { ..pose, x: pose.x + jump }, 4ms) == is_near
+    expect is_kept(pose, Pose { ..pose, y: pose.y + jump }, 4ms) == is_near
+  }
 }
+
+// ---- Missed readings
 
 // Plays the script, and returns how far the worst sighting is from a tip that's at this pose.
 fn worst_miss(edit tablet: Tablet, pose: Pose) -> F64 {
@@ -247,122 +374,7 @@ test "a coil that a swinging handle silences isn't a loss" (x: Across, y: Down, 
   }
 }
 
-// Moves a brush slowly out of range, and returns where it was last seen before it was lost.
-fn last_seen(from: Pose, to: Pose) -> Pose {
-  var tablet = Tablet(noise: 0.0), tracker = Tracker(), last = from
-  tablet.place(from)
-  tablet.move_to(to, 100ms)
-  while tracker.step(edit tablet) is some(seen) {
-    expect tablet.is_playing()
-    last = tip_at(tablet, seen.time)
-  }
-
-  last
-}
-
-fn is_found(pose: Pose) -> Bool {
-  var tablet = Tablet(noise: 0.0), tracker = Tracker()
-  tablet.place(pose)
-  tracker.step(edit tablet) is not none
-}
-
-test "a brush is found and followed up to 9 mm above the paper, and a loud one a little higher" {
-  (loudness, highest) = each((4_500.0, 8.7), (6_000.0, 10.2), (7_500.0, 11.6))
-  pose = Pose { x: each(0.0, 51.0), y: 17.5, brush: Brush { loudness } }
-  expect last_seen(pose, Pose { ..pose, lift: 15.0 }).lift.is_near(highest, 0.1)
-  expect is_found(Pose { ..pose, lift: highest - 0.2 })
-  expect not is_found(Pose { ..pose, lift: highest + 0.2 })
-}
-
-test "the faintest brush is followed above 8 mm, however it leans" (
-  x: Across,
-  y: Down,
-  grip: Grip,
-) {
-  pose = Grip { ..grip, loudness: 4_500 }.at(F64(x) / 10.0, F64(y) / 10.0)
-  expect 8.0 < last_seen(pose, Pose { ..pose, lift: 15.0 }).lift < 9.1
-}
-
-test "a brush is followed past each edge, and farther if its handle leans back over the paper" {
-  (outward, farthest) = each((45.0, 2.3), (0.0, 3.5), (-45.0, 4.7))
-  (dx, dy) = each((1.0, 0.0), (-1.0, 0.0), (0.0, 1.0), (0.0, -1.0))
-  edge = Pose {
-    x: 140.0 + 140.0 * dx,
-    y: 100.0 + 100.0 * dy,
-    tilt_x: outward * dx,
-    tilt_y: outward * dy,
-  }
-
-  last = last_seen(edge, Pose { ..edge, x: edge.x + 10.0 * dx, y: edge.y + 10.0 * dy })
-  expect (last.x - edge.x).hypot(last.y - edge.y).is_near(farthest, 0.1)
-}
-
-// Whether a brush that changes between two polls is still followed, by either kind of window.
-fn is_kept(from: Pose, to: Pose, pause: Duration) -> Bool {
-  var tablet = Tablet(noise: 0.0), tracker = Tracker()
-  tablet.place(from)
-  for _ in 0..2 { expect tracker.step(edit tablet) is not none }
-  tablet.stall(pause)
-  tablet.place(to)
-  tracker.step(edit tablet) is not none
-}
-
-test "a brush is lost once its signal halves or doubles" {
-  (factor, is_similar) = each((0.49, false), (0.51, true), (1.98, true), (2.02, false))
-  pose = Pose { x: 51.0, y: 52.0, lift: each(0.0, 2.0) }
-  changed = Pose { ..pose, brush: Brush { loudness: 6_000.0 * factor } }
-  expect is_kept(pose, changed, each(0ms, 4ms)) == is_similar
-}
-
-test "a signal may double because the brush sank, but only in a pause" {
-  pose = Pose { x: 51.0, y: 52.0, tilt_x: 45.0 }
-  (pause, is_possible) = each((0ms, false), (3ms, true))
-  expect is_kept(Pose { ..pose, lift: 2.0 }, pose, pause) == is_possible
-}
-
-test "a brush is lost once it's 2.5 mm from where it was expected" {
-  (jump, is_near) = each((-2.6, false), (-2.4, true), (2.4, true), (2.6, false))
-  pose = Pose { x: 50.0, y: 50.0 }
-  moved = each(Pose { ..pose, x: 50.0 + jump }, Pose { ..pose, y: 50.0 + jump })
-  expect is_kept(pose, moved, each(0ms, 4ms)) == is_near
-}
-
-test "a brush may stray that far in a pause, wherever it is and however it leans" (
-  x: Across,
-  y: Down,
-  grip: Grip,
-) {
-  set_time_limit(120s)
-  (jump, is_near) = each((-2.6, false), (-2.4, true), (2.4, true), (2.6, false))
-
-  // These steps cross a whole pitch, and stay on the paper.
-  for step in 0..20 {
-    shift = 2.6 + 0.25 * F64(step)
-    pose = grip.at(F64(min(x, 2_700)) / 10.0 + shift, F64(min(y, 1_900)) / 10.0 + shift)
-    expect is_kept(pose, Pose { ..pose, x: pose.x + jump }, 4ms) == is_near
-    expect is_kept(pose, Pose { ..pose, y: pose.y + jump }, 4ms) == is_near
-  }
-}
-
-// A tablet whose rows hear more or less than they should.
-type Lopsided { tablet: Tablet, factor: F64 }
-
-Lopsided is Coils {
-  fn now(self) -> Microseconds { @tablet.time }
-
-  fn listen(edit self, coil: board.Coil) -> Reading {
-    real = with Coils = edit @tablet { Coils.listen(coil) }
-    if coil.bank is :columns { return real }
-    Reading { ..real, signal: i16((F64(real.signal) * @factor).to_int_clamped(-32_768, 32_767)) }
-  }
-}
-
-test "a signal whose banks disagree by over 15% isn't taken for a brush" {
-  (factor, is_brush) = each((0.85, false), (0.89, true), (1.15, true), (1.2, false))
-  var coils = Lopsided { tablet: Tablet(), factor }, tracker = Tracker()
-  coils.tablet.place(Pose { x: 51.0, y: 52.0 })
-  expect ((with Coils = edit coils { tracker.next() }) is not none) == is_brush
-}
+// ---- Hold-ups
 
 // In microseconds.
 type Delay = Int where 1 <= it <= 6_000

@@ -20,6 +20,46 @@ fn driver_on(sheet: Sheet) -> Driver {
   driver
 }
 
+fn lies_on(sheet: Sheet, position: Position) -> Bool {
+  position.x.clamp(sheet.left, sheet.right) == position.x
+    and position.y.clamp(sheet.top, sheet.bottom) == position.y
+}
+
+// Plays the script in frames, and expects the same events and readings as with no sheet.
+fn unchanged_on(sheet: Sheet, tablet: Tablet) -> Played {
+  (played, plain) = (App(tablet, driver_on(sheet)).play(Frames {}), App(tablet).play(Frames {}))
+  expect played.calls == plain.calls and played.strokes == plain.strokes
+  expect played.readings() == plain.readings()
+  played
+}
+
+const every_way: List<Frames?> = [
+  single_polls,
+  Frames {},
+  Frames { thins: false },
+  Frames { rests: false },
+]
+
+// A brush wanders within 5 mm of (100, 100). It's pressed and released, and at times it vanishes.
+fn any_scribble(edit rng: Rng) -> Tablet {
+  var tablet = Tablet(rng.below(1_000))
+  for _ in 0..16 {
+    (x, y) = (95.0 + 10.0 * rng.float(), 95.0 + 10.0 * rng.float())
+    tablet.move_to(Pose { x, y, force: if rng.chance(0.6) { 0.0 } else { rng.float() } }, 12ms)
+    if rng.chance(0.1) { tablet.take_away() }
+  }
+
+  tablet
+}
+
+// Its edges are each 1 to 6 mm from (100, 100), so most of them cut through a scribble.
+fn any_sheet(edit rng: Rng) -> Sheet {
+  (left, top) = (rng.between(94_000, 99_000), rng.between(94_000, 99_000))
+  Sheet { left, top, right: rng.between(101_000, 106_000), bottom: rng.between(101_000, 106_000) }
+}
+
+// ---- Setting a sheet
+
 test "a new driver's sheet is the whole drawing area" {
   expect Driver().sheet() == sheet_of(0, 0, 280, 200) and Driver().sheet() == whole_area
 }
@@ -59,6 +99,8 @@ test "stopping and calibrating leave the sheet as it is" {
   expect driver.sheet() == square
 }
 
+// ---- No ink lies off it
+
 test "a brush that's pressed off the sheet only hovers, for the same readings" {
   (x, y) = each((20.0, 100.0), (49.5, 100.0), (230.5, 100.0), (100.0, 9.5), (100.0, 190.5))
   tablet = still(Pose { ..pressed, x, y }, 48ms)
@@ -76,19 +118,6 @@ test "a brush that's pressed off the sheet only hovers, for the same readings" {
   expect App(tablet, uncalibrated).play(Frames {}).calls.all(events => events is [:uncalibrated(_)])
 }
 
-// Plays the script in frames, and expects the same events and readings as with no sheet.
-fn unchanged_on(sheet: Sheet, tablet: Tablet) -> Played {
-  (played, plain) = (App(tablet, driver_on(sheet)).play(Frames {}), App(tablet).play(Frames {}))
-  expect played.calls == plain.calls and played.strokes == plain.strokes
-  expect played.readings() == plain.readings()
-  played
-}
-
-test "a brush just inside a corner of the sheet draws as it does with no sheet" {
-  (x, y) = each((50.5, 10.5), (229.5, 189.5))
-  expect unchanged_on(square, still(Pose { ..pressed, x, y }, 48ms)).endings() == [:stopped]
-}
-
 test "pressing a button and then the sheet leaves one stroke, and not two" {
   var tablet = still(Pose { ..pressed, x: 20.0 }, 20ms)
   tablet.move_to(Pose { x: 20.0, y: 100.0 }, 10ms)
@@ -103,6 +132,113 @@ test "pressing a button and then the sheet leaves one stroke, and not two" {
     and stroke.points.all(point => is_near(point.position, 100.0, 100.0))
   expect App(tablet).play(frames).strokes.size == 2
 }
+
+test "a stroke that runs off the sheet and back is two, which each reach the edge" {
+  var tablet = still(Pose { ..pressed, x: 60.0 }, 10ms)
+  tablet.move_to(Pose { ..pressed, x: 40.0 }, 100ms)
+  tablet.move_to(Pose { ..pressed, x: 40.0, y: 120.0 }, 100ms)
+  tablet.move_to(Pose { ..pressed, x: 60.0, y: 120.0 }, 100ms)
+
+  played = App(tablet, driver_on(square)).play(each(every_way))
+  expect played.endings() == [:left_paper, :stopped]
+  strokes = played.strokes
+  expect strokes.all(stroke => stroke.points.all(point => lies_on(square, point.position)))
+  expect strokes[0].points.last() is some(last) and is_near(last.position, 50.0, 100.0)
+  expect is_near(strokes[1].points[0].position, 50.0, 120.0)
+}
+
+// ---- Writing on it is unchanged
+
+test "a brush just inside a corner of the sheet draws as it does with no sheet" {
+  (x, y) = each((50.5, 10.5), (229.5, 189.5))
+  expect unchanged_on(square, still(Pose { ..pressed, x, y }, 48ms)).endings() == [:stopped]
+}
+
+test "a tip that's just past the drawing area draws on its edge, if the sheet reaches that" {
+  tablet = still(Pose { ..pressed, x: -0.5 }, 48ms)
+  played = unchanged_on(sheet_of(0, 0, 140, 200), tablet)
+  [stroke] = played.strokes else panic("not one stroke")
+  expect stroke.points.all(point => point.position.x == 0)
+}
+
+test "the demo's character is exactly what it is with no sheet" {
+  var tablet = Tablet()
+  hand.write_yong(edit tablet)
+  expect unchanged_on(square, tablet).endings() == List.filled(5, Ending.lifted)
+}
+
+test "a stroke that's wholly on the sheet is unchanged, whatever is written around it" (seed: u32) {
+  set_time_limit(120s)
+  var rng = random.new(seed)
+  (tablet, sheet) = (any_scribble(edit rng), any_sheet(edit rng))
+  for frames in every_way {
+    (played, plain) = (App(tablet, driver_on(sheet)).play(frames), App(tablet).play(frames))
+    expect played.readings() == plain.readings()
+    for stroke in plain.strokes {
+      is_wholly_on = stroke.points.all(point => lies_on(sheet, point.position))
+      expect played.strokes.has(stroke) == is_wholly_on
+    }
+  }
+}
+
+// ---- Changing it under the brush
+
+test "a brush that's pressed in the margin inks as soon as the sheet takes it in" {
+  var app = App(still(Pose { ..pressed, x: 20.0 }, 96ms), driver_on(square))
+  for _ in 0..3 { _ = app.next_frame() }
+  app.driver.set_sheet(whole_area)
+  played = app.play(Frames {})
+  expect played.calls[3][0] is :begin(_) and played.endings() == [:stopped]
+}
+
+test "setting a sheet during a stroke ends it at the next poll, unless the brush is on it" {
+  var app = App(still(pressed, 1s))
+  _ = app.frame(16_000)
+  app.driver.set_sheet(square)
+  expect app.frame(32_000) is [:draw(_)]
+  app.driver.set_sheet(sheet_of(150, 10, 230, 190))
+  expect app.driver.is_drawing()
+  expect app.frame(48_000) is [:end(:left_paper), :hover(_)]
+  expect app.driver.stop() is none
+}
+
+test "no line is drawn onto a new sheet from a point that's off it" {
+  var app = App(still(pressed, 0s))
+  app.tablet().move_to(Pose { ..pressed, x: 150.0 }, 100ms)
+  _ = app.frame(16_000)
+  last = app.driver.last_point() else panic("no stroke")
+  app.driver.set_sheet(Sheet { ..square, left: last.position.x + 1_000 })
+  app.tablet().stall(4ms)
+  expect app.frame(32_000) is [:end(:left_paper), :begin(_), ..]
+}
+
+// The twin has no sheet and no calibration, so it passes on each sighting as it is.
+test "as the sheet changes, ink stays on it, and the brush is seen as usual" (seed: u32) {
+  set_time_limit(120s)
+  var rng = random.new(seed)
+  tablet = any_scribble(edit rng)
+  var app = App(tablet), twin = App(tablet, Driver())
+  while app.tablet().is_playing() {
+    sheet = any_sheet(edit rng)
+    app.driver.set_sheet(sheet)
+    frames = Frames { length: rng.between(1, 8_000), thins: false, rests: rng.chance(0.5) }
+    (polled, sighted) = (app.next_frame(frames), twin.next_frame(frames))
+    expect polled.size == sighted.size
+    expect app.tablet().time == twin.tablet().time
+    expect app.tablet().reading_count == twin.tablet().reading_count
+    for i, event in polled {
+      if event is :begin(point) | :draw(point) { expect lies_on(sheet, point.position) }
+      if event is :hover(seen) { expect sighted[i] == :uncalibrated(seen) }
+      if sighted[i] is :uncalibrated(seen) and not lies_on(sheet, seen.position) {
+        expect event is :hover(_) | :end(_)
+      }
+    }
+  }
+
+  _ = app.finish()
+}
+
+// ---- Buttons
 
 // README.md's rule for working buttons.
 fn is_press(driver: Driver, seen: Sighting) -> Bool {
@@ -143,130 +279,4 @@ test "any brush presses a button with the lightest touch, and at no height witho
   var rising = still(pose, 0s)
   rising.move_to(Pose { ..pose, lift: 12.0 }, 200ms)
   expect not presses(rising, every_hover).has(true)
-}
-
-test "a tip that's just past the drawing area draws on its edge, if the sheet reaches that" {
-  tablet = still(Pose { ..pressed, x: -0.5 }, 48ms)
-  played = unchanged_on(sheet_of(0, 0, 140, 200), tablet)
-  [stroke] = played.strokes else panic("not one stroke")
-  expect stroke.points.all(point => point.position.x == 0)
-}
-
-test "a brush that's pressed in the margin inks as soon as the sheet takes it in" {
-  var app = App(still(Pose { ..pressed, x: 20.0 }, 96ms), driver_on(square))
-  for _ in 0..3 { _ = app.next_frame() }
-  app.driver.set_sheet(whole_area)
-  played = app.play(Frames {})
-  expect played.calls[3][0] is :begin(_) and played.endings() == [:stopped]
-}
-
-test "the demo's character is exactly what it is with no sheet" {
-  var tablet = Tablet()
-  hand.write_yong(edit tablet)
-  expect unchanged_on(square, tablet).endings() == List.filled(5, Ending.lifted)
-}
-
-const every_way: List<Frames?> = [
-  single_polls,
-  Frames {},
-  Frames { thins: false },
-  Frames { rests: false },
-]
-
-fn lies_on(sheet: Sheet, position: Position) -> Bool {
-  position.x.clamp(sheet.left, sheet.right) == position.x
-    and position.y.clamp(sheet.top, sheet.bottom) == position.y
-}
-
-test "a stroke that runs off the sheet and back is two, which each reach the edge" {
-  var tablet = still(Pose { ..pressed, x: 60.0 }, 10ms)
-  tablet.move_to(Pose { ..pressed, x: 40.0 }, 100ms)
-  tablet.move_to(Pose { ..pressed, x: 40.0, y: 120.0 }, 100ms)
-  tablet.move_to(Pose { ..pressed, x: 60.0, y: 120.0 }, 100ms)
-
-  played = App(tablet, driver_on(square)).play(each(every_way))
-  expect played.endings() == [:left_paper, :stopped]
-  strokes = played.strokes
-  expect strokes.all(stroke => stroke.points.all(point => lies_on(square, point.position)))
-  expect strokes[0].points.last() is some(last) and is_near(last.position, 50.0, 100.0)
-  expect is_near(strokes[1].points[0].position, 50.0, 120.0)
-}
-
-test "setting a sheet during a stroke ends it at the next poll, unless the brush is on it" {
-  var app = App(still(pressed, 1s))
-  _ = app.frame(16_000)
-  app.driver.set_sheet(square)
-  expect app.frame(32_000) is [:draw(_)]
-  app.driver.set_sheet(sheet_of(150, 10, 230, 190))
-  expect app.driver.is_drawing()
-  expect app.frame(48_000) is [:end(:left_paper), :hover(_)]
-  expect app.driver.stop() is none
-}
-
-test "no line is drawn onto a new sheet from a point that's off it" {
-  var app = App(still(pressed, 0s))
-  app.tablet().move_to(Pose { ..pressed, x: 150.0 }, 100ms)
-  _ = app.frame(16_000)
-  last = app.driver.last_point() else panic("no stroke")
-  app.driver.set_sheet(Sheet { ..square, left: last.position.x + 1_000 })
-  app.tablet().stall(4ms)
-  expect app.frame(32_000) is [:end(:left_paper), :begin(_), ..]
-}
-
-// A brush wanders within 5 mm of (100, 100). It's pressed and released, and at times it vanishes.
-fn any_scribble(edit rng: Rng) -> Tablet {
-  var tablet = Tablet(rng.below(1_000))
-  for _ in 0..16 {
-    (x, y) = (95.0 + 10.0 * rng.float(), 95.0 + 10.0 * rng.float())
-    tablet.move_to(Pose { x, y, force: if rng.chance(0.6) { 0.0 } else { rng.float() } }, 12ms)
-    if rng.chance(0.1) { tablet.take_away() }
-  }
-
-  tablet
-}
-
-// Its edges are each 1 to 6 mm from (100, 100), so most of them cut through a scribble.
-fn any_sheet(edit rng: Rng) -> Sheet {
-  (left, top) = (rng.between(94_000, 99_000), rng.between(94_000, 99_000))
-  Sheet { left, top, right: rng.between(101_000, 106_000), bottom: rng.between(101_000, 106_000) }
-}
-
-test "a stroke that's wholly on the sheet is unchanged, whatever is written around it" (seed: u32) {
-  set_time_limit(120s)
-  var rng = random.new(seed)
-  (tablet, sheet) = (any_scribble(edit rng), any_sheet(edit rng))
-  for frames in every_way {
-    (played, plain) = (App(tablet, driver_on(sheet)).play(frames), App(tablet).play(frames))
-    expect played.readings() == plain.readings()
-    for stroke in plain.strokes {
-      is_wholly_on = stroke.points.all(point => lies_on(sheet, point.position))
-      expect played.strokes.has(stroke) == is_wholly_on
-    }
-  }
-}
-
-// The twin has no sheet and no calibration, so it passes on each sighting as it is.
-test "as the sheet changes, ink stays on it, and the brush is seen as usual" (seed: u32) {
-  set_time_limit(120s)
-  var rng = random.new(seed)
-  tablet = any_scribble(edit rng)
-  var app = App(tablet), twin = App(tablet, Driver())
-  while app.tablet().is_playing() {
-    sheet = any_sheet(edit rng)
-    app.driver.set_sheet(sheet)
-    frames = Frames { length: rng.between(1, 8_000), thins: false, rests: rng.chance(0.5) }
-    (polled, sighted) = (app.next_frame(frames), twin.next_frame(frames))
-    expect polled.size == sighted.size
-    expect app.tablet().time == twin.tablet().time
-    expect app.tablet().reading_count == twin.tablet().reading_count
-    for i, event in polled {
-      if event is :begin(point) | :draw(point) { expect lies_on(sheet, point.position) }
-      if event is :hover(seen) { expect sighted[i] == :uncalibrated(seen) }
-      if sighted[i] is :uncalibrated(seen) and not lies_on(sheet, seen.position) {
-        expect event is :hover(_) | :end(_)
-      }
-    }
-  }
-
-  _ = app.finish()
 }
