@@ -2,9 +2,9 @@
 // they share are in tests/support.
 
 import ./board
-import ./simulator { Pose, Tablet }
-import ./tests/support/hands { soft, stiff }
-import ./tests/support/playing { App, measured_driver }
+import ./simulator { Brush, Pose, Tablet }
+import ./tests/support/hands { pressed, soft, stiff, still }
+import ./tests/support/playing { App, Frames, measured_driver }
 import ./tests/support/strokes { miss, tip_at }
 
 // ---- Strokes
@@ -24,6 +24,35 @@ test "a brush lands, draws a line with growing pressure, and lifts" {
     tip = tip_at(tablet, point.time)
     expect tip.force > 0.0 and F64(point.pressure).is_near(tip.force * 10_000.0, 60.0)
     expect miss(point.position, tip) < 0.1 and point.brush == start.brush.id
+  }
+}
+
+test "a brush that's still pressed after a stop begins a new stroke, once it's seen" {
+  var app = App(still(pressed, 1s))
+  expect app.poll() is :begin(_)
+  expect app.poll() is :draw(_)
+  expect app.stop() == :end(:stopped)
+  if each(false, true) {
+    app.tablet().stall(6ms)
+    expect app.poll() == :no_brush
+  }
+
+  expect app.poll() is :begin(_)
+}
+
+test "a brush that takes another's place has its own stroke, and its own pressure" {
+  second = Brush { id: 2, resting_phase: 1_400.0, pressed_phase: 3_900.0 }
+  var app = App(still(pressed, 20ms))
+  app.driver.calibrate(Calibration { brush: 2, rest: 1_400, threshold: 1_420, full: 3_900 })
+  app.tablet().place(Pose { ..pressed, force: 0.2, brush: second })
+  app.tablet().hold(20ms)
+
+  played = app.play(Frames {})
+  expect played.endings() == [:lost, :stopped]
+  for i, (brush, pressure) in [(1, 5_000), (2, 2_000)] {
+    for point in played.strokes[i].points {
+      expect point.brush == brush and (point.pressure - pressure).abs() <= 20
+    }
   }
 }
 

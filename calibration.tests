@@ -187,6 +187,12 @@ test "no graze deadens a brush that's accepted, however hard, long or late it is
   expect found.begins_ink(652) and not found.keeps_ink(600)
 }
 
+test "a much noisier tablet can measure a brush, but it's refused as unsteady" {
+  var tablet = Tablet(each(0..100), noise: 10.0)
+  tablet.place(Pose { ..usual_spot, lift: 0.5 })
+  expect calibrated(edit tablet) fails :unsteady
+}
+
 // ---- Ink and pressure
 
 test "any brush that's accepted inks at the lightest touch, and not without one" (seed: u32) {
@@ -224,6 +230,18 @@ test "a brush that was measured faint or high up still inks at the lightest touc
   tablet.hold(10ms)
   expect App(tablet, driver).play(Frames {}).endings() == [:lifted]
   expect calibration == Calibration { brush: 1, rest: 599, threshold: 619, full: 3_199 }
+}
+
+test "a steady press while a brush is measured at rest is accepted, and only a harder one inks" {
+  var tablet = still(Pose { ..usual_spot, force: 0.1 }, 0s), driver = Driver()
+  calibration = calibrated(edit tablet)
+  expect calibration == Calibration { brush: 1, rest: 859, threshold: 872, full: 3_199 }
+  driver.calibrate(calibration)
+
+  (force, strokes) = each((0.1, 0), (0.2, 1))
+  tablet.place(Pose { x: 100.0, y: 100.0, force })
+  tablet.hold(48ms)
+  expect App(tablet, driver).play(Frames {}).strokes.size == strokes
 }
 
 test "a brush calibrated where it's steadiest doesn't ink where it's noisiest" (seed: u8) {

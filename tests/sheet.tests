@@ -1,10 +1,10 @@
 import random { Rng }
-import ../brushscan { Calibration, Driver, Ending, Event, Sheet, SheetError, Sighting, whole_area }
 import ../board { Position }
+import ../brushscan { Calibration, Driver, Ending, Sheet, SheetError, Sighting, whole_area }
 import ../demo/hand
 import ../simulator { Pose, Tablet }
-import ./support/playing { App, Frames, single_polls, usual_driver }
 import ./support/hands { any_spot, pressed, still }
+import ./support/playing { App, Frames, single_polls, usual_driver }
 import ./support/strokes { Played, is_near }
 
 // The corners are in millimeters.
@@ -84,6 +84,10 @@ test "a bad rectangle is refused, and the sheet stays as it was" {
     (Sheet { ..square, right: 280_001 }, :outside_drawing_area),
     (Sheet { ..square, bottom: 200_001 }, :outside_drawing_area),
     (Sheet { ..square, left: Int.min_value(), right: Int.max_value() }, :outside_drawing_area),
+
+    // These have several faults, and the first that applies is given.
+    (sheet_of(300, 10, 50, 10), :wrong_way_round),
+    (sheet_of(300, 10, 300, 190), :empty),
   )
 
   var driver = driver_on(square), refusal: SheetError? = none
@@ -247,15 +251,12 @@ fn is_press(driver: Driver, seen: Sighting) -> Bool {
     and seen.clearance <= 1_000
 }
 
-// Whether each hover of a brush that's off the sheet counts as a press.
+// Whether each hover of a brush that's off the sheet counts as a press. Expects no ink.
 fn presses(take tablet: Tablet, frames: Frames = Frames {}) -> List<Bool> {
-  events = App(tablet, driver_on(square)).play(frames).events()
-  driver = usual_driver()
-  events.filter_map(event => if event is :hover(seen) {
-    some(is_press(driver, seen))
-  } else {
-    none
-  })
+  (played, driver) = (App(tablet, driver_on(square)).play(frames), usual_driver())
+  expect played.strokes.is_empty()
+  played.events()
+    .filter_map(event => if event is :hover(seen) { some(is_press(driver, seen)) } else { none })
 }
 
 const over_a_button = Pose { x: 20.0, y: 100.0 }
@@ -264,6 +265,19 @@ test "a brush in the air presses no button, and the lightest touch does" {
   in_the_air = presses(still(Pose { ..over_a_button, lift: 9.0 }, 10s))
   expect in_the_air.size > 600 and in_the_air.count(press => press) == 0
   expect presses(still(Pose { ..over_a_button, force: 0.01 }, 48ms)) == [true, true, true]
+}
+
+test "a press that's shorter than a frame is only seen with thinning off" {
+  var tablet = Tablet()
+  for (force, duration) in [(0.0, 18ms), (0.5, 12ms), (0.0, 18ms)] {
+    tablet.place(Pose { ..over_a_button, force })
+    tablet.hold(duration)
+  }
+
+  expect App(tablet, driver_on(square)).play(Frames {}).calls
+    is [[:hover(_)], [:hover(_)], [:hover(_)]]
+  expect presses(tablet) == [false, false, false]
+  expect presses(tablet, Frames { thins: false }).count(press => press) == 9
 }
 
 test "any brush presses a button with the lightest touch, and at no height without one" (

@@ -4,7 +4,7 @@
 import random
 import ../simulator { Pose, Tablet }
 import ./support/hands {
-  Heading, QuickStart, any_heading, any_quick_start, any_spot, flicked, spot, still,
+  Heading, QuickStart, any_heading, any_quick_start, any_spot, flicked, pressed, spot, still,
 }
 import ./support/playing { App, Frames, any_frame_length }
 
@@ -34,6 +34,13 @@ test "a pressed brush that sets off at once at 1.5 m/s stays one stroke" (seed: 
 test "a brush that sets off toward its handle just before a frame ends stays one stroke" {
   (x, start) = each((102.6, 14_500us), (102.7, 14_430us), (102.8, 14_370us))
   expect_a_whole_dash(spot(x, 100.0, -45.0, -45.0), 180, start)
+}
+
+test "a timer that oversleeps by 0.2 ms doesn't break a sudden start" {
+  var app = App(still(pressed, 20ms + each(0..160) * 100us))
+  app.tablet().move_to(Pose { ..pressed, x: 130.0 }, 20ms)
+  app.busy.oversleep = 200us
+  expect app.play(Frames {}).endings_within(0.5) == [:stopped]
 }
 
 // ---- As it lands

@@ -18,7 +18,10 @@ pub data Busy {
   // If there are any of these, they take turns after each rest, and are timed from its end.
   after_rests: List<HoldUp> = [],
 
-  // Those that the driver has asked for.
+  // How much longer each rest lasts than the driver asked.
+  oversleep: Duration = 0s,
+
+  // The rests that the driver has asked for.
   rests: List<Rest> = [],
 }
 
@@ -38,6 +41,7 @@ pub Busy is Timer {
   fn wait(edit self, duration: Microseconds) {
     @rests.push(Rest { began: @tablet.time, duration, readings: @tablet.reading_count })
     with Timer = edit @tablet { Timer.wait(duration) }
+    @tablet.stall(@oversleep)
     if not @after_rests.is_empty() { @hold_up_soon(@after_rests[@rests.size % @after_rests.size]) }
   }
 }
