@@ -1,0 +1,82 @@
+// Makes sense of a narrow look, which slides the last bell to a new place.
+
+part of tracker
+
+inline fn Track.slide(edit self, scan: Scan) -> Phase? {
+  (glimpse, weighing) = @window.slide(edit @known, scan)
+  phase = try @phase_in(glimpse)
+  is_steady = @known.bell.weighs_between(weighing, @band.low, @band.high)
+  if is_on_course(glimpse, @known).also(is_steady).holds() {
+    @weighing = weighing
+    @correct_velocity(glimpse, damping_for(glimpse))
+    return phase
+  }
+
+  @band = no_band
+  old_strength = @strength()
+  @known.bell.rescale(weighing)
+  strength = @known.bell.peak_signal()
+  if has_drifted(@posture.strength, strength) {
+    @next_refit = scan.began
+    growth = (strength.x() + strength.y()) / @posture.strength - 1.0
+    if least_growth < growth < most_growth or has_risen(glimpse, growth) {
+      return if @accept_lower(glimpse, old_strength, growth) { phase } else { none }
+    }
+  }
+
+  if @accept(glimpse, old_strength, strength, damping_for(glimpse)) { phase } else { none }
+}
+
+// A brisk landing changes the height even between quick polls. So if a narrow window's strength has
+// grown by a fraction in this range, its bell is lowered by that fraction over growth_per_drop.
+// Less growth hardly moves the tip, and more is too sudden for a hand.
+const least_growth = 0.03
+const most_growth = 0.25
+const growth_per_drop = 2.7
+
+// A bell whose strength has fallen by that much is raised in the same way. But a jump can look like
+// that too, so the brush has to be this near to where it was expected.
+const rising_surprise = 1_000.0
+
+inline fn has_risen(glimpse: Glimpse, growth: F64) -> Bool {
+  least_growth < -growth < most_growth
+    and glimpse.surprise.abs().at_most(both(rising_surprise)).holds()
+}
+
+// A bell that was lowered is placed less surely than one that was fitted.
+const lowered_damping = 4.0
+
+// Like `accept`, for a brush that has sunk since its bell was fitted, or risen if the growth is
+// negative.
+inline fn Track.accept_lower(edit self, glimpse: Glimpse, old_strength: Pair, growth: F64) -> Bool {
+  lower = @window.slide_lower(edit @known, glimpse, @known.bell.height * (growth / growth_per_drop))
+  is_plausible(@known).holds()
+    and @accept(lower, old_strength, @known.bell.peak_signal(), lowered_damping)
+}
+
+// The signal at the bell's peak.
+inline fn Track.strength(edit self) -> Pair {
+  if @weighing.take() is some(weighing) { @known.bell.rescale(weighing) }
+  @known.bell.peak_signal()
+}
+
+// A signal whose strength has changed by more than this fraction since the last refit needs
+// another, because the brush has risen, sunk or tilted.
+const refit_drift = 0.02
+
+inline fn has_drifted(at_refit: F64, strength: Pair) -> Bool {
+  not (strength.x() + strength.y()).is_near(at_refit, refit_drift * at_refit)
+}
+
+// While the bell's scale stays in the band after a refit, the brush is sure to pass every test of
+// its strength, and so the strength needn't be worked out.
+data Band { low: Pair, high: Pair }
+
+const no_band = Band { low: both(0.0), high: both(0.0) }
+
+// The band is a little narrower than refit_drift, which leaves ample room for rounding.
+inline fn band_around(scale: Pair, strength: Pair) -> Band {
+  (low, high) = (1.0 - refit_drift + 1e-6, 1.0 + refit_drift - 1e-6)
+  is_usual = is_audible(strength * (1.0 - refit_drift)).also(strength.below(both(1e6)))
+  if is_usual.holds() { Band { low: scale * low, high: scale * high } } else { no_band }
+}
