@@ -91,21 +91,3 @@ fn middle_phase(a: Phase, b: Phase, c: Phase, d: Phase) -> Phase {
 
   (max(min(a, b), min(c, d)) + min(max(a, b), max(c, d))) / 2
 }
-
-// Returns false if no brush could have got to the new estimate. Otherwise it corrects the velocity.
-inline fn Track.accept(
-  edit self,
-  glimpse: Glimpse,
-  old_strength: Pair,
-  strength: Pair,
-  damping: F64,
-) -> Bool {
-  if not is_on_course(glimpse, @known).also(is_same_signal(old_strength, strength)).holds() {
-    return false
-  }
-
-  if not (@is_confirmed or banks_agree(@known)) { return false }
-  @correct_velocity(glimpse, damping)
-  @is_confirmed = true
-  true
-}

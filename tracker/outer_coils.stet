@@ -1,10 +1,18 @@
-// Whether the brush was there while a wide look's outer coils were read.
+// Whether the brush was there while a wide look's outer coils were read. Without these tests, a
+// coil that missed it would look like a sudden tilt, and move the tip by millimeters.
 
 part of tracker
 
 // A slanting brush has a place where it's not heard, so an outer coil may rightly be silent, which
 // is a signal up to this. If the last bell was loud there, the brush was gone for that reading.
 const silence = 25.0
+
+inline fn is_loud(outer: Sample) -> Mask { both(silence).below(outer.signal.abs()) }
+
+// How far an outer coil's signal is from the last bell, once that's moved to the new peak.
+inline fn Track.misfit(self, outer: Sample, before: Estimate) -> Pair {
+  (outer.signal - before.bell.signal_at(outer.place - (@known.peak - before.peak))).abs()
+}
 
 // How far a silent coil may be from the last bell, as a fraction of its peak, and how much that
 // grows with each microsecond unseen. This allows for a handle that swings at 1,800° a second.
@@ -15,27 +23,14 @@ const misfit_growth = 25e-6
 // each micrometer per microsecond by which its look corrected the velocity.
 const misfit_per_speed = 0.015
 
-// The first look has no bell to be held to, so the second is held to it more strictly.
-const first_silent_misfit = 0.03
-const first_misfit = 0.07
-
-// Whether an outer coil is near enough to the last bell, moved to the new peak. Without this test,
-// one that missed the brush would look like a sudden tilt, and move the tip by millimeters.
+// For a brush that's being followed, only a silent coil is in question.
 inline fn Track.was_heard(self, outer: Sample, before: Estimate, glimpse: Glimpse) -> Bool {
-  is_loud = both(silence).below(outer.signal.abs())
-  if @is_confirmed and is_loud.holds() { return true }
+  if is_loud(outer).holds() { return true }
 
-  old_strength = before.bell.peak_signal()
-  expected = before.bell.signal_at(outer.place - (@known.peak - before.peak))
-  misfit = (outer.signal - expected).abs()
-  if @is_confirmed {
-    unseen = if could_be_a_swing(@known.bell) { glimpse.elapsed } else { both(wide_time) }
-    allowed = silent_misfit + misfit_growth * unseen + misfit_per_speed * @correction
-    return is_loud.or_else(misfit.at_most(allowed * old_strength)).holds()
-  }
-
-  is_loud.or_else(misfit.at_most(first_silent_misfit * old_strength))
-    .also(misfit.at_most(first_misfit * old_strength))
+  unseen = if could_be_a_swing(@known.bell) { glimpse.elapsed } else { both(wide_time) }
+  allowed = silent_misfit + misfit_growth * unseen + misfit_per_speed * @correction
+  is_loud(outer)
+    .or_else(@misfit(outer, before).at_most(allowed * before.bell.peak_signal()))
     .holds()
 }
 
@@ -47,4 +42,16 @@ const wide_time = F64(8 * board.reading_time)
 inline fn could_be_a_swing(bell: Bell) -> Bool {
   bell.height.x().is_near(bell.height.y(), swing_tolerance * bell.height.y())
     and bell.scale.x().is_near(bell.scale.y(), swing_tolerance * bell.scale.y())
+}
+
+// The first look has no bell to be held to, so the second is held to it more strictly.
+const first_silent_misfit = 0.03
+const first_misfit = 0.07
+
+inline fn Track.confirms_first_look(self, outer: Sample, first: Estimate) -> Bool {
+  (misfit, strength) = (@misfit(outer, first), first.bell.peak_signal())
+  is_loud(outer)
+    .or_else(misfit.at_most(first_silent_misfit * strength))
+    .also(misfit.at_most(first_misfit * strength))
+    .holds()
 }

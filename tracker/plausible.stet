@@ -2,6 +2,11 @@
 
 part of tracker
 
+// Whether the brush could have got to the new estimate, from a bell of the old strength.
+inline fn carries_on(glimpse: Glimpse, known: Estimate, old_strength: Pair) -> Bool {
+  is_on_course(glimpse, known).also(is_same_signal(old_strength, known.bell.peak_signal())).holds()
+}
+
 // The brush is lost if it's this far from where it was expected, since two coils can't place it.
 const largest_surprise = 2_500.0
 

@@ -24,7 +24,14 @@ inline fn Track.slide(edit self, scan: Scan) -> Phase? {
     }
   }
 
-  if @accept(glimpse, old_strength, strength, damping_for(glimpse)) { phase } else { none }
+  if @accept(glimpse, old_strength, damping_for(glimpse)) { phase } else { none }
+}
+
+// Returns false if no brush could have got to the new estimate. Otherwise it corrects the velocity.
+inline fn Track.accept(edit self, glimpse: Glimpse, old_strength: Pair, damping: F64) -> Bool {
+  if not carries_on(glimpse, @known, old_strength) { return false }
+  @correct_velocity(glimpse, damping)
+  true
 }
 
 // A brisk landing changes the height even between quick polls. So if a narrow window's strength has
@@ -50,8 +57,7 @@ const lowered_damping = 4.0
 // negative.
 inline fn Track.accept_lower(edit self, glimpse: Glimpse, old_strength: Pair, growth: F64) -> Bool {
   lower = @window.slide_lower(edit @known, glimpse, @known.bell.height * (growth / growth_per_drop))
-  is_plausible(@known).holds()
-    and @accept(lower, old_strength, @known.bell.peak_signal(), lowered_damping)
+  is_plausible(@known).holds() and @accept(lower, old_strength, lowered_damping)
 }
 
 // The signal at the bell's peak.
