@@ -33,7 +33,8 @@ pub inline fn Bell.signal_at(self, place: Pair) -> Pair {
   @scale * @top(place - @center) / @bottom(place - @center)
 }
 
-// The same brush's bell, once it has sunk this far. The scale falls with the square of the height.
+// The same brush's bell, once it has sunk this far, or risen if the drop is negative. The scale
+// falls with the square of the height.
 pub inline fn Bell.lowered(self, drop: Pair) -> Bell {
   height = @height - drop
   Bell(@center, height, @slope, @scale * (@height * @height) / (height * height))

@@ -1,4 +1,8 @@
 // Finds the brush, follows it, and notices when it's lost.
+//
+// Each poll takes a look at a few coils, as window.stet tells. A narrow look slides the last bell
+// to a new place, and a wide one refits it, which also gives the brush's height and tilt. The
+// bell's strength is its signal at the peak. Lengths are in micrometers, and times in microseconds.
 
 part tracker/finding, tracker/following, tracker/refit, tracker/outer_coils, tracker/slide
 part tracker/velocity, tracker/plausible, tracker/posture, proofs/band
@@ -34,6 +38,8 @@ type Track {
   known: Estimate,
   window: Window,
   posture: Posture,
+
+  // This is only false between the first look and the second, which are in one poll.
   is_confirmed: Bool,
   next_refit: Int,
   was_sinking: Bool = false,
@@ -42,7 +48,7 @@ type Track {
   // How much the last look changed the velocity.
   correction: Pair = both(0.0),
 
-  // The bell's scale is only brought up to date, from this, when it's needed.
+  // The bell's scale is only brought up to date, from this, when `update_scale` is called.
   weighing: Weighing? = none,
 }
 

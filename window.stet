@@ -10,6 +10,15 @@ import ./pair { Pair, both, pair }
 // A look that comes over this many microseconds after the last one follows a long pause.
 pub const long_pause = 1_000
 
+// A bank's estimate is for the moment halfway between its two inner readings. That's this long
+// after its first reading, since a wide look reads two outer coils before them.
+const narrow_lead: u8 = board.reading_time / 2
+const wide_lead: u8 = 2 * board.reading_time + narrow_lead
+
+// A wide look sees the brush this long after it begins, which is the time of its rows. The four
+// readings of the columns come first.
+pub const wide_sighting_time = 4 * board.reading_time + Int(wide_lead)
+
 // A leaning brush is silent in a coil about 7 mm from its peak, toward its handle. After a long
 // pause it may be so far from where it's expected that an inner coil is there. So the window is
 // then aimed the other way, by this share of the distance from the peak to the resonator.
@@ -79,7 +88,7 @@ pub type Window {
 pub fn Window.new() -> Window { Window {} }
 
 // An estimate for a brush that's just been found, which is only good for a wide window.
-pub inline fn near(column: Coil, row: Coil, time: Microseconds) -> Estimate {
+pub inline fn Estimate.near(column: Coil, row: Coil, time: Microseconds) -> Estimate {
   (peak, zero) = (pair(first_guess(column), first_guess(row)), both(0.0))
   bell = Bell { center: peak, height: zero, slope: zero, scale: zero, lean: zero, offset: zero }
   Estimate { x_time: time, y_time: time, bell, peak, velocity: zero }
@@ -101,11 +110,9 @@ pub inline fn Estimate.lowered(self, drop: Pair) -> Estimate {
 pub inline fn Window.scan(edit self, known: Estimate, began: Microseconds) -> Scan {
   claim Coils.listen.calls.size == 4
 
-  // The new estimate is for the moment halfway between a bank's two inner readings.
-  lead: u8 = board.reading_time / 2
-  x = @aim(:columns, known, lead)
+  x = @aim(:columns, known, narrow_lead)
   (x_first, x_second) = (Coils.listen(x.first), Coils.listen(x.second))
-  y = @aim(:rows, known, lead)
+  y = @aim(:rows, known, narrow_lead)
   (y_first, y_second) = (Coils.listen(y.first), Coils.listen(y.second))
   end_scan(began, 4, x, y, [x_first, x_second, y_first, y_second])
 }
@@ -118,8 +125,9 @@ pub inline fn Window.slide(self, edit known: Estimate, scan: Scan) -> (Glimpse, 
   (known.update(scan), weighing)
 }
 
-// Does the last `slide` over with a lower bell. It takes no more readings.
-pub inline fn Window.slide_lower(
+// Does the last `slide` over, with a bell that's lower by the drop, or higher if that's negative.
+// It takes no more readings.
+pub inline fn Window.slide_at_new_height(
   self,
   edit known: Estimate,
   glimpse: Glimpse,
@@ -134,7 +142,7 @@ pub inline fn Window.slide_lower(
 }
 
 // Takes four readings of each bank. The first look at a brush is the one whose estimate comes from
-// `near`. The lift is how far above the paper the brush was.
+// `Estimate.near`. The lift is how far above the paper the brush was.
 pub inline fn Window.scan_wide(
   edit self,
   known: Estimate,
@@ -145,12 +153,11 @@ pub inline fn Window.scan_wide(
   claim Coils.listen.calls.size == 8
 
   // The inner coils come last. If the brush vanishes partway through, they're sure to show it.
-  lead: u8 = 5 * board.reading_time / 2
-  x = @aim(:columns, known, lead, lift)
+  x = @aim(:columns, known, wide_lead, lift)
   (x_far, x_near) = outer_coils(:columns, @column, is_first, x.side_of(known, lift))
   (x_far_signal, x_near_signal) = (Coils.listen(x_far).signal, Coils.listen(x_near).signal)
   (x_first, x_second) = x.listen_after(x_near)
-  y = @aim(:rows, known, lead, lift)
+  y = @aim(:rows, known, wide_lead, lift)
   (y_far, y_near) = outer_coils(:rows, @row, is_first, y.side_of(known, lift))
   (y_far_signal, y_near_signal) = (Coils.listen(y_far).signal, Coils.listen(y_near).signal)
   (y_first, y_second) = y.listen_after(y_near)

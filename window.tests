@@ -17,7 +17,7 @@ test "a wide window finds the bell at every column and row, with four readings o
   for index in 0..=Bank.columns.last_coil {
     column = Coil { bank: :columns, index }
     row = Coil { bank: :rows, index: index % (Bank.rows.last_coil + 1) }
-    var tablet = Tablet(noise: 0.0), window = Window(), found = near(column, row, 0)
+    var tablet = Tablet(noise: 0.0), window = Window(), found = Estimate.near(column, row, 0)
     tablet.place(Pose { x: F64(index * 5) - 2.5, y: F64(row.index * 5) - 2.5 })
     _ = with Coils = edit tablet { window.look_wide(edit found, is_first) }
     expect is_upright_at(found, F64(index * 5_000 - 2_500), F64(row.index * 5_000 - 2_500))
@@ -29,7 +29,7 @@ test "both windows allow for the brush moving between their readings" {
   var tablet = Tablet(noise: 0.0), window = Window()
   tablet.place(Pose { x: 100.0, y: 100.0 })
   tablet.move_to(Pose { x: 130.0, y: 110.0 }, 10ms)
-  var found = near(Coil { bank: :columns, index: 20 }, Coil { bank: :rows, index: 20 }, 0)
+  var found = Estimate.near(Coil { bank: :columns, index: 20 }, Coil { bank: :rows, index: 20 }, 0)
   found.velocity = pair(3.0, 1.0)
   _ = with Coils = edit tablet { window.look_wide(edit found) }
   expect (found.x_time, found.y_time) == (125, 325) and is_upright_at(found, 100_375.0, 100_325.0)
@@ -45,7 +45,7 @@ test "a window that's read backward allows for the brush moving too" {
   var tablet = Tablet(noise: 0.0), window = Window()
   tablet.place(Pose { x: 0.0, y: 0.0 })
   tablet.move_to(Pose { x: 30.0, y: 20.0 }, 10ms)
-  var found = near(Coil { bank: :columns, index: 0 }, Coil { bank: :rows, index: 0 }, 0)
+  var found = Estimate.near(Coil { bank: :columns, index: 0 }, Coil { bank: :rows, index: 0 }, 0)
   found.velocity = pair(3.0, 2.0)
   _ = with Coils = edit tablet { window.look_wide(edit found) }
   expect is_upright_at(found, 375.0, 650.0)

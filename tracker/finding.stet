@@ -42,9 +42,9 @@ const farthest_find = 7_500.0
 inline fn first_look(found: search.Found, now: Microseconds) -> Track? {
   claim Coils.listen.calls.size <= 8
 
-  var known = window.near(found.column, found.row, now), frame = Window()
-  scan = frame.scan_wide(known, now, is_first: true)
-  [first, second, _, _] = frame.fit(edit known, scan).readings
+  var known = Estimate.near(found.column, found.row, now), window = Window()
+  scan = window.scan_wide(known, now, is_first: true)
+  [first, second, _, _] = window.fit(edit known, scan).readings
   strength = known.bell.peak_signal()
   if not is_in_reach(known).also(is_plausible(known)).also(is_audible(strength)).holds() {
     return none
@@ -58,7 +58,7 @@ inline fn first_look(found: search.Found, now: Microseconds) -> Track? {
   Track {
     brush,
     known,
-    window: frame,
+    window,
     posture: posture_of(known, strength),
     is_confirmed: false,
     next_refit: now,

@@ -46,9 +46,9 @@ simd fn Track.last_look(edit self, now: Microseconds) -> Look? {
 }
 
 // A look takes its readings to come one straight after another. If the computer held them up, they
-// count as a pause, and a wide look is taken in their place. To be within the longest gap, that has
-// to begin by this long after the brush was last seen.
-const latest_second_look = longest_gap - 13 * board.reading_time / 2
+// count as a pause, and a wide look is taken in their place. To see the brush within the longest
+// gap, that has to begin by this long after it was last seen.
+const latest_second_look = longest_gap - window.wide_sighting_time
 
 inline fn Track.should_look_again(self, scan: Scan) -> Bool {
   scan.delay > 0 and scan.ended - @known.y_time <= latest_second_look

@@ -4,7 +4,7 @@ part of tracker
 
 // Returns the phase that was heard, or none if the brush is lost.
 inline fn Track.refit(edit self, scan: WideScan) -> Phase? {
-  _ = @strength()
+  @update_scale()
   before = @known
   glimpse = @window.fit(edit @known, scan)
   phase = try @phase_in(glimpse)

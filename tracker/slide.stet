@@ -2,6 +2,7 @@
 
 part of tracker
 
+// Returns the phase that was heard, or none if the brush is lost.
 inline fn Track.slide(edit self, scan: Scan) -> Phase? {
   (glimpse, weighing) = @window.slide(edit @known, scan)
   phase = try @phase_in(glimpse)
@@ -13,14 +14,15 @@ inline fn Track.slide(edit self, scan: Scan) -> Phase? {
   }
 
   @band = no_band
-  old_strength = @strength()
+  @update_scale()
+  old_strength = @known.bell.peak_signal()
   @known.bell.rescale(weighing)
   strength = @known.bell.peak_signal()
   if has_drifted(@posture.strength, strength) {
     @next_refit = scan.began
     growth = (strength.x() + strength.y()) / @posture.strength - 1.0
-    if least_growth < growth < most_growth or has_risen(glimpse, growth) {
-      return if @accept_lower(glimpse, old_strength, growth) { phase } else { none }
+    if has_sunk(growth) or has_risen(glimpse, growth) {
+      return if @accept_new_height(glimpse, old_strength, growth) { phase } else { none }
     }
   }
 
@@ -41,6 +43,8 @@ const least_growth = 0.03
 const most_growth = 0.25
 const growth_per_drop = 2.7
 
+inline fn has_sunk(growth: F64) -> Bool { least_growth < growth < most_growth }
+
 // A bell whose strength has fallen by that much is raised in the same way. But a jump can look like
 // that too, so the brush has to be this near to where it was expected.
 const rising_surprise = 1_000.0
@@ -50,20 +54,24 @@ inline fn has_risen(glimpse: Glimpse, growth: F64) -> Bool {
     and glimpse.surprise.abs().at_most(both(rising_surprise)).holds()
 }
 
-// A bell that was lowered is placed less surely than one that was fitted.
-const lowered_damping = 4.0
+// A bell whose height was judged from its strength is placed less surely than one that was fitted.
+const new_height_damping = 4.0
 
-// Like `accept`, for a brush that has sunk since its bell was fitted, or risen if the growth is
-// negative.
-inline fn Track.accept_lower(edit self, glimpse: Glimpse, old_strength: Pair, growth: F64) -> Bool {
-  lower = @window.slide_lower(edit @known, glimpse, @known.bell.height * (growth / growth_per_drop))
-  is_plausible(@known).holds() and @accept(lower, old_strength, lowered_damping)
+// Like `accept`, once the bell has been lowered or raised to suit its growth, and slid again.
+inline fn Track.accept_new_height(
+  edit self,
+  glimpse: Glimpse,
+  old_strength: Pair,
+  growth: F64,
+) -> Bool {
+  drop = @known.bell.height * (growth / growth_per_drop)
+  again = @window.slide_at_new_height(edit @known, glimpse, drop)
+  is_plausible(@known).holds() and @accept(again, old_strength, new_height_damping)
 }
 
-// The signal at the bell's peak.
-inline fn Track.strength(edit self) -> Pair {
+// A steady narrow look puts off working out the bell's scale. This catches up.
+inline fn Track.update_scale(edit self) {
   if @weighing.take() is some(weighing) { @known.bell.rescale(weighing) }
-  @known.bell.peak_signal()
 }
 
 // A signal whose strength has changed by more than this fraction since the last refit needs

@@ -33,7 +33,9 @@ pub fn Tracker.doubts_velocity(self) -> Bool {
   track = @track else return false
   if track.posture.lift >= near_paper { return false }
 
-  // A narrow look only shows a change of height as a change of strength.
+  // A narrow look only shows a change of height as a change of strength. The scale needn't be
+  // brought up to date for this. It only lags while it's in the band, and then neither the old
+  // scale nor the new one has drifted (proofs/band.stet).
   track.was_sinking
     or has_drifted(track.posture.strength, track.known.bell.peak_signal())
     or not track.correction.at_most(both(trusted_correction)).holds()
