@@ -3,6 +3,8 @@
 // The window is the two coils on either side of where the brush is expected. A wide window adds two
 // coils farther out, which tell the brush's height and tilt.
 
+part window/outer_coils
+
 import ./bell { Bell, Sample, Weighing }
 import ./board { Bank, Coil, Coils, Microseconds, Reading }
 import ./pair { Pair, both, pair }
@@ -33,9 +35,8 @@ const dive_allowance = 2.0
 // A brush that's within this many micrometers of the paper may land and set off at any reading.
 pub const near_paper = 1_000.0
 
-// If it does that during a look, its bell is fitted badly even where its peak is short of the inner
-// coil on its handle's side, by up to this share of the distance from the peak to the resonator.
-const jolt_allowance = 0.5
+// What a wide look is for. A refit knows the brush's lift, which is how far above the paper it was.
+pub type Fit = first_fit | refit(F64)
 
 // What's known of the brush. The columns are read before the rows, so each has its own time. The
 // velocity is in micrometers per microsecond.
@@ -87,7 +88,7 @@ pub type Window {
 
 pub fn Window.new() -> Window { Window {} }
 
-// An estimate for a brush that's just been found, which is only good for a wide window.
+// An estimate for a brush that's just been found, which is only good for a first fit.
 pub inline fn Estimate.near(column: Coil, row: Coil, time: Microseconds) -> Estimate {
   (peak, zero) = (pair(first_guess(column), first_guess(row)), both(0.0))
   bell = Bell { center: peak, height: zero, slope: zero, scale: zero, lean: zero, offset: zero }
@@ -141,24 +142,23 @@ pub inline fn Window.slide_at_new_height(
   Glimpse { ..glimpse, surprise: known.peak - glimpse.expected }
 }
 
-// Takes four readings of each bank. The first look at a brush is the one whose estimate comes from
-// `Estimate.near`. The lift is how far above the paper the brush was.
+// Takes four readings of each bank, in a look that began at this time.
 pub inline fn Window.scan_wide(
   edit self,
   known: Estimate,
   began: Microseconds,
-  is_first: Bool = false,
-  lift: F64 = 0.0,
+  fit: Fit,
 ) -> WideScan {
   claim Coils.listen.calls.size == 8
 
   // The inner coils come last. If the brush vanishes partway through, they're sure to show it.
+  lift = if fit is :refit(last_lift) { last_lift } else { 0.0 }
   x = @aim(:columns, known, wide_lead, lift)
-  (x_far, x_near) = outer_coils(:columns, @column, is_first, x.side_of(known, lift))
+  (x_far, x_near) = x.outer_coils(known, fit)
   (x_far_signal, x_near_signal) = (Coils.listen(x_far).signal, Coils.listen(x_near).signal)
   (x_first, x_second) = x.listen_after(x_near)
   y = @aim(:rows, known, wide_lead, lift)
-  (y_far, y_near) = outer_coils(:rows, @row, is_first, y.side_of(known, lift))
+  (y_far, y_near) = y.outer_coils(known, fit)
   (y_far_signal, y_near_signal) = (Coils.listen(y_far).signal, Coils.listen(y_near).signal)
   (y_first, y_second) = y.listen_after(y_near)
 
@@ -196,32 +196,6 @@ inline fn end_scan(began: Microseconds, count: u8, x: Aim, y: Aim, readings: [Re
 
 // When one bank is looked at, where its peak is then expected, and its inner coils.
 data Aim { time: Microseconds, expected: F64, first: Coil, second: Coil }
-
-type Side = before | after | neither
-
-// Which side of the inner coils a brush that's near the paper leans out over.
-inline fn Aim.side_of(self, known: Estimate, lift: F64) -> Side {
-  if lift >= near_paper { return :neither }
-  lane = Int(@first.bank)
-  place = @expected + jolt_allowance * (known.bell.center.lanes[lane] - known.peak.lanes[lane])
-  if place < @first.place() { :before } else if place > @second.place() { :after } else { :neither }
-}
-
-// A brush moves and sinks from one reading to the next. That can move the tip by up to 0.6 mm,
-// unless the three neighboring coils are read in a row. So the inner coils are read backward if the
-// near outer one comes after them in the bank.
-inline fn Aim.is_backward_after(self, outer: Coil) -> Bool { outer.index > @second.index }
-
-inline fn Aim.direction_after(self, outer: Coil) -> F64 {
-  if @is_backward_after(outer) { -1.0 } else { 1.0 }
-}
-
-// The readings of a wide window's first and second inner coils.
-inline fn Aim.listen_after(self, outer: Coil) -> (Reading, Reading) {
-  if not @is_backward_after(outer) { return (Coils.listen(@first), Coils.listen(@second)) }
-  second = Coils.listen(@second)
-  (Coils.listen(@first), second)
-}
 
 inline fn Window.aim(edit self, bank: Bank, known: Estimate, lead: u8, lift: F64 = 0.0) -> Aim {
   lane = Int(bank)
@@ -264,30 +238,9 @@ inline fn Window.move(edit self, bank: Bank, along: F64) {
   }
 }
 
-// Returns the far outer coil and the near one, which is next to the inner coils. A speed that the
-// fit doesn't know of moves the peak least if they're on opposite sides, with the far one three
-// coils out. At an edge, both have to be on one side, and there they're best far apart.
-//
-// In a first look, the peak may be half a pitch before the inner coils, and the second look would
-// take any error for speed. So both outer coils are on that side. They're also both on the far
-// one's side if a brush that's near the paper leans out over that side.
-inline fn outer_coils(bank: Bank, left: Int, is_first: Bool, side: Side) -> (Coil, Coil) {
-  require 0 <= left < bank.last_coil
-
-  last = bank.last_coil
-  (a, b) = if left == 0 {
-    (6, 2)
-  } else if left == last - 1 {
-    (last - 6, last - 2)
-  } else if is_first {
-    (max(left - 3, 0), left - 1)
-  } else if left + 4 <= last {
-    (left + 4, if side is :after { left + 2 } else { left - 1 })
-  } else {
-    (left - 3, if side is :before { left - 1 } else { left + 2 })
-  }
-
-  (Coil { bank, index: a }, Coil { bank, index: b })
+// This points toward the handle of a leaning brush.
+inline fn Estimate.peak_to_resonator(self, bank: Bank) -> F64 {
+  @bell.center.lanes[Int(bank)] - @peak.lanes[Int(bank)]
 }
 
 // The brush moves between readings, which is the same as the coils moving the other way.

@@ -1,7 +1,7 @@
 import ./simulator { Pose, Tablet }
 
-fn Window.look_wide(edit self, edit known: Estimate, is_first: Bool = false) -> Glimpse {
-  scan = @scan_wide(known, Coils.now(), is_first)
+fn Window.look_wide(edit self, edit known: Estimate, fit: Fit = :refit(0.0)) -> Glimpse {
+  scan = @scan_wide(known, Coils.now(), fit)
   @fit(edit known, scan)
 }
 
@@ -13,13 +13,13 @@ fn is_upright_at(found: Estimate, x: F64, y: F64) -> Bool {
 }
 
 test "a wide window finds the bell at every column and row, with four readings of each" {
-  is_first = each(false, true)
+  fit = each(Fit.refit(0.0), Fit.first_fit)
   for index in 0..=Bank.columns.last_coil {
     column = Coil { bank: :columns, index }
     row = Coil { bank: :rows, index: index % (Bank.rows.last_coil + 1) }
     var tablet = Tablet(noise: 0.0), window = Window(), found = Estimate.near(column, row, 0)
     tablet.place(Pose { x: F64(index * 5) - 2.5, y: F64(row.index * 5) - 2.5 })
-    _ = with Coils = edit tablet { window.look_wide(edit found, is_first) }
+    _ = with Coils = edit tablet { window.look_wide(edit found, fit) }
     expect is_upright_at(found, F64(index * 5_000 - 2_500), F64(row.index * 5_000 - 2_500))
     expect tablet.reading_count == 8
   }

@@ -43,7 +43,7 @@ inline fn first_look(found: search.Found, now: Microseconds) -> Track? {
   claim Coils.listen.calls.size <= 8
 
   var known = Estimate.near(found.column, found.row, now), window = Window()
-  scan = window.scan_wide(known, now, is_first: true)
+  scan = window.scan_wide(known, now, :first_fit)
   [first, second, _, _] = window.fit(edit known, scan).readings
   strength = known.bell.peak_signal()
   if not is_in_reach(known).also(is_plausible(known)).also(is_audible(strength)).holds() {

@@ -32,7 +32,7 @@ inline fn Track.look(edit self, now: Microseconds) -> Look? {
 simd fn Track.look_wide(edit self, now: Microseconds) -> Look? {
   claim if result is some(look) { is_amid(Coils.listen.calls, @brush, look.phase) }
 
-  scan = @window.scan_wide(@known, now, lift: @posture.lift)
+  scan = @window.scan_wide(@known, now, :refit(@posture.lift))
   if @should_look_again(scan.inner) { return @last_look(scan.inner.ended) }
   Look { phase: try @refit(scan), delay: scan.inner.delay }
 }
@@ -41,7 +41,7 @@ simd fn Track.look_wide(edit self, now: Microseconds) -> Look? {
 simd fn Track.last_look(edit self, now: Microseconds) -> Look? {
   claim if result is some(look) { is_amid(Coils.listen.calls, @brush, look.phase) }
 
-  scan = @window.scan_wide(@known, now, lift: @posture.lift)
+  scan = @window.scan_wide(@known, now, :refit(@posture.lift))
   Look { phase: try @refit(scan), delay: scan.inner.delay }
 }
 
