@@ -92,8 +92,8 @@ inline fn Inker.decide(self, sighting: Sighting?) -> Event {
 
   seen = sighting else return :no_brush
   brush = @calibration_of(seen.brush) else return :uncalibrated(seen)
-  is_on_sheet = seen.clearance <= clearance_to_begin and @sheet.has(seen.position)
-  if brush.begins_ink(seen.phase) and is_on_sheet {
+  is_near_paper = seen.clearance <= clearance_to_begin
+  if brush.begins_ink(seen.phase) and is_near_paper and @sheet.has(seen.position) {
     :begin(point_of(seen, brush))
   } else {
     :hover(seen)

@@ -1,9 +1,18 @@
 // The small window of coils that follows the brush along each bank.
 //
-// The window is the two coils on either side of where the brush is expected. A wide window adds two
-// coils farther out, which tell the brush's height and tilt.
+// A narrow look reads a bank's two inner coils, on either side of where the brush is expected. A
+// wide look adds two outer coils, which tell the brush's height and tilt. Either goes in four
+// steps:
+//
+// 1. `aim` chooses a bank's inner coils, just before they're read. That's an Aim.
+// 2. `scan` reads both banks, and gives a Scan. `scan_wide` gives a WideScan, which adds the outer
+//    coils. The Estimate hasn't changed yet, so the tracker can drop a scan that was held up.
+// 3. `slide` updates the Estimate from a Scan, or `fit` from a WideScan. Each gives a Glimpse,
+//    which says how far the brush was from where it was expected.
+// 4. The tracker judges the Glimpse. If it's still of the same brush, all that's kept is a Look,
+//    with the phase and the delay. That and the Estimate make a Sighting.
 
-part window/outer_coils
+part window/inner_coils, window/outer_coils
 
 import ./bell { Bell, Sample, Weighing }
 import ./board { Bank, Coil, Coils, Microseconds, Reading }
@@ -11,26 +20,6 @@ import ./pair { Pair, both, pair }
 
 // A look that comes over this many microseconds after the last one follows a long pause.
 pub const long_pause = 1_000
-
-// A bank's estimate is for the moment halfway between its two inner readings. That's this long
-// after its first reading, since a wide look reads two outer coils before them.
-const narrow_lead: u8 = board.reading_time / 2
-const wide_lead: u8 = 2 * board.reading_time + narrow_lead
-
-// A wide look sees the brush this long after it begins, which is the time of its rows. The four
-// readings of the columns come first.
-pub const wide_sighting_time = 4 * board.reading_time + Int(wide_lead)
-
-// A leaning brush is silent in a coil about 7 mm from its peak, toward its handle. After a long
-// pause it may be so far from where it's expected that an inner coil is there. So the window is
-// then aimed the other way, by this share of the distance from the peak to the resonator.
-const lean_allowance = 0.4
-
-// But a brush in the air may have dived in that pause, at up to this many micrometers per
-// microsecond, which moves its peak toward its handle. A sinking bell is fitted badly if its peak
-// is past the inner coils on that side. So the aim comes back by this many times that move.
-const dive_speed = 1.0
-const dive_allowance = 2.0
 
 // A brush that's within this many micrometers of the paper may land and set off at any reading.
 pub const near_paper = 1_000.0
@@ -111,9 +100,9 @@ pub inline fn Estimate.lowered(self, drop: Pair) -> Estimate {
 pub inline fn Window.scan(edit self, known: Estimate, began: Microseconds) -> Scan {
   claim Coils.listen.calls.size == 4
 
-  x = @aim(:columns, known, narrow_lead)
+  x = @aim(:columns, known, :narrow)
   (x_first, x_second) = (Coils.listen(x.first), Coils.listen(x.second))
-  y = @aim(:rows, known, narrow_lead)
+  y = @aim(:rows, known, :narrow)
   (y_first, y_second) = (Coils.listen(y.first), Coils.listen(y.second))
   end_scan(began, 4, x, y, [x_first, x_second, y_first, y_second])
 }
@@ -152,12 +141,11 @@ pub inline fn Window.scan_wide(
   claim Coils.listen.calls.size == 8
 
   // The inner coils come last. If the brush vanishes partway through, they're sure to show it.
-  lift = if fit is :refit(last_lift) { last_lift } else { 0.0 }
-  x = @aim(:columns, known, wide_lead, lift)
+  x = @aim(:columns, known, :wide(fit))
   (x_far, x_near) = x.outer_coils(known, fit)
   (x_far_signal, x_near_signal) = (Coils.listen(x_far).signal, Coils.listen(x_near).signal)
   (x_first, x_second) = x.listen_after(x_near)
-  y = @aim(:rows, known, wide_lead, lift)
+  y = @aim(:rows, known, :wide(fit))
   (y_far, y_near) = y.outer_coils(known, fit)
   (y_far_signal, y_near_signal) = (Coils.listen(y_far).signal, Coils.listen(y_near).signal)
   (y_first, y_second) = y.listen_after(y_near)
@@ -192,50 +180,6 @@ inline fn end_scan(began: Microseconds, count: u8, x: Aim, y: Aim, readings: [Re
   ended = Coils.now()
   delay = ended - began - Int(count) * board.reading_time
   Scan { began, ended, delay, x_time: x.time, y_time: y.time, readings }
-}
-
-// When one bank is looked at, where its peak is then expected, and its inner coils.
-data Aim { time: Microseconds, expected: F64, first: Coil, second: Coil }
-
-inline fn Window.aim(edit self, bank: Bank, known: Estimate, lead: u8, lift: F64 = 0.0) -> Aim {
-  lane = Int(bank)
-  time = min(Coils.now() + lead, board.end_of_time)
-  elapsed = F64(time - if bank is :columns { known.x_time } else { known.y_time })
-  expected = known.peak.lanes[lane] + known.velocity.lanes[lane] * elapsed
-  var along = expected - F64(board.first_coil_place)
-  if elapsed > F64(long_pause) {
-    along -= lean_allowance * (known.bell.center.lanes[lane] - known.peak.lanes[lane])
-    if lift > 0.0 {
-      shift = known.bell.shift_of(min(lift, dive_speed * elapsed))
-      along += dive_allowance * shift.lanes[lane]
-    }
-  }
-
-  // This is a branch so that the processor can guess the coils, and go on before it has `expected`.
-  if not (@from.lanes[lane] <= along < @to.lanes[lane]) { @move(bank, along) }
-
-  index = if bank is :columns { @column } else { @row }
-  Aim { time, expected, first: Coil { bank, index }, second: Coil { bank, index: index + 1 } }
-}
-
-inline fn Window.move(edit self, bank: Bank, along: F64) {
-  // Near an edge, the window stops moving and the brush goes on.
-  left = along.to_int_clamped(0, (bank.last_coil - 1) * board.coil_pitch) / board.coil_pitch
-  if bank is :columns { @column = left } else { @row = left }
-
-  lane = Int(bank)
-  @from.lanes[lane] = if left == 0 { -F64.infinity() } else { F64(left * board.coil_pitch) }
-  @to.lanes[lane] = if left == bank.last_coil - 1 {
-    F64.infinity()
-  } else {
-    F64((left + 1) * board.coil_pitch)
-  }
-
-  for side in 0..2 {
-    coil = Coil { bank, index: left + side }
-    @places[side].lanes[lane] = coil.place()
-    @gains[side].lanes[lane] = coil.gain()
-  }
 }
 
 // This points toward the handle of a leaning brush.
