@@ -141,10 +141,10 @@ Tilt moves the signal's peak away from the tip, and the tracker moves it back. A
 
 With frames of 16 ms, a second takes about 2,200 readings of an empty tablet, 6,700 of a followed brush, and 9,100 of one that's just too high to follow, where polling takes 20,000. The demo's 永 is 218 points, for 27,000 readings. A followed brush's rests taper off toward the deadline, since a long rest just before two quick polls can lose a brush that has just set off. Thinning keeps only the range of slopes that a line may still have (thinning.stet), so a frame's time is in proportion to its length, and its memory to what it gives.
 
-test/lesson.stet plays a 45-minute lesson: 5,324 strokes at up to 2 m/s, with up to 45° of tilt on each axis, and as little as 1% of full force. Each comes out as one stroke. Its 4.7 million points take 4.26 readings each, and miss the tip by 0.014 mm RMS, or 0.42 mm at worst.
+test/drill.stet plays a 45-minute drill: 5,324 strokes at up to 2 m/s, with up to 45° of tilt on each axis, and as little as 1% of full force. Each comes out as one stroke. Its 4.7 million points take 4.26 readings each, and miss the tip by 0.014 mm RMS, or 0.42 mm at worst.
 
 ## Speed
-bench/ plays another 45-minute lesson, with curves and hovering: 5,115 strokes in 10.5 million polls. A few of its curves pass 5 m/s, and break there. In frames of 16 ms it's 223,000 events, for under a third of the readings, and breaks about 70 more times, at jolts of over 1.5 m/s.
+bench/ plays a 45-minute lesson, with curves and hovering: 5,115 strokes in 10.5 million polls. A few of its curves pass 5 m/s, and break there. In frames of 16 ms it's 223,000 events, for under a third of the readings, and breaks about 70 more times, at jolts of over 1.5 m/s.
 
     stet build bench/main.stet -o tmp/bench && tmp/bench live 3
 
@@ -189,7 +189,7 @@ These hold whatever the coils report. They're about the brush as the driver sees
 **Readings, hangs and crashes**
 - A poll takes at most 8 readings while following, or 16 if the clock shows that it was held up. One that searches takes at most 42, and measuring at most 4,138.
 - Polls, frames and measuring end and don't panic on the simulated tablet, whatever its script. With another provider, that holds if its own calls do the same.
-- A poll allocates no memory, with the provider that replays the lesson in test/lesson.stet.
+- A poll allocates no memory, with the provider that replays test/drill.stet.
 - No call of the simulator panics, unless it's given a negative duration, which is checked at run time.
 
 Three parts of the tuning are proved to change no answer (proofs/):

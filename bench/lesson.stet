@@ -1,38 +1,14 @@
 // The lesson that the package is tuned on: two brushes take turns at some 5,000 strokes.
-import brushscan { Calibration, Measurement }
 import random
-import brushscan/board { Coils }
 import brushscan/simulator { Brush, Pose, Tablet }
+import /tests/support/classroom { brushes, somewhere }
 
 pub const length = 45m
-
-const brushes = [
-  Brush { id: 1, loudness: 7_500.0 },
-  Brush { id: 2, resting_phase: 1_400.0, pressed_phase: 3_900.0, loudness: 4_500.0 },
-]
 
 const pieces_in_a_curve = 24
 
 // The hand moves to the pose, or is out of range if there's none.
 pub data Move { pose: Pose?, duration: Duration }
-
-pub fn calibrations() -> List<Calibration> {
-  var found = List<Calibration>()
-  for brush in brushes {
-    pose = Pose { x: 141.0, y: 98.0, brush }
-    found.push(
-      Calibration(measure(Pose { ..pose, lift: 0.5 }), measure(Pose { ..pose, force: 1.0 }))
-    )
-  }
-
-  found
-}
-
-fn measure(pose: Pose) -> Measurement {
-  var tablet = Tablet()
-  tablet.place(pose)
-  with Coils = edit tablet { brushscan.measure() }
-}
 
 pub fn add_moves(edit tablet: Tablet, moves: [Move]) {
   for move in moves {
@@ -74,11 +50,6 @@ pub fn turn(edit rng: random.Rng, number: Size) -> List<Move> {
   moves.push(Move { pose: Pose { ..to, lift: 15.0 }, duration: rng.between(20, 100) * 1ms })
   moves.push(Move { pose: none, duration: rng.between(20, 150) * 1ms })
   moves
-}
-
-// A quarter of the strokes begin on an edge, and others run into one.
-fn somewhere(edit rng: random.Rng, size: F64) -> F64 {
-  if rng.chance(0.125) { size * F64(rng.below(2)) } else { size * rng.float() }
 }
 
 fn nearby(edit rng: random.Rng, pose: Pose, reach: F64) -> Pose {

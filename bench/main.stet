@@ -4,8 +4,11 @@
 //     stet build bench/main.stet -o tmp/bench && tmp/bench live 3
 import brushscan { Calibration, Driver, Event }
 import random
-import brushscan/board { Coil, Coils, Microseconds, Reading }
-import brushscan/simulator { Brush, Pose, Tablet }
+import brushscan/board { Coils }
+import brushscan/simulator { Pose, Tablet }
+import /tests/support/classroom { brushes }
+import /tests/support/measuring { calibrations_of, driver_with }
+import /tests/support/tape { Recorder, Replay, Taped }
 import ./lesson
 
 type Load =
@@ -32,12 +35,6 @@ inline fn Tally.add(edit self, event: Event) {
   }
 }
 
-fn driver_with(calibrations: [Calibration]) -> Driver {
-  var driver = Driver()
-  for calibration in calibrations { driver.calibrate(calibration) }
-  driver
-}
-
 fn scripted_lesson() -> Tablet {
   var tablet = Tablet(), rng = random.new(1), turns: Size = 0
   while tablet.script_end() < lesson.length.micros() {
@@ -54,21 +51,6 @@ fn Tally.play(edit self, edit driver: Driver, edit tablet: Tablet) {
   }
 }
 
-// A Reading in fewer bytes, since the lesson has 54 million.
-data Taped { signal: i16, phase: u16, brush: u8 }
-
-type Recorder { tablet: Tablet, tape: List<Taped> = [] }
-
-Recorder is Coils {
-  fn now(self) -> Microseconds { @tablet.time }
-
-  fn listen(edit self, coil: Coil) -> Reading {
-    reading = with Coils = edit @tablet { Coils.listen(coil) }
-    @tape.push(Taped { signal: reading.signal, phase: u16(reading.phase), brush: reading.brush })
-    reading
-  }
-}
-
 fn record(calibrations: [Calibration]) -> List<Taped> {
   var recorder = Recorder { tablet: scripted_lesson() }, driver = driver_with(calibrations)
   while recorder.tablet.is_playing() {
@@ -76,18 +58,6 @@ fn record(calibrations: [Calibration]) -> List<Taped> {
   }
 
   take recorder.tape
-}
-
-type Replay { tape: List<Taped>, next: Size = 0 }
-
-Replay is Coils {
-  fn now(self) -> Microseconds { @next * board.reading_time }
-
-  fn listen(edit self, _coil: Coil) -> Reading {
-    Taped { signal, phase, brush } = @tape[@next]
-    @next += 1
-    Reading { signal, phase, brush }
-  }
 }
 
 fn Tally.replay(edit self, edit driver: Driver, edit coils: Replay) {
@@ -133,7 +103,7 @@ fn main() -> u8 {
   load = Load.all.first_where(load => name == load.name) else return usage()
   rounds = count.to_int() else return usage()
 
-  calibrations = lesson.calibrations()
+  calibrations = calibrations_of(brushes)
   var coils = Replay { tape: if load is :replay { record(calibrations) } else { [] } }
   var tally = Tally {}, times = List<Duration>()
   for _ in 0..rounds {

@@ -1,37 +1,12 @@
-// A 45-minute lesson of random strokes with two brushes, which checks each stroke against the
+// A 45-minute drill of straight strokes with two brushes, which checks each stroke against the
 // simulator's script. Then the same readings are replayed, to time the driver by itself.
-import brushscan { Calibration, Driver, Measurement }
+import brushscan { Driver }
 import random
-import brushscan/board { Coil, Coils, Microseconds, Reading }
+import brushscan/board { Coils }
 import brushscan/simulator { Brush, Pose, Tablet }
-
-const brushes = [
-  Brush { id: 1, loudness: 7_500.0 },
-  Brush { id: 2, resting_phase: 1_400.0, pressed_phase: 3_900.0, loudness: 4_500.0 },
-]
-
-fn measure(pose: Pose) -> Measurement {
-  var tablet = Tablet()
-  tablet.place(pose)
-  with Coils = edit tablet { brushscan.measure() }
-}
-
-fn calibrated_driver() -> Driver {
-  var driver = Driver()
-  for brush in brushes {
-    pose = Pose { x: 141.0, y: 98.0, brush }
-    driver.calibrate(
-      Calibration(measure(Pose { ..pose, lift: 0.5 }), measure(Pose { ..pose, force: 1.0 }))
-    )
-  }
-
-  driver
-}
-
-// A quarter of the places are on an edge.
-fn somewhere(edit rng: random.Rng, length: F64) -> F64 {
-  if rng.chance(0.125) { length * F64(rng.below(2)) } else { length * rng.float() }
-}
+import /tests/support/classroom { brushes, somewhere }
+import /tests/support/measuring { calibrations_of, driver_with }
+import /tests/support/tape { Recorder, Replay }
 
 fn random_pose(edit rng: random.Rng, brush: Brush) -> Pose {
   Pose {
@@ -59,36 +34,12 @@ fn add_stroke(edit tablet: Tablet, edit rng: random.Rng) {
   tablet.hold(100ms)
 }
 
-// Passes a tablet's readings on, and keeps them.
-type Recorder { tablet: Tablet, readings: List<Reading> = [] }
-
-Recorder is Coils {
-  fn now(self) -> Microseconds { @tablet.time }
-
-  fn listen(edit self, coil: Coil) -> Reading {
-    reading = with Coils = edit @tablet { Coils.listen(coil) }
-    @readings.push(reading)
-    reading
-  }
-}
-
-type Replay { readings: List<Reading>, start: Microseconds, next: Size = 0 }
-
-Replay is Coils {
-  fn now(self) -> Microseconds { @start + @next * board.reading_time }
-
-  fn listen(edit self, _coil: Coil) -> Reading {
-    @next += 1
-    @readings[@next - 1]
-  }
-}
-
 // Returns how many points the driver made of the readings.
 fn replay(edit driver: Driver, edit coils: Replay) -> Int {
   claim never allocates
 
   var points = 0
-  while coils.next < coils.readings.size {
+  while coils.next < coils.tape.size {
     if (with Coils = edit coils { driver.poll() }) is :begin(_) | :draw(_) { points += 1 }
   }
 
@@ -108,7 +59,7 @@ data Tally {
 fn Tally.play_stroke(edit self, edit driver: Driver, edit recorder: Recorder) {
   var lifts = 0
   while recorder.tablet.is_playing() {
-    before = recorder.readings.size
+    before = recorder.tape.size
     @polls += 1
     match with Coils = edit recorder { driver.poll() } {
       :begin(point) | :draw(point) => {
@@ -119,7 +70,7 @@ fn Tally.play_stroke(edit self, edit driver: Driver, edit recorder: Recorder) {
         @squared_misses += miss * miss
         @worst_miss = max(@worst_miss, miss)
         @points += 1
-        @ink_readings += recorder.readings.size - before
+        @ink_readings += recorder.tape.size - before
       }
       :end(:lifted) => lifts += 1
       :end(why) => panic("stroke {@strokes} ended as {why}")
@@ -133,14 +84,15 @@ fn Tally.play_stroke(edit self, edit driver: Driver, edit recorder: Recorder) {
 
 fn main() {
   var recorder = Recorder { tablet: Tablet() }, rng = random.new(1), tally = Tally {}
-  var driver = calibrated_driver(), second_driver = calibrated_driver()
+  calibrations = calibrations_of(brushes)
+  var driver = driver_with(calibrations), second_driver = driver_with(calibrations)
   var replayed_points = 0, busy = 0s
   while recorder.tablet.time < 45m.micros() {
     start = recorder.tablet.time
     add_stroke(edit recorder.tablet, edit rng)
     tally.play_stroke(edit driver, edit recorder)
 
-    var coils = Replay { readings: replace(edit recorder.readings, []), start }
+    var coils = Replay { tape: replace(edit recorder.tape, []), start }
     began = Clock.monotonic()
     replayed_points += replay(edit second_driver, edit coils)
     busy += Clock.monotonic() - began
