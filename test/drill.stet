@@ -88,11 +88,11 @@ fn main() {
   var driver = driver_with(calibrations), second_driver = driver_with(calibrations)
   var replayed_points = 0, busy = 0s
   while recorder.tablet.time < 45m.micros() {
-    start = recorder.tablet.time
     add_stroke(edit recorder.tablet, edit rng)
     tally.play_stroke(edit driver, edit recorder)
 
-    var coils = Replay { tape: replace(edit recorder.tape, []), start }
+    // The brush is away between strokes, so the replay's clock may start over with each.
+    var coils = Replay { tape: replace(edit recorder.tape, []) }
     began = Clock.monotonic()
     replayed_points += replay(edit second_driver, edit coils)
     busy += Clock.monotonic() - began

@@ -18,11 +18,11 @@ pub Recorder is Coils {
   }
 }
 
-// The start is when the recording began. It can have had no pauses.
-pub data Replay { tape: List<Taped>, start: Microseconds = 0, next: Size = 0 }
+// Its clock starts at zero and only counts readings, so the recording can have had no pauses.
+pub data Replay { tape: List<Taped>, next: Size = 0 }
 
 pub Replay is Coils {
-  fn now(self) -> Microseconds { @start + @next * board.reading_time }
+  fn now(self) -> Microseconds { @next * board.reading_time }
 
   fn listen(edit self, _coil: Coil) -> Reading {
     Taped { signal, phase, brush } = @tape[@next]
