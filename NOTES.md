@@ -22,7 +22,7 @@
 - If a new sheet leaves out an open stroke's latest point, the next poll ends that stroke, even if the brush is by then on the new sheet. The line between the two would lie partly off it.
 - The faintest brush is followed up to about 9 mm above the paper, and the loudest to about 11 mm. An upright one is followed 3.5 mm past the edges, and a leaning one from 2 to 5 mm.
 - A brush counts as lost if its signal fades, halves or doubles, it's 2.5 mm sideways from where it was expected, or another brush takes its place. A signal that grows in a pause because the brush came down doesn't count as doubling.
-- A brush that's silent for a single reading counts as lost too, unless that coil would have been faint anyway. A handle that swings at over 1,800° a second can be mistaken for that.
+- A handle that swings at over 1,800° a second can be mistaken for a missed reading, and the brush is then lost.
 - Readings that were held up can't be taken again in a poll's second look, in a search, or if the brush would by then be unseen for over 5 ms. They then count only if the hold-up was at most 0.1 ms, and the brush moved at most 0.1 mm in it.
 - The nearer to the paper a brush is measured at rest, the lighter the touch that will count, and the less likely it is to be refused as `unsteady`.
 - Pressing harder than the firm press of calibration reads as full.
