@@ -1,5 +1,5 @@
 // Scripts of what a hand does with a brush. Lengths are in millimeters, and speeds in meters a
-// second. Each `any_` function draws from all that README.md's limits allow.
+// second. Each `any_` function draws one at random, within README.md's limits.
 
 import math { pi }
 import random { Rng }
